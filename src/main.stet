@@ -9,10 +9,12 @@ import server/http
 import server/saved_state
 import ./access
 import ./routes/people
+import ./routes/keys
 import ./state { database }
 
 fn add_routes(edit router: http.Router<Text>) {
   people.add_routes(edit router)
+  keys.add_routes(edit router)
   router.health("/healthz", () => true)
 }
 

@@ -1,5 +1,6 @@
 // Helpers for the tests that run the real server on a simulated network, disk and clock.
-import server/scenarios { TestClient, as_user }
+import json
+import server/scenarios { Reply, TestClient, as_user }
 import ./main
 
 const admin_token = "an-admin-token-for-the-tests"
@@ -11,4 +12,23 @@ pub fn with_server(scene: fn()) {
 
 pub fn admin() -> TestClient {
   as_user("root").with_header("authorization", "Bearer {admin_token}")
+}
+
+pub fn register(id: Str, name: Str) {
+  person = json.object().put("id", id).put("name", name).finish()
+  expect admin().post("/people", person).status() == 201
+}
+
+pub fn issue_key(person: Str, role: Str) -> Reply {
+  admin().post("/keys", json.object().put("person", person).put("role", role).finish())
+}
+
+pub fn holder_of(key: Reply) -> TestClient {
+  as_user(key.text_at("person")).with_header("authorization", "Bearer {key.text_at("token")}")
+}
+
+// Registers someone, and returns them signed in with this role.
+pub fn hire(id: Str, role: Str) -> TestClient {
+  register(id, id)
+  holder_of(issue_key(id, role))
 }

@@ -1,17 +1,40 @@
 // The stored data, and the rules that every change to it has to pass.
+import error
 import server/saved_state { Tx }
 import server/store
+import ./key { Key }
 import ./person { Person }
 
-pub type State { pub people: store.Table<Text, Person> = store.Table() }
+pub type State {
+  pub people: store.Table<Text, Person> = store.Table(),
+  pub keys: store.Table<Text, Key> = store.Table(),  // by the hash of the token
+}
+
 pub State is store.Tables
 
 pub const database = saved_state.Database<State>.new()
 
+pub fn State.person(self, id: Str) -> Person {
+  @people.get(id) else fail error.not_found("there is no such person")
+}
+
+// Returns the key with this id, if it still signs its holder in.
+pub fn State.live_key(self, id: Str) -> Key? {
+  key = try @keys.get(id)
+  if key.is_revoked { none } else { key }
+}
+
 pub State is saved_state.Stored {
+  // A key may end while a request that used it is on its way to a change.
+  fn check_caller(self, user: saved_state.AppUser, _now: Moment) {
+    if user.key_hash is some(id) and @live_key(id) is none {
+      fail error.new(401, "your sign-in has ended", code: "sign_in_ended")
+    }
+  }
+
   fn rules(before: State, after: State, edit tx: Tx) {
     // A new table won't compile until it's listed here.
-    State { people } = after
+    State { people, keys: _ } = after
 
     people_stay = people.all_changes(before.people, (_, _, person) => person is not none)
     tx.guard_rule("a person is never forgotten", people_stay)

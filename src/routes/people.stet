@@ -1,8 +1,9 @@
 // The routes that register people.
 import error
 import json { Json }
-import server/http { Created, Reply, Request, Response, Staff }
+import server/http { Created, Reply, Request, Response }
 import server/verbs { Verbs }
+import /src/access { Registrar }
 import /src/person { Name, Person, PersonId }
 import /src/state { database }
 
@@ -12,8 +13,8 @@ data PersonView is Json { id: Text, name: Text }
 
 data NewPerson is Json { id: PersonId, name: Name }
 
-fn register(caller: Staff<Text>, request: Request, new: NewPerson) -> Response {
-  database.write(request, caller, (state, _) => {
+fn register(by: Registrar, request: Request, new: NewPerson) -> Response {
+  database.write(request, by.caller, (state, _) => {
     if state.people.has(new.id) { fail error.conflict("that id is in use", code: "taken") }
     state.people.insert(new.id, Person { name: new.name })
     Created(PersonView { id: new.id, name: new.name }).respond()
