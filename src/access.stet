@@ -40,3 +40,25 @@ pub Registrar is verbs.Caller<Text> {
     Registrar { caller: by }
   }
 }
+
+// Someone who may read the inventory and the holds.
+pub check Office { pub caller: SignedIn<Text> }
+
+pub Office is verbs.Caller<Text> {
+  checks = ["records or counsel"]
+  fn admit(take by: SignedIn<Text>, _given: (), edit _tx: NoDatabase) -> Office {
+    require_role(by, [:records, :counsel])
+    Office { caller: by }
+  }
+}
+
+// Someone who may ask whether a person can sign in.
+pub check Gatekeeper { pub caller: SignedIn<Text> }
+
+pub Gatekeeper is verbs.Caller<Text> {
+  checks = ["directory or records"]
+  fn admit(take by: SignedIn<Text>, _given: (), edit _tx: NoDatabase) -> Gatekeeper {
+    require_role(by, [:directory, :records])
+    Gatekeeper { caller: by }
+  }
+}

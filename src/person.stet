@@ -1,4 +1,6 @@
 // The people whom the firm employs or has employed.
+import error
+import ./stamp { Stamp }
 
 const id_characters = ascii_set_where(c => c is 'a'..='z' | 'A'..='Z' | '0'..='9' | '-' | '_')
 
@@ -9,4 +11,18 @@ pub type PersonId = Text
 
 pub type Name = Text where 1 <= it.size <= 400
 
-pub data Person { name: Name }
+const max_names = 100
+
+pub type Names = List<Name> where it.size <= max_names
+
+// `names` has every name that they've been known by, including the current one.
+pub data Person { name: Name, names: Names, departed: Stamp? = none }
+
+pub fn Person.add_name(edit self, name: Name) {
+  if @names.has(name) { return }
+  if @names.size == max_names {
+    fail error.conflict("a person has at most {max_names} names", code: "too_many")
+  }
+
+  @names.push(name)
+}

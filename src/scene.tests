@@ -14,7 +14,7 @@ pub fn admin() -> TestClient {
   as_user("root").with_header("authorization", "Bearer {admin_token}")
 }
 
-pub fn register(id: Str, name: Str) {
+pub fn add_person(id: Str, name: Str) {
   person = json.object().put("id", id).put("name", name).finish()
   expect admin().post("/people", person).status() == 201
 }
@@ -29,6 +29,10 @@ pub fn holder_of(key: Reply) -> TestClient {
 
 // Registers someone, and returns them signed in with this role.
 pub fn hire(id: Str, role: Str) -> TestClient {
-  register(id, id)
+  add_person(id, id)
   holder_of(issue_key(id, role))
+}
+
+pub fn leave(id: Str) {
+  expect admin().post("/people/{id}/departure", "").status() == 200
 }

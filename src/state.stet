@@ -18,10 +18,22 @@ pub fn State.person(self, id: Str) -> Person {
   @people.get(id) else fail error.not_found("there is no such person")
 }
 
+pub fn State.is_employed(self, id: Str) -> Bool {
+  claim result == (@people.row(id) is some(person) and person.departed is none)
+
+  @people.get(id) is some(person) and person.departed is none
+}
+
 // Returns the key with this id, if it still signs its holder in.
 pub fn State.live_key(self, id: Str) -> Key? {
+  // A departed person's key never works, whatever else is stored.
+  claim if result?.person is some(holder) {
+    @people.row(holder) is some(person) and person.departed is none
+  }
+
   key = try @keys.get(id)
-  if key.is_revoked { none } else { key }
+  if key.is_revoked or (key.person is some(holder) and not @is_employed(holder)) { return none }
+  key
 }
 
 pub State is saved_state.Stored {
@@ -36,7 +48,13 @@ pub State is saved_state.Stored {
     // A new table won't compile until it's listed here.
     State { people, keys: _ } = after
 
-    people_stay = people.all_changes(before.people, (_, _, person) => person is not none)
-    tx.guard_rule("a person is never forgotten", people_stay)
+    people_stay = people.all_changes(before.people, (_, old_row, new_row) => {
+      was = old_row else return true
+      now = new_row else return false
+      was.names.all(name => now.names.has(name))
+        and (was.departed is none or now.departed == was.departed)
+    })
+
+    tx.guard_rule("a person, their names and their departure are never forgotten", people_stay)
   }
 }

@@ -1,11 +1,11 @@
 import server/scenarios { count_writes_containing }
-import /src/scene { admin, hire, holder_of, issue_key, register, with_server }
+import /src/scene { admin, hire, holder_of, issue_key, add_person, with_server }
 
 with scenarios
 
 test "a key works until it's revoked, and its token is never stored" {
   with_server(() => {
-    register("rita", "Rita")
+    add_person("rita", "Rita")
     key = issue_key("rita", "records")
     expect holder_of(key).post("/people", `{"id":"a","name":"A"}`).status() == 201
     expect count_writes_containing(key.text_at("token")) == 0

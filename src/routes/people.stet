@@ -1,22 +1,79 @@
-// The routes that register people.
+// The routes that register people, rename them and record that they've left.
 import error
 import json { Json }
 import server/http { Created, Reply, Request, Response }
 import server/verbs { Verbs }
-import /src/access { Registrar }
-import /src/person { Name, Person, PersonId }
+import /src/access { Gatekeeper, Office, Registrar }
+import /src/paging { Page, Wanted }
+import /src/person { Name, Names, Person, PersonId }
+import /src/stamp { Stamp }
 import /src/state { database }
 
-pub fn add_routes(edit router: http.Router<Text>) { router.write("POST /people", register) }
+pub fn add_routes(edit router: http.Router<Text>) {
+  router.write("POST /people", register)
+  router.read("GET /people", list)
+  router.read("GET /people/:id", show)
+  router.write("POST /people/:id/names", add_name)
+  router.write("POST /people/:id/departure", depart)
+  router.read("GET /people/:id/sign-in", check_sign_in)
+}
 
-data PersonView is Json { id: Text, name: Text }
+data PersonView is Json { id: Text, name: Text, former_names: List<Name>, departed: Stamp? }
 
-data NewPerson is Json { id: PersonId, name: Name }
+fn view(id: Str, person: Person) -> PersonView {
+  former_names = person.names.filter(name => name != person.name)
+  PersonView { id, name: person.name, former_names, departed: person.departed }
+}
+
+data NewPerson is Json { id: PersonId, name: Name, former_names: Names = [] }
 
 fn register(by: Registrar, request: Request, new: NewPerson) -> Response {
   database.write(request, by.caller, (state, _) => {
     if state.people.has(new.id) { fail error.conflict("that id is in use", code: "taken") }
-    state.people.insert(new.id, Person { name: new.name })
-    Created(PersonView { id: new.id, name: new.name }).respond()
+    var person = Person { name: new.name, names: [new.name] }
+    for name in new.former_names { person.add_name(name) }
+    state.people.insert(new.id, person)
+    Created(view(new.id, person)).respond()
   })
+}
+
+fn list(_: Office, request: Request, wanted: Wanted) -> Page<PersonView> {
+  database.read(request, state => {
+    rows = state.people.all()
+    paging.reply(rows.page(wanted.cursor, wanted.limit, (id, person) => some(view(id, person))))
+  })
+}
+
+fn show(_: Office, id: Str) -> PersonView { view(id, database.state().person(id)) }
+
+data NewName is Json { name: Name, current: Bool = false }
+
+// A former name may come to light at any time, even after the person has left.
+fn add_name(by: Registrar, request: Request, id: Str, new: NewName) -> Response {
+  database.write(request, by.caller, (state, tx) => {
+    tx.allow_when_full()
+    var person = state.person(id)
+    person.add_name(new.name)
+    if new.current { person.name = new.name }
+    state.people.put(id, person)
+    http.json_of(200, view(id, person))
+  })
+}
+
+// Nothing may stand in the way of this, so it looks at no hold and works on a full disk.
+fn depart(by: Registrar, request: Request, id: Str) -> Response {
+  database.write(request, by.caller, (state, tx) => {
+    tx.allow_when_full()
+    var person = state.person(id)
+    if person.departed is none { person.departed = stamp.of(tx) }
+    state.people.put(id, person)
+    http.json_of(200, view(id, person))
+  })
+}
+
+data SignInView is Json { allowed: Bool }
+
+// The firm's directory asks this before it lets someone in.
+fn check_sign_in(_: Gatekeeper, id: Str) -> SignInView {
+  SignInView { allowed: database.state().is_employed(id) }
 }

@@ -1,5 +1,6 @@
-import server/scenarios { anonymous, kill, start }
-import /src/scene { admin, with_server }
+import tasks
+import server/scenarios { anonymous, kill, power_loss, start, wait }
+import /src/scene { admin, hire, holder_of, issue_key, add_person, with_server }
 
 with scenarios
 
@@ -13,5 +14,47 @@ test "a person is registered once, and survives a crash" {
     kill()
     start([])
     expect admin().post("/people", jane).status() == 409
+  })
+}
+
+test "a renamed person keeps her former names" {
+  with_server(() => {
+    rita = hire("rita", "records")
+    _ = rita.post("/people", `{"id":"jane","name":"Jane Doe","former_names":["Jane Roe"]}`)
+    _ = rita.post("/people/jane/names", `{"name":"Jane Poe","current":true}`)
+    _ = rita.post("/people/jane/names", `{"name":"Jane Roe"}`)
+    jane = rita.get("/people/jane")
+    expect jane.text_at("name") == "Jane Poe"
+    expect jane.json_at("former_names") == `["Jane Doe","Jane Roe"]`
+  })
+}
+
+test "a departure ends every sign-in at once, and for good" {
+  with_server(() => {
+    (directory, jane) = (hire("dan", "directory"), hire("jane", "records"))
+    as_counsel = holder_of(issue_key("jane", "counsel"))
+    expect directory.get("/people/jane/sign-in").body == `{"allowed":true}`
+
+    left_at = jane.post("/people/jane/departure", "").text_at("departed.at")
+    expect jane.get("/people").status() == 401 and as_counsel.get("/people").status() == 401
+    expect issue_key("jane", "counsel").status() == 409
+
+    power_loss()
+    start([])
+    wait(1m)
+    expect directory.get("/people/jane/sign-in").body == `{"allowed":false}`
+    expect directory.get("/people/stranger/sign-in").body == `{"allowed":false}`
+    expect admin().post("/people/jane/departure", "").text_at("departed.at") == left_at
+  })
+}
+
+test "of two people who record each other's departure at once, only one does" {
+  with_server(() => {
+    pairs = [(hire("ann", "records"), "bo"), (hire("bo", "records"), "ann")]
+    statuses = simulate(only: [], () => tasks.map_index(2, i => {
+      pairs[i].0.post("/people/{pairs[i].1}/departure", "").status()
+    }))
+
+    expect statuses.sorted() == [200, 401]
   })
 }
