@@ -62,3 +62,14 @@ pub Gatekeeper is verbs.Caller<Text> {
     Gatekeeper { caller: by }
   }
 }
+
+// Someone who decides what is preserved, and who may review it.
+pub check Counsel { pub caller: SignedIn<Text> }
+
+pub Counsel is verbs.Caller<Text> {
+  checks = ["counsel"]
+  fn admit(take by: SignedIn<Text>, _given: (), edit _tx: NoDatabase) -> Counsel {
+    require_role(by, [:counsel])
+    Counsel { caller: by }
+  }
+}

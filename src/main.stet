@@ -10,11 +10,13 @@ import server/saved_state
 import ./access
 import ./routes/people
 import ./routes/keys
+import ./routes/holds
 import ./state { database }
 
 fn add_routes(edit router: http.Router<Text>) {
   people.add_routes(edit router)
   keys.add_routes(edit router)
+  holds.add_routes(edit router)
   router.health("/healthz", () => true)
 }
 

@@ -1,5 +1,6 @@
 // The people whom the firm employs or has employed.
 import error
+import ./spelling { name_key }
 import ./stamp { Stamp }
 
 const id_characters = ascii_set_where(c => c is 'a'..='z' | 'A'..='Z' | '0'..='9' | '-' | '_')
@@ -9,7 +10,8 @@ pub type PersonId = Text
   where 1 <= it.size <= 64 and it.bytes.all(byte => id_characters.has(byte)),
     "must have 1 to 64 letters, digits, hyphens or underscores"
 
-pub type Name = Text where 1 <= it.size <= 400
+pub type Name = Text
+  where it.size <= 400 and not name_key(it).is_empty(), "must have a letter, and at most 400 bytes"
 
 const max_names = 100
 

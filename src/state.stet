@@ -2,12 +2,23 @@
 import error
 import server/saved_state { Tx }
 import server/store
+import ./hold { Custodian, Hold }
 import ./key { Key }
 import ./person { Person }
+import ./spelling { name_key }
+
+pub data PersonIndexes { name: store.Index<Text> }
+
+pub PersonIndexes is store.Indexes<Text, Person> {
+  fn add_keys(edit self, _id: Text, person: Person) {
+    for key in Set.of(person.names.map(name => name_key(name))) { @name.add(key) }
+  }
+}
 
 pub type State {
-  pub people: store.Table<Text, Person> = store.Table(),
+  pub people: store.Table<Text, Person, store.InMemory, PersonIndexes> = store.Table(),
   pub keys: store.Table<Text, Key> = store.Table(),  // by the hash of the token
+  pub holds: store.Table<Text, Hold> = store.Table(),
 }
 
 pub State is store.Tables
@@ -16,6 +27,19 @@ pub const database = saved_state.Database<State>.new()
 
 pub fn State.person(self, id: Str) -> Person {
   @people.get(id) else fail error.not_found("there is no such person")
+}
+
+pub fn State.hold(self, id: Str) -> Hold {
+  @holds.get(id) else fail error.not_found("there is no such hold")
+}
+
+// Returns the ids, in order, of the people that a hold is on, or none if it's on everybody.
+pub fn State.people_matching(self, custodian: Custodian) -> List<Text>? {
+  match custodian {
+    :anyone => none
+    :person(id) => some([id])
+    :named(name) => @people.all_with_key(it => it.name, name_key(name)).keys()
+  }
 }
 
 pub fn State.is_employed(self, id: Str) -> Bool {
@@ -46,7 +70,7 @@ pub State is saved_state.Stored {
 
   fn rules(before: State, after: State, edit tx: Tx) {
     // A new table won't compile until it's listed here.
-    State { people, keys: _ } = after
+    State { people, keys: _, holds } = after
 
     people_stay = people.all_changes(before.people, (_, old_row, new_row) => {
       was = old_row else return true
@@ -56,5 +80,13 @@ pub State is saved_state.Stored {
     })
 
     tx.guard_rule("a person, their names and their departure are never forgotten", people_stay)
+
+    holds_stay = holds.all_changes(before.holds, (_, old_row, new_row) => {
+      was = old_row else return true
+      now = new_row else return false
+      was.released is none and now == Hold { ..was, released: now.released }
+    })
+
+    tx.guard_rule("a hold never changes, except that it's released once", holds_stay)
   }
 }

@@ -1,0 +1,116 @@
+// The routes that place and release holds.
+import error
+import json { Json }
+import time { Date }
+import server/http { Created, Reply, Request, Response }
+import server/verbs { Verbs }
+import /src/access { Counsel, Office }
+import /src/hold { Custodian, Hold, Scope }
+import /src/paging { Page, Wanted }
+import /src/person { Name, PersonId }
+import /src/spelling { Matter }
+import /src/stamp { Stamp }
+import /src/state { database, State }
+
+pub fn add_routes(edit router: http.Router<Text>) {
+  router.write("POST /holds", place)
+  router.read("GET /holds", list)
+  router.read("GET /holds/:id", show)
+  router.write("POST /holds/:id/release", release)
+}
+
+data HoldView is Json {
+  id: Text,
+  reason: Text,
+  person: Text?,
+  name: Text?,
+  matter: Text?,
+  from: Date?,
+  through: Date?,
+  matched_people: List<Text>?,  // so that counsel can see a misspelled name, or a namesake
+  placed: Stamp,
+  released: Stamp?,
+}
+
+fn view(state: State, id: Str, hold: Hold) -> HoldView {
+  Scope { custodian, matter, from, through } = hold.scope
+  HoldView {
+    id,
+    reason: hold.reason,
+    person: if custodian is :person(person) { person } else { none },
+    name: if custodian is :named(name) { name } else { none },
+    matter,
+    from,
+    through,
+    matched_people: state.people_matching(custodian),
+    placed: hold.placed,
+    released: hold.released,
+  }
+}
+
+type Reason = Text where 1 <= it.size <= 4_000
+
+data NewHold is Json {
+  reason: Reason,
+  person: PersonId?,
+  name: Name?,
+  matter: Matter?,
+  from: Date?,
+  through: Date?,
+}
+
+fn NewHold.scope(self) -> Scope {
+  custodian: Custodian = match (@person, @name) {
+    (some(_), some(_)) => fail error.bad_request("give a person or a name, but not both")
+    (some(id), none) => :person(id)
+    (none, some(name)) => :named(name)
+    (none, none) => :anyone
+  }
+
+  if custodian is :anyone and @matter is none {
+    fail error.bad_request("a hold needs a person, a name or a matter")
+  }
+
+  if @from is some(from) and @through is some(through) and through < from {
+    fail error.bad_request("the hold's dates end before they begin")
+  }
+
+  Scope {
+    custodian,
+    matter: @matter.map(typed => spelling.matter_key(typed)),
+    from: @from,
+    through: @through,
+  }
+}
+
+fn place(by: Counsel, request: Request, new: NewHold) -> Response {
+  scope = new.scope()
+  database.write(request, by.caller, (state, tx) => {
+    tx.allow_when_full()
+    if scope.custodian is :person(person) { _ = state.person(person) }
+    id = tx.new_id()
+    hold = Hold { scope, reason: new.reason, placed: stamp.of(tx) }
+    state.holds.insert(id, hold)
+    Created(view(state, id, hold)).respond()
+  })
+}
+
+fn list(_: Office, request: Request, wanted: Wanted) -> Page<HoldView> {
+  database.read(request, state => {
+    rows = state.holds.all()
+    paging.reply(rows.page(wanted.cursor, wanted.limit, (id, hold) => some(view(state, id, hold))))
+  })
+}
+
+fn show(_: Office, request: Request, id: Str) -> HoldView {
+  database.read(request, state => view(state, id, state.hold(id)))
+}
+
+fn release(by: Counsel, request: Request, id: Str) -> Response {
+  database.write(request, by.caller, (state, tx) => {
+    var hold = state.hold(id)
+    if hold.released is none { hold.released = stamp.of(tx) }
+    state.holds.put(id, hold)
+    http.json_of(200, view(state, id, hold))
+  })
+}
