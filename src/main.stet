@@ -11,12 +11,14 @@ import ./access
 import ./routes/people
 import ./routes/keys
 import ./routes/holds
+import ./routes/periods
 import ./state { database }
 
 fn add_routes(edit router: http.Router<Text>) {
   people.add_routes(edit router)
   keys.add_routes(edit router)
   holds.add_routes(edit router)
+  periods.add_routes(edit router)
   router.health("/healthz", () => true)
 }
 

@@ -5,6 +5,7 @@ import server/store
 import ./hold { Custodian, Hold }
 import ./key { Key }
 import ./person { Person }
+import ./retention { Period }
 import ./spelling { name_key }
 
 pub data PersonIndexes { name: store.Index<Text> }
@@ -19,6 +20,7 @@ pub type State {
   pub people: store.Table<Text, Person, store.InMemory, PersonIndexes> = store.Table(),
   pub keys: store.Table<Text, Key> = store.Table(),  // by the hash of the token
   pub holds: store.Table<Text, Hold> = store.Table(),
+  pub periods: store.Table<Text, Period> = store.Table(),
 }
 
 pub State is store.Tables
@@ -70,7 +72,7 @@ pub State is saved_state.Stored {
 
   fn rules(before: State, after: State, edit tx: Tx) {
     // A new table won't compile until it's listed here.
-    State { people, keys: _, holds } = after
+    State { people, keys: _, holds, periods } = after
 
     people_stay = people.all_changes(before.people, (_, old_row, new_row) => {
       was = old_row else return true
@@ -88,5 +90,8 @@ pub State is saved_state.Stored {
     })
 
     tx.guard_rule("a hold never changes, except that it's released once", holds_stay)
+
+    periods_stay = periods.all_changes(before.periods, (_, _, period) => period is not none)
+    tx.guard_rule("a retention period is never removed, since items name it", periods_stay)
   }
 }

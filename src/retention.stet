@@ -1,0 +1,22 @@
+// Retention periods: how long an item is kept when no hold covers it.
+import time { Date }
+import ./stamp { Stamp }
+
+pub type PeriodName = Text where 1 <= it.size <= 100
+
+// The upper limit is the length of the calendar, which makes a period permanent.
+pub type Months = Int where 0 <= it <= 120_000
+
+pub type Start = last_date | departure
+
+pub data Period { months: Months, counted_from: Start, set: Stamp }
+
+// Returns the day after the period's last day, or none if the calendar ends first.
+pub fn Period.erasable_from(self, last_date: Date, departed_on: Date) -> Date? {
+  start = match @counted_from {
+    :last_date => last_date
+    :departure => departed_on
+  }
+
+  (try start.plus_months(@months)).plus_days(1)
+}
