@@ -73,3 +73,14 @@ pub Counsel is verbs.Caller<Text> {
     Counsel { caller: by }
   }
 }
+
+// Someone who takes the inventory, and copies and erases what it lists.
+pub check Records { pub caller: SignedIn<Text> }
+
+pub Records is verbs.Caller<Text> {
+  checks = ["records"]
+  fn admit(take by: SignedIn<Text>, _given: (), edit _tx: NoDatabase) -> Records {
+    require_role(by, [:records])
+    Records { caller: by }
+  }
+}

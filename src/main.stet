@@ -12,6 +12,7 @@ import ./routes/people
 import ./routes/keys
 import ./routes/holds
 import ./routes/periods
+import ./routes/inventory
 import ./state { database }
 
 fn add_routes(edit router: http.Router<Text>) {
@@ -19,6 +20,7 @@ fn add_routes(edit router: http.Router<Text>) {
   keys.add_routes(edit router)
   holds.add_routes(edit router)
   periods.add_routes(edit router)
+  inventory.add_routes(edit router)
   router.health("/healthz", () => true)
 }
 

@@ -1,5 +1,5 @@
 // Helpers for the tests that run the real server on a simulated network, disk and clock.
-import json
+import json { Json }
 import server/scenarios { Reply, TestClient, as_user }
 import ./main
 
@@ -35,4 +35,56 @@ pub fn hire(id: Str, role: Str) -> TestClient {
 
 pub fn leave(id: Str) {
   expect admin().post("/people/{id}/departure", "").status() == 200
+}
+
+// The staff of a firm whose lawyer Jane Doe, formerly Jane Roe, has the id "jane". Its retention
+// periods are "none" and "seven-years".
+pub data Firm { counsel: TestClient, records: TestClient }
+
+pub fn Firm.new() -> Firm {
+  (counsel, records) = (hire("cora", "counsel"), hire("rita", "records"))
+  _ = records.post("/people", `{"id":"jane","name":"Jane Doe","former_names":["Jane Roe"]}`)
+  _ = counsel.put("/retention-periods/none", `{"months":0,"counted_from":"last_date"}`)
+  _ = counsel.put("/retention-periods/seven-years", `{"months":84,"counted_from":"last_date"}`)
+  Firm { counsel, records }
+}
+
+pub const digest = "9f86d081884c7d659a2feaa0c55ad015a3bf4f1b2b0b822cd15d6c15b0f00a08"
+
+pub data ItemBody is Json {
+  path: Text,
+  first_date: Text,
+  last_date: Text,
+  matters: List<Text>,
+  retention: Text,
+  sha256: Text,
+}
+
+pub fn item(
+  path: Str,
+  matters: [Text] = [],
+  retention: Str = "none",
+  first: Str = "2020-06-01",
+  last: Str = "2020-06-30",
+) -> ItemBody {
+  ItemBody { path, first_date: first, last_date: last, matters, retention, sha256: digest }
+}
+
+data ContainerBody is Json { path: Text, kind: Text }
+
+// Each container is a path and a kind.
+pub fn Firm.list(
+  self,
+  containers: [(Text, Text)],
+  items: List<ItemBody>,
+  owner: Str = "jane",
+) -> Reply {
+  bodies = containers.map(((path, kind)) => ContainerBody { path, kind })
+  batch = json.object().put("containers", bodies).put("items", items).finish()
+  @records.post("/people/{owner}/inventory", batch)
+}
+
+pub fn Firm.complete(self, path: Str, entries: Int, owner: Str = "jane") -> Reply {
+  body = json.object().put("path", path).put("entries", entries).finish()
+  @records.post("/people/{owner}/inventory/complete", body)
 }

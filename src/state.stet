@@ -2,11 +2,13 @@
 import error
 import server/saved_state { Tx }
 import server/store
+import ./entry { Entry }
 import ./hold { Custodian, Hold }
 import ./key { Key }
 import ./person { Person }
 import ./retention { Period }
 import ./spelling { name_key }
+import ./stamp { Stamp }
 
 pub data PersonIndexes { name: store.Index<Text> }
 
@@ -21,6 +23,10 @@ pub type State {
   pub keys: store.Table<Text, Key> = store.Table(),  // by the hash of the token
   pub holds: store.Table<Text, Hold> = store.Table(),
   pub periods: store.Table<Text, Period> = store.Table(),
+
+  // These are keyed by owner and path.
+  pub entries: store.Table<(Text, Text), Entry> = store.Table(),
+  pub completions: store.Table<(Text, Text), Stamp> = store.Table(),  // of top-level containers
 }
 
 pub State is store.Tables
@@ -33,6 +39,10 @@ pub fn State.person(self, id: Str) -> Person {
 
 pub fn State.hold(self, id: Str) -> Hold {
   @holds.get(id) else fail error.not_found("there is no such hold")
+}
+
+pub fn State.entry(self, owner: Str, path: Str) -> Entry {
+  @entries.get((owner, path)) else fail error.not_found("that isn't in the inventory")
 }
 
 // Returns the ids, in order, of the people that a hold is on, or none if it's on everybody.
@@ -72,7 +82,7 @@ pub State is saved_state.Stored {
 
   fn rules(before: State, after: State, edit tx: Tx) {
     // A new table won't compile until it's listed here.
-    State { people, keys: _, holds, periods } = after
+    State { people, keys: _, holds, periods, entries, completions: _ } = after
 
     people_stay = people.all_changes(before.people, (_, old_row, new_row) => {
       was = old_row else return true
@@ -93,5 +103,8 @@ pub State is saved_state.Stored {
 
     periods_stay = periods.all_changes(before.periods, (_, _, period) => period is not none)
     tx.guard_rule("a retention period is never removed, since items name it", periods_stay)
+
+    entries_stay = entries.all_changes(before.entries, (_, old_row, _) => old_row is none)
+    tx.guard_rule("an entry never changes", entries_stay)
   }
 }

@@ -1,0 +1,55 @@
+// Taking the inventory of a person's things.
+import error
+import ./entry { Entry }
+import ./paths
+import ./stamp { Stamp }
+import ./state { State }
+
+// Erasing a container checks all that's in it in one change, for which other writers wait.
+pub const max_entries = 100_000
+
+pub fn count_inside(state: State, owner: Str, container: Str) -> Int {
+  state.entries.count_prefix((owner, paths.inside(container)))
+}
+
+// Adds an entry to the inventory. Listing the same thing again changes nothing.
+pub fn add(edit state: State, owner: Str, path: Str, entry: Entry) {
+  if entry is :item(item) and not state.periods.has(item.retention) {
+    fail error.conflict("there is no such retention period", code: "unknown_period")
+  }
+
+  if state.entries.get((owner, path)) is some(listed) {
+    if listed == entry { return }
+    fail error.conflict("something else is listed there", code: "taken")
+  }
+
+  if paths.parent(path) is some(parent) {
+    if state.entries.get((owner, parent)) is not some(:container(_)) {
+      fail error.conflict("its container isn't listed", code: "no_container")
+    }
+  } else if entry is :item(_) {
+    fail error.bad_request("an item has to be in a container")
+  }
+
+  top = paths.top(path)
+  if count_inside(state, owner, top) >= max_entries {
+    fail error.conflict("a top-level container has at most {max_entries} entries", code: "too_many")
+  }
+
+  state.entries.insert((owner, path), entry)
+  state.completions.remove((owner, top))  // Whoever called it complete didn't know of this.
+}
+
+// Records that everything in a top-level container has been listed. Until then, it might only look
+// empty. That can't be known while its owner can still add to it.
+pub fn complete(edit state: State, owner: Str, top: Str, entries: Int, stamp: Stamp) {
+  _ = state.entry(owner, top)
+  error.check(paths.parent(top) is none, "that isn't a top-level container")
+  if state.is_employed(owner) { fail error.conflict("its owner hasn't left", code: "in_use") }
+  listed = count_inside(state, owner, top)
+  if listed != entries {
+    fail error.conflict("the inventory has {listed} entries in it", code: "wrong_count")
+  }
+
+  state.completions.put((owner, top), stamp)
+}

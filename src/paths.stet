@@ -1,0 +1,29 @@
+// A path names a container or an item among one person's things, as in "laptop/Acme/brief.docx".
+
+const max_depth = 32
+
+pub type EntryPath = Text
+  where is_valid(it), "must have up to 1,024 bytes and 32 parts, none of them empty, . or .."
+
+fn is_valid(path: Str) -> Bool {
+  path.size <= 1_024
+    and path.count("/") < max_depth
+    and path.split('/').all(part => part != "" and part != "." and part != "..")
+}
+
+// Returns the container that this is directly in, or none if it's a top-level container.
+pub fn parent(path: Str) -> Str? {
+  (before, after) = path.cut_last('/')
+  if after is none { none } else { before }
+}
+
+pub fn top(path: Str) -> Str { path.cut('/').0 }
+
+// What the paths of everything inside this container begin with.
+pub fn inside(container: Str) -> Text { container + "/" }
+
+expect parent("a/b/c") == "a/b" and parent("a") is none
+expect top("a/b/c") == "a" and top("a") == "a"
+
+expect is_valid("a/b.c")
+  and not is_valid(each("", "/a", "a/", "a//b", "a/../b", "a/".repeat(32) + "a"))

@@ -1,0 +1,80 @@
+// The routes that take a person's inventory.
+import error
+import json { Json }
+import time { Date }
+import server/http { Request, Response }
+import server/verbs { Verbs }
+import /src/access { Records }
+import /src/entry { Entry, Item, Kind, Sha256 }
+import /src/listing
+import /src/paths { EntryPath }
+import /src/retention { PeriodName }
+import /src/spelling { Matter }
+import /src/stamp
+import /src/state { database }
+
+pub fn add_routes(edit router: http.Router<Text>) {
+  router.with(http.Options { max_body: 8 << 20, cpu: 2s }, group => {
+    group.write("POST /people/:id/inventory", add)
+  })
+
+  router.write("POST /people/:id/inventory/complete", complete)
+}
+
+data NewContainer is Json { path: EntryPath, kind: Kind }
+
+type Matters = List<Matter> where it.size <= 20
+
+// `matters` has no default, since leaving it out by mistake would hide the item from their holds.
+data NewItem is Json {
+  path: EntryPath,
+  first_date: Date,
+  last_date: Date,
+  matters: Matters,
+  retention: PeriodName,
+  sha256: Sha256,
+} where first_date <= last_date, "its dates end before they begin"
+
+fn NewItem.item(self) -> Item {
+  var matters = @matters.map(typed => spelling.matter_key(typed)).sorted()
+  matters.dedup()
+  Item {
+    first_date: @first_date,
+    last_date: @last_date,
+    matters,
+    retention: @retention,
+    sha256: @sha256,
+  }
+}
+
+data Batch is Json { containers: List<NewContainer> = [], items: List<NewItem> = [] }
+  where containers.size + items.size <= 1_000, "a batch has at most 1,000 entries"
+
+// Returns the entries in the order of their paths, which puts each container before its contents.
+fn Batch.entries(self) -> List<(Text, Entry)> {
+  var entries = List<(Text, Entry)>()
+  for new in @containers { entries.push((new.path, :container(new.kind))) }
+  for new in @items { entries.push((new.path, :item(new.item()))) }
+  entries.sorted_by(((path, _)) => path[..])
+}
+
+fn add(by: Records, request: Request, id: Str, batch: Batch) -> Response {
+  entries = batch.entries()
+  database.write(request, by.caller, (state, _) => {
+    _ = state.person(id)
+    for (path, entry) in entries {
+      listing.add(edit state, id, path, entry) catch e { fail error.with_field(e, path) }
+    }
+
+    http.empty(204)
+  })
+}
+
+data Completion is Json { path: EntryPath, entries: Int }
+
+fn complete(by: Records, request: Request, id: Str, claimed: Completion) -> Response {
+  database.write(request, by.caller, (state, tx) => {
+    listing.complete(edit state, id, claimed.path, claimed.entries, stamp.of(tx))
+    http.empty(204)
+  })
+}
