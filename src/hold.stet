@@ -1,5 +1,6 @@
 // Legal holds, and what each one covers.
 import time { Date }
+import ./entry { Item }
 import ./person { Person }
 import ./spelling { name_key }
 import ./stamp { Stamp }
@@ -20,4 +21,12 @@ pub fn Scope.applies_to(self, id: Str, person: Person) -> Bool {
     :person(held_id) => held_id == id
     :named(held_name) => person.names.any(name => name_key(name) == name_key(held_name))
   }
+}
+
+// Whether the item matches the matter and the dates, leaving aside whose it is.
+pub fn Scope.reaches(self, item: Item) -> Bool {
+  if @matter is some(matter) and not item.matters.has(matter) { return false }
+  if @from is some(from) and item.last_date < from { return false }
+  if @through is some(through) and through < item.first_date { return false }
+  true
 }

@@ -7,6 +7,9 @@ pub type PageSize = Int where 1 <= it <= 1_000
 
 pub const default_size = 100
 
+// For a list that may look at much of the inventory to fill one page.
+pub const long_read = http.Options { time_limit: 120s }
+
 pub data Wanted is http.Query { cursor: Text = "", limit: PageSize = default_size }
 
 // `next` is the cursor for the following page, and is null on the last one.

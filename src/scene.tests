@@ -88,3 +88,21 @@ pub fn Firm.complete(self, path: Str, entries: Int, owner: Str = "jane") -> Repl
   body = json.object().put("path", path).put("entries", entries).finish()
   @records.post("/people/{owner}/inventory/complete", body)
 }
+
+// Jane leaves, and these items are all that's on her device "pc".
+pub fn Firm.leave_behind(self, items: List<ItemBody>) {
+  leave("jane")
+  expect @list([("pc", "device")], items).status() == 204
+  expect @complete("pc", items.size).status() == 204
+}
+
+pub fn Firm.entry(self, path: Str) -> Reply { @records.get("/people/jane/entry?path={path}") }
+
+pub fn Firm.status(self, path: Str) -> Text { @entry(path).text_at("status") }
+
+// Places a hold with these JSON members, and returns its id.
+pub fn Firm.hold(self, scope: Str) -> Text {
+  @counsel.post("/holds", "\{\"reason\":\"a court order\",{scope}}").text_at("id")
+}
+
+pub fn Firm.release(self, hold: Str) -> Reply { @counsel.post("/holds/{hold}/release", "") }

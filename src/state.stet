@@ -18,10 +18,28 @@ pub PersonIndexes is store.Indexes<Text, Person> {
   }
 }
 
+// Each active hold is in exactly one of these.
+pub data HoldIndexes {
+  person: store.Index<Text>,
+  name: store.Index<Text>,
+  matter: store.Index<Text>,
+}
+
+pub HoldIndexes is store.Indexes<Text, Hold> {
+  fn add_keys(edit self, _id: Text, hold: Hold) {
+    if hold.released is not none { return }
+    match hold.scope.custodian {
+      :person(id) => @person.add(id)
+      :named(name) => @name.add(name_key(name))
+      :anyone => if hold.scope.matter is some(matter) { @matter.add(matter) }
+    }
+  }
+}
+
 pub type State {
   pub people: store.Table<Text, Person, store.InMemory, PersonIndexes> = store.Table(),
   pub keys: store.Table<Text, Key> = store.Table(),  // by the hash of the token
-  pub holds: store.Table<Text, Hold> = store.Table(),
+  pub holds: store.Table<Text, Hold, store.InMemory, HoldIndexes> = store.Table(),
   pub periods: store.Table<Text, Period> = store.Table(),
 
   // These are keyed by owner and path.

@@ -1,12 +1,15 @@
-// The routes that take a person's inventory.
+// The routes that take a person's inventory, and show what is to become of each entry.
 import error
 import json { Json }
 import time { Date }
 import server/http { Request, Response }
 import server/verbs { Verbs }
-import /src/access { Records }
+import /src/access { Office, Records }
+import /src/clearance { Estate }
 import /src/entry { Entry, Item, Kind, Sha256 }
+import /src/entry_view { EntryView }
 import /src/listing
+import /src/paging { Page, Wanted }
 import /src/paths { EntryPath }
 import /src/retention { PeriodName }
 import /src/spelling { Matter }
@@ -19,6 +22,8 @@ pub fn add_routes(edit router: http.Router<Text>) {
   })
 
   router.write("POST /people/:id/inventory/complete", complete)
+  router.read("GET /people/:id/entry", show)
+  router.with(paging.long_read, group => group.read("GET /people/:id/inventory", list))
 }
 
 data NewContainer is Json { path: EntryPath, kind: Kind }
@@ -76,5 +81,26 @@ fn complete(by: Records, request: Request, id: Str, claimed: Completion) -> Resp
   database.write(request, by.caller, (state, tx) => {
     listing.complete(edit state, id, claimed.path, claimed.entries, stamp.of(tx))
     http.empty(204)
+  })
+}
+
+data At is http.Query { path: EntryPath }
+
+fn show(_: Office, request: Request, id: Str, at: At) -> EntryView {
+  today = time.date(Clock.now())
+  database.read(request, state => {
+    entry_view.of(Estate(state, id), at.path, state.entry(id, at.path), today)
+  })
+}
+
+fn list(_: Office, request: Request, id: Str, wanted: Wanted) -> Page<EntryView> {
+  today = time.date(Clock.now())
+  database.read(request, state => {
+    estate = Estate(state, id)
+    paging.reply(
+      state.entries.all().under(id).page(wanted.cursor, wanted.limit, ((_, path), entry) => {
+        some(entry_view.of(estate, path, entry, today))
+      })
+    )
   })
 }

@@ -1,0 +1,67 @@
+// What may be erased, and when. Verdicts are worked out from the stored facts whenever they're
+// asked for, and never saved, so a new hold or a newly found name counts at once.
+import time { Date }
+import ./entry { Item }
+import ./hold { Hold }
+import ./paths
+import ./spelling { name_key }
+import ./state { State }
+
+// `retained` has the first day on which it may be erased, or none if that day never comes.
+pub type Verdict = in_use | listing_incomplete | held | retained(Date?) | cleared
+
+// One person's things, with what applies to all of them looked up once.
+pub type Estate {
+  state: read State,
+  pub readonly owner: Text,
+  departed_on: Date?,
+  personal_holds: List<(Text, Hold)>,  // the active ones on the owner's id or any of their names
+}
+
+pub fn Estate.new(state: State, owner: Str) -> Estate {
+  person = state.person(owner)
+  var personal_holds = state.holds.all_with_key(it => it.person, owner).to_list()
+  for name in person.names {
+    personal_holds.append(state.holds.all_with_key(it => it.name, name_key(name)).to_list())
+  }
+
+  Estate {
+    state,
+    owner,
+    departed_on: person.departed.map(left => time.date(left.at)),
+    personal_holds,
+  }
+}
+
+pub fn Estate.is_held(self, item: Item) -> Bool {
+  @personal_holds.any(((_, hold)) => hold.scope.reaches(item))
+    or item.matters.any(
+      matter => @matter_holds(matter).any(((_, hold)) => hold.scope.reaches(item))
+    )
+}
+
+// Returns the ids of the active holds that cover the item.
+pub fn Estate.holds_on(self, item: Item) -> List<Text> {
+  holds = @personal_holds + item.matters.flat_map(matter => @matter_holds(matter))
+  var ids = holds.filter(((_, hold)) => hold.scope.reaches(item)).map(((id, _)) => id).sorted()
+  ids.dedup()  // Two of the owner's names may find the same hold.
+  ids
+}
+
+// Returns the active holds that are on this matter whoever the owner is.
+fn Estate.matter_holds(self, matter: Str) -> List<(Text, Hold)> {
+  @state.holds.all_with_key(it => it.matter, matter).to_list()
+}
+
+pub fn Estate.verdict(self, path: Str, item: Item, today: Date) -> Verdict {
+  departed_on = @departed_on else return :in_use
+  if not @state.completions.has((@owner, paths.top(path))) { return :listing_incomplete }
+  @item_verdict(item, departed_on, today)
+}
+
+fn Estate.item_verdict(self, item: Item, departed_on: Date, today: Date) -> Verdict {
+  if @is_held(item) { return :held }
+  period = @state.periods.get(item.retention) else panic("an item's retention period is stored")
+  day = period.erasable_from(item.last_date, departed_on) else return :retained(none)
+  if today < day { :retained(day) } else { :cleared }
+}

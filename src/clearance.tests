@@ -1,0 +1,72 @@
+import server/scenarios { day, move_clock }
+import ./scene { Firm, add_person, item, leave, with_server }
+
+with scenarios
+
+test "nothing is cleared until its owner has left and its listing is complete" {
+  with_server(() => {
+    firm = Firm()
+    _ = firm.list([("pc", "device")], [item("pc/a")])
+    expect firm.status("pc/a") == "in_use"
+    leave("jane")
+    expect firm.status("pc/a") == "listing_incomplete"
+    _ = firm.complete("pc", 1)
+    expect firm.status("pc/a") == "cleared"
+    _ = firm.list([], [item("pc/b")])
+    expect firm.status("pc/a") == "listing_incomplete"
+  })
+}
+
+test "an item is retained through its period's last day" {
+  with_server(() => {
+    firm = Firm()
+    old_file = item("pc/a", retention: "seven-years", first: "2020-01-01", last: "2020-03-01")
+    firm.leave_behind([old_file, item("pc/b", last: "9999-12-31")])
+    expect firm.status("pc/a") == "retained"
+    expect firm.entry("pc/a").text_at("erasable_from") == "2027-03-02"
+    move_clock(day)
+    expect firm.status("pc/a") == "cleared" and firm.status("pc/b") == "retained"
+  })
+}
+
+// The item is Jane's, belongs to two matters, and runs from 2020-06-01 to 2020-06-30.
+test "a hold covers what matches its person, its matter and its dates" {
+  with_server(() => {
+    firm = Firm()
+    add_person("bo", "Bo Roe")
+    firm.leave_behind([item("pc/a", ["Acme", "Zenith"])])
+    for (scope, status) in [
+      (`"person":"jane"`, "held"),
+      (`"person":"bo"`, "cleared"),
+      (`"name":"Jane Doe"`, "held"),
+      (`"name":"ROE, Jane"`, "held"),
+      (`"name":"Bo Roe"`, "cleared"),
+      (`"matter":" zenith"`, "held"),
+      (`"matter":"other"`, "cleared"),
+      (`"name":"Jane Roe","matter":"ACME"`, "held"),
+      (`"name":"Jane Roe","matter":"other"`, "cleared"),
+      (`"person":"bo","matter":"acme"`, "cleared"),
+      (`"matter":"acme","from":"2020-06-30"`, "held"),
+      (`"matter":"acme","from":"2020-07-01"`, "cleared"),
+      (`"person":"jane","through":"2020-06-01"`, "held"),
+      (`"person":"jane","through":"2020-05-31"`, "cleared"),
+      (`"person":"jane","from":"2020-06-10","through":"2020-06-10"`, "held"),
+    ] {
+      hold = firm.hold(scope)
+      expect (scope, firm.status("pc/a")) == (scope, status)
+      _ = firm.release(hold)
+    }
+  })
+}
+
+test "a name that comes to light takes back a clearance" {
+  with_server(() => {
+    firm = Firm()
+    firm.leave_behind([item("pc/a")])
+    hold = firm.hold(`"name":"Jane Poe"`)
+    expect firm.status("pc/a") == "cleared"
+    _ = firm.records.post("/people/jane/names", `{"name":"Jane Poe"}`)
+    _ = firm.records.post("/people/jane/names", `{"name":"Jane Poé"}`)
+    expect firm.status("pc/a") == "held" and firm.entry("pc/a").json_at("holds") == "[\"{hold}\"]"
+  })
+}
