@@ -1,7 +1,7 @@
 // What may be erased, and when. Verdicts are worked out from the stored facts whenever they're
 // asked for, and never saved, so a new hold or a newly found name counts at once.
 import time { Date }
-import ./entry { Item }
+import ./entry { ConfirmedCopy, Entry, Item }
 import ./hold { Hold }
 import ./paths
 import ./spelling { name_key }
@@ -53,10 +53,13 @@ fn Estate.matter_holds(self, matter: Str) -> List<(Text, Hold)> {
   @state.holds.all_with_key(it => it.matter, matter).to_list()
 }
 
-pub fn Estate.verdict(self, path: Str, item: Item, today: Date) -> Verdict {
+pub fn Estate.verdict(self, path: Str, entry: Entry, today: Date) -> Verdict {
   departed_on = @departed_on else return :in_use
   if not @state.completions.has((@owner, paths.top(path))) { return :listing_incomplete }
-  @item_verdict(item, departed_on, today)
+  match entry {
+    :item(item) => @item_verdict(item, departed_on, today)
+    :container(_) => @container_verdict(path, departed_on, today)
+  }
 }
 
 fn Estate.item_verdict(self, item: Item, departed_on: Date, today: Date) -> Verdict {
@@ -65,3 +68,28 @@ fn Estate.item_verdict(self, item: Item, departed_on: Date, today: Date) -> Verd
   day = period.erasable_from(item.last_date, departed_on) else return :retained(none)
   if today < day { :retained(day) } else { :cleared }
 }
+
+// A container waits for each item in it, at any depth, that would be lost with it.
+fn Estate.container_verdict(self, path: Str, departed_on: Date, today: Date) -> Verdict {
+  var verdict: Verdict = :cleared
+  for row in @state.entries.all().with_prefix((@owner, paths.inside(path))) {
+    :item(item) = row.value() else continue
+    if @state.copies.has(row.key()) { continue }
+    verdict = longer_wait(verdict, @item_verdict(item, departed_on, today))
+    if verdict is :held { break }
+  }
+
+  verdict
+}
+
+fn longer_wait(a: Verdict, b: Verdict) -> Verdict {
+  claim (result is :cleared) == (a is :cleared and b is :cleared)
+
+  match (a, b) {
+    (:retained(some(a_day)), :retained(some(b_day))) => if a_day < b_day { b } else { a }
+    (:cleared, _) | (_, :held) | (:retained(_), :retained(none)) => b
+    else => a
+  }
+}
+
+pub fn Estate.copy_of(self, path: Str) -> ConfirmedCopy? { @state.copies.get((@owner, path)) }

@@ -1,9 +1,15 @@
 // What the inventory lists. It describes things that are kept elsewhere, and has no contents.
+import json { Json }
 import time { Date }
+import ./stamp { Stamp }
 
 pub type Entry = container(Kind) | item(Item)
 
 pub type Kind = mailbox | folder | device
+
+pub fn Entry.kind_name(self) -> Text {
+  if self is :container(kind) { kind.name } else { "item" }
+}
 
 pub type Sha256 = Text
   where it.size == 64 and it.bytes.all(byte => byte is '0'..='9' | 'a'..='f'),
@@ -17,3 +23,9 @@ pub data Item {
   retention: Text,  // the name of its retention period
   sha256: Sha256,
 } where first_date <= last_date
+
+// Where a copy is, in the words of whoever made it. It has to be outside the inventory.
+pub type Location = Text where 1 <= it.size <= 2_000
+
+// A copy of an item, which was read back and had the item's digest.
+pub data ConfirmedCopy is Json { location: Location, confirmed: Stamp }

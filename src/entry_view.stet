@@ -2,21 +2,26 @@
 import json { Json }
 import time { Date }
 import ./clearance { Estate, Verdict }
-import ./entry { Entry }
+import ./entry { ConfirmedCopy, Entry }
 
-pub data EntryView is Json {
+pub data EntryView {
   person: Text,
   path: Text,
   kind: Text,
-  status: Text? = none,
-  erasable_from: Date? = none,
+  status: Text,
+  erasable_from: Date?,
+
+  // Only an item has these.
   holds: List<Text>? = none,
   first_date: Date? = none,
   last_date: Date? = none,
   matters: List<Text>? = none,
   retention: Text? = none,
   sha256: Text? = none,
+  confirmed_copy: ConfirmedCopy? = none,
 }
+
+pub EntryView is Json { confirmed_copy as "copy" }
 
 pub table status(verdict: Verdict) -> Str {
   :in_use             => "in_use"
@@ -27,23 +32,24 @@ pub table status(verdict: Verdict) -> Str {
 }
 
 pub fn of(estate: Estate, path: Str, entry: Entry, today: Date) -> EntryView {
-  match entry {
-    :container(kind) => EntryView { person: estate.owner, path, kind: kind.name }
-    :item(item) => {
-      verdict = estate.verdict(path, item, today)
-      EntryView {
-        person: estate.owner,
-        path,
-        kind: "item",
-        status: status(verdict),
-        erasable_from: if verdict is :retained(day) { day } else { none },
-        holds: estate.holds_on(item),
-        first_date: item.first_date,
-        last_date: item.last_date,
-        matters: item.matters,
-        retention: item.retention,
-        sha256: item.sha256,
-      }
-    }
+  verdict = estate.verdict(path, entry, today)
+  var view = EntryView {
+    person: estate.owner,
+    path,
+    kind: entry.kind_name(),
+    status: status(verdict),
+    erasable_from: if verdict is :retained(day) { day } else { none },
   }
+
+  if entry is :item(item) {
+    view.holds = estate.holds_on(item)
+    view.first_date = item.first_date
+    view.last_date = item.last_date
+    view.matters = item.matters
+    view.retention = item.retention
+    view.sha256 = item.sha256
+    view.confirmed_copy = estate.copy_of(path)
+  }
+
+  view
 }

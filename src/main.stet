@@ -13,6 +13,7 @@ import ./routes/keys
 import ./routes/holds
 import ./routes/periods
 import ./routes/inventory
+import ./routes/copies
 import ./state { database }
 
 fn add_routes(edit router: http.Router<Text>) {
@@ -21,6 +22,7 @@ fn add_routes(edit router: http.Router<Text>) {
   holds.add_routes(edit router)
   periods.add_routes(edit router)
   inventory.add_routes(edit router)
+  copies.add_routes(edit router)
   router.health("/healthz", () => true)
 }
 

@@ -106,3 +106,10 @@ pub fn Firm.hold(self, scope: Str) -> Text {
 }
 
 pub fn Firm.release(self, hold: Str) -> Reply { @counsel.post("/holds/{hold}/release", "") }
+
+data CopyBody is Json { path: Text, location: Text, sha256: Text }
+
+pub fn Firm.confirm_copy(self, path: Str, sha256: Str = digest) -> Reply {
+  copies: List<CopyBody> = [CopyBody { path, location: "vault:{path}", sha256 }]
+  @records.post("/people/jane/copies", json.object().put("copies", copies).finish())
+}

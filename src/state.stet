@@ -2,7 +2,7 @@
 import error
 import server/saved_state { Tx }
 import server/store
-import ./entry { Entry }
+import ./entry { ConfirmedCopy, Entry }
 import ./hold { Custodian, Hold }
 import ./key { Key }
 import ./person { Person }
@@ -45,6 +45,7 @@ pub type State {
   // These are keyed by owner and path.
   pub entries: store.Table<(Text, Text), Entry> = store.Table(),
   pub completions: store.Table<(Text, Text), Stamp> = store.Table(),  // of top-level containers
+  pub copies: store.Table<(Text, Text), ConfirmedCopy> = store.Table(),
 }
 
 pub State is store.Tables
@@ -100,7 +101,7 @@ pub State is saved_state.Stored {
 
   fn rules(before: State, after: State, edit tx: Tx) {
     // A new table won't compile until it's listed here.
-    State { people, keys: _, holds, periods, entries, completions: _ } = after
+    State { people, keys: _, holds, periods, entries, completions: _, copies: _ } = after
 
     people_stay = people.all_changes(before.people, (_, old_row, new_row) => {
       was = old_row else return true

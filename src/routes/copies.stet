@@ -1,0 +1,65 @@
+// The routes that record which items have been copied to somewhere safe.
+import error
+import json { Json }
+import server/http { Request, Response }
+import server/verbs { Verbs }
+import /src/access { Records }
+import /src/entry { ConfirmedCopy, Item, Location, Sha256 }
+import /src/paths { EntryPath }
+import /src/stamp
+import /src/state { database, State }
+
+pub fn add_routes(edit router: http.Router<Text>) {
+  router.with(http.Options { max_body: 8 << 20, cpu: 2s }, group => {
+    group.write("POST /people/:id/copies", confirm)
+  })
+
+  router.write("POST /people/:id/copies/withdraw", withdraw)
+}
+
+fn original(state: State, owner: Str, path: Str) -> Item {
+  :item(item) = state.entry(owner, path) else fail error.bad_request("only an item has a copy")
+  item
+}
+
+// `sha256` is the digest of what was read back from the copy.
+data NewCopy is Json { path: EntryPath, location: Location, sha256: Sha256 }
+
+data Batch is Json { copies: List<NewCopy> }
+  where copies.size <= 1_000, "a batch has at most 1,000 copies"
+
+fn confirm(by: Records, request: Request, id: Str, batch: Batch) -> Response {
+  database.write(request, by.caller, (state, tx) => {
+    for new in batch.copies {
+      add(edit state, id, new, stamp.of(tx)) catch e { fail error.with_field(e, new.path) }
+    }
+
+    http.empty(204)
+  })
+}
+
+fn add(edit state: State, owner: Str, new: NewCopy, confirmed: stamp.Stamp) {
+  if original(state, owner, new.path).sha256 != new.sha256 {
+    fail error.conflict("the copy differs from the original", code: "wrong_digest")
+  }
+
+  // A copy that was replaced here would be on no erasure list.
+  if state.copies.get((owner, new.path)) is some(known) {
+    if known.location == new.location { return }
+    fail error.conflict("it has a copy elsewhere", code: "already_copied")
+  }
+
+  state.copies.insert((owner, new.path), ConfirmedCopy { location: new.location, confirmed })
+}
+
+data Withdrawal is Json { path: EntryPath }
+
+// For a copy that turns out to be lost or damaged. Its item blocks its containers again.
+fn withdraw(by: Records, request: Request, id: Str, lost: Withdrawal) -> Response {
+  database.write(request, by.caller, (state, tx) => {
+    tx.allow_when_full()
+    _ = original(state, id, lost.path)
+    state.copies.remove((id, lost.path))
+    http.empty(204)
+  })
+}
