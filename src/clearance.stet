@@ -5,10 +5,11 @@ import ./entry { ConfirmedCopy, Entry, Item }
 import ./hold { Hold }
 import ./paths
 import ./spelling { name_key }
+import ./stamp { Stamp }
 import ./state { State }
 
 // `retained` has the first day on which it may be erased, or none if that day never comes.
-pub type Verdict = in_use | listing_incomplete | held | retained(Date?) | cleared
+pub type Verdict = erased | in_use | listing_incomplete | held | retained(Date?) | cleared
 
 // One person's things, with what applies to all of them looked up once.
 pub type Estate {
@@ -19,7 +20,7 @@ pub type Estate {
 }
 
 pub fn Estate.new(state: State, owner: Str) -> Estate {
-  person = state.person(owner)
+  person = state.people.get(owner) else panic("an estate's owner is registered")
   var personal_holds = state.holds.all_with_key(it => it.person, owner).to_list()
   for name in person.names {
     personal_holds.append(state.holds.all_with_key(it => it.name, name_key(name)).to_list())
@@ -54,6 +55,7 @@ fn Estate.matter_holds(self, matter: Str) -> List<(Text, Hold)> {
 }
 
 pub fn Estate.verdict(self, path: Str, entry: Entry, today: Date) -> Verdict {
+  if @state.is_erased(@owner, path) { return :erased }
   departed_on = @departed_on else return :in_use
   if not @state.completions.has((@owner, paths.top(path))) { return :listing_incomplete }
   match entry {
@@ -75,7 +77,8 @@ fn Estate.container_verdict(self, path: Str, departed_on: Date, today: Date) -> 
   for row in @state.entries.all().with_prefix((@owner, paths.inside(path))) {
     :item(item) = row.value() else continue
     if @state.copies.has(row.key()) { continue }
-    verdict = longer_wait(verdict, @item_verdict(item, departed_on, today))
+    wait = longer_wait(verdict, @item_verdict(item, departed_on, today))
+    if wait != verdict and not @state.is_erased(@owner, row.key().1) { verdict = wait }
     if verdict is :held { break }
   }
 
@@ -93,3 +96,5 @@ fn longer_wait(a: Verdict, b: Verdict) -> Verdict {
 }
 
 pub fn Estate.copy_of(self, path: Str) -> ConfirmedCopy? { @state.copies.get((@owner, path)) }
+
+pub fn Estate.original_erasure(self, path: Str) -> Stamp? { @state.original_erasure(@owner, path) }

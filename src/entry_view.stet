@@ -3,6 +3,7 @@ import json { Json }
 import time { Date }
 import ./clearance { Estate, Verdict }
 import ./entry { ConfirmedCopy, Entry }
+import ./stamp { Stamp }
 
 pub data EntryView {
   person: Text,
@@ -10,6 +11,7 @@ pub data EntryView {
   kind: Text,
   status: Text,
   erasable_from: Date?,
+  original_erased: Stamp?,  // If its status isn't "erased" too, only its copy is left.
 
   // Only an item has these.
   holds: List<Text>? = none,
@@ -23,7 +25,8 @@ pub data EntryView {
 
 pub EntryView is Json { confirmed_copy as "copy" }
 
-pub table status(verdict: Verdict) -> Str {
+pub table status(verdict: Verdict) -> Literal {
+  :erased             => "erased"
   :in_use             => "in_use"
   :listing_incomplete => "listing_incomplete"
   :held               => "held"
@@ -39,6 +42,7 @@ pub fn of(estate: Estate, path: Str, entry: Entry, today: Date) -> EntryView {
     kind: entry.kind_name(),
     status: status(verdict),
     erasable_from: if verdict is :retained(day) { day } else { none },
+    original_erased: estate.original_erasure(path),
   }
 
   if entry is :item(item) {

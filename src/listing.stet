@@ -27,6 +27,10 @@ pub fn add(edit state: State, owner: Str, path: Str, entry: Entry) {
     if state.entries.get((owner, parent)) is not some(:container(_)) {
       fail error.conflict("its container isn't listed", code: "no_container")
     }
+
+    if state.is_erased(owner, parent) {
+      fail error.conflict("its container is erased", code: "erased")
+    }
   } else if entry is :item(_) {
     fail error.bad_request("an item has to be in a container")
   }

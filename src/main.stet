@@ -14,6 +14,7 @@ import ./routes/holds
 import ./routes/periods
 import ./routes/inventory
 import ./routes/copies
+import ./routes/erasures
 import ./state { database }
 
 fn add_routes(edit router: http.Router<Text>) {
@@ -23,6 +24,7 @@ fn add_routes(edit router: http.Router<Text>) {
   periods.add_routes(edit router)
   inventory.add_routes(edit router)
   copies.add_routes(edit router)
+  erasures.add_routes(edit router)
   router.health("/healthz", () => true)
 }
 

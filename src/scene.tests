@@ -113,3 +113,7 @@ pub fn Firm.confirm_copy(self, path: Str, sha256: Str = digest) -> Reply {
   copies: List<CopyBody> = [CopyBody { path, location: "vault:{path}", sha256 }]
   @records.post("/people/jane/copies", json.object().put("copies", copies).finish())
 }
+
+pub fn Firm.erase(self, paths: List<Text>) -> Reply {
+  @records.post("/people/jane/erasures", json.object().put("paths", paths).finish())
+}

@@ -1,10 +1,13 @@
 // The stored data, and the rules that every change to it has to pass.
 import error
+import time
 import server/saved_state { Tx }
 import server/store
+import ./clearance { Estate }
 import ./entry { ConfirmedCopy, Entry }
 import ./hold { Custodian, Hold }
 import ./key { Key }
+import ./paths
 import ./person { Person }
 import ./retention { Period }
 import ./spelling { name_key }
@@ -46,6 +49,9 @@ pub type State {
   pub entries: store.Table<(Text, Text), Entry> = store.Table(),
   pub completions: store.Table<(Text, Text), Stamp> = store.Table(),  // of top-level containers
   pub copies: store.Table<(Text, Text), ConfirmedCopy> = store.Table(),
+
+  // Erasing a container makes one row here, which stands for all that was in it.
+  pub erasures: store.Table<(Text, Text), Stamp> = store.Table(),
 }
 
 pub State is store.Tables
@@ -62,6 +68,21 @@ pub fn State.hold(self, id: Str) -> Hold {
 
 pub fn State.entry(self, owner: Str, path: Str) -> Entry {
   @entries.get((owner, path)) else fail error.not_found("that isn't in the inventory")
+}
+
+// Returns when what was at this path was erased, by itself or with a container around it.
+pub fn State.original_erasure(self, owner: Str, path: Str) -> Stamp? {
+  var around = path
+  loop {
+    if @erasures.get((owner, around)) is some(erasure) { return erasure }
+    around = try paths.parent(around)
+  }
+}
+
+// Whether nothing is left of an entry. A copy goes only when its item is erased by its own path.
+pub fn State.is_erased(self, owner: Str, path: Str) -> Bool {
+  if @copies.has((owner, path)) { return @erasures.has((owner, path)) }
+  @original_erasure(owner, path) is not none
 }
 
 // Returns the ids, in order, of the people that a hold is on, or none if it's on everybody.
@@ -101,7 +122,7 @@ pub State is saved_state.Stored {
 
   fn rules(before: State, after: State, edit tx: Tx) {
     // A new table won't compile until it's listed here.
-    State { people, keys: _, holds, periods, entries, completions: _, copies: _ } = after
+    State { people, keys: _, holds, periods, entries, completions: _, copies, erasures } = after
 
     people_stay = people.all_changes(before.people, (_, old_row, new_row) => {
       was = old_row else return true
@@ -125,5 +146,19 @@ pub State is saved_state.Stored {
 
     entries_stay = entries.all_changes(before.entries, (_, old_row, _) => old_row is none)
     tx.guard_rule("an entry never changes", entries_stay)
+
+    copies_stay = copies.all_changes(before.copies, ((owner, path), old_row, new_row) => {
+      (old_row is not none and new_row is not none) or after.original_erasure(owner, path) is none
+    })
+
+    tx.guard_rule("a copy is neither made nor withdrawn once its original is gone", copies_stay)
+
+    today = time.date(tx.now)
+    only_cleared = erasures.all_changes(before.erasures, ((owner, path), old_row, _) => {
+      entry = before.entries.get((owner, path)) else return false
+      old_row is none and Estate(before, owner).verdict(path, entry, today) is :cleared
+    })
+
+    tx.guard_rule("only what is cleared is erased, and that record stays", only_cleared)
   }
 }

@@ -23,7 +23,7 @@ fn original(state: State, owner: Str, path: Str) -> Item {
 }
 
 // `sha256` is the digest of what was read back from the copy.
-data NewCopy is Json { path: EntryPath, location: Location, sha256: Sha256 }
+data NewCopy is Json { path: EntryPath, location: Location, sha256: Sha256, moved_from: Location? }
 
 data Batch is Json { copies: List<NewCopy> }
   where copies.size <= 1_000, "a batch has at most 1,000 copies"
@@ -43,13 +43,18 @@ fn add(edit state: State, owner: Str, new: NewCopy, confirmed: stamp.Stamp) {
     fail error.conflict("the copy differs from the original", code: "wrong_digest")
   }
 
-  // A copy that was replaced here would be on no erasure list.
-  if state.copies.get((owner, new.path)) is some(known) {
-    if known.location == new.location { return }
-    fail error.conflict("it has a copy elsewhere", code: "already_copied")
+  // A copy that was just replaced here would be on no erasure list.
+  known = state.copies.get((owner, new.path))
+  if known?.location == new.location { return }
+  if known?.location != new.moved_from {
+    fail error.conflict(
+      "moved_from has to say where its copy was, if it has one",
+      code: "other_copy",
+    )
   }
 
-  state.copies.insert((owner, new.path), ConfirmedCopy { location: new.location, confirmed })
+  if state.is_erased(owner, new.path) { fail error.conflict("it's erased", code: "erased") }
+  state.copies.put((owner, new.path), ConfirmedCopy { location: new.location, confirmed })
 }
 
 data Withdrawal is Json { path: EntryPath }
@@ -59,6 +64,10 @@ fn withdraw(by: Records, request: Request, id: Str, lost: Withdrawal) -> Respons
   database.write(request, by.caller, (state, tx) => {
     tx.allow_when_full()
     _ = original(state, id, lost.path)
+    if state.original_erasure(id, lost.path) is not none {
+      fail error.conflict("its original is erased", code: "erased")
+    }
+
     state.copies.remove((id, lost.path))
     http.empty(204)
   })

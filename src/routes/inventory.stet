@@ -89,13 +89,15 @@ data At is http.Query { path: EntryPath }
 fn show(_: Office, request: Request, id: Str, at: At) -> EntryView {
   today = time.date(Clock.now())
   database.read(request, state => {
-    entry_view.of(Estate(state, id), at.path, state.entry(id, at.path), today)
+    entry = state.entry(id, at.path)
+    entry_view.of(Estate(state, id), at.path, entry, today)
   })
 }
 
 fn list(_: Office, request: Request, id: Str, wanted: Wanted) -> Page<EntryView> {
   today = time.date(Clock.now())
   database.read(request, state => {
+    _ = state.person(id)
     estate = Estate(state, id)
     paging.reply(
       state.entries.all().under(id).page(wanted.cursor, wanted.limit, ((_, path), entry) => {

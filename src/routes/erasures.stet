@@ -1,0 +1,42 @@
+// The routes that the firm's eraser uses.
+import error
+import json { Json }
+import time
+import server/http { Request, Response }
+import server/verbs { Verbs }
+import /src/access { Records }
+import /src/clearance { Estate }
+import /src/entry_view
+import /src/paths { EntryPath }
+import /src/stamp
+import /src/state { database }
+
+pub fn add_routes(edit router: http.Router<Text>) {
+  router.with(http.Options { max_body: 2 << 20, cpu: 10s }, group => {
+    group.write("POST /people/:id/erasures", record)
+  })
+}
+
+data Batch is Json { paths: List<EntryPath> }
+  where paths.size <= 1_000, "a batch has at most 1,000 paths"
+
+// The eraser calls this just before it erases, and goes ahead only if it succeeds. So a repeat is
+// refused too: a hold may have come since the first.
+fn record(by: Records, request: Request, id: Str, batch: Batch) -> Response {
+  wanted = Set.of(batch.paths)
+  database.write(request, by.caller, (state, tx) => {
+    _ = state.person(id)
+    estate = Estate(state, id)
+    for path in wanted {
+      entry = state.entry(id, path) catch e { fail error.with_field(e, path) }
+      verdict = estate.verdict(path, entry, time.date(tx.now))
+      if verdict is not :cleared {
+        refusal = error.conflict("its status is {entry_view.status(verdict)}", code: "not_cleared")
+        fail error.with_field(refusal, path)
+      }
+    }
+
+    for path in wanted { state.erasures.insert((id, path), stamp.of(tx)) }
+    http.empty(204)
+  })
+}

@@ -1,0 +1,72 @@
+import tasks
+import server/scenarios
+import /src/scene { Firm, digest, item, leave, with_server }
+
+with scenarios
+
+test "nothing in a batch is erased unless all of it is cleared" {
+  with_server(() => {
+    firm = Firm()
+    firm.leave_behind([item("pc/a", ["acme"]), item("pc/b")])
+    _ = firm.hold(`"matter":"acme"`)
+    expect firm.erase(["pc/b", "pc/a"]).text_at("message") == "pc/a: its status is held"
+    expect firm.erase(["pc"]).status() == 409 and firm.erase(["pc/c"]).status() == 404
+    expect firm.status("pc/b") == "cleared"
+
+    expect firm.erase(["pc/b", "pc/b"]).status() == 204 and firm.status("pc/b") == "erased"
+    expect firm.erase(["pc/b"]).status() == 409 and firm.confirm_copy("pc/b").status() == 409
+  })
+}
+
+test "a held item outlives its container as a copy, until it's cleared in its turn" {
+  with_server(() => {
+    firm = Firm()
+    firm.leave_behind([item("pc/a", ["acme"]), item("pc/b")])
+    hold = firm.hold(`"matter":"acme"`)
+    _ = firm.confirm_copy("pc/a")
+    expect firm.erase(["pc"]).status() == 204
+    expect ["pc", "pc/a", "pc/b"].map(path => firm.status(path)) == ["erased", "held", "erased"]
+    expect firm.entry("pc/a").contains("original_erased")
+    expect firm.list([], [item("pc/c")]).status() == 409
+
+    // The only copy can be moved, but not disowned.
+    expect firm.records.post("/people/jane/copies/withdraw", `{"path":"pc/a"}`).status() == 409
+    move = `{"copies":[{"path":"pc/a","location":"tape","sha256":"SUM","moved_from":"vault:pc/a"}]}`.replace(
+      "SUM",
+      digest,
+    )
+    expect firm.records.post("/people/jane/copies", move.replace("vault", "x")).status() == 409
+    expect firm.records.post("/people/jane/copies", move).status() == 204
+    expect firm.entry("pc/a").text_at("copy.location") == "tape"
+
+    _ = firm.release(hold)
+    expect firm.erase(["pc/a"]).status() == 204 and firm.status("pc/a") == "erased"
+  })
+}
+
+test "a late hold on what is already gone doesn't block its container" {
+  with_server(() => {
+    firm = Firm()
+    leave("jane")
+    _ = firm.list([("pc", "device"), ("pc/x", "folder"), ("pc/x/y", "folder")], [item("pc/x/y/a")])
+    _ = firm.complete("pc", 3)
+    expect firm.erase(["pc/x"]).status() == 204
+    _ = firm.hold(`"person":"jane"`)
+    expect firm.status("pc/x/y/a") == "erased" and firm.status("pc") == "cleared"
+  })
+}
+
+test "when a container is erased as its item's copy is withdrawn, the item survives" {
+  with_server(() => {
+    firm = Firm()
+    firm.leave_behind([item("pc/a")])
+    _ = firm.hold(`"person":"jane"`)
+    _ = firm.confirm_copy("pc/a")
+    statuses = simulate(only: [], () => tasks.map_index(2, i => {
+      if i == 0 { return firm.erase(["pc"]).status() }
+      firm.records.post("/people/jane/copies/withdraw", `{"path":"pc/a"}`).status()
+    }))
+
+    expect statuses.sorted() == [204, 409] and firm.status("pc/a") == "held"
+  })
+}
