@@ -117,3 +117,7 @@ pub fn Firm.confirm_copy(self, path: Str, sha256: Str = digest) -> Reply {
 pub fn Firm.erase(self, paths: List<Text>) -> Reply {
   @records.post("/people/jane/erasures", json.object().put("paths", paths).finish())
 }
+
+pub fn paths_in(reply: Reply, list: Str = "results") -> List<Text> {
+  List.filled_by(reply.int_at("{list}.size"), i => reply.text_at("{list}.{i}.path"))
+}

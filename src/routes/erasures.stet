@@ -4,16 +4,39 @@ import json { Json }
 import time
 import server/http { Request, Response }
 import server/verbs { Verbs }
-import /src/access { Records }
+import /src/access { Office, Records }
 import /src/clearance { Estate }
-import /src/entry_view
+import /src/entry_view { EntryView }
+import /src/hold { Scope }
+import /src/lists
+import /src/paging { Page, Wanted }
 import /src/paths { EntryPath }
 import /src/stamp
 import /src/state { database }
 
 pub fn add_routes(edit router: http.Router<Text>) {
+  router.with(paging.long_read, group => group.read("GET /erasure-list", list))
   router.with(http.Options { max_body: 2 << 20, cpu: 10s }, group => {
     group.write("POST /people/:id/erasures", record)
+  })
+}
+
+data Narrowing is http.Query { person: Text?, hold: Text? }
+
+fn list(_: Office, request: Request, narrowing: Narrowing, wanted: Wanted) -> Page<EntryView> {
+  today = time.date(Clock.now())
+  database.read(request, state => {
+    scope: Scope? = match (narrowing.person, narrowing.hold) {
+      (some(_), some(_)) => fail error.bad_request("give a person or a hold, but not both")
+      (some(id), none) => {
+        _ = state.person(id)
+        Scope { custodian: :person(id), matter: none, from: none, through: none }
+      }
+      (none, some(id)) => state.hold(id).scope
+      (none, none) => none
+    }
+
+    lists.erasure_list(state, scope, wanted, today)
   })
 }
 

@@ -5,7 +5,9 @@ import time { Date }
 import server/http { Created, Reply, Request, Response }
 import server/verbs { Verbs }
 import /src/access { Counsel, Office }
+import /src/entry_view { EntryView }
 import /src/hold { Custodian, Hold, Scope }
+import /src/lists
 import /src/paging { Page, Wanted }
 import /src/person { Name, PersonId }
 import /src/spelling { Matter }
@@ -16,7 +18,10 @@ pub fn add_routes(edit router: http.Router<Text>) {
   router.write("POST /holds", place)
   router.read("GET /holds", list)
   router.read("GET /holds/:id", show)
-  router.write("POST /holds/:id/release", release)
+  router.with(paging.long_read, group => {
+    group.read("GET /holds/:id/items", list_items)
+    group.write("POST /holds/:id/release", release)
+  })
 }
 
 data HoldView is Json {
@@ -106,11 +111,28 @@ fn show(_: Office, request: Request, id: Str) -> HoldView {
   database.read(request, state => view(state, id, state.hold(id)))
 }
 
-fn release(by: Counsel, request: Request, id: Str) -> Response {
-  database.write(request, by.caller, (state, tx) => {
+fn list_items(_: Office, request: Request, id: Str, wanted: Wanted) -> Page<EntryView> {
+  today = time.date(Clock.now())
+  database.read(request, state => lists.items_in(state, state.hold(id).scope, wanted, today))
+}
+
+data Released is Json { hold: HoldView, erasure_list: Page<EntryView> }
+
+// The list is made after the change, so that other writers don't wait for it, and so that a
+// repeated request isn't sent a stored list that a newer hold has overtaken. If making it fails,
+// the hold stays released, and releasing it again just gives the list.
+fn release(by: Counsel, request: Request, id: Str, wanted: Wanted) -> Released {
+  _ = database.write(request, by.caller, (state, tx) => {
     var hold = state.hold(id)
     if hold.released is none { hold.released = stamp.of(tx) }
     state.holds.put(id, hold)
-    http.json_of(200, view(state, id, hold))
+    http.empty(204)
+  })
+
+  today = time.date(Clock.now())
+  database.read(request, state => {
+    hold = state.hold(id)
+    erasure_list = lists.erasure_list(state, hold.scope, wanted, today)
+    Released { hold: view(state, id, hold), erasure_list }
   })
 }

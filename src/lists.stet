@@ -1,0 +1,68 @@
+// The lists that run across people's inventories.
+import time { Date }
+import server/store
+import ./clearance { Estate }
+import ./entry { Entry }
+import ./entry_view { EntryView }
+import ./hold { Scope }
+import ./paging { Page, Wanted }
+import ./paths
+import ./state { State }
+
+// Returns a page of what may be erased today. With a scope, it has just the items in that scope and
+// the containers around them.
+pub fn erasure_list(state: State, scope: Scope?, wanted: Wanted, today: Date) -> Page<EntryView> {
+  people = if scope is some(narrow) { state.people_matching(narrow.custodian) } else { none }
+  page_of(state, people, wanted, today, (estate, path, entry) => {
+    if scope is some(narrow) and not touches(state, narrow, estate.owner, path, entry) {
+      return false
+    }
+
+    estate.verdict(path, entry, today) is :cleared
+  })
+}
+
+// Returns a page of the items in a hold's scope, including any that were erased before it came.
+pub fn items_in(state: State, scope: Scope, wanted: Wanted, today: Date) -> Page<EntryView> {
+  people = state.people_matching(scope.custodian)
+  page_of(
+    state,
+    people,
+    wanted,
+    today,
+    (_, _, entry) => entry is :item(item) and scope.reaches(item),
+  )
+}
+
+fn touches(state: State, scope: Scope, owner: Str, path: Str, entry: Entry) -> Bool {
+  if entry is :item(item) { return scope.reaches(item) }
+  for row in state.entries.all().with_prefix((owner, paths.inside(path))) {
+    if row.value() is :item(item) and scope.reaches(item) { return true }
+  }
+
+  false
+}
+
+// Returns a walk that has all the entries of these people, who are in order, and of anyone between
+// them. With none, it has everybody's.
+pub fn walk(state: State, people: List<Text>?) -> store.Iter<(Text, Text), Entry> {
+  ids = people else return state.entries.all()
+  if ids.is_empty() { return state.entries.all().limit(0) }
+  state.entries.all().from(ids[0]).through(ids[ids.size - 1])
+}
+
+fn page_of(
+  state: State,
+  people: List<Text>?,
+  wanted: Wanted,
+  today: Date,
+  is_listed: fn(Estate, Str, Entry) -> Bool,
+) -> Page<EntryView> {
+  var latest: Estate? = none  // Each owner's entries are together, so they can share one.
+  paging.reply(walk(state, people).page(wanted.cursor, wanted.limit, ((owner, path), entry) => {
+    if people is some(ids) and not ids.has(owner) { return none }
+    if latest?.owner != owner { latest = Estate(state, owner) }
+    estate = latest else panic("it was just set")
+    if is_listed(estate, path, entry) { entry_view.of(estate, path, entry, today) } else { none }
+  }))
+}
