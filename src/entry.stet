@@ -29,3 +29,11 @@ pub type Location = Text where 1 <= it.size <= 2_000
 
 // A copy of an item, which was read back and had the item's digest.
 pub data ConfirmedCopy is Json { location: Location, confirmed: Stamp }
+
+// Whether this is the same item as `listed`, with no matter or day taken away.
+pub fn Item.widens(self, listed: Item) -> Bool {
+  @sha256 == listed.sha256
+    and @first_date <= listed.first_date
+    and listed.last_date <= @last_date
+    and listed.matters.all(matter => @matters.has(matter))
+}

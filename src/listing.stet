@@ -1,6 +1,7 @@
 // Taking the inventory of a person's things.
 import error
-import ./entry { Entry }
+import ./clearance { Estate }
+import ./entry { Entry, Item }
 import ./paths
 import ./stamp { Stamp }
 import ./state { State }
@@ -12,7 +13,8 @@ pub fn count_inside(state: State, owner: Str, container: Str) -> Int {
   state.entries.count_prefix((owner, paths.inside(container)))
 }
 
-// Adds an entry to the inventory. Listing the same thing again changes nothing.
+// Adds an entry to the inventory, or corrects an item. Listing the same thing again changes
+// nothing.
 pub fn add(edit state: State, owner: Str, path: Str, entry: Entry) {
   if entry is :item(item) and not state.periods.has(item.retention) {
     fail error.conflict("there is no such retention period", code: "unknown_period")
@@ -20,6 +22,10 @@ pub fn add(edit state: State, owner: Str, path: Str, entry: Entry) {
 
   if state.entries.get((owner, path)) is some(listed) {
     if listed == entry { return }
+    if (listed, entry) is (:item(was), :item(now)) {
+      return correct(edit state, owner, path, was, now)
+    }
+
     fail error.conflict("something else is listed there", code: "taken")
   }
 
@@ -42,6 +48,19 @@ pub fn add(edit state: State, owner: Str, path: Str, entry: Entry) {
 
   state.entries.insert((owner, path), entry)
   state.completions.remove((owner, top))  // Whoever called it complete didn't know of this.
+}
+
+fn correct(edit state: State, owner: Str, path: Str, was: Item, now: Item) {
+  if state.is_erased(owner, path) { fail error.conflict("it's erased", code: "erased") }
+  if now.sha256 != was.sha256 and state.copies.has((owner, path)) {
+    fail error.conflict("its copy has the old digest", code: "wrong_digest")
+  }
+
+  if not now.widens(was) and Estate(state, owner).is_held(was) {
+    fail error.conflict("a held item can only gain matters and days", code: "held")
+  }
+
+  state.entries.put((owner, path), :item(now))
 }
 
 // Records that everything in a top-level container has been listed. Until then, it might only look

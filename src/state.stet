@@ -144,8 +144,16 @@ pub State is saved_state.Stored {
     periods_stay = periods.all_changes(before.periods, (_, _, period) => period is not none)
     tx.guard_rule("a retention period is never removed, since items name it", periods_stay)
 
-    entries_stay = entries.all_changes(before.entries, (_, old_row, _) => old_row is none)
-    tx.guard_rule("an entry never changes", entries_stay)
+    entries_stay = entries.all_changes(before.entries, ((owner, _), old_row, new_row) => {
+      match (old_row, new_row) {
+        (none, _) => true
+        (some(:item(was)), some(:item(now))) =>
+          now.widens(was) or not Estate(before, owner).is_held(was)
+        else => false
+      }
+    })
+
+    tx.guard_rule("an entry stays listed, and no correction takes it out of a hold", entries_stay)
 
     copies_stay = copies.all_changes(before.copies, ((owner, path), old_row, new_row) => {
       (old_row is not none and new_row is not none) or after.original_erasure(owner, path) is none

@@ -1,5 +1,5 @@
 import server/scenarios
-import /src/scene { Firm, item, leave, with_server }
+import /src/scene { Firm, ItemBody, digest, item, leave, with_server }
 
 with scenarios
 
@@ -39,5 +39,38 @@ test "a listing can't be called complete while its owner works here" {
     leave("jane")
     expect firm.complete("pc/docs", 0).status() == 400
     expect firm.complete("phone", 0).status() == 404
+  })
+}
+
+test "a correction can bring an item under a hold, but can't take it out" {
+  with_server(() => {
+    firm = Firm()
+    firm.leave_behind([item("pc/a", ["typo"])])
+    _ = firm.hold(`"matter":"acme"`)
+    expect firm.list([], [item("pc/a", ["acme"])]).status() == 204
+    expect firm.status("pc/a") == "held"
+
+    for narrower in [
+      item("pc/a", ["zenith"]),
+      item("pc/a", ["acme"], first: "2020-06-02"),
+      item("pc/a", ["acme"], last: "2020-06-29"),
+      ItemBody { ..item("pc/a", ["acme"]), sha256: digest.replace("9", "0") },
+    ] {
+      expect firm.list([], [narrower]).text_at("error") == "held"
+    }
+
+    expect firm.list([], [item("pc/a", ["acme", "zenith"], last: "2020-07-01")]).status() == 204
+  })
+}
+
+test "a copy doesn't stand for an item that has since changed" {
+  with_server(() => {
+    firm = Firm()
+    firm.leave_behind([item("pc/a")])
+    _ = firm.confirm_copy("pc/a")
+    changed = ItemBody { ..item("pc/a"), sha256: digest.replace("9", "0") }
+    expect firm.list([], [changed]).text_at("error") == "wrong_digest"
+    _ = firm.erase(["pc/a"])
+    expect firm.list([], [item("pc/a", ["acme"])]).text_at("error") == "erased"
   })
 }
