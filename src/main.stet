@@ -15,6 +15,7 @@ import ./routes/periods
 import ./routes/inventory
 import ./routes/copies
 import ./routes/erasures
+import ./routes/grants
 import ./state { database }
 
 fn add_routes(edit router: http.Router<Text>) {
@@ -25,6 +26,7 @@ fn add_routes(edit router: http.Router<Text>) {
   inventory.add_routes(edit router)
   copies.add_routes(edit router)
   erasures.add_routes(edit router)
+  grants.add_routes(edit router)
   router.health("/healthz", () => true)
 }
 

@@ -5,6 +5,7 @@ import server/saved_state { Tx }
 import server/store
 import ./clearance { Estate }
 import ./entry { ConfirmedCopy, Entry }
+import ./grant { Grant }
 import ./hold { Custodian, Hold }
 import ./key { Key }
 import ./paths
@@ -39,11 +40,18 @@ pub HoldIndexes is store.Indexes<Text, Hold> {
   }
 }
 
+pub data GrantIndexes { reviewer: store.Index<Text> }
+
+pub GrantIndexes is store.Indexes<Text, Grant> {
+  fn add_keys(edit self, _id: Text, grant: Grant) { @reviewer.add(grant.reviewer) }
+}
+
 pub type State {
   pub people: store.Table<Text, Person, store.InMemory, PersonIndexes> = store.Table(),
   pub keys: store.Table<Text, Key> = store.Table(),  // by the hash of the token
   pub holds: store.Table<Text, Hold, store.InMemory, HoldIndexes> = store.Table(),
   pub periods: store.Table<Text, Period> = store.Table(),
+  pub grants: store.Table<Text, Grant, store.InMemory, GrantIndexes> = store.Table(),
 
   // These are keyed by owner and path.
   pub entries: store.Table<(Text, Text), Entry> = store.Table(),
@@ -112,6 +120,16 @@ pub fn State.live_key(self, id: Str) -> Key? {
   key
 }
 
+// A grant ends with the key that gave it, so it outlasts neither a theft nor a departure.
+pub fn State.is_in_force(self, grant: Grant, now: Moment) -> Bool {
+  now < grant.expires_at
+    and grant.revoked is none
+    and @is_employed(grant.reviewer)
+    and @live_key(grant.granted.by) is not none
+    and @holds.get(grant.hold) is some(hold)
+    and hold.released is none
+}
+
 pub State is saved_state.Stored {
   // A key may end while a request that used it is on its way to a change.
   fn check_caller(self, user: saved_state.AppUser, _now: Moment) {
@@ -122,7 +140,17 @@ pub State is saved_state.Stored {
 
   fn rules(before: State, after: State, edit tx: Tx) {
     // A new table won't compile until it's listed here.
-    State { people, keys: _, holds, periods, entries, completions: _, copies, erasures } = after
+    State {
+      people,
+      keys: _,
+      holds,
+      periods,
+      grants: _,
+      entries,
+      completions: _,
+      copies,
+      erasures,
+    } = after
 
     people_stay = people.all_changes(before.people, (_, old_row, new_row) => {
       was = old_row else return true
