@@ -84,3 +84,14 @@ pub Records is verbs.Caller<Text> {
     Records { caller: by }
   }
 }
+
+// Someone who may see only what they've been granted.
+pub check Reviewer { pub caller: SignedIn<Text> }
+
+pub Reviewer is verbs.Caller<Text> {
+  checks = ["reviewer"]
+  fn admit(take by: SignedIn<Text>, _given: (), edit _tx: NoDatabase) -> Reviewer {
+    require_role(by, [:reviewer])
+    Reviewer { caller: by }
+  }
+}

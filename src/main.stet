@@ -16,6 +16,7 @@ import ./routes/inventory
 import ./routes/copies
 import ./routes/erasures
 import ./routes/grants
+import ./routes/reviews
 import ./state { database }
 
 fn add_routes(edit router: http.Router<Text>) {
@@ -27,6 +28,7 @@ fn add_routes(edit router: http.Router<Text>) {
   copies.add_routes(edit router)
   erasures.add_routes(edit router)
   grants.add_routes(edit router)
+  reviews.add_routes(edit router)
   router.health("/healthz", () => true)
 }
 

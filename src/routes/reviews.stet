@@ -1,0 +1,58 @@
+// The reviewers' routes. Whatever a reviewer may not see gets 404, as if it didn't exist.
+import error
+import json { Json }
+import server/http { Request }
+import server/verbs { Verbs }
+import /src/access { Reviewer }
+import /src/lists
+import /src/paging { Page, Wanted }
+import /src/review { HeldItem }
+import /src/state { database }
+
+pub fn add_routes(edit router: http.Router<Text>) {
+  router.read("GET /reviews", list)
+  router.read("GET /reviews/:id/item", show_item)
+  router.with(paging.long_read, group => group.read("GET /reviews/:id/items", list_items))
+}
+
+// A review's id is its grant's.
+data ReviewView is Json { id: Text, hold: Text, matter: Text?, expires_at: Moment }
+
+fn list(by: Reviewer, request: Request, wanted: Wanted) -> Page<ReviewView> {
+  now = Clock.now()
+  database.read(request, state => {
+    reviewer = error.found(state.live_key(by.caller.id)?.person)
+    rows = state.grants.all_with_key(it => it.reviewer, reviewer)
+    paging.reply(rows.page(wanted.cursor, wanted.limit, (id, grant) => {
+      pass = try review.pass_for(state, by.caller.id, id, now)
+      ReviewView { id, hold: grant.hold, matter: pass.scope.matter, expires_at: grant.expires_at }
+    }))
+  })
+}
+
+fn list_items(by: Reviewer, request: Request, id: Str, wanted: Wanted) -> Page<HeldItem> {
+  now = Clock.now()
+  database.read(request, state => {
+    pass = error.found(review.pass_for(state, by.caller.id, id, now))
+    rows = lists.walk(state, state.people_matching(pass.scope.custodian))
+    paging.reply(
+      rows.page(
+        wanted.cursor,
+        wanted.limit,
+        ((owner, path), entry) => pass.view(owner, path, entry),
+      )
+    )
+  })
+}
+
+data At is http.Query { person: Text, path: Text }
+
+// The vault sends this with the reviewer's token, before it hands over an item's contents.
+fn show_item(by: Reviewer, request: Request, id: Str, at: At) -> HeldItem {
+  now = Clock.now()
+  database.read(request, state => {
+    pass = error.found(review.pass_for(state, by.caller.id, id, now))
+    entry = error.found(state.entries.get((at.person, at.path)))
+    error.found(pass.view(at.person, at.path, entry))
+  })
+}
