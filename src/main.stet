@@ -17,6 +17,7 @@ import ./routes/copies
 import ./routes/erasures
 import ./routes/grants
 import ./routes/reviews
+import ./routes/progress
 import ./state { database }
 
 fn add_routes(edit router: http.Router<Text>) {
@@ -29,6 +30,7 @@ fn add_routes(edit router: http.Router<Text>) {
   erasures.add_routes(edit router)
   grants.add_routes(edit router)
   reviews.add_routes(edit router)
+  progress.add_routes(edit router)
   router.health("/healthz", () => true)
 }
 
