@@ -1,0 +1,118 @@
+#!/usr/bin/env python3
+"""Takes the largest container through the built server, under many holds and across a kill.
+
+Set PEOPLE to give more than one person such a container.
+"""
+import http.client
+import json
+import os
+import subprocess
+import time
+
+ADMIN = "an-admin-token-for-this-script"
+DIGEST = "ab" * 32
+FOLDERS = ["pc" + "/folder" * depth for depth in range(1, 31)]
+ITEMS = [f"{FOLDERS[-1]}/{number:06}" for number in range(100_000 - len(FOLDERS))]
+PEOPLE = [f"p{number}" for number in range(int(os.environ.get("PEOPLE", "1")))]
+slowest = {}
+
+
+def start():
+    environment = {**os.environ, "ADMIN_TOKENS": f"root:{ADMIN}"}
+    with open("server.log", "a") as log:
+        server = subprocess.Popen(
+            [os.environ["PROGRAM"]], env=environment, stdout=subprocess.PIPE, stderr=log)
+    assert server.stdout.readline(), "the server didn't start"
+    return server
+
+
+def call(token, method, path, body=None, status=None):
+    connection = http.client.HTTPConnection("127.0.0.1", int(os.environ["PORT"]), timeout=150)
+    headers = {"authorization": f"Bearer {token}", "content-type": "application/json"}
+    began = time.monotonic()
+    connection.request(method, path, None if body is None else json.dumps(body), headers)
+    response = connection.getresponse()
+    text = response.read()
+    connection.close()
+    route = f"{method} {path.split('?')[0].split('/')[-1]}"
+    slowest[route] = max(slowest.get(route, 0), time.monotonic() - began)
+    assert response.status == status if status else response.status < 300, (path, text)
+    return json.loads(text) if text else None
+
+
+def hire(role):
+    call(ADMIN, "POST", "/people", {"id": role, "name": role})
+    return call(ADMIN, "POST", "/keys", {"role": role, "person": role})["token"]
+
+
+def batches(values):
+    return [values[at:at + 1000] for at in range(0, len(values), 1000)]
+
+
+def item(path):
+    return {"path": path, "first_date": "2020-01-01", "last_date": "2020-01-01",
+            "matters": ["acme" if path in HELD else "other", "firm"],
+            "retention": "short", "sha256": DIGEST}
+
+
+def leave_behind(person):
+    call(records, "POST", "/people",
+         {"id": person, "name": f"Jane {person}", "former_names": [f"Roe {person}"]})
+    call(records, "POST", f"/people/{person}/departure")
+    url = f"/people/{person}/inventory"
+    containers = [{"path": path, "kind": "folder"} for path in ["pc"] + FOLDERS]
+    call(records, "POST", url, {"containers": containers})
+    for batch in batches(ITEMS):
+        call(records, "POST", url, {"items": [item(path) for path in batch]})
+    assert call(records, "POST", url, {"items": [item("pc/extra")]}, 409)["error"] == "too_many"
+    call(records, "POST", f"{url}/complete", {"path": "pc", "entries": 100_000})
+
+
+HELD = set(ITEMS[-2000:])
+server = start()
+try:
+    records, counsel, reviewer = hire("records"), hire("counsel"), hire("reviewer")
+    call(counsel, "PUT", "/retention-periods/short", {"months": 1, "counted_from": "last_date"})
+    for person in PEOPLE:
+        leave_behind(person)
+
+    # None of these covers anything, so each item has to be checked against all that might.
+    for number in range(1000):
+        call(counsel, "POST", "/holds", {"reason": "r", "matter": f"m{number}"})
+    for number in range(20):
+        call(counsel, "POST", "/holds", {"reason": "r", "name": "Roe p0", "matter": f"m{number}"})
+    for number in range(3):
+        call(counsel, "POST", "/holds", {"reason": "r", "matter": "firm", "from": "2024-01-01"})
+
+    hold = call(counsel, "POST", "/holds", {"reason": "r", "matter": "acme"})["id"]
+    grant = call(counsel, "POST", "/grants",
+                 {"hold": hold, "reviewer": "reviewer", "expires_at": "9000-01-01T00:00:00Z"})["id"]
+    for token, url in [(reviewer, f"/reviews/{grant}/items"), (counsel, f"/holds/{hold}/items")]:
+        page = call(token, "GET", f"{url}?limit=1000")
+        assert [entry["path"] for entry in page["results"]] == ITEMS[-2000:-1000]
+    assert call(records, "GET", "/people/p0/inventory")["results"][0]["status"] == "held"
+    assert call(records, "GET", "/people/p0/entry?path=pc")["status"] == "held"
+    assert call(records, "GET", "/erasure-list")["results"][0]["path"] == ITEMS[0]
+
+    call(records, "POST", "/people/p0/erasures", {"paths": ITEMS[:1000]})
+    call(records, "POST", "/people/p0/erasures", {"paths": ["pc"]}, 409)
+    for batch in batches(sorted(HELD)):
+        copies = [{"path": path, "location": "vault", "sha256": DIGEST} for path in batch]
+        call(records, "POST", "/people/p0/copies", {"copies": copies})
+    assert call(records, "GET", "/people/p0/progress")["entries"]["held"] == 2000
+    call(records, "POST", "/people/p0/erasures", {"paths": ["pc"]})
+
+    server.kill()
+    server.wait()
+    server = start()
+    progress = call(records, "GET", "/people/p0/progress")
+    assert progress["stage"] == "preserving" and progress["entries"]["erased"] == 98_001, progress
+    page = call(counsel, "POST", f"/holds/{hold}/release?limit=1000")["erasure_list"]
+    assert [entry["path"] for entry in page["results"]] == ITEMS[-2000:-1000]
+
+    server.terminate()
+    assert server.wait(30) == 0
+finally:
+    server.kill()
+    for route, seconds in slowest.items():
+        print(f"{seconds:6.2f} s  {route}")
