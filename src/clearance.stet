@@ -54,13 +54,22 @@ fn Estate.matter_holds(self, matter: Str) -> List<(Text, Hold)> {
   @state.holds.all_with_key(it => it.matter, matter).to_list()
 }
 
-pub fn Estate.verdict(self, path: Str, entry: Entry, today: Date) -> Verdict {
+// If all that matters is whether it's cleared, the first obstacle in a container settles that.
+pub type Search = longest_wait | first_obstacle
+
+pub fn Estate.verdict(
+  self,
+  path: Str,
+  entry: Entry,
+  today: Date,
+  search: Search = :longest_wait,
+) -> Verdict {
   if @state.is_erased(@owner, path) { return :erased }
   departed_on = @departed_on else return :in_use
   if not @state.completions.has((@owner, paths.top(path))) { return :listing_incomplete }
   match entry {
     :item(item) => @item_verdict(item, departed_on, today)
-    :container(_) => @container_verdict(path, departed_on, today)
+    :container(_) => @container_verdict(path, departed_on, today, search)
   }
 }
 
@@ -72,14 +81,20 @@ fn Estate.item_verdict(self, item: Item, departed_on: Date, today: Date) -> Verd
 }
 
 // A container waits for each item in it, at any depth, that would be lost with it.
-fn Estate.container_verdict(self, path: Str, departed_on: Date, today: Date) -> Verdict {
+fn Estate.container_verdict(
+  self,
+  path: Str,
+  departed_on: Date,
+  today: Date,
+  search: Search,
+) -> Verdict {
   var verdict: Verdict = :cleared
   for row in @state.entries.all().with_prefix((@owner, paths.inside(path))) {
     :item(item) = row.value() else continue
     if @state.copies.has(row.key()) { continue }
     wait = longer_wait(verdict, @item_verdict(item, departed_on, today))
     if wait != verdict and not @state.is_erased(@owner, row.key().1) { verdict = wait }
-    if verdict is :held { break }
+    if verdict is :held or (search is :first_obstacle and verdict is not :cleared) { break }
   }
 
   verdict

@@ -18,7 +18,7 @@ pub fn erasure_list(state: State, scope: Scope?, wanted: Wanted, today: Date) ->
       return false
     }
 
-    estate.verdict(path, entry, today) is :cleared
+    estate.verdict(path, entry, today, :first_obstacle) is :cleared
   })
 }
 

@@ -17,12 +17,24 @@ pub fn parent(path: Str) -> Str? {
   if after is none { none } else { before }
 }
 
+pub fn is_inside_any(path: Str, containers: Set<EntryPath>) -> Bool {
+  var around = path
+  loop {
+    around = parent(around) else return false
+    if containers.has(around) { return true }
+  }
+}
+
 pub fn top(path: Str) -> Str { path.cut('/').0 }
 
 // What the paths of everything inside this container begin with.
 pub fn inside(container: Str) -> Text { container + "/" }
 
 expect parent("a/b/c") == "a/b" and parent("a") is none
+
+expect is_inside_any("a/b/c", Set.of<EntryPath>(["a"]))
+  and not is_inside_any("ab/c", Set.of<EntryPath>(["a", "ab/c"]))
+
 expect top("a/b/c") == "a" and top("a") == "a"
 
 expect is_valid("a/b.c")

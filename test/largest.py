@@ -100,7 +100,7 @@ try:
         copies = [{"path": path, "location": "vault", "sha256": DIGEST} for path in batch]
         call(records, "POST", "/people/p0/copies", {"copies": copies})
     assert call(records, "GET", "/people/p0/progress")["entries"]["held"] == 2000
-    call(records, "POST", "/people/p0/erasures", {"paths": ["pc"]})
+    call(records, "POST", "/people/p0/erasures", {"paths": ["pc"] + FOLDERS})
 
     server.kill()
     server.wait()

@@ -50,16 +50,22 @@ fn record(by: Records, request: Request, id: Str, batch: Batch) -> Response {
   database.write(request, by.caller, (state, tx) => {
     _ = state.person(id)
     estate = Estate(state, id)
+    var checked = List<Text>()
     for path in wanted {
       entry = state.entry(id, path) catch e { fail error.with_field(e, path) }
+
+      // The outer container stands for this one, and checking both would read its contents twice.
+      if entry is :container(_) and paths.is_inside_any(path, wanted) { continue }
       verdict = estate.verdict(path, entry, time.date(tx.now))
       if verdict is not :cleared {
         refusal = error.conflict("its status is {entry_view.status(verdict)}", code: "not_cleared")
         fail error.with_field(refusal, path)
       }
+
+      checked.push(path)
     }
 
-    for path in wanted { state.erasures.insert((id, path), stamp.of(tx)) }
+    for path in checked { state.erasures.insert((id, path), stamp.of(tx)) }
     http.empty(204)
   })
 }
