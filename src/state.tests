@@ -1,0 +1,81 @@
+// These tests break each rule in `State.rules` on purpose. The routes never do, so nothing else
+// would notice if a rule were weakened or removed.
+import ./entry { Item }
+import ./hold { Scope }
+
+const earlier = Stamp { at: Moment.epoch(), by: "key" }
+
+fn item(matters: List<Text>) -> Entry {
+  day = time.Date.of(1960, 1, 1) else panic("that's a date")
+  :item(Item {
+    first_date: day,
+    last_date: day,
+    matters,
+    retention: "none",
+    sha256: "0".repeat(64),
+  })
+}
+
+// Jane has left "pc/held", which a hold on her former name covers, and "pc/free". Her phone is
+// erased, and only a copy is left of "phone/held".
+fn example() -> State {
+  var state = State {}
+  state.people.put("jane", Person { name: "Doe", names: ["Doe", "Roe"], departed: earlier })
+  state.periods.put("none", Period { months: 0, counted_from: :last_date, set: earlier })
+  scope = Scope { custodian: :named("Roe"), matter: "acme", from: none, through: none }
+  state.holds.put("hold", Hold { scope, reason: "r", placed: earlier })
+  for top in ["pc", "phone"] {
+    state.entries.put(("jane", top), :container(:device))
+    state.entries.put(("jane", "{top}/held"), item(["acme"]))
+    state.completions.put(("jane", top), earlier)
+  }
+
+  state.entries.put(("jane", "pc/free"), item(["other"]))
+  state.copies.put(("jane", "phone/held"), ConfirmedCopy { location: "vault", confirmed: earlier })
+  state.erasures.put(("jane", "phone"), earlier)
+  state
+}
+
+fn is_allowed(make_edit: fn(edit State)) -> Bool {
+  before = example()
+  var after = copy before, tx = saved_state.fake_tx("key", Moment.epoch())
+  make_edit(edit after)
+  saved_state.run_rules(before, after, edit tx)
+  tx.broken_rule is none
+}
+
+test "a person, their names and their departure are never forgotten" {
+  expect is_allowed(state => _ = state.people.update("jane", jane => jane.add_name("Poe")))
+  expect not is_allowed(state => state.people.remove("jane"))
+  expect not is_allowed(state => _ = state.people.update("jane", jane => { jane.names = ["Doe"] }))
+  expect not is_allowed(state => _ = state.people.update("jane", jane => { jane.departed = none }))
+}
+
+test "a hold can only be released, and a retention period stays" {
+  expect is_allowed(state => _ = state.holds.update("hold", held => { held.released = earlier }))
+  expect not is_allowed(state => _ =
+    state.holds.update("hold", held => { held.scope.matter = "x" }))
+  expect not is_allowed(state => state.holds.remove("hold"))
+  expect not is_allowed(state => state.periods.remove("none"))
+}
+
+test "an entry stays listed, and stays in its holds" {
+  expect is_allowed(state => state.entries.put(("jane", "pc/free"), item([])))
+  expect not is_allowed(state => state.entries.put(("jane", "pc/held"), item([])))
+  expect not is_allowed(state => state.entries.put(("jane", "pc/held"), :container(:folder)))
+  expect not is_allowed(state => state.entries.remove(("jane", "pc/held")))
+}
+
+test "a copy is neither made nor withdrawn once its original is gone" {
+  late = ConfirmedCopy { location: "vault", confirmed: earlier }
+  expect is_allowed(state => state.copies.put(("jane", "pc/held"), late))
+  expect not is_allowed(state => state.copies.put(("jane", "phone/other"), late))
+  expect not is_allowed(state => state.copies.remove(("jane", "phone/held")))
+}
+
+test "only what is cleared is erased, and that record stays" {
+  expect is_allowed(state => state.erasures.put(("jane", "pc/free"), earlier))
+  path = each("pc", "pc/held", "phone/held", "unlisted")
+  expect not is_allowed(state => state.erasures.put(("jane", path), earlier))
+  expect not is_allowed(state => state.erasures.remove(("jane", "phone")))
+}
