@@ -18,11 +18,78 @@ pub type Estate {
   departed_on: Date?,
   personal_holds: List<(Text, Hold)>,  // the active ones on the owner's id or any of their names
 }
+  claim @state.people.row(@owner) is some(person)
+    and @departed_on == person.departed.map(left => time.date(left.at))
+    and has_each_on(@state, @personal_holds, @owner)
+    and every name in person.names { has_each_under(@state, @personal_holds, name) }
+
+// Whether `found` has every active hold on this id.
+spec fn has_each_on(state: State, found: [(Text, Hold)], owner: Str) -> Bool {
+  every id: Text {
+    if state.holds.row(id) is some(hold)
+        and hold.released is none
+        and hold.scope.custodian is :person(held)
+        and held == owner {
+      any pair in found { pair.1 == hold }
+    }
+  }
+}
+
+// Whether `found` has every active hold under this name.
+spec fn has_each_under(state: State, found: [(Text, Hold)], name: Str) -> Bool {
+  every id: Text {
+    if state.holds.row(id) is some(hold)
+        and hold.released is none
+        and hold.scope.custodian is :named(held)
+        and name_key(held) == name_key(name) {
+      any pair in found { pair.1 == hold }
+    }
+  }
+}
+
+// No hold that is stored and unreleased covers this item of the owner's.
+spec fn Estate.is_unheld(self, item: Item) -> Bool {
+  @state.people.row(@owner) is some(person) and every id: Text {
+    if @state.holds.row(id) is some(hold) and hold.released is none {
+      not (hold.scope.is_on(@owner, person) and hold.scope.is_about(item))
+    }
+  }
+}
+
+// The owner has left, and the last day of the item's retention period is over.
+spec fn Estate.is_past_retention(self, item: Item, today: Date) -> Bool {
+  @state.people.row(@owner)?.departed is some(left)
+    and @state.periods.row(item.retention) is some(period)
+    and period.is_over(item.last_date, time.date(left.at), today)
+}
+
+// Erasing what is at this path would lose nothing that has to be kept.
+spec fn Estate.is_expendable(self, path: Str, entry: Entry, today: Date) -> Bool {
+  opaque
+  if entry is :item(item) {
+    (@is_unheld(item) and @is_past_retention(item, today))
+      or @state.copies.row((@owner, path)) is not none
+      or @state.was_erased(@owner, path)
+  }
+}
+
+spec fn Estate.is_all_expendable(self, container: Str, today: Date) -> Bool {
+  every path: Text {
+    if path.starts_with(container + "/") and @state.entries.row((@owner, path)) is some(entry) {
+      @is_expendable(path, entry, today)
+    }
+  }
+}
 
 pub fn Estate.new(state: State, owner: Str) -> Estate {
+  claim result.owner == owner and identical(result.state, state)
+
   person = state.people.get(owner) else panic("an estate's owner is registered")
   var personal_holds = state.holds.all_with_key(it => it.person, owner).to_list()
-  for name in person.names {
+  for done, name in person.names {
+    invariant has_each_on(state, personal_holds, owner)
+    invariant every i in 0..done { has_each_under(state, personal_holds, person.names[i]) }
+
     personal_holds.append(state.holds.all_with_key(it => it.name, name_key(name)).to_list())
   }
 
@@ -35,6 +102,8 @@ pub fn Estate.new(state: State, owner: Str) -> Estate {
 }
 
 pub fn Estate.is_held(self, item: Item) -> Bool {
+  claim result or @is_unheld(item)
+
   @personal_holds.any(((_, hold)) => hold.scope.reaches(item))
     or item.matters.any(
       matter => @matter_holds(matter).any(((_, hold)) => hold.scope.reaches(item))
@@ -64,6 +133,13 @@ pub fn Estate.verdict(
   today: Date,
   search: Search = :longest_wait,
 ) -> Verdict {
+  claim if result is :cleared { @state.people.row(@owner)?.departed is not none }
+  claim if result is :cleared and entry is :item(item) {
+    @is_unheld(item) and @is_past_retention(item, today)
+  }
+
+  claim if result is :cleared and entry is :container(_) { @is_all_expendable(path, today) }
+
   if @state.is_erased(@owner, path) { return :erased }
   departed_on = @departed_on else return :in_use
   if not @state.completions.has((@owner, paths.top(path))) { return :listing_incomplete }
@@ -74,6 +150,9 @@ pub fn Estate.verdict(
 }
 
 fn Estate.item_verdict(self, item: Item, departed_on: Date, today: Date) -> Verdict {
+  proved require @departed_on == some(departed_on)
+  claim if result is :cleared { @is_unheld(item) and @is_past_retention(item, today) }
+
   if @is_held(item) { return :held }
   period = @state.periods.get(item.retention) else panic("an item's retention period is stored")
   day = period.erasable_from(item.last_date, departed_on) else return :retained(none)
@@ -88,16 +167,46 @@ fn Estate.container_verdict(
   today: Date,
   search: Search,
 ) -> Verdict {
+  proved require @departed_on == some(departed_on)
+  claim if result is :cleared { @is_all_expendable(path, today) }
+
   var verdict: Verdict = :cleared
-  for row in @state.entries.all().with_prefix((@owner, paths.inside(path))) {
-    :item(item) = row.value() else continue
-    if @state.copies.has(row.key()) { continue }
-    wait = longer_wait(verdict, @item_verdict(item, departed_on, today))
-    if wait != verdict and not @state.is_erased(@owner, row.key().1) { verdict = wait }
+  for row in @state.contents(@owner, path) {
+    invariant if verdict is :cleared {
+      every inner: Text {
+        if inner.starts_with(path + "/")
+            and _rest.rows_left().get((@owner, inner)) is none
+            and @state.entries.row((@owner, inner)) is some(entry) {
+          @is_expendable(inner, entry, today)
+        }
+      }
+    }
+
+    verdict = @also_waiting_for(row.key().1, row.value(), verdict, departed_on, today)
     if verdict is :held or (search is :first_obstacle and verdict is not :cleared) { break }
   }
 
   verdict
+}
+
+// Returns a container's verdict, given its verdict so far and one more entry that's in it.
+fn Estate.also_waiting_for(
+  self,
+  path: Str,
+  entry: Entry,
+  so_far: Verdict,
+  departed_on: Date,
+  today: Date,
+) -> Verdict {
+  proved require @departed_on == some(departed_on)
+  claim if result is :cleared { so_far is :cleared and @is_expendable(path, entry, today) }
+
+  :item(item) = entry else return so_far
+  if @state.copies.has((@owner, path)) { return so_far }
+  wait = longer_wait(so_far, @item_verdict(item, departed_on, today))
+
+  // Asking whether it's already gone costs the most, so that's left until it matters.
+  if wait == so_far or @state.is_erased(@owner, path) { so_far } else { wait }
 }
 
 fn longer_wait(a: Verdict, b: Verdict) -> Verdict {

@@ -16,6 +16,8 @@ pub data Scope { custodian: Custodian, matter: Text?, from: Date?, through: Date
 pub data Hold { scope: Scope, reason: Text, placed: Stamp, released: Stamp? = none }
 
 pub fn Scope.applies_to(self, id: Str, person: Person) -> Bool {
+  claim result == @is_on(id, person)
+
   match @custodian {
     :anyone => true
     :person(held_id) => held_id == id
@@ -25,8 +27,29 @@ pub fn Scope.applies_to(self, id: Str, person: Person) -> Bool {
 
 // Whether the item matches the matter and the dates, leaving aside whose it is.
 pub fn Scope.reaches(self, item: Item) -> Bool {
+  claim result == @is_about(item)
+
   if @matter is some(matter) and not item.matters.has(matter) { return false }
   if @from is some(from) and item.last_date < from { return false }
   if @through is some(through) and through < item.first_date { return false }
   true
+}
+
+// What a hold covers, in SPEC.md's terms. Only claims use these, and the code must not share them.
+pub spec fn Scope.is_on(self, id: Str, person: Person) -> Bool {
+  @custodian is :anyone
+    or (@custodian is :person(held_id) and held_id == id)
+    or (@custodian is :named(held)
+      and any name in person.names { name_key(name) == name_key(held) })
+}
+
+pub spec fn Scope.is_about(self, item: Item) -> Bool {
+  (@matter is none or any matter in item.matters { @matter == some(matter) })
+    and (if @from is some(from) { from <= item.last_date })
+    and (if @through is some(through) { item.first_date <= through })
+}
+
+// A correction that widens an item keeps it in every hold.
+pub proof fn widening_keeps_holds(scope: Scope, was: Item, now: Item) {
+  claim if now.widens(was) and scope.is_about(was) { scope.is_about(now) }
 }

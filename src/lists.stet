@@ -6,7 +6,6 @@ import ./entry { Entry }
 import ./entry_view { EntryView }
 import ./hold { Scope }
 import ./paging { Page, Wanted }
-import ./paths
 import ./state { State }
 
 // Returns a page of what may be erased today. With a scope, it has just the items in that scope and
@@ -36,7 +35,7 @@ pub fn items_in(state: State, scope: Scope, wanted: Wanted, today: Date) -> Page
 
 fn touches(state: State, scope: Scope, owner: Str, path: Str, entry: Entry) -> Bool {
   if entry is :item(item) { return scope.reaches(item) }
-  for row in state.entries.all().with_prefix((owner, paths.inside(path))) {
+  for row in state.contents(owner, path) {
     if row.value() is :item(item) and scope.reaches(item) { return true }
   }
 

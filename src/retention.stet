@@ -11,8 +11,17 @@ pub type Start = last_date | departure
 
 pub data Period { months: Months, counted_from: Start, set: Stamp }
 
+pub spec fn Period.is_over(self, last_date: Date, departed_on: Date, today: Date) -> Bool {
+  start = if @counted_from is :departure { departed_on } else { last_date }
+  start.plus_months(@months) is some(last_day) and last_day < today
+}
+
 // Returns the day after the period's last day, or none if the calendar ends first.
 pub fn Period.erasable_from(self, last_date: Date, departed_on: Date) -> Date? {
+  claim every today: Date {
+    (result is some(day) and day <= today) == @is_over(last_date, departed_on, today)
+  }
+
   start = match @counted_from {
     :last_date => last_date
     :departure => departed_on

@@ -9,6 +9,18 @@ import ./state { State }
 pub check Pass { state: read State, pub readonly scope: Scope }
 
 pub fn pass_for(state: State, key_id: Str, grant_id: Str, now: Moment) -> Pass? {
+  claim if result is some(pass) {
+    state.grants.row(grant_id) is some(grant)
+      and now < grant.expires_at
+      and grant.revoked is none
+      and state.keys.row(key_id)?.person == some(grant.reviewer)
+      and state.people.row(grant.reviewer) is some(reviewer)
+      and reviewer.departed is none
+      and state.holds.row(grant.hold) is some(hold)
+      and hold.released is none
+      and pass.scope == hold.scope
+  }
+
   key = try state.live_key(key_id)
   grant = try state.grants.get(grant_id)
   if key.person != grant.reviewer or not state.is_in_force(grant, now) { return none }
@@ -29,6 +41,15 @@ pub data HeldItem is Json {
 
 // Returns none unless the pass's hold covers this entry, and something is left of it.
 pub fn Pass.view(self, owner: Str, path: Str, entry: Entry) -> HeldItem? {
+  claim if result is some(shown) {
+    shown.person == owner
+      and shown.path == path
+      and entry is :item(item)
+      and @state.people.row(owner) is some(person)
+      and @scope.is_on(owner, person)
+      and @scope.is_about(item)
+  }
+
   :item(item) = entry else return none
   if not @scope.reaches(item) or not @scope.applies_to(owner, try @state.people.get(owner)) {
     return none

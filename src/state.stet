@@ -78,10 +78,33 @@ pub fn State.entry(self, owner: Str, path: Str) -> Entry {
   @entries.get((owner, path)) else fail error.not_found("that isn't in the inventory")
 }
 
+// Returns a walk over everything in a container, at any depth.
+pub fn State.contents(self, owner: Str, container: Str) -> store.Iter<(Text, Text), Entry> {
+  claim every path: Text {
+    if path.starts_with(container + "/") {
+      result.rows_left().get((owner, path)) == @entries.row((owner, path))
+    }
+  }
+
+  @entries.all().with_prefix((owner, paths.inside(container)))
+}
+
+// An erasure is recorded for this path, or for a container around it.
+pub spec fn State.was_erased(self, owner: Str, path: Str) -> Bool {
+  any erased: Text {
+    @erasures.row((owner, erased)) is not none
+      and (path == erased or path.starts_with(erased + "/"))
+  }
+}
+
 // Returns when what was at this path was erased, by itself or with a container around it.
 pub fn State.original_erasure(self, owner: Str, path: Str) -> Stamp? {
+  claim if result is not none { @was_erased(owner, path) }
+
   var around = path
   loop {
+    invariant path == around or path.starts_with(around + "/")
+
     if @erasures.get((owner, around)) is some(erasure) { return erasure }
     around = try paths.parent(around)
   }
@@ -89,6 +112,8 @@ pub fn State.original_erasure(self, owner: Str, path: Str) -> Stamp? {
 
 // Whether nothing is left of an entry. A copy goes only when its item is erased by its own path.
 pub fn State.is_erased(self, owner: Str, path: Str) -> Bool {
+  claim if result { @was_erased(owner, path) }
+
   if @copies.has((owner, path)) { return @erasures.has((owner, path)) }
   @original_erasure(owner, path) is not none
 }
