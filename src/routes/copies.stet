@@ -39,6 +39,7 @@ fn confirm(by: Records, request: Request, id: Str, batch: Batch) -> Response {
 }
 
 fn add(edit state: State, owner: Str, new: NewCopy, confirmed: stamp.Stamp) {
+  if state.is_erased(owner, new.path) { fail error.conflict("it's erased", code: "erased") }
   if original(state, owner, new.path).sha256 != new.sha256 {
     fail error.conflict("the copy differs from the original", code: "wrong_digest")
   }
@@ -53,7 +54,6 @@ fn add(edit state: State, owner: Str, new: NewCopy, confirmed: stamp.Stamp) {
     )
   }
 
-  if state.is_erased(owner, new.path) { fail error.conflict("it's erased", code: "erased") }
   state.copies.put((owner, new.path), ConfirmedCopy { location: new.location, confirmed })
 }
 

@@ -41,6 +41,7 @@ test "a held item outlives its container as a copy, until it's cleared in its tu
 
     _ = firm.release(hold)
     expect firm.erase(["pc/a"]).status() == 204 and firm.status("pc/a") == "erased"
+    expect firm.records.post("/people/jane/copies", move).text_at("error") == "erased"
   })
 }
 
