@@ -1,7 +1,9 @@
 // What survives crashes and a bad disk, and what happens when callers race.
 import tasks
+import server/access_test { Customer }
+import server/request_search
 import server/scenarios
-import ./scene { Firm, admin, hire, item, with_server }
+import ./scene { Firm, admin, hire, item, leave, with_server }
 
 with scenarios
 
@@ -48,4 +50,24 @@ test "when a hold races an erasure, counsel is told which won" {
     )
     expect (erased, seen) is (204, "erased") | (409, "held")
   })
+}
+
+// Takes one person through every stage, so that the search has working requests to vary.
+fn set_up_search(name: Str) -> Customer {
+  firm = Firm { counsel: hire("{name}-c", "counsel"), records: hire("{name}-r", "records") }
+  reviewer = hire("{name}-v", "reviewer")
+  _ = hire(name, "directory")
+  _ = firm.counsel.put("/retention-periods/none", `{"months":0,"counted_from":"last_date"}`)
+  leave(name)
+  _ = firm.list([("pc", "device")], [item("pc/a", [name]), item("pc/b"), item("pc/c")], owner: name)
+  _ = firm.complete("pc", 3, owner: name)
+  _ = firm.grant(firm.hold("\"matter\":\"{name}\""), "{name}-v")
+  _ = firm.confirm_copy("pc/a", owner: name)
+  _ = firm.records.post("/people/{name}/copies/withdraw", `{"path":"pc/a"}`)
+  _ = firm.erase(["pc/b"], owner: name)
+  Customer { people: [admin(), firm.counsel, firm.records, reviewer] }
+}
+
+test "no sequence of requests breaks a rule or gets a 500" (seed: request_search.Seed) {
+  request_search.run(with_server, seed, set_up_search)
 }

@@ -109,13 +109,13 @@ pub fn Firm.release(self, hold: Str) -> Reply { @counsel.post("/holds/{hold}/rel
 
 data CopyBody is Json { path: Text, location: Text, sha256: Text }
 
-pub fn Firm.confirm_copy(self, path: Str, sha256: Str = digest) -> Reply {
+pub fn Firm.confirm_copy(self, path: Str, sha256: Str = digest, owner: Str = "jane") -> Reply {
   copies: List<CopyBody> = [CopyBody { path, location: "vault:{path}", sha256 }]
-  @records.post("/people/jane/copies", json.object().put("copies", copies).finish())
+  @records.post("/people/{owner}/copies", json.object().put("copies", copies).finish())
 }
 
-pub fn Firm.erase(self, paths: List<Text>) -> Reply {
-  @records.post("/people/jane/erasures", json.object().put("paths", paths).finish())
+pub fn Firm.erase(self, paths: List<Text>, owner: Str = "jane") -> Reply {
+  @records.post("/people/{owner}/erasures", json.object().put("paths", paths).finish())
 }
 
 pub fn paths_in(reply: Reply, list: Str = "results") -> List<Text> {

@@ -60,7 +60,7 @@ fn add_name(by: Registrar, request: Request, id: Str, new: NewName) -> Response 
   })
 }
 
-// Nothing may stand in the way of this, so it looks at no hold and works on a full disk.
+// Nothing may stand in the way of this, so it looks at no hold, and may use the store's reserve.
 fn depart(by: Registrar, request: Request, id: Str) -> Response {
   database.write(request, by.caller, (state, tx) => {
     tx.allow_when_full()
