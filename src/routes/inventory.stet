@@ -65,6 +65,12 @@ fn Batch.entries(self) -> List<(Text, Entry)> {
 
 fn add(by: Records, request: Request, id: Str, batch: Batch) -> Response {
   entries = batch.entries()
+
+  // The second would count as a correction, and could take away the first one's matters.
+  error.check(
+    Set.of(entries.map(entry => entry.0)).size == entries.size,
+    "a path is in the batch twice",
+  )
   database.write(request, by.caller, (state, _) => {
     _ = state.person(id)
     for (path, entry) in entries {

@@ -27,6 +27,7 @@ test "an item needs a container, a retention period and dates in order" {
     expect firm.list([], [item("pc/a/b")]).text_at("error") == "no_container"
     expect firm.list([], [item("pc/b", retention: "typo")]).text_at("error") == "unknown_period"
     expect firm.list([], [item("pc/b", first: "2021-01-01")]).status() == 400
+    expect firm.list([], [item("pc/b", ["acme"]), item("pc/b")]).status() == 400
     expect firm.list([("pc/a", "folder")], []).text_at("error") == "taken"
   })
 }
