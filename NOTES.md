@@ -7,6 +7,8 @@
   copy. The item itself isn't cleared, and lives on as the copy.
 - **Does a hold on one person reach her messages in a colleague's mailbox?** Taken as no. A person's
   hold covers what she owns. A hold on the matter alone reaches everybody's.
+- **Is it too late for a hold once an erasure is recorded?** Taken as yes, since the eraser acts on
+  that answer at once. The hold's list of items shows what was erased before it came, and when.
 
 ## Rules that must always hold
 1. Nothing is cleared for erasure while any hold covers it, even one under a former name.
@@ -15,3 +17,28 @@
 4. Nothing is cleared while its owner works here, or before its retention period is over.
 5. A reviewer sees only what their hold covers, and only until their grant or the hold ends.
 6. Only what is cleared can be recorded as erased, and that record is never lost.
+
+## Other rules
+- A departure takes effect as it's recorded, and is final. Someone who comes back gets a new id.
+- An admin's token is nobody's key, so take it out of `ADMIN_TOKENS` when its holder leaves.
+- Names are never removed. They match whatever their case, accents, punctuation and word order, but
+  "Jane A. Doe" isn't "Jane Doe". A hold's `matched_people` shows whom it has found.
+- A hold under a name covers every namesake, and its reviewers see their items too. Use an id to
+  avoid that. A name that matches nobody yet is accepted.
+- Matters match whatever their case and outer spaces, and are shown in lower case.
+- A hold needs a person, a name or a matter, and an item has to match all that it gives. Its dates are
+  inclusive, and cover an item that overlaps them. A hold can't be edited, and a release is final.
+- Days are in UTC. An item is retained through the day that is its period's months after the start.
+- Counsel may lengthen or shorten a retention period, which applies to its items at once.
+- A listing can be called complete only after its owner has left. Adding an entry reopens it.
+- An entry can't be removed, and stays on record once it's erased. Listing an item again corrects it,
+  but a held item can only gain matters and days, and keeps its digest, as does one with a copy.
+- A confirmed copy also lets a container go ahead of an item that is only retained.
+- An item has one copy, which has to be outside the inventory. It can be withdrawn while the original
+  exists, and only moved after that. A withdrawn copy is no longer tracked.
+- A batch is saved whole or not at all. An erasure that's sent again is refused, unless it repeats an
+  idempotency key, which gets the first answer even if a hold has come since.
+- A grant also ends when its reviewer leaves, or when the key that gave it is revoked or its holder
+  leaves. Reviewers aren't shown an item's matters or its other holds.
+- Quotas: 100,000 entries in a top-level container, paths of 32 parts and 1,024 bytes, 1,000 entries
+  in a batch or a page, 20 matters for an item and 100 names for a person.

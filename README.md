@@ -2,3 +2,102 @@
 
 An HTTP service that dismantles departed employees' accounts in stages, preserves the parts under
 legal hold, and gives reviewers expiring access to those alone.
+
+It keeps the inventory and makes the decisions. It stores no contents and calls no other system, so
+the firm's own systems ask it:
+
+- **The directory** asks `GET /people/:id/sign-in` before it lets someone in or keeps a session open.
+- **The eraser** reads `GET /erasure-list`. A list goes stale, so it posts to `/people/:id/erasures`
+  just *before* it erases, and goes ahead only on a 204. Erasing an item means its copy too. Erasing
+  a container leaves the copies.
+- **The vault** asks `GET /reviews/:id/item`, with the reviewer's token, before it hands one over.
+
+## Running it
+
+    stet build
+    export ADMIN=$(python3 -c 'import secrets; print(secrets.token_hex(24))')
+    ADMIN_TOKENS=root:$ADMIN tmp/main &
+
+It listens on `HOST` and `PORT` (127.0.0.1:8080), and saves its data in the folder `DATA` (data).
+Once it's up, this takes one lawyer from her departure to her last erasure list:
+
+    post() { curl -s "127.0.0.1:8080$2" -H "Authorization: Bearer $1" --json "$3" "${@:4}"; echo; }
+    field() { python3 -c "import json, sys; print(json.load(sys.stdin)['$1'])"; }
+    post $ADMIN /people '{"id":"cora","name":"Cora Lee"}'
+    post $ADMIN /people '{"id":"rita","name":"Rita Shah"}'
+    COUNSEL=$(post $ADMIN /keys '{"person":"cora","role":"counsel"}' | field token)
+    RECORDS=$(post $ADMIN /keys '{"person":"rita","role":"records"}' | field token)
+
+    post $COUNSEL /retention-periods/client '{"months":84,"counted_from":"last_date"}' -X PUT
+    HOLD=$(post $COUNSEL /holds '{"reason":"Order 7","name":"Jane Roe","matter":"acme"}' | field id)
+    post $RECORDS /people '{"id":"jane","name":"Jane Doe","former_names":["Jane Roe"]}'
+    post $RECORDS /people/jane/departure ''
+
+    SUM=9f86d081884c7d659a2feaa0c55ad015a3bf4f1b2b0b822cd15d6c15b0f00a08
+    post $RECORDS /people/jane/inventory '{"containers":[{"path":"laptop","kind":"device"}],
+      "items":[{"path":"laptop/brief.docx","first_date":"2015-01-05","last_date":"2015-02-01",
+                "matters":["acme"],"retention":"client","sha256":"'$SUM'"}]}'
+    post $RECORDS /people/jane/inventory/complete '{"path":"laptop","entries":1}'
+    post $RECORDS /people/jane/erasures '{"paths":["laptop"]}'  # refused: the brief is held
+    post $RECORDS /people/jane/copies \
+      '{"copies":[{"path":"laptop/brief.docx","location":"vault/17","sha256":"'$SUM'"}]}'
+    post $RECORDS /people/jane/erasures '{"paths":["laptop"]}'  # allowed: the brief has a copy
+    post $COUNSEL /holds/$HOLD/release ''                       # lists the brief's copy
+
+## Routes
+
+A request has a bearer token: an admin's from `ADMIN_TOKENS` (`name:token,…`), or a key's. A key has
+one role, which is `records`, `counsel`, `reviewer` or `directory`. Bodies are JSON, and `?` marks an
+optional field. A list takes `limit` and `cursor`, and returns `results` and the `next` cursor. An
+error has an `error` code and a `message`. Send an `idempotency-key` header to retry a write safely.
+
+| Route | Who | Body or query |
+|-|-|-|
+| `POST /keys`, `GET /keys`, `DELETE /keys/:id` | admin | `role`, `person` (optional for `directory`). The token is shown once |
+| `POST /people` | admin, records | `id`, `name`, `former_names?` |
+| `POST /people/:id/names` | admin, records | `name`, `current?` |
+| `POST /people/:id/departure` | admin, records | |
+| `GET /people/:id/sign-in` | directory, records | |
+| `GET /people`, `/people/:id`, `/people/:id/progress` | records, counsel | |
+| `PUT /retention-periods/:name` | counsel | `months`, `counted_from` (`last_date` or `departure`) |
+| `POST /people/:id/inventory` | records | `containers?` of `path`, `kind` (`mailbox`, `folder` or `device`), and `items?` as above |
+| `POST /people/:id/inventory/complete` | records | a top-level `path`, and how many `entries` are in it at any depth |
+| `GET /people/:id/inventory`, `/people/:id/entry?path=` | records, counsel | |
+| `POST /people/:id/copies` | records | `copies` of `path`, `location`, the `sha256` read back, `moved_from?` |
+| `POST /people/:id/copies/withdraw` | records | `path` |
+| `POST /holds` | counsel | `reason`, `person?` (an id) or `name?`, `matter?`, `from?`, `through?` |
+| `POST /holds/:id/release` | counsel | It returns the first page of `/erasure-list?hold=:id` |
+| `GET /holds`, `/holds/:id`, `/holds/:id/items`, `/retention-periods` | records, counsel | |
+| `GET /erasure-list` | records, counsel | `person?` or `hold?` |
+| `POST /people/:id/erasures` | records | `paths` |
+| `POST /grants`, `GET /grants`, `DELETE /grants/:id` | counsel | `hold`, `reviewer` (an id), `expires_at` |
+| `GET /reviews`, `/reviews/:id/items`, `/reviews/:id/item?person=&path=` | reviewer | The id is a grant's |
+
+An entry's `status` is the first of these that applies: `erased`, `in_use` (its owner hasn't left),
+`listing_incomplete`, `held`, `retained` (with `erasable_from`, unless that's never) or `cleared`. A
+person's `stage` is `employed`, `taking_inventory`, `erasing`, `preserving` or `dismantled`.
+
+## What's proved, and what isn't
+
+**Proved,** of the functions that decide, for any stored data:
+
+- An item isn't cleared while an unreleased hold covers it, by its owner's id, by any of her recorded
+  names or by its matter. Which spellings count as the same name or matter is only tested.
+- An item isn't cleared before its owner has left and its retention period is over.
+- A container isn't cleared until its owner has left, and each item listed in it, at any depth, is
+  unheld and past retention, has a confirmed copy, or is already erased.
+- A departed person's keys are refused, and she doesn't count as employed, whatever is held.
+- A reviewer gets a pass only for their own grant, before it expires or is revoked, and while its hold
+  is unreleased. A pass shows only items that its hold covers.
+
+**Checked on every write,** whichever route makes it: only what is cleared is recorded as erased, and
+that record stays; names, departures and holds aren't forgotten; no correction takes an item out of a
+hold; and a copy isn't withdrawn once its original is gone.
+
+**Only tested:** that the routes use those functions and admit just their roles; that what may go
+does get cleared, and what is held does get shown, which is compared with a plain model; that nothing
+is cleared until its listing is complete; that a copy's digest has to match; that acknowledged writes
+survive crashes and disk faults; and the largest container, through the built server.
+
+**Taken on trust:** that the inventory is true, that a copy is where it's said to be, and that the
+firm's systems ask first.
