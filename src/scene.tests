@@ -96,7 +96,24 @@ pub fn Firm.leave_behind(self, items: List<ItemBody>) {
   expect @complete("pc", items.size).status() == 204
 }
 
-pub fn Firm.entry(self, path: Str) -> Reply { @records.get("/people/jane/entry?path={path}") }
+// Ann and Bob have left, each with "mail/deal.pdf". Bob also has "mail/x" and "mail/y". All of them
+// are past retention, and Ann is under a hold.
+pub fn Firm.add_ann_and_bob(self) {
+  for owner in ["ann", "bob"] {
+    var items: List<ItemBody> = [item("mail/deal.pdf")]
+    if owner == "bob" { items += [item("mail/x"), item("mail/y")] }
+    add_person(owner, owner)
+    leave(owner)
+    expect @list([("mail", "mailbox")], items, owner).status() == 204
+    expect @complete("mail", items.size, owner).status() == 204
+  }
+
+  _ = @hold(`"person":"ann"`)
+}
+
+pub fn Firm.entry(self, path: Str, owner: Str = "jane") -> Reply {
+  @records.get("/people/{owner}/entry?path={path}")
+}
 
 pub fn Firm.status(self, path: Str) -> Text { @entry(path).text_at("status") }
 
@@ -107,11 +124,27 @@ pub fn Firm.hold(self, scope: Str) -> Text {
 
 pub fn Firm.release(self, hold: Str) -> Reply { @counsel.post("/holds/{hold}/release", "") }
 
-data CopyBody is Json { path: Text, location: Text, sha256: Text }
+pub data CopyBody is Json { path: Text, location: Text, sha256: Text, moved_from: Text? }
+
+pub fn copy_at(
+  path: Str,
+  location: Str,
+  moved_from: Text? = none,
+  sha256: Str = digest,
+) -> CopyBody {
+  CopyBody { path, location, sha256, moved_from }
+}
+
+pub fn Firm.confirm(self, owner: Str, copies: List<CopyBody>) -> Reply {
+  @records.post("/people/{owner}/copies", json.object().put("copies", copies).finish())
+}
 
 pub fn Firm.confirm_copy(self, path: Str, sha256: Str = digest, owner: Str = "jane") -> Reply {
-  copies: List<CopyBody> = [CopyBody { path, location: "vault:{path}", sha256 }]
-  @records.post("/people/{owner}/copies", json.object().put("copies", copies).finish())
+  @confirm(owner, [copy_at(path, "vault:{path}", sha256: sha256)])
+}
+
+pub fn Firm.withdraw(self, owner: Str, path: Str) -> Reply {
+  @records.post("/people/{owner}/copies/withdraw", json.object().put("path", path).finish())
 }
 
 pub fn Firm.erase(self, paths: List<Text>, owner: Str = "jane") -> Reply {

@@ -1,5 +1,5 @@
-import server/scenarios
-import /src/scene { Firm, digest, item, leave, with_server }
+import server/scenarios { Reply, kill, start }
+import /src/scene { Firm, copy_at, digest, item, leave, with_server }
 
 with scenarios
 
@@ -38,5 +38,56 @@ test "a container waits for the last item in it that has no copy, at any depth" 
     _ = firm.confirm_copy("pc/docs/old/b")
     expect firm.status("pc/docs") == "cleared"
     expect firm.entry("pc").text_at("erasable_from") == "2027-07-01"
+  })
+}
+
+fn is_in_use(reply: Reply, path: Str) -> Bool {
+  reply.status() == 409
+    and reply.text_at("error") == "location_in_use"
+    and reply.text_at("field") == path
+}
+
+test "a location names one item's copy" {
+  with_server(() => {
+    (firm, deal, x, y) = (Firm(), "mail/deal.pdf", "mail/x", "mail/y")
+    firm.add_ann_and_bob()
+
+    for _ in 0..2 {
+      expect firm.confirm("ann", [copy_at(deal, "vault/17")]).status() == 204
+    }
+
+    expect is_in_use(firm.confirm("bob", [copy_at(deal, "vault/17")]), deal)
+    expect not firm.entry(deal, "bob").contains("vault/")
+
+    // The other refusals come first.
+    damaged = copy_at(deal, "vault/17", sha256: digest.replace("9", "0"))
+    expect firm.confirm("bob", [damaged]).text_at("error") == "wrong_digest"
+    expect firm.confirm("bob", [copy_at(deal, "vault/17", "tape")]).text_at("error") == "other_copy"
+
+    // A batch can't use a location twice, and none of it is saved if it tries.
+    expect is_in_use(firm.confirm("bob", [copy_at(x, "vault/20"), copy_at(y, "vault/20")]), y)
+    for path in [x, y] { expect not firm.entry(path, "bob").contains("vault/") }
+    expect firm.confirm("bob", [copy_at(x, "vault/20"), copy_at(y, "vault/21")]).status() == 204
+
+    // Moving a copy frees its location.
+    expect is_in_use(firm.confirm("bob", [copy_at(x, "vault/17", moved_from: "vault/20")]), x)
+    expect firm.entry(x, "bob").text_at("copy.location") == "vault/20"
+    expect firm.confirm("bob", [copy_at(x, "vault/22", moved_from: "vault/20")]).status() == 204
+    expect firm.confirm("bob", [copy_at(deal, "vault/20")]).status() == 204
+
+    // So does withdrawing it.
+    expect firm.withdraw("bob", y).status() == 204
+    expect firm.confirm("bob", [copy_at(x, "vault/21", moved_from: "vault/22")]).status() == 204
+
+    // Erasing its item doesn't, and nor does a restart.
+    expect firm.erase([x], "bob").status() == 204
+    kill()
+    start([])
+    expect firm.withdraw("bob", x).text_at("error") == "erased"
+    for taken in ["vault/21", "vault/17"] {
+      expect is_in_use(firm.confirm("bob", [copy_at(y, taken)]), y)
+    }
+
+    expect firm.confirm("bob", [copy_at(y, "Vault/21")]).status() == 204
   })
 }
