@@ -2,19 +2,43 @@
 // none of the server's code. The model really destroys things, so it also shows what would be lost.
 import json
 import server/scenarios { kill, move_clock, start, day }
-import ./scene { Firm, hire, item, leave, paths_in, with_server }
+import ./scene { CopyBody, Firm, add_person, copy_at, hire, item, leave, names_in, with_server }
 
 with scenarios
 
 // Each file is of one day, in June of its year. A kept one has the period "seven-years".
-table File | path: Str          | matter: Str | year: Int | is_kept: Bool {
-  brief    | "pc/brief"         | "acme"      | 2018      | false
-  memo     | "pc/docs/memo"     | "acme"      | 2020      | true
-  note     | "pc/docs/old/note" | "zenith"    | 2022      | false
-  photo    | "pc/docs2/photo"   | "zenith"    | 2020      | false
+table File | owner: Str | path: Str          | matter: Str | year: Int | is_kept: Bool {
+  bobs     | "bob"      | "pc/brief"         | "acme"      | 2018      | false
+  brief    | "jane"     | "pc/brief"         | "acme"      | 2018      | false
+  memo     | "jane"     | "pc/docs/memo"     | "acme"      | 2020      | true
+  note     | "jane"     | "pc/docs/old/note" | "zenith"    | 2022      | false
+  photo    | "jane"     | "pc/docs2/photo"   | "zenith"    | 2020      | false
 }
 
-const containers: List<Text> = ["pc", "pc/docs", "pc/docs/old", "pc/docs2"]
+table Container | owner: Str | path: Str {
+  bobs_pc       | "bob"      | "pc"
+  pc            | "jane"     | "pc"
+  docs          | "jane"     | "pc/docs"
+  old_docs      | "jane"     | "pc/docs/old"
+  docs2         | "jane"     | "pc/docs2"
+}
+
+// Whether this is the container itself, or something in it.
+fn Container.has(self, owner: Str, path: Str) -> Bool {
+  owner == @owner and "{path}/".starts_with("{@path}/")
+}
+
+// These are all different, though they look alike.
+table Location | spelling: Str {
+  plain        | "vault/1"
+  capital      | "Vault/1"
+  longer       | "vault/17"
+  spaced       | "vault/1 "
+  slashed      | "vault/1/"
+}
+
+data Filing { file: File, location: Location }
+type Filings = List<Filing> where it.size <= 4
 
 type Who = anyone | by_id | former_name | undiscovered_name | colleague
 type About = acme | zenith
@@ -26,10 +50,11 @@ type Action =
   | hold(Order)
   | release(Pick)
   | discover_name
-  | copy_file(File)
+  | copy_file(Filing)
+  | copy_batch(Filings)
   | lose_copy(File)
   | erase_file(File)
-  | erase_container(Pick)
+  | erase_container(Container)
   | year_passes
   | crash
 
@@ -43,12 +68,19 @@ type Model {
   year: Int = 2027,
   originals: List<File> = copy File.all,
   copies: List<File> = [],
-  standing: List<Text> = containers,
+  recorded: Map<File, Location> = Map(),  // This outlasts the copy of an erased file.
+  standing: List<Container> = copy Container.all,
 }
 
 fn Model.covers(self, order: Order, file: File) -> Bool {
-  is_hers = order.who is not :colleague and (order.who is not :undiscovered_name or @is_name_known)
-  is_hers
+  is_on_owner = match order.who {
+    :anyone => true
+    :by_id | :former_name => file.owner == "jane"
+    :undiscovered_name => file.owner == "jane" and @is_name_known
+    :colleague => file.owner == "bob"
+  }
+
+  is_on_owner
     and (order.about is none or order.about.map(about => about.name) == file.matter)
     and (order.from else 0) <= file.year <= (order.through else 9999)
 }
@@ -62,9 +94,9 @@ fn Model.must_keep(self, file: File) -> Bool {
 
 fn Model.may_erase_file(self, file: File) -> Bool { @exists(file) and not @must_keep(file) }
 
-fn Model.may_erase_container(self, path: Str) -> Bool {
-  @standing.has(path) and @originals.all(file => {
-    not file.path.starts_with("{path}/") or @copies.has(file) or not @must_keep(file)
+fn Model.may_erase_container(self, container: Container) -> Bool {
+  @standing.has(container) and @originals.all(file => {
+    not container.has(file.owner, file.path) or @copies.has(file) or not @must_keep(file)
   })
 }
 
@@ -75,7 +107,7 @@ fn place(edit model: Model, firm: Firm, order: Order) {
     :by_id => body = body.put("person", "jane")
     :former_name => body = body.put("name", "Jane Roe")
     :undiscovered_name => body = body.put("name", "Jane Poe")
-    :colleague => body = body.put("person", "rita")
+    :colleague => body = body.put("person", "bob")
   }
 
   if order.about is some(about) { body = body.put("matter", about.name) }
@@ -94,6 +126,40 @@ fn place(edit model: Model, firm: Firm, order: Order) {
   })
 }
 
+// Returns the code with which a copy is refused, if it is.
+fn Model.refusal(self, filing: Filing) -> Text? {
+  if not @exists(filing.file) { return "erased" }
+  is_taken =
+    @recorded.any((other, location) => other != filing.file and location == filing.location)
+  if is_taken { "location_in_use" } else { none }
+}
+
+// Confirms or moves those of the copies that are this owner's, in one batch.
+fn confirm(edit model: Model, firm: Firm, owner: Str, filings: [Filing]) {
+  var after = copy model, batch = List<CopyBody>(), first_refusal: (Text, Text)? = none
+  for filing in filings.filter(filing => filing.file.owner == owner) {
+    Filing { file, location } = filing
+    batch.push(
+      copy_at(file.path, location.spelling, after.recorded.get(file).map(was => Text(was.spelling)))
+    )
+    if first_refusal is none and after.refusal(filing) is some(code) {
+      first_refusal = (code, file.path)
+    }
+
+    after.recorded[file] = location
+    after.copies.push_unique(file)
+  }
+
+  reply = firm.confirm(owner, batch)
+  if first_refusal is some(refusal) {
+    expect reply.status() == 409
+    expect (reply.text_at("error"), reply.text_at("field")) == refusal
+  } else {
+    expect reply.status() == 204
+    model = after
+  }
+}
+
 fn act(edit model: Model, firm: Firm, action: Action) {
   match action {
     :hold(order) => place(edit model, firm, order)
@@ -104,30 +170,29 @@ fn act(edit model: Model, firm: Firm, action: Action) {
       _ = firm.records.post("/people/jane/names", `{"name":"Jane Poe"}`)
       model.is_name_known = true
     }
-    :copy_file(file) => {
-      expect (firm.confirm_copy(file.path).status() == 204) == model.exists(file)
-      if model.exists(file) { model.copies.push_unique(file) }
-    }
+    :copy_file(filing) => confirm(edit model, firm, filing.file.owner, [filing])
+    :copy_batch(filings) => confirm(edit model, firm, "jane", filings)
     :lose_copy(file) => {
-      reply = firm.records.post(
-        "/people/jane/copies/withdraw",
-        json.object().put("path", file.path).finish(),
-      )
-      expect (reply.status() == 204) == model.originals.has(file)
-      if reply.status() == 204 { model.copies.retain(other => other != file) }
+      is_withdrawn = firm.withdraw(file.owner, file.path).status() == 204
+      expect is_withdrawn == model.originals.has(file)
+      model.copies.retain(other => not is_withdrawn or other != file)
+      model.recorded.retain((other, _) => not is_withdrawn or other != file)
     }
     :erase_file(file) => {
-      is_erased = firm.erase([file.path]).status() == 204
+      is_erased = firm.erase([file.path], file.owner).status() == 204
       expect is_erased == model.may_erase_file(file)
       model.originals.retain(other => not is_erased or other != file)
-      model.copies.retain(other => not is_erased or other != file)
+
+      // The eraser destroys whatever is at the copy's location.
+      if is_erased and model.recorded.get(file) is some(location) {
+        model.copies = model.copies.filter(other => model.recorded.get(other) != location)
+      }
     }
-    :erase_container(at) => {
-      path = containers[at]
-      is_erased = firm.erase([path]).status() == 204
-      expect is_erased == model.may_erase_container(path)
-      model.originals.retain(file => not is_erased or not file.path.starts_with("{path}/"))
-      model.standing.retain(other => not is_erased or not "{other}/".starts_with("{path}/"))
+    :erase_container(container) => {
+      is_erased = firm.erase([container.path], container.owner).status() == 204
+      expect is_erased == model.may_erase_container(container)
+      model.originals.retain(file => not is_erased or not container.has(file.owner, file.path))
+      model.standing.retain(other => not is_erased or not container.has(other.owner, other.path))
     }
     :year_passes => {
       move_clock(day * 365)
@@ -142,20 +207,33 @@ fn act(edit model: Model, firm: Firm, action: Action) {
 
 fn set_up_firm() -> Firm {
   firm = Firm()
-  leave("jane")
-  _ = firm.list(
-    containers.map(path => (path, Text("folder"))),
-    File.all.map(file => {
-      date = "{file.year}-06-15"
-      item(file.path, [file.matter], if file.is_kept { "seven-years" } else { "none" }, date, date)
-    }),
-  )
-  expect firm.complete("pc", 7).status() == 204
+  add_person("bob", "Bob Low")
+  for owner in ["bob", "jane"] {
+    leave(owner)
+    containers = Container.all.filter(container => container.owner == owner)
+    files = File.all.filter(file => file.owner == owner)
+    _ = firm.list(
+      containers.map(container => (Text(container.path), Text("folder"))),
+      files.map(file => {
+        date = "{file.year}-06-15"
+        item(
+          file.path,
+          [file.matter],
+          if file.is_kept { "seven-years" } else { "none" },
+          date,
+          date,
+        )
+      }),
+      owner,
+    )
+    expect firm.complete("pc", containers.size - 1 + files.size, owner).status() == 204
+  }
+
   firm
 }
 
-fn paths_where(test: fn(File) -> Bool) -> List<Text> {
-  File.all.filter(test).map(file => Text(file.path))
+fn names_where(test: fn(File) -> Bool) -> List<(Text, Text)> {
+  File.all.filter(test).map(file => (Text(file.owner), Text(file.path)))
 }
 
 test "the server agrees with a plain model, and nothing that must be kept is lost" (
@@ -170,12 +248,14 @@ test "the server agrees with a plain model, and nothing that must be kept is los
       act(edit model, firm, action)
       expect precious.all(file => model.exists(file))
 
-      cleared = paths_where(file => model.may_erase_file(file))
-        + containers.filter(path => model.may_erase_container(path))
-      expect paths_in(firm.records.get("/erasure-list")) == cleared.sorted()
+      cleared = names_where(file => model.may_erase_file(file))
+        + Container.all
+          .filter(container => model.may_erase_container(container))
+          .map(container => (Text(container.owner), Text(container.path)))
+      expect names_in(firm.records.get("/erasure-list")) == cleared.sorted()
       for placed in model.holds {
-        visible = paths_where(file => model.exists(file) and model.covers(placed.order, file))
-        expect paths_in(vera.get("/reviews/{placed.grant}/items")) == visible
+        visible = names_where(file => model.exists(file) and model.covers(placed.order, file))
+        expect names_in(vera.get("/reviews/{placed.grant}/items")) == visible
       }
     }
   })

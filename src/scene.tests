@@ -155,6 +155,14 @@ pub fn paths_in(reply: Reply, list: Str = "results") -> List<Text> {
   List.filled_by(reply.int_at("{list}.size"), i => reply.text_at("{list}.{i}.path"))
 }
 
+// Returns the owner and the path of each result.
+pub fn names_in(reply: Reply) -> List<(Text, Text)> {
+  List.filled_by(
+    reply.int_at("results.size"),
+    i => (reply.text_at("results.{i}.person"), reply.text_at("results.{i}.path")),
+  )
+}
+
 pub fn Firm.grant(self, hold: Str, reviewer: Str, until: Str = "2027-03-02T09:00:00Z") -> Reply {
   body = json.object().put("hold", hold).put("reviewer", reviewer).put("expires_at", until)
   @counsel.post("/grants", body.finish())

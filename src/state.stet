@@ -46,6 +46,13 @@ pub GrantIndexes is store.Indexes<Text, Grant> {
   fn add_keys(edit self, _id: Text, grant: Grant) { @reviewer.add(grant.reviewer) }
 }
 
+// This can't be a unique index, since a store wouldn't open if its older copies shared a location.
+pub data CopyIndexes { location: store.Index<Text> }
+
+pub CopyIndexes is store.Indexes<(Text, Text), ConfirmedCopy> {
+  fn add_keys(edit self, _item: (Text, Text), made: ConfirmedCopy) { @location.add(made.location) }
+}
+
 pub type State {
   pub people: store.Table<Text, Person, store.InMemory, PersonIndexes> = store.Table(),
   pub keys: store.Table<Text, Key> = store.Table(),  // by the hash of the token
@@ -56,7 +63,7 @@ pub type State {
   // These are keyed by owner and path.
   pub entries: store.Table<(Text, Text), Entry> = store.Table(),
   pub completions: store.Table<(Text, Text), Stamp> = store.Table(),  // of top-level containers
-  pub copies: store.Table<(Text, Text), ConfirmedCopy> = store.Table(),
+  pub copies: store.Table<(Text, Text), ConfirmedCopy, store.InMemory, CopyIndexes> = store.Table(),
 
   // Erasing a container makes one row here, which stands for all that was in it.
   pub erasures: store.Table<(Text, Text), Stamp> = store.Table(),
@@ -213,6 +220,16 @@ pub State is saved_state.Stored {
     })
 
     tx.guard_rule("a copy is neither made nor withdrawn once its original is gone", copies_stay)
+
+    // Erasing an item destroys what's at its copy's location, which mustn't be another's copy.
+    copies_apart = copies.all_new_values(
+      before.copies,
+      made => made.location,
+      location => copies.count_by(it => it.location, location) == 1,
+    )
+
+    kept_apart = tx.keeps_rule("no copy is put at another item's location", copies_apart)
+    proved require kept_apart
 
     today = time.date(tx.now)
     only_cleared = erasures.all_changes(before.erasures, ((owner, path), old_row, _) => {

@@ -67,10 +67,26 @@ test "an entry stays listed, and stays in its holds" {
 }
 
 test "a copy is neither made nor withdrawn once its original is gone" {
-  late = ConfirmedCopy { location: "vault", confirmed: earlier }
+  late = ConfirmedCopy { location: "tape", confirmed: earlier }
   expect is_allowed(state => state.copies.put(("jane", "pc/held"), late))
   expect not is_allowed(state => state.copies.put(("jane", "phone/other"), late))
   expect not is_allowed(state => state.copies.remove(("jane", "phone/held")))
+}
+
+test "no copy is put at another item's location" {
+  (owner, path) = each(("jane", "pc/held"), ("bob", "phone/held"))
+  (taken, free) = (
+    ConfirmedCopy { location: "vault", confirmed: earlier },
+    ConfirmedCopy { location: "tape", confirmed: earlier },
+  )
+  expect is_allowed(state => state.copies.put((owner, path), free))
+  expect not is_allowed(state => state.copies.put((owner, path), taken))
+
+  // Both at once, by moving one copy and making the other.
+  expect not is_allowed(state => {
+    state.copies.put(("jane", "phone/held"), free)
+    state.copies.put((owner, path), free)
+  })
 }
 
 test "only what is cleared is erased, and that record stays" {
