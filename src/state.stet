@@ -225,7 +225,7 @@ pub State is saved_state.Stored {
     copies_apart = copies.all_new_values(
       before.copies,
       made => made.location,
-      location => copies.count_by(it => it.location, location) == 1,
+      location => copies.count_by(it => it.location, location) <= 1,
     )
 
     kept_apart = tx.keeps_rule("no copy is put at another item's location", copies_apart)

@@ -55,6 +55,11 @@ def item(path):
             "retention": "short", "sha256": DIGEST}
 
 
+def copy(path):
+    """Its location is as long as one can be, and differs from the others only at the end."""
+    return {"path": path, "location": path.rjust(2000, "v"), "sha256": DIGEST}
+
+
 def leave_behind(person):
     call(records, "POST", "/people",
          {"id": person, "name": f"Jane {person}", "former_names": [f"Roe {person}"]})
@@ -97,18 +102,24 @@ try:
     call(records, "POST", "/people/p0/erasures", {"paths": ITEMS[:1000]})
     call(records, "POST", "/people/p0/erasures", {"paths": ["pc"]}, 409)
     for batch in batches(sorted(HELD)):
-        copies = [{"path": path, "location": "vault", "sha256": DIGEST} for path in batch]
-        call(records, "POST", "/people/p0/copies", {"copies": copies})
+        call(records, "POST", "/people/p0/copies", {"copies": [copy(path) for path in batch]})
     assert call(records, "GET", "/people/p0/progress")["entries"]["held"] == 2000
     call(records, "POST", "/people/p0/erasures", {"paths": ["pc"] + FOLDERS})
 
     server.kill()
     server.wait()
     server = start()
+    move = {**copy(ITEMS[-2]), "path": ITEMS[-1], "moved_from": copy(ITEMS[-1])["location"]}
+    refusal = call(records, "POST", "/people/p0/copies", {"copies": [move]}, 409)
+    assert (refusal["error"], refusal["field"]) == ("location_in_use", ITEMS[-1]), refusal
     progress = call(records, "GET", "/people/p0/progress")
     assert progress["stage"] == "preserving" and progress["entries"]["erased"] == 98_001, progress
     page = call(counsel, "POST", f"/holds/{hold}/release?limit=1000")["erasure_list"]
-    assert [entry["path"] for entry in page["results"]] == ITEMS[-2000:-1000]
+    released = page["results"]
+    while page["next"]:  # Locations this long end a page before its limit.
+        page = call(records, "GET", f"/erasure-list?hold={hold}&limit=1000&cursor={page['next']}")
+        released += page["results"]
+    assert [entry["path"] for entry in released] == ITEMS[-2000:]
 
     server.terminate()
     assert server.wait(30) == 0

@@ -54,6 +54,11 @@ fn add(edit state: State, owner: Str, new: NewCopy, confirmed: stamp.Stamp) {
     )
   }
 
+  // An erased item's copy counts too, since the eraser may still be at work there.
+  if state.copies.count_by(it => it.location, new.location) > 0 {
+    fail error.conflict("another item's copy is recorded there", code: "location_in_use")
+  }
+
   state.copies.put((owner, new.path), ConfirmedCopy { location: new.location, confirmed })
 }
 

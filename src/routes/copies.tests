@@ -1,5 +1,6 @@
+import tasks
 import server/scenarios { Reply, kill, start }
-import /src/scene { Firm, copy_at, digest, item, leave, with_server }
+import /src/scene { CopyBody, Firm, copy_at, digest, item, leave, with_server }
 
 with scenarios
 
@@ -89,5 +90,33 @@ test "a location names one item's copy" {
     }
 
     expect firm.confirm("bob", [copy_at(y, "Vault/21")]).status() == 204
+  })
+}
+
+test "a batch is taken in order, so it can reuse a location that it has already freed" {
+  with_server(() => {
+    (firm, x, y) = (Firm(), "mail/x", "mail/y")
+    firm.add_ann_and_bob()
+    expect firm.confirm("bob", [copy_at(x, "a"), copy_at(x, "a"), copy_at(y, "b")]).status() == 204
+    expect is_in_use(firm.confirm("bob", [copy_at(y, "a", "b"), copy_at(x, "c", "a")]), y)
+
+    swap: List<CopyBody> = [copy_at(x, "c", "a"), copy_at(y, "a", "b"), copy_at(x, "b", "c")]
+    expect firm.confirm("bob", swap).status() == 204
+    expect [x, y].map(path => firm.entry(path, "bob").text_at("copy.location")) == ["b", "a"]
+  })
+}
+
+test "when two confirmations race for a location, just one gets it" {
+  with_server(() => {
+    (firm, deal, owners) = (Firm(), "mail/deal.pdf", ["ann", "bob"])
+    firm.add_ann_and_bob()
+    statuses = simulate(only: [], () => tasks.map_index(2, i => {
+      firm.confirm(owners[i], [copy_at(deal, "vault/17")]).status()
+    }))
+
+    expect statuses.sorted() == [204, 409]
+    for i, owner in owners {
+      expect firm.entry(deal, owner).contains("vault/17") == (statuses[i] == 204)
+    }
   })
 }
