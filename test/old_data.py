@@ -1,0 +1,61 @@
+#!/usr/bin/env python3
+"""Opens a store that was saved when two copies could still share a location.
+
+The build of commit ff8061a wrote it. Ann, Bob and Cy have left, each with mail/deal.pdf. Ann is
+under a hold, and her mailbox is erased. Her copy and Bob's are at vault/17, and Cy has none.
+"""
+import http.client
+import json
+import os
+import pathlib
+import shutil
+import subprocess
+
+ADMIN = "an-admin-token-for-this-script"
+PATH = "mail/deal.pdf"
+
+
+def call(token, method, path, body=None):
+    connection = http.client.HTTPConnection("127.0.0.1", int(os.environ["PORT"]), timeout=30)
+    headers = {"authorization": f"Bearer {token}", "content-type": "application/json"}
+    connection.request(method, path, None if body is None else json.dumps(body), headers)
+    response = connection.getresponse()
+    text = response.read()
+    connection.close()
+    return json.loads(text) if text else response.status
+
+
+def confirm(person, location, moved_from=None):
+    """Returns 204, or the code of the refusal."""
+    copy = {"path": PATH, "location": location, "sha256": "ab" * 32, "moved_from": moved_from}
+    reply = call(records, "POST", f"/people/{person}/copies", {"copies": [copy]})
+    return reply if reply == 204 else reply["error"]
+
+
+def copy_of(person):
+    return call(records, "GET", f"/people/{person}/entry?path={PATH}")["copy"]
+
+
+shutil.unpack_archive(pathlib.Path(__file__).parent / "data/shared_location.tar.gz")
+environment = {**os.environ, "ADMIN_TOKENS": f"root:{ADMIN}"}
+server = subprocess.Popen([os.environ["PROGRAM"]], env=environment, stdout=subprocess.PIPE)
+try:
+    assert server.stdout.readline(), "the server didn't start"
+    records = call(ADMIN, "POST", "/keys", {"role": "records", "person": "records"})["token"]
+
+    # Each of the two keeps its copy, and can confirm it again. Nobody else can join them.
+    for person in ["ann", "bob"]:
+        recorded = copy_of(person)
+        assert recorded["location"] == "vault/17"
+        assert confirm(person, "vault/17") == 204 and copy_of(person) == recorded
+    assert confirm("cy", "vault/17") == "location_in_use"
+
+    # The location isn't free until both have left it, and neither can come back before that.
+    assert confirm("ann", "vault/18", moved_from="vault/17") == 204
+    assert confirm("ann", "vault/17", moved_from="vault/18") == "location_in_use"
+    assert confirm("cy", "vault/17") == "location_in_use"
+    assert call(records, "POST", "/people/bob/copies/withdraw", {"path": PATH}) == 204
+    assert confirm("cy", "vault/17") == 204
+finally:
+    server.kill()
+    server.wait()
