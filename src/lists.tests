@@ -51,3 +51,29 @@ test "a list goes through namesakes a page at a time, and skips those between th
     expect paths_in(second) == ["c/x"] and second.json_at("next") == "null"
   })
 }
+
+test "a person's list has her containers that have no items, and a hold's list doesn't" {
+  with_server(() => {
+    firm = Firm()
+    firm.add_ann_and_bob()
+    leave("jane")
+    _ = firm.list([("phone", "device"), ("mail", "mailbox"), ("mail/Drafts", "folder")], [])
+    expect firm.complete("phone", 0).status() == 204 and firm.complete("mail", 1).status() == 204
+
+    url = "/erasure-list?person=jane"
+    expect paths_in(firm.records.get(url)) == ["mail", "mail/Drafts", "phone"]
+    first = firm.records.get("{url}&limit=2")
+    expect paths_in(first) == ["mail", "mail/Drafts"]
+    second = firm.records.get("{url}&limit=2&cursor={first.text_at("next")}")
+    expect paths_in(second) == ["phone"] and second.json_at("next") == "null"
+
+    hold = firm.hold(`"person":"jane"`)
+    expect paths_in(firm.records.get(url)) == ["mail", "mail/Drafts", "phone"]
+    expect paths_in(firm.release(hold), "erasure_list.results").is_empty()
+    expect paths_in(firm.records.get("/erasure-list?hold={hold}")).is_empty()
+
+    expect firm.erase(["mail", "phone"]).status() == 204
+    expect paths_in(firm.records.get(url)).is_empty()
+    expect firm.records.get("/people/jane/progress").text_at("stage") == "dismantled"
+  })
+}
