@@ -1,5 +1,6 @@
 import server/scenarios
-import ./scene { Firm, add_person, item, leave, paths_in, with_server }
+import ./paths
+import ./scene { Firm, add_person, copy_at, item, leave, paths_in, with_server }
 
 with scenarios
 
@@ -75,5 +76,98 @@ test "a person's list has her containers that have no items, and a hold's list d
     expect firm.erase(["mail", "phone"]).status() == 204
     expect paths_in(firm.records.get(url)).is_empty()
     expect firm.records.get("/people/jane/progress").text_at("stage") == "dismantled"
+  })
+}
+
+// One id begins another, so their entries are neighbors in the store.
+type Owner = jan | jane | janet
+type Thing = folder | free_item | held_item | retained_item
+
+table Place | path: Str {
+  top       | "a"
+  inner     | "a/b"
+  innermost | "a/b/c"
+  beside    | "a/d"
+  other_top | "a-z"
+}
+
+type Step =
+  | list(Owner, Place, Thing)
+  | complete(Owner, Place)
+  | copy_item(Owner, Place)
+  | erase(Owner, Place)
+
+type Steps = List<Step> where it.size <= 20
+type Limit = Int where 1 <= it <= 3
+
+// A step may be refused, since any state that the server accepts will do.
+fn try_step(firm: Firm, step: Step) {
+  match step {
+    :list(owner, place, thing) => {
+      var around = place.path
+      var folders = List<(Text, Text)>()
+      while paths.parent(around) is some(parent) {
+        folders.push((parent, "folder"))
+        around = parent
+      }
+
+      _ = match thing {
+        :folder => firm.list(folders + [(place.path, "folder")], [], owner.name)
+        :free_item => firm.list(folders, [item(place.path)], owner.name)
+        :held_item => firm.list(folders, [item(place.path, ["acme"])], owner.name)
+        :retained_item =>
+          firm.list(folders, [item(place.path, retention: "seven-years")], owner.name)
+      }
+    }
+    :complete(owner, place) => {
+      top = paths.top(place.path)
+      listed = paths_in(firm.records.get("/people/{owner.name}/inventory"))
+      _ = firm.complete(top, listed.count(path => path.starts_with("{top}/")), owner.name)
+    }
+    :copy_item(owner, place) =>
+      _ = firm.confirm(owner.name, [copy_at(place.path, "{owner.name}:{place.path}")])
+    :erase(owner, place) => _ = firm.erase([place.path], owner.name)
+  }
+}
+
+// Follows the cursors from a list's first page, and returns the owner and the JSON of each result.
+fn all_pages(firm: Firm, url: Str) -> List<(Text, Text)> {
+  var results = List<(Text, Text)>(), cursor = ""
+  loop {
+    page = firm.records.get("{url}&cursor={cursor}")
+    for i in 0..page.int_at("results.size") {
+      results.push((page.text_at("results.{i}.person"), page.json_at("results.{i}")))
+    }
+
+    if page.json_at("next") == "null" { return results }
+    cursor = page.text_at("next")
+  }
+}
+
+test "a person's erasure list is exactly her part of the whole list, in the same order" (
+  steps: Steps,
+  limit: Limit,
+) {
+  set_time_limit(120s)
+  with_server(() => {
+    firm = Firm()
+    for id in ["jan", "janet"] { add_person(id, "Jane Doe") }
+    for owner in Owner.all { leave(owner.name) }
+    _ = firm.hold(`"matter":"acme"`)
+
+    // Nothing is cleared until its listing is complete, so the last steps see to that.
+    var completions = List<Step>()
+    for owner in Owner.all {
+      completions += [:complete(owner, :top), :complete(owner, :other_top)]
+    }
+
+    for stage in [copy steps, completions] {
+      for step in stage { try_step(firm, step) }
+      whole = all_pages(firm, "/erasure-list?limit=1000")
+      for owner in Owner.all {
+        hers = all_pages(firm, "/erasure-list?person={owner.name}&limit={limit}")
+        expect hers == whole.filter(((person, _)) => person == owner.name)
+      }
+    }
   })
 }

@@ -21,6 +21,7 @@ table Container | owner: Str | path: Str {
   docs          | "jane"     | "pc/docs"
   old_docs      | "jane"     | "pc/docs/old"
   docs2         | "jane"     | "pc/docs2"
+  empty         | "jane"     | "pc/empty"
 }
 
 // Whether this is the container itself, or something in it.
@@ -253,6 +254,11 @@ test "the server agrees with a plain model, and nothing that must be kept is los
           .filter(container => model.may_erase_container(container))
           .map(container => (Text(container.owner), Text(container.path)))
       expect names_in(firm.records.get("/erasure-list")) == cleared.sorted()
+      for owner in ["bob", "jane"] {
+        part = cleared.filter(name => name.0 == owner).sorted()
+        expect names_in(firm.records.get("/erasure-list?person={owner}")) == part
+      }
+
       for placed in model.holds {
         visible = names_where(file => model.exists(file) and model.covers(placed.order, file))
         expect names_in(vera.get("/reviews/{placed.grant}/items")) == visible
