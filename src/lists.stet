@@ -8,12 +8,20 @@ import ./hold { Scope }
 import ./paging { Page, Wanted }
 import ./state { State }
 
-// Returns a page of what may be erased today. With a scope, it has just the items in that scope and
-// the containers around them.
-pub fn erasure_list(state: State, scope: Scope?, wanted: Wanted, today: Date) -> Page<EntryView> {
-  people = if scope is some(narrow) { state.people_matching(narrow.custodian) } else { none }
+// How much of the erasure list is wanted. A person's part is all that she owns. A hold's is the
+// items in its scope, and the containers around them.
+pub type Part = whole | of_person(Text) | of_hold(Scope)
+
+// Returns a page of what may be erased today.
+pub fn erasure_list(state: State, part: Part, wanted: Wanted, today: Date) -> Page<EntryView> {
+  people: List<Text>? = match part {
+    :whole => none
+    :of_person(id) => some([id])
+    :of_hold(scope) => state.people_matching(scope.custodian)
+  }
+
   page_of(state, people, wanted, today, (estate, path, entry) => {
-    if scope is some(narrow) and not touches(state, narrow, estate.owner, path, entry) {
+    if part is :of_hold(scope) and not touches(state, scope, estate.owner, path, entry) {
       return false
     }
 

@@ -97,7 +97,9 @@ try:
         assert [entry["path"] for entry in page["results"]] == ITEMS[-2000:-1000]
     assert call(records, "GET", "/people/p0/inventory")["results"][0]["status"] == "held"
     assert call(records, "GET", "/people/p0/entry?path=pc")["status"] == "held"
-    assert call(records, "GET", "/erasure-list")["results"][0]["path"] == ITEMS[0]
+    cleared = call(records, "GET", "/erasure-list")["results"]
+    assert cleared[0]["path"] == ITEMS[0]
+    assert call(records, "GET", "/erasure-list?person=p0")["results"] == cleared
 
     call(records, "POST", "/people/p0/erasures", {"paths": ITEMS[:1000]})
     call(records, "POST", "/people/p0/erasures", {"paths": ["pc"]}, 409)

@@ -7,7 +7,6 @@ import server/verbs { Verbs }
 import /src/access { Office, Records }
 import /src/clearance { Estate }
 import /src/entry_view { EntryView }
-import /src/hold { Scope }
 import /src/lists
 import /src/paging { Page, Wanted }
 import /src/paths { EntryPath }
@@ -26,17 +25,17 @@ data Narrowing is http.Query { person: Text?, hold: Text? }
 fn list(_: Office, request: Request, narrowing: Narrowing, wanted: Wanted) -> Page<EntryView> {
   today = time.date(Clock.now())
   database.read(request, state => {
-    scope: Scope? = match (narrowing.person, narrowing.hold) {
+    part: lists.Part = match (narrowing.person, narrowing.hold) {
       (some(_), some(_)) => fail error.bad_request("give a person or a hold, but not both")
       (some(id), none) => {
         _ = state.person(id)
-        Scope { custodian: :person(id), matter: none, from: none, through: none }
+        :of_person(id)
       }
-      (none, some(id)) => state.hold(id).scope
-      (none, none) => none
+      (none, some(id)) => :of_hold(state.hold(id).scope)
+      (none, none) => :whole
     }
 
-    lists.erasure_list(state, scope, wanted, today)
+    lists.erasure_list(state, part, wanted, today)
   })
 }
 

@@ -132,7 +132,7 @@ fn release(by: Counsel, request: Request, id: Str, wanted: Wanted) -> Released {
   today = time.date(Clock.now())
   database.read(request, state => {
     hold = state.hold(id)
-    erasure_list = lists.erasure_list(state, hold.scope, wanted, today)
+    erasure_list = lists.erasure_list(state, :of_hold(hold.scope), wanted, today)
     Released { hold: view(state, id, hold), erasure_list }
   })
 }
