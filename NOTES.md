@@ -1,14 +1,9 @@
 # Notes
 
 ## Open questions
-- **Does the service hold or erase the files itself?** Taken as no. It keeps the inventory and
-  decides. The firm's directory, eraser and vault ask it, and act on the answer.
-- **May a container go while something in it is held?** Taken as yes, once that item has a confirmed
-  copy. The item itself isn't cleared, and lives on as the copy.
-- **Does a hold on one person reach her messages in a colleague's mailbox?** Taken as no. A person's
-  hold covers what she owns. A hold on the matter alone reaches everybody's.
-- **Is it too late for a hold once an erasure is recorded?** Taken as yes, since the eraser acts on
-  that answer at once. The hold's list of items shows what was erased before it came, and when.
+- **Should an item wait if its copy, recorded before rule 7, shares a location with another's?** Taken
+  as no: such copies stay as they are, and each item is judged alone. So erasing one can still destroy
+  the other's copy, even a held one. README.md says how to separate them before the eraser runs.
 
 ## Rules that must always hold
 1. Nothing is cleared for erasure while any hold covers it, even one under a former name.
@@ -17,8 +12,18 @@
 4. Nothing is cleared while its owner works here, or before its retention period is over.
 5. A reviewer sees only what their hold covers, and only until their grant or the hold ends.
 6. Only what is cleared can be recorded as erased, and that record is never lost.
+7. No location is accepted for one item's copy while it's recorded for another's.
+8. A person's erasure list is exactly her part of the whole list, in the same order.
 
 ## Other rules
+- The service neither holds nor erases the files. It keeps the inventory and decides. The firm's
+  directory, eraser and vault ask it, and act on the answer.
+- A container may go while something in it is held, once that item has a confirmed copy. The item
+  itself isn't cleared, and lives on as the copy.
+- A person's hold covers what she owns, and not her messages in a colleague's mailbox. A hold on the
+  matter alone reaches everybody's.
+- It's too late for a hold once an erasure is recorded, since the eraser acts on that answer at once.
+  The hold's list of items shows what was erased before it came, and when.
 - A departure takes effect as it's recorded, and is final. Someone who comes back gets a new id.
 - An admin's token is nobody's key, so take it out of `ADMIN_TOKENS` when its holder leaves.
 - Names are never removed. They match whatever their case, accents, punctuation and word order, but
@@ -36,6 +41,8 @@
 - A confirmed copy also lets a container go ahead of an item that is only retained.
 - An item has one copy, which has to be outside the inventory. It can be withdrawn while the original
   exists, and only moved after that. A withdrawn copy is no longer tracked.
+- A batch of copies is taken in order, so it can use a location that it has already freed, and its
+  first refused copy gives the answer. A copy's other refusals come before `location_in_use`.
 - A batch is saved whole or not at all. An erasure that's sent again is refused, unless it repeats an
   idempotency key, which gets the first answer even if a hold has come since.
 - A grant also ends when its reviewer leaves, or when the key that gave it is revoked or its holder

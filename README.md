@@ -77,6 +77,24 @@ An entry's `status` is the first of these that applies: `erased`, `in_use` (its 
 `listing_incomplete`, `held`, `retained` (with `erasable_from`, unless that's never) or `cleared`. A
 person's `stage` is `employed`, `taking_inventory`, `erasing`, `preserving` or `dismantled`.
 
+A person's erasure list is her part of the whole list, including containers that have no items. A
+hold's has the cleared items in its scope, and the cleared containers around items in its scope.
+
+## Where copies are
+
+A location names one item's copy. Confirming or moving a copy to a location that's recorded for
+another item, whoever owns it, gets 409 with the code `location_in_use` and the refused path as
+`field`. An item can be confirmed again at its own location. Withdrawing or moving a copy frees its
+location. Erasing its item doesn't, since the eraser may still be at work there.
+
+Locations are compared exactly as written, so `vault/21` and `Vault/21` are two. The service can't see
+into the vault, so **a vault that shares or bundles files must give each item a reference that can be
+erased alone.**
+
+Copies that were recorded before this rule stay as they are, and may share a location. Erasing one
+such item would destroy the others' copy too. So before the eraser runs on older data, look for a
+repeated `copy.location` across everybody's inventory, and move those copies to locations of their own.
+
 ## What's proved, and what isn't
 
 **Proved,** of the functions that decide, for any stored data:
@@ -90,14 +108,19 @@ person's `stage` is `employed`, `taking_inventory`, `erasing`, `preserving` or `
 - A reviewer gets a pass only for their own grant, before it expires or is revoked, and while its hold
   is unreleased. A pass shows only items that its hold covers.
 
+**Proved,** of every route: no write leaves a new or moved copy at a location that's recorded for
+another item. That's also checked on every write.
+
 **Checked on every write,** whichever route makes it: only what is cleared is recorded as erased, and
 that record stays; names, departures and holds aren't forgotten; no correction takes an item out of a
 hold; and a copy isn't withdrawn once its original is gone.
 
 **Only tested:** that the routes use those functions and admit just their roles; that what may go
 does get cleared, and what is held does get shown, which is compared with a plain model; that nothing
-is cleared until its listing is complete; that a copy's digest has to match; that acknowledged writes
-survive crashes and disk faults; and the largest container, through the built server.
+is cleared until its listing is complete; that a copy's digest has to match; that a free location is
+accepted, a batch is taken in order, and an erased item's copy can't be moved; that a person's erasure
+list is her part of the whole list; that acknowledged writes survive crashes and disk faults; and the
+largest container and a store with shared locations, through the built server.
 
-**Taken on trust:** that the inventory is true, that a copy is where it's said to be, and that the
-firm's systems ask first.
+**Taken on trust:** that the inventory is true, that a copy is where it's said to be, that erasing
+one location leaves the others, and that the firm's systems ask first.
