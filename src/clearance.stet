@@ -2,8 +2,10 @@
 // asked for, and never saved, so a new hold or a newly found name counts at once.
 import time { Date }
 import ./entry { ConfirmedCopy, Entry, Item }
+import ./erasable { is_all_expendable, is_expendable, is_free, is_unheld, may_erase }
 import ./hold { Hold }
 import ./paths
+import ./person { Person }
 import ./spelling { name_key }
 import ./stamp { Stamp }
 import ./state { State }
@@ -13,13 +15,14 @@ pub type Verdict = erased | in_use | listing_incomplete | held | retained(Date?)
 
 // One person's things, with what applies to all of them looked up once.
 pub type Estate {
-  state: read State,
+  pub readonly state: read State,
   pub readonly owner: Text,
   departed_on: Date?,
   personal_holds: List<(Text, Hold)>,  // the active ones on the owner's id or any of their names
 }
   claim @state.people.row(@owner) is some(person)
     and @departed_on == person.departed.map(left => time.date(left.at))
+    and are_all_on(@state, @personal_holds, @owner, person)
     and has_each_on(@state, @personal_holds, @owner)
     and every name in person.names { has_each_under(@state, @personal_holds, name) }
 
@@ -47,37 +50,12 @@ spec fn has_each_under(state: State, found: [(Text, Hold)], name: Str) -> Bool {
   }
 }
 
-// No hold that is stored and unreleased covers this item of the owner's.
-spec fn Estate.is_unheld(self, item: Item) -> Bool {
-  @state.people.row(@owner) is some(person) and every id: Text {
-    if @state.holds.row(id) is some(hold) and hold.released is none {
-      not (hold.scope.is_on(@owner, person) and hold.scope.is_about(item))
-    }
-  }
-}
-
-// The owner has left, and the last day of the item's retention period is over.
-spec fn Estate.is_past_retention(self, item: Item, today: Date) -> Bool {
-  @state.people.row(@owner)?.departed is some(left)
-    and @state.periods.row(item.retention) is some(period)
-    and period.is_over(item.last_date, time.date(left.at), today)
-}
-
-// Erasing what is at this path would lose nothing that has to be kept.
-spec fn Estate.is_expendable(self, path: Str, entry: Entry, today: Date) -> Bool {
-  opaque
-  if entry is :item(item) {
-    (@is_unheld(item) and @is_past_retention(item, today))
-      or @state.copies.row((@owner, path)) is not none
-      or @state.was_erased(@owner, path)
-  }
-}
-
-spec fn Estate.is_all_expendable(self, container: Str, today: Date) -> Bool {
-  every path: Text {
-    if path.starts_with(container + "/") and @state.entries.row((@owner, path)) is some(entry) {
-      @is_expendable(path, entry, today)
-    }
+// Whether each of `found` is a stored and active hold on this person.
+spec fn are_all_on(state: State, found: [(Text, Hold)], owner: Str, person: Person) -> Bool {
+  every pair in found {
+    state.holds.row(pair.0) == some(pair.1)
+      and pair.1.released is none
+      and pair.1.scope.is_on(owner, person)
   }
 }
 
@@ -87,6 +65,7 @@ pub fn Estate.new(state: State, owner: Str) -> Estate {
   person = state.people.get(owner) else panic("an estate's owner is registered")
   var personal_holds = state.holds.all_with_key(it => it.person, owner).to_list()
   for done, name in person.names {
+    invariant are_all_on(state, personal_holds, owner, person)
     invariant has_each_on(state, personal_holds, owner)
     invariant every i in 0..done { has_each_under(state, personal_holds, person.names[i]) }
 
@@ -102,7 +81,7 @@ pub fn Estate.new(state: State, owner: Str) -> Estate {
 }
 
 pub fn Estate.is_held(self, item: Item) -> Bool {
-  claim result or @is_unheld(item)
+  claim result == not is_unheld(@state, @owner, item)
 
   @personal_holds.any(((_, hold)) => hold.scope.reaches(item))
     or item.matters.any(
@@ -120,6 +99,12 @@ pub fn Estate.holds_on(self, item: Item) -> List<Text> {
 
 // Returns the active holds that are on this matter whoever the owner is.
 fn Estate.matter_holds(self, matter: Str) -> List<(Text, Hold)> {
+  claim every pair in result {
+    @state.holds.row(pair.0) == some(pair.1)
+      and pair.1.released is none
+      and pair.1.scope.custodian is :anyone
+  }
+
   @state.holds.all_with_key(it => it.matter, matter).to_list()
 }
 
@@ -133,12 +118,7 @@ pub fn Estate.verdict(
   today: Date,
   search: Search = :longest_wait,
 ) -> Verdict {
-  claim if result is :cleared { @state.people.row(@owner)?.departed is not none }
-  claim if result is :cleared and entry is :item(item) {
-    @is_unheld(item) and @is_past_retention(item, today)
-  }
-
-  claim if result is :cleared and entry is :container(_) { @is_all_expendable(path, today) }
+  claim (result is :cleared) == may_erase(@state, @owner, path, entry, today)
 
   if @state.is_erased(@owner, path) { return :erased }
   departed_on = @departed_on else return :in_use
@@ -151,7 +131,7 @@ pub fn Estate.verdict(
 
 fn Estate.item_verdict(self, item: Item, departed_on: Date, today: Date) -> Verdict {
   proved require @departed_on == some(departed_on)
-  claim if result is :cleared { @is_unheld(item) and @is_past_retention(item, today) }
+  claim (result is :cleared) == is_free(@state, @owner, item, today)
 
   if @is_held(item) { return :held }
   period = @state.periods.get(item.retention) else panic("an item's retention period is stored")
@@ -168,7 +148,7 @@ fn Estate.container_verdict(
   search: Search,
 ) -> Verdict {
   proved require @departed_on == some(departed_on)
-  claim if result is :cleared { @is_all_expendable(path, today) }
+  claim (result is :cleared) == is_all_expendable(@state, @owner, path, today)
 
   var verdict: Verdict = :cleared
   for row in @state.contents(@owner, path) {
@@ -177,10 +157,12 @@ fn Estate.container_verdict(
         if inner.starts_with(path + "/")
             and _rest.rows_left().get((@owner, inner)) is none
             and @state.entries.row((@owner, inner)) is some(entry) {
-          @is_expendable(inner, entry, today)
+          is_expendable(@state, @owner, inner, entry, today)
         }
       }
     }
+
+    invariant verdict is :cleared or not is_all_expendable(@state, @owner, path, today)
 
     verdict = @also_waiting_for(row.key().1, row.value(), verdict, departed_on, today)
     if verdict is :held or (search is :first_obstacle and verdict is not :cleared) { break }
@@ -199,7 +181,8 @@ fn Estate.also_waiting_for(
   today: Date,
 ) -> Verdict {
   proved require @departed_on == some(departed_on)
-  claim if result is :cleared { so_far is :cleared and @is_expendable(path, entry, today) }
+  claim (result is :cleared)
+    == (so_far is :cleared and is_expendable(@state, @owner, path, entry, today))
 
   :item(item) = entry else return so_far
   if @state.copies.has((@owner, path)) { return so_far }

@@ -13,6 +13,11 @@ fn is_valid(path: Str) -> Bool {
 
 // Returns the container that this is directly in, or none if it's a top-level container.
 pub fn parent(path: Str) -> Str? {
+  claim every container: Text {
+    path.starts_with(container + "/")
+      == (result is some(around) and (around == container or around.starts_with(container + "/")))
+  }
+
   (before, after) = path.cut_last('/')
   if after is none { none } else { before }
 }
@@ -25,7 +30,14 @@ pub fn is_inside_any(path: Str, containers: Set<EntryPath>) -> Bool {
   }
 }
 
-pub fn top(path: Str) -> Str { path.cut('/').0 }
+pub fn top(path: Str) -> Str {
+  claim every container: Text {
+    (result == container)
+      == (not container.has('/') and (path == container or path.starts_with(container + "/")))
+  }
+
+  path.cut('/').0
+}
 
 // What the paths of everything inside this container begin with.
 pub fn inside(container: Str) -> Text { container + "/" }

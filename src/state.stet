@@ -93,7 +93,16 @@ pub fn State.contents(self, owner: Str, container: Str) -> store.Iter<(Text, Tex
     }
   }
 
-  @entries.all().with_prefix((owner, paths.inside(container)))
+  claim every path: Text {
+    if result.rows_left().get((owner, path)) is not none { path.starts_with(container + "/") }
+  }
+
+  claim every key: (Text, Text) {
+    if result.rows_left().get(key) is not none { key.0 == owner }
+  }
+
+  // `under` narrows nothing more, but the proof needs it to know whose the rows are.
+  @entries.all().under(owner).with_prefix((owner, paths.inside(container)))
 }
 
 // An erasure is recorded for this path, or for a container around it.
@@ -106,20 +115,26 @@ pub spec fn State.was_erased(self, owner: Str, path: Str) -> Bool {
 
 // Returns when what was at this path was erased, by itself or with a container around it.
 pub fn State.original_erasure(self, owner: Str, path: Str) -> Stamp? {
-  claim if result is not none { @was_erased(owner, path) }
+  claim (result is not none) == @was_erased(owner, path)
 
   var around = path
   loop {
     invariant path == around or path.starts_with(around + "/")
+    invariant @was_erased(owner, path) == @was_erased(owner, around)
 
     if @erasures.get((owner, around)) is some(erasure) { return erasure }
     around = try paths.parent(around)
   }
 }
 
-// Whether nothing is left of an entry. A copy goes only when its item is erased by its own path.
+// Nothing is left of an entry. A copy goes only when its item is erased by its own path.
+pub spec fn State.is_gone(self, owner: Str, path: Str) -> Bool {
+  @was_erased(owner, path)
+    and (@copies.row((owner, path)) is none or @erasures.row((owner, path)) is not none)
+}
+
 pub fn State.is_erased(self, owner: Str, path: Str) -> Bool {
-  claim if result { @was_erased(owner, path) }
+  claim result == @is_gone(owner, path)
 
   if @copies.has((owner, path)) { return @erasures.has((owner, path)) }
   @original_erasure(owner, path) is not none

@@ -1,0 +1,64 @@
+// What may be erased, in the terms of SPEC.md and NOTES.md. Only claims use these definitions, and
+// the code must not share them.
+import time { Date }
+import ./entry { Entry, Item }
+import ./state { State }
+
+pub spec fn may_erase(state: State, owner: Str, path: Str, entry: Entry, today: Date) -> Bool {
+  opaque
+  not state.is_gone(owner, path)
+    and state.people.row(owner)?.departed is not none
+    and is_listing_complete(state, owner, path)
+    and match entry {
+      :item(item) => is_free(state, owner, item, today)
+      :container(_) => is_all_expendable(state, owner, path, today)
+    }
+}
+
+// The top-level container that this is, or is in, has been called complete.
+pub spec fn is_listing_complete(state: State, owner: Str, path: Str) -> Bool {
+  any top: Text {
+    state.completions.row((owner, top)) is not none
+      and not top.has('/')
+      and (path == top or path.starts_with(top + "/"))
+  }
+}
+
+// No hold that is stored and unreleased covers this item of the owner's.
+pub spec fn is_unheld(state: State, owner: Str, item: Item) -> Bool {
+  state.people.row(owner) is some(person) and every id: Text {
+    if state.holds.row(id) is some(hold) and hold.released is none {
+      not (hold.scope.is_on(owner, person) and hold.scope.is_about(item))
+    }
+  }
+}
+
+// The owner has left, and the last day of the item's retention period is over.
+pub spec fn is_past_retention(state: State, owner: Str, item: Item, today: Date) -> Bool {
+  state.people.row(owner)?.departed is some(left)
+    and state.periods.row(item.retention) is some(period)
+    and period.is_over(item.last_date, time.date(left.at), today)
+}
+
+pub spec fn is_free(state: State, owner: Str, item: Item, today: Date) -> Bool {
+  opaque
+  is_unheld(state, owner, item) and is_past_retention(state, owner, item, today)
+}
+
+// Erasing what is at this path would lose nothing that has to be kept.
+pub spec fn is_expendable(state: State, owner: Str, path: Str, entry: Entry, today: Date) -> Bool {
+  opaque
+  if entry is :item(item) {
+    is_free(state, owner, item, today)
+      or state.copies.row((owner, path)) is not none
+      or state.was_erased(owner, path)
+  }
+}
+
+pub spec fn is_all_expendable(state: State, owner: Str, container: Str, today: Date) -> Bool {
+  every path: Text {
+    if path.starts_with(container + "/") and state.entries.row((owner, path)) is some(entry) {
+      is_expendable(state, owner, path, entry, today)
+    }
+  }
+}
