@@ -2,6 +2,7 @@
 import error
 import ./clearance { Estate }
 import ./entry { Entry, Item }
+import ./erasable { is_unheld }
 import ./paths
 import ./stamp { Stamp }
 import ./state { State }
@@ -13,9 +14,31 @@ pub fn count_inside(state: State, owner: Str, container: Str) -> Int {
   state.entries.count_prefix((owner, paths.inside(container)))
 }
 
+// Every entry is still listed as what it was, and no item has been corrected out of a hold.
+spec fn keeps_entries(before: State, after: State) -> Bool {
+  every key: (Text, Text) {
+    if before.entries.row(key) is some(listed) and after.entries.row(key) != some(listed) {
+      listed is :item(was)
+        and after.entries.row(key) is some(:item(now))
+        and (now.widens(was) or is_unheld(before, key.0, was))
+    }
+  }
+}
+
+// Lists these paths' entries in order. A refusal names its path.
+pub fn add_all(edit state: State, owner: Str, entries: [(Text, Entry)]) {
+  claim keeps_entries(old state, state)
+
+  for (path, entry) in entries {
+    invariant keeps_entries(old state, state)
+
+    add(edit state, owner, path, entry) catch e { fail error.with_field(e, path) }
+  }
+}
+
 // Adds an entry to the inventory, or corrects an item. Listing the same thing again changes
 // nothing.
-pub fn add(edit state: State, owner: Str, path: Str, entry: Entry) {
+fn add(edit state: State, owner: Str, path: Str, entry: Entry) {
   if entry is :item(item) and not state.periods.has(item.retention) {
     fail error.conflict("there is no such retention period", code: "unknown_period")
   }

@@ -206,7 +206,9 @@ pub State is saved_state.Stored {
         and (was.departed is none or now.departed == was.departed)
     })
 
-    tx.guard_rule("a person, their names and their departure are never forgotten", people_stay)
+    kept_people_stay =
+      tx.keeps_rule("a person, their names and their departure are never forgotten", people_stay)
+    proved require kept_people_stay
 
     holds_stay = holds.all_changes(before.holds, (_, old_row, new_row) => {
       was = old_row else return true
@@ -214,10 +216,14 @@ pub State is saved_state.Stored {
       was.released is none and now == Hold { ..was, released: now.released }
     })
 
-    tx.guard_rule("a hold never changes, except that it's released once", holds_stay)
+    kept_holds_stay =
+      tx.keeps_rule("a hold never changes, except that it's released once", holds_stay)
+    proved require kept_holds_stay
 
     periods_stay = periods.all_changes(before.periods, (_, _, period) => period is not none)
-    tx.guard_rule("a retention period is never removed, since items name it", periods_stay)
+    kept_periods_stay =
+      tx.keeps_rule("a retention period is never removed, since items name it", periods_stay)
+    proved require kept_periods_stay
 
     entries_stay = entries.all_changes(before.entries, ((owner, _), old_row, new_row) => {
       match (old_row, new_row) {
@@ -228,13 +234,17 @@ pub State is saved_state.Stored {
       }
     })
 
-    tx.guard_rule("an entry stays listed, and no correction takes it out of a hold", entries_stay)
+    kept_entries_stay =
+      tx.keeps_rule("an entry stays listed, and no correction takes it out of a hold", entries_stay)
+    proved require kept_entries_stay
 
     copies_stay = copies.all_changes(before.copies, ((owner, path), old_row, new_row) => {
       (old_row is not none and new_row is not none) or after.original_erasure(owner, path) is none
     })
 
-    tx.guard_rule("a copy is neither made nor withdrawn once its original is gone", copies_stay)
+    kept_copies_stay =
+      tx.keeps_rule("a copy is neither made nor withdrawn once its original is gone", copies_stay)
+    proved require kept_copies_stay
 
     // Erasing an item destroys what's at its copy's location, which mustn't be another's copy.
     copies_apart = copies.all_new_values(
@@ -252,6 +262,8 @@ pub State is saved_state.Stored {
       old_row is none and Estate(before, owner).verdict(path, entry, today) is :cleared
     })
 
-    tx.guard_rule("only what is cleared is erased, and that record stays", only_cleared)
+    kept_only_cleared =
+      tx.keeps_rule("only what is cleared is erased, and that record stays", only_cleared)
+    proved require kept_only_cleared
   }
 }

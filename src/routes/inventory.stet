@@ -73,10 +73,7 @@ fn add(by: Records, request: Request, id: Str, batch: Batch) -> Response {
   )
   database.write(request, by.caller, (state, _) => {
     _ = state.person(id)
-    for (path, entry) in entries {
-      listing.add(edit state, id, path, entry) catch e { fail error.with_field(e, path) }
-    }
-
+    listing.add_all(edit state, id, entries)
     http.empty(204)
   })
 }
