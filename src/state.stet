@@ -187,17 +187,8 @@ pub State is saved_state.Stored {
 
   fn rules(before: State, after: State, edit tx: Tx) {
     // A new table won't compile until it's listed here.
-    State {
-      people,
-      keys: _,
-      holds,
-      periods,
-      grants: _,
-      entries,
-      completions: _,
-      copies,
-      erasures,
-    } = after
+    State { people, keys, holds, periods, grants, entries, completions: _, copies, erasures } =
+      after
 
     people_stay = people.all_changes(before.people, (_, old_row, new_row) => {
       was = old_row else return true
@@ -209,6 +200,26 @@ pub State is saved_state.Stored {
     kept_people_stay =
       tx.keeps_rule("a person, their names and their departure are never forgotten", people_stay)
     proved require kept_people_stay
+
+    // A key that lost its holder would outlast her departure.
+    keys_stay = keys.all_changes(before.keys, (_, old_row, new_row) => {
+      now = new_row else return false
+      was = old_row else return now.person is not none or now.role is :directory
+      now == Key { ..was, is_revoked: true }
+    })
+
+    kept_keys_stay = tx.keeps_rule("a key keeps its holder and role, and stays revoked", keys_stay)
+    proved require kept_keys_stay
+
+    grants_stay = grants.all_changes(before.grants, (_, old_row, new_row) => {
+      was = old_row else return true
+      now = new_row else return false
+      was.revoked is none and now == Grant { ..was, revoked: now.revoked }
+    })
+
+    kept_grants_stay =
+      tx.keeps_rule("a grant never changes, except that it's revoked once", grants_stay)
+    proved require kept_grants_stay
 
     holds_stay = holds.all_changes(before.holds, (_, old_row, new_row) => {
       was = old_row else return true

@@ -24,6 +24,11 @@ fn example() -> State {
   state.periods.put("none", Period { months: 0, counted_from: :last_date, set: earlier })
   scope = Scope { custodian: :named("Roe"), matter: "acme", from: none, through: none }
   state.holds.put("hold", Hold { scope, reason: "r", placed: earlier })
+  state.keys.put("key", Key { role: :reviewer, person: "jane" })
+  state.keys.put("revoked", Key { role: :directory, person: none, is_revoked: true })
+  grant = Grant { hold: "hold", reviewer: "jane", expires_at: Moment.epoch(), granted: earlier }
+  state.grants.put("grant", grant)
+  state.grants.put("revoked", Grant { ..grant, revoked: earlier })
   for top in ["pc", "phone"] {
     state.entries.put(("jane", top), :container(:device))
     state.entries.put(("jane", "{top}/held"), item(["acme"]))
@@ -49,6 +54,27 @@ test "a person, their names and their departure are never forgotten" {
   expect not is_allowed(state => state.people.remove("jane"))
   expect not is_allowed(state => _ = state.people.update("jane", jane => { jane.names = ["Doe"] }))
   expect not is_allowed(state => _ = state.people.update("jane", jane => { jane.departed = none }))
+}
+
+test "a key can only be revoked, and only the directory's is nobody's" {
+  expect is_allowed(state => _ = state.keys.update("key", key => { key.is_revoked = true }))
+  expect not is_allowed(state => _ = state.keys.update("key", key => { key.person = none }))
+  expect not is_allowed(state => _ = state.keys.update("key", key => { key.role = :counsel }))
+  expect not is_allowed(state => _ =
+    state.keys.update("revoked", key => { key.is_revoked = false }))
+  expect not is_allowed(state => state.keys.remove("key"))
+  expect is_allowed(state => state.keys.put("new", Key { role: :directory, person: none }))
+  expect not is_allowed(state => state.keys.put("new", Key { role: :records, person: none }))
+}
+
+test "a grant can only be revoked" {
+  expect is_allowed(state => _ = state.grants.update("grant", grant => { grant.revoked = earlier }))
+  expect not is_allowed(state => _ = state.grants.update("grant", grant => { grant.hold = "x" }))
+  expect not is_allowed(state => _ =
+    state.grants.update("grant", grant => { grant.expires_at += 1h }))
+  expect not is_allowed(state => _ =
+    state.grants.update("revoked", grant => { grant.revoked = none }))
+  expect not is_allowed(state => state.grants.remove("grant"))
 }
 
 test "a hold can only be released, and a retention period stays" {
