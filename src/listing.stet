@@ -14,13 +14,25 @@ pub fn count_inside(state: State, owner: Str, container: Str) -> Int {
   state.entries.count_prefix((owner, paths.inside(container)))
 }
 
-// Every entry is still listed as what it was, and no item has been corrected out of a hold.
+// Every entry is still listed as it was, or is an item that could be corrected in that way.
 spec fn keeps_entries(before: State, after: State) -> Bool {
   every key: (Text, Text) {
     if before.entries.row(key) is some(listed) and after.entries.row(key) != some(listed) {
       listed is :item(was)
         and after.entries.row(key) is some(:item(now))
         and (now.widens(was) or is_unheld(before, key.0, was))
+        and (now.sha256 == was.sha256 or before.copies.row(key) is none)
+        and not before.is_gone(key.0, key.1)
+    }
+  }
+}
+
+// Every new entry is in a container that still stands, and has reopened its listing.
+spec fn adds_openly(before: State, after: State) -> Bool {
+  every key: (Text, Text) {
+    if before.entries.row(key) is none and after.entries.row(key) is not none {
+      after.completions.row((key.0, paths.top(key.1))) is none
+        and not (paths.parent(key.1) is some(parent) and before.was_erased(key.0, parent))
     }
   }
 }
@@ -28,9 +40,11 @@ spec fn keeps_entries(before: State, after: State) -> Bool {
 // Lists these paths' entries in order. A refusal names its path.
 pub fn add_all(edit state: State, owner: Str, entries: [(Text, Entry)]) {
   claim keeps_entries(old state, state)
+  claim adds_openly(old state, state)
 
   for (path, entry) in entries {
     invariant keeps_entries(old state, state)
+    invariant adds_openly(old state, state)
 
     add(edit state, owner, path, entry) catch e { fail error.with_field(e, path) }
   }
@@ -57,7 +71,7 @@ fn add(edit state: State, owner: Str, path: Str, entry: Entry) {
       fail error.conflict("its container isn't listed", code: "no_container")
     }
 
-    if state.is_erased(owner, parent) {
+    if state.original_erasure(owner, parent) is not none {
       fail error.conflict("its container is erased", code: "erased")
     }
   } else if entry is :item(_) {

@@ -187,8 +187,7 @@ pub State is saved_state.Stored {
 
   fn rules(before: State, after: State, edit tx: Tx) {
     // A new table won't compile until it's listed here.
-    State { people, keys, holds, periods, grants, entries, completions: _, copies, erasures } =
-      after
+    State { people, keys, holds, periods, grants, entries, completions, copies, erasures } = after
 
     people_stay = people.all_changes(before.people, (_, old_row, new_row) => {
       was = old_row else return true
@@ -249,6 +248,39 @@ pub State is saved_state.Stored {
       tx.keeps_rule("an entry stays listed, and no correction takes it out of a hold", entries_stay)
     proved require kept_entries_stay
 
+    // Whatever is in an erased container counts as erased, so an entry that came later would be
+    // erased without ever having been cleared.
+    erased_stay = entries.all_changes(before.entries, ((owner, path), old_row, _) => {
+      if old_row is not none { return not before.is_erased(owner, path) }
+      after.original_erasure(owner, paths.parent(path) else return true) is none
+    })
+
+    kept_erased_stay =
+      tx.keeps_rule("what is erased is neither corrected nor added to", erased_stay)
+    proved require kept_erased_stay
+
+    listing_reopens = entries.all_changes(before.entries, ((owner, path), old_row, _) => {
+      old_row is not none or not completions.has((owner, paths.top(path)))
+    })
+
+    kept_listing_reopens = tx.keeps_rule("a new entry reopens its listing", listing_reopens)
+    proved require kept_listing_reopens
+
+    left_first = completions.all_changes(before.completions, ((owner, _), _, new_row) => {
+      new_row is none or not before.is_employed(owner)
+    })
+
+    kept_left_first = tx.keeps_rule("no listing is complete while its owner works here", left_first)
+    proved require kept_left_first
+
+    digests_stay = entries.all_changes(before.entries, (key, old_row, new_row) => {
+      (some(:item(was)), some(:item(now))) = (old_row, new_row) else return true
+      now.sha256 == was.sha256 or not copies.has(key)
+    })
+
+    kept_digests_stay = tx.keeps_rule("an item that has a copy keeps its digest", digests_stay)
+    proved require kept_digests_stay
+
     copies_stay = copies.all_changes(before.copies, ((owner, path), old_row, new_row) => {
       (old_row is not none and new_row is not none) or after.original_erasure(owner, path) is none
     })
@@ -256,6 +288,11 @@ pub State is saved_state.Stored {
     kept_copies_stay =
       tx.keeps_rule("a copy is neither made nor withdrawn once its original is gone", copies_stay)
     proved require kept_copies_stay
+
+    // The eraser has already been told where the copy is.
+    erased_copies_stay = copies.all_changes(before.copies, (key, _, _) => not erasures.has(key))
+    kept_erased_copies_stay = tx.keeps_rule("an erased item's copy never moves", erased_copies_stay)
+    proved require kept_erased_copies_stay
 
     // Erasing an item destroys what's at its copy's location, which mustn't be another's copy.
     copies_apart = copies.all_new_values(

@@ -1,26 +1,22 @@
 // These tests break each rule in `State.rules` on purpose. The routes never do, so nothing else
 // would notice if a rule were weakened or removed.
-import ./entry { Item }
+import ./entry { Item, Sha256 }
 import ./hold { Scope }
 
 const earlier = Stamp { at: Moment.epoch(), by: "key" }
 
-fn item(matters: List<Text>) -> Entry {
+fn item(matters: List<Text>, sha256: Sha256 = "0".repeat(64)) -> Entry {
   day = time.Date.of(1960, 1, 1) else panic("that's a date")
-  :item(Item {
-    first_date: day,
-    last_date: day,
-    matters,
-    retention: "none",
-    sha256: "0".repeat(64),
-  })
+  :item(Item { first_date: day, last_date: day, matters, retention: "none", sha256 })
 }
 
 // Jane has left "pc/held", which a hold on her former name covers, and "pc/free". Her phone is
-// erased, and only a copy is left of "phone/held".
+// erased, and only a copy is left of "phone/held". "pc/copied" and "pc/gone" have copies,
+// and the second is erased. Bob still works here.
 fn example() -> State {
   var state = State {}
   state.people.put("jane", Person { name: "Doe", names: ["Doe", "Roe"], departed: earlier })
+  state.people.put("bob", Person { name: "Bob", names: ["Bob"] })
   state.periods.put("none", Period { months: 0, counted_from: :last_date, set: earlier })
   scope = Scope { custodian: :named("Roe"), matter: "acme", from: none, through: none }
   state.holds.put("hold", Hold { scope, reason: "r", placed: earlier })
@@ -36,6 +32,13 @@ fn example() -> State {
   }
 
   state.entries.put(("jane", "pc/free"), item(["other"]))
+  state.entries.put(("jane", "pc/gone"), item([]))
+  state.entries.put(("jane", "pc/copied"), item([]))
+  for path in ["pc/gone", "pc/copied"] {
+    state.copies.put(("jane", path), ConfirmedCopy { location: path, confirmed: earlier })
+  }
+
+  state.erasures.put(("jane", "pc/gone"), earlier)
   state.copies.put(("jane", "phone/held"), ConfirmedCopy { location: "vault", confirmed: earlier })
   state.erasures.put(("jane", "phone"), earlier)
   state
@@ -90,6 +93,38 @@ test "an entry stays listed, and stays in its holds" {
   expect not is_allowed(state => state.entries.put(("jane", "pc/held"), item([])))
   expect not is_allowed(state => state.entries.put(("jane", "pc/held"), :container(:folder)))
   expect not is_allowed(state => state.entries.remove(("jane", "pc/held")))
+}
+
+test "what is erased is neither corrected nor added to" {
+  expect is_allowed(state => state.entries.put(("jane", "phone/held"), item(["acme", "zenith"])))
+  expect not is_allowed(state => state.entries.put(("jane", "pc/gone"), item(["acme"])))
+  expect not is_allowed(state => {
+    state.entries.put(("jane", "phone/new"), item([]))
+    state.completions.remove(("jane", "phone"))
+  })
+}
+
+test "a new entry reopens its listing, which is complete only after its owner has left" {
+  expect not is_allowed(state => state.entries.put(("jane", "pc/new"), item([])))
+  expect is_allowed(state => {
+    state.entries.put(("jane", "pc/new"), item([]))
+    state.completions.remove(("jane", "pc"))
+  })
+
+  expect is_allowed(state => state.completions.put(("jane", "mail"), earlier))
+  expect not is_allowed(state => state.completions.put(("bob", "mail"), earlier))
+}
+
+test "an item that has a copy keeps its digest" {
+  changed = item([], "1".repeat(64))
+  expect is_allowed(state => state.entries.put(("jane", "pc/free"), changed))
+  expect not is_allowed(state => state.entries.put(("jane", "pc/copied"), changed))
+}
+
+test "an erased item's copy never moves" {
+  moved = ConfirmedCopy { location: "tape", confirmed: earlier }
+  expect is_allowed(state => state.copies.put(("jane", "phone/held"), moved))
+  expect not is_allowed(state => state.copies.put(("jane", "pc/gone"), moved))
 }
 
 test "a copy is neither made nor withdrawn once its original is gone" {

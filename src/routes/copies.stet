@@ -39,6 +39,13 @@ fn confirm(by: Records, request: Request, id: Str, batch: Batch) -> Response {
 }
 
 fn add(edit state: State, owner: Str, new: NewCopy, confirmed: stamp.Stamp) {
+  // A copy is confirmed only if what was read back had its item's digest.
+  claim if succeeds {
+    state.entries.row((owner, new.path)) is some(:item(item))
+      and item.sha256 == new.sha256
+      and state.copies.row((owner, new.path))?.location == new.location
+  }
+
   if state.is_erased(owner, new.path) { fail error.conflict("it's erased", code: "erased") }
   if original(state, owner, new.path).sha256 != new.sha256 {
     fail error.conflict("the copy differs from the original", code: "wrong_digest")
