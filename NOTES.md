@@ -4,6 +4,9 @@
 - **Should an item wait if its copy, recorded before rule 7, shares a location with another's?** Taken
   as no: such copies stay as they are, and each item is judged alone. So erasing one can still destroy
   the other's copy, even a held one. README.md says how to separate them before the eraser runs.
+- **Is a matter with Turkish's dotless ı the same as one with I?** Taken as no: case follows Unicode's
+  default rules, so a hold on "IŞIK" misses the items of "Işık". Matching them would also make "sıra"
+  and "sira" one matter, and show each one's reviewers the other's items. Names do match either way.
 
 ## Rules that must always hold
 1. Nothing is cleared for erasure while any hold covers it, even one under a former name.
@@ -27,7 +30,9 @@
 - A departure takes effect as it's recorded, and is final. Someone who comes back gets a new id.
 - An admin's token is nobody's key, so take it out of `ADMIN_TOKENS` when its holder leaves.
 - Names are never removed. They match whatever their case, accents, punctuation and word order, but
-  "Jane A. Doe" isn't "Jane Doe". A hold's `matched_people` shows whom it has found.
+  "Jane A. Doe" isn't "Jane Doe". A name's marks are read as nothing or as spaces, so "J.R. Ewing" is
+  both "JR Ewing" and "J R Ewing", though those two aren't each other. A hold's `matched_people`
+  shows whom it has found.
 - A hold under a name covers every namesake, and its reviewers see their items too. Use an id to
   avoid that. A name that matches nobody yet is accepted.
 - Matters match whatever their case and outer spaces, and are shown in lower case.

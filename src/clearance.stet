@@ -6,7 +6,7 @@ import ./erasable { is_all_expendable, is_expendable, is_free, is_unheld, may_er
 import ./hold { Hold }
 import ./paths
 import ./person { Person }
-import ./spelling { name_key }
+import ./spelling { is_same_name, name_keys }
 import ./stamp { Stamp }
 import ./state { State }
 
@@ -44,7 +44,7 @@ spec fn has_each_under(state: State, found: [(Text, Hold)], name: Str) -> Bool {
     if state.holds.row(id) is some(hold)
         and hold.released is none
         and hold.scope.custodian is :named(held)
-        and name_key(held) == name_key(name) {
+        and is_same_name(name, held) {
       any pair in found { pair.1 == hold }
     }
   }
@@ -59,6 +59,16 @@ spec fn are_all_on(state: State, found: [(Text, Hold)], owner: Str, person: Pers
   }
 }
 
+// Whether each of `found` is a stored and active hold under this name.
+spec fn are_all_under(state: State, found: [(Text, Hold)], name: Str) -> Bool {
+  every pair in found {
+    state.holds.row(pair.0) == some(pair.1)
+      and pair.1.released is none
+      and pair.1.scope.custodian is :named(held)
+      and is_same_name(name, held)
+  }
+}
+
 pub fn Estate.new(state: State, owner: Str) -> Estate {
   claim result.owner == owner and identical(result.state, state)
 
@@ -69,7 +79,7 @@ pub fn Estate.new(state: State, owner: Str) -> Estate {
     invariant has_each_on(state, personal_holds, owner)
     invariant every i in 0..done { has_each_under(state, personal_holds, person.names[i]) }
 
-    personal_holds.append(state.holds.all_with_key(it => it.name, name_key(name)).to_list())
+    personal_holds.append(holds_under(state, name))
   }
 
   Estate {
@@ -78,6 +88,30 @@ pub fn Estate.new(state: State, owner: Str) -> Estate {
     departed_on: person.departed.map(left => time.date(left.at)),
     personal_holds,
   }
+}
+
+// Returns the active holds under any spelling of this name.
+fn holds_under(state: State, name: Str) -> List<(Text, Hold)> {
+  claim has_each_under(state, result, name)
+  claim are_all_under(state, result, name)
+
+  keys = name_keys(name)
+  var found = List<(Text, Hold)>()
+  for done, key in keys {
+    invariant are_all_under(state, found, name)
+    invariant every id: Text {
+      if state.holds.row(id) is some(hold)
+          and hold.released is none
+          and hold.scope.custodian is :named(held)
+          and any i in 0..done { name_keys(held).has(keys[i]) } {
+        any pair in found { pair.1 == hold }
+      }
+    }
+
+    found.append(state.holds.all_with_key(it => it.name, key).to_list())
+  }
+
+  found
 }
 
 pub fn Estate.is_held(self, item: Item) -> Bool {

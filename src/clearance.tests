@@ -1,5 +1,6 @@
+import json
 import server/scenarios { day, move_clock }
-import ./scene { Firm, add_person, item, leave, with_server }
+import ./scene { Firm, add_person, hire, item, leave, paths_in, with_server }
 
 with scenarios
 
@@ -56,6 +57,27 @@ test "a hold covers what matches its person, its matter and its dates" {
       expect (scope, firm.status("pc/a")) == (scope, status)
       _ = firm.release(hold)
     }
+  })
+}
+
+// The hold, the person and the reviewer's pass each match names in their own way.
+test "a hold finds a name that is punctuated differently, whichever has the mark" {
+  (marked, other) = each(
+    ("Jane O´Neil", "Jane O'Neil"),
+    ("Jane O'Neil", "Jane O Neil"),
+    ("J.R. Ewing", "JR Ewing"),
+    ("Jane Smith-Jones", "Jane SmithJones"),
+    ("ნინო", "ᲜᲘᲜᲝ"),
+  )
+  (recorded, held) = each((marked, other), (other, marked), (marked, marked))
+  with_server(() => {
+    (firm, vera) = (Firm(), hire("vera", "reviewer"))
+    firm.leave_behind([item("pc/a")])
+    _ = firm.records.post("/people/jane/names", json.object().put("name", recorded).finish())
+    hold = firm.hold("\"name\":\"{held}\"")
+    expect firm.status("pc/a") == "held" and firm.entry("pc/a").json_at("holds") == "[\"{hold}\"]"
+    expect firm.counsel.get("/holds/{hold}").json_at("matched_people") == `["jane"]`
+    expect paths_in(vera.get("/reviews/{firm.grant(hold, "vera").text_at("id")}/items")) == ["pc/a"]
   })
 }
 

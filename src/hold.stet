@@ -2,7 +2,7 @@
 import time { Date }
 import ./entry { Item }
 import ./person { Person }
-import ./spelling { name_key }
+import ./spelling { is_same_name, name_keys }
 import ./stamp { Stamp }
 
 // Whose material a hold is on. A name is matched whenever the hold is applied, and not once as it's
@@ -21,7 +21,10 @@ pub fn Scope.applies_to(self, id: Str, person: Person) -> Bool {
   match @custodian {
     :anyone => true
     :person(held_id) => held_id == id
-    :named(held_name) => person.names.any(name => name_key(name) == name_key(held_name))
+    :named(held_name) => {
+      held_keys = name_keys(held_name)
+      person.names.any(name => name_keys(name).any(key => held_keys.has(key)))
+    }
   }
 }
 
@@ -39,8 +42,7 @@ pub fn Scope.reaches(self, item: Item) -> Bool {
 pub spec fn Scope.is_on(self, id: Str, person: Person) -> Bool {
   @custodian is :anyone
     or (@custodian is :person(held_id) and held_id == id)
-    or (@custodian is :named(held)
-      and any name in person.names { name_key(name) == name_key(held) })
+    or (@custodian is :named(held) and any name in person.names { is_same_name(name, held) })
 }
 
 pub spec fn Scope.is_about(self, item: Item) -> Bool {

@@ -3,8 +3,44 @@
 import text_search
 import unicode
 
+// Two names match if they share a key. A mark may stand for nothing, as in "J.R.", or for a space,
+// as in "Smith-Jones", so there's a key for each reading. One key that ignored spaces too would
+// have to take "Amy" for "May", since the order of words is ignored.
+pub fn name_keys(name: Str) -> List<Text> {
+  // So every name matches itself.
+  claim result.has(caseless_key(name))
+
+  var keys: List<Text> = [caseless_key(name)]
+  if not name.chars.any(is_mark) { return keys }
+  for stands_for in ["", " "] {
+    var reading = ""
+    for c in name.chars {
+      if is_mark(c) { reading.add(stands_for) } else { reading.push_char(c) }
+    }
+
+    key = caseless_key(reading)
+    if not key.is_empty() { keys.push_unique(key) }
+  }
+
+  keys
+}
+
+pub spec fn is_same_name(a: Str, b: Str) -> Bool {
+  any key in name_keys(a) { name_keys(b).has(key) }
+}
+
+// The range has the letters that are written like apostrophes, such as the Hawaiian ʻokina.
+fn is_mark(c: Char) -> Bool { unicode.is_punctuation_or_symbol(c) or c is 'ʹ'..='ʿ' }
+
+// `name_key` leaves the case of some letters alone, such as Georgian's.
+fn caseless_key(name: Str) -> Text {
+  key = name_key(name)
+  if key.is_ascii() { key } else { name_key(unicode.fold_simple(key)) }
+}
+
 // Ignores case, accents, punctuation and the order of the words, so that "O'NEIL, Zoë" is
 // "Zoe ONeil". Don't store the result, since a later `text_search.fold` may fold more letters.
+// Saved names have to go on passing `Name`, which calls this, so widen a match in `name_keys`.
 pub fn name_key(name: Str) -> Text {
   var spaced = ""
   for c in text_search.fold(unicode.nfkc(name)).chars {

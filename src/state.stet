@@ -11,14 +11,14 @@ import ./key { Key }
 import ./paths
 import ./person { Person }
 import ./retention { Period }
-import ./spelling { name_key }
+import ./spelling { name_keys }
 import ./stamp { Stamp }
 
 pub data PersonIndexes { name: store.Index<Text> }
 
 pub PersonIndexes is store.Indexes<Text, Person> {
   fn add_keys(edit self, _id: Text, person: Person) {
-    for key in Set.of(person.names.map(name => name_key(name))) { @name.add(key) }
+    for key in Set.of(person.names.flat_map(name => name_keys(name))) { @name.add(key) }
   }
 }
 
@@ -31,10 +31,32 @@ pub data HoldIndexes {
 
 pub HoldIndexes is store.Indexes<Text, Hold> {
   fn add_keys(edit self, _id: Text, hold: Hold) {
+    claim every key: Text {
+      @person.has(key)
+        == (old @person.has(key)
+          or (hold.released is none and hold.scope.custodian == :person(key)))
+    }
+
+    claim every key: Text {
+      @name.has(key)
+        == (old @name.has(key)
+          or (hold.released is none
+            and hold.scope.custodian is :named(name)
+            and name_keys(name).has(key)))
+    }
+
+    claim every key: Text {
+      @matter.has(key)
+        == (old @matter.has(key)
+          or (hold.released is none
+            and hold.scope.custodian is :anyone
+            and hold.scope.matter == some(key)))
+    }
+
     if hold.released is not none { return }
     match hold.scope.custodian {
       :person(id) => @person.add(id)
-      :named(name) => @name.add(name_key(name))
+      :named(name) => for key in name_keys(name) { @name.add(key) }
       :anyone => if hold.scope.matter is some(matter) { @matter.add(matter) }
     }
   }
@@ -145,7 +167,12 @@ pub fn State.people_matching(self, custodian: Custodian) -> List<Text>? {
   match custodian {
     :anyone => none
     :person(id) => some([id])
-    :named(name) => @people.all_with_key(it => it.name, name_key(name)).keys()
+    :named(name) => {
+      var ids =
+        name_keys(name).flat_map(key => @people.all_with_key(it => it.name, key).keys()).sorted()
+      ids.dedup()
+      ids
+    }
   }
 }
 

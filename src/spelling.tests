@@ -1,0 +1,151 @@
+// The claims on holds take it as given which spellings match, so these tests are all that says so.
+// They vary a name in the ways that NOTES.md allows, and don't look at how a key is made.
+
+// No two of these are the same word, though some have the same letters, or begin another.
+table Word | plain: Str | accented: Str | capitals: Str {
+  ann      | "ann"      | "Ánn"         | "ANN"
+  anna     | "anna"     | "Anňa"        | "ÀNNA"
+  amy      | "amy"      | "Ämy"         | "AMY"
+  may      | "may"      | "Maÿ"         | "MAY"
+  weiss    | "weiss"    | "Weiß"        | "WEIẞ"
+  isik     | "isik"     | "Işık"        | "IŞİK"
+  soren    | "soren"    | "Søren"       | "ＳＯＲＥＮ"
+  dang     | "dang"     | "Đặng"        | "ĐẶNG"
+  odysseus | "οδυσσευς" | "Οδυσσεύς"    | "ΟΔΥΣΣΕΥΣ"
+  fyodor   | "федор"    | "Фёдор"       | "ФЁДОР"
+  nino     | "ნინო"     | "Ნინო"        | "ᲜᲘᲜᲝ"
+  li       | "李"       | "李"          | "李"
+  ming     | "明"       | "明"          | "明"
+  second   | "2"        | "²"           | "２"
+}
+
+fn names_match(a: Str, b: Str) -> Bool { name_keys(a).any(key => name_keys(b).has(key)) }
+
+type Style = plain | accented | decomposed | capitals
+
+table Mark   | text: Str {
+  apostrophe | "'"
+  curly      | "’"
+  backward   | "‘"
+  acute      | "´"
+  backtick   | "`"
+  okina      | "ʻ"
+  half_ring  | "ʿ"
+  hyphen     | "-"
+  dash       | "–"
+  period     | "."
+  comma      | ","
+  bracket    | "("
+  middle_dot | "・"
+}
+
+table Gap   | text: Str {
+  space     | " "
+  spaces    | " \t "
+  no_break  | "\u{a0}"
+  wide      | "\u{3000}"
+  invisible | "\u{200b} \u{ad}"
+}
+
+type Position = Int where 0 <= it <= 8
+
+// How a word is typed in one spelling: where it comes in the name, and any mark that's put in it.
+data Typing { style: Style, rank: Position, mark: (Mark, Position)?, gap: Gap }
+data Part { word: Word, first: Typing, second: Typing }
+type Parts = List<Part> where 1 <= it.size <= 4
+
+fn Word.in_style(self, style: Style) -> Text {
+  match style {
+    :plain => @plain
+    :accented => @accented
+    :decomposed => unicode.nfd(@accented)
+    :capitals => @capitals
+  }
+}
+
+fn spell(words: [(Word, Typing)]) -> Text {
+  var name = ""
+  for (word, typing) in words.sorted_by(((_, typing)) => typing.rank) {
+    for at, letter in unicode.graphemes(word.in_style(typing.style)) {
+      if typing.mark is some((mark, position)) and position == at { name.add(mark.text) }
+      name.add(letter)
+    }
+
+    name.add(typing.gap.text)
+  }
+
+  name
+}
+
+test "names match whatever their case, accents, punctuation and word order" (parts: Parts) {
+  first = spell(parts.map(part => (part.word, part.first)))
+  second = spell(parts.map(part => (part.word, part.second)))
+  expect (first, second, names_match(first, second)) == (first, second, true)
+}
+
+test "a mark between two words may stand for a space" (a: Word, b: Word, style: Style, mark: Mark) {
+  expect names_match("{a.in_style(style)}{mark.text}{b.in_style(style)}", "{b.plain} {a.plain}")
+}
+
+// A hold that matched too much would show a stranger's items to its reviewers.
+test "a name with a word changed or added doesn't match" (parts: Parts, other: Word) {
+  words = parts.map(part => (part.word, Typing { ..part.first, mark: none }))
+  extra = (other, parts[0].second)
+  expect not names_match(spell(words), spell(words + [extra]))
+  if other != parts[0].word {
+    expect not names_match(spell(words), spell(words[1..] + [extra]))
+  }
+}
+
+// Returns the characters of Unicode's first two planes that fail the test. No other has a case.
+fn exceptions(test: fn(Char) -> Bool) -> Text {
+  var found = ""
+  for code in 0..0x2_0000 {
+    if Char.of(u32(code)) is some(c) and not test(c) { found.push_char(c) }
+  }
+
+  found
+}
+
+fn has_case(c: Char) -> Bool { unicode.upper_char(c) != unicode.lower_char(c) }
+
+test "every letter of a name matches its other case, and its other encoding" {
+  // U+0345 is an accent whose capital is a letter, and it can't match both that and nothing.
+  expect exceptions(
+    c => not has_case(c) or names_match("a{unicode.upper_char(c)}b", "a{unicode.lower_char(c)}b")
+  ) == "\u{345}"
+  expect exceptions(c => unicode.nfd("{c}") == "{c}" or names_match("a{c}b", unicode.nfd("a{c}b")))
+    == ""
+}
+
+test "every accent, mark and space is ignored in a name" {
+  expect exceptions(c => c is not '\u{300}'..='\u{36f}' or names_match("zoe{c} lee", "zoe lee"))
+    == ""
+  expect exceptions(c => not c.is_space() or names_match("zoe{c}lee", "lee zoe")) == ""
+  expect exceptions(
+    c => not unicode.category(c).label.starts_with("P")
+      or (names_match("o{c}neil", "oneil") and names_match("o{c}neil", "o neil"))
+  ) == ""
+}
+
+test "a matter matches whatever its case, its encoding and its outer spaces" {
+  // The dotless i is an open question in NOTES.md.
+  expect exceptions(
+    c => not has_case(c) or matter_key(unicode.upper("a{c}")) == matter_key(unicode.lower("a{c}"))
+  ) == "ı"
+  expect exceptions(
+    c => unicode.nfd("{c}") == "{c}" or matter_key(unicode.nfd("a{c}")) == matter_key("a{c}")
+  ) == ""
+  expect exceptions(c => not c.is_space() or matter_key("{c}Acme{c}{c}") == "acme") == ""
+}
+
+test "a matter is stored as a spelling of itself" (typed: Text) {
+  expect matter_key(matter_key(typed)) == matter_key(typed)
+}
+
+test "matters that differ in any other way are two" {
+  codes: List<Text> = [
+    "acme-1", "acme 1", "acme1", "acme-10", "acme-01", "1-acme", "acme  1", "acmé-1", "acme.1",
+  ]
+  expect codes.map(code => matter_key(code)) == codes
+}
