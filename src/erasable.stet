@@ -62,3 +62,56 @@ pub spec fn is_all_expendable(state: State, owner: Str, container: Str, today: D
     }
   }
 }
+
+// The harm that must never happen: an item that was still there, as the original or as a copy, is
+// now gone, though it was held or retained, or its owner hadn't left.
+pub spec fn loses_nothing(before: State, after: State, today: Date) -> Bool {
+  opaque
+  every key: (Text, Text) {
+    if before.entries.row(key) is some(:item(item))
+        and not before.is_gone(key.0, key.1)
+        and after.is_gone(key.0, key.1) {
+      is_free(before, key.0, item, today)
+    }
+  }
+}
+
+// Everything around an entry is listed as a container. Otherwise an item could take others with it.
+pub spec fn is_tree(state: State) -> Bool {
+  every key: (Text, Text) {
+    every around: Text {
+      if state.entries.row(key) is not none and key.1.starts_with(around + "/") {
+        state.entries.row((key.0, around)) is some(:container(_))
+      }
+    }
+  }
+}
+
+pub proof fn new_state_is_tree() { claim is_tree(State {}) }
+
+// This and the next are the two of `State.rules` from which it follows that nothing is lost.
+pub spec fn erases_only_cleared(before: State, after: State, today: Date) -> Bool {
+  every key: (Text, Text) {
+    if after.erasures.row(key) != before.erasures.row(key) {
+      before.erasures.row(key) is none
+        and before.entries.row(key) is some(entry)
+        and may_erase(before, key.0, key.1, entry, today)
+    }
+  }
+}
+
+pub spec fn keeps_only_copies(before: State, after: State) -> Bool {
+  every key: (Text, Text) {
+    if before.copies.row(key) is not none and after.copies.row(key) is none {
+      not after.was_erased(key.0, key.1)
+    }
+  }
+}
+
+pub proof fn rules_lose_nothing(before: State, after: State, today: Date) {
+  claim if is_tree(before)
+      and erases_only_cleared(before, after, today)
+      and keeps_only_copies(before, after) {
+    loses_nothing(before, after, today)
+  }
+}

@@ -2,7 +2,7 @@
 import error
 import ./clearance { Estate }
 import ./entry { Entry, Item }
-import ./erasable { is_unheld }
+import ./erasable { is_tree, is_unheld }
 import ./paths
 import ./stamp { Stamp }
 import ./state { State }
@@ -41,10 +41,12 @@ spec fn adds_openly(before: State, after: State) -> Bool {
 pub fn add_all(edit state: State, owner: Str, entries: [(Text, Entry)]) {
   claim keeps_entries(old state, state)
   claim adds_openly(old state, state)
+  claim if is_tree(old state) { is_tree(state) }
 
   for (path, entry) in entries {
     invariant keeps_entries(old state, state)
     invariant adds_openly(old state, state)
+    invariant if is_tree(old state) { is_tree(state) }
 
     add(edit state, owner, path, entry) catch e { fail error.with_field(e, path) }
   }

@@ -25,8 +25,15 @@ pub fn name_keys(name: Str) -> List<Text> {
   keys
 }
 
-pub spec fn is_same_name(a: Str, b: Str) -> Bool {
-  any key in name_keys(a) { name_keys(b).has(key) }
+pub spec fn is_same_name(a: Str, b: Str) -> Bool { not share_no_key(a, b) }
+
+// `State.rules` can't rely on code that might run out of memory, so this leaves those calls out.
+spec fn share_no_key(a: Str, b: Str) -> Bool {
+  if name_keys(a) returns keys {
+    if name_keys(b) returns others {
+      every key in keys { not others.has(key) }
+    }
+  }
 }
 
 // The range has the letters that are written like apostrophes, such as the Hawaiian ʻokina.

@@ -5,6 +5,7 @@ import server/saved_state { Tx }
 import server/store
 import ./clearance { Estate }
 import ./entry { ConfirmedCopy, Entry }
+import ./erasable { is_tree, loses_nothing }
 import ./grant { Grant }
 import ./hold { Custodian, Hold }
 import ./key { Key }
@@ -340,5 +341,12 @@ pub State is saved_state.Stored {
     kept_only_cleared =
       tx.keeps_rule("only what is cleared is erased, and that record stays", only_cleared)
     proved require kept_only_cleared
+
+    // These are only proved, and never run. The `if` leaves out the tests that break a rule.
+    if not tx.skips_proof {
+      proved require if is_tree(before) { is_tree(after) }
+      proof erasable.rules_lose_nothing(before, after, today)
+      proved require if is_tree(before) { loses_nothing(before, after, today) }
+    }
   }
 }

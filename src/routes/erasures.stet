@@ -7,11 +7,12 @@ import server/verbs { Verbs }
 import /src/access { Office, Records }
 import /src/clearance { Estate }
 import /src/entry_view { EntryView }
+import /src/erasable { erases_only_cleared, may_erase }
 import /src/lists
 import /src/paging { Page, Wanted }
 import /src/paths { EntryPath }
-import /src/stamp
-import /src/state { database }
+import /src/stamp { Stamp }
+import /src/state { database, State }
 
 pub fn add_routes(edit router: http.Router<Text>) {
   router.with(paging.long_read, group => group.read("GET /erasure-list", list))
@@ -48,23 +49,38 @@ fn record(by: Records, request: Request, id: Str, batch: Batch) -> Response {
   wanted = Set.of(batch.paths)
   database.write(request, by.caller, (state, tx) => {
     _ = state.person(id)
-    estate = Estate(state, id)
-    var checked = List<Text>()
-    for path in wanted {
-      entry = state.entry(id, path) catch e { fail error.with_field(e, path) }
-
-      // The outer container stands for this one, and checking both would read its contents twice.
-      if entry is :container(_) and paths.is_inside_any(path, wanted) { continue }
-      verdict = estate.verdict(path, entry, time.date(tx.now))
-      if verdict is not :cleared {
-        refusal = error.conflict("its status is {entry_view.status(verdict)}", code: "not_cleared")
-        fail error.with_field(refusal, path)
-      }
-
-      checked.push(path)
-    }
-
-    for path in checked { state.erasures.insert((id, path), stamp.of(tx)) }
+    erase(edit state, id, wanted, stamp.of(tx))
     http.empty(204)
   })
+}
+
+fn erase(edit state: State, owner: Str, wanted: Set<EntryPath>, erased: Stamp) {
+  claim erases_only_cleared(old state, state, time.date(erased.at))
+
+  (estate, today) = (Estate(state, owner), time.date(erased.at))
+  var checked = List<Text>()
+  for path in wanted {
+    invariant every each_path in checked {
+      state.entries.row((owner, each_path)) is some(entry)
+        and may_erase(state, owner, each_path, entry, today)
+    }
+
+    entry = state.entry(owner, path) catch e { fail error.with_field(e, path) }
+
+    // The outer container stands for this one, and checking both would read its contents twice.
+    if entry is :container(_) and paths.is_inside_any(path, wanted) { continue }
+    verdict = estate.verdict(path, entry, today)
+    if verdict is not :cleared {
+      refusal = error.conflict("its status is {entry_view.status(verdict)}", code: "not_cleared")
+      fail error.with_field(refusal, path)
+    }
+
+    checked.push(path)
+  }
+
+  for path in checked {
+    invariant erases_only_cleared(old state, state, today)
+
+    state.erasures.insert((owner, path), erased)
+  }
 }
