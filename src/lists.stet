@@ -53,6 +53,10 @@ fn touches(state: State, scope: Scope, owner: Str, path: Str, entry: Entry) -> B
 // Returns a walk that has all the entries of these people, who are in order, and of anyone between
 // them. With none, it has everybody's.
 pub fn walk(state: State, people: List<Text>?) -> store.Iter<(Text, Text), Entry> {
+  claim every key: (Text, Text) {
+    if result.plan.rows.get(key) is some(entry) { state.entries.row(key) == some(entry) }
+  }
+
   ids = people else return state.entries.all()
   if ids.is_empty() { return state.entries.all().limit(0) }
   state.entries.all().from(ids[0]).through(ids[ids.size - 1])

@@ -1,25 +1,55 @@
 // What a reviewer may see. Their routes read the inventory only through a Pass.
+import error
 import json { Json }
 import time { Date }
 import ./entry { Entry }
 import ./hold { Scope }
+import ./lists
+import ./paging { Page, Wanted }
 import ./state { State }
 
 // Shows that a grant is in force, and is the caller's.
 pub check Pass { state: read State, pub readonly scope: Scope }
 
+// The scope of a grant's hold, for as long as the holder of this key may review it.
+spec fn granted_scope(state: State, key_id: Str, grant_id: Str, now: Moment) -> Scope? {
+  opaque
+  grant = try state.grants.row(grant_id)
+  hold = try state.holds.row(grant.hold)
+  is_granted = state.signs_in(key_id)
+    and state.keys.row(key_id)?.person == some(grant.reviewer)
+    and now < grant.expires_at
+    and grant.revoked is none
+    and state.signs_in(grant.granted.by)
+    and hold.released is none
+  if is_granted { some(hold.scope) } else { none }
+}
+
+// The scope covers the item that's listed at this path, and something is left of it.
+spec fn is_reviewable(state: State, scope: Scope, owner: Str, path: Str, entry: Entry) -> Bool {
+  entry is :item(item)
+    and state.people.row(owner) is some(person)
+    and scope.is_on(owner, person)
+    and scope.is_about(item)
+    and not state.is_gone(owner, path)
+}
+
+spec fn may_see(
+  state: State,
+  key_id: Str,
+  grant_id: Str,
+  now: Moment,
+  owner: Str,
+  path: Str,
+) -> Bool {
+  granted_scope(state, key_id, grant_id, now) is some(scope)
+    and state.entries.row((owner, path)) is some(entry)
+    and is_reviewable(state, scope, owner, path, entry)
+}
+
 pub fn pass_for(state: State, key_id: Str, grant_id: Str, now: Moment) -> Pass? {
-  claim if result is some(pass) {
-    state.grants.row(grant_id) is some(grant)
-      and now < grant.expires_at
-      and grant.revoked is none
-      and state.keys.row(key_id)?.person == some(grant.reviewer)
-      and state.people.row(grant.reviewer) is some(reviewer)
-      and reviewer.departed is none
-      and state.holds.row(grant.hold) is some(hold)
-      and hold.released is none
-      and pass.scope == hold.scope
-  }
+  claim result?.scope == granted_scope(state, key_id, grant_id, now)
+  claim if result is some(pass) { identical(pass.state, state) }
 
   key = try state.live_key(key_id)
   grant = try state.grants.get(grant_id)
@@ -40,15 +70,9 @@ pub data HeldItem is Json {
 }
 
 // Returns none unless the pass's hold covers this entry, and something is left of it.
-pub fn Pass.view(self, owner: Str, path: Str, entry: Entry) -> HeldItem? {
-  claim if result is some(shown) {
-    shown.person == owner
-      and shown.path == path
-      and entry is :item(item)
-      and @state.people.row(owner) is some(person)
-      and @scope.is_on(owner, person)
-      and @scope.is_about(item)
-  }
+fn Pass.view(self, owner: Str, path: Str, entry: Entry) -> HeldItem? {
+  claim (result is not none) == is_reviewable(@state, @scope, owner, path, entry)
+  claim if result is some(shown) { shown.person == owner and shown.path == path }
 
   :item(item) = entry else return none
   if not @scope.reaches(item) or not @scope.applies_to(owner, try @state.people.get(owner)) {
@@ -65,4 +89,81 @@ pub fn Pass.view(self, owner: Str, path: Str, entry: Entry) -> HeldItem? {
     copy_location: @state.copies.get((owner, path))?.location,
     original_erased: @state.original_erasure(owner, path) is not none,
   }
+}
+
+// Returns a page of the items that a grant lets this key's holder review.
+pub fn items(
+  state: State,
+  key_id: Str,
+  grant_id: Str,
+  now: Moment,
+  wanted: Wanted,
+) -> Page<HeldItem> {
+  claim succeeds == (granted_scope(state, key_id, grant_id, now) is not none)
+  claim if succeeds {
+    every shown in result.results {
+      may_see(state, key_id, grant_id, now, shown.person, shown.path)
+    }
+  }
+
+  pass = error.found(pass_for(state, key_id, grant_id, now))
+  rows = lists.walk(state, state.people_matching(pass.scope.custodian))
+  paging.reply(
+    rows.page(wanted.cursor, wanted.limit, ((owner, path), entry) => pass.view(owner, path, entry))
+  )
+}
+
+pub fn item_at(
+  state: State,
+  key_id: Str,
+  grant_id: Str,
+  now: Moment,
+  owner: Str,
+  path: Str,
+) -> HeldItem {
+  claim succeeds == may_see(state, key_id, grant_id, now, owner, path)
+
+  pass = error.found(pass_for(state, key_id, grant_id, now))
+  entry = error.found(state.entries.get((owner, path)))
+  error.found(pass.view(owner, path, entry))
+}
+
+type Outcome = replied(HeldItem) | refused(error.Error)
+
+fn outcome(ask: fn() -> HeldItem fails error.Error) -> Outcome {
+  :replied(ask() catch refusal { return :refused(refusal) })
+}
+
+// All that a reviewer may learn of an item is the same in both.
+spec fn looks_alike(a: State, b: State, owner: Str, path: Str) -> Bool {
+  a.entries.row((owner, path)) is some(:item(in_a))
+    and b.entries.row((owner, path)) is some(:item(in_b))
+    and (in_a.first_date, in_a.last_date, in_a.sha256)
+      == (in_b.first_date, in_b.last_date, in_b.sha256)
+    and a.copies.row((owner, path))?.location == b.copies.row((owner, path))?.location
+    and a.was_erased(owner, path) == b.was_erased(owner, path)
+}
+
+// However else two stores differ, asking for an item gets the same refusal from both if she may see
+// it in neither, and the same reply if it looks alike in both. Nothing calls this.
+pub fn hides_the_rest(
+  a: State,
+  b: State,
+  key_id: Str,
+  grant_id: Str,
+  now: Moment,
+  owner: Str,
+  path: Str,
+) -> ProofOnly<Bool> fails nothing {
+  claim result
+
+  from_a = outcome(() => item_at(a, key_id, grant_id, now, owner, path))
+  from_b = outcome(() => item_at(b, key_id, grant_id, now, owner, path))
+  spec in_a = may_see(a, key_id, grant_id, now, owner, path)
+  spec in_b = may_see(b, key_id, grant_id, now, owner, path)
+  proof_only(
+    if (not in_a and not in_b) or (in_a and in_b and looks_alike(a, b, owner, path)) {
+      identical(from_a, from_b)
+    }
+  )
 }

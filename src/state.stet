@@ -183,8 +183,18 @@ pub fn State.is_employed(self, id: Str) -> Bool {
   @people.get(id) is some(person) and person.departed is none
 }
 
+pub spec fn State.signs_in(self, key_id: Str) -> Bool {
+  @keys.row(key_id) is some(key)
+    and not key.is_revoked
+    and (if key.person is some(holder) {
+      @people.row(holder) is some(person) and person.departed is none
+    })
+}
+
 // Returns the key with this id, if it still signs its holder in.
 pub fn State.live_key(self, id: Str) -> Key? {
+  claim result == if @signs_in(id) { @keys.row(id) } else { none }
+
   // A departed person's key never works, whatever else is stored.
   claim if result?.person is some(holder) {
     @people.row(holder) is some(person) and person.departed is none

@@ -4,7 +4,6 @@ import json { Json }
 import server/http { Request }
 import server/verbs { Verbs }
 import /src/access { Reviewer }
-import /src/lists
 import /src/paging { Page, Wanted }
 import /src/review { HeldItem }
 import /src/state { database }
@@ -32,17 +31,7 @@ fn list(by: Reviewer, request: Request, wanted: Wanted) -> Page<ReviewView> {
 
 fn list_items(by: Reviewer, request: Request, id: Str, wanted: Wanted) -> Page<HeldItem> {
   now = Clock.now()
-  database.read(request, state => {
-    pass = error.found(review.pass_for(state, by.caller.id, id, now))
-    rows = lists.walk(state, state.people_matching(pass.scope.custodian))
-    paging.reply(
-      rows.page(
-        wanted.cursor,
-        wanted.limit,
-        ((owner, path), entry) => pass.view(owner, path, entry),
-      )
-    )
-  })
+  database.read(request, state => review.items(state, by.caller.id, id, now, wanted))
 }
 
 data At is http.Query { person: Text, path: Text }
@@ -50,9 +39,5 @@ data At is http.Query { person: Text, path: Text }
 // The vault sends this with the reviewer's token, before it hands over an item's contents.
 fn show_item(by: Reviewer, request: Request, id: Str, at: At) -> HeldItem {
   now = Clock.now()
-  database.read(request, state => {
-    pass = error.found(review.pass_for(state, by.caller.id, id, now))
-    entry = error.found(state.entries.get((at.person, at.path)))
-    error.found(pass.view(at.person, at.path, entry))
-  })
+  database.read(request, state => review.item_at(state, by.caller.id, id, now, at.person, at.path))
 }
