@@ -3,6 +3,7 @@ import json { Json }
 import time { Date }
 import ./clearance { Estate, Verdict }
 import ./entry { ConfirmedCopy, Entry }
+import ./erasable { may_erase }
 import ./stamp { Stamp }
 
 pub data EntryView {
@@ -35,6 +36,9 @@ pub table status(verdict: Verdict) -> Literal {
 }
 
 pub fn of(estate: Estate, path: Str, entry: Entry, today: Date) -> EntryView {
+  claim result.person == estate.owner and result.path == path
+  claim (result.status == "cleared") == may_erase(estate.state, estate.owner, path, entry, today)
+
   verdict = estate.verdict(path, entry, today)
   var view = EntryView {
     person: estate.owner,
