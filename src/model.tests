@@ -1,7 +1,7 @@
 // Compares the server with a plain model, which is written from SPEC.md and README.md and calls
 // none of the server's code. The model really destroys things, so it also shows what would be lost.
 import json
-import server/scenarios { kill, move_clock, start, day }
+import server/scenarios { TestClient, kill, move_clock, start, day }
 import ./scene { CopyBody, Firm, add_person, copy_at, hire, item, leave, names_in, with_server }
 
 with scenarios
@@ -65,6 +65,7 @@ data Placed { order: Order, id: Text, grant: Text }
 
 type Model {
   holds: List<Placed> = [],
+  released: List<Placed> = [],
   is_name_known: Bool = false,
   year: Int = 2027,
   originals: List<File> = copy File.all,
@@ -99,6 +100,36 @@ fn Model.may_erase_container(self, container: Container) -> Bool {
   @standing.has(container) and @originals.all(file => {
     not container.has(file.owner, file.path) or @copies.has(file) or not @must_keep(file)
   })
+}
+
+// Returns the owner and the path of each of these, in the order of a list.
+fn names(files: [File], containers: [Container] = []) -> List<(Text, Text)> {
+  (
+    files.map(file => (Text(file.owner), Text(file.path)))
+      + containers.map(container => (Text(container.owner), Text(container.path)))
+  ).sorted()
+}
+
+fn Model.erasure_list(self) -> List<(Text, Text)> {
+  names(
+    File.all.filter(file => @may_erase_file(file)),
+    Container.all.filter(container => @may_erase_container(container)),
+  )
+}
+
+fn Model.in_scope(self, order: Order) -> List<File> {
+  File.all.filter(file => @covers(order, file))
+}
+
+// The cleared files in a hold's scope, and the cleared containers around any file in its scope.
+fn Model.erasure_list_of(self, order: Order) -> List<(Text, Text)> {
+  files = @in_scope(order)
+  around =
+    Container.all.filter(container => files.any(file => container.has(file.owner, file.path)))
+  names(
+    files.filter(file => @may_erase_file(file)),
+    around.filter(container => @may_erase_container(container)),
+  )
 }
 
 fn place(edit model: Model, firm: Firm, order: Order) {
@@ -165,7 +196,11 @@ fn act(edit model: Model, firm: Firm, action: Action) {
   match action {
     :hold(order) => place(edit model, firm, order)
     :release(at) => if at < model.holds.size {
-      expect firm.release(model.holds.remove(at).id).status() == 200
+      placed = model.holds.remove(at)
+      model.released.push(placed)
+      reply = firm.release(placed.id)
+      expect reply.status() == 200
+      expect names_in(reply, "erasure_list.results") == model.erasure_list_of(placed.order)
     }
     :discover_name => {
       _ = firm.records.post("/people/jane/names", `{"name":"Jane Poe"}`)
@@ -233,8 +268,27 @@ fn set_up_firm() -> Firm {
   firm
 }
 
-fn names_where(test: fn(File) -> Bool) -> List<(Text, Text)> {
-  File.all.filter(test).map(file => (Text(file.owner), Text(file.path)))
+fn compare(model: Model, firm: Firm, vera: TestClient) {
+  cleared = model.erasure_list()
+  expect names_in(firm.records.get("/erasure-list")) == cleared
+  for owner in ["bob", "jane"] {
+    part = cleared.filter(name => name.0 == owner)
+    expect names_in(firm.records.get("/erasure-list?person={owner}")) == part
+  }
+
+  for Placed { order, id, .. } in model.holds + model.released {
+    expect names_in(firm.records.get("/erasure-list?hold={id}")) == model.erasure_list_of(order)
+    expect names_in(firm.records.get("/holds/{id}/items")) == names(model.in_scope(order))
+  }
+
+  for placed in model.holds {
+    visible = model.in_scope(placed.order).filter(file => model.exists(file))
+    expect names_in(vera.get("/reviews/{placed.grant}/items")) == names(visible)
+  }
+
+  for placed in model.released {
+    expect vera.get("/reviews/{placed.grant}/items").status() == 404
+  }
 }
 
 test "the server agrees with a plain model, and nothing that must be kept is lost" (
@@ -248,21 +302,7 @@ test "the server agrees with a plain model, and nothing that must be kept is los
       precious = File.all.filter(file => model.exists(file) and model.must_keep(file))
       act(edit model, firm, action)
       expect precious.all(file => model.exists(file))
-
-      cleared = names_where(file => model.may_erase_file(file))
-        + Container.all
-          .filter(container => model.may_erase_container(container))
-          .map(container => (Text(container.owner), Text(container.path)))
-      expect names_in(firm.records.get("/erasure-list")) == cleared.sorted()
-      for owner in ["bob", "jane"] {
-        part = cleared.filter(name => name.0 == owner).sorted()
-        expect names_in(firm.records.get("/erasure-list?person={owner}")) == part
-      }
-
-      for placed in model.holds {
-        visible = names_where(file => model.exists(file) and model.covers(placed.order, file))
-        expect names_in(vera.get("/reviews/{placed.grant}/items")) == visible
-      }
+      compare(model, firm, vera)
     }
   })
 }

@@ -156,10 +156,10 @@ pub fn paths_in(reply: Reply, list: Str = "results") -> List<Text> {
 }
 
 // Returns the owner and the path of each result.
-pub fn names_in(reply: Reply) -> List<(Text, Text)> {
+pub fn names_in(reply: Reply, list: Str = "results") -> List<(Text, Text)> {
   List.filled_by(
-    reply.int_at("results.size"),
-    i => (reply.text_at("results.{i}.person"), reply.text_at("results.{i}.path")),
+    reply.int_at("{list}.size"),
+    i => (reply.text_at("{list}.{i}.person"), reply.text_at("{list}.{i}.path")),
   )
 }
 
