@@ -1,10 +1,23 @@
 // Compares the server with a plain model, which is written from SPEC.md and README.md and calls
 // none of the server's code. The model really destroys things, so it also shows what would be lost.
 import json
-import server/scenarios { TestClient, kill, move_clock, start, day }
+import server/scenarios { Reply, TestClient, kill, move_clock, start, day }
 import ./scene { CopyBody, Firm, add_person, copy_at, hire, item, leave, names_in, with_server }
 
 with scenarios
+
+type Owner = bob | jane
+
+table Container | owner: Str | path: Str {
+  bobs_pc       | "bob"      | "pc"
+  mail          | "jane"     | "mail"
+  pc            | "jane"     | "pc"
+  docs          | "jane"     | "pc/docs"
+  old_docs      | "jane"     | "pc/docs/old"
+  docs2         | "jane"     | "pc/docs2"
+  empty         | "jane"     | "pc/empty"
+  found         | "jane"     | "pc/docs/found"
+}
 
 // Each file is of one day, in June of its year. A kept one has the period "seven-years".
 table File | owner: Str | path: Str          | matter: Str | year: Int | is_kept: Bool {
@@ -13,21 +26,21 @@ table File | owner: Str | path: Str          | matter: Str | year: Int | is_kept
   memo     | "jane"     | "pc/docs/memo"     | "acme"      | 2020      | true
   note     | "jane"     | "pc/docs/old/note" | "zenith"    | 2022      | false
   photo    | "jane"     | "pc/docs2/photo"   | "zenith"    | 2020      | false
-}
-
-table Container | owner: Str | path: Str {
-  bobs_pc       | "bob"      | "pc"
-  pc            | "jane"     | "pc"
-  docs          | "jane"     | "pc/docs"
-  old_docs      | "jane"     | "pc/docs/old"
-  docs2         | "jane"     | "pc/docs2"
-  empty         | "jane"     | "pc/empty"
+  letter   | "jane"     | "mail/letter"      | "zenith"    | 2021      | true
+  scan     | "jane"     | "pc/docs/old/scan" | "acme"      | 2021      | false
 }
 
 // Whether this is the container itself, or something in it.
 fn Container.has(self, owner: Str, path: Str) -> Bool {
   owner == @owner and "{path}/".starts_with("{@path}/")
 }
+
+fn containers_around(owner: Str, path: Str) -> List<Container> {
+  Container.all.filter(container => container.has(owner, path) and container.path != path)
+}
+
+// How far the firm has come when the drawn actions begin. Only they list `found` and `scan`.
+type Beginning = complete | left | listed | nothing_listed
 
 // These are all different, though they look alike.
 table Location | spelling: Str {
@@ -51,6 +64,11 @@ type Action =
   | hold(Order)
   | release(Pick)
   | discover_name
+  | depart(Owner)
+  | list_container(Container)
+  | list_file(File)
+  | complete(Container)
+  | complete_all
   | copy_file(Filing)
   | copy_batch(Filings)
   | lose_copy(File)
@@ -59,7 +77,7 @@ type Action =
   | year_passes
   | crash
 
-type Actions = List<Action> where it.size <= 24
+type Actions = List<Action> where it.size <= 40
 
 data Placed { order: Order, id: Text, grant: Text }
 
@@ -68,10 +86,14 @@ type Model {
   released: List<Placed> = [],
   is_name_known: Bool = false,
   year: Int = 2027,
-  originals: List<File> = copy File.all,
+  left_in: Map<Text, Int> = Map(),
+  files: List<File> = [],
+  containers: List<Container> = [],
+  complete: List<Container> = [],
+  originals: List<File> = [],
   copies: List<File> = [],
   recorded: Map<File, Location> = Map(),  // This outlasts the copy of an erased file.
-  standing: List<Container> = copy Container.all,
+  standing: List<Container> = [],
 }
 
 fn Model.covers(self, order: Order, file: File) -> Bool {
@@ -89,17 +111,38 @@ fn Model.covers(self, order: Order, file: File) -> Bool {
 
 fn Model.exists(self, file: File) -> Bool { @originals.has(file) or @copies.has(file) }
 
+fn Model.is_held(self, file: File) -> Bool { @holds.any(placed => @covers(placed.order, file)) }
+
 // The scene's date is always around March, so a period that ends in June lasts into the next year.
 fn Model.must_keep(self, file: File) -> Bool {
-  @holds.any(placed => @covers(placed.order, file)) or (file.is_kept and @year <= file.year + 7)
+  @is_held(file) or not @left_in.has(file.owner) or (file.is_kept and @year <= file.year + 7)
 }
 
-fn Model.may_erase_file(self, file: File) -> Bool { @exists(file) and not @must_keep(file) }
+// The status of what stands at this path, if erasing it would destroy these files.
+fn Model.status(self, owner: Str, path: Str, at_stake: [File]) -> Text {
+  if not @left_in.has(owner) { return "in_use" }
+  if not @complete.any(top => top.has(owner, path)) { return "listing_incomplete" }
+  if at_stake.any(file => @is_held(file)) { return "held" }
+  if at_stake.any(file => @must_keep(file)) { "retained" } else { "cleared" }
+}
+
+fn Model.file_status(self, file: File) -> Text {
+  if not @files.has(file) { return "unlisted" }
+  if @exists(file) { @status(file.owner, file.path, [file]) } else { "erased" }
+}
+
+fn Model.container_status(self, container: Container) -> Text {
+  if not @containers.has(container) { return "unlisted" }
+  if not @standing.has(container) { return "erased" }
+  at_stake =
+    @originals.filter(file => container.has(file.owner, file.path) and not @copies.has(file))
+  @status(container.owner, container.path, at_stake)
+}
+
+fn Model.may_erase_file(self, file: File) -> Bool { @file_status(file) == "cleared" }
 
 fn Model.may_erase_container(self, container: Container) -> Bool {
-  @standing.has(container) and @originals.all(file => {
-    not container.has(file.owner, file.path) or @copies.has(file) or not @must_keep(file)
-  })
+  @container_status(container) == "cleared"
 }
 
 // Returns the owner and the path of each of these, in the order of a list.
@@ -117,9 +160,7 @@ fn Model.erasure_list(self) -> List<(Text, Text)> {
   )
 }
 
-fn Model.in_scope(self, order: Order) -> List<File> {
-  File.all.filter(file => @covers(order, file))
-}
+fn Model.in_scope(self, order: Order) -> List<File> { @files.filter(file => @covers(order, file)) }
 
 // The cleared files in a hold's scope, and the cleared containers around any file in its scope.
 fn Model.erasure_list_of(self, order: Order) -> List<(Text, Text)> {
@@ -160,6 +201,15 @@ fn place(edit model: Model, firm: Firm, order: Order) {
 
 // Returns the code with which a copy is refused, if it is.
 fn Model.refusal(self, filing: Filing) -> Text? {
+  if not @files.has(filing.file) {
+    around = containers_around(filing.file.owner, filing.file.path)
+    return if around.any(container => @container_status(container) == "erased") {
+      "erased"
+    } else {
+      "not_found"
+    }
+  }
+
   if not @exists(filing.file) { return "erased" }
   is_taken =
     @recorded.any((other, location) => other != filing.file and location == filing.location)
@@ -184,11 +234,62 @@ fn confirm(edit model: Model, firm: Firm, owner: Str, filings: [Filing]) {
 
   reply = firm.confirm(owner, batch)
   if first_refusal is some(refusal) {
-    expect reply.status() == 409
+    expect reply.status() == if refusal.0 == "not_found" { 404 } else { 409 }
     expect (reply.text_at("error"), reply.text_at("field")) == refusal
   } else {
     expect reply.status() == 204
     model = after
+  }
+}
+
+// Returns a write's error code, or "" if it was accepted.
+fn code_of(reply: Reply) -> Text {
+  if reply.status() == 204 { "" } else { reply.text_at("error") }
+}
+
+// Returns the code with which a new entry is refused. If there's none, its listing is reopened.
+fn Model.make_room(edit self, owner: Str, path: Str) -> Text {
+  around = containers_around(owner, path)
+  if not around.all(container => @containers.has(container)) { return "no_container" }
+  if not around.all(container => @standing.has(container)) { return "erased" }
+  @complete.retain(top => not top.has(owner, path))
+  ""
+}
+
+fn list_container(edit model: Model, firm: Firm, container: Container) {
+  code = code_of(firm.list([(container.path, "folder")], [], container.owner))
+  is_new = not model.containers.has(container)
+  expect code == if is_new { model.make_room(container.owner, container.path) } else { "" }
+  if is_new and code == "" {
+    model.containers.push(container)
+    model.standing.push(container)
+  }
+}
+
+fn list_file(edit model: Model, firm: Firm, file: File) {
+  date = "{file.year}-06-15"
+  body =
+    item(file.path, [file.matter], if file.is_kept { "seven-years" } else { "none" }, date, date)
+  code = code_of(firm.list([], [body], file.owner))
+  is_new = not model.files.has(file)
+  expect code == if is_new { model.make_room(file.owner, file.path) } else { "" }
+  if is_new and code == "" {
+    model.files.push(file)
+    model.originals.push(file)
+  }
+}
+
+fn complete(edit model: Model, firm: Firm, top: Container) {
+  inside = model.files.count(file => top.has(file.owner, file.path))
+    + model.containers.count(other => other != top and top.has(other.owner, other.path))
+  reply = firm.complete(top.path, inside, top.owner)
+  if not model.containers.has(top) {
+    expect reply.status() == 404
+  } else if top.path.has('/') {
+    expect reply.status() == 400
+  } else {
+    expect code_of(reply) == if model.left_in.has(top.owner) { "" } else { "in_use" }
+    if reply.status() == 204 { model.complete.push_unique(top) }
   }
 }
 
@@ -206,6 +307,14 @@ fn act(edit model: Model, firm: Firm, action: Action) {
       _ = firm.records.post("/people/jane/names", `{"name":"Jane Poe"}`)
       model.is_name_known = true
     }
+    :depart(owner) => {
+      leave(owner.name)
+      if not model.left_in.has(owner.name) { model.left_in[owner.name] = model.year }
+    }
+    :list_container(container) => list_container(edit model, firm, container)
+    :list_file(file) => list_file(edit model, firm, file)
+    :complete(container) => complete(edit model, firm, container)
+    :complete_all => for top in [Container.bobs_pc, :mail, :pc] { complete(edit model, firm, top) }
     :copy_file(filing) => confirm(edit model, firm, filing.file.owner, [filing])
     :copy_batch(filings) => confirm(edit model, firm, "jane", filings)
     :lose_copy(file) => {
@@ -241,31 +350,27 @@ fn act(edit model: Model, firm: Firm, action: Action) {
   }
 }
 
-fn set_up_firm() -> Firm {
-  firm = Firm()
-  add_person("bob", "Bob Low")
-  for owner in ["bob", "jane"] {
-    leave(owner)
-    containers = Container.all.filter(container => container.owner == owner)
-    files = File.all.filter(file => file.owner == owner)
-    _ = firm.list(
-      containers.map(container => (Text(container.path), Text("folder"))),
-      files.map(file => {
-        date = "{file.year}-06-15"
-        item(
-          file.path,
-          [file.matter],
-          if file.is_kept { "seven-years" } else { "none" },
-          date,
-          date,
-        )
-      }),
-      owner,
-    )
-    expect firm.complete("pc", containers.size - 1 + files.size, owner).status() == 204
+fn Beginning.actions(self) -> List<Action> {
+  var actions = List<Action>()
+  if self is :nothing_listed { return actions }
+  for container in Container.all {
+    if container is not :found { actions.push(:list_container(container)) }
   }
 
-  firm
+  for file in File.all {
+    if file is not :scan { actions.push(:list_file(file)) }
+  }
+
+  if self is :left | :complete { actions += [:depart(:bob), :depart(:jane)] }
+  if self is :complete { actions.push(:complete_all) }
+  actions
+}
+
+fn statuses_in(reply: Reply) -> List<(Text, Text)> {
+  List.filled_by(
+    reply.int_at("results.size"),
+    i => (reply.text_at("results.{i}.path"), reply.text_at("results.{i}.status")),
+  )
 }
 
 fn compare(model: Model, firm: Firm, vera: TestClient) {
@@ -274,6 +379,16 @@ fn compare(model: Model, firm: Firm, vera: TestClient) {
   for owner in ["bob", "jane"] {
     part = cleared.filter(name => name.0 == owner)
     expect names_in(firm.records.get("/erasure-list?person={owner}")) == part
+  }
+
+  for owner in Owner.all {
+    expected = model.files
+        .filter(file => file.owner == owner.name)
+        .map(file => (Text(file.path), model.file_status(file)))
+      + model.containers
+        .filter(container => container.owner == owner.name)
+        .map(container => (Text(container.path), model.container_status(container)))
+    expect statuses_in(firm.records.get("/people/{owner.name}/inventory")) == expected.sorted()
   }
 
   for Placed { order, id, .. } in model.holds + model.released {
@@ -291,13 +406,12 @@ fn compare(model: Model, firm: Firm, vera: TestClient) {
   }
 }
 
-test "the server agrees with a plain model, and nothing that must be kept is lost" (
-  actions: Actions,
-) {
-  set_time_limit(120s)
+fn play(beginning: Beginning, actions: [Action]) {
   with_server(() => {
-    (firm, vera) = (set_up_firm(), hire("vera", "reviewer"))
+    (firm, vera) = (Firm(), hire("vera", "reviewer"))
+    add_person("bob", "Bob Low")
     var model = Model {}
+    for action in beginning.actions() { act(edit model, firm, action) }
     for action in actions {
       precious = File.all.filter(file => model.exists(file) and model.must_keep(file))
       act(edit model, firm, action)
@@ -305,4 +419,19 @@ test "the server agrees with a plain model, and nothing that must be kept is los
       compare(model, firm, vera)
     }
   })
+}
+
+test "the server agrees with a plain model, and nothing that must be kept is lost" (
+  actions: Actions,
+) {
+  set_time_limit(120s)
+  play(:complete, actions)
+}
+
+test "the server agrees with the model while the inventory is being taken" (
+  beginning: Beginning,
+  actions: Actions,
+) {
+  set_time_limit(120s)
+  play(beginning, actions)
 }
