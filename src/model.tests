@@ -2,7 +2,9 @@
 // none of the server's code. The model really destroys things, so it also shows what would be lost.
 import json
 import server/scenarios { Reply, TestClient, kill, move_clock, start, day }
-import ./scene { CopyBody, Firm, add_person, copy_at, hire, item, leave, names_in, with_server }
+import ./scene {
+  CopyBody, Firm, ItemBody, add_person, copy_at, digest, hire, item, leave, names_in, with_server,
+}
 
 with scenarios
 
@@ -19,7 +21,7 @@ table Container | owner: Str | path: Str {
   found         | "jane"     | "pc/docs/found"
 }
 
-// Each file is of one day, in June of its year. A kept one has the period "seven-years".
+// Each is first listed with one day, in June of its year. A kept one has the period "seven-years".
 table File | owner: Str | path: Str          | matter: Str | year: Int | is_kept: Bool {
   bobs     | "bob"      | "pc/brief"         | "acme"      | 2018      | false
   brief    | "jane"     | "pc/brief"         | "acme"      | 2018      | false
@@ -51,6 +53,46 @@ table Location | spelling: Str {
   slashed      | "vault/1/"
 }
 
+table Period | spelling: Str {
+  short      | "none"
+  long       | "seven-years"
+}
+
+type Years = Int where 0 <= it <= 9
+type Start = last_date | departure
+data Term { years: Years, start: Start }
+
+// What the inventory says of a file. Its days are the 15th of June in those years.
+data Facts { matters: List<Text>, first: Int, last: Int, period: Period, sha256: Text }
+
+fn File.first_facts(self) -> Facts {
+  period: Period = if @is_kept { :long } else { :short }
+  Facts { matters: [@matter], first: @year, last: @year, period, sha256: digest }
+}
+
+type Correction =
+  | add_matter(About)
+  | drop_matter(About)
+  | begin_in(Year)
+  | end_in(Year)
+  | keep_for(Period)
+  | other_digest
+
+fn Facts.corrected(self, correction: Correction) -> Facts {
+  var facts = copy self
+  match correction {
+    :add_matter(about) => facts.matters.push_unique(about.name)
+    :drop_matter(about) => facts.matters.retain(matter => matter != about.name)
+    :begin_in(year) => facts = Facts { ..facts, first: year, last: max(@last, year) }
+    :end_in(year) => facts = Facts { ..facts, first: min(@first, year), last: year }
+    :keep_for(period) => facts.period = period
+    :other_digest => facts.sha256 = if @sha256 == digest { "0".repeat(64) } else { digest }
+  }
+
+  facts.matters.sort()
+  facts
+}
+
 data Filing { file: File, location: Location }
 type Filings = List<Filing> where it.size <= 4
 
@@ -67,6 +109,8 @@ type Action =
   | depart(Owner)
   | list_container(Container)
   | list_file(File)
+  | correct(File, Correction)
+  | set_period(Period, Term)
   | complete(Container)
   | complete_all
   | copy_file(Filing)
@@ -88,6 +132,9 @@ type Model {
   year: Int = 2027,
   left_in: Map<Text, Int> = Map(),
   files: List<File> = [],
+  facts: Map<File, Facts> = Map.of(File.all, file => (file, file.first_facts())),
+  short: Term = Term { years: 0, start: :last_date },
+  long: Term = Term { years: 7, start: :last_date },
   containers: List<Container> = [],
   complete: List<Container> = [],
   originals: List<File> = [],
@@ -96,7 +143,10 @@ type Model {
   standing: List<Container> = [],
 }
 
+fn Model.facts_of(self, file: File) -> Facts { @facts.get(file) else panic("each file has facts") }
+
 fn Model.covers(self, order: Order, file: File) -> Bool {
+  facts = @facts_of(file)
   is_on_owner = match order.who {
     :anyone => true
     :by_id | :former_name => file.owner == "jane"
@@ -105,17 +155,23 @@ fn Model.covers(self, order: Order, file: File) -> Bool {
   }
 
   is_on_owner
-    and (order.about is none or order.about.map(about => about.name) == file.matter)
-    and (order.from else 0) <= file.year <= (order.through else 9999)
+    and (order.about is none or order.about is some(about) and facts.matters.has(about.name))
+    and any year in facts.first..=facts.last {
+      (order.from else 0) <= year <= (order.through else 9999)
+    }
 }
 
 fn Model.exists(self, file: File) -> Bool { @originals.has(file) or @copies.has(file) }
 
 fn Model.is_held(self, file: File) -> Bool { @holds.any(placed => @covers(placed.order, file)) }
 
-// The scene's date is always around March, so a period that ends in June lasts into the next year.
+// The scene's date is always around March, and every period ends later in its year than that.
 fn Model.must_keep(self, file: File) -> Bool {
-  @is_held(file) or not @left_in.has(file.owner) or (file.is_kept and @year <= file.year + 7)
+  left_in = @left_in.get(file.owner) else return true
+  facts = @facts_of(file)
+  term = if facts.period is :long { @long } else { @short }
+  start = if term.start is :departure { left_in } else { facts.last }
+  @is_held(file) or @year <= start + term.years
 }
 
 // The status of what stands at this path, if erasing it would destroy these files.
@@ -222,7 +278,12 @@ fn confirm(edit model: Model, firm: Firm, owner: Str, filings: [Filing]) {
   for filing in filings.filter(filing => filing.file.owner == owner) {
     Filing { file, location } = filing
     batch.push(
-      copy_at(file.path, location.spelling, after.recorded.get(file).map(was => Text(was.spelling)))
+      copy_at(
+        file.path,
+        location.spelling,
+        after.recorded.get(file).map(was => Text(was.spelling)),
+        model.facts_of(file).sha256,
+      )
     )
     if first_refusal is none and after.refusal(filing) is some(code) {
       first_refusal = (code, file.path)
@@ -266,14 +327,39 @@ fn list_container(edit model: Model, firm: Firm, container: Container) {
   }
 }
 
-fn list_file(edit model: Model, firm: Firm, file: File) {
-  date = "{file.year}-06-15"
-  body =
-    item(file.path, [file.matter], if file.is_kept { "seven-years" } else { "none" }, date, date)
-  code = code_of(firm.list([], [body], file.owner))
+// Returns the code with which a listed file's correction is refused, or "".
+fn Model.refusal_to_correct(self, file: File, now: Facts) -> Text {
+  was = @facts_of(file)
+  if now == was { return "" }
+  if not @exists(file) { return "erased" }
+  if now.sha256 != was.sha256 and @copies.has(file) { return "wrong_digest" }
+  takes_away = now.sha256 != was.sha256
+    or now.first > was.first
+    or now.last < was.last
+    or was.matters.any(matter => not now.matters.has(matter))
+  if takes_away and @is_held(file) { "held" } else { "" }
+}
+
+fn list_file(edit model: Model, firm: Firm, file: File, facts: Facts) {
+  body = item(
+    file.path,
+    facts.matters,
+    facts.period.spelling,
+    "{facts.first}-06-15",
+    "{facts.last}-06-15",
+  )
+  code = code_of(firm.list([], [ItemBody { ..body, sha256: facts.sha256 }], file.owner))
   is_new = not model.files.has(file)
-  expect code == if is_new { model.make_room(file.owner, file.path) } else { "" }
-  if is_new and code == "" {
+  expect code
+    == if is_new {
+      model.make_room(file.owner, file.path)
+    } else {
+      model.refusal_to_correct(file, facts)
+    }
+
+  if code != "" { return }
+  model.facts[file] = facts
+  if is_new {
     model.files.push(file)
     model.originals.push(file)
   }
@@ -312,7 +398,15 @@ fn act(edit model: Model, firm: Firm, action: Action) {
       if not model.left_in.has(owner.name) { model.left_in[owner.name] = model.year }
     }
     :list_container(container) => list_container(edit model, firm, container)
-    :list_file(file) => list_file(edit model, firm, file)
+    :list_file(file) => list_file(edit model, firm, file, file.first_facts())
+    :correct(file, correction) =>
+      list_file(edit model, firm, file, model.facts_of(file).corrected(correction))
+    :set_period(period, term) => {
+      // The extra months keep a period that starts at a departure from ending around March.
+      body = json.object().put("months", term.years * 12 + 3).put("counted_from", term.start.name)
+      expect firm.counsel.put("/retention-periods/{period.spelling}", body.finish()).status() == 200
+      if period is :long { model.long = term } else { model.short = term }
+    }
     :complete(container) => complete(edit model, firm, container)
     :complete_all => for top in [Container.bobs_pc, :mail, :pc] { complete(edit model, firm, top) }
     :copy_file(filing) => confirm(edit model, firm, filing.file.owner, [filing])
@@ -414,7 +508,9 @@ fn play(beginning: Beginning, actions: [Action]) {
     for action in beginning.actions() { act(edit model, firm, action) }
     for action in actions {
       precious = File.all.filter(file => model.exists(file) and model.must_keep(file))
+      held = model.holds.map(placed => (placed.order, model.in_scope(placed.order)))
       act(edit model, firm, action)
+      expect held.all(((order, files)) => files.all(file => model.covers(order, file)))
       expect precious.all(file => model.exists(file))
       compare(model, firm, vera)
     }
