@@ -12,8 +12,10 @@
 1. Nothing is cleared for erasure while any hold covers it, even one under a former name.
 2. A departed person can't sign in, whatever is held.
 3. A container is cleared only when everything in it is cleared or has a confirmed copy.
-4. Nothing is cleared while its owner works here, or before its retention period is over.
-5. A reviewer sees only what their hold covers, and only until their grant or the hold ends.
+4. Nothing is cleared while its owner works here, before its listing is complete, or before its
+   retention period is over.
+5. A reviewer sees only what their hold covers, and only until their grant or the hold ends. No reply
+   to them depends on what lies outside it.
 6. Only what is cleared can be recorded as erased, and that record is never lost.
 7. No location is accepted for one item's copy while it's recorded for another's.
 8. A person's erasure list is exactly her part of the whole list, in the same order.
@@ -43,6 +45,7 @@
 - A listing can be called complete only after its owner has left. Adding an entry reopens it.
 - An entry can't be removed, and stays on record once it's erased. Listing an item again corrects it,
   but a held item can only gain matters and days, and keeps its digest, as does one with a copy.
+  Its retention period can be corrected even while it's held.
 - A confirmed copy also lets a container go ahead of an item that is only retained.
 - An item has one copy, which has to be outside the inventory. It can be withdrawn while the original
   exists, and only moved after that. A withdrawn copy is no longer tracked.

@@ -97,30 +97,59 @@ repeated `copy.location` across everybody's inventory, and move those copies to 
 
 ## What's proved, and what isn't
 
-**Proved,** of the functions that decide, for any stored data:
+**Proved,** of the functions that decide, for any stored data (src/erasable.stet has the definitions):
 
-- An item isn't cleared while an unreleased hold covers it, by its owner's id, by any of her recorded
-  names or by its matter. Which spellings count as the same name or matter is only tested.
-- An item isn't cleared before its owner has left and its retention period is over.
-- A container isn't cleared until its owner has left, and each item listed in it, at any depth, is
-  unheld and past retention, has a confirmed copy, or is already erased.
-- A departed person's keys are refused, and she doesn't count as employed, whatever is held.
-- A reviewer gets a pass only for their own grant, before it expires or is revoked, and while its hold
-  is unreleased. A pass shows only items that its hold covers.
+- An entry is cleared if and only if it isn't erased, its owner has left, its top-level container has
+  been called complete, and:
+  - for an item, its retention period is over, and no unreleased hold covers it, by its owner's id, by
+    any of her recorded names or by its matter;
+  - for a container, each item listed in it, at any depth, is unheld and past retention, has a
+    confirmed copy, or is already erased.
+- A key signs in if and only if it's unrevoked and its holder, if it has one, hasn't left. A departed
+  person doesn't count as employed. No hold changes either.
+- A reviewer is given an item if and only if her own grant is in force, its hold covers the item, and
+  something is left of it. Each item on a page of her list is such an item.
+- When she asks for one item, nothing else that's stored affects the reply. Whatever she may not see
+  gets the same refusal as what doesn't exist, and what she may see depends only on its dates, its
+  digest, its copy's location and whether its original is erased.
+- A copy is confirmed only if the digest that was sent is its item's.
 
-**Proved,** of every route: no write leaves a new or moved copy at a location that's recorded for
-another item. That's also checked on every write.
+**Proved,** of every route, and also checked on every write (`State.rules`):
 
-**Checked on every write,** whichever route makes it: only what is cleared is recorded as erased, and
-that record stays; names, departures and holds aren't forgotten; no correction takes an item out of a
-hold; and a copy isn't withdrawn once its original is gone.
+- Only what is cleared is recorded as erased, and that record stays. What is erased is neither
+  corrected nor added to, and its copy doesn't move.
+- People, names, departures, retention periods and entries are never removed. A hold can only be
+  released, and a key or a grant only revoked. Only a directory's key is issued to nobody.
+- No correction takes a matter or a day from a held item, or changes the digest of one that is held or
+  has a copy.
+- A new entry reopens its listing, and no listing is called complete while its owner works here.
+- A copy is neither made nor withdrawn once its original is gone, and no new or moved copy is left at
+  a location that's recorded for another item.
 
-**Only tested:** that the routes use those functions and admit just their roles; that what may go
-does get cleared, and what is held does get shown, which is compared with a plain model; that nothing
-is cleared until its listing is complete; that a copy's digest has to match; that a free location is
-accepted, a batch is taken in order, and an erased item's copy can't be moved; that a person's erasure
-list is her part of the whole list; that acknowledged writes survive crashes and disk faults; and the
-largest container and a store with shared locations, through the built server.
+**Proved,** of every route, and not checked as it runs: no write leaves an item recorded as wholly
+gone, original and copy, if it was held or retained, or its owner hadn't left. That's for a store in
+which everything around an entry is listed as a container, which is proved of a new store and kept by
+every route. It's about the records, so it doesn't cover older copies that share a location.
+
+**Where the proofs stop.** They take the store's library at its word, and say nothing of a call that
+panics. They take it as given which spellings are the same name or matter, and how months are added to
+a date. They don't cover how a request is read or a reply is written, or that a handler passes on the
+real caller and time.
+
+**Only tested:**
+
+- Which spellings match, on drawn names and on each letter, common accent, punctuation mark and space
+  in Unicode's first two planes. Rarer combining marks, such as Cyrillic's titlo, do tell names apart.
+- That each route admits just its roles, and that a valid write is accepted.
+- What is on each erasure list, including a hold's and a release's; the statuses other than `cleared`;
+  and that a reviewer's list leaves nothing out. These are compared with a plain model, as people
+  leave, listings reopen, items are corrected and periods change.
+- That a reviewer's lists and cursors don't depend on what lies outside her holds, for 15 kinds of
+  change. Headers and timing aren't compared, and a list does take longer when it has more to skip.
+- That a listing's count has to match, that a batch of copies is taken in order, and that a person's
+  erasure list is her part of the whole list.
+- That acknowledged writes survive crashes and disk faults; and the largest container and a store with
+  shared locations, through the built server.
 
 **Taken on trust:** that the inventory is true, that a copy is where it's said to be, that erasing
 one location leaves the others, and that the firm's systems ask first.
