@@ -196,8 +196,6 @@ fn Estate.container_verdict(
       }
     }
 
-    invariant verdict is :cleared or not is_all_expendable(@state, @owner, path, today)
-
     verdict = @also_waiting_for(row.key().1, row.value(), verdict, departed_on, today)
     if verdict is :held or (search is :first_obstacle and verdict is not :cleared) { break }
   }

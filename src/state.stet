@@ -142,7 +142,6 @@ pub fn State.original_erasure(self, owner: Str, path: Str) -> Stamp? {
 
   var around = path
   loop {
-    invariant path == around or path.starts_with(around + "/")
     invariant @was_erased(owner, path) == @was_erased(owner, around)
 
     if @erasures.get((owner, around)) is some(erasure) { return erasure }

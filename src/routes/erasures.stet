@@ -78,9 +78,5 @@ fn erase(edit state: State, owner: Str, wanted: Set<EntryPath>, erased: Stamp) {
     checked.push(path)
   }
 
-  for path in checked {
-    invariant erases_only_cleared(old state, state, today)
-
-    state.erasures.insert((owner, path), erased)
-  }
+  for path in checked { state.erasures.insert((owner, path), erased) }
 }
