@@ -32,6 +32,9 @@ pub data ConfirmedCopy is Json { location: Location, confirmed: Stamp }
 
 // Whether this is the same item as `listed`, with no matter or day taken away.
 pub fn Item.widens(self, listed: Item) -> Bool {
+  // `State.rules` calls this too. `widening_keeps_holds` covers the matters and the days.
+  claim if result { @sha256 == listed.sha256 }
+
   @sha256 == listed.sha256
     and @first_date <= listed.first_date
     and listed.last_date <= @last_date

@@ -57,7 +57,17 @@ pub HoldIndexes is store.Indexes<Text, Hold> {
     if hold.released is not none { return }
     match hold.scope.custodian {
       :person(id) => @person.add(id)
-      :named(name) => for key in name_keys(name) { @name.add(key) }
+      :named(name) => {
+        keys = name_keys(name)
+        for done, key in keys {
+          // The proof is found without this, but only by a long search.
+          invariant every added: Text {
+            @name.has(added) == (old @name.has(added) or any i in 0..done { keys[i] == added })
+          }
+
+          @name.add(key)
+        }
+      }
       :anyone => if hold.scope.matter is some(matter) { @matter.add(matter) }
     }
   }
