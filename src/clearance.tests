@@ -67,6 +67,8 @@ test "a hold finds a name that is punctuated differently, whichever has the mark
     ("Jane O'Neil", "Jane O Neil"),
     ("J.R. Ewing", "JR Ewing"),
     ("Jane Smith-Jones", "Jane SmithJones"),
+    ("J.R. Smith-Jones", "JR Smith Jones"),
+    ("Kim,Min-jun", "Minjun Kim"),
     ("ნინო", "ᲜᲘᲜᲝ"),
   )
   (recorded, held) = each((marked, other), (other, marked), (marked, marked))
