@@ -31,6 +31,8 @@ table Mark   | text: Str {
   backtick   | "`"
   okina      | "ʻ"
   half_ring  | "ʿ"
+  tick       | "ˊ"
+  saltillo   | "ꞌ"
   hyphen     | "-"
   dash       | "–"
   period     | "."
@@ -39,12 +41,18 @@ table Mark   | text: Str {
   middle_dot | "・"
 }
 
+// What comes after a word, which may be a mark with no space.
 table Gap   | text: Str {
   space     | " "
   spaces    | " \t "
   no_break  | "\u{a0}"
   wide      | "\u{3000}"
   invisible | "\u{200b} \u{ad}"
+  comma     | ","
+  listed    | ", "
+  hyphen    | "-"
+  initial   | ".-"
+  quote     | "’"
 }
 
 type Position = Int where 0 <= it <= 8
