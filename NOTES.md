@@ -32,9 +32,9 @@
 - A departure takes effect as it's recorded, and is final. Someone who comes back gets a new id.
 - An admin's token is nobody's key, so take it out of `ADMIN_TOKENS` when its holder leaves.
 - Names are never removed. They match whatever their case, accents, punctuation and word order, but
-  "Jane A. Doe" isn't "Jane Doe". A name's marks are read as nothing or as spaces, so "J.R. Ewing" is
-  both "JR Ewing" and "J R Ewing", though those two aren't each other. A hold's `matched_people`
-  shows whom it has found.
+  "Jane A. Doe" isn't "Jane Doe". Each mark is read as nothing or as a space, so "J.R. Ewing" is both
+  "JR Ewing" and "J R Ewing", though those two aren't each other. If a name has over eight marks inside
+  its words, they're all read the same way. A hold's `matched_people` shows whom it has found.
 - A hold under a name covers every namesake, and its reviewers see their items too. Use an id to
   avoid that. A name that matches nobody yet is accepted.
 - Matters match whatever their case and outer spaces, and are shown in lower case.

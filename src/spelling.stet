@@ -3,26 +3,52 @@
 import text_search
 import unicode
 
-// Two names match if they share a key. A mark may stand for nothing, as in "J.R.", or for a space,
-// as in "Smith-Jones", so there's a key for each reading. One key that ignored spaces too would
-// have to take "Amy" for "May", since the order of words is ignored.
+// Two names match if they share a key. Each mark may stand for nothing, as in "J.R.", or for a
+// space, as in "Smith-Jones", so there's a key for each reading. One key that ignored spaces too
+// would have to take "Amy" for "May", since the order of words is ignored.
 pub fn name_keys(name: Str) -> List<Text> {
   // So every name matches itself.
   claim result.has(caseless_key(name))
 
   var keys: List<Text> = [caseless_key(name)]
   if not name.chars.any(is_mark) { return keys }
-  for stands_for in ["", " "] {
-    var reading = ""
-    for c in name.chars {
-      if is_mark(c) { reading.add(stands_for) } else { reading.push_char(c) }
-    }
-
+  for reading in readings(name) {
     key = caseless_key(reading)
     if not key.is_empty() { keys.push_unique(key) }
   }
 
   keys
+}
+
+// Each mark inside a word doubles a name's readings, so past this many they're all read alike.
+const max_inner_marks = 8
+
+fn readings(name: Str) -> List<Text> {
+  pieces = split_at_inner_marks(name)
+  if pieces.size > max_inner_marks + 1 { return [pieces.join(""), pieces.join(" ")] }
+  var found: List<Text> = [pieces[0]]
+  for piece in pieces[1..] {
+    found = found.map(start => start + piece) + found.map(start => "{start} {piece}")
+  }
+
+  found
+}
+
+// Any other mark is dropped, since beside a space or at an end it reads the same either way.
+fn split_at_inner_marks(name: Str) -> List<Text> {
+  var pieces = List<Text>(), piece = "", is_in_word = false, is_after_mark = false
+  for c in name.chars {
+    if not is_mark(c) {
+      if is_after_mark and is_in_word and not c.is_space() { pieces.push(replace(edit piece, "")) }
+      piece.push_char(c)
+      is_in_word = not c.is_space()
+    }
+
+    is_after_mark = is_mark(c)
+  }
+
+  pieces.push(piece)
+  pieces
 }
 
 pub spec fn is_same_name(a: Str, b: Str) -> Bool { not share_no_key(a, b) }
@@ -36,8 +62,10 @@ spec fn share_no_key(a: Str, b: Str) -> Bool {
   }
 }
 
-// The range has the letters that are written like apostrophes, such as the Hawaiian ʻokina.
-fn is_mark(c: Char) -> Bool { unicode.is_punctuation_or_symbol(c) or c is 'ʹ'..='ʿ' }
+// The letters here are written like apostrophes or loose accents, as the Hawaiian ʻokina is.
+fn is_mark(c: Char) -> Bool {
+  unicode.is_punctuation_or_symbol(c) or c is 'ʹ'..='ʿ' | 'ˆ'..='ˏ' | 'Ꞌ' | 'ꞌ'
+}
 
 // `name_key` leaves the case of some letters alone, such as Georgian's.
 fn caseless_key(name: Str) -> Text {

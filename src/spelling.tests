@@ -95,6 +95,13 @@ test "a mark between two words may stand for a space" (a: Word, b: Word, style: 
   expect names_match("{a.in_style(style)}{mark.text}{b.in_style(style)}", "{b.plain} {a.plain}")
 }
 
+test "up to eight marks are each read either way, and more are all read alike" {
+  expect names_match("(a.b.c.d-e-f-g-h-i.) j, k", "abcd e f gh i j k")
+  expect not names_match("a.b.c.d-e-f-g-h-i-j", "abcd e f g h i j")
+  expect names_match("a.b.c.d-e-f-g-h-i-j", each("abcdefghij", "j i h g f e d c b a"))
+  expect name_keys("a.".repeat(200)).size == 2
+}
+
 // A hold that matched too much would show a stranger's items to its reviewers.
 test "a name with a word changed or added doesn't match" (parts: Parts, other: Word) {
   words = parts.map(part => (part.word, Typing { ..part.first, mark: none }))
