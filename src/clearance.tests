@@ -83,6 +83,17 @@ test "a hold finds a name that is punctuated differently, whichever has the mark
   })
 }
 
+test "a hold finds a matter that was pasted with something that can't be seen, whichever has it" {
+  pasted = each("\u{feff}Acme 1", "Acme 1\u{200b}", "Acme\u{a0}1")
+  (listed, held) = each((pasted, "acme 1"), ("acme 1", pasted))
+  with_server(() => {
+    firm = Firm()
+    firm.leave_behind([item("pc/a", [listed])])
+    _ = firm.hold("\"matter\":\"{held}\"")
+    expect firm.status("pc/a") == "held"
+  })
+}
+
 test "a name that comes to light takes back a clearance" {
   with_server(() => {
     firm = Firm()
