@@ -154,6 +154,13 @@ test "a matter matches whatever its case, its encoding and its outer spaces" {
   expect exceptions(c => not c.is_space() or matter_key("{c}Acme{c}{c}") == "acme") == ""
 }
 
+test "nothing that can't be seen tells two matters apart" {
+  expect exceptions(
+    c => not unicode.is_default_ignorable(c) or matter_key("{c} Ac{c}me{c}\u{301} {c}") == "acmé"
+  ) == ""
+  expect exceptions(c => not c.is_space() or matter_key("Acme{c}1") == "acme 1") == ""
+}
+
 test "a matter is stored as a spelling of itself" (typed: Text) {
   expect matter_key(matter_key(typed)) == matter_key(typed)
 }
