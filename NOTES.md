@@ -37,7 +37,8 @@
   its words, they're all read the same way. A hold's `matched_people` shows whom it has found.
 - A hold under a name covers every namesake, and its reviewers see their items too. Use an id to
   avoid that. A name that matches nobody yet is accepted.
-- Matters match whatever their case and outer spaces, and are shown in lower case.
+- Matters match whatever their case, outer spaces and invisible characters, and are shown in lower
+  case. A no-break space, or any other kind, is a plain one.
 - A hold needs a person, a name or a matter, and an item has to match all that it gives. Its dates are
   inclusive, and cover an item that overlaps them. A hold can't be edited, and a release is final.
 - Days are in UTC. An item is retained through the day that is its period's months after the start.

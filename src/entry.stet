@@ -1,6 +1,8 @@
 // What the inventory lists. It describes things that are kept elsewhere, and has no contents.
 import json { Json }
 import time { Date }
+import server/store
+import ./spelling
 import ./stamp { Stamp }
 
 pub type Entry = container(Kind) | item(Item)
@@ -23,6 +25,25 @@ pub data Item {
   retention: Text,  // the name of its retention period
   sha256: Sha256,
 } where first_date <= last_date
+
+pub Item is store.Row {
+  version = 2
+  fn upgrade(take old: ItemV1) -> Item {
+    ItemV1 { first_date, last_date, matters, retention, sha256 } = take old
+    Item { first_date, last_date, matters: spelling.matter_keys(matters), retention, sha256 }
+  }
+}
+
+// Its matters may have invisible characters.
+data ItemV1 {
+  first_date: Date,
+  last_date: Date,
+  matters: List<Text>,
+  retention: Text,
+  sha256: Sha256,
+} where first_date <= last_date
+
+pub ItemV1 is store.Row
 
 // Where a copy is, in the words of whoever made it. It has to be outside the inventory.
 pub type Location = Text where 1 <= it.size <= 2_000

@@ -1,8 +1,9 @@
 // Legal holds, and what each one covers.
 import time { Date }
+import server/store
 import ./entry { Item }
 import ./person { Person }
-import ./spelling { is_same_name, name_keys }
+import ./spelling { is_same_name, matter_key, name_keys }
 import ./stamp { Stamp }
 
 // Whose material a hold is on. A name is matched whenever the hold is applied, and not once as it's
@@ -12,6 +13,20 @@ pub type Custodian = anyone | person(Text) | named(Text)
 // What a hold covers has to meet all of these. The dates are inclusive, and none is unbounded.
 pub data Scope { custodian: Custodian, matter: Text?, from: Date?, through: Date? }
   where custodian is not :anyone or matter is not none
+
+pub Scope is store.Row {
+  version = 2
+  fn upgrade(take old: ScopeV1) -> Scope {
+    ScopeV1 { custodian, matter, from, through } = take old
+    Scope { custodian, matter: matter.map(saved => matter_key(saved)), from, through }
+  }
+}
+
+// Its matter may have invisible characters.
+data ScopeV1 { custodian: Custodian, matter: Text?, from: Date?, through: Date? }
+  where custodian is not :anyone or matter is not none
+
+pub ScopeV1 is store.Row
 
 pub data Hold { scope: Scope, reason: Text, placed: Stamp, released: Stamp? = none }
 

@@ -98,7 +98,24 @@ expect name_key(" - ") == ""
 pub type Matter = Text
   where it.size <= 200 and not matter_key(it).is_empty(), "must have 1 to 200 bytes"
 
-// Ignores case, and spaces at either end. Matters are stored and shown in this form.
-pub fn matter_key(matter: Str) -> Text { unicode.name_key(matter) }
+// Ignores case, spaces at either end, and what can't be seen. Matters are stored and shown in this
+// form, so a change here needs new versions of `Item` and `Scope`.
+pub fn matter_key(matter: Str) -> Text {
+  var seen = ""
+  for c in matter.chars {
+    if not unicode.is_default_ignorable(c) {
+      seen.push_char(if c.is_space() { ' ' } else { c })
+    }
+  }
+
+  unicode.name_key(seen)
+}
+
+// An item's matters as they're stored: in order, and each just once.
+pub fn matter_keys(matters: [Text]) -> List<Text> {
+  var keys = matters.map(matter => matter_key(matter)).sorted()
+  keys.dedup()
+  keys
+}
 
 expect matter_key(" ACME-001 ") == "acme-001"

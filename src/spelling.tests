@@ -165,6 +165,11 @@ test "a matter is stored as a spelling of itself" (typed: Text) {
   expect matter_key(matter_key(typed)) == matter_key(typed)
 }
 
+// Otherwise an old hold would lose the items that are listed from now on.
+test "a matter that was saved with invisible characters upgrades to its new form" (typed: Text) {
+  expect matter_key(unicode.name_key(typed)) == matter_key(typed)
+}
+
 test "matters that differ in any other way are two" {
   codes: List<Text> = [
     "acme-1", "acme 1", "acme1", "acme-10", "acme-01", "1-acme", "acme  1", "acmé-1", "acme.1",

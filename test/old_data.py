@@ -1,9 +1,6 @@
 #!/usr/bin/env python3
-"""Opens a store that was saved when two copies could still share a location.
-
-The build of commit ff8061a wrote it. Ann, Bob and Cy have left, each with mail/deal.pdf. Ann is
-under a hold, and her mailbox is erased. Her copy and Bob's are at vault/17, and Cy has none.
-"""
+"""Opens stores that earlier builds saved."""
+import contextlib
 import http.client
 import json
 import os
@@ -36,13 +33,24 @@ def copy_of(person):
     return call(records, "GET", f"/people/{person}/entry?path={PATH}")["copy"]
 
 
-shutil.unpack_archive(pathlib.Path(__file__).parent / "data/shared_location.tar.gz")
-environment = {**os.environ, "ADMIN_TOKENS": f"root:{ADMIN}"}
-server = subprocess.Popen([os.environ["PROGRAM"]], env=environment, stdout=subprocess.PIPE)
-try:
-    assert server.stdout.readline(), "the server didn't start"
-    records = call(ADMIN, "POST", "/keys", {"role": "records", "person": "records"})["token"]
+@contextlib.contextmanager
+def serving(store):
+    """Starts the server on one of the stores in data/, and gives a records key's token."""
+    shutil.unpack_archive(pathlib.Path(__file__).parent / f"data/{store}.tar.gz", store)
+    environment = {**os.environ, "ADMIN_TOKENS": f"root:{ADMIN}", "DATA": f"{store}/data"}
+    server = subprocess.Popen([os.environ["PROGRAM"]], env=environment, stdout=subprocess.PIPE)
+    try:
+        assert server.stdout.readline(), "the server didn't start"
+        yield call(ADMIN, "POST", "/keys", {"role": "records", "person": "records"})["token"]
+    finally:
+        server.kill()
+        server.wait()
 
+
+# The build of commit ff8061a wrote this, when two copies could still share a location. Ann, Bob and
+# Cy have left, each with mail/deal.pdf. Ann is under a hold, and her mailbox is erased. Her copy and
+# Bob's are at vault/17, and Cy has none.
+with serving("shared_location") as records:
     # Each of the two keeps its copy, and can confirm it again. Nobody else can join them.
     for person in ["ann", "bob"]:
         recorded = copy_of(person)
@@ -56,6 +64,20 @@ try:
     assert confirm("cy", "vault/17") == "location_in_use"
     assert call(records, "POST", "/people/bob/copies/withdraw", {"path": PATH}) == 204
     assert confirm("cy", "vault/17") == 204
-finally:
-    server.kill()
-    server.wait()
+
+# The build of commit 2a3ad3d wrote this, and cleared all of J.R. Smith-Jones's items but pc/c.
+#   pc/a is in "acme", and its hold is on "\ufeffAcme".
+#   pc/b is in "Zenith\u200b" and "zen\u00adith", and its hold is on "zenith".
+#   pc/c and its hold are both in "Case\u00a01".
+#   pc/d is in "named", and its hold is under "JR Smith Jones".
+#   pc/e has no hold.
+with serving("old_spellings") as records:
+    new = {"path": "pc/f", "first_date": "2020-01-01", "last_date": "2020-01-01",
+           "matters": ["Case\u00a01"], "retention": "none", "sha256": "ab" * 32}
+    assert call(records, "POST", "/people/jane/inventory", {"items": [new]}) == 204
+    complete = {"path": "pc", "entries": 6}
+    assert call(records, "POST", "/people/jane/inventory/complete", complete) == 204
+    items = call(records, "GET", "/people/jane/inventory")["results"][1:]
+    assert [(item["matters"], item["status"]) for item in items] == [
+        (["acme"], "held"), (["zenith"], "held"), (["case 1"], "held"), (["named"], "held"),
+        (["other"], "cleared"), (["case 1"], "held")], items

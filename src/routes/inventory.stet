@@ -41,12 +41,10 @@ data NewItem is Json {
 } where first_date <= last_date, "its dates end before they begin"
 
 fn NewItem.item(self) -> Item {
-  var matters = @matters.map(typed => spelling.matter_key(typed)).sorted()
-  matters.dedup()
   Item {
     first_date: @first_date,
     last_date: @last_date,
-    matters,
+    matters: spelling.matter_keys(@matters),
     retention: @retention,
     sha256: @sha256,
   }
