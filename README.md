@@ -8,8 +8,10 @@ the firm's own systems ask it:
 
 - **The directory** asks `GET /people/:id/sign-in` before it lets someone in or keeps a session open.
 - **The eraser** reads `GET /erasure-list`. A list goes stale, so it posts to `/people/:id/erasures`
-  just *before* it erases, and goes ahead only on a 204. Erasing an item means its copy too. Erasing
-  a container leaves the copies.
+  just *before* it erases, and goes ahead only on a 204. Erasing a container leaves the copies.
+  Erasing an item means its copy too. **It has to read the copy's location from the item's entry
+  *after* the 204,** when it can no longer change. The location on a list may have gone to a held
+  item's copy since.
 - **The vault** asks `GET /reviews/:id/item`, with the reviewer's token, before it hands one over.
 
 ## Running it

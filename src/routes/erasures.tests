@@ -1,6 +1,6 @@
 import tasks
 import server/scenarios
-import /src/scene { Firm, digest, item, leave, with_server }
+import /src/scene { Firm, copy_at, digest, item, leave, with_server }
 
 with scenarios
 
@@ -42,6 +42,28 @@ test "a held item outlives its container as a copy, until it's cleared in its tu
     _ = firm.release(hold)
     expect firm.erase(["pc/a"]).status() == 204 and firm.status("pc/a") == "erased"
     expect firm.records.post("/people/jane/copies", move).text_at("error") == "erased"
+  })
+}
+
+test "the eraser finds a copy by reading its entry after the 204, since a list's may be another's" {
+  with_server(() => {
+    firm = Firm()
+    firm.leave_behind([item("pc/held", ["acme"]), item("pc/free")])
+    _ = firm.hold(`"matter":"acme"`)
+    _ = firm.confirm("jane", [copy_at("pc/free", "vault/1")])
+    listed = firm.records.get("/erasure-list").text_at("results.0.copy.location")
+
+    _ = firm.confirm("jane", [copy_at("pc/free", "vault/2", listed), copy_at("pc/held", listed)])
+    expect firm.erase(["pc/free"]).status() == 204
+    expect firm.entry("pc/held").text_at("copy.location") == listed
+    expect firm.entry("pc/free").text_at("copy.location") == "vault/2"
+
+    // From here on, that answer can't go stale.
+    for move in [copy_at("pc/free", "vault/3", "vault/2"), copy_at("pc/held", "vault/2", listed)] {
+      expect firm.confirm("jane", [move]).status() == 409
+    }
+
+    expect firm.withdraw("jane", "pc/free").status() == 409
   })
 }
 
