@@ -1,5 +1,5 @@
 import tasks
-import server/scenarios
+import server/scenarios { day, move_clock }
 import /src/scene { Firm, copy_at, digest, item, leave, with_server }
 
 with scenarios
@@ -42,6 +42,20 @@ test "a held item outlives its container as a copy, until it's cleared in its tu
     _ = firm.release(hold)
     expect firm.erase(["pc/a"]).status() == 204 and firm.status("pc/a") == "erased"
     expect firm.records.post("/people/jane/copies", move).text_at("error") == "erased"
+  })
+}
+
+test "erasing a copy doesn't change when its original was erased" {
+  with_server(() => {
+    firm = Firm()
+    firm.leave_behind([item("pc/a")])
+    _ = firm.confirm_copy("pc/a")
+    _ = firm.erase(["pc"])
+    with_container = firm.entry("pc/a").json_at("original_erased")
+
+    move_clock(day)
+    expect firm.erase(["pc/a"]).status() == 204
+    expect firm.entry("pc/a").json_at("original_erased") == with_container
   })
 }
 
