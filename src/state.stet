@@ -146,9 +146,29 @@ pub spec fn State.was_erased(self, owner: Str, path: Str) -> Bool {
   }
 }
 
+// The erasure that is recorded for `erased`, if that is this path or a container around it.
+spec fn State.erasure_over(self, owner: Str, erased: Str, path: Str) -> Stamp? {
+  if path == erased or path.starts_with(erased + "/") {
+    @erasures.row((owner, erased))
+  } else {
+    none
+  }
+}
+
 // Returns when what was at this path was erased, by itself or with a container around it.
 pub fn State.original_erasure(self, owner: Str, path: Str) -> Stamp? {
   claim (result is not none) == @was_erased(owner, path)
+
+  // It's the first of the erasures that took it, since nothing can be erased twice.
+  claim if result is some(first) {
+    any erased: Text { @erasure_over(owner, erased, path) == some(first) }
+  }
+
+  claim every erased: Text {
+    if @erasure_over(owner, erased, path) is some(other) {
+      result is some(first) and first.at <= other.at
+    }
+  }
 
   var around = path
   loop {
