@@ -78,6 +78,7 @@ error has an `error` code and a `message`. Send an `idempotency-key` header to r
 An entry's `status` is the first of these that applies: `erased`, `in_use` (its owner hasn't left),
 `listing_incomplete`, `held`, `retained` (with `erasable_from`, unless that's never) or `cleared`. A
 person's `stage` is `employed`, `taking_inventory`, `erasing`, `preserving` or `dismantled`.
+An entry's `original_erased` and `copy_erased` say when each was erased, and by which key.
 
 A person's erasure list is her part of the whole list, including containers that have no items. A
 hold's has the cleared items in its scope, and the cleared containers around items in its scope.

@@ -236,4 +236,9 @@ fn longer_wait(a: Verdict, b: Verdict) -> Verdict {
 
 pub fn Estate.copy_of(self, path: Str) -> ConfirmedCopy? { @state.copies.get((@owner, path)) }
 
+// A copy goes only when its item is erased by its own path.
+pub fn Estate.copy_erasure(self, path: Str) -> Stamp? {
+  if @state.copies.has((@owner, path)) { @state.erasures.get((@owner, path)) } else { none }
+}
+
 pub fn Estate.original_erasure(self, path: Str) -> Stamp? { @state.original_erasure(@owner, path) }

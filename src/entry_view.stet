@@ -22,6 +22,7 @@ pub data EntryView {
   retention: Text? = none,
   sha256: Text? = none,
   confirmed_copy: ConfirmedCopy? = none,
+  copy_erased: Stamp? = none,
 }
 
 pub EntryView is Json { confirmed_copy as "copy" }
@@ -57,6 +58,7 @@ pub fn of(estate: Estate, path: Str, entry: Entry, today: Date) -> EntryView {
     view.retention = item.retention
     view.sha256 = item.sha256
     view.confirmed_copy = estate.copy_of(path)
+    view.copy_erased = estate.copy_erasure(path)
   }
 
   view

@@ -73,7 +73,7 @@ fn add(edit state: State, owner: Str, path: Str, entry: Entry) {
       fail error.conflict("its container isn't listed", code: "no_container")
     }
 
-    if state.original_erasure(owner, parent) is not none {
+    if state.is_original_erased(owner, parent) {
       fail error.conflict("its container is erased", code: "erased")
     }
   } else if entry is :item(_) {

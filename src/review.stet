@@ -87,7 +87,7 @@ fn Pass.view(self, owner: Str, path: Str, entry: Entry) -> HeldItem? {
     last_date: item.last_date,
     sha256: item.sha256,
     copy_location: @state.copies.get((owner, path))?.location,
-    original_erased: @state.original_erasure(owner, path) is not none,
+    original_erased: @state.is_original_erased(owner, path),
   }
 }
 

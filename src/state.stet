@@ -146,6 +146,18 @@ pub spec fn State.was_erased(self, owner: Str, path: Str) -> Bool {
   }
 }
 
+pub fn State.is_original_erased(self, owner: Str, path: Str) -> Bool {
+  claim result == @was_erased(owner, path)
+
+  var around = path
+  loop {
+    invariant @was_erased(owner, path) == @was_erased(owner, around)
+
+    if @erasures.has((owner, around)) { return true }
+    around = paths.parent(around) else return false
+  }
+}
+
 // The erasure that is recorded for `erased`, if that is this path or a container around it.
 spec fn State.erasure_over(self, owner: Str, erased: Str, path: Str) -> Stamp? {
   if path == erased or path.starts_with(erased + "/") {
@@ -170,13 +182,9 @@ pub fn State.original_erasure(self, owner: Str, path: Str) -> Stamp? {
     }
   }
 
-  var around = path
-  loop {
-    invariant @was_erased(owner, path) == @was_erased(owner, around)
-
-    if @erasures.get((owner, around)) is some(erasure) { return erasure }
-    around = try paths.parent(around)
-  }
+  own = @erasures.get((owner, path))
+  outer = @original_erasure(owner, paths.parent(path) else return own) else return own
+  if own is some(alone) and alone.at <= outer.at { alone } else { outer }
 }
 
 // Nothing is left of an entry. A copy goes only when its item is erased by its own path.
@@ -189,7 +197,7 @@ pub fn State.is_erased(self, owner: Str, path: Str) -> Bool {
   claim result == @is_gone(owner, path)
 
   if @copies.has((owner, path)) { return @erasures.has((owner, path)) }
-  @original_erasure(owner, path) is not none
+  @is_original_erased(owner, path)
 }
 
 // Returns the ids, in order, of the people that a hold is on, or none if it's on everybody.
@@ -319,7 +327,7 @@ pub State is saved_state.Stored {
     // erased without ever having been cleared.
     erased_stay = entries.all_changes(before.entries, ((owner, path), old_row, _) => {
       if old_row is not none { return not before.is_erased(owner, path) }
-      after.original_erasure(owner, paths.parent(path) else return true) is none
+      not after.is_original_erased(owner, paths.parent(path) else return true)
     })
 
     kept_erased_stay =
@@ -349,7 +357,7 @@ pub State is saved_state.Stored {
     proved require kept_digests_stay
 
     copies_stay = copies.all_changes(before.copies, ((owner, path), old_row, new_row) => {
-      (old_row is not none and new_row is not none) or after.original_erasure(owner, path) is none
+      (old_row is not none and new_row is not none) or not after.is_original_erased(owner, path)
     })
 
     kept_copies_stay =

@@ -76,7 +76,7 @@ fn withdraw(by: Records, request: Request, id: Str, lost: Withdrawal) -> Respons
   database.write(request, by.caller, (state, tx) => {
     tx.allow_when_full()
     _ = original(state, id, lost.path)
-    if state.original_erasure(id, lost.path) is not none {
+    if state.is_original_erased(id, lost.path) {
       fail error.conflict("its original is erased", code: "erased")
     }
 

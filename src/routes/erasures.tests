@@ -15,6 +15,7 @@ test "nothing in a batch is erased unless all of it is cleared" {
 
     expect firm.erase(["pc/b", "pc/b"]).status() == 204 and firm.status("pc/b") == "erased"
     expect firm.erase(["pc/b"]).status() == 409 and firm.confirm_copy("pc/b").status() == 409
+    expect not firm.entry("pc/b").contains("copy_erased")
   })
 }
 
@@ -52,10 +53,12 @@ test "erasing a copy doesn't change when its original was erased" {
     _ = firm.confirm_copy("pc/a")
     _ = firm.erase(["pc"])
     with_container = firm.entry("pc/a").json_at("original_erased")
+    expect not firm.entry("pc/a").contains("copy_erased")
 
     move_clock(day)
     expect firm.erase(["pc/a"]).status() == 204
     expect firm.entry("pc/a").json_at("original_erased") == with_container
+    expect firm.entry("pc/a").text_at("copy_erased.at").starts_with("2027-03-02")
   })
 }
 
