@@ -14,6 +14,7 @@ DIGEST = "ab" * 32
 FOLDERS = ["pc" + "/folder" * depth for depth in range(1, 31)]
 ITEMS = [f"{FOLDERS[-1]}/{number:06}" for number in range(100_000 - len(FOLDERS))]
 PEOPLE = [f"p{number}" for number in range(int(os.environ.get("PEOPLE", "1")))]
+SLOW_NAME = "J.R.R. Müller-Saint-Jean-de-Luz-O'Neil"  # It has the most readings that a name can.
 slowest = {}
 
 
@@ -73,6 +74,19 @@ def leave_behind(person):
     call(records, "POST", f"{url}/complete", {"path": "pc", "entries": 100_000})
 
 
+def review(**scope):
+    """Returns the paths on a reviewer's first page, under a new hold that is then released."""
+    hold = call(counsel, "POST", "/holds", {"reason": "r", **scope})["id"]
+    grant = call(counsel, "POST", "/grants",
+                 {"hold": hold, "reviewer": "reviewer", "expires_at": "9000-01-01T00:00:00Z"})["id"]
+    began = time.monotonic()
+    page = call(reviewer, "GET", f"/reviews/{grant}/items?limit=2")
+    seconds = time.monotonic() - began
+    assert seconds < 3, (scope, seconds)  # To pass over 100,000 entries takes about 0.1 s.
+    call(counsel, "POST", f"/holds/{hold}/release?limit=1")
+    return [entry["path"] for entry in page["results"]]
+
+
 HELD = set(ITEMS[-2000:])
 server = start()
 try:
@@ -80,6 +94,13 @@ try:
     call(counsel, "PUT", "/retention-periods/short", {"months": 1, "counted_from": "last_date"})
     for person in PEOPLE:
         leave_behind(person)
+
+    # Everybody else's entries lie between these namesakes'.
+    for person in ["a", "z"]:
+        call(records, "POST", "/people", {"id": person, "name": SLOW_NAME})
+        call(records, "POST", f"/people/{person}/inventory",
+             {"containers": [{"path": "pc", "kind": "device"}], "items": [item(f"pc/{person}")]})
+    assert review(name=SLOW_NAME) == ["pc/a", "pc/z"]
 
     # None of these covers anything, so each item has to be checked against all that might.
     for number in range(1000):
