@@ -137,6 +137,14 @@ try:
     assert (refusal["error"], refusal["field"]) == ("location_in_use", ITEMS[-1]), refusal
     progress = call(records, "GET", "/people/p0/progress")
     assert progress["stage"] == "preserving" and progress["entries"]["erased"] == 98_001, progress
+
+    # Each kind of hold, with each reason to pass over an item: its matter, its dates or its erasure.
+    call(records, "POST", "/people/p0/names", {"name": SLOW_NAME})
+    for custodian, first in [({"person": "p0"}, []), ({"name": SLOW_NAME}, ["pc/a"]), ({}, ["pc/a"])]:
+        assert review(**custodian, matter="firm") == (first + ITEMS[-2000:])[:2]
+        assert review(**custodian, matter="firm", through="2019-12-31") == []
+        assert review(**custodian, matter="unknown") == []
+
     page = call(counsel, "POST", f"/holds/{hold}/release?limit=1000")["erasure_list"]
     released = page["results"]
     while page["next"]:  # Locations this long end a page before its limit.
