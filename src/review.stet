@@ -75,11 +75,10 @@ fn Pass.view(self, owner: Str, path: Str, entry: Entry) -> HeldItem? {
   claim if result is some(shown) { shown.person == owner and shown.path == path }
 
   :item(item) = entry else return none
-  if not @scope.reaches(item) or not @scope.applies_to(owner, try @state.people.get(owner)) {
-    return none
-  }
+  if not @scope.reaches(item) or @state.is_erased(owner, path) { return none }
 
-  if @state.is_erased(owner, path) { return none }
+  // Matching names costs far more than the rest, so it's left for an item that would be shown.
+  if not @scope.applies_to(owner, try @state.people.get(owner)) { return none }
   HeldItem {
     person: owner,
     path,
@@ -107,10 +106,12 @@ pub fn items(
   }
 
   pass = error.found(pass_for(state, key_id, grant_id, now))
-  rows = lists.walk(state, state.people_matching(pass.scope.custodian))
-  paging.reply(
-    rows.page(wanted.cursor, wanted.limit, ((owner, path), entry) => pass.view(owner, path, entry))
-  )
+  people = state.people_matching(pass.scope.custodian)
+  rows = lists.walk(state, people)
+  paging.reply(rows.page(wanted.cursor, wanted.limit, ((owner, path), entry) => {
+    if people is some(ids) and not ids.has(owner) { return none }
+    pass.view(owner, path, entry)
+  }))
 }
 
 pub fn item_at(

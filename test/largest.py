@@ -75,16 +75,22 @@ def leave_behind(person):
 
 
 def review(**scope):
-    """Returns the paths on a reviewer's first page, under a new hold that is then released."""
+    """Places a hold, and returns its reviewer's first two paths, and the time that they took."""
     hold = call(counsel, "POST", "/holds", {"reason": "r", **scope})["id"]
     grant = call(counsel, "POST", "/grants",
                  {"hold": hold, "reviewer": "reviewer", "expires_at": "9000-01-01T00:00:00Z"})["id"]
     began = time.monotonic()
     page = call(reviewer, "GET", f"/reviews/{grant}/items?limit=2")
-    seconds = time.monotonic() - began
-    assert seconds < 3, (scope, seconds)  # To pass over 100,000 entries takes about 0.1 s.
-    call(counsel, "POST", f"/holds/{hold}/release?limit=1")
-    return [entry["path"] for entry in page["results"]]
+    return [entry["path"] for entry in page["results"]], time.monotonic() - began
+
+
+def check_reviews(narrowing, by_matter, by_name, by_id):
+    """A hold on a name or an id shows these paths, in little more time than one on the matter."""
+    paths, usual = review(**narrowing)
+    assert paths == by_matter, (narrowing, paths)
+    for custodian, expected in [({"name": SLOW_NAME}, by_name), ({"person": "p0"}, by_id)]:
+        paths, seconds = review(**custodian, **narrowing)
+        assert paths == expected and seconds < 3 * usual + 1, (custodian, narrowing, paths, seconds)
 
 
 HELD = set(ITEMS[-2000:])
@@ -100,7 +106,8 @@ try:
         call(records, "POST", "/people", {"id": person, "name": SLOW_NAME})
         call(records, "POST", f"/people/{person}/inventory",
              {"containers": [{"path": "pc", "kind": "device"}], "items": [item(f"pc/{person}")]})
-    assert review(name=SLOW_NAME) == ["pc/a", "pc/z"]
+    paths, seconds = review(name=SLOW_NAME)
+    assert paths == ["pc/a", "pc/z"] and seconds < 3 * review(matter="unknown")[1] + 1, seconds
 
     # None of these covers anything, so each item has to be checked against all that might.
     for number in range(1000):
@@ -137,20 +144,19 @@ try:
     assert (refusal["error"], refusal["field"]) == ("location_in_use", ITEMS[-1]), refusal
     progress = call(records, "GET", "/people/p0/progress")
     assert progress["stage"] == "preserving" and progress["entries"]["erased"] == 98_001, progress
-
-    # Each kind of hold, with each reason to pass over an item: its matter, its dates or its erasure.
-    call(records, "POST", "/people/p0/names", {"name": SLOW_NAME})
-    for custodian, first in [({"person": "p0"}, []), ({"name": SLOW_NAME}, ["pc/a"]), ({}, ["pc/a"])]:
-        assert review(**custodian, matter="firm") == (first + ITEMS[-2000:])[:2]
-        assert review(**custodian, matter="firm", through="2019-12-31") == []
-        assert review(**custodian, matter="unknown") == []
-
     page = call(counsel, "POST", f"/holds/{hold}/release?limit=1000")["erasure_list"]
     released = page["results"]
     while page["next"]:  # Locations this long end a page before its limit.
         page = call(records, "GET", f"/erasure-list?hold={hold}&limit=1000&cursor={page['next']}")
         released += page["results"]
     assert [entry["path"] for entry in released] == ITEMS[-2000:]
+
+    # A reviewer's list passes over an item for its matter, its dates or its erasure.
+    call(records, "POST", "/people/p0/names", {"name": SLOW_NAME})
+    check_reviews({"matter": "unknown"}, [], [], [])
+    check_reviews({"matter": "firm", "through": "2019-12-31"}, [], [], [])
+    check_reviews({"matter": "firm"}, ["pc/a", ITEMS[-2000]], ["pc/a", ITEMS[-2000]],
+                  ITEMS[-2000:-1998])
 
     server.terminate()
     assert server.wait(30) == 0
