@@ -169,6 +169,7 @@ spec fn State.erasure_over(self, owner: Str, erased: Str, path: Str) -> Stamp? {
 
 // Returns when what was at this path was erased, by itself or with a container around it.
 pub fn State.original_erasure(self, owner: Str, path: Str) -> Stamp? {
+  claim terminates
   claim (result is not none) == @was_erased(owner, path)
 
   // It's the first of the erasures that took it, since nothing can be erased twice.
@@ -183,6 +184,8 @@ pub fn State.original_erasure(self, owner: Str, path: Str) -> Stamp? {
   }
 
   own = @erasures.get((owner, path))
+
+  // allow(deep-input): a path has at most 32 parts.
   outer = @original_erasure(owner, paths.parent(path) else return own) else return own
   if own is some(alone) and alone.at <= outer.at { alone } else { outer }
 }
