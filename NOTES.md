@@ -4,9 +4,26 @@
 - **Should an item wait if its copy, recorded before rule 7, shares a location with another's?** Taken
   as no: such copies stay as they are, and each item is judged alone. So erasing one can still destroy
   the other's copy, even a held one. README.md says how to separate them before the eraser runs.
-- **Is a matter with Turkish's dotless ı the same as one with I?** Taken as no: case follows Unicode's
-  default rules, so a hold on "IŞIK" misses the items of "Işık". Matching them would also make "sıra"
-  and "sira" one matter, and show each one's reviewers the other's items. Names do match either way.
+- **Should the eraser be stopped, or told more, when things have changed?** Taken as no. A retry with
+  its idempotency key gets 204 for a day, even if a hold has come since and nothing is wiped yet. And
+  a 204 doesn't say where the copies are, so an eraser that uses a list's location can destroy a held
+  item's copy. The retry could be refused, and the request could name each location.
+- **May the records team cut an item's retention short?** Taken as yes. They can correct a retained
+  item to a shorter period or earlier dates and then erase it, and the old values aren't kept. That
+  could be left to counsel.
+- **Should a departure or a release be refused if it has a body?** Taken as no: it's ignored. So a
+  departure sent with a future `date` happens now, and a release sent with a `matter` releases the
+  whole hold. Both are final.
+- **Are matters that only look alike the same?** Taken as no, so a hold misses them without warning:
+  "acme-1" and "acme–1", doubled spaces, full-width letters, and Turkish's "IŞIK" and "Işık". Matching
+  them would show each one's reviewers the other's items, and make "sıra" and "sira" one matter.
+- **Should a hold reach further than the name or id that it gives?** Taken as no. "Jane Doe" misses
+  "Jane A. Doe", "Müller" misses "Mueller", and "山田 花子" misses "山田花子", until those are recorded as
+  her names. A hold on the id of someone who came back misses what she owns under her old one.
+- **Should a mistake be reversible?** Taken as no. A name that's added to the wrong person shows her
+  items to that name's reviewers for good. An only copy that turns out damaged can't be withdrawn.
+- **Should an admin's token end with its holder's departure?** Taken as no, since it's nobody's key.
+  Until it's taken out of `ADMIN_TOKENS`, she can still issue keys in other people's names.
 
 ## Rules that must always hold
 1. Nothing is cleared for erasure while any hold covers it, even one under a former name.

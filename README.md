@@ -116,6 +116,7 @@ repeated `copy.location` across everybody's inventory, and move those copies to 
   gets the same refusal as what doesn't exist, and what she may see depends only on its dates, its
   digest, its copy's location and whether its original is erased.
 - A copy is confirmed only if the digest that was sent is its item's.
+- An original's erasure is the earliest that's recorded for it or for a container around it.
 
 **Proved,** of every route, and also checked on every write (`State.rules`):
 
@@ -132,7 +133,9 @@ repeated `copy.location` across everybody's inventory, and move those copies to 
 **Proved,** of every route, and not checked as it runs: no write leaves an item recorded as wholly
 gone, original and copy, if it was held or retained, or its owner hadn't left. That's for a store in
 which everything around an entry is listed as a container, which is proved of a new store and kept by
-every route. It's about the records, so it doesn't cover older copies that share a location.
+every route. It judges each write alone, so an unheld item's retention can be shortened by one write,
+and the item erased by the next. It's about the records, so it doesn't cover older copies that share a
+location, or an eraser that takes a location from a list.
 
 **Where the proofs stop.** They take the store's library at its word, and say nothing of a call that
 panics. They take it as given which spellings are the same name or matter, and how months are added to
@@ -142,7 +145,8 @@ real caller and time.
 **Only tested:**
 
 - Which spellings match, on drawn names and on each letter, common accent, punctuation mark and space
-  in Unicode's first two planes. Rarer combining marks, such as Cyrillic's titlo, do tell names apart.
+  in Unicode's first two planes, and for matters each invisible character too. Rarer combining marks,
+  such as Cyrillic's titlo, do tell names apart.
 - That each route admits just its roles, and that a valid write is accepted.
 - What is on each erasure list, including a hold's and a release's; the statuses other than `cleared`;
   and that a reviewer's list leaves nothing out. These are compared with a plain model, as people
@@ -151,8 +155,8 @@ real caller and time.
   change. Headers and timing aren't compared, and a list does take longer when it has more to skip.
 - That a listing's count has to match, that a batch of copies is taken in order, and that a person's
   erasure list is her part of the whole list.
-- That acknowledged writes survive crashes and disk faults; and the largest container and a store with
-  shared locations, through the built server.
+- That acknowledged writes survive crashes and disk faults; and the largest container and the stores of
+  earlier builds, through the built server.
 
-**Taken on trust:** that the inventory is true, that a copy is where it's said to be, that erasing
-one location leaves the others, and that the firm's systems ask first.
+**Taken on trust:** that the inventory is true, that a copy is where it's said to be and outside the
+inventory, that erasing one location leaves the others, and that the firm's systems ask first.
