@@ -151,6 +151,7 @@ pub fn State.is_original_erased(self, owner: Str, path: Str) -> Bool {
 
   var around = path
   loop {
+    // No erasure was recorded for the paths that have been passed.
     invariant @was_erased(owner, path) == @was_erased(owner, around)
 
     if @erasures.has((owner, around)) { return true }
