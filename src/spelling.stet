@@ -36,6 +36,8 @@ fn readings(name: Str) -> List<Text> {
 
 // Any other mark is dropped, since beside a space or at an end it reads the same either way.
 fn split_at_inner_marks(name: Str) -> List<Text> {
+  claim result.size >= 1
+
   var pieces = List<Text>(), piece = "", is_in_word = false, is_after_mark = false
   for c in name.chars {
     if not is_mark(c) {
