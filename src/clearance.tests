@@ -94,6 +94,27 @@ test "a hold finds a matter that was pasted with something that can't be seen, w
   })
 }
 
+test "a hold finds a matter with another dash, width or spacing, but no other look-alike" {
+  (held, listed, status) = each(
+    ("ACME–001", "acme-001", "held"),
+    ("acme-001", "acme\u{2011}001", "held"),
+    ("ＡＣＭＥ－００１", "acme-001", "held"),
+    ("Acme  v. Zenith", "acme v. zenith", "held"),
+    ("a \u{200b} b", "a b", "held"),
+    ("acme 001", "acme-001", "cleared"),
+    ("acme001", "acme-001", "cleared"),
+    ("sıra", "sira", "cleared"),
+  )
+  with_server(() => {
+    firm = Firm()
+    firm.leave_behind([item("pc/a", [listed])])
+    hold = firm.hold("\"matter\":\"{held}\"")
+    expect firm.status("pc/a") == status
+    shown = firm.counsel.get("/holds/{hold}").text_at("matter")
+    expect (shown == firm.entry("pc/a").text_at("matters.0")) == (status == "held")
+  })
+}
+
 test "a name that comes to light takes back a clearance" {
   with_server(() => {
     firm = Firm()

@@ -81,3 +81,16 @@ with serving("old_spellings") as records:
     assert [(item["matters"], item["status"]) for item in items] == [
         (["acme"], "held"), (["zenith"], "held"), (["case 1"], "held"), (["named"], "held"),
         (["other"], "cleared"), (["case 1"], "held")], items
+
+# The build of commit 3ad2d9b wrote this, and cleared all of Jane's items but pc/c.
+#   pc/a is in "ACME\u2013001", and its hold is on "acme-001".
+#   pc/b is in "x-1", and its hold is on "X\u20131".
+#   pc/c and its hold are both in "Case  \uff12".
+#   pc/d is in "Y\u20111", "y-1" and "y,1", and pc/e is in "acme 001". They have no hold.
+with serving("look_alikes") as records:
+    items = call(records, "GET", "/people/jane/inventory")["results"][1:]
+    assert [(item["matters"], item["status"]) for item in items] == [
+        (["acme-001"], "held"), (["x-1"], "held"), (["case 2"], "held"),
+        (["y,1", "y-1"], "cleared"), (["acme 001"], "cleared")], items
+    holds = call(records, "GET", "/holds")["results"]
+    assert sorted(hold["matter"] for hold in holds) == ["acme-001", "case 2", "x-1"], holds
