@@ -161,6 +161,70 @@ test "nothing that can't be seen tells two matters apart" {
   expect exceptions(c => not c.is_space() or matter_key("Acme{c}1") == "acme 1") == ""
 }
 
+// A matter as the last build stored it, which kept its dashes, its widths and its runs of spaces.
+fn as_saved(typed: Str) -> Text {
+  var seen = ""
+  for c in typed.chars {
+    if c.is_space() {
+      seen.add(" ")
+    } else if not unicode.is_default_ignorable(c) {
+      seen.push_char(c)
+    }
+  }
+
+  unicode.name_key(seen)
+}
+
+test "a dash is a hyphen, a full-width character is its plain one, and no other has changed" {
+  expect exceptions(c => {
+    plain: Text = match c {
+      '‐' | '‑' | '‒' | '–' | '—' | '―' | '−' => "-"
+      '！'..='～' => unicode.nfkc("{c}")
+      else => "{c}"
+    }
+
+    matter_key("a{c}1") == as_saved("a{plain}1")
+      and matter_key("a{c}\u{301}\u{338}") == as_saved("a{plain}\u{301}\u{338}")
+  }) == ""
+}
+
+test "a run of spaces is one space, whatever their kinds and whatever is hidden among them" {
+  expect exceptions(
+    c => not (c.is_space() or unicode.is_default_ignorable(c))
+      or matter_key("a{c} {c}{c} b") == "a b"
+  ) == ""
+}
+
+// These join, reorder or change case beside one another.
+table Glyph  | text: Str {
+  capital    | "I"
+  wide       | "Ｉ"
+  wide_small | "ｅ"
+  wide_sign  | "＝"
+  dotless    | "ı"
+  dot        | "\u{307}"
+  acute      | "\u{301}"
+  stroke     | "\u{338}"
+  iota       | "\u{345}"
+  dash       | "–"
+  space      | " "
+  wide_space | "\u{3000}"
+  invisible  | "\u{200b}"
+}
+
+// Two matters that matched were saved alike, so this shows that they still match.
+test "a saved matter upgrades to what it would be if it were typed today" (glyphs: List<Glyph>) {
+  typed = glyphs.map(glyph => Text(glyph.text)).join("")
+  expect matter_key(as_saved(typed)) == matter_key(typed)
+  expect matter_key(matter_key(typed)) == matter_key(typed)
+
+  // The first builds made a letter of U+0345 while invisible characters still kept it from the
+  // accents after it, and no upgrade can tell that letter from one that was typed.
+  if not (glyphs.has(:iota) and glyphs.has(:invisible)) {
+    expect matter_key(unicode.name_key(typed)) == matter_key(typed)
+  }
+}
+
 test "a matter is stored as a spelling of itself" (typed: Text) {
   expect matter_key(matter_key(typed)) == matter_key(typed)
 }
@@ -172,7 +236,7 @@ test "a matter that was saved with invisible characters upgrades to its new form
 
 test "matters that differ in any other way are two" {
   codes: List<Text> = [
-    "acme-1", "acme 1", "acme1", "acme-10", "acme-01", "1-acme", "acme  1", "acmé-1", "acme.1",
+    "acme-1", "acme 1", "acme1", "acme-10", "acme-01", "1-acme", "acme--1", "acmé-1", "acme.1",
   ]
   expect codes.map(code => matter_key(code)) == codes
 }
