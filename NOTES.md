@@ -14,9 +14,6 @@
 - **Should a departure or a release be refused if it has a body?** Taken as no: it's ignored. So a
   departure sent with a future `date` happens now, and a release sent with a `matter` releases the
   whole hold. Both are final.
-- **Are matters that only look alike the same?** Taken as no, so a hold misses them without warning:
-  "acme-1" and "acme–1", doubled spaces, full-width letters, and Turkish's "IŞIK" and "Işık". Matching
-  them would show each one's reviewers the other's items, and make "sıra" and "sira" one matter.
 - **Should a hold reach further than the name or id that it gives?** Taken as no. "Jane Doe" misses
   "Jane A. Doe", "Müller" misses "Mueller", and "山田 花子" misses "山田花子", until those are recorded as
   her names. A hold on the id of someone who came back misses what she owns under her old one.
@@ -54,8 +51,6 @@
   its words, they're all read the same way. A hold's `matched_people` shows whom it has found.
 - A hold under a name covers every namesake, and its reviewers see their items too. Use an id to
   avoid that. A name that matches nobody yet is accepted.
-- Matters match whatever their case, outer spaces and invisible characters, and are shown in lower
-  case. A no-break space, or any other kind, is a plain one.
 - A hold needs a person, a name or a matter, and an item has to match all that it gives. Its dates are
   inclusive, and cover an item that overlaps them. A hold can't be edited, and a release is final.
 - Days are in UTC. An item is retained through the day that is its period's months after the start.

@@ -83,6 +83,17 @@ An entry's `original_erased` and `copy_erased` say when each was erased, and by 
 A person's erasure list is her part of the whole list, including containers that have no items. A
 hold's has the cleared items in its scope, and the cleared containers around items in its scope.
 
+## Which matters are the same
+
+Matters match whatever their case, outer spaces and invisible characters. The dashes U+2010 to U+2015
+and U+2212 are a hyphen, the full-width characters U+FF01 to U+FF5E are their plain ones, and a run of
+spaces of any kind is one space. Matters are shown that way, in lower case, even if they were saved
+by an earlier build.
+
+**Other look-alikes stay different, and a hold misses them without warning.** Turkish's "sıra" isn't
+"sira", nor is "IŞIK" "Işık", and a Cyrillic "а" isn't a Latin "a". "acme 001", "acme001" and
+"acme-001" are three matters. Place a hold on each spelling that's in use.
+
 ## Where copies are
 
 A location names one item's copy. Confirming or moving a copy to a location that's recorded for
@@ -145,7 +156,7 @@ real caller and time.
 **Only tested:**
 
 - Which spellings match, on drawn names and on each letter, common accent, punctuation mark and space
-  in Unicode's first two planes, and for matters each invisible character too. Rarer combining marks,
+  in Unicode's first two planes, and for matters on every character there. Rarer combining marks,
   such as Cyrillic's titlo, do tell names apart.
 - That each route admits just its roles, and that a valid write is accepted.
 - What is on each erasure list, including a hold's and a release's; the statuses other than `cleared`;

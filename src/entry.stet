@@ -27,10 +27,27 @@ pub data Item {
 } where first_date <= last_date
 
 pub Item is store.Row {
-  version = 2
-  fn upgrade(take old: ItemV1) -> Item {
-    ItemV1 { first_date, last_date, matters, retention, sha256 } = take old
+  version = 3
+  fn upgrade(take old: ItemV2) -> Item {
+    ItemV2 { first_date, last_date, matters, retention, sha256 } = take old
     Item { first_date, last_date, matters: spelling.matter_keys(matters), retention, sha256 }
+  }
+}
+
+// Its matters may have dashes, full-width characters and runs of spaces.
+data ItemV2 {
+  first_date: Date,
+  last_date: Date,
+  matters: List<Text>,
+  retention: Text,
+  sha256: Sha256,
+} where first_date <= last_date
+
+pub ItemV2 is store.Row {
+  version = 2
+  fn upgrade(take old: ItemV1) -> ItemV2 {
+    ItemV1 { first_date, last_date, matters, retention, sha256 } = take old
+    ItemV2 { first_date, last_date, matters: spelling.matter_keys(matters), retention, sha256 }
   }
 }
 

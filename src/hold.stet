@@ -15,10 +15,22 @@ pub data Scope { custodian: Custodian, matter: Text?, from: Date?, through: Date
   where custodian is not :anyone or matter is not none
 
 pub Scope is store.Row {
-  version = 2
-  fn upgrade(take old: ScopeV1) -> Scope {
-    ScopeV1 { custodian, matter, from, through } = take old
+  version = 3
+  fn upgrade(take old: ScopeV2) -> Scope {
+    ScopeV2 { custodian, matter, from, through } = take old
     Scope { custodian, matter: matter.map(saved => matter_key(saved)), from, through }
+  }
+}
+
+// Its matter may have dashes, full-width characters and runs of spaces.
+data ScopeV2 { custodian: Custodian, matter: Text?, from: Date?, through: Date? }
+  where custodian is not :anyone or matter is not none
+
+pub ScopeV2 is store.Row {
+  version = 2
+  fn upgrade(take old: ScopeV1) -> ScopeV2 {
+    ScopeV1 { custodian, matter, from, through } = take old
+    ScopeV2 { custodian, matter: matter.map(saved => matter_key(saved)), from, through }
   }
 }
 

@@ -100,17 +100,23 @@ expect name_key(" - ") == ""
 pub type Matter = Text
   where it.size <= 200 and not matter_key(it).is_empty(), "must have 1 to 200 bytes"
 
-// Ignores case, spaces at either end, and what can't be seen. Matters are stored and shown in this
-// form, so a change here needs new versions of `Item` and `Scope`.
+// Ignores case, extra spaces, the kind of dash, width, and what can't be seen. Matters are stored
+// and shown in this form, so a change here needs new versions of `Item` and `Scope`.
 pub fn matter_key(matter: Str) -> Text {
   var seen = ""
   for c in matter.chars {
-    if not unicode.is_default_ignorable(c) {
-      seen.push_char(if c.is_space() { ' ' } else { c })
-    }
+    if not unicode.is_default_ignorable(c) { seen.push_char(plain_form(c)) }
   }
 
-  unicode.name_key(seen)
+  unicode.name_key(seen.words().list().join(" "))
+}
+
+fn plain_form(c: Char) -> Char {
+  match c {
+    '\u{2010}'..='\u{2015}' | '\u{2212}' => '-'
+    '\u{ff01}'..='\u{ff5e}' => Char(u8(Int(c) - 0xfee0))  // These are '!' to '~' in full width.
+    else => if c.is_space() { ' ' } else { c }
+  }
 }
 
 // An item's matters as they're stored: in order, and each just once.

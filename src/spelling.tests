@@ -144,7 +144,7 @@ test "every accent, mark and space is ignored in a name" {
 }
 
 test "a matter matches whatever its case, its encoding and its outer spaces" {
-  // The dotless i is an open question in NOTES.md.
+  // README.md gives the dotless i as a limit.
   expect exceptions(
     c => not has_case(c) or matter_key(unicode.upper("a{c}")) == matter_key(unicode.lower("a{c}"))
   ) == "ı"
