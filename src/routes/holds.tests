@@ -44,6 +44,19 @@ test "only counsel releases a hold" {
   })
 }
 
+test "a release that's sent with a matter is refused, and the hold stands" {
+  with_server(() => {
+    cora = hire("cora", "counsel")
+    url = "/holds/{cora.post("/holds", `{"reason":"r","person":"cora"}`).text_at("id")}"
+    expect cora.post("{url}/release", `{"matter":"acme"}`).status() == 400
+    expect cora.post("{url}/release?matter=acme", "").status() == 400
+    expect not cora.get(url).contains("released")
+
+    expect cora.post("{url}/release?limit=1", "").status() == 200
+    expect cora.get(url).contains("released")
+  })
+}
+
 test "a hold doesn't keep a departed person's sign-in alive" {
   with_server(() => {
     (cora, jane) = (hire("cora", "counsel"), hire("jane", "records"))

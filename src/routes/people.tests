@@ -48,6 +48,18 @@ test "a departure ends every sign-in at once, and for good" {
   })
 }
 
+test "a departure that's sent with a date is refused, and she can still sign in" {
+  with_server(() => {
+    (rita, eve, url) = (hire("rita", "records"), hire("eve", "records"), "/people/eve/departure")
+    expect rita.post(url, `{"date":"2099-01-01"}`).status() == 400
+    expect rita.post(url, "not json").status() == 400
+    expect rita.post("{url}?date=2099-01-01", "").status() == 400
+    expect eve.get("/people/eve/sign-in").body == `{"allowed":true}`
+
+    expect rita.post(url, `{}`).status() == 200 and eve.get("/people").status() == 401
+  })
+}
+
 test "of two people who record each other's departure at once, only one does" {
   with_server(() => {
     pairs = [(hire("ann", "records"), "bo"), (hire("bo", "records"), "ann")]
