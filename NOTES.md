@@ -11,9 +11,6 @@
 - **May the records team cut an item's retention short?** Taken as yes. They can correct a retained
   item to a shorter period or earlier dates and then erase it, and the old values aren't kept. That
   could be left to counsel.
-- **Should a departure or a release be refused if it has a body?** Taken as no: it's ignored. So a
-  departure sent with a future `date` happens now, and a release sent with a `matter` releases the
-  whole hold. Both are final.
 - **Should a hold reach further than the name or id that it gives?** Taken as no. "Jane Doe" misses
   "Jane A. Doe", "Müller" misses "Mueller", and "山田 花子" misses "山田花子", until those are recorded as
   her names. A hold on the id of someone who came back misses what she owns under her old one.
@@ -33,6 +30,7 @@
 6. Only what is cleared can be recorded as erased, and that record is never lost.
 7. No location is accepted for one item's copy while it's recorded for another's.
 8. A person's erasure list is exactly her part of the whole list, in the same order.
+9. A release or a departure that's refused changes nothing.
 
 ## Other rules
 - The service neither holds nor erases the files. It keeps the inventory and decides. The firm's
@@ -53,6 +51,8 @@
   avoid that. A name that matches nobody yet is accepted.
 - A hold needs a person, a name or a matter, and an item has to match all that it gives. Its dates are
   inclusive, and cover an item that overlaps them. A hold can't be edited, and a release is final.
+- A release makes its list after it's saved. If the server is too busy for the list (a 5xx), the hold
+  may be released all the same, and releasing it again gives the list.
 - Days are in UTC. An item is retained through the day that is its period's months after the start.
 - Counsel may lengthen or shorten a retention period, which applies to its items at once.
 - A listing can be called complete only after its owner has left. Adding an entry reopens it.

@@ -58,7 +58,7 @@ error has an `error` code and a `message`. Send an `idempotency-key` header to r
 | `POST /keys`, `GET /keys`, `DELETE /keys/:id` | admin | `role`, `person` (optional for `directory`). The token is shown once |
 | `POST /people` | admin, records | `id`, `name`, `former_names?` |
 | `POST /people/:id/names` | admin, records | `name`, `current?` |
-| `POST /people/:id/departure` | admin, records | |
+| `POST /people/:id/departure` | admin, records | Nothing |
 | `GET /people/:id/sign-in` | directory, records | |
 | `GET /people`, `/people/:id`, `/people/:id/progress` | records, counsel | |
 | `PUT /retention-periods/:name` | counsel | `months`, `counted_from` (`last_date` or `departure`) |
@@ -68,12 +68,15 @@ error has an `error` code and a `message`. Send an `idempotency-key` header to r
 | `POST /people/:id/copies` | records | `copies` of `path`, `location`, the `sha256` read back, `moved_from?` |
 | `POST /people/:id/copies/withdraw` | records | `path` |
 | `POST /holds` | counsel | `reason`, `person?` (an id) or `name?`, `matter?`, `from?`, `through?` |
-| `POST /holds/:id/release` | counsel | It returns the first page of `/erasure-list?hold=:id` |
+| `POST /holds/:id/release` | counsel | Nothing but the query's `limit?` and `cursor?`. It returns a page of `/erasure-list?hold=:id` |
 | `GET /holds`, `/holds/:id`, `/holds/:id/items`, `/retention-periods` | records, counsel | |
 | `GET /erasure-list` | records, counsel | `person?` or `hold?` |
 | `POST /people/:id/erasures` | records | `paths` |
 | `POST /grants`, `GET /grants`, `DELETE /grants/:id` | counsel | `hold`, `reviewer` (an id), `expires_at` |
 | `GET /reviews`, `/reviews/:id/items`, `/reviews/:id/item?person=&path=` | reviewer | The id is a grant's |
+
+A departure or a release is final, and can't be narrowed or dated. So it gets 400, and changes nothing,
+if its body is anything but empty or `{}`, or if it has any other query.
 
 An entry's `status` is the first of these that applies: `erased`, `in_use` (its owner hasn't left),
 `listing_incomplete`, `held`, `retained` (with `erasable_from`, unless that's never) or `cleared`. A
@@ -159,6 +162,7 @@ real caller and time.
   in Unicode's first two planes, and for matters on every character there. Rarer combining marks,
   such as Cyrillic's titlo, do tell names apart.
 - That each route admits just its roles, and that a valid write is accepted.
+- That a departure or a release with another body or query is refused, and changes nothing.
 - What is on each erasure list, including a hold's and a release's; the statuses other than `cleared`;
   and that a reviewer's list leaves nothing out. These are compared with a plain model, as people
   leave, listings reopen, items are corrected and periods change.

@@ -5,6 +5,7 @@ import time { Date }
 import server/http { Created, Reply, Request, Response }
 import server/verbs { Verbs }
 import /src/access { Counsel, Office }
+import /src/bare_request
 import /src/entry_view { EntryView }
 import /src/hold { Custodian, Hold, Scope }
 import /src/lists
@@ -121,7 +122,8 @@ data Released is Json { hold: HoldView, erasure_list: Page<EntryView> }
 // The list is made after the change, so that other writers don't wait for it, and so that a
 // repeated request isn't sent a stored list that a newer hold has overtaken. If making it fails,
 // the hold stays released, and releasing it again just gives the list.
-fn release(by: Counsel, request: Request, id: Str, wanted: Wanted) -> Released {
+fn release(by: Counsel, request: Request, id: Str, wanted: Wanted, body: http.Body) -> Released {
+  bare_request.check(request, body, ["limit", "cursor"])
   _ = database.write(request, by.caller, (state, tx) => {
     var hold = state.hold(id)
     if hold.released is none { hold.released = stamp.of(tx) }

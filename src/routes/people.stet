@@ -4,6 +4,7 @@ import json { Json }
 import server/http { Created, Reply, Request, Response }
 import server/verbs { Verbs }
 import /src/access { Gatekeeper, Office, Registrar }
+import /src/bare_request
 import /src/paging { Page, Wanted }
 import /src/person { Name, Names, Person, PersonId }
 import /src/stamp { Stamp }
@@ -61,7 +62,8 @@ fn add_name(by: Registrar, request: Request, id: Str, new: NewName) -> Response 
 }
 
 // Nothing may stand in the way of this, so it looks at no hold, and may use the store's reserve.
-fn depart(by: Registrar, request: Request, id: Str) -> Response {
+fn depart(by: Registrar, request: Request, id: Str, body: http.Body) -> Response {
+  bare_request.check(request, body)
   database.write(request, by.caller, (state, tx) => {
     tx.allow_when_full()
     var person = state.person(id)
