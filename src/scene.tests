@@ -96,6 +96,14 @@ pub fn Firm.leave_behind(self, items: List<ItemBody>) {
   expect @complete("pc", items.size).status() == 204
 }
 
+// Someone new leaves "pc/a" and "pc/b" on the device "pc". Both are past retention.
+pub fn Firm.add_leaver(self, id: Str) {
+  add_person(id, id)
+  leave(id)
+  expect @list([("pc", "device")], [item("pc/a"), item("pc/b")], id).status() == 204
+  expect @complete("pc", 2, id).status() == 204
+}
+
 // Ann and Bob have left, each with "mail/deal.pdf". Bob also has "mail/x" and "mail/y". All of them
 // are past retention, and Ann is under a hold.
 pub fn Firm.add_ann_and_bob(self) {
@@ -115,7 +123,9 @@ pub fn Firm.entry(self, path: Str, owner: Str = "jane") -> Reply {
   @records.get("/people/{owner}/entry?path={path}")
 }
 
-pub fn Firm.status(self, path: Str) -> Text { @entry(path).text_at("status") }
+pub fn Firm.status(self, path: Str, owner: Str = "jane") -> Text {
+  @entry(path, owner).text_at("status")
+}
 
 // Places a hold with these JSON members, and returns its id.
 pub fn Firm.hold(self, scope: Str) -> Text {
@@ -147,8 +157,25 @@ pub fn Firm.withdraw(self, owner: Str, path: Str) -> Reply {
   @records.post("/people/{owner}/copies/withdraw", json.object().put("path", path).finish())
 }
 
-pub fn Firm.erase(self, paths: List<Text>, owner: Str = "jane") -> Reply {
-  @records.post("/people/{owner}/erasures", json.object().put("paths", paths).finish())
+data NamedCopy is Json { path: Text, location: Text }
+
+// Each copy is a path and a location.
+pub fn Firm.erase(
+  self,
+  paths: List<Text>,
+  owner: Str = "jane",
+  copies: [(Text, Text)] = [],
+) -> Reply {
+  var body = json.object().put("paths", paths)
+  if not copies.is_empty() {
+    body = body.put("copies", copies.map(((path, location)) => NamedCopy { path, location }))
+  }
+
+  @records.post("/people/{owner}/erasures", body.finish())
+}
+
+pub fn is_conflict(reply: Reply, code: Str, path: Str) -> Bool {
+  reply.status() == 409 and reply.text_at("error") == code and reply.text_at("field") == path
 }
 
 pub fn paths_in(reply: Reply, list: Str = "results") -> List<Text> {

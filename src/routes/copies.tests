@@ -1,6 +1,6 @@
 import tasks
 import server/scenarios { Reply, kill, start }
-import /src/scene { CopyBody, Firm, copy_at, digest, item, leave, with_server }
+import /src/scene { CopyBody, Firm, copy_at, digest, is_conflict, item, leave, with_server }
 
 with scenarios
 
@@ -42,11 +42,7 @@ test "a container waits for the last item in it that has no copy, at any depth" 
   })
 }
 
-fn is_in_use(reply: Reply, path: Str) -> Bool {
-  reply.status() == 409
-    and reply.text_at("error") == "location_in_use"
-    and reply.text_at("field") == path
-}
+fn is_in_use(reply: Reply, path: Str) -> Bool { is_conflict(reply, "location_in_use", path) }
 
 test "a location names one item's copy" {
   with_server(() => {

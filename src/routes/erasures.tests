@@ -1,6 +1,6 @@
 import tasks
 import server/scenarios { day, move_clock }
-import /src/scene { Firm, copy_at, digest, item, leave, with_server }
+import /src/scene { CopyBody, Firm, copy_at, digest, is_conflict, item, leave, with_server }
 
 with scenarios
 
@@ -81,6 +81,46 @@ test "the eraser finds a copy by reading its entry after the 204, since a list's
     }
 
     expect firm.withdraw("jane", "pc/free").status() == 409
+  })
+}
+
+// Cy's "pc/a" has moved from vault/17 to vault/18, and Di's, which is held, has taken its place.
+fn firm_with_moved_copy() -> Firm {
+  firm = Firm()
+  for id in ["cy", "di"] { firm.add_leaver(id) }
+  _ = firm.hold(`"person":"di"`)
+  moves: List<CopyBody> = [copy_at("pc/a", "vault/17"), copy_at("pc/a", "vault/18", "vault/17")]
+  expect firm.confirm("cy", moves).status() == 204
+  expect firm.confirm("di", [copy_at("pc/a", "vault/17")]).status() == 204
+  firm
+}
+
+test "an erasure has to say where each copy is now" {
+  with_server(() => {
+    firm = firm_with_moved_copy()
+    both: List<Text> = ["pc/a", "pc/b"]
+    expect is_conflict(firm.erase(both, "cy"), "other_copy", "pc/a")
+    expect is_conflict(firm.erase(both, "cy", [("pc/a", "vault/17")]), "other_copy", "pc/a")
+    expect both.all(path => firm.status(path, "cy") == "cleared")
+
+    expect firm.erase(both, "cy", [("pc/a", "vault/18")]).status() == 204
+    expect both.all(path => firm.status(path, "cy") == "erased")
+  })
+}
+
+test "an erasure names no copy that isn't there, or that it doesn't erase" {
+  with_server(() => {
+    firm = firm_with_moved_copy()
+    for path in ["pc/b", "pc"] {
+      expect is_conflict(firm.erase([path], "cy", [(path, "vault/19")]), "other_copy", path)
+    }
+
+    expect firm.erase(["pc"], "cy", [("pc/a", "vault/18")]).status() == 400
+    expect firm.erase(["pc/a"], "cy", [("pc/a", "vault/18"), ("pc/a", "vault/18")]).status() == 400
+
+    // The other refusals come first, wherever they are in the batch.
+    expect is_conflict(firm.erase(["pc/b"], "di", [("pc/b", "vault/19")]), "not_cleared", "pc/b")
+    expect firm.erase(["pc/a", "pc/c"], "cy").status() == 404
   })
 }
 
