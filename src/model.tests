@@ -96,6 +96,19 @@ fn Facts.corrected(self, correction: Correction) -> Facts {
 data Filing { file: File, location: Location }
 type Filings = List<Filing> where it.size <= 4
 
+// One path of an erasure, and where the eraser believes that its copy is.
+type Target = file(File) | container(Container)
+type Belief = as_recorded | nowhere | at(Location)
+data Line { target: Target, belief: Belief }
+type Lines = List<Line> where it.size <= 4
+
+fn Target.name(self) -> (Text, Text) {
+  match self {
+    :file(file) => (file.owner, file.path)
+    :container(container) => (container.owner, container.path)
+  }
+}
+
 type Who = anyone | by_id | former_name | undiscovered_name | colleague
 type About = acme | zenith
 type Year = Int where 2019 <= it <= 2021
@@ -118,6 +131,7 @@ type Action =
   | lose_copy(File)
   | erase_file(File)
   | erase_container(Container)
+  | erase_batch(Lines)
   | year_passes
   | crash
 
@@ -379,6 +393,73 @@ fn complete(edit model: Model, firm: Firm, top: Container) {
   }
 }
 
+fn Model.copy_location(self, target: Target) -> Location? {
+  if target is :file(file) { @recorded.get(file) } else { none }
+}
+
+fn Model.named_location(self, line: Line) -> Location? {
+  match line.belief {
+    :as_recorded => @copy_location(line.target)
+    :nowhere => none
+    :at(location) => location
+  }
+}
+
+// Returns the code and the path with which an erasure is refused, if it is.
+fn Model.refusal_to_erase(self, lines: [Line]) -> (Text, Text)? {
+  for Line { target, .. } in lines {
+    (owner, path) = target.name()
+    status = match target {
+      :file(file) => @file_status(file)
+      :container(container) => @container_status(container)
+    }
+
+    if status == "unlisted" { return ("not_found", path) }
+    goes_with_outer = target is :container(_)
+      and containers_around(owner, path)
+        .any(outer => lines.any(line => line.target == :container(outer)))
+    if status != "cleared" and not goes_with_outer { return ("not_cleared", path) }
+  }
+
+  stale = try lines.first_where(line => @named_location(line) != @copy_location(line.target))
+  ("other_copy", stale.target.name().1)
+}
+
+// Asks to erase those of the paths that are this owner's, in one batch.
+fn erase(edit model: Model, firm: Firm, owner: Str, drawn: [Line]) {
+  var lines = List<Line>(), copies = List<(Text, Text)>()
+  for line in drawn {
+    if line.target.name().0 != owner or lines.any(it => it.target == line.target) { continue }
+    lines.push(line)
+    if model.named_location(line) is some(location) {
+      copies.push((line.target.name().1, location.spelling))
+    }
+  }
+
+  reply = firm.erase(lines.map(line => line.target.name().1), owner, copies)
+  if model.refusal_to_erase(lines) is some(refusal) {
+    expect reply.status() == if refusal.0 == "not_found" { 404 } else { 409 }
+    expect (reply.text_at("error"), reply.text_at("field")) == refusal
+    return
+  }
+
+  expect reply.status() == 204
+  for line in lines {
+    match line.target {
+      :file(file) => model.originals.retain(other => other != file)
+      :container(container) => {
+        model.originals.retain(file => not container.has(file.owner, file.path))
+        model.standing.retain(other => not container.has(other.owner, other.path))
+      }
+    }
+
+    // The eraser destroys whatever is at the location that it named.
+    if model.named_location(line) is some(location) {
+      model.copies = model.copies.filter(other => model.recorded.get(other) != location)
+    }
+  }
+}
+
 fn act(edit model: Model, firm: Firm, action: Action) {
   match action {
     :hold(order) => place(edit model, firm, order)
@@ -417,22 +498,13 @@ fn act(edit model: Model, firm: Firm, action: Action) {
       model.copies.retain(other => not is_withdrawn or other != file)
       model.recorded.retain((other, _) => not is_withdrawn or other != file)
     }
-    :erase_file(file) => {
-      is_erased = firm.erase([file.path], file.owner).status() == 204
-      expect is_erased == model.may_erase_file(file)
-      model.originals.retain(other => not is_erased or other != file)
-
-      // The eraser destroys whatever is at the copy's location.
-      if is_erased and model.recorded.get(file) is some(location) {
-        model.copies = model.copies.filter(other => model.recorded.get(other) != location)
-      }
-    }
+    :erase_file(file) =>
+      erase(edit model, firm, file.owner, [Line { target: :file(file), belief: :as_recorded }])
     :erase_container(container) => {
-      is_erased = firm.erase([container.path], container.owner).status() == 204
-      expect is_erased == model.may_erase_container(container)
-      model.originals.retain(file => not is_erased or not container.has(file.owner, file.path))
-      model.standing.retain(other => not is_erased or not container.has(other.owner, other.path))
+      line = Line { target: :container(container), belief: :nowhere }
+      erase(edit model, firm, container.owner, [line])
     }
+    :erase_batch(lines) => erase(edit model, firm, "jane", lines)
     :year_passes => {
       move_clock(day * 365)
       model.year += 1
@@ -530,4 +602,25 @@ test "the server agrees with the model while the inventory is being taken" (
 ) {
   set_time_limit(120s)
   play(beginning, actions)
+}
+
+// Among all the other actions, an erasure seldom meets a copy or comes before a hold.
+data Round { moved: Filing?, lines: Lines, order: Order?, released: Pick? }
+type Rounds = List<Round> where it.size <= 8
+
+test "the server agrees with the model while copies move under the eraser" (
+  filings: Filings,
+  rounds: Rounds,
+) {
+  set_time_limit(120s)
+  var actions: List<Action> = [:year_passes, :year_passes]  // Every period is then over.
+  for filing in filings { actions.push(:copy_file(filing)) }
+  for round in rounds {
+    if round.moved is some(filing) { actions.push(:copy_file(filing)) }
+    actions.push(:erase_batch(round.lines))
+    if round.order is some(order) { actions.push(:hold(order)) }
+    if round.released is some(pick) { actions.push(:release(pick)) }
+  }
+
+  play(:complete, actions)
 }
