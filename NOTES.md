@@ -5,9 +5,7 @@
   as no: such copies stay as they are, and each item is judged alone. So erasing one can still destroy
   the other's copy, even a held one. README.md says how to separate them before the eraser runs.
 - **Should the eraser be stopped, or told more, when things have changed?** Taken as no. A retry with
-  its idempotency key gets 204 for a day, even if a hold has come since and nothing is wiped yet. And
-  a 204 doesn't say where the copies are, so an eraser that uses a list's location can destroy a held
-  item's copy. The retry could be refused, and the request could name each location.
+  its idempotency key gets 204 for a day, even if a hold has come since and nothing is wiped yet.
 - **May the records team cut an item's retention short?** Taken as yes. They can correct a retained
   item to a shorter period or earlier dates and then erase it, and the old values aren't kept. That
   could be left to counsel.
@@ -31,6 +29,7 @@
 7. No location is accepted for one item's copy while it's recorded for another's.
 8. A person's erasure list is exactly her part of the whole list, in the same order.
 9. A release or a departure that's refused changes nothing.
+10. An item's erasure is recorded only if the request named where its copy is, if it has one.
 
 ## Other rules
 - The service neither holds nor erases the files. It keeps the inventory and decides. The firm's

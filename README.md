@@ -9,9 +9,8 @@ the firm's own systems ask it:
 - **The directory** asks `GET /people/:id/sign-in` before it lets someone in or keeps a session open.
 - **The eraser** reads `GET /erasure-list`. A list goes stale, so it posts to `/people/:id/erasures`
   just *before* it erases, and goes ahead only on a 204. Erasing a container leaves the copies.
-  Erasing an item means its copy too. **It has to read the copy's location from the item's entry
-  *after* the 204,** when it can no longer change. The location on a list may have gone to a held
-  item's copy since.
+  Erasing an item means its original and its copy, so the request has to say where that copy is, and
+  the eraser wipes no location but those that it named. "Erasing", below, has the refusals.
 - **The vault** asks `GET /reviews/:id/item`, with the reviewer's token, before it hands one over.
 
 ## Running it
@@ -71,7 +70,7 @@ error has an `error` code and a `message`. Send an `idempotency-key` header to r
 | `POST /holds/:id/release` | counsel | Nothing but the query's `limit?` and `cursor?`. It returns a page of `/erasure-list?hold=:id` |
 | `GET /holds`, `/holds/:id`, `/holds/:id/items`, `/retention-periods` | records, counsel | |
 | `GET /erasure-list` | records, counsel | `person?` or `hold?` |
-| `POST /people/:id/erasures` | records | `paths` |
+| `POST /people/:id/erasures` | records | `paths`, and `copies?` of `path`, `location` |
 | `POST /grants`, `GET /grants`, `DELETE /grants/:id` | counsel | `hold`, `reviewer` (an id), `expires_at` |
 | `GET /reviews`, `/reviews/:id/items`, `/reviews/:id/item?person=&path=` | reviewer | The id is a grant's |
 
@@ -112,6 +111,19 @@ Copies that were recorded before this rule stay as they are, and may share a loc
 such item would destroy the others' copy too. So before the eraser runs on older data, look for a
 repeated `copy.location` across everybody's inventory, and move those copies to locations of their own.
 
+## Erasing
+
+A batch is recorded whole or not at all. It gets the first of these refusals that applies to any of its
+paths, and a 404 or a 409 has that path as `field`.
+
+| Refusal | When |
+|-|-|
+| 400 | A path is in `copies` twice, or is there but not in `paths` |
+| 404, or 409 `not_cleared` | An entry isn't listed, or isn't cleared |
+| 409 `other_copy` | `copies` leaves out an item's copy, gives another location than the recorded one, or gives one for an entry that has no copy |
+
+Erasing a container needs no locations for what's in it.
+
 ## What's proved, and what isn't
 
 **Proved,** of the functions that decide, for any stored data (src/erasable.stet has the definitions):
@@ -130,6 +142,8 @@ repeated `copy.location` across everybody's inventory, and move those copies to 
   gets the same refusal as what doesn't exist, and what she may see depends only on its dates, its
   digest, its copy's location and whether its original is erased.
 - A copy is confirmed only if the digest that was sent is its item's.
+- An item's erasure is recorded only if it was given the recorded location of its copy, or no location
+  if it has no copy.
 - An original's erasure is the earliest that's recorded for it or for a container around it.
 
 **Proved,** of every route, and also checked on every write (`State.rules`):
@@ -149,7 +163,7 @@ gone, original and copy, if it was held or retained, or its owner hadn't left. T
 which everything around an entry is listed as a container, which is proved of a new store and kept by
 every route. It judges each write alone, so an unheld item's retention can be shortened by one write,
 and the item erased by the next. It's about the records, so it doesn't cover older copies that share a
-location, or an eraser that takes a location from a list.
+location.
 
 **Where the proofs stop.** They take the store's library at its word, and say nothing of a call that
 panics. They take it as given which spellings are the same name or matter, and how months are added to

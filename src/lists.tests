@@ -126,7 +126,11 @@ fn try_step(firm: Firm, step: Step) {
     }
     :copy_item(owner, place) =>
       _ = firm.confirm(owner.name, [copy_at(place.path, "{owner.name}:{place.path}")])
-    :erase(owner, place) => _ = firm.erase([place.path], owner.name)
+    :erase(owner, place) => {
+      // Whether or not it has a copy, one of these is right.
+      _ = firm.erase([place.path], owner.name)
+      _ = firm.erase([place.path], owner.name, [(place.path, "{owner.name}:{place.path}")])
+    }
   }
 }
 

@@ -74,6 +74,24 @@ def leave_behind(person):
     call(records, "POST", f"{url}/complete", {"path": "pc", "entries": 100_000})
 
 
+def erase_widest_batch():
+    """Erases as many items as a batch can have, each with the longest path and location."""
+    paths = ["pc/" + f"{number}".rjust(1021, "w") for number in range(1000)]
+    copies = [copy(path) for path in paths]
+    call(records, "POST", "/people", {"id": "wide", "name": "Wide"})
+    call(records, "POST", "/people/wide/departure")
+    url = "/people/wide/inventory"
+    call(records, "POST", url, {"containers": [{"path": "pc", "kind": "device"}]})
+    call(records, "POST", url, {"items": [{**item(path), "matters": []} for path in paths]})
+    call(records, "POST", f"{url}/complete", {"path": "pc", "entries": 1000})
+    call(records, "POST", "/people/wide/copies", {"copies": copies})
+    named = [{"path": made["path"], "location": made["location"]} for made in copies]
+    refusal = call(records, "POST", "/people/wide/erasures",
+                   {"paths": paths, "copies": named[:-1]}, 409)
+    assert (refusal["error"], refusal["field"]) == ("other_copy", paths[-1]), refusal
+    call(records, "POST", "/people/wide/erasures", {"paths": paths, "copies": named}, 204)
+
+
 def review(**scope):
     """Places a hold, and returns its reviewer's first two paths, and the time that they took."""
     hold = call(counsel, "POST", "/holds", {"reason": "r", **scope})["id"]
@@ -157,6 +175,8 @@ try:
     check_reviews({"matter": "firm", "through": "2019-12-31"}, [], [], [])
     check_reviews({"matter": "firm"}, ["pc/a", ITEMS[-2000]], ["pc/a", ITEMS[-2000]],
                   ITEMS[-2000:-1998])
+
+    erase_widest_batch()
 
     server.terminate()
     assert server.wait(30) == 0

@@ -77,7 +77,7 @@ test "a location names one item's copy" {
     expect firm.confirm("bob", [copy_at(x, "vault/21", moved_from: "vault/22")]).status() == 204
 
     // Erasing its item doesn't, and nor does a restart.
-    expect firm.erase([x], "bob").status() == 204
+    expect firm.erase([x], "bob", [(x, "vault/21")]).status() == 204
     kill()
     start([])
     expect firm.withdraw("bob", x).text_at("error") == "erased"

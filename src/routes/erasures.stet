@@ -6,6 +6,7 @@ import server/http { Request, Response }
 import server/verbs { Verbs }
 import /src/access { Office, Records }
 import /src/clearance { Estate }
+import /src/entry { Location }
 import /src/entry_view { EntryView }
 import /src/erasable { erases_only_cleared, may_erase }
 import /src/lists
@@ -16,7 +17,7 @@ import /src/state { database, State }
 
 pub fn add_routes(edit router: http.Router<Text>) {
   router.with(paging.long_read, group => group.read("GET /erasure-list", list))
-  router.with(http.Options { max_body: 2 << 20, cpu: 10s }, group => {
+  router.with(http.Options { max_body: 8 << 20, cpu: 10s }, group => {
     group.write("POST /people/:id/erasures", record)
   })
 }
@@ -40,22 +41,50 @@ fn list(_: Office, request: Request, narrowing: Narrowing, wanted: Wanted) -> Pa
   })
 }
 
-data Batch is Json { paths: List<EntryPath> }
+// Where the eraser will go to wipe an item's copy.
+data NamedCopy is Json { path: EntryPath, location: Location }
+
+data Batch is Json { paths: List<EntryPath>, copies: List<NamedCopy> = [] }
   where paths.size <= 1_000, "a batch has at most 1,000 paths"
+
+fn locations_by_path(copies: [NamedCopy], wanted: Set<EntryPath>) -> Map<Text, Text> {
+  var locations = Map<Text, Text>()
+  for NamedCopy { path, location } in copies {
+    error.check(wanted.has(path), "a path is in copies, but not in paths")
+    error.check(not locations.has(path), "a path is in copies twice")
+    locations[path] = location
+  }
+
+  locations
+}
 
 // The eraser calls this just before it erases, and goes ahead only if it succeeds. So a repeat is
 // refused too: a hold may have come since the first.
 fn record(by: Records, request: Request, id: Str, batch: Batch) -> Response {
   wanted = Set.of(batch.paths)
+  locations = locations_by_path(batch.copies, wanted)
   database.write(request, by.caller, (state, tx) => {
     _ = state.person(id)
-    erase(edit state, id, wanted, stamp.of(tx))
+    erase(edit state, id, wanted, locations, stamp.of(tx))
     http.empty(204)
   })
 }
 
-fn erase(edit state: State, owner: Str, wanted: Set<EntryPath>, erased: Stamp) {
+fn erase(
+  edit state: State,
+  owner: Str,
+  wanted: Set<EntryPath>,
+  locations: Map<Text, Text>,
+  erased: Stamp,
+) {
   claim erases_only_cleared(old state, state, time.date(erased.at))
+
+  // An erasure is recorded only if the eraser knows where the copy is, or that there's none.
+  claim every key: (Text, Text) {
+    if state.erasures.row(key) != (old state).erasures.row(key) {
+      key.0 == owner and is_named_right(old state, owner, key.1, locations)
+    }
+  }
 
   (estate, today) = (Estate(state, owner), time.date(erased.at))
   var checked = List<Text>()
@@ -64,6 +93,8 @@ fn erase(edit state: State, owner: Str, wanted: Set<EntryPath>, erased: Stamp) {
       state.entries.row((owner, each_path)) is some(entry)
         and may_erase(state, owner, each_path, entry, today)
     }
+
+    invariant every each_path in checked { wanted.has(each_path) }
 
     entry = state.entry(owner, path) catch e { fail error.with_field(e, path) }
 
@@ -78,5 +109,21 @@ fn erase(edit state: State, owner: Str, wanted: Set<EntryPath>, erased: Stamp) {
     checked.push(path)
   }
 
+  for path in wanted {
+    if estate.copy_of(path)?.location != locations.get(path) {
+      refusal =
+        error.conflict("copies has to say where its copy is, if it has one", code: "other_copy")
+      fail error.with_field(refusal, path)
+    }
+  }
+
+  prove every path in checked { is_named_right(state, owner, path, locations) }
   for path in checked { state.erasures.insert((owner, path), erased) }
+}
+
+spec fn is_named_right(state: State, owner: Str, path: Str, locations: Map<Text, Text>) -> Bool {
+  match state.copies.row((owner, path)) {
+    some(made) => locations.get(path) is some(named) and named == made.location
+    none => not locations.has(path)
+  }
 }

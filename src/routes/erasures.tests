@@ -41,7 +41,8 @@ test "a held item outlives its container as a copy, until it's cleared in its tu
     expect firm.entry("pc/a").text_at("copy.location") == "tape"
 
     _ = firm.release(hold)
-    expect firm.erase(["pc/a"]).status() == 204 and firm.status("pc/a") == "erased"
+    expect firm.erase(["pc/a"], copies: [("pc/a", "tape")]).status() == 204
+    expect firm.status("pc/a") == "erased"
     expect firm.records.post("/people/jane/copies", move).text_at("error") == "erased"
   })
 }
@@ -56,13 +57,13 @@ test "erasing a copy doesn't change when its original was erased" {
     expect not firm.entry("pc/a").contains("copy_erased")
 
     move_clock(day)
-    expect firm.erase(["pc/a"]).status() == 204
+    expect firm.erase(["pc/a"], copies: [("pc/a", "vault:pc/a")]).status() == 204
     expect firm.entry("pc/a").json_at("original_erased") == with_container
     expect firm.entry("pc/a").text_at("copy_erased.at").starts_with("2027-03-02")
   })
 }
 
-test "the eraser finds a copy by reading its entry after the 204, since a list's may be another's" {
+test "the location that gets the 204 stays its item's, though a list's may be another's by then" {
   with_server(() => {
     firm = Firm()
     firm.leave_behind([item("pc/held", ["acme"]), item("pc/free")])
@@ -71,7 +72,7 @@ test "the eraser finds a copy by reading its entry after the 204, since a list's
     listed = firm.records.get("/erasure-list").text_at("results.0.copy.location")
 
     _ = firm.confirm("jane", [copy_at("pc/free", "vault/2", listed), copy_at("pc/held", listed)])
-    expect firm.erase(["pc/free"]).status() == 204
+    expect firm.erase(["pc/free"], copies: [("pc/free", "vault/2")]).status() == 204
     expect firm.entry("pc/held").text_at("copy.location") == listed
     expect firm.entry("pc/free").text_at("copy.location") == "vault/2"
 
@@ -121,6 +122,20 @@ test "an erasure names no copy that isn't there, or that it doesn't erase" {
     // The other refusals come first, wherever they are in the batch.
     expect is_conflict(firm.erase(["pc/b"], "di", [("pc/b", "vault/19")]), "not_cleared", "pc/b")
     expect firm.erase(["pc/a", "pc/c"], "cy").status() == 404
+  })
+}
+
+test "when a copy moves as its item is erased, just one of them happens" {
+  with_server(() => {
+    firm = firm_with_moved_copy()
+    (erased, moved) = simulate(
+      only: [],
+      () => tasks.all(
+        () => firm.erase(["pc/a"], "cy", [("pc/a", "vault/18")]).status(),
+        () => firm.confirm("cy", [copy_at("pc/a", "vault/19", "vault/18")]).status(),
+      ),
+    )
+    expect (erased, moved) is (204, 409) | (409, 204)
   })
 }
 

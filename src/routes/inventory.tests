@@ -71,7 +71,7 @@ test "a copy doesn't stand for an item that has since changed" {
     _ = firm.confirm_copy("pc/a")
     changed = ItemBody { ..item("pc/a"), sha256: digest.replace("9", "0") }
     expect firm.list([], [changed]).text_at("error") == "wrong_digest"
-    _ = firm.erase(["pc/a"])
+    _ = firm.erase(["pc/a"], copies: [("pc/a", "vault:pc/a")])
     expect firm.list([], [item("pc/a", ["acme"])]).text_at("error") == "erased"
   })
 }
