@@ -174,6 +174,11 @@ pub fn Firm.erase(
   @records.post("/people/{owner}/erasures", body.finish())
 }
 
+// The same firm, whose records team sends this idempotency key.
+pub fn Firm.with_key(self, key: Str) -> Firm {
+  Firm { ..self, records: @records.with_header("idempotency-key", key) }
+}
+
 pub fn is_conflict(reply: Reply, code: Str, path: Str) -> Bool {
   reply.status() == 409 and reply.text_at("error") == code and reply.text_at("field") == path
 }

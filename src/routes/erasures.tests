@@ -1,5 +1,5 @@
 import tasks
-import server/scenarios { day, move_clock }
+import server/scenarios { day, kill, move_clock, start }
 import /src/scene { CopyBody, Firm, copy_at, digest, is_conflict, item, leave, with_server }
 
 with scenarios
@@ -163,5 +163,38 @@ test "when a container is erased as its item's copy is withdrawn, the item survi
     }))
 
     expect statuses.sorted() == [204, 409] and firm.status("pc/a") == "held"
+  })
+}
+
+test "a retry is refused while a new hold covers what its erasure would destroy" {
+  with_server(() => {
+    firm = Firm()
+    firm.add_leaver("ann")
+    eraser = firm.with_key("k")
+    for _ in 0..2 { expect eraser.erase(["pc"], "ann").status() == 204 }
+
+    hold = firm.hold(`"person":"ann"`)
+    expect is_conflict(eraser.erase(["pc"], "ann"), "held", "pc")
+    kill()
+    start([])
+    expect is_conflict(eraser.erase(["pc"], "ann"), "held", "pc")
+    expect firm.status("pc/a", "ann") == "erased"
+
+    _ = firm.release(hold)
+    expect eraser.erase(["pc"], "ann").status() == 204
+  })
+}
+
+test "a retry goes ahead if each held item has its copy, or went earlier" {
+  with_server(() => {
+    firm = Firm()
+    firm.add_leaver("bob")
+    expect firm.confirm("bob", [copy_at("pc/a", "vault/1")]).status() == 204
+    expect firm.erase(["pc/b"], "bob").status() == 204
+    eraser = firm.with_key("k")
+    expect eraser.erase(["pc"], "bob").status() == 204
+
+    _ = firm.hold(`"person":"bob"`)
+    expect eraser.erase(["pc"], "bob").status() == 204
   })
 }
