@@ -139,6 +139,15 @@ type Actions = List<Action> where it.size <= 40
 
 data Placed { order: Order, id: Text, grant: Text }
 
+// An erasure that got 204, and the files of which it took the last.
+data Sent {
+  key: Text,
+  owner: Text,
+  paths: List<Text>,
+  copies: List<(Text, Text)>,
+  took: List<File>,
+}
+
 type Model {
   holds: List<Placed> = [],
   released: List<Placed> = [],
@@ -155,6 +164,7 @@ type Model {
   copies: List<File> = [],
   recorded: Map<File, Location> = Map(),  // This outlasts the copy of an erased file.
   standing: List<Container> = [],
+  sent: List<Sent> = [],  // while their idempotency keys last
 }
 
 fn Model.facts_of(self, file: File) -> Facts { @facts.get(file) else panic("each file has facts") }
@@ -436,7 +446,8 @@ fn erase(edit model: Model, firm: Firm, owner: Str, drawn: [Line]) {
     }
   }
 
-  reply = firm.erase(lines.map(line => line.target.name().1), owner, copies)
+  (key, paths) = ("{model.year}-{model.sent.size}", lines.map(line => line.target.name().1))
+  reply = firm.with_key(key).erase(paths, owner, copies)
   if model.refusal_to_erase(lines) is some(refusal) {
     expect reply.status() == if refusal.0 == "not_found" { 404 } else { 409 }
     expect (reply.text_at("error"), reply.text_at("field")) == refusal
@@ -444,6 +455,7 @@ fn erase(edit model: Model, firm: Firm, owner: Str, drawn: [Line]) {
   }
 
   expect reply.status() == 204
+  existed = File.all.filter(file => model.exists(file))
   for line in lines {
     match line.target {
       :file(file) => model.originals.retain(other => other != file)
@@ -458,6 +470,20 @@ fn erase(edit model: Model, firm: Firm, owner: Str, drawn: [Line]) {
       model.copies = model.copies.filter(other => model.recorded.get(other) != location)
     }
   }
+
+  took = existed.filter(file => not model.exists(file))
+  model.sent.push(Sent { key, owner, paths, copies, took })
+}
+
+// The eraser may have lost the first reply and wiped nothing, so a 204 would destroy all of `took`.
+fn retry(model: Model, firm: Firm, sent: Sent) {
+  reply = firm.with_key(sent.key).erase(sent.paths, sent.owner, sent.copies)
+  held = sent.took.filter(file => model.is_held(file))
+  expect reply.status() == if held.is_empty() { 204 } else { 409 }
+  if held.is_empty() { return }
+  field = reply.text_at("field")
+  expect reply.text_at("error") == "held" and sent.paths.has(field)
+  expect held.any(file => "{file.path}/".starts_with("{field}/"))
 }
 
 fn act(edit model: Model, firm: Firm, action: Action) {
@@ -508,6 +534,7 @@ fn act(edit model: Model, firm: Firm, action: Action) {
     :year_passes => {
       move_clock(day * 365)
       model.year += 1
+      model.sent.clear()
     }
     :crash => {
       kill()
@@ -584,6 +611,7 @@ fn play(beginning: Beginning, actions: [Action]) {
       act(edit model, firm, action)
       expect held.all(((order, files)) => files.all(file => model.covers(order, file)))
       expect precious.all(file => model.exists(file))
+      for sent in model.sent { retry(model, firm, sent) }
       compare(model, firm, vera)
     }
   })
@@ -608,7 +636,7 @@ test "the server agrees with the model while the inventory is being taken" (
 data Round { moved: Filing?, lines: Lines, order: Order?, released: Pick? }
 type Rounds = List<Round> where it.size <= 8
 
-test "the server agrees with the model while copies move under the eraser" (
+test "the server agrees with the model while copies move and holds come under the eraser" (
   filings: Filings,
   rounds: Rounds,
 ) {
