@@ -4,8 +4,6 @@
 - **Should an item wait if its copy, recorded before rule 7, shares a location with another's?** Taken
   as no: such copies stay as they are, and each item is judged alone. So erasing one can still destroy
   the other's copy, even a held one. README.md says how to separate them before the eraser runs.
-- **Should the eraser be stopped, or told more, when things have changed?** Taken as no. A retry with
-  its idempotency key gets 204 for a day, even if a hold has come since and nothing is wiped yet.
 - **May the records team cut an item's retention short?** Taken as yes. They can correct a retained
   item to a shorter period or earlier dates and then erase it, and the old values aren't kept. That
   could be left to counsel.
@@ -30,6 +28,8 @@
 8. A person's erasure list is exactly her part of the whole list, in the same order.
 9. A release or a departure that's refused changes nothing.
 10. An item's erasure is recorded only if the request named where its copy is, if it has one.
+11. The eraser is never told to go ahead, at first or on a retry, where that would destroy the last
+    of an item that's now held.
 
 ## Other rules
 - The service neither holds nor erases the files. It keeps the inventory and decides. The firm's
@@ -38,8 +38,8 @@
   itself isn't cleared, and lives on as the copy.
 - A person's hold covers what she owns, and not her messages in a colleague's mailbox. A hold on the
   matter alone reaches everybody's.
-- It's too late for a hold once an erasure is recorded, since the eraser acts on that answer at once.
-  The hold's list of items shows what was erased before it came, and when.
+- A hold doesn't undo an erasure that's recorded, and can only stop its retry. The hold's list of
+  items shows what was erased before it came, and when.
 - A departure takes effect as it's recorded, and is final. Someone who comes back gets a new id.
 - An admin's token is nobody's key, so take it out of `ADMIN_TOKENS` when its holder leaves.
 - Names are never removed. They match whatever their case, accents, punctuation and word order, but
@@ -64,7 +64,9 @@
 - A batch of copies is taken in order, so it can use a location that it has already freed, and its
   first refused copy gives the answer. A copy's other refusals come before `location_in_use`.
 - A batch is saved whole or not at all. An erasure that's sent again is refused, unless it repeats an
-  idempotency key, which gets the first answer even if a hold has come since.
+  idempotency key within a day.
+- A container's retry doesn't answer for an item that it left with a copy, even once that item has been
+  erased by its own path. That later erasure's retry does.
 - A grant also ends when its reviewer leaves, or when the key that gave it is revoked or its holder
   leaves. Reviewers aren't shown an item's matters or its other holds.
 - Quotas: 100,000 entries in a top-level container, paths of 32 parts and 1,024 bytes, 1,000 entries

@@ -124,6 +124,13 @@ paths, and a 404 or a 409 has that path as `field`.
 
 Erasing a container needs no locations for what's in it.
 
+A retry with the same idempotency key gets 409 `held` if an unreleased hold now covers an item that this
+erasure left with neither original nor copy. `field` is the request's path for that item or around it.
+Items that were erased earlier don't count. Other retries get 204 again. **After a 409 on a retry, the
+eraser has to keep whatever it hasn't wiped.** The erasure stays on record, so those items are shown as
+`erased`, and no list brings them back. Once the hold is released, a retry gets 204, but only in the day
+that the key lasts. After that, the eraser has to remember what it kept, and ask counsel.
+
 ## What's proved, and what isn't
 
 **Proved,** of the functions that decide, for any stored data (src/erasable.stet has the definitions):
@@ -144,6 +151,9 @@ Erasing a container needs no locations for what's in it.
 - A copy is confirmed only if the digest that was sent is its item's.
 - An item's erasure is recorded only if it was given the recorded location of its copy, or no location
   if it has no copy.
+- The check on a retry passes if and only if no unreleased hold covers an item that the records show
+  that erasure to have left nothing of. As an erasure is recorded, those include every item of which it
+  takes the last, in a store where everything around an entry is listed as a container.
 - An original's erasure is the earliest that's recorded for it or for a container around it.
 
 **Proved,** of every route, and also checked on every write (`State.rules`):
@@ -176,6 +186,8 @@ real caller and time.
   in Unicode's first two planes, and for matters on every character there. Rarer combining marks,
   such as Cyrillic's titlo, do tell names apart.
 - That each route admits just its roles, and that a valid write is accepted.
+- That every retried erasure gets that check, and that later writes don't change which items it looks at.
+  The model retries each erasure after each later action.
 - That a departure or a release with another body or query is refused, and changes nothing.
 - What is on each erasure list, including a hold's and a release's; the statuses other than `cleared`;
   and that a reviewer's list leaves nothing out. These are compared with a plain model, as people

@@ -22,9 +22,17 @@ pub fn parent(path: Str) -> Str? {
   if after is none { none } else { before }
 }
 
+pub spec fn is_under(path: Str, containers: Set<EntryPath>) -> Bool {
+  any container in containers { path.starts_with(container + "/") }
+}
+
 pub fn is_inside_any(path: Str, containers: Set<EntryPath>) -> Bool {
+  claim result == is_under(path, containers)
+
   var around = path
   loop {
+    invariant is_under(path, containers) == is_under(around, containers)
+
     around = parent(around) else return false
     if containers.has(around) { return true }
   }

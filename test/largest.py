@@ -27,9 +27,11 @@ def start():
     return server
 
 
-def call(token, method, path, body=None, status=None):
+def call(token, method, path, body=None, status=None, key=None):
     connection = http.client.HTTPConnection("127.0.0.1", int(os.environ["PORT"]), timeout=150)
     headers = {"authorization": f"Bearer {token}", "content-type": "application/json"}
+    if key:
+        headers["idempotency-key"] = key
     began = time.monotonic()
     connection.request(method, path, None if body is None else json.dumps(body), headers)
     response = connection.getresponse()
@@ -89,7 +91,8 @@ def erase_widest_batch():
     refusal = call(records, "POST", "/people/wide/erasures",
                    {"paths": paths, "copies": named[:-1]}, 409)
     assert (refusal["error"], refusal["field"]) == ("other_copy", paths[-1]), refusal
-    call(records, "POST", "/people/wide/erasures", {"paths": paths, "copies": named}, 204)
+    for _ in range(2):
+        call(records, "POST", "/people/wide/erasures", {"paths": paths, "copies": named}, 204, "w")
 
 
 def review(**scope):
@@ -152,11 +155,12 @@ try:
     for batch in batches(sorted(HELD)):
         call(records, "POST", "/people/p0/copies", {"copies": [copy(path) for path in batch]})
     assert call(records, "GET", "/people/p0/progress")["entries"]["held"] == 2000
-    call(records, "POST", "/people/p0/erasures", {"paths": ["pc"] + FOLDERS})
+    call(records, "POST", "/people/p0/erasures", {"paths": ["pc"] + FOLDERS}, key="k")
 
     server.kill()
     server.wait()
     server = start()
+    call(records, "POST", "/people/p0/erasures", {"paths": ["pc"] + FOLDERS}, 204, key="k")
     move = {**copy(ITEMS[-2]), "path": ITEMS[-1], "moved_from": copy(ITEMS[-1])["location"]}
     refusal = call(records, "POST", "/people/p0/copies", {"copies": [move]}, 409)
     assert (refusal["error"], refusal["field"]) == ("location_in_use", ITEMS[-1]), refusal
@@ -175,6 +179,10 @@ try:
     check_reviews({"matter": "firm", "through": "2019-12-31"}, [], [], [])
     check_reviews({"matter": "firm"}, ["pc/a", ITEMS[-2000]], ["pc/a", ITEMS[-2000]],
                   ITEMS[-2000:-1998])
+
+    # Those holds cover every item, and the first 1,000 went earlier.
+    refusal = call(records, "POST", "/people/p0/erasures", {"paths": ["pc"] + FOLDERS}, 409, key="k")
+    assert (refusal["error"], refusal["field"]) == ("held", "pc"), refusal
 
     erase_widest_batch()
 

@@ -8,10 +8,11 @@ import /src/access { Office, Records }
 import /src/clearance { Estate }
 import /src/entry { Location }
 import /src/entry_view { EntryView }
-import /src/erasable { erases_only_cleared, may_erase }
+import /src/erasable { erases_only_cleared, is_tree, may_erase }
 import /src/lists
 import /src/paging { Page, Wanted }
 import /src/paths { EntryPath }
+import /src/retry
 import /src/stamp { Stamp }
 import /src/state { database, State }
 
@@ -58,16 +59,23 @@ fn locations_by_path(copies: [NamedCopy], wanted: Set<EntryPath>) -> Map<Text, T
   locations
 }
 
-// The eraser calls this just before it erases, and goes ahead only if it succeeds. So a repeat is
-// refused too: a hold may have come since the first.
+// The eraser calls this just before it erases, and goes ahead only if it succeeds. A hold may have
+// come since an earlier try, so one without its idempotency key is refused, and one with it
+// checked.
 fn record(by: Records, request: Request, id: Str, batch: Batch) -> Response {
   wanted = Set.of(batch.paths)
   locations = locations_by_path(batch.copies, wanted)
-  database.write(request, by.caller, (state, tx) => {
+  response = database.write(request, by.caller, (state, tx) => {
     _ = state.person(id)
     erase(edit state, id, wanted, locations, stamp.of(tx))
     http.empty(204)
   })
+
+  if response.is_repeat {
+    database.read(request, state => retry.check(state, id, wanted))
+  }
+
+  response
 }
 
 fn erase(
@@ -86,6 +94,16 @@ fn erase(
     }
   }
 
+  // A retry looks at every item of which this erasure leaves nothing.
+  claim every path: Text {
+    if is_tree(old state)
+        and state.entries.row((owner, path)) is some(:item(_))
+        and not (old state).is_gone(owner, path)
+        and state.is_gone(owner, path) {
+      any sent in wanted { retry.took_last(state, owner, wanted, sent, path) }
+    }
+  }
+
   (estate, today) = (Estate(state, owner), time.date(erased.at))
   var checked = List<Text>()
   for path in wanted {
@@ -94,7 +112,12 @@ fn erase(
         and may_erase(state, owner, each_path, entry, today)
     }
 
-    invariant every each_path in checked { wanted.has(each_path) }
+    invariant every each_path in checked {
+      wanted.has(each_path)
+        and (if state.entries.row((owner, each_path)) is some(:container(_)) {
+          not paths.is_under(each_path, wanted)
+        })
+    }
 
     entry = state.entry(owner, path) catch e { fail error.with_field(e, path) }
 

@@ -198,3 +198,41 @@ test "a retry goes ahead if each held item has its copy, or went earlier" {
     expect eraser.erase(["pc"], "bob").status() == 204
   })
 }
+
+test "a retry answers for its own erasure, and not for one inside it, before or after" {
+  with_server(() => {
+    firm = Firm()
+    leave("jane")
+    _ = firm.list([("pc", "device"), ("pc/x", "folder")], [item("pc/a"), item("pc/x/b")])
+    _ = firm.complete("pc", 3)
+    _ = firm.confirm_copy("pc/a")
+    (earlier, outer, later) = (firm.with_key("1"), firm.with_key("2"), firm.with_key("3"))
+    expect earlier.erase(["pc/x"]).status() == 204
+    expect outer.erase(["pc/x", "pc"]).status() == 204
+    expect later.erase(["pc/a"], copies: [("pc/a", "vault:pc/a")]).status() == 204
+
+    _ = firm.hold(`"person":"jane"`)
+    expect is_conflict(earlier.erase(["pc/x"]), "held", "pc/x")
+    expect outer.erase(["pc/x", "pc"]).status() == 204
+    expect is_conflict(later.erase(["pc/a"], copies: [("pc/a", "vault:pc/a")]), "held", "pc/a")
+  })
+}
+
+test "of two tries that race a hold, none that begins after it goes ahead" {
+  with_server(() => {
+    firm = Firm()
+    firm.leave_behind([item("pc/a")])
+    eraser = firm.with_key("k")
+    (_, late) = simulate(
+      only: [],
+      () => tasks.all(
+        () => eraser.erase(["pc"]).status(),
+        () => {
+          _ = firm.hold(`"person":"jane"`)
+          eraser.erase(["pc"]).text_at("error")
+        },
+      ),
+    )
+    expect late == if firm.status("pc/a") == "erased" { "held" } else { "not_cleared" }
+  })
+}
