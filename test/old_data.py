@@ -94,3 +94,35 @@ with serving("look_alikes") as records:
         (["y,1", "y-1"], "cleared"), (["acme 001"], "cleared")], items
     holds = call(records, "GET", "/holds")["results"]
     assert sorted(hold["matter"] for hold in holds) == ["acme-001", "case 2", "x-1"], holds
+
+
+def erase(person, *paths, copies={}):
+    """Returns 204, or the code and the field of the refusal."""
+    named = [{"path": path, "location": location} for path, location in copies.items()]
+    reply = call(records, "POST", f"/people/{person}/erasures", {"paths": paths, "copies": named})
+    return reply if reply == 204 else (reply["error"], reply["field"])
+
+
+# The build of commit ff8061a wrote this too. Ann, Bob, Cy and Di have left, each with pc/a and pc/b.
+#   Ann is under a hold, and her pc/a and Bob's have their copies at v.
+#   Both of Cy's have theirs at u.
+#   Both of Di's have theirs at t, and her pc/a is erased.
+with serving("shared_copies") as records:
+    listed = call(records, "GET", "/erasure-list?person=bob")["results"]
+    assert [entry["path"] for entry in listed] == ["pc", "pc/a", "pc/b"]
+    assert erase("bob", "pc/a", copies={"pc/a": "v"}) == ("location_in_use", "pc/a")
+    assert erase("bob", "pc/a", "pc/b", copies={"pc/a": "v", "pc/b": "x"}) == ("other_copy", "pc/b")
+    assert erase("bob", "pc") == 204
+    assert erase("bob", "pc/a", copies={"pc/a": "v"}) == ("location_in_use", "pc/a")
+    moved = {"path": "pc/a", "location": "w", "sha256": "ab" * 32, "moved_from": "v"}
+    assert call(records, "POST", "/people/bob/copies", {"copies": [moved]}) == 204
+    assert erase("bob", "pc/a", copies={"pc/a": "w"}) == 204
+
+    # The other item needn't be held, and may be in the same batch.
+    assert erase("cy", "pc/b", copies={"pc/b": "u"}) == ("location_in_use", "pc/b")
+    assert erase("cy", "pc/a", "pc/b", copies={"pc/a": "u", "pc/b": "u"}) == ("location_in_use", "pc/a")
+    assert call(records, "POST", "/people/cy/copies/withdraw", {"path": "pc/a"}) == 204
+    assert erase("cy", "pc/b", copies={"pc/b": "u"}) == 204
+
+    # One that's erased is in nobody's way.
+    assert erase("di", "pc/b", copies={"pc/b": "t"}) == 204
