@@ -204,6 +204,26 @@ pub fn State.is_erased(self, owner: Str, path: Str) -> Bool {
   @is_original_erased(owner, path)
 }
 
+// Wiping this item's copy would destroy that of `other`, an item that isn't erased.
+pub spec fn State.shares_copy(self, owner: Str, path: Str, other: (Text, Text)) -> Bool {
+  (other.0 != owner or other.1 != path)
+    and @copies.row((owner, path)) is some(own)
+    and @copies.row(other) is some(theirs)
+    and theirs.location == own.location
+    and not @is_gone(other.0, other.1)
+}
+
+// Only the copies that an earlier build recorded can share a location.
+pub fn State.items_sharing_copy(self, owner: Str, path: Str) -> List<(Text, Text)> {
+  claim every other: (Text, Text) { result.has(other) == @shares_copy(owner, path, other) }
+
+  own = @copies.get((owner, path)) else return []
+  @copies
+    .all_with_key(it => it.location, own.location)
+    .keys()
+    .filter(other => (other.0 != owner or other.1 != path) and not @erasures.has(other))
+}
+
 // Returns the ids, in order, of the people that a hold is on, or none if it's on everybody.
 pub fn State.people_matching(self, custodian: Custodian) -> List<Text>? {
   match custodian {
@@ -382,6 +402,13 @@ pub State is saved_state.Stored {
 
     kept_apart = tx.keeps_rule("no copy is put at another item's location", copies_apart)
     proved require kept_apart
+
+    others_spared = erasures.all_changes(before.erasures, ((owner, path), _, _) => {
+      before.items_sharing_copy(owner, path).is_empty()
+    })
+
+    kept_others_spared = tx.keeps_rule("no erasure takes another item's copy", others_spared)
+    proved require kept_others_spared
 
     today = time.date(tx.now)
     only_cleared = erasures.all_changes(before.erasures, ((owner, path), old_row, _) => {

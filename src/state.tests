@@ -44,8 +44,9 @@ fn example() -> State {
   state
 }
 
-fn is_allowed(make_edit: fn(edit State)) -> Bool {
-  before = example()
+fn is_allowed(make_edit: fn(edit State)) -> Bool { is_allowed_in(example(), make_edit) }
+
+fn is_allowed_in(before: State, make_edit: fn(edit State)) -> Bool {
   var after = copy before, tx = saved_state.fake_tx("key", Moment.epoch())
   make_edit(edit after)
   saved_state.run_rules(before, after, edit tx)
@@ -148,6 +149,15 @@ test "no copy is put at another item's location" {
     state.copies.put(("jane", "phone/held"), free)
     state.copies.put((owner, path), free)
   })
+}
+
+test "no erasure takes another item's copy, unless that one is erased" {
+  (location, is_spared) =
+    each(("tape", true), ("pc/gone", true), ("pc/copied", false), ("vault", false))
+  var older = example()
+  older.copies.put(("jane", "pc/free"), ConfirmedCopy { location, confirmed: earlier })
+  expect is_allowed_in(older, state => state.erasures.put(("jane", "pc/free"), earlier))
+    == is_spared
 }
 
 test "only what is cleared is erased, and that record stays" {
