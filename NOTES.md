@@ -1,9 +1,6 @@
 # Notes
 
 ## Open questions
-- **Should an item wait if its copy, recorded before rule 7, shares a location with another's?** Taken
-  as no: such copies stay as they are, and each item is judged alone. So erasing one can still destroy
-  the other's copy, even a held one. README.md says how to separate them before the eraser runs.
 - **May the records team cut an item's retention short?** Taken as yes. They can correct a retained
   item to a shorter period or earlier dates and then erase it, and the old values aren't kept. That
   could be left to counsel.
@@ -24,7 +21,8 @@
 5. A reviewer sees only what their hold covers, and only until their grant or the hold ends. No reply
    to them depends on what lies outside it.
 6. Only what is cleared can be recorded as erased, and that record is never lost.
-7. No location is accepted for one item's copy while it's recorded for another's.
+7. No location is accepted for one item's copy while it's recorded for another's. Where older copies
+   share one, no item is erased while another that isn't erased has its copy there.
 8. A person's erasure list is exactly her part of the whole list, in the same order.
 9. A release or a departure that's refused changes nothing.
 10. An item's erasure is recorded only if the request named where its copy is, if it has one.

@@ -108,8 +108,8 @@ into the vault, so **a vault that shares or bundles files must give each item a 
 erased alone.**
 
 Copies that were recorded before this rule stay as they are, and may share a location. Erasing one
-such item would destroy the others' copy too. So before the eraser runs on older data, look for a
-repeated `copy.location` across everybody's inventory, and move those copies to locations of their own.
+such item would destroy the others' copy too, so it's refused, though the item is still listed as
+`cleared`. Moving or withdrawing either copy lifts that.
 
 ## Erasing
 
@@ -121,6 +121,7 @@ paths, and a 404 or a 409 has that path as `field`.
 | 400 | A path is in `copies` twice, or is there but not in `paths` |
 | 404, or 409 `not_cleared` | An entry isn't listed, or isn't cleared |
 | 409 `other_copy` | `copies` leaves out an item's copy, gives another location than the recorded one, or gives one for an entry that has no copy |
+| 409 `location_in_use` | Another item that isn't erased has its copy at that location, held or not, even if it's in the batch |
 
 Erasing a container needs no locations for what's in it.
 
@@ -167,13 +168,13 @@ that the key lasts. After that, the eraser has to remember what it kept, and ask
 - A new entry reopens its listing, and no listing is called complete while its owner works here.
 - A copy is neither made nor withdrawn once its original is gone, and no new or moved copy is left at
   a location that's recorded for another item.
+- No item is erased while another that isn't erased has its copy at the same location.
 
 **Proved,** of every route, and not checked as it runs: no write leaves an item recorded as wholly
 gone, original and copy, if it was held or retained, or its owner hadn't left. That's for a store in
 which everything around an entry is listed as a container, which is proved of a new store and kept by
 every route. It judges each write alone, so an unheld item's retention can be shortened by one write,
-and the item erased by the next. It's about the records, so it doesn't cover older copies that share a
-location.
+and the item erased by the next.
 
 **Where the proofs stop.** They take the store's library at its word, and say nothing of a call that
 panics. They take it as given which spellings are the same name or matter, and how months are added to

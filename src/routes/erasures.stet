@@ -94,6 +94,12 @@ fn erase(
     }
   }
 
+  claim every key: (Text, Text) {
+    if state.erasures.row(key) != (old state).erasures.row(key) {
+      every other: (Text, Text) { not (old state).shares_copy(key.0, key.1, other) }
+    }
+  }
+
   // A retry looks at every item of which this erasure leaves nothing.
   claim every path: Text {
     if is_tree(old state)
@@ -136,6 +142,13 @@ fn erase(
     if estate.copy_of(path)?.location != locations.get(path) {
       refusal =
         error.conflict("copies has to say where its copy is, if it has one", code: "other_copy")
+      fail error.with_field(refusal, path)
+    }
+  }
+
+  for path in wanted {
+    if not state.items_sharing_copy(owner, path).is_empty() {
+      refusal = error.conflict("another item's copy is recorded there", code: "location_in_use")
       fail error.with_field(refusal, path)
     }
   }
