@@ -1,0 +1,53 @@
+// No scene can make this store, and a saved one's idempotency keys would run out in a day.
+import time
+import ./entry { ConfirmedCopy, Item }
+import ./hold { Hold, Scope }
+import ./person { Person }
+import ./stamp { Stamp }
+
+const earlier = Stamp { at: Moment.epoch(), by: "key" }
+
+// Ann's "pc/a" and Bob's have their copies at "v". An earlier build has recorded Bob's erasure.
+fn older_store() -> State {
+  var state = State {}
+  day = time.Date.of(1960, 1, 1) else panic("that's a date")
+  item = Item {
+    first_date: day,
+    last_date: day,
+    matters: [],
+    retention: "none",
+    sha256: "0".repeat(64),
+  }
+
+  for id in ["ann", "bob"] {
+    state.people.put(id, Person { name: id, names: [id], departed: earlier })
+    state.entries.put((id, "pc"), :container(:device))
+    state.entries.put((id, "pc/a"), :item(item))
+    state.copies.put((id, "pc/a"), ConfirmedCopy { location: "v", confirmed: earlier })
+  }
+
+  state.erasures.put(("bob", "pc/a"), earlier)
+  state
+}
+
+fn answer_to_bob(state: State) -> Text {
+  check(state, "bob", Set.of<EntryPath>(["pc/a"])) catch e { return "{e.status} {e.code}" }
+  "204"
+}
+
+test "a retry of an earlier build's erasure doesn't take a held item's copy with it" {
+  var state = older_store()
+  expect answer_to_bob(state) == "204"
+
+  scope = Scope { custodian: :person("ann"), matter: none, from: none, through: none }
+  state.holds.put("hold", Hold { scope, reason: "r", placed: earlier })
+  expect answer_to_bob(state) == "409 location_in_use"
+
+  if each(true, false) {
+    state.copies.put(("ann", "pc/a"), ConfirmedCopy { location: "w", confirmed: earlier })
+  } else {
+    state.erasures.put(("ann", "pc/a"), earlier)
+  }
+
+  expect answer_to_bob(state) == "204"
+}
