@@ -42,9 +42,20 @@ spec fn spares_held(state: State, owner: Str, wanted: Set<EntryPath>, sent: Str)
   }
 }
 
+// No held item would lose its copy along with that of `sent`.
+spec fn spares_others(state: State, owner: Str, sent: Str) -> Bool {
+  every other: (Text, Text) {
+    if state.shares_copy(owner, sent, other) and state.entries.row(other) is some(:item(item)) {
+      is_unheld(state, other.0, item)
+    }
+  }
+}
+
 // Fails unless the erasure of `wanted`, which was accepted earlier, may be carried out now.
 pub fn check(state: State, owner: Str, wanted: Set<EntryPath>) {
-  claim succeeds == every sent in wanted { spares_held(state, owner, wanted, sent) }
+  claim succeeds == every sent in wanted {
+    spares_held(state, owner, wanted, sent) and spares_others(state, owner, sent)
+  }
 
   estate = Estate(state, owner)
   for sent in wanted {
