@@ -127,10 +127,14 @@ Erasing a container needs no locations for what's in it.
 
 A retry with the same idempotency key gets 409 `held` if an unreleased hold now covers an item that this
 erasure left with neither original nor copy. `field` is the request's path for that item or around it.
-Items that were erased earlier don't count. Other retries get 204 again. **After a 409 on a retry, the
-eraser has to keep whatever it hasn't wiped.** The erasure stays on record, so those items are shown as
-`erased`, and no list brings them back. Once the hold is released, a retry gets 204, but only in the day
-that the key lasts. After that, the eraser has to remember what it kept, and ask counsel.
+Items that were erased earlier don't count. If an earlier build recorded the erasure, and a held item
+still has its copy at the same location, the retry gets 409 `location_in_use`. Other retries get 204
+again.
+
+**After a 409 on a retry, the eraser has to keep whatever it hasn't wiped.** The erasure stays on
+record, so those items are shown as `erased`, and no list brings them back. Once the hold is released,
+a retry gets 204, but only in the day that the key lasts. After that, the eraser has to remember what
+it kept, and ask counsel.
 
 ## What's proved, and what isn't
 
@@ -153,8 +157,9 @@ that the key lasts. After that, the eraser has to remember what it kept, and ask
 - An item's erasure is recorded only if it was given the recorded location of its copy, or no location
   if it has no copy.
 - The check on a retry passes if and only if no unreleased hold covers an item that the records show
-  that erasure to have left nothing of. As an erasure is recorded, those include every item of which it
-  takes the last, in a store where everything around an entry is listed as a container.
+  that erasure to have left nothing of, or an unerased item whose copy it would take. As an erasure is
+  recorded, the former include every item of which it takes the last, in a store where everything
+  around an entry is listed as a container.
 - An original's erasure is the earliest that's recorded for it or for a container around it.
 
 **Proved,** of every route, and also checked on every write (`State.rules`):

@@ -64,6 +64,18 @@ pub fn check(state: State, owner: Str, wanted: Set<EntryPath>) {
       fail error.with_field(refusal, sent)
     }
   }
+
+  // An earlier build may have recorded an erasure whose copy shares its location.
+  for sent in wanted {
+    if state.items_sharing_copy(owner, sent).any(other => is_held_item(state, other)) {
+      refusal = error.conflict("a held item's copy is recorded there", code: "location_in_use")
+      fail error.with_field(refusal, sent)
+    }
+  }
+}
+
+fn is_held_item(state: State, key: (Text, Text)) -> Bool {
+  state.entries.get(key) is some(:item(item)) and Estate(state, key.0).is_held(item)
 }
 
 fn takes_held(estate: Estate, wanted: Set<EntryPath>, sent: Str) -> Bool {
