@@ -1,16 +1,11 @@
 # Notes
 
 ## Open questions
-- **May the records team cut an item's retention short?** Taken as yes. They can correct a retained
-  item to a shorter period or earlier dates and then erase it, and the old values aren't kept. That
-  could be left to counsel.
-- **Should a hold reach further than the name or id that it gives?** Taken as no. "Jane Doe" misses
-  "Jane A. Doe", "Müller" misses "Mueller", and "山田 花子" misses "山田花子", until those are recorded as
-  her names. A hold on the id of someone who came back misses what she owns under her old one.
-- **Should a mistake be reversible?** Taken as no. A name that's added to the wrong person shows her
-  items to that name's reviewers for good. An only copy that turns out damaged can't be withdrawn.
-- **Should an admin's token end with its holder's departure?** Taken as no, since it's nobody's key.
-  Until it's taken out of `ADMIN_TOKENS`, she can still issue keys in other people's names.
+- **Should a copy still count once an earlier build has erased another item at its location?** Taken
+  as yes, since the erasing of containers is unchanged. But the eraser has probably wiped it, and then
+  erasing its container destroys the last of its item, even a held one. README.md says how to find these.
+- **What should happen to what the eraser keeps after a refused retry?** Taken as nothing: it's shown as
+  erased, reviewers can't get it, and no list names it once the hold is released.
 
 ## Rules that must always hold
 1. Nothing is cleared for erasure while any hold covers it, even one under a former name.
@@ -39,8 +34,13 @@
 - A hold doesn't undo an erasure that's recorded, and can only stop its retry. The hold's list of
   items shows what was erased before it came, and when.
 - A departure takes effect as it's recorded, and is final. Someone who comes back gets a new id.
-- An admin's token is nobody's key, so take it out of `ADMIN_TOKENS` when its holder leaves.
-- Names are never removed. They match whatever their case, accents, punctuation and word order, but
+- An admin's token is nobody's key, so it's taken out of `ADMIN_TOKENS` by hand when its holder leaves.
+  Until then she can still issue keys.
+- A hold reaches only the name or the id that it gives. "Müller" misses "Mueller", and "山田 花子" misses
+  "山田花子", until those are recorded as her names. A hold on the id of someone who came back misses
+  what she owns under her old one.
+- Names are never removed, even one that was added to the wrong person.
+- Names match whatever their case, accents, punctuation and word order, but
   "Jane A. Doe" isn't "Jane Doe". Each mark is read as nothing or as a space, so "J.R. Ewing" is both
   "JR Ewing" and "J R Ewing", though those two aren't each other. If a name has over eight marks inside
   its words, they're all read the same way. A hold's `matched_people` shows whom it has found.
@@ -56,9 +56,11 @@
 - An entry can't be removed, and stays on record once it's erased. Listing an item again corrects it,
   but a held item can only gain matters and days, and keeps its digest, as does one with a copy.
   Its retention period can be corrected even while it's held.
+- Records may correct an unheld item's retention period or dates, even if that clears it, and the old
+  values aren't kept.
 - A confirmed copy also lets a container go ahead of an item that is only retained.
 - An item has one copy, which has to be outside the inventory. It can be withdrawn while the original
-  exists, and only moved after that. A withdrawn copy is no longer tracked.
+  exists, and only moved after that, even if it's damaged. A withdrawn copy is no longer tracked.
 - A batch of copies is taken in order, so it can use a location that it has already freed, and its
   first refused copy gives the answer. A copy's other refusals come before `location_in_use`.
 - A batch is saved whole or not at all. An erasure that's sent again is refused, unless it repeats an

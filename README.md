@@ -111,6 +111,10 @@ Copies that were recorded before this rule stay as they are, and may share a loc
 such item would destroy the others' copy too, so it's refused, though the item is still listed as
 `cleared`. Moving or withdrawing either copy lifts that.
 
+An earlier build didn't refuse it, so a copy that's still on record may already be wiped. **Before the
+eraser runs on older data, look for an `erased` item and an unerased one with the same `copy.location`,**
+and withdraw the second's copy unless it's really there.
+
 ## Erasing
 
 A batch is recorded whole or not at all. It gets the first of these refusals that applies to any of its
