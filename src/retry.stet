@@ -97,8 +97,8 @@ fn takes_held(estate: Estate, wanted: Set<EntryPath>, sent: Str) -> Bool {
 
     path = row.key().1
     if row.value() is :item(item)
-        and estate.is_held(item)
         and estate.copy_of(path) is none
+        and estate.is_held(item)
         and not is_erased_apart(estate.state, estate.owner, sent, path) {
       return true
     }
@@ -114,8 +114,6 @@ fn is_erased_apart(state: State, owner: Str, container: Str, path: Str) -> Bool 
   var around = path
   while around != container {
     invariant around == container or around.starts_with(container + "/")
-    invariant went_apart(state, owner, container, path)
-      == went_apart(state, owner, container, around)
 
     if state.erasures.has((owner, around)) { return true }
     around = paths.parent(around) else panic("it's inside the container")

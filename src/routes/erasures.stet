@@ -60,8 +60,7 @@ fn locations_by_path(copies: [NamedCopy], wanted: Set<EntryPath>) -> Map<Text, T
 }
 
 // The eraser calls this just before it erases, and goes ahead only if it succeeds. A hold may have
-// come since an earlier try, so one without its idempotency key is refused, and one with it
-// checked.
+// come since an earlier try. So a repeat is refused, or checked again if it has the same key.
 fn record(by: Records, request: Request, id: Str, batch: Batch) -> Response {
   wanted = Set.of(batch.paths)
   locations = locations_by_path(batch.copies, wanted)
@@ -94,6 +93,7 @@ fn erase(
     }
   }
 
+  // No erasure takes another item's copy.
   claim every key: (Text, Text) {
     if state.erasures.row(key) != (old state).erasures.row(key) {
       every other: (Text, Text) { not (old state).shares_copy(key.0, key.1, other) }
