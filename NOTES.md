@@ -1,11 +1,9 @@
 # Notes
 
 ## Open questions
-- **Should a copy still count once an earlier build has erased another item at its location?** Taken
-  as yes, since the erasing of containers is unchanged. But the eraser has probably wiped it, and then
-  erasing its container destroys the last of its item, even a held one. README.md says how to find these.
-- **What should happen to what the eraser keeps after a refused retry?** Taken as nothing: it's shown as
-  erased, reviewers can't get it, and no list names it once the hold is released.
+- **What should a refused retry get if its `retry_refused` can't be saved?** Taken as a 5xx, as for a
+  reviewer. A 409 would have the eraser keep something that counsel couldn't find. It gets the 409 once
+  the store can save again, if it goes on retrying in the day that its key lasts.
 
 ## Rules that must always hold
 1. Nothing is cleared for erasure while any hold covers it, even one under a former name.
@@ -23,6 +21,10 @@
 10. An item's erasure is recorded only if the request named where its copy is, if it has one.
 11. The eraser is never told to go ahead, at first or on a retry, where that would destroy the last
     of an item that's now held.
+12. No change of a kind that the history records is saved, and no reviewer is given one item, unless
+    its event is on record. No event tells of something that didn't happen.
+13. An event is never changed or removed, even once its item is erased. Events are numbered from 1,
+    across the firm, without gaps.
 
 ## Other rules
 - The service neither holds nor erases the files. It keeps the inventory and decides. The firm's
@@ -56,17 +58,25 @@
 - An entry can't be removed, and stays on record once it's erased. Listing an item again corrects it,
   but a held item can only gain matters and days, and keeps its digest, as does one with a copy.
   Its retention period can be corrected even while it's held.
-- Records may correct an unheld item's retention period or dates, even if that clears it, and the old
-  values aren't kept.
+- Records may correct an unheld item's retention period or dates, even if that clears it. The history
+  keeps the old values.
 - A confirmed copy also lets a container go ahead of an item that is only retained.
 - An item has one copy, which has to be outside the inventory. It can be withdrawn while the original
-  exists, and only moved after that, even if it's damaged. A withdrawn copy is no longer tracked.
+  exists, and only moved after that, even if it's damaged. A withdrawn copy is left only in the history.
+- A copy still counts after an earlier build has erased another item at its location, though the eraser
+  has probably wiped it. So its container may go, even if it's held. README.md says how to find these.
 - A batch of copies is taken in order, so it can use a location that it has already freed, and its
   first refused copy gives the answer. A copy's other refusals come before `location_in_use`.
 - A batch is saved whole or not at all. An erasure that's sent again is refused, unless it repeats an
   idempotency key within a day.
 - A container's retry doesn't answer for an item that it left with a copy, even once that item has been
   erased by its own path. That later erasure's retry does.
+- What the eraser keeps after a refused retry is shown as erased. Reviewers can't get it, and no list
+  names it once the hold is released. Counsel finds it by the history's `retry_refused`.
+- A name is known only if it's spelled exactly as recorded, so "JANE DOE" leaves `name_added` for Jane
+  Doe. Making a known name the current one leaves no event.
+- Setting a period to what it already is renews its `set` stamp, though it leaves no event.
+- A grant leaves `grant_revoked` only when counsel revokes it, even if it had already ended in another way.
 - A grant also ends when its reviewer leaves, or when the key that gave it is revoked or its holder
   leaves. Reviewers aren't shown an item's matters or its other holds.
 - Quotas: 100,000 entries in a top-level container, paths of 32 parts and 1,024 bytes, 1,000 entries
