@@ -33,6 +33,7 @@ const allowed: List<(Text, Text)> = [
   ("POST /grants", "counsel"),
   ("GET /grants", "counsel"),
   ("DELETE /grants/x", "counsel"),
+  ("GET /history", "counsel"),
   ("GET /reviews", "reviewer"),
   ("GET /reviews/x/items", "reviewer"),
   ("GET /reviews/x/item", "reviewer"),

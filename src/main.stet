@@ -18,6 +18,7 @@ import ./routes/erasures
 import ./routes/grants
 import ./routes/reviews
 import ./routes/progress
+import ./routes/history
 import ./state { database }
 
 fn add_routes(edit router: http.Router<Text>) {
@@ -31,6 +32,7 @@ fn add_routes(edit router: http.Router<Text>) {
   grants.add_routes(edit router)
   reviews.add_routes(edit router)
   progress.add_routes(edit router)
+  history.add_routes(edit router)
   router.health("/healthz", () => true)
 }
 

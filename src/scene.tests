@@ -199,3 +199,37 @@ pub fn Firm.grant(self, hold: Str, reviewer: Str, until: Str = "2027-03-02T09:00
   body = json.object().put("hold", hold).put("reviewer", reviewer).put("expires_at", until)
   @counsel.post("/grants", body.finish())
 }
+
+// Returns all the events that this query gives, reading `limit` of them at a time.
+pub fn Firm.history(self, query: Str = "", limit: Int = 1_000) -> List<json.Doc> {
+  var events = List<json.Doc>(), cursor = ""
+  loop {
+    page = @counsel.get("/history?{query}&limit={limit}&cursor={cursor}")
+    size = page.int_at("results.size")
+    expect size <= limit
+    for result in json.parse(page.body).at("results").items() {
+      events.push(json.parse(result.json()))
+    }
+
+    if page.json_at("next") == "null" { return events }
+    cursor = page.text_at("next")
+  }
+}
+
+// Returns every field of an event but its number and its stamp, as in "departed person=jane".
+pub fn act_of(event: json.Doc) -> Text {
+  var act = Text(event.at("kind").text())
+  for json.Member { name, value } in event.root().entries() {
+    if name is "seq" | "at" | "by" | "by_person" | "kind" { continue }
+    act.add(" {name}={value.as_text() else value.json()}")
+  }
+
+  act
+}
+
+// Returns the events that these steps leave.
+pub fn Firm.events_of(self, steps: fn()) -> List<Text> {
+  earlier = @history().size
+  steps()
+  @history()[earlier..].map(act_of)
+}

@@ -6,6 +6,7 @@ import server/store
 import ./clearance { Estate }
 import ./entry { ConfirmedCopy, Entry }
 import ./erasable { is_tree, loses_nothing }
+import ./event { Act, Event }
 import ./grant { Grant }
 import ./hold { Custodian, Hold }
 import ./key { Key }
@@ -100,6 +101,8 @@ pub type State {
 
   // Erasing a container makes one row here, which stands for all that was in it.
   pub erasures: store.Table<(Text, Text), Stamp> = store.Table(),
+
+  pub history: store.Table<Int, Event> = store.Table(),  // by `seq`
 }
 
 pub State is store.Tables
@@ -116,6 +119,13 @@ pub fn State.hold(self, id: Str) -> Hold {
 
 pub fn State.entry(self, owner: Str, path: Str) -> Entry {
   @entries.get((owner, path)) else fail error.not_found("that isn't in the inventory")
+}
+
+// Adds an event to the history. Call it in the change that does what the event tells of.
+pub fn State.record(edit self, stamp: Stamp, take act: Act) {
+  // This isn't `live_key`, since its holder may just have recorded her own departure.
+  by_person = @keys.get(stamp.by)?.person
+  @history.insert(@history.size() + 1, Event { stamp, by_person, act })
 }
 
 // Returns a walk over everything in a container, at any depth.
@@ -286,7 +296,18 @@ pub State is saved_state.Stored {
 
   fn rules(before: State, after: State, edit tx: Tx) {
     // A new table won't compile until it's listed here.
-    State { people, keys, holds, periods, grants, entries, completions, copies, erasures } = after
+    State {
+      people,
+      keys,
+      holds,
+      periods,
+      grants,
+      entries,
+      completions,
+      copies,
+      erasures,
+      history,
+    } = after
 
     people_stay = people.all_changes(before.people, (_, old_row, new_row) => {
       was = old_row else return true
@@ -419,6 +440,15 @@ pub State is saved_state.Stored {
     kept_only_cleared =
       tx.keeps_rule("only what is cleared is erased, and that record stays", only_cleared)
     proved require kept_only_cleared
+
+    (first_new, last_new) = (before.history.size() + 1, history.size())
+    history_grows = history.all_changes(before.history, (seq, old_row, _) => {
+      old_row is none and first_new <= seq <= last_new
+    })
+
+    kept_history_grows =
+      tx.keeps_rule("an event is never changed or removed, and leaves no gap", history_grows)
+    proved require kept_history_grows
 
     // These are only proved, and never run. The `if` leaves out the tests that break a rule.
     if not tx.skips_proof {

@@ -1,6 +1,7 @@
 // These tests break each rule in `State.rules` on purpose. The routes never do, so nothing else
 // would notice if a rule were weakened or removed.
 import ./entry { Item, Sha256 }
+import ./event { Departure }
 import ./hold { Scope }
 
 const earlier = Stamp { at: Moment.epoch(), by: "key" }
@@ -9,6 +10,8 @@ fn item(matters: List<Text>, sha256: Sha256 = "0".repeat(64)) -> Entry {
   day = time.Date.of(1960, 1, 1) else panic("that's a date")
   :item(Item { first_date: day, last_date: day, matters, retention: "none", sha256 })
 }
+
+fn departure(person: Str) -> Act { :departed(Departure { person }) }
 
 // Jane has left "pc/held", which a hold on her former name covers, and "pc/free". Her phone is
 // erased, and only a copy is left of "phone/held". "pc/copied" and "pc/gone" have copies,
@@ -41,6 +44,7 @@ fn example() -> State {
   state.erasures.put(("jane", "pc/gone"), earlier)
   state.copies.put(("jane", "phone/held"), ConfirmedCopy { location: "vault", confirmed: earlier })
   state.erasures.put(("jane", "phone"), earlier)
+  state.record(earlier, departure("jane"))
   state
 }
 
@@ -165,4 +169,11 @@ test "only what is cleared is erased, and that record stays" {
   path = each("pc", "pc/held", "phone/held", "unlisted")
   expect not is_allowed(state => state.erasures.put(("jane", path), earlier))
   expect not is_allowed(state => state.erasures.remove(("jane", "phone")))
+}
+
+test "an event is never changed or removed, and leaves no gap" {
+  later = Event { stamp: earlier, by_person: none, act: departure("bob") }
+  expect is_allowed(state => state.history.put(2, later))
+  expect not is_allowed(state => state.history.put(each(0, 1, 3), later))
+  expect not is_allowed(state => state.history.remove(1))
 }

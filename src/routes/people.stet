@@ -5,6 +5,7 @@ import server/http { Created, Reply, Request, Response }
 import server/verbs { Verbs }
 import /src/access { Gatekeeper, Office, Registrar }
 import /src/bare_request
+import /src/event { AddedName, Departure }
 import /src/paging { Page, Wanted }
 import /src/person { Name, Names, Person, PersonId }
 import /src/stamp { Stamp }
@@ -54,7 +55,11 @@ fn add_name(by: Registrar, request: Request, id: Str, new: NewName) -> Response 
   database.write(request, by.caller, (state, tx) => {
     tx.allow_when_full()
     var person = state.person(id)
-    person.add_name(new.name)
+    if not person.names.has(new.name) {
+      person.add_name(new.name)
+      state.record(stamp.of(tx), :name_added(AddedName { person: id, name: new.name }))
+    }
+
     if new.current { person.name = new.name }
     state.people.put(id, person)
     http.json_of(200, view(id, person))
@@ -67,7 +72,11 @@ fn depart(by: Registrar, request: Request, id: Str, body: http.Body) -> Response
   database.write(request, by.caller, (state, tx) => {
     tx.allow_when_full()
     var person = state.person(id)
-    if person.departed is none { person.departed = stamp.of(tx) }
+    if person.departed is none {
+      person.departed = stamp.of(tx)
+      state.record(stamp.of(tx), :departed(Departure { person: id }))
+    }
+
     state.people.put(id, person)
     http.json_of(200, view(id, person))
   })

@@ -1,0 +1,26 @@
+// What the history records. An event is shown as it's saved, so these are also the API's names.
+import format
+import json { Json }
+import ./stamp { Stamp }
+
+pub type Act = departed(Departure) | name_added(AddedName)
+
+pub Act is Json { tag = :member("kind") }
+
+pub data Departure { person: Text }
+pub data AddedName { person: Text, name: Text }
+
+// `by_person` is the holder of the key that did it, and none for an admin.
+pub data Event { stamp: Stamp, by_person: Text?, act: Act }
+
+pub data EventView is Json {
+  seq: Int,
+  at: Moment,
+  by: Text,
+  by_person: Text?,
+  act: format.Flat<Act>,
+}
+
+pub fn Event.view(self, seq: Int) -> EventView {
+  EventView { seq, at: @stamp.at, by: @stamp.by, by_person: @by_person, act: format.Flat(@act) }
+}
