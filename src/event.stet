@@ -1,14 +1,25 @@
 // What the history records. An event is shown as it's saved, so these are also the API's names.
 import format
 import json { Json }
+import ./retention { Terms }
 import ./stamp { Stamp }
 
-pub type Act = departed(Departure) | name_added(AddedName)
+pub type Act =
+  | departed(Departure)
+  | name_added(AddedName)
+  | period_set(PeriodChange)
+  | hold_placed(OfHold)
+  | hold_released(OfHold)
+  | grant_given(OfGrant)
+  | grant_revoked(OfGrant)
 
 pub Act is Json { tag = :member("kind") }
 
 pub data Departure { person: Text }
 pub data AddedName { person: Text, name: Text }
+pub data PeriodChange { period: Text, before: Terms?, after: Terms }
+pub data OfHold { hold: Text }
+pub data OfGrant { hold: Text, grant: Text, reviewer: Text }
 
 // `by_person` is the holder of the key that did it, and none for an admin.
 pub data Event { stamp: Stamp, by_person: Text?, act: Act }

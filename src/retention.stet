@@ -11,6 +11,11 @@ pub type Start = last_date | departure
 
 pub data Period { months: Months, counted_from: Start, set: Stamp }
 
+// What a period says, whoever set it and when.
+pub data Terms { months: Months, counted_from: Start }
+
+pub fn Period.terms(self) -> Terms { Terms { months: @months, counted_from: @counted_from } }
+
 pub spec fn Period.is_over(self, last_date: Date, departed_on: Date, today: Date) -> Bool {
   start = if @counted_from is :departure { departed_on } else { last_date }
   start.plus_months(@months) is some(last_day) and last_day < today

@@ -127,6 +127,11 @@ pub fn Firm.status(self, path: Str, owner: Str = "jane") -> Text {
   @entry(path, owner).text_at("status")
 }
 
+pub fn Firm.set_period(self, name: Str, months: Int, counted_from: Str = "last_date") {
+  body = json.object().put("months", months).put("counted_from", counted_from).finish()
+  expect @counsel.put("/retention-periods/{name}", body).status() == 200
+}
+
 // Places a hold with these JSON members, and returns its id.
 pub fn Firm.hold(self, scope: Str) -> Text {
   @counsel.post("/holds", "\{\"reason\":\"a court order\",{scope}}").text_at("id")

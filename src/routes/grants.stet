@@ -4,6 +4,7 @@ import json { Json }
 import server/http { Created, Reply, Request, Response }
 import server/verbs { Verbs }
 import /src/access { Counsel }
+import /src/event { OfGrant }
 import /src/grant { Grant }
 import /src/paging { Page, Wanted }
 import /src/person { PersonId }
@@ -39,6 +40,10 @@ fn view(state: State, id: Str, given: Grant, now: Moment) -> GrantView {
   }
 }
 
+fn of_grant(id: Str, given: Grant) -> OfGrant {
+  OfGrant { hold: given.hold, grant: id, reviewer: given.reviewer }
+}
+
 data NewGrant is Json { hold: Text, reviewer: PersonId, expires_at: Moment }
 
 fn give(by: Counsel, request: Request, new: NewGrant) -> Response {
@@ -61,6 +66,7 @@ fn give(by: Counsel, request: Request, new: NewGrant) -> Response {
     }
 
     state.grants.insert(id, given)
+    state.record(given.granted, :grant_given(of_grant(id, given)))
     Created(view(state, id, given, tx.now)).respond()
   })
 }
@@ -79,7 +85,11 @@ fn revoke(by: Counsel, request: Request, id: Str) -> Response {
   database.write(request, by.caller, (state, tx) => {
     tx.allow_when_full()
     var given = error.found(state.grants.get(id))
-    if given.revoked is none { given.revoked = stamp.of(tx) }
+    if given.revoked is none {
+      given.revoked = stamp.of(tx)
+      state.record(stamp.of(tx), :grant_revoked(of_grant(id, given)))
+    }
+
     state.grants.put(id, given)
     http.empty(204)
   })

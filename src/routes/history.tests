@@ -43,3 +43,46 @@ test "an event has its change's stamp, and names the key's holder even as she le
     expect (first.at("seq").int(), second.at("seq").int()) == (earlier + 1, earlier + 2)
   })
 }
+
+test "a period leaves an event when its months or its start change" {
+  with_server(() => {
+    firm = Firm()
+    events = firm.events_of(() => {
+      for months in [1, 1, 2] { firm.set_period("p", months) }
+      firm.set_period("p", 2, "departure")
+    })
+
+    one = `{"months":1,"counted_from":"last_date"}`
+    two = `{"months":2,"counted_from":"last_date"}`
+    from_departure = `{"months":2,"counted_from":"departure"}`
+    expect events == [
+      "period_set period=p after={one}",
+      "period_set period=p before={one} after={two}",
+      "period_set period=p before={two} after={from_departure}",
+    ]
+  })
+}
+
+test "a hold and a grant each leave one event as they begin, and one as they're ended" {
+  with_server(() => {
+    firm = Firm()
+    add_person("vic", "Vic")
+    var hold = "", grant = ""
+    events = firm.events_of(() => {
+      hold = firm.hold(`"matter":"acme"`)
+      grant = firm.grant(hold, "vic").text_at("id")
+      for _ in 0..2 { expect firm.release(hold).status() == 200 }
+      expect firm.grant(hold, "vic").status() == 409
+      for _ in 0..2 {
+        expect firm.counsel.delete("/grants/{grant}").status() == 204
+      }
+    })
+
+    expect events == [
+      "hold_placed hold={hold}",
+      "grant_given hold={hold} grant={grant} reviewer=vic",
+      "hold_released hold={hold}",
+      "grant_revoked hold={hold} grant={grant} reviewer=vic",
+    ]
+  })
+}

@@ -7,6 +7,7 @@ import server/verbs { Verbs }
 import /src/access { Counsel, Office }
 import /src/bare_request
 import /src/entry_view { EntryView }
+import /src/event { OfHold }
 import /src/hold { Custodian, Hold, Scope }
 import /src/lists
 import /src/paging { Page, Wanted }
@@ -97,6 +98,7 @@ fn place(by: Counsel, request: Request, new: NewHold) -> Response {
     id = tx.new_id()
     hold = Hold { scope, reason: new.reason, placed: stamp.of(tx) }
     state.holds.insert(id, hold)
+    state.record(hold.placed, :hold_placed(OfHold { hold: id }))
     Created(view(state, id, hold)).respond()
   })
 }
@@ -126,7 +128,11 @@ fn release(by: Counsel, request: Request, id: Str, wanted: Wanted, body: http.Bo
   bare_request.check(request, body, ["limit", "cursor"])
   _ = database.write(request, by.caller, (state, tx) => {
     var hold = state.hold(id)
-    if hold.released is none { hold.released = stamp.of(tx) }
+    if hold.released is none {
+      hold.released = stamp.of(tx)
+      state.record(stamp.of(tx), :hold_released(OfHold { hold: id }))
+    }
+
     state.holds.put(id, hold)
     http.empty(204)
   })

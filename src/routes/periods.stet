@@ -3,6 +3,7 @@ import json { Json }
 import server/http { Request, Response }
 import server/verbs { Verbs }
 import /src/access { Counsel, Office }
+import /src/event { PeriodChange }
 import /src/paging { Page, Wanted }
 import /src/retention { Months, Period, PeriodName, Start }
 import /src/stamp { Stamp }
@@ -25,6 +26,11 @@ data NewPeriod is Json { months: Months, counted_from: Start }
 fn set(by: Counsel, request: Request, name: PeriodName, new: NewPeriod) -> Response {
   database.write(request, by.caller, (state, tx) => {
     period = Period { months: new.months, counted_from: new.counted_from, set: stamp.of(tx) }
+    (before, after) = (state.periods.get(name)?.terms(), period.terms())
+    if before != after {
+      state.record(period.set, :period_set(PeriodChange { period: name, before, after }))
+    }
+
     state.periods.put(name, period)
     http.json_of(200, view(name, period))
   })
