@@ -26,6 +26,9 @@ pub data Item {
   sha256: Sha256,
 } where first_date <= last_date
 
+// The history saves whole items, and shows them to counsel. So an upgrade here reaches its events.
+pub Item is Json
+
 pub Item is store.Row {
   version = 3
   fn upgrade(take old: ItemV2) -> Item {

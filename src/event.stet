@@ -1,6 +1,7 @@
 // What the history records. An event is shown as it's saved, so these are also the API's names.
 import format
 import json { Json }
+import ./entry { Item }
 import ./retention { Terms }
 import ./stamp { Stamp }
 
@@ -12,6 +13,9 @@ pub type Act =
   | hold_released(OfHold)
   | grant_given(OfGrant)
   | grant_revoked(OfGrant)
+  | listed(ItemChange)
+  | corrected(ItemChange)
+  | completed(AtPath)
 
 pub Act is Json { tag = :member("kind") }
 
@@ -20,6 +24,8 @@ pub data AddedName { person: Text, name: Text }
 pub data PeriodChange { period: Text, before: Terms?, after: Terms }
 pub data OfHold { hold: Text }
 pub data OfGrant { hold: Text, grant: Text, reviewer: Text }
+pub data ItemChange { person: Text, path: Text, before: Item?, after: Item }
+pub data AtPath { person: Text, path: Text }
 
 // `by_person` is the holder of the key that did it, and none for an admin.
 pub data Event { stamp: Stamp, by_person: Text?, act: Act }

@@ -3,6 +3,7 @@ import error
 import ./clearance { Estate }
 import ./entry { Entry, Item }
 import ./erasable { is_tree, is_unheld }
+import ./event { AtPath, ItemChange }
 import ./paths
 import ./stamp { Stamp }
 import ./state { State }
@@ -38,7 +39,7 @@ spec fn adds_openly(before: State, after: State) -> Bool {
 }
 
 // Lists these paths' entries in order. A refusal names its path.
-pub fn add_all(edit state: State, owner: Str, entries: [(Text, Entry)]) {
+pub fn add_all(edit state: State, owner: Str, entries: [(Text, Entry)], stamp: Stamp) {
   claim keeps_entries(old state, state)
   claim adds_openly(old state, state)
   claim if is_tree(old state) { is_tree(state) }
@@ -48,13 +49,13 @@ pub fn add_all(edit state: State, owner: Str, entries: [(Text, Entry)]) {
     invariant adds_openly(old state, state)
     invariant if is_tree(old state) { is_tree(state) }
 
-    add(edit state, owner, path, entry) catch e { fail error.with_field(e, path) }
+    add(edit state, owner, path, entry, stamp) catch e { fail error.with_field(e, path) }
   }
 }
 
 // Adds an entry to the inventory, or corrects an item. Listing the same thing again changes
 // nothing.
-fn add(edit state: State, owner: Str, path: Str, entry: Entry) {
+fn add(edit state: State, owner: Str, path: Str, entry: Entry, stamp: Stamp) {
   if entry is :item(item) and not state.periods.has(item.retention) {
     fail error.conflict("there is no such retention period", code: "unknown_period")
   }
@@ -62,7 +63,7 @@ fn add(edit state: State, owner: Str, path: Str, entry: Entry) {
   if state.entries.get((owner, path)) is some(listed) {
     if listed == entry { return }
     if (listed, entry) is (:item(was), :item(now)) {
-      return correct(edit state, owner, path, was, now)
+      return correct(edit state, owner, path, was, now, stamp)
     }
 
     fail error.conflict("something else is listed there", code: "taken")
@@ -87,9 +88,12 @@ fn add(edit state: State, owner: Str, path: Str, entry: Entry) {
 
   state.entries.insert((owner, path), entry)
   state.completions.remove((owner, top))  // Whoever called it complete didn't know of this.
+  if entry is :item(item) {
+    state.record(stamp, :listed(ItemChange { person: owner, path, before: none, after: item }))
+  }
 }
 
-fn correct(edit state: State, owner: Str, path: Str, was: Item, now: Item) {
+fn correct(edit state: State, owner: Str, path: Str, was: Item, now: Item, stamp: Stamp) {
   if state.is_erased(owner, path) { fail error.conflict("it's erased", code: "erased") }
   if now.sha256 != was.sha256 and state.copies.has((owner, path)) {
     fail error.conflict("its copy has the old digest", code: "wrong_digest")
@@ -100,6 +104,7 @@ fn correct(edit state: State, owner: Str, path: Str, was: Item, now: Item) {
   }
 
   state.entries.put((owner, path), :item(now))
+  state.record(stamp, :corrected(ItemChange { person: owner, path, before: was, after: now }))
 }
 
 // Records that everything in a top-level container has been listed. Until then, it might only look
@@ -113,5 +118,7 @@ pub fn complete(edit state: State, owner: Str, top: Str, entries: Int, stamp: St
     fail error.conflict("the inventory has {listed} entries in it", code: "wrong_count")
   }
 
-  state.completions.put((owner, top), stamp)
+  if state.completions.has((owner, top)) { return }
+  state.completions.insert((owner, top), stamp)
+  state.record(stamp, :completed(AtPath { person: owner, path: top }))
 }

@@ -1,6 +1,6 @@
 import json
 import server/scenarios
-import /src/scene { Firm, add_person, admin, hire, leave, with_server }
+import /src/scene { Firm, digest, item, add_person, admin, hire, leave, with_server }
 
 with scenarios
 
@@ -84,5 +84,45 @@ test "a hold and a grant each leave one event as they begin, and one as they're 
       "hold_released hold={hold}",
       "grant_revoked hold={hold} grant={grant} reviewer=vic",
     ]
+  })
+}
+
+// How an event shows what `scene.item` lists by default.
+fn facts(matters: Str, retention: Str = "none") -> Text {
+  dates = `"first_date":"2020-06-01","last_date":"2020-06-30"`
+  "\{{dates},\"matters\":{matters},\"retention\":\"{retention}\",\"sha256\":\"{digest}\"}"
+}
+
+test "a batch leaves an event for each new or changed item, in the order of their paths" {
+  with_server(() => {
+    firm = Firm()
+    events = firm.events_of(() => {
+      _ = firm.list([("pc", "device")], [item("pc/c"), item("pc/b", ["ACME"])])
+      _ = firm.list([], [item("pc/c", [], "seven-years"), item("pc/b", ["Acme"]), item("pc/a")])
+      expect firm.list([], [item("pc/d"), item("pc/e", [], "unknown")]).status() == 409
+    })
+
+    expect events == [
+      "listed person=jane path=pc/b after={facts(`["acme"]`)}",
+      "listed person=jane path=pc/c after={facts("[]")}",
+      "listed person=jane path=pc/a after={facts("[]")}",
+      "corrected person=jane path=pc/c before={facts("[]")} after={facts("[]", "seven-years")}",
+    ]
+  })
+}
+
+test "calling a listing complete leaves an event, unless it's still complete" {
+  with_server(() => {
+    firm = Firm()
+    firm.leave_behind([item("pc/a")])
+    _ = firm.list([], [item("pc/a", ["acme"])])
+    expect firm.events_of(() => { expect firm.complete("pc", 1).status() == 204 }).is_empty()
+
+    events = firm.events_of(() => {
+      _ = firm.list([("pc/x", "folder")], [])
+      expect [1, 2, 2].map(entries => firm.complete("pc", entries).status()) == [409, 204, 204]
+    })
+
+    expect events == ["completed person=jane path=pc"]
   })
 }

@@ -69,9 +69,9 @@ fn add(by: Records, request: Request, id: Str, batch: Batch) -> Response {
     Set.of(entries.map(entry => entry.0)).size == entries.size,
     "a path is in the batch twice",
   )
-  database.write(request, by.caller, (state, _) => {
+  database.write(request, by.caller, (state, tx) => {
     _ = state.person(id)
-    listing.add_all(edit state, id, entries)
+    listing.add_all(edit state, id, entries, stamp.of(tx))
     http.empty(204)
   })
 }
