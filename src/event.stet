@@ -16,6 +16,10 @@ pub type Act =
   | listed(ItemChange)
   | corrected(ItemChange)
   | completed(AtPath)
+  | copy_confirmed(CopyChange)
+  | copy_moved(CopyChange)
+  | copy_withdrawn(CopyChange)
+  | erased(Erasure)
 
 pub Act is Json { tag = :member("kind") }
 
@@ -26,6 +30,8 @@ pub data OfHold { hold: Text }
 pub data OfGrant { hold: Text, grant: Text, reviewer: Text }
 pub data ItemChange { person: Text, path: Text, before: Item?, after: Item }
 pub data AtPath { person: Text, path: Text }
+pub data CopyChange { person: Text, path: Text, before: Text?, after: Text? }
+pub data Erasure { person: Text, path: Text, location: Text? }
 
 // `by_person` is the holder of the key that did it, and none for an admin.
 pub data Event { stamp: Stamp, by_person: Text?, act: Act }

@@ -5,6 +5,7 @@ import server/http { Request, Response }
 import server/verbs { Verbs }
 import /src/access { Records }
 import /src/entry { ConfirmedCopy, Item, Location, Sha256 }
+import /src/event { CopyChange }
 import /src/paths { EntryPath }
 import /src/stamp
 import /src/state { database, State }
@@ -67,6 +68,14 @@ fn add(edit state: State, owner: Str, new: NewCopy, confirmed: stamp.Stamp) {
   }
 
   state.copies.put((owner, new.path), ConfirmedCopy { location: new.location, confirmed })
+  change = CopyChange {
+    person: owner,
+    path: new.path,
+    before: known?.location,
+    after: new.location,
+  }
+
+  state.record(confirmed, if known is none { :copy_confirmed(change) } else { :copy_moved(change) })
 }
 
 data Withdrawal is Json { path: EntryPath }
@@ -80,7 +89,12 @@ fn withdraw(by: Records, request: Request, id: Str, lost: Withdrawal) -> Respons
       fail error.conflict("its original is erased", code: "erased")
     }
 
-    state.copies.remove((id, lost.path))
+    if state.copies.get((id, lost.path)) is some(known) {
+      state.copies.remove((id, lost.path))
+      change = CopyChange { person: id, path: lost.path, before: known.location, after: none }
+      state.record(stamp.of(tx), :copy_withdrawn(change))
+    }
+
     http.empty(204)
   })
 }

@@ -9,6 +9,7 @@ import /src/clearance { Estate }
 import /src/entry { Location }
 import /src/entry_view { EntryView }
 import /src/erasable { erases_only_cleared, is_tree, may_erase }
+import /src/event { Erasure }
 import /src/lists
 import /src/paging { Page, Wanted }
 import /src/paths { EntryPath }
@@ -154,7 +155,11 @@ fn erase(
   }
 
   prove every path in checked { is_named_right(state, owner, path, locations) }
-  for path in checked { state.erasures.insert((owner, path), erased) }
+  for path in checked.sorted() {
+    state.erasures.insert((owner, path), erased)
+    location = state.copies.get((owner, path))?.location
+    state.record(erased, :erased(Erasure { person: owner, path, location }))
+  }
 }
 
 spec fn is_named_right(state: State, owner: Str, path: Str, locations: Map<Text, Text>) -> Bool {

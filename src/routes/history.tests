@@ -1,6 +1,6 @@
 import json
 import server/scenarios
-import /src/scene { Firm, digest, item, add_person, admin, hire, leave, with_server }
+import /src/scene { Firm, copy_at, digest, item, add_person, admin, hire, leave, with_server }
 
 with scenarios
 
@@ -124,5 +124,50 @@ test "calling a listing complete leaves an event, unless it's still complete" {
     })
 
     expect events == ["completed person=jane path=pc"]
+  })
+}
+
+test "copies leave events in the order sent, even if a batch ends where it began" {
+  with_server(() => {
+    firm = Firm()
+    firm.leave_behind([item("pc/a"), item("pc/b")])
+    events = firm.events_of(() => {
+      _ = firm.confirm("jane", [copy_at("pc/b", "1"), copy_at("pc/a", "2"), copy_at("pc/b", "1")])
+      _ = firm.confirm("jane", [copy_at("pc/a", "3", "2"), copy_at("pc/a", "2", "3")])
+      refused = firm.confirm("jane", [copy_at("pc/a", "4", "2"), copy_at("pc/b", "4", "1")])
+      expect refused.status() == 409
+      for _ in 0..2 { expect firm.withdraw("jane", "pc/b").status() == 204 }
+    })
+
+    expect events == [
+      "copy_confirmed person=jane path=pc/b after=1",
+      "copy_confirmed person=jane path=pc/a after=2",
+      "copy_moved person=jane path=pc/a before=2 after=3",
+      "copy_moved person=jane path=pc/a before=3 after=2",
+      "copy_withdrawn person=jane path=pc/b before=1",
+    ]
+  })
+}
+
+test "an erasure leaves an event for each path in order, but none for an inner container" {
+  with_server(() => {
+    firm = Firm()
+    leave("jane")
+    _ = firm.list([("pc", "device"), ("pc/f", "folder")], [item("pc/a"), item("pc/f/x")])
+    _ = firm.complete("pc", 3)
+    _ = firm.confirm_copy("pc/a")
+    paths: List<Text> = ["pc/f/x", "pc/f", "pc/a", "pc", "pc/a"]
+    events = firm.events_of(() => {
+      expect firm.erase(paths).status() == 409
+      for _ in 0..2 {
+        expect firm.with_key("k").erase(paths, copies: [("pc/a", "vault:pc/a")]).status() == 204
+      }
+    })
+
+    expect events == [
+      "erased person=jane path=pc",
+      "erased person=jane path=pc/a location=vault:pc/a",
+      "erased person=jane path=pc/f/x",
+    ]
   })
 }
