@@ -20,6 +20,7 @@ pub type Act =
   | copy_moved(CopyChange)
   | copy_withdrawn(CopyChange)
   | erased(Erasure)
+  | retry_refused(AtPath)
 
 pub Act is Json { tag = :member("kind") }
 

@@ -3,7 +3,9 @@
 import error
 import ./clearance { Estate }
 import ./erasable { is_unheld }
+import ./event { AtPath }
 import ./paths { EntryPath }
+import ./stamp { Stamp }
 import ./state { State }
 
 // The erasure of `wanted` left nothing of the item at `path`, through its path `sent`. Later writes
@@ -52,7 +54,7 @@ spec fn spares_others(state: State, owner: Str, sent: Str) -> Bool {
 }
 
 // Fails unless the erasure of `wanted`, which was accepted earlier, may be carried out now.
-pub fn check(state: State, owner: Str, wanted: Set<EntryPath>) {
+fn check(state: State, owner: Str, wanted: Set<EntryPath>) {
   claim succeeds == every sent in wanted {
     spares_held(state, owner, wanted, sent) and spares_others(state, owner, sent)
   }
@@ -60,18 +62,35 @@ pub fn check(state: State, owner: Str, wanted: Set<EntryPath>) {
   estate = Estate(state, owner)
   for sent in wanted {
     if takes_held(estate, wanted, sent) {
-      refusal = error.conflict("a hold has come, so keep whatever isn't wiped yet", code: "held")
-      fail error.with_field(refusal, sent)
+      refused = error.conflict("a hold has come, so keep whatever isn't wiped yet", code: "held")
+      fail error.with_field(refused, sent)
     }
   }
 
   // An earlier build may have recorded an erasure whose copy shares its location.
   for sent in wanted {
     if state.items_sharing_copy(owner, sent).any(other => is_held_item(state, other)) {
-      refusal = error.conflict("a held item's copy is recorded there", code: "location_in_use")
-      fail error.with_field(refusal, sent)
+      refused = error.conflict("a held item's copy is recorded there", code: "location_in_use")
+      fail error.with_field(refused, sent)
     }
   }
+}
+
+pub fn refusal(state: State, owner: Str, wanted: Set<EntryPath>) -> error.Error? {
+  check(state, owner, wanted) catch refused { return refused }
+  none
+}
+
+// This returns the refusal, if there is one, since failing with it would undo its event.
+pub fn record_refusal(
+  edit state: State,
+  owner: Str,
+  wanted: Set<EntryPath>,
+  stamp: Stamp,
+) -> error.Error? {
+  refused = try refusal(state, owner, wanted)
+  state.record(stamp, :retry_refused(AtPath { person: owner, path: error.field_of(refused) }))
+  refused
 }
 
 fn is_held_item(state: State, key: (Text, Text)) -> Bool {

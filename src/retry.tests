@@ -42,6 +42,8 @@ test "a retry of an earlier build's erasure doesn't take a held item's copy with
   scope = Scope { custodian: :person("ann"), matter: none, from: none, through: none }
   state.holds.put("hold", Hold { scope, reason: "r", placed: earlier })
   expect answer_to_bob(state) == "409 location_in_use"
+  expect record_refusal(edit state, "bob", Set.of<EntryPath>(["pc/a"]), earlier) is not none
+  expect state.history.get(1)?.act == :retry_refused(AtPath { person: "bob", path: "pc/a" })
 
   if each(true, false) {
     state.copies.put(("ann", "pc/a"), ConfirmedCopy { location: "w", confirmed: earlier })

@@ -71,11 +71,16 @@ fn record(by: Records, request: Request, id: Str, batch: Batch) -> Response {
     http.empty(204)
   })
 
-  if response.is_repeat {
-    database.read(request, state => retry.check(state, id, wanted))
-  }
+  if not response.is_repeat { return response }
 
-  response
+  // A retry that may go ahead saves nothing, so no other writer has to wait for its check.
+  if database.read(request, state => retry.refusal(state, id, wanted)) is none { return response }
+  refusal = database.change(
+    by.caller,
+    (state, tx) => retry.record_refusal(edit state, id, wanted, stamp.of(tx)),
+  )
+
+  fail refusal else return response  // The hold may have been released meanwhile.
 }
 
 fn erase(
