@@ -21,6 +21,7 @@ pub type Act =
   | copy_withdrawn(CopyChange)
   | erased(Erasure)
   | retry_refused(AtPath)
+  | reviewed(Review)
 
 pub Act is Json { tag = :member("kind") }
 
@@ -33,6 +34,7 @@ pub data ItemChange { person: Text, path: Text, before: Item?, after: Item }
 pub data AtPath { person: Text, path: Text }
 pub data CopyChange { person: Text, path: Text, before: Text?, after: Text? }
 pub data Erasure { person: Text, path: Text, location: Text? }
+pub data Review { person: Text, path: Text, hold: Text, grant: Text }
 
 // `by_person` is the holder of the key that did it, and none for an admin.
 pub data Event { stamp: Stamp, by_person: Text?, act: Act }

@@ -3,9 +3,11 @@ import error
 import json { Json }
 import time { Date }
 import ./entry { Entry }
+import ./event { Review }
 import ./hold { Scope }
 import ./lists
 import ./paging { Page, Wanted }
+import ./stamp { Stamp }
 import ./state { State }
 
 // Shows that a grant is in force, and is the caller's.
@@ -114,7 +116,7 @@ pub fn items(
   }))
 }
 
-pub fn item_at(
+fn item_at(
   state: State,
   key_id: Str,
   grant_id: Str,
@@ -127,6 +129,34 @@ pub fn item_at(
   pass = error.found(pass_for(state, key_id, grant_id, now))
   entry = error.found(state.entries.get((owner, path)))
   error.found(pass.view(owner, path, entry))
+}
+
+// Returns none if she may see the item, but today's `reviewed` has yet to be recorded.
+pub fn item_if_recorded(
+  state: State,
+  grant_id: Str,
+  owner: Str,
+  path: Str,
+  asked: Stamp,
+) -> HeldItem? {
+  shown = item_at(state, asked.by, grant_id, asked.at, owner, path)
+  key = (grant_id, owner, path, time.date(asked.at))
+  if state.history.count_by(it => it.review, key) > 0 { shown } else { none }
+}
+
+// Returns an item that she may see, and records that, unless it's already on record for today.
+pub fn record_item(
+  edit state: State,
+  grant_id: Str,
+  owner: Str,
+  path: Str,
+  asked: Stamp,
+) -> HeldItem {
+  if item_if_recorded(state, grant_id, owner, path, asked) is some(shown) { return shown }
+  shown = item_at(state, asked.by, grant_id, asked.at, owner, path)
+  grant = state.grants.get(grant_id) else panic("her grant is stored")
+  state.record(asked, :reviewed(Review { person: owner, path, hold: grant.hold, grant: grant_id }))
+  shown
 }
 
 type Outcome = replied(HeldItem) | refused(error.Error)

@@ -1,6 +1,6 @@
 // The stored data, and the rules that every change to it has to pass.
 import error
-import time
+import time { Date }
 import server/saved_state { Tx }
 import server/store
 import ./clearance { Estate }
@@ -87,6 +87,18 @@ pub CopyIndexes is store.Indexes<(Text, Text), ConfirmedCopy> {
   fn add_keys(edit self, _item: (Text, Text), made: ConfirmedCopy) { @location.add(made.location) }
 }
 
+pub data EventIndexes {
+  review: store.Index<(Text, Text, Text, Date)>,  // a grant, an owner, a path and a day
+}
+
+pub EventIndexes is store.Indexes<Int, Event> {
+  fn add_keys(edit self, _seq: Int, event: Event) {
+    if event.act is :reviewed(seen) {
+      @review.add((seen.grant, seen.person, seen.path, time.date(event.stamp.at)))
+    }
+  }
+}
+
 pub type State {
   pub people: store.Table<Text, Person, store.InMemory, PersonIndexes> = store.Table(),
   pub keys: store.Table<Text, Key> = store.Table(),  // by the hash of the token
@@ -102,7 +114,8 @@ pub type State {
   // Erasing a container makes one row here, which stands for all that was in it.
   pub erasures: store.Table<(Text, Text), Stamp> = store.Table(),
 
-  pub history: store.Table<Int, Event> = store.Table(),  // by `seq`
+  // This is keyed by each event's `seq`.
+  pub history: store.Table<Int, Event, store.InMemory, EventIndexes> = store.Table(),
 }
 
 pub State is store.Tables

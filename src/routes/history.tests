@@ -1,6 +1,6 @@
 import json
 import tasks
-import server/scenarios { set_disk_fault }
+import server/scenarios { Reply, TestClient, move_clock, set_disk_fault }
 import /src/scene {
   act_of, is_conflict, Firm, copy_at, digest, item, add_person, admin, hire, leave, with_server,
 }
@@ -221,5 +221,87 @@ test "a retry that races a release is recorded as refused only if it was, and be
 
     kinds = firm.history()[earlier..].map(event => Text(event.at("kind").text())).join(" ")
     expect (status, kinds[..]) is (204, "hold_released") | (409, "retry_refused hold_released")
+  })
+}
+
+data Reviewing { firm: Firm, vic: TestClient, hold: Text, grant: Text }
+
+// Vic may review Jane's "pc/a" and "pc/b", but not her "pc/c".
+fn Reviewing.new() -> Reviewing {
+  (firm, vic) = (Firm(), hire("vic", "reviewer"))
+  firm.leave_behind([item("pc/a", ["acme"]), item("pc/b", ["acme"]), item("pc/c")])
+  hold = firm.hold(`"matter":"acme"`)
+  Reviewing {
+    firm,
+    vic,
+    hold,
+    grant: firm.grant(hold, "vic", "2999-01-01T00:00:00Z").text_at("id"),
+  }
+}
+
+fn Reviewing.url(self, path: Str) -> Text { "/reviews/{@grant}/item?person=jane&path={path}" }
+fn Reviewing.ask(self, path: Str) -> Reply { @vic.get(@url(path)) }
+
+fn Reviewing.event(self, path: Str) -> Text {
+  "reviewed person=jane path={path} hold={@hold} grant={@grant}"
+}
+
+test "a reviewer leaves one event for each grant, item and day, and none for a list or a 404" {
+  with_server(() => {
+    first = Reviewing()
+    second = Reviewing { ..first, grant: first.firm.grant(first.hold, "vic").text_at("id") }
+    events = first.firm.events_of(() => {
+      expect first.vic.get("/reviews/{first.grant}/items").status() == 200
+      expect ["pc/a", "pc/c", "pc/b", "pc/a"].map(path => first.ask(path).status())
+        == [200, 404, 200, 200]
+      expect second.ask("pc/a").status() == 200
+
+      // It's now just before midnight, and then just after.
+      for step in [14h + 58m, 2m] {
+        move_clock(step)
+        expect first.ask("pc/a").status() == 200
+      }
+    })
+
+    expect events
+      == [first.event("pc/a"), first.event("pc/b"), second.event("pc/a"), first.event("pc/a")]
+  })
+}
+
+test "asking for an item by HEAD, or with an idempotency key, is asking like any other" {
+  with_server(() => {
+    var review = Reviewing()
+    review.vic = review.vic.with_header("idempotency-key", "k")
+    events = review.firm.events_of(() => {
+      expect review.vic.call("HEAD", review.url("pc/a"), "").status() == 200
+      expect review.ask("pc/b").text_at("path") == "pc/b"
+    })
+
+    expect events == [review.event("pc/a"), review.event("pc/b")]
+    _ = review.firm.release(review.hold)
+    expect review.ask("pc/b").status() == 404
+  })
+}
+
+test "on a full disk, a reviewer gets only an item that's already on record for today" {
+  with_server(() => {
+    review = Reviewing()
+    expect review.ask("pc/a").status() == 200
+    set_disk_fault(:full)
+    refused = review.ask("pc/b")
+    expect refused.status() == 507 and not refused.contains(digest)
+    expect review.ask("pc/a").status() == 200 and review.ask("pc/c").status() == 404
+  })
+}
+
+test "whatever fails, an item that two requests ask for at once is on record once if either gets it" {
+  set_time_limit(120s)
+  with_server(() => {
+    review = Reviewing()
+    earlier = review.firm.history().size
+    replies = simulate(() => tasks.map_index(2, _ => review.ask("pc/a")))
+    events = review.firm.history()[earlier..].map(act_of)
+    is_given = replies.any(reply => reply.end is :status(200))
+    expect events == [review.event("pc/a")] or (events.is_empty() and not is_given)
   })
 }

@@ -6,11 +6,12 @@ import server/verbs { Verbs }
 import /src/access { Reviewer }
 import /src/paging { Page, Wanted }
 import /src/review { HeldItem }
+import /src/stamp { Stamp }
 import /src/state { database }
 
 pub fn add_routes(edit router: http.Router<Text>) {
   router.read("GET /reviews", list)
-  router.read("GET /reviews/:id/item", show_item)
+  router.write("GET HEAD /reviews/:id/item", show_item)
   router.with(paging.long_read, group => group.read("GET /reviews/:id/items", list_items))
 }
 
@@ -38,6 +39,13 @@ data At is http.Query { person: Text, path: Text }
 
 // The vault sends this with the reviewer's token, before it hands over an item's contents.
 fn show_item(by: Reviewer, request: Request, id: Str, at: At) -> HeldItem {
-  now = Clock.now()
-  database.read(request, state => review.item_at(state, by.caller.id, id, now, at.person, at.path))
+  asked = Stamp { at: Clock.now(), by: by.caller.id }
+  recorded =
+    database.read(request, state => review.item_if_recorded(state, id, at.person, at.path, asked))
+
+  // This isn't a `write`, whose stored reply an idempotency key could fetch after the grant ends.
+  recorded else database.change(
+    by.caller,
+    (state, tx) => review.record_item(edit state, id, at.person, at.path, stamp.of(tx)),
+  )
 }
