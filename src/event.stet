@@ -36,6 +36,33 @@ pub data CopyChange { person: Text, path: Text, before: Text?, after: Text? }
 pub data Erasure { person: Text, path: Text, location: Text? }
 pub data Review { person: Text, path: Text, hold: Text, grant: Text }
 
+// Returns the person whom it's about, and its path if it has one.
+pub fn Act.place(self) -> (Text, Text?)? {
+  match self {
+    :departed(Departure { person }) | :name_added(AddedName { person, .. }) => (person, none)
+    :listed(ItemChange { person, path, .. })
+      | :corrected(ItemChange { person, path, .. })
+      | :completed(AtPath { person, path })
+      | :copy_confirmed(CopyChange { person, path, .. })
+      | :copy_moved(CopyChange { person, path, .. })
+      | :copy_withdrawn(CopyChange { person, path, .. })
+      | :erased(Erasure { person, path, .. })
+      | :retry_refused(AtPath { person, path })
+      | :reviewed(Review { person, path, .. }) => (person, path)
+    :period_set(_) | :hold_placed(_) | :hold_released(_) | :grant_given(_) | :grant_revoked(_) =>
+      none
+  }
+}
+
+pub fn Act.hold(self) -> Text? {
+  match self {
+    :hold_placed(act) | :hold_released(act) => act.hold
+    :grant_given(act) | :grant_revoked(act) => act.hold
+    :reviewed(act) => act.hold
+    else => none
+  }
+}
+
 // `by_person` is the holder of the key that did it, and none for an admin.
 pub data Event { stamp: Stamp, by_person: Text?, act: Act }
 

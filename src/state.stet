@@ -88,11 +88,15 @@ pub CopyIndexes is store.Indexes<(Text, Text), ConfirmedCopy> {
 }
 
 pub data EventIndexes {
+  person: store.Index<Text>,
+  hold: store.Index<Text>,
   review: store.Index<(Text, Text, Text, Date)>,  // a grant, an owner, a path and a day
 }
 
 pub EventIndexes is store.Indexes<Int, Event> {
   fn add_keys(edit self, _seq: Int, event: Event) {
+    if event.act.place() is some((person, _)) { @person.add(person) }
+    if event.act.hold() is some(id) { @hold.add(id) }
     if event.act is :reviewed(seen) {
       @review.add((seen.grant, seen.person, seen.path, time.date(event.stamp.at)))
     }

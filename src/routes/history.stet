@@ -1,16 +1,32 @@
 // The route with which counsel reads what was done, when and by whom.
+import error
 import server/http { Request }
 import server/verbs { Verbs }
 import /src/access { Counsel }
-import /src/event { EventView }
+import /src/event { Event, EventView }
 import /src/paging { Page, Wanted }
 import /src/state { database }
 
 pub fn add_routes(edit router: http.Router<Text>) { router.read("GET /history", list) }
 
-fn list(_: Counsel, request: Request, wanted: Wanted) -> Page<EventView> {
+data Narrowing is http.Query { person: Text?, hold: Text? }
+
+fn list(_: Counsel, request: Request, narrowing: Narrowing, wanted: Wanted) -> Page<EventView> {
   database.read(request, state => {
-    rows = state.history.all()
-    paging.reply(rows.page(wanted.cursor, wanted.limit, (seq, event) => some(event.view(seq))))
+    (cursor, limit) = (wanted.cursor, wanted.limit)
+    paging.reply(match (narrowing.person, narrowing.hold) {
+      (none, none) => state.history.all().page(cursor, limit, view)
+      (some(id), none) => {
+        _ = state.person(id)
+        state.history.all_with_key(it => it.person, id).page(cursor, limit, view)
+      }
+      (none, some(id)) => {
+        _ = state.hold(id)
+        state.history.all_with_key(it => it.hold, id).page(cursor, limit, view)
+      }
+      else => fail error.bad_request("give a person or a hold, but not both")
+    })
   })
 }
+
+fn view(seq: Int, event: Event) -> EventView? { event.view(seq) }

@@ -305,3 +305,32 @@ test "whatever fails, an item that two requests ask for at once is on record onc
     expect events == [review.event("pc/a")] or (events.is_empty() and not is_given)
   })
 }
+
+test "a person or a hold narrows it to the events with that value in that field" {
+  with_server(() => {
+    review = Reviewing()
+    firm = review.firm
+    firm.add_leaver("jane2")
+    _ = firm.hold(`"person":"jane"`)
+    _ = review.ask("pc/a")
+    _ = firm.counsel.delete("/grants/{review.grant}")
+    _ = firm.release(review.hold)
+    limit = each(1, 100)
+    for (field, size) in [
+      ("person=jane", 6),
+      ("person=jane2", 4),
+      ("person=vic", 0),
+      ("person=rita", 0),
+      ("hold={review.hold}", 5),
+    ] {
+      expected = firm.history().map(act_of).filter(act => act.words().has(field))
+      expect firm.history(field, limit).map(act_of) == expected and expected.size == size
+    }
+
+    for query in ["person=x", "hold=x"] {
+      expect firm.counsel.get("/history?{query}").status() == 404
+    }
+
+    expect firm.counsel.get("/history?person=jane&hold={review.hold}").status() == 400
+  })
+}
