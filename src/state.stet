@@ -24,11 +24,12 @@ pub PersonIndexes is store.Indexes<Text, Person> {
   }
 }
 
-// Each active hold is in exactly one of these.
+// Each active hold is in exactly one of the first three.
 pub data HoldIndexes {
   person: store.Index<Text>,
   name: store.Index<Text>,
   matter: store.Index<Text>,
+  released_name: store.Index<Text>,
 }
 
 pub HoldIndexes is store.Indexes<Text, Hold> {
@@ -55,7 +56,12 @@ pub HoldIndexes is store.Indexes<Text, Hold> {
             and hold.scope.matter == some(key)))
     }
 
-    if hold.released is not none { return }
+    if hold.released is not none {
+      :named(name) = hold.scope.custodian else return
+      for key in name_keys(name) { @released_name.add(key) }
+      return
+    }
+
     match hold.scope.custodian {
       :person(id) => @person.add(id)
       :named(name) => {
@@ -91,14 +97,28 @@ pub data EventIndexes {
   person: store.Index<Text>,
   hold: store.Index<Text>,
   review: store.Index<(Text, Text, Text, Date)>,  // a grant, an owner, a path and a day
+
+  // An item's story is gathered from these.
+  place: store.Index<(Text, Text)>,  // an owner and a path, which is "" for the person herself
+  correction: store.Index<(Text, Text)>,
+  period: store.Index<Text>,
+  placing_or_release: store.Index<Text>,
 }
 
 pub EventIndexes is store.Indexes<Int, Event> {
   fn add_keys(edit self, _seq: Int, event: Event) {
-    if event.act.place() is some((person, _)) { @person.add(person) }
+    if event.act.place() is some((person, path)) {
+      @person.add(person)
+      @place.add((person, path else ""))
+    }
+
     if event.act.hold() is some(id) { @hold.add(id) }
-    if event.act is :reviewed(seen) {
-      @review.add((seen.grant, seen.person, seen.path, time.date(event.stamp.at)))
+    match event.act {
+      :reviewed(act) => @review.add((act.grant, act.person, act.path, time.date(event.stamp.at)))
+      :corrected(act) => @correction.add((act.person, act.path))
+      :period_set(act) => @period.add(act.period)
+      :hold_placed(act) | :hold_released(act) => @placing_or_release.add(act.hold)
+      else => {}
     }
   }
 }

@@ -1,0 +1,78 @@
+// One item's whole story: the events that show what became of it, and why.
+import error
+import server/store
+import ./entry { Item }
+import ./event { EventView }
+import ./paging { Wanted }
+import ./paths
+import ./spelling { name_keys }
+import ./state { State }
+
+pub fn page(state: State, owner: Str, path: Str, wanted: Wanted) -> store.Page<EventView> {
+  :item(item) = state.entry(owner, path) else fail error.bad_request("only an item has a story")
+
+  // A table puts them in order, and pages them as every other list is paged.
+  var story = store.Table<Int, Bool>()
+
+  // allow(lost-edit): the table is only for this page.
+  for seq in events_of(state, owner, path, item) { story.put(seq, true) }
+
+  story.all().page(wanted.cursor, wanted.limit, (seq, _) => {
+    event = state.history.get(seq) else panic("an event is never removed")
+    some(event.view(seq))
+  })
+}
+
+fn events_of(state: State, owner: Str, path: Str, item: Item) -> List<Int> {
+  var seqs = List<Int>(), around = path
+  seqs += state.history.all_with_key(it => it.place, (owner, "")).keys()
+  loop {
+    seqs += state.history.all_with_key(it => it.place, (owner, around)).keys()
+    around = paths.parent(around) else break
+  }
+
+  versions = versions_of(state, owner, path, item)
+  for name in Set.of(versions.map(version => version.retention)) {
+    seqs += state.history.all_with_key(it => it.period, name).keys()
+  }
+
+  for id in holds_fitting(state, owner, versions) {
+    seqs += state.history.all_with_key(it => it.placing_or_release, id).keys()
+  }
+
+  seqs
+}
+
+// Whatever an event gives as `after` is either how the item is now, or a later one's `before`.
+fn versions_of(state: State, owner: Str, path: Str, now: Item) -> List<Item> {
+  var versions: List<Item> = [now]
+  for row in state.history.all_with_key(it => it.correction, (owner, path)) {
+    if row.value().act is :corrected(change) and change.before is some(was) { versions.push(was) }
+  }
+
+  versions
+}
+
+// Returns the ids of the holds, released or not, whose scope fits any of these.
+fn holds_fitting(state: State, owner: Str, versions: [Item]) -> List<Text> {
+  // Matching each hold's name would cost far more than asking the indexes.
+  var under_names = Set<Text>()
+  for key in Set.of(state.person(owner).names.flat_map(name => name_keys(name))) {
+    under_names.extend(state.holds.all_with_key(it => it.name, key).keys())
+    under_names.extend(state.holds.all_with_key(it => it.released_name, key).keys())
+  }
+
+  var ids = List<Text>()
+  for row in state.holds.all() {
+    (id, scope) = (row.key(), row.read(hold => copy hold.scope))
+    is_on_owner = match scope.custodian {
+      :anyone => true
+      :person(held) => held == owner
+      :named(_) => under_names.has(id)
+    }
+
+    if is_on_owner and versions.any(version => scope.reaches(version)) { ids.push(id) }
+  }
+
+  ids
+}
