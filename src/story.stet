@@ -3,6 +3,7 @@ import error
 import server/store
 import ./entry { Item }
 import ./event { EventView }
+import ./footprint { Footprint }
 import ./paging { Wanted }
 import ./paths
 import ./spelling { name_keys }
@@ -36,7 +37,7 @@ fn events_of(state: State, owner: Str, path: Str, item: Item) -> List<Int> {
     seqs += state.history.all_with_key(it => it.period, name).keys()
   }
 
-  for id in holds_fitting(state, owner, versions) {
+  for id in holds_fitting(state, owner, Footprint(versions)) {
     seqs += state.history.all_with_key(it => it.placing_or_release, id).keys()
   }
 
@@ -53,8 +54,8 @@ fn versions_of(state: State, owner: Str, path: Str, now: Item) -> List<Item> {
   versions
 }
 
-// Returns the ids of the holds, released or not, whose scope fits any of these.
-fn holds_fitting(state: State, owner: Str, versions: [Item]) -> List<Text> {
+// Returns the ids of the holds, released or not, whose scope fits an item of this owner's.
+fn holds_fitting(state: State, owner: Str, footprint: Footprint) -> List<Text> {
   // Matching each hold's name would cost far more than asking the indexes.
   var under_names = Set<Text>()
   for key in Set.of(state.person(owner).names.flat_map(name => name_keys(name))) {
@@ -71,7 +72,7 @@ fn holds_fitting(state: State, owner: Str, versions: [Item]) -> List<Text> {
       :named(_) => under_names.has(id)
     }
 
-    if is_on_owner and versions.any(version => scope.reaches(version)) { ids.push(id) }
+    if is_on_owner and footprint.fits(scope) { ids.push(id) }
   }
 
   ids

@@ -1,0 +1,108 @@
+#!/usr/bin/env python3
+"""Reads a history of over 200,000 events from the built server, which has a second for each page.
+
+Set SINGLES to have more holds and corrections, each of which takes a request of its own.
+"""
+import concurrent.futures
+import datetime
+import http.client
+import json
+import os
+import subprocess
+import threading
+import time
+
+ADMIN = "an-admin-token-for-this-script"
+DIGEST = "ab" * 32
+SINGLES = int(os.environ.get("SINGLES", "15000"))
+SLOW_NAME = "J.R.R. Müller-Saint-Jean-de-Luz-O'Neil"  # It has the most readings that a name can.
+thread = threading.local()
+
+
+def call(token, method, path, body=None):
+    if not hasattr(thread, "connection"):
+        thread.connection = http.client.HTTPConnection("127.0.0.1", int(os.environ["PORT"]), timeout=150)
+    headers = {"authorization": f"Bearer {token}", "content-type": "application/json"}
+    thread.connection.request(method, path, None if body is None else json.dumps(body), headers)
+    response = thread.connection.getresponse()
+    text = response.read()
+    assert response.status < 300, (path, text)
+    return json.loads(text) if text else None
+
+
+def each(step, values):
+    with concurrent.futures.ThreadPoolExecutor(16) as pool:
+        return list(pool.map(step, values))
+
+
+def hire(role):
+    call(ADMIN, "POST", "/people", {"id": role, "name": role})
+    return call(ADMIN, "POST", "/keys", {"role": role, "person": role})["token"]
+
+
+def day(number):
+    return str(datetime.date(1000, 1, 1) + datetime.timedelta(number))
+
+
+def list_items(paths, on=0):
+    items = [{"path": path, "first_date": day(on), "last_date": day(on), "retention": "none",
+              "matters": [f"m{number}" for number in range(20)], "sha256": DIGEST} for path in paths]
+    call(records, "POST", "/people/jane/inventory", {"items": items})
+
+
+def hold(**scope):
+    return call(counsel, "POST", "/holds", {"reason": "r", **scope})["id"]
+
+
+def read(query, most=5000):
+    """Returns the numbers of the first events. Large ones end a page before its limit."""
+    seqs, cursor, slowest = [], "", 0
+    while cursor is not None and len(seqs) < most:
+        began = time.monotonic()
+        page = call(counsel, "GET", f"/history?{query}&limit=1000&cursor={cursor}")
+        slowest = max(slowest, time.monotonic() - began)
+        seqs += [event["seq"] for event in page["results"]]
+        cursor = page["next"]
+    print(f"{slowest:6.2f} s  {query}")
+    assert slowest < 1, query
+    return seqs[:most]
+
+
+environment = {**os.environ, "ADMIN_TOKENS": f"root:{ADMIN}"}
+with open("server.log", "a") as log:
+    server = subprocess.Popen([os.environ["PROGRAM"]], env=environment, stdout=subprocess.PIPE, stderr=log)
+try:
+    assert server.stdout.readline(), "the server didn't start"
+    records, counsel = hire("records"), hire("counsel")
+    call(counsel, "PUT", "/retention-periods/none", {"months": 0, "counted_from": "last_date"})
+    call(records, "POST", "/people", {"id": "jane", "name": "Jane", "former_names": [SLOW_NAME]})
+    call(records, "POST", "/people/jane/inventory", {"containers": [{"path": "pc", "kind": "device"}]})
+    for batch in range(100):
+        list_items([f"pc/{batch * 1000 + number:05}" for number in range(1000)])
+
+    # One item's copy moves 100,000 times, and another item is listed on each of many even days.
+    for batch in range(100):
+        moves = [{"path": "pc/00000", "location": f"v{number + 1}", "sha256": DIGEST,
+                  "moved_from": f"v{number}" if number else None}
+                 for number in range(batch * 1000, batch * 1000 + 1000)]
+        call(records, "POST", "/people/jane/copies", {"copies": moves})
+    each(lambda number: list_items(["pc/00001"], on=2 * number + 2), range(SINGLES))
+
+    # These are on the odd days between, and on a name that's slow to match.
+    each(lambda number: hold(matter="m9", **{"from": day(2 * number + 1), "through": day(2 * number + 1)}),
+         range(SINGLES))
+    each(lambda _: hold(name=SLOW_NAME + " II"), range(1000))
+    last = hold(name=SLOW_NAME)
+    total = 1 + 200_000 + 2 * SINGLES + 1001
+
+    thread.connection.close()  # It may have been idle for too long.
+    assert read("", total + 1) == list(range(1, total + 1))
+    assert read("person=jane") == list(range(2, 5002))
+    assert read("person=records") == []
+    assert read(f"hold={last}") == [total]
+    assert read("person=jane&path=pc/99999") == [1, 100_001, total]
+    assert read("person=jane&path=pc/00000") == [1, 2] + list(range(100_002, 105_000))
+    corrections = list(range(200_002, 200_002 + SINGLES))
+    assert read("person=jane&path=pc/00001") == ([1, 3] + corrections + [total])[:5000]
+finally:
+    server.kill()
