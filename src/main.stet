@@ -7,6 +7,7 @@ import system
 import server/config
 import server/http
 import server/saved_state
+import server/saved_state_disk
 import ./access
 import ./routes/people
 import ./routes/keys
@@ -45,7 +46,7 @@ pub fn main() {
 
   // Check the settings first, since opening the data may upgrade it, and that can't be undone.
   http_config.validate(host)
-  with saved_state.Store = database.open() {
+  with saved_state.Store = saved_state_disk.open(database) {
     cores.each(config.core_count(port), _ => {
       http.serve(
         host,

@@ -138,8 +138,8 @@ pub type State {
   // Erasing a container makes one row here, which stands for all that was in it.
   pub erasures: store.Table<(Text, Text), Stamp> = store.Table(),
 
-  // This is keyed by each event's `seq`.
-  pub history: store.Table<Int, Event, store.InMemory, EventIndexes> = store.Table(),
+  // This is keyed by each event's `seq`. In memory, it would take the room that a hold may need.
+  pub history: store.Table<Int, Event, store.OnDisk, EventIndexes> = store.Table(),
 }
 
 pub State is store.Tables
