@@ -1,3 +1,5 @@
+import time { Date }
+
 type Day = Int where 1 <= it <= 9
 type Matter = acme | zenith
 data Version { one_end: Day, other_end: Day, matters: List<Matter> }
@@ -16,7 +18,9 @@ fn Version.item(self) -> Item {
 
 test "a scope fits a footprint just if it reaches one of its versions" (drawn: List<Version>) {
   versions = drawn.map(version => version.item())
-  footprint = Footprint(versions)
+  var gathered = Versions {}
+  for version in versions { gathered.add(version) }
+  footprint = Footprint(gathered)
   var ends: List<Date?> = [none]
   for day in 1..=9 { ends.push(date(day)) }
   matters: List<Text?> = [none, "acme", "zenith"]

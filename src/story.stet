@@ -3,7 +3,7 @@ import error
 import server/store
 import ./entry { Item }
 import ./event { EventView }
-import ./footprint { Footprint }
+import ./footprint { Footprint, Versions }
 import ./paging { Wanted }
 import ./paths
 import ./spelling { name_keys }
@@ -33,29 +33,26 @@ fn events_of(state: State, owner: Str, path: Str, item: Item) -> List<Int> {
   }
 
   versions = versions_of(state, owner, path, item)
-  for name in Set.of(versions.map(version => version.retention)) {
+  for name in versions.periods {
     seqs += state.history.all_with_key(it => it.period, name).keys()
   }
 
-  for id in holds_fitting(state, owner, Footprint(versions)) {
-    seqs += state.history.all_with_key(it => it.placing_or_release, id).keys()
-  }
-
-  seqs
+  seqs + events_of_holds(state, owner, Footprint(versions))
 }
 
 // Whatever an event gives as `after` is either how the item is now, or a later one's `before`.
-fn versions_of(state: State, owner: Str, path: Str, now: Item) -> List<Item> {
-  var versions: List<Item> = [now]
+fn versions_of(state: State, owner: Str, path: Str, now: Item) -> Versions {
+  var versions = Versions.new()
+  versions.add(now)
   for row in state.history.all_with_key(it => it.correction, (owner, path)) {
-    if row.value().act is :corrected(change) and change.before is some(was) { versions.push(was) }
+    if row.value().act is :corrected(change) and change.before is some(was) { versions.add(was) }
   }
 
   versions
 }
 
-// Returns the ids of the holds, released or not, whose scope fits an item of this owner's.
-fn holds_fitting(state: State, owner: Str, footprint: Footprint) -> List<Text> {
+// Returns the placing and release of each hold whose scope fits an item of this owner's.
+fn events_of_holds(state: State, owner: Str, footprint: Footprint) -> List<Int> {
   // Matching each hold's name would cost far more than asking the indexes.
   var under_names = Set<Text>()
   for key in Set.of(state.person(owner).names.flat_map(name => name_keys(name))) {
@@ -63,17 +60,18 @@ fn holds_fitting(state: State, owner: Str, footprint: Footprint) -> List<Text> {
     under_names.extend(state.holds.all_with_key(it => it.released_name, key).keys())
   }
 
-  var ids = List<Text>()
-  for row in state.holds.all() {
-    (id, scope) = (row.key(), row.read(hold => copy hold.scope))
+  var seqs = List<Int>()
+  for row in state.history.all_by(it => it.placing_or_release) {
+    id = row.walk_key()
+    scope = state.holds.read(id, hold => copy hold.scope) else panic("a hold is never removed")
     is_on_owner = match scope.custodian {
       :anyone => true
       :person(held) => held == owner
       :named(_) => under_names.has(id)
     }
 
-    if is_on_owner and footprint.fits(scope) { ids.push(id) }
+    if is_on_owner and footprint.fits(scope) { seqs.push(row.key()) }
   }
 
-  ids
+  seqs
 }
