@@ -3,7 +3,8 @@
 import json
 import server/scenarios { Reply, TestClient, kill, move_clock, start, day }
 import ./scene {
-  CopyBody, Firm, ItemBody, add_person, copy_at, digest, hire, item, leave, names_in, with_server,
+  CopyBody, Firm, ItemBody, act_of, add_person, copy_at, digest, hire, item, leave, names_in,
+  seqs_of, with_server,
 }
 
 with scenarios
@@ -132,6 +133,7 @@ type Action =
   | erase_file(File)
   | erase_container(Container)
   | erase_batch(Lines)
+  | review(Pick, File)
   | year_passes
   | crash
 
@@ -148,7 +150,31 @@ data Sent {
   took: List<File>,
 }
 
+// Whose stories an event belongs in.
+type Topic = owner(Text) | entry(Text, Text) | period(Period) | order(Order) | no_story
+
+// The text is what `scene.act_of` gives.
+data Told { topic: Topic, text: Text }
+
+fn terms(months: Int, start: Start) -> Text {
+  json.object().put("months", months).put("counted_from", start.name).finish()
+}
+
+fn Facts.shown(self) -> Text {
+  json.object()
+    .put("first_date", "{@first}-06-15")
+    .put("last_date", "{@last}-06-15")
+    .put("matters", @matters)
+    .put("retention", @period.spelling)
+    .put("sha256", @sha256)
+    .finish()
+}
+
 type Model {
+  history: List<Told> = [],
+  terms: Map<Period, Text> = Map(),
+  versions: List<(File, Facts)> = [],
+  reviewed: Set<(Text, File, Int)> = Set(),  // a grant, a file and a year, which has just one day
   holds: List<Placed> = [],
   released: List<Placed> = [],
   is_name_known: Bool = false,
@@ -169,8 +195,34 @@ type Model {
 
 fn Model.facts_of(self, file: File) -> Facts { @facts.get(file) else panic("each file has facts") }
 
-fn Model.covers(self, order: Order, file: File) -> Bool {
-  facts = @facts_of(file)
+fn Model.tell(edit self, topic: Topic, text: Str) { @history.push(Told { topic, text }) }
+
+fn Model.tell_at(edit self, kind: Str, owner: Str, path: Str, rest: Str = "") {
+  @tell(:entry(owner, path), "{kind} person={owner} path={path}{rest}")
+}
+
+fn Model.set_terms(edit self, period: Period, after: Str) {
+  before = @terms.get(period)
+  if before == after { return }
+  was = if before is some(shown) { " before={shown}" } else { "" }
+  @tell(:period(period), "period_set period={period.spelling}{was} after={after}")
+  @terms[period] = after
+}
+
+fn Model.is_in_story(self, file: File, topic: Topic) -> Bool {
+  versions = @versions.filter(version => version.0 == file).map(version => version.1)
+  match topic {
+    :owner(owner) => owner == file.owner
+    :entry(owner, path) => owner == file.owner and "{file.path}/".starts_with("{path}/")
+    :period(period) => versions.any(facts => facts.period == period)
+    :order(order) => versions.any(facts => @fits(order, file, facts))
+    :no_story => false
+  }
+}
+
+fn Model.covers(self, order: Order, file: File) -> Bool { @fits(order, file, @facts_of(file)) }
+
+fn Model.fits(self, order: Order, file: File, facts: Facts) -> Bool {
   is_on_owner = match order.who {
     :anyone => true
     :by_id | :former_name => file.owner == "jane"
@@ -272,11 +324,10 @@ fn place(edit model: Model, firm: Firm, order: Order) {
   expect reply.status() == if is_valid { 201 } else { 400 }
   if not is_valid { return }
   id = reply.text_at("id")
-  model.holds.push(Placed {
-    order,
-    id,
-    grant: firm.grant(id, "vera", "2999-01-01T00:00:00Z").text_at("id"),
-  })
+  grant = firm.grant(id, "vera", "2999-01-01T00:00:00Z").text_at("id")
+  model.holds.push(Placed { order, id, grant })
+  model.tell(:order(order), "hold_placed hold={id}")
+  model.tell(:no_story, "grant_given hold={id} grant={grant} reviewer=vera")
 }
 
 // Returns the code with which a copy is refused, if it is.
@@ -311,6 +362,14 @@ fn confirm(edit model: Model, firm: Firm, owner: Str, filings: [Filing]) {
     )
     if first_refusal is none and after.refusal(filing) is some(code) {
       first_refusal = (code, file.path)
+    }
+
+    to = " after={location.spelling}"
+    match after.recorded.get(file) {
+      none => after.tell_at("copy_confirmed", owner, file.path, to)
+      some(was) => if was != location {
+        after.tell_at("copy_moved", owner, file.path, " before={was.spelling}{to}")
+      }
     }
 
     after.recorded[file] = location
@@ -382,8 +441,15 @@ fn list_file(edit model: Model, firm: Firm, file: File, facts: Facts) {
     }
 
   if code != "" { return }
+  (was, to) = (model.facts_of(file), " after={facts.shown()}")
   model.facts[file] = facts
+  model.versions.push((file, facts))
+  if not is_new and was != facts {
+    model.tell_at("corrected", file.owner, file.path, " before={was.shown()}{to}")
+  }
+
   if is_new {
+    model.tell_at("listed", file.owner, file.path, to)
     model.files.push(file)
     model.originals.push(file)
   }
@@ -399,7 +465,10 @@ fn complete(edit model: Model, firm: Firm, top: Container) {
     expect reply.status() == 400
   } else {
     expect code_of(reply) == if model.left_in.has(top.owner) { "" } else { "in_use" }
-    if reply.status() == 204 { model.complete.push_unique(top) }
+    if reply.status() == 204 and not model.complete.has(top) {
+      model.complete.push(top)
+      model.tell_at("completed", top.owner, top.path)
+    }
   }
 }
 
@@ -415,20 +484,24 @@ fn Model.named_location(self, line: Line) -> Location? {
   }
 }
 
+fn goes_with_outer(target: Target, lines: [Line]) -> Bool {
+  (owner, path) = target.name()
+  target is :container(_)
+    and containers_around(owner, path)
+      .any(outer => lines.any(line => line.target == :container(outer)))
+}
+
 // Returns the code and the path with which an erasure is refused, if it is.
 fn Model.refusal_to_erase(self, lines: [Line]) -> (Text, Text)? {
   for Line { target, .. } in lines {
-    (owner, path) = target.name()
+    path = target.name().1
     status = match target {
       :file(file) => @file_status(file)
       :container(container) => @container_status(container)
     }
 
     if status == "unlisted" { return ("not_found", path) }
-    goes_with_outer = target is :container(_)
-      and containers_around(owner, path)
-        .any(outer => lines.any(line => line.target == :container(outer)))
-    if status != "cleared" and not goes_with_outer { return ("not_cleared", path) }
+    if status != "cleared" and not goes_with_outer(target, lines) { return ("not_cleared", path) }
   }
 
   stale = try lines.first_where(line => @named_location(line) != @copy_location(line.target))
@@ -455,6 +528,12 @@ fn erase(edit model: Model, firm: Firm, owner: Str, drawn: [Line]) {
   }
 
   expect reply.status() == 204
+  for line in lines.sorted_by(line => line.target.name()) {
+    if goes_with_outer(line.target, lines) { continue }
+    rest = if model.copy_location(line.target) is some(at) { " location={at.spelling}" } else { "" }
+    model.tell_at("erased", owner, line.target.name().1, rest)
+  }
+
   existed = File.all.filter(file => model.exists(file))
   for line in lines {
     match line.target {
@@ -476,7 +555,7 @@ fn erase(edit model: Model, firm: Firm, owner: Str, drawn: [Line]) {
 }
 
 // The eraser may have lost the first reply and wiped nothing, so a 204 would destroy all of `took`.
-fn retry(model: Model, firm: Firm, sent: Sent) {
+fn retry(edit model: Model, firm: Firm, sent: Sent) {
   reply = firm.with_key(sent.key).erase(sent.paths, sent.owner, sent.copies)
   held = sent.took.filter(file => model.is_held(file))
   expect reply.status() == if held.is_empty() { 204 } else { 409 }
@@ -484,25 +563,43 @@ fn retry(model: Model, firm: Firm, sent: Sent) {
   field = reply.text_at("field")
   expect reply.text_at("error") == "held" and sent.paths.has(field)
   expect held.any(file => "{file.path}/".starts_with("{field}/"))
+  model.tell_at("retry_refused", sent.owner, field)
 }
 
-fn act(edit model: Model, firm: Firm, action: Action) {
+fn review(edit model: Model, vera: TestClient, placed: Placed, file: File) {
+  reply = vera.get("/reviews/{placed.grant}/item?person={file.owner}&path={file.path}")
+  may_see = model.exists(file) and model.covers(placed.order, file)
+  expect reply.status() == if may_see { 200 } else { 404 }
+  if may_see and model.reviewed.add((placed.grant, file, model.year)) {
+    model.tell_at("reviewed", file.owner, file.path, " hold={placed.id} grant={placed.grant}")
+  }
+}
+
+fn act(edit model: Model, firm: Firm, vera: TestClient, action: Action) {
   match action {
     :hold(order) => place(edit model, firm, order)
     :release(at) => if at < model.holds.size {
       placed = model.holds.remove(at)
       model.released.push(placed)
+      model.tell(:order(placed.order), "hold_released hold={placed.id}")
       reply = firm.release(placed.id)
       expect reply.status() == 200
       expect names_in(reply, "erasure_list.results") == model.erasure_list_of(placed.order)
     }
     :discover_name => {
       _ = firm.records.post("/people/jane/names", `{"name":"Jane Poe"}`)
+      if not model.is_name_known {
+        model.tell(:owner("jane"), "name_added person=jane name=Jane Poe")
+      }
+
       model.is_name_known = true
     }
     :depart(owner) => {
       leave(owner.name)
-      if not model.left_in.has(owner.name) { model.left_in[owner.name] = model.year }
+      if not model.left_in.has(owner.name) {
+        model.left_in[owner.name] = model.year
+        model.tell(:owner(owner.name), "departed person={owner.name}")
+      }
     }
     :list_container(container) => list_container(edit model, firm, container)
     :list_file(file) => list_file(edit model, firm, file, file.first_facts())
@@ -510,8 +607,9 @@ fn act(edit model: Model, firm: Firm, action: Action) {
       list_file(edit model, firm, file, model.facts_of(file).corrected(correction))
     :set_period(period, term) => {
       // The extra months keep a period that starts at a departure from ending around March.
-      body = json.object().put("months", term.years * 12 + 3).put("counted_from", term.start.name)
-      expect firm.counsel.put("/retention-periods/{period.spelling}", body.finish()).status() == 200
+      body = terms(term.years * 12 + 3, term.start)
+      expect firm.counsel.put("/retention-periods/{period.spelling}", body).status() == 200
+      model.set_terms(period, body)
       if period is :long { model.long = term } else { model.short = term }
     }
     :complete(container) => complete(edit model, firm, container)
@@ -521,6 +619,10 @@ fn act(edit model: Model, firm: Firm, action: Action) {
     :lose_copy(file) => {
       is_withdrawn = firm.withdraw(file.owner, file.path).status() == 204
       expect is_withdrawn == model.originals.has(file)
+      if is_withdrawn and model.recorded.get(file) is some(was) {
+        model.tell_at("copy_withdrawn", file.owner, file.path, " before={was.spelling}")
+      }
+
       model.copies.retain(other => not is_withdrawn or other != file)
       model.recorded.retain((other, _) => not is_withdrawn or other != file)
     }
@@ -531,6 +633,9 @@ fn act(edit model: Model, firm: Firm, action: Action) {
       erase(edit model, firm, container.owner, [line])
     }
     :erase_batch(lines) => erase(edit model, firm, "jane", lines)
+    :review(at, file) => if at < model.holds.size {
+      review(edit model, vera, model.holds[at], file)
+    }
     :year_passes => {
       move_clock(day * 365)
       model.year += 1
@@ -599,21 +704,49 @@ fn compare(model: Model, firm: Firm, vera: TestClient) {
   }
 }
 
+fn Model.seqs(self, is_wanted: fn(Told) -> Bool) -> List<Int> {
+  var seqs = List<Int>()
+  for at, told in @history {
+    if is_wanted(told) { seqs.push(at + 1) }
+  }
+
+  seqs
+}
+
+// No event ever changes, so it's enough to compare them after the last action.
+fn compare_history(model: Model, firm: Firm) {
+  expect firm.history().map(act_of) == model.history.map(told => told.text)
+  fields = Owner.all.map(owner => "person={owner.name}")
+    + (model.holds + model.released).map(placed => "hold={placed.id}")
+  for field in fields {
+    expect seqs_of(firm.history(field)) == model.seqs(told => told.text.words().has(field))
+  }
+
+  for file in model.files {
+    story = firm.history("person={file.owner}&path={file.path}", limit: 10)
+    expect seqs_of(story) == model.seqs(told => model.is_in_story(file, told.topic))
+  }
+}
+
 fn play(beginning: Beginning, actions: [Action]) {
   with_server(() => {
     (firm, vera) = (Firm(), hire("vera", "reviewer"))
     add_person("bob", "Bob Low")
     var model = Model {}
-    for action in beginning.actions() { act(edit model, firm, action) }
+    model.set_terms(:short, terms(0, :last_date))
+    model.set_terms(:long, terms(84, :last_date))
+    for action in beginning.actions() { act(edit model, firm, vera, action) }
     for action in actions {
       precious = File.all.filter(file => model.exists(file) and model.must_keep(file))
       held = model.holds.map(placed => (placed.order, model.in_scope(placed.order)))
-      act(edit model, firm, action)
+      act(edit model, firm, vera, action)
       expect held.all(((order, files)) => files.all(file => model.covers(order, file)))
       expect precious.all(file => model.exists(file))
-      for sent in model.sent { retry(model, firm, sent) }
+      for sent in copy model.sent { retry(edit model, firm, sent) }
       compare(model, firm, vera)
     }
+
+    compare_history(model, firm)
   })
 }
 
@@ -648,6 +781,24 @@ test "the server agrees with the model while copies move and holds come under th
     actions.push(:erase_batch(round.lines))
     if round.order is some(order) { actions.push(:hold(order)) }
     if round.released is some(pick) { actions.push(:release(pick)) }
+  }
+
+  play(:complete, actions)
+}
+
+// Nor does a story often have a hold that fits only an earlier version of its item.
+data Turn { order: Order, file: File, corrections: (Correction, Correction), is_released: Bool }
+type Turns = List<Turn> where it.size <= 5
+
+test "the server agrees with the model while held items are reviewed, released and corrected" (
+  turns: Turns,
+) {
+  set_time_limit(120s)
+  var actions = List<Action>()
+  for Turn { order, file, corrections, is_released } in turns {
+    actions += [:hold(order), :review(0, file)]
+    if is_released { actions.push(:release(0)) }
+    actions += [:correct(file, corrections.0), :correct(file, corrections.1)]
   }
 
   play(:complete, actions)

@@ -223,10 +223,12 @@ pub fn Firm.history(self, query: Str = "", limit: Int = 1_000) -> List<json.Doc>
 
 // Returns the numbers of the events that this query gives, which are the same two to a page.
 pub fn Firm.seqs(self, query: Str = "") -> List<Int> {
-  seqs = @history(query).map(event => event.at("seq").int())
-  expect @history(query, 2).map(event => event.at("seq").int()) == seqs
+  seqs = seqs_of(@history(query))
+  expect seqs_of(@history(query, 2)) == seqs
   seqs
 }
+
+pub fn seqs_of(events: [json.Doc]) -> List<Int> { events.map(event => event.at("seq").int()) }
 
 // Returns every field of an event but its number and its stamp, as in "departed person=jane".
 pub fn act_of(event: json.Doc) -> Text {
