@@ -84,6 +84,9 @@ def erase_widest_batch():
     call(records, "POST", "/people/wide/departure")
     url = "/people/wide/inventory"
     call(records, "POST", url, {"containers": [{"path": "pc", "kind": "device"}]})
+    for letter in "ab":  # The second batch's events have all of these matters twice over.
+        matters = [f"{number}".rjust(200, letter) for number in range(20)]
+        call(records, "POST", url, {"items": [{**item(path), "matters": matters} for path in paths]})
     call(records, "POST", url, {"items": [{**item(path), "matters": []} for path in paths]})
     call(records, "POST", f"{url}/complete", {"path": "pc", "entries": 1000})
     call(records, "POST", "/people/wide/copies", {"copies": copies})
@@ -93,6 +96,13 @@ def erase_widest_batch():
     assert (refusal["error"], refusal["field"]) == ("other_copy", paths[-1]), refusal
     for _ in range(2):
         call(records, "POST", "/people/wide/erasures", {"paths": paths, "copies": named}, 204, "w")
+
+    call(counsel, "POST", "/holds", {"reason": "r", "person": "wide"})
+    call(records, "POST", "/people/wide/erasures", {"paths": paths, "copies": named}, 409, "w")
+    story = call(counsel, "GET", f"/history?person=wide&path={paths[0]}")["results"]
+    assert [event["kind"] for event in story] == [
+        "period_set", "departed", "listed", "corrected", "corrected", "completed", "copy_confirmed",
+        "erased", "hold_placed", "retry_refused"], story
 
 
 def review(**scope):

@@ -126,3 +126,16 @@ with serving("shared_copies") as records:
 
     # One that's erased is in nobody's way.
     assert erase("di", "pc/b", copies={"pc/b": "t"}) == 204
+
+# The build of commit dc63f1d wrote this. Jane has left pc/a, which is in "acme", as is the one hold.
+with serving("no_history") as records:
+    counsel = call(ADMIN, "POST", "/keys", {"role": "counsel", "person": "counsel"})["token"]
+    assert call(counsel, "GET", "/history") == {"results": [], "next": None}
+    [hold] = call(counsel, "GET", "/holds")["results"]
+    call(counsel, "POST", f"/holds/{hold['id']}/release")
+    again = {"path": "pc/a", "first_date": "2020-01-01", "last_date": "2020-01-01", "matters": [],
+             "retention": "none", "sha256": "ab" * 32}
+    assert call(records, "POST", "/people/jane/inventory", {"items": [again]}) == 204
+    story = call(counsel, "GET", "/history?person=jane&path=pc/a")["results"]
+    assert [(event["seq"], event["kind"]) for event in story] == [(1, "hold_released"), (2, "corrected")]
+    assert story[1]["before"]["matters"] == ["acme"] and story[1]["after"]["matters"] == []
