@@ -7,6 +7,7 @@ import ./event { AtPath, ItemChange }
 import ./paths
 import ./stamp { Stamp }
 import ./state { State }
+import ./truthful { only_appends }
 
 // Erasing a container checks all that's in it in one change, for which other writers wait.
 pub const max_entries = 100_000
@@ -42,11 +43,13 @@ spec fn adds_openly(before: State, after: State) -> Bool {
 pub fn add_all(edit state: State, owner: Str, entries: [(Text, Entry)], stamp: Stamp) {
   claim keeps_entries(old state, state)
   claim adds_openly(old state, state)
+  claim only_appends(old state, state)
   claim if is_tree(old state) { is_tree(state) }
 
   for (path, entry) in entries {
     invariant keeps_entries(old state, state)
     invariant adds_openly(old state, state)
+    invariant only_appends(old state, state)
     invariant if is_tree(old state) { is_tree(state) }
 
     add(edit state, owner, path, entry, stamp) catch e { fail error.with_field(e, path) }

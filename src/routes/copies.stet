@@ -9,6 +9,7 @@ import /src/event { CopyChange }
 import /src/paths { EntryPath }
 import /src/stamp
 import /src/state { database, State }
+import /src/truthful { only_appends }
 
 pub fn add_routes(edit router: http.Router<Text>) {
   router.with(http.Options { max_body: 8 << 20, cpu: 2s }, group => {
@@ -31,12 +32,19 @@ data Batch is Json { copies: List<NewCopy> }
 
 fn confirm(by: Records, request: Request, id: Str, batch: Batch) -> Response {
   database.write(request, by.caller, (state, tx) => {
-    for new in batch.copies {
-      add(edit state, id, new, stamp.of(tx)) catch e { fail error.with_field(e, new.path) }
-    }
-
+    add_all(edit state, id, batch.copies, stamp.of(tx))
     http.empty(204)
   })
+}
+
+fn add_all(edit state: State, owner: Str, copies: [NewCopy], confirmed: stamp.Stamp) {
+  claim only_appends(old state, state)
+
+  for new in copies {
+    invariant only_appends(old state, state)
+
+    add(edit state, owner, new, confirmed) catch e { fail error.with_field(e, new.path) }
+  }
 }
 
 fn add(edit state: State, owner: Str, new: NewCopy, confirmed: stamp.Stamp) {
@@ -46,6 +54,8 @@ fn add(edit state: State, owner: Str, new: NewCopy, confirmed: stamp.Stamp) {
       and item.sha256 == new.sha256
       and state.copies.row((owner, new.path))?.location == new.location
   }
+
+  claim only_appends(old state, state)
 
   if state.is_erased(owner, new.path) { fail error.conflict("it's erased", code: "erased") }
   if original(state, owner, new.path).sha256 != new.sha256 {

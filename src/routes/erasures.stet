@@ -16,6 +16,7 @@ import /src/paths { EntryPath }
 import /src/retry
 import /src/stamp { Stamp }
 import /src/state { database, State }
+import /src/truthful { only_appends }
 
 pub fn add_routes(edit router: http.Router<Text>) {
   router.with(paging.long_read, group => group.read("GET /erasure-list", list))
@@ -91,6 +92,7 @@ fn erase(
   erased: Stamp,
 ) {
   claim erases_only_cleared(old state, state, time.date(erased.at))
+  claim only_appends(old state, state)
 
   // An erasure is recorded only if the eraser knows where the copy is, or that there's none.
   claim every key: (Text, Text) {
@@ -160,7 +162,35 @@ fn erase(
   }
 
   prove every path in checked { is_named_right(state, owner, path, locations) }
-  for path in checked.sorted() {
+  add_all(edit state, owner, checked, erased)
+}
+
+fn add_all(edit state: State, owner: Str, checked: [Text], erased: Stamp) {
+  claim every key: (Text, Text) {
+    state.erasures.row(key)
+      == if key.0 == owner and checked.has(key.1) {
+        some(erased)
+      } else {
+        (old state).erasures.row(key)
+      }
+  }
+
+  claim every path in checked { (old state).erasures.row((owner, path)) is none }
+  claim only_appends(old state, state)
+
+  in_order = checked.sorted()
+  for done, path in in_order {
+    invariant every key: (Text, Text) {
+      state.erasures.row(key)
+        == if key.0 == owner and in_order[..done].has(key.1) {
+          some(erased)
+        } else {
+          (old state).erasures.row(key)
+        }
+    }
+
+    invariant only_appends(old state, state)
+
     state.erasures.insert((owner, path), erased)
     location = state.copies.get((owner, path))?.location
     state.record(erased, :erased(Erasure { person: owner, path, location }))
