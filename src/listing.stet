@@ -7,7 +7,7 @@ import ./event { AtPath, ItemChange }
 import ./paths
 import ./stamp { Stamp }
 import ./state { State }
-import ./truthful { only_appends }
+import ./truthful { only_appends, tells_of_items, tells_of_completions }
 
 // Erasing a container checks all that's in it in one change, for which other writers wait.
 pub const max_entries = 100_000
@@ -40,16 +40,26 @@ spec fn adds_openly(before: State, after: State) -> Bool {
 }
 
 // Lists these paths' entries in order. A refusal names its path.
-pub fn add_all(edit state: State, owner: Str, entries: [(Text, Entry)], stamp: Stamp) {
+pub fn add_all(edit state: State, owner: Str, entries: Map<Text, Entry>, stamp: Stamp) {
   claim keeps_entries(old state, state)
   claim adds_openly(old state, state)
   claim only_appends(old state, state)
+  claim tells_of_items(old state, state)
+  claim tells_of_completions(old state, state)
   claim if is_tree(old state) { is_tree(state) }
 
-  for (path, entry) in entries {
+  for path, entry in entries {
+    invariant every later: Text {
+      if _rest.has(later) {
+        state.entries.row((owner, later)) == (old state).entries.row((owner, later))
+      }
+    }
+
     invariant keeps_entries(old state, state)
     invariant adds_openly(old state, state)
     invariant only_appends(old state, state)
+    invariant tells_of_items(old state, state)
+    invariant tells_of_completions(old state, state)
     invariant if is_tree(old state) { is_tree(state) }
 
     add(edit state, owner, path, entry, stamp) catch e { fail error.with_field(e, path) }

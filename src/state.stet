@@ -15,6 +15,7 @@ import ./person { Person }
 import ./retention { Period }
 import ./spelling { name_keys }
 import ./stamp { Stamp }
+import ./truthful
 
 pub data PersonIndexes { name: store.Index<Text> }
 
@@ -490,6 +491,7 @@ pub State is saved_state.Stored {
     // These are only proved, and never run. The `if` leaves out the tests that break a rule.
     if not tx.skips_proof {
       proved require if is_tree(before) { is_tree(after) }
+      proved require truthful.tells_all(before, after)
       proof erasable.rules_lose_nothing(before, after, today)
       proved require if is_tree(before) { loses_nothing(before, after, today) }
     }

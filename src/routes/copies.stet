@@ -9,7 +9,7 @@ import /src/event { CopyChange }
 import /src/paths { EntryPath }
 import /src/stamp
 import /src/state { database, State }
-import /src/truthful { only_appends }
+import /src/truthful { only_appends, tells_of_copies }
 
 pub fn add_routes(edit router: http.Router<Text>) {
   router.with(http.Options { max_body: 8 << 20, cpu: 2s }, group => {
@@ -39,9 +39,11 @@ fn confirm(by: Records, request: Request, id: Str, batch: Batch) -> Response {
 
 fn add_all(edit state: State, owner: Str, copies: [NewCopy], confirmed: stamp.Stamp) {
   claim only_appends(old state, state)
+  claim tells_of_copies(old state, state)
 
   for new in copies {
     invariant only_appends(old state, state)
+    invariant tells_of_copies(old state, state)
 
     add(edit state, owner, new, confirmed) catch e { fail error.with_field(e, new.path) }
   }
@@ -56,6 +58,7 @@ fn add(edit state: State, owner: Str, new: NewCopy, confirmed: stamp.Stamp) {
   }
 
   claim only_appends(old state, state)
+  claim tells_of_copies(old state, state)
 
   if state.is_erased(owner, new.path) { fail error.conflict("it's erased", code: "erased") }
   if original(state, owner, new.path).sha256 != new.sha256 {

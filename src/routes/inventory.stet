@@ -54,19 +54,19 @@ data Batch is Json { containers: List<NewContainer> = [], items: List<NewItem> =
   where containers.size + items.size <= 1_000, "a batch has at most 1,000 entries"
 
 // Returns the entries in the order of their paths, which puts each container before its contents.
-fn Batch.entries(self) -> List<(Text, Entry)> {
+fn Batch.entries(self) -> Map<Text, Entry> {
   var entries = List<(Text, Entry)>()
   for new in @containers { entries.push((new.path, :container(new.kind))) }
   for new in @items { entries.push((new.path, :item(new.item()))) }
-  entries.sorted_by(((path, _)) => path[..])
+  Map.of_pairs(entries.sorted_by(((path, _)) => path[..]))
 }
 
 fn add(by: Records, request: Request, id: Str, batch: Batch) -> Response {
   entries = batch.entries()
 
-  // The second would count as a correction, and could take away the first one's matters.
+  // The second would replace the first, and could take away its matters.
   error.check(
-    Set.of(entries.map(entry => entry.0)).size == entries.size,
+    entries.size == batch.containers.size + batch.items.size,
     "a path is in the batch twice",
   )
   database.write(request, by.caller, (state, tx) => {
