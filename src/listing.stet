@@ -7,7 +7,7 @@ import ./event { AtPath, ItemChange }
 import ./paths
 import ./stamp { Stamp }
 import ./state { State }
-import ./truthful { only_appends, tells_of_items, tells_of_completions }
+import ./truthful { only_appends, tells_only_truth, tells_of_items, tells_of_completions }
 
 // Erasing a container checks all that's in it in one change, for which other writers wait.
 pub const max_entries = 100_000
@@ -44,6 +44,7 @@ pub fn add_all(edit state: State, owner: Str, entries: Map<Text, Entry>, stamp: 
   claim keeps_entries(old state, state)
   claim adds_openly(old state, state)
   claim only_appends(old state, state)
+  claim tells_only_truth(old state, state)
   claim tells_of_items(old state, state)
   claim tells_of_completions(old state, state)
   claim if is_tree(old state) { is_tree(state) }
@@ -55,9 +56,17 @@ pub fn add_all(edit state: State, owner: Str, entries: Map<Text, Entry>, stamp: 
       }
     }
 
+    // So no later entry makes an event untrue.
+    invariant every seq: Int {
+      if (old state).history.row(seq) is none and state.history.row(seq) is some(event) {
+        event.act is :listed(act) | :corrected(act) and not _rest.has(act.path)
+      }
+    }
+
     invariant keeps_entries(old state, state)
     invariant adds_openly(old state, state)
     invariant only_appends(old state, state)
+    invariant tells_only_truth(old state, state)
     invariant tells_of_items(old state, state)
     invariant tells_of_completions(old state, state)
     invariant if is_tree(old state) { is_tree(state) }

@@ -7,6 +7,7 @@ import ./event { AtPath }
 import ./paths { EntryPath }
 import ./stamp { Stamp }
 import ./state { State }
+import ./truthful { is_told, only_appends, tells_only_truth }
 
 // The erasure of `wanted` left nothing of the item at `path`, through its path `sent`. Later writes
 // don't change this: once a container is erased, nothing in it gains or loses a copy, and only the
@@ -53,11 +54,15 @@ spec fn spares_others(state: State, owner: Str, sent: Str) -> Bool {
   }
 }
 
-// Fails unless the erasure of `wanted`, which was accepted earlier, may be carried out now.
-fn check(state: State, owner: Str, wanted: Set<EntryPath>) {
-  claim succeeds == every sent in wanted {
+spec fn spares_all(state: State, owner: Str, wanted: Set<EntryPath>) -> Bool {
+  every sent in wanted {
     spares_held(state, owner, wanted, sent) and spares_others(state, owner, sent)
   }
+}
+
+// Fails unless the erasure of `wanted`, which was accepted earlier, may be carried out now.
+fn check(state: State, owner: Str, wanted: Set<EntryPath>) {
+  claim succeeds == spares_all(state, owner, wanted)
 
   estate = Estate(state, owner)
   for sent in wanted {
@@ -88,6 +93,18 @@ pub fn record_refusal(
   wanted: Set<EntryPath>,
   stamp: Stamp,
 ) -> error.Error? {
+  claim (result is none) == spares_all(old state, owner, wanted)
+  claim if result is none { identical(state, old state) }
+  claim if result is some(refused) {
+    is_told(old state, state, :retry_refused(AtPath {
+      person: owner,
+      path: error.field_of(refused),
+    }))
+  }
+
+  claim only_appends(old state, state)
+  claim tells_only_truth(old state, state)
+
   refused = try refusal(state, owner, wanted)
   state.record(stamp, :retry_refused(AtPath { person: owner, path: error.field_of(refused) }))
   refused

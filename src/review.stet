@@ -36,7 +36,7 @@ spec fn is_reviewable(state: State, scope: Scope, owner: Str, path: Str, entry: 
     and not state.is_gone(owner, path)
 }
 
-spec fn may_see(
+pub spec fn may_see(
   state: State,
   key_id: Str,
   grant_id: Str,

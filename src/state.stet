@@ -492,6 +492,7 @@ pub State is saved_state.Stored {
     if not tx.skips_proof {
       proved require if is_tree(before) { is_tree(after) }
       proved require truthful.tells_all(before, after)
+      proved require truthful.tells_only_truth(before, after)
       proof erasable.rules_lose_nothing(before, after, today)
       proved require if is_tree(before) { loses_nothing(before, after, today) }
     }

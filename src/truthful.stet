@@ -2,9 +2,12 @@
 // definitions, and the code must not share them.
 import ./entry { Item }
 import ./event {
-  Act, AddedName, AtPath, Departure, Erasure, ItemChange, OfGrant, OfHold, PeriodChange,
+  Act, AddedName, AtPath, CopyChange, Departure, Erasure, Event, ItemChange, OfGrant, OfHold,
+  PeriodChange,
 }
+import ./grant { Grant }
 import ./retention { Terms }
+import ./review
 import ./state { State }
 
 // No event is changed or removed, and the new ones take the next numbers.
@@ -133,4 +136,70 @@ pub spec fn tells_of_erasures(before: State, after: State) -> Bool {
       is_told(before, after, :erased(Erasure { person: key.0, path: key.1, location }))
     }
   }
+}
+
+// Each of the change's events tells of something that it did.
+pub spec fn tells_only_truth(before: State, after: State) -> Bool {
+  every seq: Int {
+    if before.history.row(seq) is none and after.history.row(seq) is some(event) {
+      happened(before, after, event)
+    }
+  }
+}
+
+spec fn happened(before: State, after: State, event: Event) -> Bool {
+  stamp = event.stamp
+  event.by_person == before.keys.row(stamp.by)?.person and match event.act {
+    :departed(act) => before.people.row(act.person)?.departed is none
+      and after.people.row(act.person)?.departed == some(stamp)
+    :name_added(act) => before.people.row(act.person) is some(was)
+      and after.people.row(act.person) is some(now)
+      and not was.names.has(act.name)
+      and now.names.has(act.name)
+    :period_set(act) => act.before == terms_of(before, act.period)
+      and some(act.after) == terms_of(after, act.period)
+      and act.before != some(act.after)
+    :hold_placed(act) =>
+      before.holds.row(act.hold) is none and after.holds.row(act.hold)?.placed == some(stamp)
+    :hold_released(act) => before.holds.row(act.hold)?.released is none
+      and after.holds.row(act.hold)?.released == some(stamp)
+    :grant_given(act) =>
+      before.grants.row(act.grant) is none and grant_of(after, act)?.granted == some(stamp)
+    :grant_revoked(act) =>
+      before.grants.row(act.grant)?.revoked is none and grant_of(after, act)?.revoked == some(stamp)
+    :listed(act) => act.before is none and is_item_change(before, after, act)
+    :corrected(act) => act.before is not none and is_item_change(before, after, act)
+    :completed(act) => before.completions.row((act.person, act.path)) is none
+      and after.completions.row((act.person, act.path)) == some(stamp)
+    :copy_withdrawn(act) =>
+      act.before is not none and act.after is none and is_copy_change(before, after, act)
+    :erased(act) => before.erasures.row((act.person, act.path)) is none
+      and after.erasures.row((act.person, act.path)) == some(stamp)
+      and act.location == before.copies.row((act.person, act.path))?.location
+    :reviewed(act) => review.may_see(before, stamp.by, act.grant, stamp.at, act.person, act.path)
+      and before.grants.row(act.grant)?.hold == some(act.hold)
+
+    // A batch may leave no trace of a copy's earlier steps, so `copies.add` has a claim for each.
+    :copy_confirmed(_) | :copy_moved(_) => true
+
+    // This changes nothing else, so `retry.record_refusal` has the claim.
+    :retry_refused(_) => true
+  }
+}
+
+spec fn grant_of(state: State, act: OfGrant) -> Grant? {
+  grant = try state.grants.row(act.grant)
+  if grant.hold == act.hold and grant.reviewer == act.reviewer { some(grant) } else { none }
+}
+
+spec fn is_item_change(before: State, after: State, act: ItemChange) -> Bool {
+  act.before == item_at(before, act.person, act.path)
+    and some(act.after) == item_at(after, act.person, act.path)
+    and act.before != some(act.after)
+}
+
+pub spec fn is_copy_change(before: State, after: State, act: CopyChange) -> Bool {
+  act.before == before.copies.row((act.person, act.path))?.location
+    and act.after == after.copies.row((act.person, act.path))?.location
+    and act.before != act.after
 }

@@ -9,7 +9,7 @@ import /src/event { CopyChange }
 import /src/paths { EntryPath }
 import /src/stamp
 import /src/state { database, State }
-import /src/truthful { only_appends, tells_of_copies }
+import /src/truthful { is_copy_change, only_appends, tells_only_truth, tells_of_copies }
 
 pub fn add_routes(edit router: http.Router<Text>) {
   router.with(http.Options { max_body: 8 << 20, cpu: 2s }, group => {
@@ -39,11 +39,18 @@ fn confirm(by: Records, request: Request, id: Str, batch: Batch) -> Response {
 
 fn add_all(edit state: State, owner: Str, copies: [NewCopy], confirmed: stamp.Stamp) {
   claim only_appends(old state, state)
+  claim tells_only_truth(old state, state)
   claim tells_of_copies(old state, state)
 
   for new in copies {
     invariant only_appends(old state, state)
+    invariant tells_only_truth(old state, state)
     invariant tells_of_copies(old state, state)
+    invariant every seq: Int {
+      if (old state).history.row(seq) is none and state.history.row(seq) is some(event) {
+        event.act is :copy_confirmed(_) | :copy_moved(_)
+      }
+    }
 
     add(edit state, owner, new, confirmed) catch e { fail error.with_field(e, new.path) }
   }
@@ -58,7 +65,19 @@ fn add(edit state: State, owner: Str, new: NewCopy, confirmed: stamp.Stamp) {
   }
 
   claim only_appends(old state, state)
+  claim tells_only_truth(old state, state)
   claim tells_of_copies(old state, state)
+
+  // Its event says where the copy was just before this step, and where it is now.
+  claim every seq: Int {
+    if (old state).history.row(seq) is none and state.history.row(seq) is some(event) {
+      match event.act {
+        :copy_confirmed(act) => act.before is none and is_copy_change(old state, state, act)
+        :copy_moved(act) => act.before is not none and is_copy_change(old state, state, act)
+        else => false
+      }
+    }
+  }
 
   if state.is_erased(owner, new.path) { fail error.conflict("it's erased", code: "erased") }
   if original(state, owner, new.path).sha256 != new.sha256 {

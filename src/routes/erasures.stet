@@ -16,7 +16,7 @@ import /src/paths { EntryPath }
 import /src/retry
 import /src/stamp { Stamp }
 import /src/state { database, State }
-import /src/truthful { only_appends, tells_of_erasures }
+import /src/truthful { only_appends, tells_only_truth, tells_of_erasures }
 
 pub fn add_routes(edit router: http.Router<Text>) {
   router.with(paging.long_read, group => group.read("GET /erasure-list", list))
@@ -93,6 +93,7 @@ fn erase(
 ) {
   claim erases_only_cleared(old state, state, time.date(erased.at))
   claim only_appends(old state, state)
+  claim tells_only_truth(old state, state)
   claim tells_of_erasures(old state, state)
 
   // An erasure is recorded only if the eraser knows where the copy is, or that there's none.
@@ -178,6 +179,7 @@ fn add_all(edit state: State, owner: Str, checked: [Text], erased: Stamp) {
 
   claim every path in checked { (old state).erasures.row((owner, path)) is none }
   claim only_appends(old state, state)
+  claim tells_only_truth(old state, state)
   claim tells_of_erasures(old state, state)
 
   in_order = checked.sorted()
@@ -192,6 +194,7 @@ fn add_all(edit state: State, owner: Str, checked: [Text], erased: Stamp) {
     }
 
     invariant only_appends(old state, state)
+    invariant tells_only_truth(old state, state)
     invariant tells_of_erasures(old state, state)
 
     state.erasures.insert((owner, path), erased)
