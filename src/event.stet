@@ -1,6 +1,7 @@
 // What the history records. An event is shown as it's saved, so these are also the API's names.
 import format
 import json { Json }
+import time { Date }
 import ./entry { Item }
 import ./retention { Terms }
 import ./stamp { Stamp }
@@ -65,6 +66,12 @@ pub fn Act.hold(self) -> Text? {
 
 // `by_person` is the holder of the key that did it, and none for an admin.
 pub data Event { stamp: Stamp, by_person: Text?, act: Act }
+
+// There's one `reviewed` for each grant, owner, path and day.
+pub fn Event.review_key(self) -> (Text, Text, Text, Date)? {
+  :reviewed(act) = @act else return none
+  (act.grant, act.person, act.path, time.date(@stamp.at))
+}
 
 pub data EventView is Json {
   seq: Int,

@@ -9,6 +9,7 @@ import ./lists
 import ./paging { Page, Wanted }
 import ./stamp { Stamp }
 import ./state { State }
+import ./truthful { only_appends, tells_only_truth }
 
 // Shows that a grant is in force, and is the caller's.
 pub check Pass { state: read State, pub readonly scope: Scope }
@@ -131,6 +132,16 @@ fn item_at(
   error.found(pass.view(owner, path, entry))
 }
 
+// The history shows that this item was reviewed under this grant, on the day of `now`.
+spec fn is_on_record(state: State, grant_id: Str, owner: Str, path: Str, now: Moment) -> Bool {
+  any seq: Int {
+    state.history.row(seq) is some(event)
+      and event.act is :reviewed(act)
+      and (act.grant == grant_id and act.person == owner and act.path == path)
+      and time.date(event.stamp.at) == time.date(now)
+  }
+}
+
 // Returns none if she may see the item, but today's `reviewed` has yet to be recorded.
 pub fn item_if_recorded(
   state: State,
@@ -139,9 +150,18 @@ pub fn item_if_recorded(
   path: Str,
   asked: Stamp,
 ) -> HeldItem? {
+  claim succeeds == may_see(state, asked.by, grant_id, asked.at, owner, path)
+  claim if succeeds and result is some(shown) {
+    shown == item_at(state, asked.by, grant_id, asked.at, owner, path)
+      and is_on_record(state, grant_id, owner, path, asked.at)
+  }
+
   shown = item_at(state, asked.by, grant_id, asked.at, owner, path)
-  key = (grant_id, owner, path, time.date(asked.at))
-  if state.history.count_by(it => it.review, key) > 0 { shown } else { none }
+  key = (Text(grant_id), Text(owner), Text(path), time.date(asked.at))
+  [seq, ..] = state.history.all_with_key(it => it.review, key).keys() else return none
+
+  // A proof knows nothing of an index on disk, so this reads the event itself.
+  if state.history.get(seq)?.review_key() == key { shown } else { none }
 }
 
 // Returns an item that she may see, and records that, unless it's already on record for today.
@@ -152,6 +172,15 @@ pub fn record_item(
   path: Str,
   asked: Stamp,
 ) -> HeldItem {
+  claim succeeds == may_see(old state, asked.by, grant_id, asked.at, owner, path)
+  claim if succeeds {
+    result == item_at(old state, asked.by, grant_id, asked.at, owner, path)
+      and is_on_record(state, grant_id, owner, path, asked.at)
+  }
+
+  claim only_appends(old state, state)
+  claim tells_only_truth(old state, state)
+
   if item_if_recorded(state, grant_id, owner, path, asked) is some(shown) { return shown }
   shown = item_at(state, asked.by, grant_id, asked.at, owner, path)
   grant = state.grants.get(grant_id) else panic("her grant is stored")

@@ -97,7 +97,7 @@ pub CopyIndexes is store.Indexes<(Text, Text), ConfirmedCopy> {
 pub data EventIndexes {
   person: store.Index<Text>,
   hold: store.Index<Text>,
-  review: store.Index<(Text, Text, Text, Date)>,  // a grant, an owner, a path and a day
+  review: store.Index<(Text, Text, Text, Date)>,
 
   // An item's story is gathered from these.
   place: store.Index<(Text, Text)>,  // an owner and a path, which is "" for the person herself
@@ -114,8 +114,8 @@ pub EventIndexes is store.Indexes<Int, Event> {
     }
 
     if event.act.hold() is some(id) { @hold.add(id) }
+    if event.review_key() is some(key) { @review.add(key) }
     match event.act {
-      :reviewed(act) => @review.add((act.grant, act.person, act.path, time.date(event.stamp.at)))
       :corrected(act) => @correction.add((act.person, act.path))
       :period_set(act) => @period.add(act.period)
       :hold_placed(act) | :hold_released(act) => @placing_or_release.add(act.hold)
