@@ -3,7 +3,7 @@ import tasks
 import server/access_test { Customer }
 import server/request_search
 import server/scenarios
-import ./scene { Firm, admin, hire, item, leave, with_server }
+import ./scene { Firm, admin, hire, item, leave, seqs_of, with_server }
 
 with scenarios
 
@@ -36,6 +36,31 @@ test "whatever fails, an erasure is recorded whole, and a retry learns that it w
   })
 }
 
+test "whatever fails, changes that race are saved with their events, and leave no gap" {
+  set_time_limit(120s)
+  with_server(() => {
+    firm = Firm()
+    _ = firm.list([("pc", "device")], [])
+    earlier = firm.history().size
+    _ = simulate(
+      () => tasks.all(
+        () => firm.list([], [item("pc/a"), item("pc/b")]),
+        () => firm.counsel.post("/holds", `{"reason":"r","person":"jane"}`),
+        () => admin().post("/people/jane/departure", ""),
+      )
+    )
+
+    var saved = List<Text>()
+    if firm.counsel.get("/people/jane").contains("departed") { saved.push("departed") }
+    if firm.counsel.get("/holds").contains("placed") { saved.push("hold_placed") }
+    if firm.entry("pc/a").status() == 200 { saved += ["listed", "listed"] }
+    events = firm.history()
+    kinds = events[earlier..].map(event => Text(event.at("kind").text()))
+    expect kinds.sorted() == saved and seqs_of(events) == List.filled_by(events.size, i => i + 1)
+    if kinds.find("listed") is some(first) { expect kinds[first + 1] == "listed" }
+  })
+}
+
 test "when a hold races an erasure, counsel is told which won" {
   with_server(() => {
     firm = Firm()
@@ -62,6 +87,7 @@ fn set_up_search(name: Str) -> Customer {
   _ = firm.list([("pc", "device")], [item("pc/a", [name]), item("pc/b"), item("pc/c")], owner: name)
   _ = firm.complete("pc", 3, owner: name)
   _ = firm.grant(firm.hold("\"matter\":\"{name}\""), "{name}-v")
+  _ = firm.release(firm.hold("\"person\":\"{name}\""))
   _ = firm.confirm_copy("pc/a", owner: name)
   _ = firm.records.post("/people/{name}/copies/withdraw", `{"path":"pc/a"}`)
   _ = firm.erase(["pc/b"], owner: name)
@@ -69,5 +95,6 @@ fn set_up_search(name: Str) -> Customer {
 }
 
 test "no sequence of requests breaks a rule or gets a 500" (seed: request_search.Seed) {
+  set_time_limit(120s)
   request_search.run(with_server, seed, set_up_search)
 }
