@@ -4,6 +4,8 @@
 - **What should a refused retry get if its `retry_refused` can't be saved?** Taken as a 5xx, as for a
   reviewer. A 409 would have the eraser keep something that counsel couldn't find. It gets the 409 once
   the store can save again, if it goes on retrying in the day that its key lasts.
+- **Should a departure or a hold be refused while the history's files are damaged?** Taken as yes, since
+  neither may be saved without its event. Her keys then work until the data is restored.
 
 ## Rules that must always hold
 1. Nothing is cleared for erasure while any hold covers it, even one under a former name.

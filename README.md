@@ -1,7 +1,8 @@
 # Departed Accounts Under Hold
 
 An HTTP service that dismantles departed employees' accounts in stages, preserves the parts under
-legal hold, and gives reviewers expiring access to those alone.
+legal hold, and gives reviewers expiring access to those alone. It keeps a history of all that, which
+counsel can show a court.
 
 It keeps the inventory and makes the decisions. It stores no contents and calls no other system, so
 the firm's own systems ask it:
@@ -19,7 +20,8 @@ the firm's own systems ask it:
     export ADMIN=$(python3 -c 'import secrets; print(secrets.token_hex(24))')
     ADMIN_TOKENS=root:$ADMIN tmp/main &
 
-It listens on `HOST` and `PORT` (127.0.0.1:8080), and saves its data in the folder `DATA` (data).
+It listens on `HOST` and `PORT` (127.0.0.1:8080), and saves its data in the folder `DATA` (data),
+where it sets aside up to 350 MB for when the disk fills.
 Once it's up, this takes one lawyer from her departure to her last erasure list:
 
     post() { curl -s "127.0.0.1:8080$2" -H "Authorization: Bearer $1" --json "$3" "${@:4}"; echo; }
@@ -44,6 +46,7 @@ Once it's up, this takes one lawyer from her departure to her last erasure list:
       '{"copies":[{"path":"laptop/brief.docx","location":"vault/17","sha256":"'$SUM'"}]}'
     post $RECORDS /people/jane/erasures '{"paths":["laptop"]}'  # allowed: the brief has a copy
     post $COUNSEL /holds/$HOLD/release ''                       # lists the brief's copy
+    curl -s '127.0.0.1:8080/history?person=jane&path=laptop/brief.docx' -H "Authorization: Bearer $COUNSEL"
 
 ## Routes
 
@@ -73,6 +76,7 @@ error has an `error` code and a `message`. Send an `idempotency-key` header to r
 | `POST /people/:id/erasures` | records | `paths`, and `copies?` of `path`, `location` |
 | `POST /grants`, `GET /grants`, `DELETE /grants/:id` | counsel | `hold`, `reviewer` (an id), `expires_at` |
 | `GET /reviews`, `/reviews/:id/items`, `/reviews/:id/item?person=&path=` | reviewer | The id is a grant's |
+| `GET /history` | counsel | Nothing, `person`, `hold`, or `person` and `path` |
 
 A departure or a release is final, and can't be narrowed or dated. So it gets 400, and changes nothing,
 if its body is anything but empty or `{}`, or if it has any other query.
@@ -138,7 +142,55 @@ again.
 **After a 409 on a retry, the eraser has to keep whatever it hasn't wiped.** The erasure stays on
 record, so those items are shown as `erased`, and no list brings them back. Once the hold is released,
 a retry gets 204, but only in the day that the key lasts. After that, the eraser has to remember what
-it kept, and ask counsel.
+it kept, and ask counsel, who finds each refusal in the history as `retry_refused`. A refusal that can't
+be saved there gets a 5xx in place of the 409.
+
+## The history
+
+`GET /history` lists events, oldest first. Each has `seq` (1, 2, 3… across the firm, without gaps),
+`at` and `by` as in a stamp, `by_person` (the key's holder, absent for an admin), `kind`, and:
+
+| Kind | Fields |
+|-|-|
+| `departed` | `person` |
+| `name_added` | `person`, `name` |
+| `period_set` | `period`, `before?`, `after` (each has `months` and `counted_from`) |
+| `hold_placed`, `hold_released` | `hold` |
+| `grant_given`, `grant_revoked` | `hold`, `grant`, `reviewer` |
+| `listed`, `corrected` (items only) | `person`, `path`, `before?`, `after` (each has `first_date`, `last_date`, `matters`, `retention` and `sha256`) |
+| `completed` (a listing) | `person`, `path` |
+| `copy_confirmed`, `copy_moved`, `copy_withdrawn` | `person`, `path`, `before?`, `after?` (each is a location) |
+| `erased` | `person`, `path`, `location?` (of its copy) |
+| `retry_refused` | `person`, `path` (the refusal's `field`) |
+| `reviewed` | `person`, `path`, `hold`, `grant` |
+
+- A batch's events are consecutive. Copies come in the order sent, and others in the order of their
+  paths. An erasure has one for each path, except a container inside another that it names.
+- A refusal leaves none, except that a retry leaves `retry_refused` each time that its check refuses it.
+  Nor does repeating what's already so, registering a person, or issuing or revoking a key.
+- `reviewed` is saved before a reviewer is given one item, once for each grant, item and UTC day. If it
+  can't be saved, she gets a 5xx and no item. Her lists leave none.
+
+`?person=` or `?hold=` gives the events with that value in that field. `?person=&path=` gives one item's
+story:
+
+- the events at its path, and at the containers around it;
+- its owner's `departed` and `name_added`;
+- each `period_set` of a period that it names or has named;
+- the placing and release of each hold whose scope fits the item as it's listed now or as any event shows
+  it, under any of its owner's names. So a hold may be there though it never covered the item while it
+  was in force.
+
+An unknown person, hold or path gets 404. A container's path, or another mix of the three, gets 400.
+
+**The history begins when this build first opens the data.** Older data opens with an empty one, and
+nothing is filled in. So a story doesn't show an earlier hold's placing, an earlier review or erasure,
+or what the item was before an earlier correction. An older build can't open the data again, so take a
+backup first.
+
+The history is kept on disk, in the store's files, so it can outgrow memory. That part of Stet's store is
+experimental. If one of those files is damaged, whatever leaves an event is soon refused, even a
+departure or a hold, until the data is restored.
 
 ## What's proved, and what isn't
 
@@ -164,6 +216,10 @@ it kept, and ask counsel.
   that erasure to have left nothing of, or an unerased item whose copy it would take. As an erasure is
   recorded, the former include every item of which it takes the last, in a store where everything
   around an entry is listed as a container.
+- A reviewer is given one item only if a `reviewed` for her grant, that item and that day is on record.
+- When a retry's check is run to record it, a refusal leaves `retry_refused` with its `field`, and a pass
+  changes nothing.
+- Each step of a batch of copies that leaves an event has it say where that copy was and is.
 - An original's erasure is the earliest that's recorded for it or for a container around it.
 
 **Proved,** of every route, and also checked on every write (`State.rules`):
@@ -178,12 +234,20 @@ it kept, and ask counsel.
 - A copy is neither made nor withdrawn once its original is gone, and no new or moved copy is left at
   a location that's recorded for another item.
 - No item is erased while another that isn't erased has its copy at the same location.
+- An event is never changed or removed, and new events take the next numbers.
 
-**Proved,** of every route, and not checked as it runs: no write leaves an item recorded as wholly
-gone, original and copy, if it was held or retained, or its owner hadn't left. That's for a store in
-which everything around an entry is listed as a container, which is proved of a new store and kept by
-every route. It judges each write alone, so an unheld item's retention can be shortened by one write,
-and the item erased by the next.
+**Proved,** of every route, and not checked as it runs:
+
+- No departure, added name, change of a period's terms, placing or release, grant or revocation, listed
+  or corrected item, completion or erasure is saved without its event. Nor is a copy made, moved or
+  withdrawn without an event that says where it ends up.
+- Each event names the holder of its stamp's key. Each tells of something that its change did, with the
+  right fields, and a `reviewed` of an item that she could see. That leaves out `copy_confirmed`,
+  `copy_moved` and `retry_refused`, which are proved only of the functions above.
+- No write leaves an item recorded as wholly gone, original and copy, if it was held or retained, or its
+  owner hadn't left. That's for a store in which everything around an entry is listed as a container,
+  which is proved of a new store and kept by every route. It judges each write alone, so an unheld item's
+  retention can be shortened by one write, and the item erased by the next.
 
 **Where the proofs stop.** They take the store's library at its word, and say nothing of a call that
 panics. They take it as given which spellings are the same name or matter, and how months are added to
@@ -198,6 +262,11 @@ real caller and time.
 - That each route admits just its roles, and that a valid write is accepted.
 - That every retried erasure gets that check, and that later writes don't change which items it looks at.
   The model retries each erasure after each later action.
+- What is in a story, or in a person's or a hold's events; the order of a batch's events; that no event is
+  left twice; and that a copy's earlier steps in a batch have theirs. These are compared with the plain model.
+- That an event is on disk before its item or its 409 is sent, and that it survives with its change.
+- That a page of the history takes under a second among 230,000 events, and that a departure and a hold are
+  accepted once memory is full, through the built server. A real disk that's full isn't tried.
 - That a departure or a release with another body or query is refused, and changes nothing.
 - What is on each erasure list, including a hold's and a release's; the statuses other than `cleared`;
   and that a reviewer's list leaves nothing out. These are compared with a plain model, as people
