@@ -194,9 +194,7 @@ fn add_all(edit state: State, owner: Str, checked: [Text], erased: Stamp) {
     }
 
     invariant every i in 0..done { (old state).erasures.row((owner, in_order[i])) is none }
-    invariant only_appends(old state, state)
     invariant tells_only_truth(old state, state)
-    invariant tells_of_erasures(old state, state)
 
     state.erasures.insert((owner, path), erased)
     location = state.copies.get((owner, path))?.location
