@@ -1,11 +1,13 @@
 # Notes
 
 ## Open questions
-- **What should a refused retry get if its `retry_refused` can't be saved?** Taken as a 5xx, as for a
-  reviewer. A 409 would have the eraser keep something that counsel couldn't find. It gets the 409 once
-  the store can save again, if it goes on retrying in the day that its key lasts.
-- **Should a departure or a hold be refused while the history's files are damaged?** Taken as yes, since
-  neither may be saved without its event. Her keys then work until the data is restored.
+- **May a reviewer's story show more than rule 5 allows?** Taken as no. Its ticket asks for every
+  `hold_placed`, `reviewed` and `corrected` of the item's story, with the history's fields, but those tell
+  of other holds and matters. So she gets only her own hold's placing and the reviews under it, no
+  `matters`, and no correction of the matters alone. She can't vouch for who had the item under another
+  hold, and has to ask counsel that.
+- **May her story show an item's `retention`, and who else reviewed it under her hold?** Taken as yes,
+  since the ticket asks for them and both lie within her hold. No other route shows her either.
 
 ## Rules that must always hold
 1. Nothing is cleared for erasure while any hold covers it, even one under a former name.
@@ -27,6 +29,8 @@
     its event is on record. No event tells of something that didn't happen.
 13. An event is never changed or removed, even once its item is erased. Events are numbered from 1,
     across the firm, without gaps.
+14. Each event in a reviewer's story is one that the history has, and they're in the history's order.
+15. No recorded change of an item's digest, its dates or its copy is missing from a reviewer's story.
 
 ## Other rules
 - The service neither holds nor erases the files. It keeps the inventory and decides. The firm's
@@ -75,11 +79,18 @@
   erased by its own path. That later erasure's retry does.
 - What the eraser keeps after a refused retry is shown as erased. Reviewers can't get it, and no list
   names it once the hold is released. Counsel finds it by the history's `retry_refused`.
+- A refused retry whose `retry_refused` can't be saved gets a 5xx, so that the eraser keeps nothing that
+  counsel couldn't find. It gets the 409 once the store can save again, in the day that its key lasts.
+- A departure or a hold is refused while the history's files are damaged, since neither may be saved
+  without its event. Her keys then work until the data is restored.
 - A name is known only if it's spelled exactly as recorded, so "JANE DOE" leaves `name_added` for Jane
   Doe. Making a known name the current one leaves no event.
 - Setting a period to what it already is renews its `set` stamp, though it leaves no event.
 - A grant leaves `grant_revoked` only when counsel revokes it, even if it had already ended in another way.
 - A grant also ends when its reviewer leaves, or when the key that gave it is revoked or its holder
   leaves. Reviewers aren't shown an item's matters or its other holds.
+- A reviewer has an item's story just when she could be given the item. It goes back to the item's first
+  listing, even if her hold wouldn't have covered it then, and has a container's erasure even if the
+  original had already gone with one inside it.
 - Quotas: 100,000 entries in a top-level container, paths of 32 parts and 1,024 bytes, 1,000 entries
   in a batch or a page, 20 matters for an item and 100 names for a person.
