@@ -37,6 +37,7 @@ const allowed: List<(Text, Text)> = [
   ("GET /reviews", "reviewer"),
   ("GET /reviews/x/items", "reviewer"),
   ("GET /reviews/x/item", "reviewer"),
+  ("GET /reviews/x/story", "reviewer"),
 ]
 
 fn status(client: TestClient, route: Str) -> Int {

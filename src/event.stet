@@ -64,6 +64,24 @@ pub fn Act.hold(self) -> Text? {
   }
 }
 
+// Returns the owner and the path at which reviewers are shown it, and the one hold whose reviewers
+// are, or "" for any. A correction of the matters alone would tell of what lies outside their hold.
+pub fn Act.custody_key(self) -> (Text, Text, Text)? {
+  match self {
+    :listed(act) | :corrected(act) => {
+      if act.before is some(was) and Item { ..was, matters: act.after.matters } == act.after {
+        return none
+      }
+
+      (act.person, act.path, "")
+    }
+    :copy_confirmed(act) | :copy_moved(act) | :copy_withdrawn(act) => (act.person, act.path, "")
+    :erased(act) => (act.person, act.path, "")
+    :reviewed(act) => (act.person, act.path, act.hold)
+    else => none
+  }
+}
+
 // `by_person` is the holder of the key that did it, and none for an admin.
 pub data Event { stamp: Stamp, by_person: Text?, act: Act }
 

@@ -132,6 +132,19 @@ fn item_at(
   error.found(pass.view(owner, path, entry))
 }
 
+// Returns the id of the hold under which she may see this item. It refuses her as `item_at` does.
+pub fn hold_over(
+  state: State,
+  key_id: Str,
+  grant_id: Str,
+  now: Moment,
+  owner: Str,
+  path: Str,
+) -> Text {
+  _ = item_at(state, key_id, grant_id, now, owner, path)
+  state.grants.get(grant_id)?.hold else panic("her grant is stored")
+}
+
 // The history shows that this item was reviewed under this grant, on the day of `now`.
 spec fn is_on_record(state: State, grant_id: Str, owner: Str, path: Str, now: Moment) -> Bool {
   any seq: Int {

@@ -207,9 +207,24 @@ pub fn Firm.grant(self, hold: Str, reviewer: Str, until: Str = "2027-03-02T09:00
 
 // Returns all the events that this query gives, reading `limit` of them at a time.
 pub fn Firm.history(self, query: Str = "", limit: Int = 1_000) -> List<json.Doc> {
+  read_all(@counsel, "/history?{query}", limit)
+}
+
+// The same, of a reviewer's story.
+pub fn story_for(
+  reviewer: TestClient,
+  grant: Str,
+  path: Str,
+  owner: Str = "jane",
+  limit: Int = 1_000,
+) -> List<json.Doc> {
+  read_all(reviewer, "/reviews/{grant}/story?person={owner}&path={path}", limit)
+}
+
+fn read_all(client: TestClient, url: Str, limit: Int) -> List<json.Doc> {
   var events = List<json.Doc>(), cursor = ""
   loop {
-    page = @counsel.get("/history?{query}&limit={limit}&cursor={cursor}")
+    page = client.get("{url}&limit={limit}&cursor={cursor}")
     size = page.int_at("results.size")
     expect size <= limit
     for result in json.parse(page.body).at("results").items() {

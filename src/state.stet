@@ -104,6 +104,9 @@ pub data EventIndexes {
   correction: store.Index<(Text, Text)>,
   period: store.Index<Text>,
   placing_or_release: store.Index<Text>,
+
+  // This lets a reviewer's story count its events without reading them.
+  custody: store.Index<(Text, Text, Text)>,
 }
 
 pub EventIndexes is store.Indexes<Int, Event> {
@@ -115,6 +118,7 @@ pub EventIndexes is store.Indexes<Int, Event> {
 
     if event.act.hold() is some(id) { @hold.add(id) }
     if event.review_key() is some(key) { @review.add(key) }
+    if event.act.custody_key() is some(key) { @custody.add(key) }
     match event.act {
       :corrected(act) => @correction.add((act.person, act.path))
       :period_set(act) => @period.add(act.period)

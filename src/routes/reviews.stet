@@ -4,6 +4,7 @@ import json { Json }
 import server/http { Request }
 import server/verbs { Verbs }
 import /src/access { Reviewer }
+import /src/custody { Link }
 import /src/paging { Page, Wanted }
 import /src/review { HeldItem }
 import /src/stamp { Stamp }
@@ -12,7 +13,10 @@ import /src/state { database }
 pub fn add_routes(edit router: http.Router<Text>) {
   router.read("GET /reviews", list)
   router.write("GET HEAD /reviews/:id/item", show_item)
-  router.with(paging.long_read, group => group.read("GET /reviews/:id/items", list_items))
+  router.with(paging.long_read, group => {
+    group.read("GET /reviews/:id/items", list_items)
+    group.read("GET /reviews/:id/story", show_story)
+  })
 }
 
 // A review's id is its grant's.
@@ -48,4 +52,11 @@ fn show_item(by: Reviewer, request: Request, id: Str, at: At) -> HeldItem {
     by.caller,
     (state, tx) => review.record_item(edit state, id, at.person, at.path, stamp.of(tx)),
   )
+}
+
+fn show_story(by: Reviewer, request: Request, id: Str, at: At, wanted: Wanted) -> Page<Link> {
+  now = Clock.now()
+  database.read(request, state => {
+    custody.page(state, by.caller.id, id, now, at.person, at.path, wanted)
+  })
 }
