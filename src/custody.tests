@@ -142,3 +142,70 @@ test "a reviewer's story takes a person and a listed path, and is for reviewers 
     expect vic.get("/history").status() == 403
   })
 }
+
+test "a reviewer's story has every review under her hold, and nothing of another hold" {
+  with_server(() => {
+    case = Case()
+    Case { firm, vic, hold, .. } = case
+    walt = hire("walt", "reviewer")
+    expect case.gains(() => {
+      other = firm.hold(`"person":"jane"`)
+      for (id, reviewer) in [("vic", vic), ("walt", walt)] {
+        grant = firm.grant(other, id).text_at("id")
+        expect reviewer.get("/reviews/{grant}/item?person=jane&path=pc/a").status() == 200
+      }
+    }) == []
+
+    grant = firm.grant(hold, "walt").text_at("id")
+    expect case.gains(() => { _ = walt.get("/reviews/{grant}/item?person=jane&path=pc/a") })
+      == ["reviewed person=jane path=pc/a hold={hold} grant={grant}"]
+  })
+}
+
+test "a correction is in a reviewer's story without its matters, unless it changes nothing else" {
+  with_server(() => {
+    case = Case()
+    wider = ItemBody { ..version(digest_b), matters: ["acme", "secret"] }
+    expect case.gains(() => { expect case.firm.list([], [wider]).status() == 204 }) == []
+
+    longer = ItemBody { ..wider, matters: ["acme", "secret", "zenith"], last_date: "2016-01-01" }
+    (was, now) = (shown(digest_b), shown(digest_b, "2016-01-01"))
+    expect case.gains(() => { _ = case.firm.list([], [longer]) })
+      == ["corrected person=jane path=pc/a before={was} after={now}"]
+
+    case.firm.set_period("long", 84)
+    kept = now.replace("none", "long")
+    expect case.gains(() => {
+      _ = case.firm.list([], [ItemBody { ..longer, retention: "long" }])
+    }) == ["corrected person=jane path=pc/a before={now} after={kept}"]
+  })
+}
+
+test "a reviewer's story has each container around the item that was erased, and no other" {
+  with_server(() => {
+    case = Case()
+    firm = case.firm
+    folders: List<(Text, Text)> = [("pc/f", "folder"), ("pc/f2", "folder")]
+    _ = firm.list(folders, [item("pc/f2/x", ["acme"])])
+    _ = firm.complete("pc", 4)
+    _ = firm.confirm("jane", [copy_at("pc/a", "v1", none, digest_b), copy_at("pc/f2/x", "v2")])
+    for path in ["pc/f", "pc/f2", "pc"] { expect firm.erase([path]).status() == 204 }
+    expect story_for(case.vic, case.grant, "pc/f2/x")[3..].map(act_of)
+      == ["erased person=jane path=pc/f2", "erased person=jane path=pc"]
+  })
+}
+
+test "a cursor goes on from where it was, whatever has happened since" {
+  with_server(() => {
+    case = Case()
+    url = "/reviews/{case.grant}/story?person=jane&path=pc/a&limit=2"
+    first = case.vic.get(url)
+    _ = case.firm.hold(`"person":"jane"`)
+    _ = case.firm.confirm("jane", [copy_at("pc/a", "vault/1", none, digest_b)])
+    rest = case.vic.get("{url}&cursor={first.text_at("next")}")
+    expect rest.text_at("results.0.kind") == "hold_placed"
+      and rest.text_at("results.1.kind") == "copy_confirmed"
+      and rest.json_at("next") == "null"
+    expect case.vic.get("{url}&cursor=nonsense").body == first.body
+  })
+}

@@ -16,6 +16,8 @@ type Secret =
   | namesake_after
   | other_name
   | other_hold
+  | other_release
+  | other_review
   | other_grant
   | other_copy
   | other_erasure
@@ -41,6 +43,12 @@ fn make(firm: Firm, secret: Secret, hold: Str) -> Reply {
     :namesake_after => add_owner(firm, "zz", "Jane Roe", "secret")
     :other_name => firm.records.post("/people/jane/names", `{"name":"Jane Poe","current":true}`)
     :other_hold => firm.counsel.post("/holds", `{"reason":"secret","person":"jane"}`)
+    :other_release => firm.release(firm.hold(`"person":"jane"`))
+    :other_review => {
+      una = hire("una", "reviewer")
+      grant = firm.grant(firm.hold(`"person":"jane"`), "una").text_at("id")
+      una.get("/reviews/{grant}/item?person=jane&path=pc/b")
+    }
     :other_grant => firm.grant(hold, "walt")
     :other_copy => firm.confirm_copy("pc/e")
     :other_erasure => firm.erase(["pc/e"])
@@ -50,10 +58,10 @@ fn make(firm: Firm, secret: Secret, hold: Str) -> Reply {
 }
 
 // Reads a list one result at a time, and returns the cursors that it was given.
-fn cursors_of(reviewer: TestClient, list: Str) -> List<Text> {
+fn cursors_of(reviewer: TestClient, list: Str, query: Str = "") -> List<Text> {
   var cursors = List<Text>()
   loop {
-    page = reviewer.get("{list}?limit=1&cursor={cursors.last() else ""}")
+    page = reviewer.get("{list}?{query}&limit=1&cursor={cursors.last() else ""}")
     if page.json_at("next") == "null" { return cursors }
     cursors.push(page.text_at("next"))
   }
@@ -75,8 +83,14 @@ fn pry(vera: TestClient, grants: [Text]) -> List<(Text, Int, Text)> {
   var urls = lists + lists.flat_map(list => cursors.map(cursor => "{list}?limit=1&cursor={cursor}"))
   for owner in ["aa", "jane", "kim", "zz"] {
     for path in ["pc", "pc/a", "pc/b", "pc/c", "pc/e", "pc/z"] {
-      urls.push("/reviews/{grants[0]}/item?person={owner}&path={path}")
+      for route in ["item", "story"] {
+        urls.push("/reviews/{grants[0]}/{route}?person={owner}&path={path}")
+      }
     }
+  }
+
+  for limit in 1..=3 {
+    urls.push("/reviews/{grants[0]}/story?person=jane&path=pc/b&limit={limit}")
   }
 
   urls.map(url => {
@@ -104,5 +118,24 @@ test "no page, cursor or refusal that a reviewer gets depends on what lies outsi
     before = pry(vera, grants)
     expect make(firm, secret, holds[0]).status() < 300
     for at, reply in pry(vera, grants) { expect reply == before[at] }
+  })
+}
+
+// Has an item copied and reviewed, and returns the cursors of its story.
+fn cursors_once_used(firm: Firm, vera: TestClient, review: Str, path: Str) -> List<Text> {
+  _ = firm.confirm_copy(path)
+  _ = vera.get("{review}/item?person=jane&path={path}")
+  cursors_of(vera, "{review}/story", "person=jane&path={path}")
+}
+
+test "a story's cursors don't count what happened outside her hold between its events" {
+  secret = each(Secret.all)
+  with_server(() => {
+    (firm, vera) = (Firm(), hire("vera", "reviewer"))
+    hold = set_up_jane(firm)
+    url = "/reviews/{firm.grant(hold, "vera").text_at("id")}"
+    untroubled = cursors_once_used(firm, vera, url, "pc/d")
+    expect make(firm, secret, hold).status() < 300
+    expect untroubled.size == 3 and cursors_once_used(firm, vera, url, "pc/b") == untroubled
   })
 }

@@ -22,13 +22,16 @@ test "a reviewer sees what their hold covers, and nothing else" {
     expect vera.get("{url}/item?person=jane&path=pc/held").status() == 200
     missing = vera.get("{url}/item?person=jane&path=pc/missing")
     for query in ["jane&path=pc/early", "jane&path=pc/other", "jane&path=pc", "bo&path=pc/held"] {
-      hidden = vera.get("{url}/item?person={query}")
-      expect hidden.status() == 404 and hidden.body == missing.body
+      for route in ["item", "story"] {
+        hidden = vera.get("{url}/{route}?person={query}")
+        expect hidden.status() == 404 and hidden.body == missing.body
+      }
     }
 
     walt = hire("walt", "reviewer")
     expect walt.get("{url}/items").status() == 404
       and walt.get("/reviews").int_at("results.size") == 0
+    expect walt.get("{url}/story?person=jane&path=pc/held").status() == 404
   })
 }
 
@@ -42,6 +45,7 @@ test "a reviewer is sent to the copy once the original is gone" {
     items = vera.get("/reviews/{grant}/items")
     expect paths_in(items) == ["pc/a"] and items.json_at("results.0.original_erased") == "true"
     expect items.text_at("results.0.copy_location") == "vault:pc/a"
+    expect vera.get("/reviews/{grant}/story?person=jane&path=pc/b").status() == 404
   })
 }
 
@@ -67,6 +71,7 @@ test "access ends with the grant, the hold, the reviewer or the counsel who gave
     status = if ending is :reviewer_leaves { 401 } else { 404 }
     expect vera.get("/reviews/{grant}/items").status() == status
     expect vera.get("/reviews/{grant}/item?person=jane&path=pc/a").status() == status
+    expect vera.get("/reviews/{grant}/story?person=jane&path=pc/a").status() == status
     expect not vera.get("/reviews").contains(grant)
   })
 }
