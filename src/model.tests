@@ -4,7 +4,7 @@ import json
 import server/scenarios { Reply, TestClient, kill, move_clock, start, day }
 import ./scene {
   CopyBody, Firm, ItemBody, act_of, add_person, copy_at, digest, hire, item, leave, names_in,
-  seqs_of, with_server,
+  seqs_of, story_for, with_server,
 }
 
 with scenarios
@@ -728,6 +728,44 @@ fn compare_history(model: Model, firm: Firm) {
   }
 }
 
+// Returns an event of an item's story as this hold's reviewers are shown it, if they are.
+fn for_reviewers_of(hold: Str, event: Str) -> Text? {
+  text = without_matters(event)
+  words = text.words().list()
+  is_shown = match words[0] {
+    "listed" | "copy_confirmed" | "copy_moved" | "copy_withdrawn" | "erased" => true
+    "corrected" => words[3].strip_prefix("before=") != words[4].strip_prefix("after=")
+    "hold_placed" | "reviewed" => words.has("hold={hold}")
+    else => false
+  }
+
+  if is_shown { text } else { none }
+}
+
+fn without_matters(event: Str) -> Text {
+  (before, rest) = event.cut_text(`"matters":[`)
+  after = rest?.cut_text("],").1 else return before
+  before + without_matters(after)
+}
+
+fn compare_reviewers_stories(model: Model, vera: TestClient) {
+  for placed in model.holds + model.released {
+    for file in File.all {
+      is_in_force = model.holds.has(placed)
+      if not (is_in_force and model.exists(file) and model.covers(placed.order, file)) {
+        url = "/reviews/{placed.grant}/story?person={file.owner}&path={file.path}"
+        expect vera.get(url).status() == 404
+        continue
+      }
+
+      expected = model.history
+        .filter(told => model.is_in_story(file, told.topic))
+        .filter_map(told => for_reviewers_of(placed.id, told.text))
+      expect story_for(vera, placed.grant, file.path, file.owner, limit: 3).map(act_of) == expected
+    }
+  }
+}
+
 fn play(beginning: Beginning, actions: [Action]) {
   with_server(() => {
     (firm, vera) = (Firm(), hire("vera", "reviewer"))
@@ -746,6 +784,7 @@ fn play(beginning: Beginning, actions: [Action]) {
       compare(model, firm, vera)
     }
 
+    compare_reviewers_stories(model, vera)
     compare_history(model, firm)
   })
 }
