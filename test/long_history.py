@@ -54,18 +54,31 @@ def hold(**scope):
     return call(counsel, "POST", "/holds", {"reason": "r", **scope})["id"]
 
 
-def read(query, most=5000):
-    """Returns the numbers of the first events. Large ones end a page before its limit."""
-    seqs, cursor, slowest = [], "", 0
-    while cursor is not None and len(seqs) < most:
+def read_pages(token, url, most):
+    """Returns the first events. Large ones end a page before its limit."""
+    events, cursor, slowest = [], "", 0
+    while cursor is not None and len(events) < most:
         began = time.monotonic()
-        page = call(counsel, "GET", f"/history?{query}&limit=1000&cursor={cursor}")
+        page = call(token, "GET", f"{url}&limit=1000&cursor={cursor}")
         slowest = max(slowest, time.monotonic() - began)
-        seqs += [event["seq"] for event in page["results"]]
+        events += page["results"]
         cursor = page["next"]
-    print(f"{slowest:6.2f} s  {query}")
-    assert slowest < 1, query
-    return seqs[:most]
+    print(f"{slowest:6.2f} s  {url}")
+    assert slowest < 1, url
+    return events[:most]
+
+
+def read(query, most=5000):
+    return [event["seq"] for event in read_pages(counsel, f"/history?{query}", most)]
+
+
+def review(path):
+    """Returns the whole of the reviewer's story."""
+    return read_pages(reviewer, f"/reviews/{grant}/story?person=jane&path={path}", total)
+
+
+def kinds(events):
+    return [event["kind"] for event in events]
 
 
 environment = {**os.environ, "ADMIN_TOKENS": f"root:{ADMIN}"}
@@ -104,5 +117,12 @@ try:
     assert read("person=jane&path=pc/00000") == [1, 2] + list(range(100_002, 105_000))
     corrections = list(range(200_002, 200_002 + SINGLES))
     assert read("person=jane&path=pc/00001") == ([1, 3] + corrections + [total])[:5000]
+
+    reviewer = hire("reviewer")
+    terms = {"hold": last, "reviewer": "reviewer", "expires_at": "2999-01-01T00:00:00Z"}
+    grant = call(counsel, "POST", "/grants", terms)["id"]
+    assert kinds(review("pc/99999")) == ["listed", "hold_placed"]
+    assert kinds(review("pc/00001")) == ["listed"] + ["corrected"] * SINGLES + ["hold_placed"]
+    assert [move["after"] for move in review("pc/00000")[1:-1]] == [f"v{n + 1}" for n in range(100_000)]
 finally:
     server.kill()

@@ -36,6 +36,7 @@ def copy_of(person):
 @contextlib.contextmanager
 def serving(store):
     """Starts the server on one of the stores in data/, and gives a records key's token."""
+    shutil.rmtree(store, ignore_errors=True)
     shutil.unpack_archive(pathlib.Path(__file__).parent / f"data/{store}.tar.gz", store)
     environment = {**os.environ, "ADMIN_TOKENS": f"root:{ADMIN}", "DATA": f"{store}/data"}
     server = subprocess.Popen([os.environ["PROGRAM"]], env=environment, stdout=subprocess.PIPE)
@@ -127,6 +128,15 @@ with serving("shared_copies") as records:
     # One that's erased is in nobody's way.
     assert erase("di", "pc/b", copies={"pc/b": "t"}) == 204
 
+def reviewers_story(counsel, hold):
+    """Grants the hold to someone new, and returns her story of Jane's pc/a."""
+    call(ADMIN, "POST", "/people", {"id": "vic", "name": "Vic"})
+    vic = call(ADMIN, "POST", "/keys", {"role": "reviewer", "person": "vic"})["token"]
+    terms = {"hold": hold["id"], "reviewer": "vic", "expires_at": "2999-01-01T00:00:00Z"}
+    grant = call(counsel, "POST", "/grants", terms)["id"]
+    return call(vic, "GET", f"/reviews/{grant}/story?person=jane&path=pc/a")
+
+
 # The build of commit dc63f1d wrote this. Jane has left pc/a, which is in "acme", as is the one hold.
 with serving("no_history") as records:
     counsel = call(ADMIN, "POST", "/keys", {"role": "counsel", "person": "counsel"})["token"]
@@ -139,3 +149,18 @@ with serving("no_history") as records:
     story = call(counsel, "GET", "/history?person=jane&path=pc/a")["results"]
     assert [(event["seq"], event["kind"]) for event in story] == [(1, "hold_released"), (2, "corrected")]
     assert story[1]["before"]["matters"] == ["acme"] and story[1]["after"]["matters"] == []
+
+# Nothing that its hold covers has an event.
+with serving("no_history") as records:
+    counsel = call(ADMIN, "POST", "/keys", {"role": "counsel", "person": "counsel"})["token"]
+    [hold] = call(counsel, "GET", "/holds")["results"]
+    assert reviewers_story(counsel, hold) == {"results": [], "next": None}
+
+# The build of commit 1eb4e69 wrote this, with a history that had no index for a reviewer's story.
+# Jane's pc/a was listed in "acme", given another digest, and added to "zenith". Then each of those
+# matters got a hold, and the item got a copy.
+with serving("no_custody_index") as records:
+    counsel = call(ADMIN, "POST", "/keys", {"role": "counsel", "person": "counsel"})["token"]
+    [hold] = [hold for hold in call(counsel, "GET", "/holds")["results"] if hold["matter"] == "acme"]
+    story = reviewers_story(counsel, hold)["results"]
+    assert [event["kind"] for event in story] == ["listed", "corrected", "hold_placed", "copy_confirmed"]
