@@ -67,6 +67,13 @@ pub fn Act.hold(self) -> Text? {
 // Returns the owner and the path at which reviewers are shown it, and the one hold whose reviewers
 // are, or "" for any. A correction of the matters alone would tell of what lies outside their hold.
 pub fn Act.custody_key(self) -> (Text, Text, Text)? {
+  // A correction is shown just if it changes something that a reviewer may see.
+  claim if self is :corrected(act) and act.before is some(was) {
+    (result is none)
+      == ((was.first_date, was.last_date, was.retention, was.sha256)
+        == (act.after.first_date, act.after.last_date, act.after.retention, act.after.sha256))
+  }
+
   match self {
     :listed(act) | :corrected(act) => {
       if act.before is some(was) and Item { ..was, matters: act.after.matters } == act.after {

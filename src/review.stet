@@ -141,6 +141,9 @@ pub fn hold_over(
   owner: Str,
   path: Str,
 ) -> Text {
+  claim succeeds == may_see(state, key_id, grant_id, now, owner, path)
+  claim if succeeds { state.grants.row(grant_id)?.hold == some(result) }
+
   _ = item_at(state, key_id, grant_id, now, owner, path)
   state.grants.get(grant_id)?.hold else panic("her grant is stored")
 }

@@ -111,6 +111,17 @@ pub data EventIndexes {
 
 pub EventIndexes is store.Indexes<Int, Event> {
   fn add_keys(edit self, _seq: Int, event: Event) {
+    // No change of an item's digest, dates or copy is kept from any of its reviewers.
+    claim match event.act {
+      :listed(act) | :corrected(act) => @custody.has((act.person, act.path, ""))
+        or (act.before is some(was)
+          and was.sha256 == act.after.sha256
+          and (was.first_date, was.last_date) == (act.after.first_date, act.after.last_date))
+      :copy_confirmed(act) | :copy_moved(act) | :copy_withdrawn(act) =>
+        @custody.has((act.person, act.path, ""))
+      else => true
+    }
+
     if event.act.place() is some((person, path)) {
       @person.add(person)
       @place.add((person, path else ""))
