@@ -76,6 +76,7 @@ error has an `error` code and a `message`. Send an `idempotency-key` header to r
 | `POST /people/:id/erasures` | records | `paths`, and `copies?` of `path`, `location` |
 | `POST /grants`, `GET /grants`, `DELETE /grants/:id` | counsel | `hold`, `reviewer` (an id), `expires_at` |
 | `GET /reviews`, `/reviews/:id/items`, `/reviews/:id/item?person=&path=` | reviewer | The id is a grant's |
+| `GET /reviews/:id/story` | reviewer | `person` and `path` |
 | `GET /history` | counsel | Nothing, `person`, `hold`, or `person` and `path` |
 
 A departure or a release is final, and can't be narrowed or dated. So it gets 400, and changes nothing,
@@ -183,14 +184,39 @@ story:
 
 An unknown person, hold or path gets 404. A container's path, or another mix of the three, gets 400.
 
-**The history begins when this build first opens the data.** Older data opens with an empty one, and
+**The history begins when a build that keeps one first opens the data.** Older data opens with an empty one, and
 nothing is filled in. So a story doesn't show an earlier hold's placing, an earlier review or erasure,
-or what the item was before an earlier correction. An older build can't open the data again, so take a
-backup first.
+or what the item was before an earlier correction. A build without a history can't open the data again,
+so take a backup first.
 
 The history is kept on disk, in the store's files, so it can outgrow memory. That part of Stet's store is
 experimental. If one of those files is damaged, whatever leaves an event is soon refused, even a
 departure or a hold, until the data is restored.
+
+## A reviewer's story
+
+`GET /reviews/:id/story?person=&path=` gives a reviewer an item's chain of custody, oldest first,
+including what came before her grant. Each event has `at`, `by_person`, `kind` and its kind's fields, as
+in the history. Reading it leaves no event.
+
+| Kind | Which she's shown |
+|-|-|
+| `listed`, `corrected` | The item's, without `matters` in `before` or `after`. A correction that changed only the matters is left out |
+| `hold_placed` | Her grant's hold's |
+| `copy_confirmed`, `copy_moved`, `copy_withdrawn` | All of the item's |
+| `erased` | Those of the containers around it |
+| `reviewed` | The item's under her grant's hold, whoever the reviewer was |
+
+**It tells her nothing of another hold, so it doesn't show who had the item under one.** Only counsel's
+story does. Her events have no `seq`, and her cursors count only the events that she's shown.
+
+She has a story just when she could be given the item. So an item outside her hold, one of which nothing
+is left, a container, and anything under a grant that has ended get the same 404 as a path that isn't
+listed. A request without `person` or `path` gets 400. What happened before the history began isn't
+there, so an older item's story may be empty.
+
+The first start on a history that an earlier build wrote indexes it for these stories, and requests wait
+meanwhile. That took 16 s for 400,000 of the largest events.
 
 ## What's proved, and what isn't
 
@@ -209,6 +235,12 @@ departure or a hold, until the data is restored.
 - When she asks for one item, nothing else that's stored affects the reply. Whatever she may not see
   gets the same refusal as what doesn't exist, and what she may see depends only on its dates, its
   digest, its copy's location and whether its original is erased.
+- A reviewer is given an item's story if and only if she may be given the item.
+- Each event on a page of it repeats one in the history, but for the fields that are left out. That event
+  is about her hold, that item or a container around it, and names no other hold, which is checked on
+  every call.
+- Each event that changes an item's digest, its dates or its copy is filed in the index for that item's
+  reviewers, and a correction of the matters alone isn't. Finding them there is only tested.
 - A copy is confirmed only if the digest that was sent is its item's.
 - An item's erasure is recorded only if it was given the recorded location of its copy, or no location
   if it has no copy.
@@ -264,14 +296,17 @@ real caller and time.
   The model retries each erasure after each later action.
 - What is in a story, or in a person's or a hold's events; the order of a batch's events; that no event is
   left twice; and that a copy's earlier steps in a batch have theirs. These are compared with the plain model.
+- That a reviewer's story leaves nothing out, repeats nothing and is in the history's order. It's compared
+  with the plain model too.
 - That an event is on disk before its item or its 409 is sent, and that it survives with its change.
-- That a page of the history takes under a second among 230,000 events, and that a departure and a hold are
-  accepted once memory is full, through the built server. A real disk that's full isn't tried.
+- That a page of the history or of a reviewer's story takes under a second among 230,000 events, and that a
+  departure and a hold are accepted once memory is full, through the built server. A real disk that's full
+  isn't tried.
 - That a departure or a release with another body or query is refused, and changes nothing.
 - What is on each erasure list, including a hold's and a release's; the statuses other than `cleared`;
   and that a reviewer's list leaves nothing out. These are compared with a plain model, as people
   leave, listings reopen, items are corrected and periods change.
-- That a reviewer's lists and cursors don't depend on what lies outside her holds, for 15 kinds of
+- That a reviewer's lists, stories and cursors don't depend on what lies outside her holds, for 17 kinds of
   change. Headers and timing aren't compared, and a list does take longer when it has more to skip.
 - That a listing's count has to match, that a batch of copies is taken in order, and that a person's
   erasure list is her part of the whole list.
