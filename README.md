@@ -240,7 +240,7 @@ meanwhile. That took 16 s for 400,000 of the largest events.
   is about her hold, that item or a container around it, and names no other hold, which is checked on
   every call.
 - Each event that changes an item's digest, its dates or its copy is filed in the index for that item's
-  reviewers, and a correction of the matters alone isn't. Finding them there is only tested.
+  reviewers. Finding them there is only tested, as is leaving out a correction of the matters alone.
 - A copy is confirmed only if the digest that was sent is its item's.
 - An item's erasure is recorded only if it was given the recorded location of its copy, or no location
   if it has no copy.
