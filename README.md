@@ -220,48 +220,50 @@ meanwhile. That took 16 s for 400,000 of the largest events.
 
 ## What's proved, and what isn't
 
+The proofs are about the records, where "erased" means recorded as erased. **An item that the eraser kept
+after a refused retry counts as erased too, so its container can be cleared and erased while the item is
+held** (REVIEWS.md, bug 1). So it isn't proved that the eraser is never told to destroy the last of a held item.
+
 **Proved,** of the functions that decide, for any stored data (src/erasable.stet has the definitions):
 
-- An entry is cleared if and only if it isn't erased, its owner has left, its top-level container has
-  been called complete, and:
+- An entry is cleared if and only if it isn't erased, its owner has left, its top-level container's listing
+  is complete, and:
   - for an item, its retention period is over, and no unreleased hold covers it, by its owner's id, by
     any of her recorded names or by its matter;
   - for a container, each item listed in it, at any depth, is unheld and past retention, has a
     confirmed copy, or is already erased.
 - A key signs in if and only if it's unrevoked and its holder, if it has one, hasn't left. A departed
-  person doesn't count as employed. No hold changes either.
-- A reviewer is given an item if and only if her own grant is in force, its hold covers the item, and
-  something is left of it. Each item on a page of her list is such an item.
-- When she asks for one item, nothing else that's stored affects the reply. Whatever she may not see
-  gets the same refusal as what doesn't exist, and what she may see depends only on its dates, its
-  digest, its copy's location and whether its original is erased.
-- A reviewer is given an item's story if and only if she may be given the item.
-- Each event on a page of it repeats one in the history, but for the fields that are left out. That event
-  is about her hold, that item or a container around it, and names no other hold, which is checked on
-  every call.
-- Each event that changes an item's digest, its dates or its copy is filed in the index for that item's
-  reviewers. Finding them there is only tested, as is leaving out a correction of the matters alone.
+  person doesn't count as employed. No hold changes either. An admin's token isn't a key, and outlasts a
+  departure.
+- A reviewer is given an item, or its story, if and only if her own grant is in force, its hold covers the
+  item, and something is left of it. Her list has only such items.
+- She's given an item only if that day's `reviewed` for her grant and that item is on record. Her lists and
+  stories need none, though they show digests and copies' locations too.
+- When she asks for an item that she may not see, she gets the same refusal as for one that doesn't exist.
+  For one that she may see, the reply depends only on its dates, its digest, its copy's location and whether
+  its original is erased.
+- Each event in her story is one from the history, with some fields left out. It's about her hold, that item
+  or a container around it, and names no other hold, which is checked on every call.
+- Each recorded change of an item's digest, dates or copy is indexed for its reviewers. That their stories
+  then show it is only tested.
 - A copy is confirmed only if the digest that was sent is its item's.
-- An item's erasure is recorded only if it was given the recorded location of its copy, or no location
-  if it has no copy.
-- The check on a retry passes if and only if no unreleased hold covers an item that the records show
-  that erasure to have left nothing of, or an unerased item whose copy it would take. As an erasure is
-  recorded, the former include every item of which it takes the last, in a store where everything
-  around an entry is listed as a container.
-- A reviewer is given one item only if a `reviewed` for her grant, that item and that day is on record.
-- When a retry's check is run to record it, a refusal leaves `retry_refused` with its `field`, and a pass
-  changes nothing.
-- Each step of a batch of copies that leaves an event has it say where that copy was and is.
-- An original's erasure is the earliest that's recorded for it or for a container around it.
+- A `copy_confirmed` or a `copy_moved` says rightly where the copy was and is, at that step of its batch.
+- An item's erasure is recorded only if the request gave its copy's recorded location, or gave none for an
+  item with no copy.
+- A retry is refused if and only if a hold now covers an item that this erasure left with neither original
+  nor copy, or an unerased item whose copy it would wipe. An item that was erased by another request doesn't
+  count, even if it's still there.
+- Recording a retry's refusal leaves `retry_refused` with its `field`. A retry that passes changes nothing.
+- An entry's `original_erased` is the earliest erasure of it or of a container around it.
 
 **Proved,** of every route, and also checked on every write (`State.rules`):
 
-- Only what is cleared is recorded as erased, and that record stays. What is erased is neither
-  corrected nor added to, and its copy doesn't move.
-- People, names, departures, retention periods and entries are never removed. A hold can only be
-  released, and a key or a grant only revoked. Only a directory's key is issued to nobody.
+- Only what is cleared is recorded as erased, and that record stays. An entry whose status is `erased` is
+  neither corrected nor added to, and its copy doesn't move.
+- People, names, departures, retention periods and entries are never removed. The only change to a hold is
+  its release, and to a key or a grant its revocation. Every key but a directory's has a holder.
 - No correction takes a matter or a day from a held item, or changes the digest of one that is held or
-  has a copy.
+  has a copy. A held item's retention period can be changed.
 - A new entry reopens its listing, and no listing is called complete while its owner works here.
 - A copy is neither made nor withdrawn once its original is gone, and no new or moved copy is left at
   a location that's recorded for another item.
@@ -270,21 +272,25 @@ meanwhile. That took 16 s for 400,000 of the largest events.
 
 **Proved,** of every route, and not checked as it runs:
 
-- No departure, added name, change of a period's terms, placing or release, grant or revocation, listed
-  or corrected item, completion or erasure is saved without its event. Nor is a copy made, moved or
-  withdrawn without an event that says where it ends up.
-- Each event names the holder of its stamp's key. Each tells of something that its change did, with the
-  right fields, and a `reviewed` of an item that she could see. That leaves out `copy_confirmed`,
-  `copy_moved` and `retry_refused`, which are proved only of the functions above.
-- No write leaves an item recorded as wholly gone, original and copy, if it was held or retained, or its
-  owner hadn't left. That's for a store in which everything around an entry is listed as a container,
-  which is proved of a new store and kept by every route. It judges each write alone, so an unheld item's
-  retention can be shortened by one write, and the item erased by the next.
+- None of these is saved without its event: a departure, an added name, a change of a period's terms, a
+  hold's placing or release, a grant or its revocation, a listed or corrected item, a completed listing and
+  an erasure. Nor is a copy made, moved or withdrawn without an event that says where it ends up.
+- Each event tells of something that its write did, with the right fields for its kind. A `reviewed` is of
+  an item that the reviewer could see. For `copy_confirmed`, `copy_moved` and `retry_refused`, only what the
+  first list says is proved.
+- An event's `by_person` is the holder of the key in its `by`.
+- No write takes the last of an item, original or copy, while it's held or retained, or its owner works
+  here. Each write is judged alone, so one can shorten an unheld item's retention, and the next erase it.
 
-**Where the proofs stop.** They take the store's library at its word, and say nothing of a call that
-panics. They take it as given which spellings are the same name or matter, and how months are added to
-a date. They don't cover how a request is read or a reply is written, or that a handler passes on the
-real caller and time.
+**Where the proofs stop.**
+
+- They don't cover how a request is read or a reply is written, or that a route passes on the real caller
+  and time. So it's only tested that an event's `by` and `at` are right.
+- They take it as given which spellings are the same name or matter, and how months are added to a date.
+- The rules on retries and on the last of an item assume that everything around an entry is listed as a
+  container. That's proved of a new store, and every route keeps it so.
+- They take the store's library at its word, and say nothing of a request that panics or runs out of time.
+  So a cleared container's erasure can still be refused (REVIEWS.md, bug 2).
 
 **Only tested:**
 
@@ -292,12 +298,12 @@ real caller and time.
   in Unicode's first two planes, and for matters on every character there. Rarer combining marks,
   such as Cyrillic's titlo, do tell names apart.
 - That each route admits just its roles, and that a valid write is accepted.
-- That every retried erasure gets that check, and that later writes don't change which items it looks at.
-  The model retries each erasure after each later action.
+- That every retry is checked for holds, and that later writes don't change which items are checked.
+  A plain model of the service retries each erasure after each later action.
 - What is in a story, or in a person's or a hold's events; the order of a batch's events; that no event is
   left twice; and that a copy's earlier steps in a batch have theirs. These are compared with the plain model.
-- That a reviewer's story leaves nothing out, repeats nothing and is in the history's order. It's compared
-  with the plain model too.
+- That a reviewer's story leaves nothing out, repeats nothing, is in the history's order, and has no
+  correction of the matters alone. It's compared with the plain model too.
 - That an event is on disk before its item or its 409 is sent, and that it survives with its change.
 - That a page of the history or of a reviewer's story takes under a second among 230,000 events, and that a
   departure and a hold are accepted once memory is full, through the built server. A real disk that's full
