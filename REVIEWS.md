@@ -68,3 +68,56 @@ These aren't named there:
   `?dry_run=true` is recorded.
 - A retry gets 204 though counsel has since lengthened its items' retention period to 100 years.
 - Once memory is full, an erasure can get 507, and erasing frees no entry.
+
+## 2027-01-09, second review, of commit f12a7f4
+
+The code is the same as above, so I didn't try bugs 1 and 2 again. Tried, on the built server: 41 pairs of names in
+many scripts, and the costliest names; odd JSON, time zones and period names; cursors and idempotency keys used on
+another person; 3,138 retention dates against a calendar; the order of lists with look-alike ids and paths; counsel's
+story among 100,000 released holds; 30 callers at once; an upgrade that's killed part-way, undone and redone; a
+second server on the same data; data that's linked, swapped or removed while in use; files that can't grow; and full
+memory. I didn't try a change of day or of the clock. I found one more bug.
+
+### Bug 3. Someone with a records key can make a departure impossible, even her own
+1. As Rita, who is records, post names to `/people/rita/names` until one is refused. Name number N is
+   `"a-a-a-a-a-a-a-a-a " + "ﷺ" * 125 + " N"`, where "ﷺ" is U+FDFA. Eleven were accepted.
+2. As an admin, post `/people/rita/departure`.
+
+Registering someone with 12 such `former_names` does the same. The count depends on the machine's speed. Nobody has
+such names by accident, but they're within the quotas of 100 names and 400 bytes, and the service accepted them.
+
+**Right answer:** 200, and she can't sign in, since SPEC.md says that a leaver's sign-in ends at once. Or else the
+names are refused. A leaver mustn't be able to stop her own departure.
+
+**What it did:** 422 `over_cpu`, "ask for less at once", on each of eight tries and after a restart, in each of three
+new stores. `/people/rita/sign-in` still says `"allowed": true`, and her key still writes. An admin can revoke the
+key, but the directory is still told to let her in. Names are never removed, so no request undoes it.
+
+Such names slow other routes too. For an owner with 100 names like `"é-" * 8 + "é " + "ü " * 120 + "N"`, a reviewer's
+page of 1,000 items under a hold on one of them got 504 after 120 s, and erasing 1,000 items got 422 after 10 s.
+
+### For the owner to decide
+I saw each of these, and the first review lists none of them. README.md or NOTES.md names those in the first list.
+
+- A held file that its owner edits can't be given its new digest. Its earlier copy still counts, so once she has
+  left, the device is cleared and the newer version goes with it.
+- A copy's location may be the item's own path, `pc/a`, and `pc` is then erased under a hold. A held item's copy may
+  be at `v/1/a` while another's is at `v/1`, and the eraser is told to wipe `v/1`.
+- An admin can issue a key in Cora's name, release a hold with it and revoke it. The history says that Cora did it,
+  and has nothing on the key. An admin who has left can still issue keys.
+- Adding a held name to the wrong person shows her items to that hold's reviewers, and the name can't be removed.
+- A retry that's sent with a new records key, as after a key is replaced, gets 409 `not_cleared` under a new hold, and
+  leaves no `retry_refused`. The eraser keeps the held item, and counsel's history says only that it was erased.
+
+These aren't named there:
+
+- If records learns, between a lost 204 and its retry, that the container has a held file or that an item is of a held
+  matter, it can't say so (409 `erased`), and the retry gets 204.
+- With memory full, a hold with a 1,500-byte reason got 507, as did one under the name "Marie-Hélène
+  d'Aubigné-Saint-Just", while short ones were accepted. It isn't steady, and a later try may pass. README.md says
+  only that a hold is accepted then.
+- `pc/acme` is cleared though `pc/Acme/a` is held, and an empty `pc/Acme` though `pc/Acme\a` is. On Windows, erasing
+  either folder would take the held file.
+- Lengthening the period `None` when `none` was meant gets 200 and makes a second period, so the items stay cleared.
+  Likewise "jane" and "Jane" can both be registered, and one's departure leaves the other's sign-in.
+- `/healthz` says `ok` while no file can be written, and departures get 507.
