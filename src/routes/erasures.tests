@@ -1,6 +1,9 @@
 import tasks
 import server/scenarios { day, kill, move_clock, start }
-import /src/scene { CopyBody, Firm, copy_at, digest, is_conflict, item, leave, with_server }
+import /src/scene {
+  CopyBody, Firm, ItemBody, add_person, copy_at, digest, is_conflict, item, leave, paths_in,
+  with_server,
+}
 
 with scenarios
 
@@ -234,5 +237,84 @@ test "of two tries that race a hold, none that begins after it goes ahead" {
       ),
     )
     expect late == if firm.status("pc/a") == "erased" { "held" } else { "not_cleared" }
+  })
+}
+
+fn old_item(path: Str, matter: Text) -> ItemBody {
+  item(path, [matter], first: "2015-01-01", last: "2015-01-01")
+}
+
+// Each of these people leaves "pc/a", which is of "acme".
+fn firm_left_by(ids: [Text]) -> Firm {
+  firm = Firm()
+  for id in ids {
+    if id != "jane" { add_person(id, id) }
+    leave(id)
+    expect firm.list([("pc", "device")], [old_item("pc/a", "acme")], id).status() == 204
+    expect firm.complete("pc", 1, id).status() == 204
+  }
+
+  firm
+}
+
+test "a container is held while a hold covers an item that the eraser was told to keep" {
+  with_server(() => {
+    firm = firm_left_by(["jane"])
+    expect firm.with_key("k").erase(["pc/a"]).status() == 204
+    hold = firm.hold(`"matter":"acme"`)
+    expect is_conflict(firm.with_key("k").erase(["pc/a"]), "held", "pc/a")
+    expect firm.status("pc") == "held" and firm.status("pc/a") == "erased"
+
+    kill()
+    start([])
+    expect firm.status("pc") == "held" and firm.status("pc/a") == "erased"
+    expect paths_in(firm.records.get("/erasure-list?person=jane")).is_empty()
+    expect firm.records.get("/people/jane/progress").text_at("stage") == "preserving"
+    expect is_conflict(firm.erase(["pc"]), "not_cleared", "pc")
+
+    expect paths_in(firm.release(hold), "erasure_list.results") == ["pc"]
+    expect firm.erase(["pc"]).status() == 204
+  })
+}
+
+test "all that a refused retry answers for is kept for good, whichever item was held" {
+  with_server(() => {
+    firm = Firm()
+    add_person("cy", "Cy")
+    leave("cy")
+    folders: List<Text> = ["pc", "pc/x", "pc/y", "pc/z"]
+    items: List<ItemBody> = [
+      old_item("pc/x/a", "acme"),
+      old_item("pc/y/b", "zenith"),
+      old_item("pc/z/c", "other"),
+    ]
+    _ = firm.list(folders.map(path => (path, Text("folder"))), items, "cy")
+    _ = firm.complete("pc", 6, "cy")
+    expect firm.with_key("k").erase(["pc/x/a", "pc/y"], "cy").status() == 204
+
+    hold = firm.hold(`"matter":"acme"`)
+    expect is_conflict(firm.with_key("k").erase(["pc/x/a", "pc/y"], "cy"), "held", "pc/x/a")
+    expect folders.map(path => firm.status(path, "cy")) == ["held", "held", "erased", "cleared"]
+
+    _ = firm.release(hold)
+    expect folders.map(path => firm.status(path, "cy"))
+      == ["cleared", "cleared", "erased", "cleared"]
+
+    _ = firm.hold(`"matter":"zenith"`)
+    expect folders.map(path => firm.status(path, "cy")) == ["held", "cleared", "erased", "cleared"]
+  })
+}
+
+test "an erased item stops a container's retry only once it's kept" {
+  with_server(() => {
+    firm = firm_left_by(["di", "ed"])
+    (inner, outer) = (firm.with_key("1"), firm.with_key("2"))
+    expect inner.erase(["pc/a"], "di").status() == 204 and outer.erase(["pc"], "di").status() == 204
+    expect firm.erase(["pc/a"], "ed").status() == 204
+
+    _ = firm.hold(`"matter":"acme"`)
+    expect firm.status("pc", "ed") == "cleared" and outer.erase(["pc"], "di").status() == 204
+    expect is_conflict(inner.erase(["pc/a"], "di"), "held", "pc/a")
+    expect is_conflict(outer.erase(["pc"], "di"), "held", "pc")
   })
 }
