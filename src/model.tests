@@ -133,6 +133,7 @@ type Action =
   | erase_file(File)
   | erase_container(Container)
   | erase_batch(Lines)
+  | retry(Pick)
   | review(Pick, File)
   | year_passes
   | crash
@@ -190,7 +191,8 @@ type Model {
   copies: List<File> = [],
   recorded: Map<File, Location> = Map(),  // This outlasts the copy of an erased file.
   standing: List<Container> = [],
-  sent: List<Sent> = [],  // while their idempotency keys last
+  sent: List<Sent> = [],     // while their idempotency keys last
+  refused: List<Sent> = [],  // The eraser was told to keep whatever of these it hadn't wiped.
 }
 
 fn Model.facts_of(self, file: File) -> Facts { @facts.get(file) else panic("each file has facts") }
@@ -241,6 +243,11 @@ fn Model.exists(self, file: File) -> Bool { @originals.has(file) or @copies.has(
 
 fn Model.is_held(self, file: File) -> Bool { @holds.any(placed => @covers(placed.order, file)) }
 
+// The held files that are shown as erased, but which the eraser may have kept.
+fn Model.kept_and_held(self) -> List<File> {
+  @refused.flat_map(sent => sent.took).filter(file => @is_held(file))
+}
+
 // The scene's date is always around March, and every period ends later in its year than that.
 fn Model.must_keep(self, file: File) -> Bool {
   left_in = @left_in.get(file.owner) else return true
@@ -266,8 +273,8 @@ fn Model.file_status(self, file: File) -> Text {
 fn Model.container_status(self, container: Container) -> Text {
   if not @containers.has(container) { return "unlisted" }
   if not @standing.has(container) { return "erased" }
-  at_stake =
-    @originals.filter(file => container.has(file.owner, file.path) and not @copies.has(file))
+  last_ones = @originals.filter(file => not @copies.has(file)) + @kept_and_held()
+  at_stake = last_ones.filter(file => container.has(file.owner, file.path))
   @status(container.owner, container.path, at_stake)
 }
 
@@ -554,16 +561,23 @@ fn erase(edit model: Model, firm: Firm, owner: Str, drawn: [Line]) {
   model.sent.push(Sent { key, owner, paths, copies, took })
 }
 
-// The eraser may have lost the first reply and wiped nothing, so a 204 would destroy all of `took`.
+fn is_at_or_in(file: File, owner: Str, path: Str) -> Bool {
+  file.owner == owner and "{file.path}/".starts_with("{path}/")
+}
+
+// The eraser may have lost the first reply and wiped nothing, so a 204 would destroy all of `took`,
+// and whatever it has kept in those containers.
 fn retry(edit model: Model, firm: Firm, sent: Sent) {
   reply = firm.with_key(sent.key).erase(sent.paths, sent.owner, sent.copies)
-  held = sent.took.filter(file => model.is_held(file))
+  held = sent.took.filter(file => model.is_held(file)) + model.kept_and_held()
+    .filter(file => sent.paths.any(path => is_at_or_in(file, sent.owner, path)))
   expect reply.status() == if held.is_empty() { 204 } else { 409 }
   if held.is_empty() { return }
   field = reply.text_at("field")
   expect reply.text_at("error") == "held" and sent.paths.has(field)
-  expect held.any(file => "{file.path}/".starts_with("{field}/"))
+  expect held.any(file => is_at_or_in(file, sent.owner, field))
   model.tell_at("retry_refused", sent.owner, field)
+  model.refused.push_unique(sent)
 }
 
 fn review(edit model: Model, vera: TestClient, placed: Placed, file: File) {
@@ -633,6 +647,7 @@ fn act(edit model: Model, firm: Firm, vera: TestClient, action: Action) {
       erase(edit model, firm, container.owner, [line])
     }
     :erase_batch(lines) => erase(edit model, firm, "jane", lines)
+    :retry(at) => if model.sent.get(at) is some(sent) { retry(edit model, firm, copy sent) }
     :review(at, file) => if at < model.holds.size {
       review(edit model, vera, model.holds[at], file)
     }
@@ -766,7 +781,7 @@ fn compare_reviewers_stories(model: Model, vera: TestClient) {
   }
 }
 
-fn play(beginning: Beginning, actions: [Action]) {
+fn play(beginning: Beginning, actions: [Action], retries_all: Bool = true) {
   with_server(() => {
     (firm, vera) = (Firm(), hire("vera", "reviewer"))
     add_person("bob", "Bob Low")
@@ -780,7 +795,10 @@ fn play(beginning: Beginning, actions: [Action]) {
       act(edit model, firm, vera, action)
       expect held.all(((order, files)) => files.all(file => model.covers(order, file)))
       expect precious.all(file => model.exists(file))
-      for sent in copy model.sent { retry(edit model, firm, sent) }
+      if retries_all {
+        for sent in copy model.sent { retry(edit model, firm, sent) }
+      }
+
       compare(model, firm, vera)
     }
 
@@ -823,6 +841,49 @@ test "the server agrees with the model while copies move and holds come under th
   }
 
   play(:complete, actions)
+}
+
+// An eraser that retried everything at once would keep all that's held. This one retries only some
+// erasures, of things that lie inside one another, while holds come and go.
+table Nested | target: Target {
+  note       | :file(:note)
+  memo       | :file(:memo)
+  old_docs   | :container(:old_docs)
+  docs       | :container(:docs)
+  pc         | :container(:pc)
+}
+
+data Attempt { first: Nested, second: Nested?, about: About, retried: (Pick, Pick?) }
+type Attempts = List<Attempt> where it.size <= 5
+
+test "the server agrees with the model while the eraser keeps things inside one another" (
+  is_note_copied: Bool,
+  is_memo_copied: Bool,
+  attempts: Attempts,
+) {
+  set_time_limit(120s)
+  var actions: List<Action> = [:year_passes]  // Every period is then over.
+  if is_note_copied {
+    actions.push(:copy_file(Filing { file: :note, location: :plain }))
+  }
+
+  if is_memo_copied {
+    actions.push(:copy_file(Filing { file: :memo, location: :longer }))
+  }
+
+  for Attempt { first, second, about, retried } in attempts {
+    var lines: Lines = [Line { target: first.target, belief: :as_recorded }]
+    if second is some(other) {
+      lines.push(Line { target: other.target, belief: :as_recorded })
+    }
+
+    order = Order { who: :anyone, about, from: none, through: none }
+    actions += [:erase_batch(lines), :hold(order), :retry(retried.0)]
+    if retried.1 is some(pick) { actions.push(:retry(pick)) }
+    actions.push(:release(0))
+  }
+
+  play(:complete, actions, retries_all: false)
 }
 
 // Nor does a story often have a hold that fits only an earlier version of its item.
