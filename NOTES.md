@@ -1,13 +1,7 @@
 # Notes
 
 ## Open questions
-- **May a reviewer's story show more than rule 5 allows?** Taken as no. Its ticket asks for every
-  `hold_placed`, `reviewed` and `corrected` of the item's story, with the history's fields, but those tell
-  of other holds and matters. So she gets only her own hold's placing and the reviews under it, no
-  `matters`, and no correction of the matters alone. She can't vouch for who had the item under another
-  hold, and has to ask counsel that.
-- **May her story show an item's `retention`, and who else reviewed it under her hold?** Taken as yes,
-  since the ticket asks for them and both lie within her hold. No other route shows her either.
+None.
 
 ## Rules that must always hold
 1. Nothing is cleared for erasure while any hold covers it, even one under a former name.
@@ -31,6 +25,8 @@
     across the firm, without gaps.
 14. Each event in a reviewer's story is one that the history has, and they're in the history's order.
 15. No recorded change of an item's digest, its dates or its copy is missing from a reviewer's story.
+16. The eraser is never told to go ahead with a container, at first or on a retry, while a hold covers a
+    kept item in it.
 
 ## Other rules
 - The service neither holds nor erases the files. It keeps the inventory and decides. The firm's
@@ -77,8 +73,9 @@
   idempotency key within a day.
 - A container's retry doesn't answer for an item that it left with a copy, even once that item has been
   erased by its own path. That later erasure's retry does.
-- What the eraser keeps after a refused retry is shown as erased. Reviewers can't get it, and no list
-  names it once the hold is released. Counsel finds it by the history's `retry_refused`.
+- A kept item is shown as erased. Reviewers can't get it, and no list names it once the hold is released.
+  Counsel finds it by the history's `retry_refused`. Only a hold makes it stop a container, and its
+  retention period doesn't. A retry that's refused with `location_in_use` keeps its items too.
 - A refused retry whose `retry_refused` can't be saved gets a 5xx, so that the eraser keeps nothing that
   counsel couldn't find. It gets the 409 once the store can save again, in the day that its key lasts.
 - A departure or a hold is refused while the history's files are damaged, since neither may be saved
@@ -89,6 +86,11 @@
 - A grant leaves `grant_revoked` only when counsel revokes it, even if it had already ended in another way.
 - A grant also ends when its reviewer leaves, or when the key that gave it is revoked or its holder
   leaves. Reviewers aren't shown an item's matters or its other holds.
+- A reviewer's story shows no more than rule 5 allows: only her own hold's placing and the reviews under
+  it, no `matters`, and no correction of the matters alone. She has to ask counsel who had the item under
+  another hold.
+- Her story does show an item's `retention`, and who else reviewed it under her hold. No other route shows
+  her either.
 - A reviewer has an item's story just when she could be given the item. It goes back to the item's first
   listing, even if her hold wouldn't have covered it then, and has a container's erasure even if the
   original had already gone with one inside it.

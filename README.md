@@ -134,17 +134,25 @@ paths, and a 404 or a 409 has that path as `field`.
 
 Erasing a container needs no locations for what's in it.
 
-A retry with the same idempotency key gets 409 `held` if an unreleased hold now covers an item that this
-erasure left with neither original nor copy. `field` is the request's path for that item or around it.
-Items that were erased earlier don't count. If an earlier build recorded the erasure, and a held item
+A retry with the same idempotency key *answers for* each item that its erasure left with neither original
+nor copy. Items that were erased earlier don't count, unless they're kept. It gets 409 `held` if an
+unreleased hold now covers an item that it answers for, or a kept item in one of its containers. `field` is
+the request's path for that item or around it. If an earlier build recorded the erasure, and a held item
 still has its copy at the same location, the retry gets 409 `location_in_use`. Other retries get 204
 again.
 
-**After a 409 on a retry, the eraser has to keep whatever it hasn't wiped.** The erasure stays on
-record, so those items are shown as `erased`, and no list brings them back. Once the hold is released,
-a retry gets 204, but only in the day that the key lasts. After that, the eraser has to remember what
-it kept, and ask counsel, who finds each refusal in the history as `retry_refused`. A refusal that can't
-be saved there gets a 5xx in place of the 409.
+**After a 409 on a retry, the eraser has to keep whatever it hasn't wiped.** All that the retry answers
+for then count as *kept*, for good. The erasure stays on record, so they're shown as `erased`, and no list
+brings them back. But while an unreleased hold covers one, each unerased container around it is `held`.
+Other erased items hold nothing back, so **the eraser has to get an answer to an erasure, a 204 or a 409,
+before it posts one for a container around it.**
+
+Once the hold is released, a retry gets 204, but only in the day that the key lasts. After that, the eraser
+has to remember what it kept, and ask counsel, who finds each refusal in the history as `retry_refused`. A
+refusal that can't be saved there gets a 5xx in place of the 409.
+
+**A refusal by an earlier build doesn't count,** unless the retry is refused again. So before the eraser runs
+on older data, look for `retry_refused` in the history, and keep it from the containers around what it kept.
 
 ## The history
 

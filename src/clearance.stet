@@ -4,6 +4,7 @@ import time { Date }
 import ./entry { ConfirmedCopy, Entry, Item }
 import ./erasable { is_all_expendable, is_expendable, is_free, is_unheld, may_erase }
 import ./hold { Hold }
+import ./kept
 import ./paths
 import ./person { Person }
 import ./spelling { is_same_name, name_keys }
@@ -159,6 +160,7 @@ pub fn Estate.verdict(
   if not @state.completions.has((@owner, paths.top(path))) { return :listing_incomplete }
   match entry {
     :item(item) => @item_verdict(item, departed_on, today)
+    :container(_) if kept.has_held(self, path) => :held
     :container(_) => @container_verdict(path, departed_on, today, search)
   }
 }

@@ -11,7 +11,8 @@ pub spec fn may_erase(state: State, owner: Str, path: Str, entry: Entry, today: 
     and is_listing_complete(state, owner, path)
     and match entry {
       :item(item) => is_free(state, owner, item, today)
-      :container(_) => is_all_expendable(state, owner, path, today)
+      :container(_) =>
+        is_all_expendable(state, owner, path, today) and keeps_none_held(state, owner, path)
     }
 }
 
@@ -59,6 +60,45 @@ pub spec fn is_all_expendable(state: State, owner: Str, container: Str, today: D
   every path: Text {
     if path.starts_with(container + "/") and state.entries.row((owner, path)) is some(entry) {
       is_expendable(state, owner, path, entry, today)
+    }
+  }
+}
+
+// The erasure that's recorded for `erased` left nothing of the item at `path`. Later writes don't
+// change this: once a container is erased, nothing in it gains or loses a copy, and only the items
+// that have one can be erased.
+pub spec fn answers_for(state: State, owner: Str, erased: Str, path: Str) -> Bool {
+  path == erased
+    or (state.entries.row((owner, erased)) is some(:container(_))
+      and path.starts_with(erased + "/")
+      and state.copies.row((owner, path)) is none
+      and not went_apart(state, owner, erased, path))
+}
+
+// What's at `path` was erased by itself, or with a folder that's inside `container`.
+pub spec fn went_apart(state: State, owner: Str, container: Str, path: Str) -> Bool {
+  any erased: Text {
+    state.erasures.row((owner, erased)) is not none
+      and erased.starts_with(container + "/")
+      and (path == erased or path.starts_with(erased + "/"))
+  }
+}
+
+pub spec fn takes_none_held(state: State, owner: Str, erased: Str) -> Bool {
+  opaque
+  every path: Text {
+    if state.entries.row((owner, path)) is some(:item(item))
+        and answers_for(state, owner, erased, path) {
+      is_unheld(state, owner, item)
+    }
+  }
+}
+
+// No hold covers an item that a refused erasure inside this container answers for.
+pub spec fn keeps_none_held(state: State, owner: Str, container: Str) -> Bool {
+  every erased: Text {
+    if erased.starts_with(container + "/") and state.refusals.row((owner, erased)) is not none {
+      takes_none_held(state, owner, erased)
     }
   }
 }

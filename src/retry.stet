@@ -2,47 +2,17 @@
 // the first reply and wiped nothing, so what the records call erased may all still be there.
 import error
 import ./clearance { Estate }
-import ./erasable { is_unheld }
+import ./erasable { is_unheld, keeps_none_held, takes_none_held }
 import ./event { AtPath }
+import ./kept
 import ./paths { EntryPath }
 import ./stamp { Stamp }
 import ./state { State }
 import ./truthful { is_told, only_appends, tells_only_truth }
 
-// The erasure of `wanted` left nothing of the item at `path`, through its path `sent`. Later writes
-// don't change this: once a container is erased, nothing in it gains or loses a copy, and only the
-// items that have one can be erased.
-pub spec fn took_last(
-  state: State,
-  owner: Str,
-  wanted: Set<EntryPath>,
-  sent: Str,
-  path: Str,
-) -> Bool {
-  path == sent
-    or (state.entries.row((owner, sent)) is some(:container(_))
-      and not paths.is_under(sent, wanted)
-      and path.starts_with(sent + "/")
-      and state.copies.row((owner, path)) is none
-      and not went_apart(state, owner, sent, path))
-}
-
-// What's at `path` was erased by itself, or with a folder that's inside `container`.
-spec fn went_apart(state: State, owner: Str, container: Str, path: Str) -> Bool {
-  any erased: Text {
-    state.erasures.row((owner, erased)) is not none
-      and erased.starts_with(container + "/")
-      and (path == erased or path.starts_with(erased + "/"))
-  }
-}
-
-spec fn spares_held(state: State, owner: Str, wanted: Set<EntryPath>, sent: Str) -> Bool {
-  every path: Text {
-    if state.entries.row((owner, path)) is some(:item(item))
-        and took_last(state, owner, wanted, sent, path) {
-      is_unheld(state, owner, item)
-    }
-  }
+// An outer container stands for one inside it, which may even have been erased earlier.
+pub spec fn stands_alone(state: State, owner: Str, wanted: Set<EntryPath>, sent: Str) -> Bool {
+  not (state.entries.row((owner, sent)) is some(:container(_)) and paths.is_under(sent, wanted))
 }
 
 // No held item would lose its copy along with that of `sent`.
@@ -56,7 +26,9 @@ spec fn spares_others(state: State, owner: Str, sent: Str) -> Bool {
 
 spec fn spares_all(state: State, owner: Str, wanted: Set<EntryPath>) -> Bool {
   every sent in wanted {
-    spares_held(state, owner, wanted, sent) and spares_others(state, owner, sent)
+    (if stands_alone(state, owner, wanted, sent) {
+      takes_none_held(state, owner, sent) and keeps_none_held(state, owner, sent)
+    }) and spares_others(state, owner, sent)
   }
 }
 
@@ -66,9 +38,14 @@ fn check(state: State, owner: Str, wanted: Set<EntryPath>) {
 
   estate = Estate(state, owner)
   for sent in wanted {
-    if takes_held(estate, wanted, sent) {
-      refused = error.conflict("a hold has come, so keep whatever isn't wiped yet", code: "held")
-      fail error.with_field(refused, sent)
+    if is_erased_alone(state, owner, wanted, sent) and kept.answers_for_held(estate, sent) {
+      fail held(sent)
+    }
+  }
+
+  for sent in wanted {
+    if is_erased_alone(state, owner, wanted, sent) and kept.has_held(estate, sent) {
+      fail held(sent)
     }
   }
 
@@ -79,6 +56,18 @@ fn check(state: State, owner: Str, wanted: Set<EntryPath>) {
       fail error.with_field(refused, sent)
     }
   }
+}
+
+fn held(sent: Str) -> error.Error {
+  refused = error.conflict("a hold has come, so keep whatever isn't wiped yet", code: "held")
+  error.with_field(refused, sent)
+}
+
+fn is_erased_alone(state: State, owner: Str, wanted: Set<EntryPath>, sent: Str) -> Bool {
+  claim result == stands_alone(state, owner, wanted, sent)
+
+  not (state.entries.get((owner, sent)) is some(:container(_))
+    and paths.is_inside_any(sent, wanted))
 }
 
 pub fn refusal(state: State, owner: Str, wanted: Set<EntryPath>) -> error.Error? {
@@ -102,58 +91,31 @@ pub fn record_refusal(
     }))
   }
 
+  // From then on, all that this erasure answers for is kept, and nothing else is added to that.
+  claim if result is not none {
+    every key: (Text, Text) {
+      (state.refusals.row(key) is not none)
+        == ((old state).refusals.row(key) is not none
+          or (key.0 == owner
+            and wanted.has(key.1)
+            and stands_alone(old state, owner, wanted, key.1)))
+    }
+  }
+
   claim only_appends(old state, state)
   claim tells_only_truth(old state, state)
 
   refused = try refusal(state, owner, wanted)
+  for sent in wanted {
+    if is_erased_alone(state, owner, wanted, sent) and not state.refusals.has((owner, sent)) {
+      state.refusals.insert((owner, sent), stamp)
+    }
+  }
+
   state.record(stamp, :retry_refused(AtPath { person: owner, path: error.field_of(refused) }))
   refused
 }
 
 fn is_held_item(state: State, key: (Text, Text)) -> Bool {
   state.entries.get(key) is some(:item(item)) and Estate(state, key.0).is_held(item)
-}
-
-fn takes_held(estate: Estate, wanted: Set<EntryPath>, sent: Str) -> Bool {
-  claim result == not spares_held(estate.state, estate.owner, wanted, sent)
-
-  entry = estate.state.entries.get((estate.owner, sent)) else panic("what was erased is listed")
-  if entry is :item(item) { return estate.is_held(item) }
-
-  // The outer container stands for this one, which may even have been erased earlier.
-  if paths.is_inside_any(sent, wanted) { return false }
-  for row in estate.state.contents(estate.owner, sent) {
-    invariant every inner: Text {
-      if estate.state.entries.row((estate.owner, inner)) is some(:item(item))
-          and took_last(estate.state, estate.owner, wanted, sent, inner)
-          and _rest.rows_left().get((estate.owner, inner)) is none {
-        is_unheld(estate.state, estate.owner, item)
-      }
-    }
-
-    path = row.key().1
-    if row.value() is :item(item)
-        and estate.copy_of(path) is none
-        and estate.is_held(item)
-        and not is_erased_apart(estate.state, estate.owner, sent, path) {
-      return true
-    }
-  }
-
-  false
-}
-
-fn is_erased_apart(state: State, owner: Str, container: Str, path: Str) -> Bool {
-  proved require path.starts_with(container + "/")
-  claim result == went_apart(state, owner, container, path)
-
-  var around = path
-  while around != container {
-    invariant around == container or around.starts_with(container + "/")
-
-    if state.erasures.has((owner, around)) { return true }
-    around = paths.parent(around) else panic("it's inside the container")
-  }
-
-  false
 }

@@ -154,6 +154,9 @@ pub type State {
   // Erasing a container makes one row here, which stands for all that was in it.
   pub erasures: store.Table<(Text, Text), Stamp> = store.Table(),
 
+  // The erasures whose retry has been refused, and when it first was. The eraser kept their items.
+  pub refusals: store.Table<(Text, Text), Stamp> = store.Table(),
+
   // This is keyed by each event's `seq`. In memory, it would take the room that a hold may need.
   pub history: store.Table<Int, Event, store.OnDisk, EventIndexes> = store.Table(),
 }
@@ -359,6 +362,7 @@ pub State is saved_state.Stored {
       completions,
       copies,
       erasures,
+      refusals,
       history,
     } = after
 
@@ -493,6 +497,11 @@ pub State is saved_state.Stored {
     kept_only_cleared =
       tx.keeps_rule("only what is cleared is erased, and that record stays", only_cleared)
     proved require kept_only_cleared
+
+    refusals_stay = refusals.all_changes(before.refusals, (_, old_row, _) => old_row is none)
+    kept_refusals_stay =
+      tx.keeps_rule("what the eraser was told to keep is kept for good", refusals_stay)
+    proved require kept_refusals_stay
 
     (first_new, last_new) = (before.history.size() + 1, history.size())
     history_grows = history.all_changes(before.history, (seq, old_row, _) => {

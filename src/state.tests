@@ -171,6 +171,13 @@ test "only what is cleared is erased, and that record stays" {
   expect not is_allowed(state => state.erasures.remove(("jane", "phone")))
 }
 
+test "what the eraser was told to keep is kept for good" {
+  var refused = example()
+  refused.refusals.put(("jane", "phone"), earlier)
+  expect is_allowed_in(refused, state => state.refusals.put(("jane", "pc/gone"), earlier))
+  expect not is_allowed_in(refused, state => state.refusals.remove(("jane", "phone")))
+}
+
 test "an event is never changed or removed, and leaves no gap" {
   later = Event { stamp: earlier, by_person: none, act: departure("bob") }
   expect is_allowed(state => state.history.put(2, later))

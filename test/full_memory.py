@@ -9,9 +9,11 @@ import subprocess
 ADMIN = "an-admin-token-for-this-script"
 
 
-def send(token, method, path, body=None):
+def send(token, method, path, body=None, key=None):
     connection = http.client.HTTPConnection("127.0.0.1", int(os.environ["PORT"]), timeout=60)
     headers = {"authorization": f"Bearer {token}", "content-type": "application/json"}
+    if key:
+        headers["idempotency-key"] = key
     connection.request(method, path, None if body is None else json.dumps(body), headers)
     response = connection.getresponse()
     text = response.read()
@@ -50,6 +52,15 @@ try:
     call(counsel, "PUT", "/retention-periods/none", {"months": 0, "counted_from": "last_date"})
     call(records, "POST", "/people", {"id": "jane", "name": "Jane"})
     call(records, "POST", "/people/jane/inventory", {"containers": [{"path": "pc", "kind": "device"}]})
+    call(records, "POST", "/people", {"id": "ann", "name": "Ann"})
+    call(records, "POST", "/people/ann/departure")
+    kept = {"path": "pc/a", "matters": ["m"], "first_date": "2020-01-01", "last_date": "2020-01-01",
+            "retention": "none", "sha256": "ab" * 32}
+    call(records, "POST", "/people/ann/inventory",
+         {"containers": [{"path": "pc", "kind": "device"}], "items": [kept]})
+    call(records, "POST", "/people/ann/inventory/complete", {"path": "pc", "entries": 1})
+    erasure = (records, "POST", "/people/ann/erasures", {"paths": ["pc/a"]}, "k")
+    call(*erasure)
     fill(100)
     fill(10)
     assert fill(1) == 507
@@ -59,5 +70,7 @@ try:
     call(records, "POST", "/people/jane/departure")
     events = call(counsel, "GET", f"/history?hold={hold}")["results"]
     assert [event["kind"] for event in events] == ["hold_placed"], events
+    assert send(*erasure)[0] == 409
+    assert call(records, "GET", "/people/ann/entry?path=pc")["status"] == "held"
 finally:
     server.kill()

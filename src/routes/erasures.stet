@@ -8,7 +8,7 @@ import /src/access { Office, Records }
 import /src/clearance { Estate }
 import /src/entry { Location }
 import /src/entry_view { EntryView }
-import /src/erasable { erases_only_cleared, is_tree, may_erase }
+import /src/erasable { answers_for, erases_only_cleared, is_tree, may_erase }
 import /src/event { Erasure }
 import /src/lists
 import /src/paging { Page, Wanted }
@@ -76,10 +76,10 @@ fn record(by: Records, request: Request, id: Str, batch: Batch) -> Response {
 
   // A retry that may go ahead saves nothing, so no other writer has to wait for its check.
   if database.read(request, state => retry.refusal(state, id, wanted)) is none { return response }
-  refusal = database.change(
-    by.caller,
-    (state, tx) => retry.record_refusal(edit state, id, wanted, stamp.of(tx)),
-  )
+  refusal = database.change(by.caller, (state, tx) => {
+    tx.allow_when_full()
+    retry.record_refusal(edit state, id, wanted, stamp.of(tx))
+  })
 
   fail refusal else return response  // The hold may have been released meanwhile.
 }
@@ -116,7 +116,9 @@ fn erase(
         and state.entries.row((owner, path)) is some(:item(_))
         and not (old state).is_gone(owner, path)
         and state.is_gone(owner, path) {
-      any sent in wanted { retry.took_last(state, owner, wanted, sent, path) }
+      any sent in wanted {
+        retry.stands_alone(state, owner, wanted, sent) and answers_for(state, owner, sent, path)
+      }
     }
   }
 

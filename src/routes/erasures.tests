@@ -215,8 +215,9 @@ test "a retry answers for its own erasure, and not for one inside it, before or 
     expect later.erase(["pc/a"], copies: [("pc/a", "vault:pc/a")]).status() == 204
 
     _ = firm.hold(`"person":"jane"`)
-    expect is_conflict(earlier.erase(["pc/x"]), "held", "pc/x")
     expect outer.erase(["pc/x", "pc"]).status() == 204
+    expect is_conflict(earlier.erase(["pc/x"]), "held", "pc/x")
+    expect is_conflict(outer.erase(["pc/x", "pc"]), "held", "pc")
     expect is_conflict(later.erase(["pc/a"], copies: [("pc/a", "vault:pc/a")]), "held", "pc/a")
   })
 }
@@ -316,5 +317,36 @@ test "an erased item stops a container's retry only once it's kept" {
     expect firm.status("pc", "ed") == "cleared" and outer.erase(["pc"], "di").status() == 204
     expect is_conflict(inner.erase(["pc/a"], "di"), "held", "pc/a")
     expect is_conflict(outer.erase(["pc"], "di"), "held", "pc")
+  })
+}
+
+test "when a retry races its container's erasure, no try that begins after the refusal goes ahead" {
+  with_server(() => {
+    firm = firm_left_by(["jane"])
+    (inner, outer) = (firm.with_key("1"), firm.with_key("2"))
+    _ = inner.erase(["pc/a"])
+    _ = firm.hold(`"matter":"acme"`)
+    (_, late) = simulate(
+      only: [],
+      () => tasks.all(
+        () => outer.erase(["pc"]).status(),
+        () => [inner.erase(["pc/a"]).status(), outer.erase(["pc"]).status()],
+      ),
+    )
+
+    expect late == [409, 409]
+  })
+}
+
+test "whatever fails, a refused retry's item holds its container back" {
+  set_time_limit(120s)
+  with_server(() => {
+    firm = firm_left_by(["jane"])
+    _ = firm.with_key("k").erase(["pc/a"])
+    _ = firm.hold(`"matter":"acme"`)
+    reply = simulate(() => firm.with_key("k").erase(["pc/a"]))
+    is_told = firm.history().any(event => event.at("kind").text() == "retry_refused")
+    expect (firm.status("pc") == "held") == is_told
+    if reply.end is :status(409) { expect is_told }
   })
 }

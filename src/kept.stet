@@ -1,0 +1,63 @@
+// The items that the eraser may still have, though they're recorded as erased. It may have lost an
+// erasure's reply and wiped nothing, and once its retry is refused, it keeps all that's left.
+import ./clearance { Estate }
+import ./erasable { answers_for, is_unheld, keeps_none_held, takes_none_held, went_apart }
+import ./paths
+import ./state { State }
+
+// Whether a hold covers an item that was kept in this container.
+pub fn has_held(estate: Estate, container: Str) -> Bool {
+  claim result == not keeps_none_held(estate.state, estate.owner, container)
+
+  owner = estate.owner
+  for (_, erased) in estate.state.refusals.all()
+      .under(owner)
+      .with_prefix((owner, paths.inside(container)))
+      .keys() {
+    if answers_for_held(estate, erased) { return true }
+  }
+
+  false
+}
+
+// Whether a hold covers an item that the erasure of this path answers for.
+pub fn answers_for_held(estate: Estate, erased: Str) -> Bool {
+  claim result == not takes_none_held(estate.state, estate.owner, erased)
+
+  entry = estate.state.entries.get((estate.owner, erased)) else panic("what was erased is listed")
+  if entry is :item(item) { return estate.is_held(item) }
+  for row in estate.state.contents(estate.owner, erased) {
+    invariant every inner: Text {
+      if estate.state.entries.row((estate.owner, inner)) is some(:item(item))
+          and answers_for(estate.state, estate.owner, erased, inner)
+          and _rest.rows_left().get((estate.owner, inner)) is none {
+        is_unheld(estate.state, estate.owner, item)
+      }
+    }
+
+    path = row.key().1
+    if row.value() is :item(item)
+        and estate.copy_of(path) is none
+        and estate.is_held(item)
+        and not is_erased_apart(estate.state, estate.owner, erased, path) {
+      return true
+    }
+  }
+
+  false
+}
+
+fn is_erased_apart(state: State, owner: Str, container: Str, path: Str) -> Bool {
+  proved require path.starts_with(container + "/")
+  claim result == went_apart(state, owner, container, path)
+
+  var around = path
+  while around != container {
+    invariant around == container or around.starts_with(container + "/")
+
+    if state.erasures.has((owner, around)) { return true }
+    around = paths.parent(around) else panic("it's inside the container")
+  }
+
+  false
+}
