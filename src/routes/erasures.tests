@@ -350,3 +350,63 @@ test "whatever fails, a refused retry's item holds its container back" {
     if reply.end is :status(409) { expect is_told }
   })
 }
+
+// Which came first mustn't be read from the clock, which may stand still or go back.
+test "a container's retry answers for an item whose copy was erased after it, and not before" {
+  between = each(0s, 1m, 0s - 1m)
+  with_server(() => {
+    firm = firm_left_by(["ann", "bob"])
+    (anns, bobs) = (firm.with_key("ann"), firm.with_key("bob"))
+    _ = firm.confirm("ann", [copy_at("pc/a", "v/1")])
+    _ = firm.confirm("bob", [copy_at("pc/a", "v/2")])
+    expect anns.erase(["pc"], "ann").status() == 204
+    expect firm.erase(["pc/a"], "bob", [("pc/a", "v/2")]).status() == 204
+    move_clock(between)
+    expect firm.erase(["pc/a"], "ann", [("pc/a", "v/1")]).status() == 204
+    expect bobs.erase(["pc"], "bob").status() == 204
+
+    hold = firm.hold(`"matter":"acme"`)
+    expect firm.events_of(() => {
+      expect is_conflict(anns.erase(["pc"], "ann"), "held", "pc")
+      expect bobs.erase(["pc"], "bob").status() == 204
+    }) == ["retry_refused person=ann path=pc"]
+
+    _ = firm.release(hold)
+    expect anns.erase(["pc"], "ann").status() == 204
+  })
+}
+
+test "a batch that erased a container and a copy in it is refused for the item's own path" {
+  with_server(() => {
+    firm = firm_left_by(["jane"])
+    _ = firm.confirm("jane", [copy_at("pc/a", "v/1")])
+    eraser = firm.with_key("k")
+    expect eraser.erase(["pc", "pc/a"], copies: [("pc/a", "v/1")]).status() == 204
+    _ = firm.hold(`"matter":"acme"`)
+    for _ in 0..2 {
+      expect is_conflict(eraser.erase(["pc", "pc/a"], copies: [("pc/a", "v/1")]), "held", "pc/a")
+    }
+  })
+}
+
+test "an item in a kept folder is kept too, once its copy is erased" {
+  with_server(() => {
+    firm = Firm()
+    leave("jane")
+    items: List<ItemBody> = [old_item("pc/x/a", "acme"), old_item("pc/x/b", "zenith")]
+    _ = firm.list([("pc", "device"), ("pc/x", "folder")], items)
+    _ = firm.complete("pc", 3)
+    _ = firm.confirm("jane", [copy_at("pc/x/a", "v/1")])
+    _ = firm.with_key("k").erase(["pc/x"])
+    hold = firm.hold(`"person":"jane"`)
+    expect is_conflict(firm.with_key("k").erase(["pc/x"]), "held", "pc/x")
+    _ = firm.release(hold)
+
+    hold_before = firm.hold(`"matter":"acme"`)
+    expect firm.status("pc") == "cleared"
+    _ = firm.release(hold_before)
+    expect firm.erase(["pc/x/a"], copies: [("pc/x/a", "v/1")]).status() == 204
+    _ = firm.hold(`"matter":"acme"`)
+    expect firm.status("pc") == "held"
+  })
+}
