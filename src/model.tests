@@ -142,13 +142,13 @@ type Actions = List<Action> where it.size <= 40
 
 data Placed { order: Order, id: Text, grant: Text }
 
-// An erasure that got 204, and the files of which it took the last.
+// An erasure that got 204, and the files at or in its paths that weren't yet erased.
 data Sent {
   key: Text,
   owner: Text,
   paths: List<Text>,
   copies: List<(Text, Text)>,
-  took: List<File>,
+  reached: List<File>,
 }
 
 // Whose stories an event belongs in.
@@ -243,9 +243,14 @@ fn Model.exists(self, file: File) -> Bool { @originals.has(file) or @copies.has(
 
 fn Model.is_held(self, file: File) -> Bool { @holds.any(placed => @covers(placed.order, file)) }
 
+// If the eraser has wiped nothing of this erasure, that's the last of each of these files.
+fn Model.answered_by(self, sent: Sent) -> List<File> {
+  sent.reached.filter(file => not @exists(file))
+}
+
 // The held files that are shown as erased, but which the eraser may have kept.
 fn Model.kept_and_held(self) -> List<File> {
-  @refused.flat_map(sent => sent.took).filter(file => @is_held(file))
+  @refused.flat_map(sent => @answered_by(sent)).filter(file => @is_held(file))
 }
 
 // The scene's date is always around March, and every period ends later in its year than that.
@@ -557,19 +562,19 @@ fn erase(edit model: Model, firm: Firm, owner: Str, drawn: [Line]) {
     }
   }
 
-  took = existed.filter(file => not model.exists(file))
-  model.sent.push(Sent { key, owner, paths, copies, took })
+  reached = existed.filter(file => paths.any(path => is_at_or_in(file, owner, path)))
+  model.sent.push(Sent { key, owner, paths, copies, reached })
 }
 
 fn is_at_or_in(file: File, owner: Str, path: Str) -> Bool {
   file.owner == owner and "{file.path}/".starts_with("{path}/")
 }
 
-// The eraser may have lost the first reply and wiped nothing, so a 204 would destroy all of `took`,
-// and whatever it has kept in those containers.
+// The eraser may have lost the first reply and wiped nothing, so a 204 would destroy all that the
+// retry answers for, and whatever has been kept in its containers.
 fn retry(edit model: Model, firm: Firm, sent: Sent) {
   reply = firm.with_key(sent.key).erase(sent.paths, sent.owner, sent.copies)
-  held = sent.took.filter(file => model.is_held(file)) + model.kept_and_held()
+  held = model.answered_by(sent).filter(file => model.is_held(file)) + model.kept_and_held()
     .filter(file => sent.paths.any(path => is_at_or_in(file, sent.owner, path)))
   expect reply.status() == if held.is_empty() { 204 } else { 409 }
   if held.is_empty() { return }
