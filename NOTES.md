@@ -1,7 +1,8 @@
 # Notes
 
 ## Open questions
-None.
+- **Is an item kept if its copy is erased only after its container's retry was refused?** Taken as yes. The
+  eraser still has that container, so the original in it is then the last of the item, which rule 11 protects.
 
 ## Rules that must always hold
 1. Nothing is cleared for erasure while any hold covers it, even one under a former name.
@@ -71,8 +72,8 @@ None.
   first refused copy gives the answer. A copy's other refusals come before `location_in_use`.
 - A batch is saved whole or not at all. An erasure that's sent again is refused, unless it repeats an
   idempotency key within a day.
-- A container's retry doesn't answer for an item that it left with a copy, even once that item has been
-  erased by its own path. That later erasure's retry does.
+- A container's retry answers for an item whose copy was erased after it, even if the original had already
+  gone with a folder inside it.
 - A kept item is shown as erased. Reviewers can't get it, and no list names it once the hold is released.
   Counsel finds it by the history's `retry_refused`. Only a hold makes it stop a container, and its
   retention period doesn't. A retry that's refused with `location_in_use` keeps its items too.

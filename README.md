@@ -135,11 +135,14 @@ paths, and a 404 or a 409 has that path as `field`.
 Erasing a container needs no locations for what's in it.
 
 A retry with the same idempotency key *answers for* each item that its erasure left with neither original
-nor copy. Items that were erased earlier don't count, unless they're kept. It gets 409 `held` if an
-unreleased hold now covers an item that it answers for, or a kept item in one of its containers. `field` is
-the request's path for that item or around it. If an earlier build recorded the erasure, and a held item
-still has its copy at the same location, the retry gets 409 `location_in_use`. Other retries get 204
-again.
+nor copy. A container's retry also answers for an item that it left with a copy, once that copy is erased.
+Items that were erased before the container don't count, unless they're kept. If both were erased before the
+history began, the item counts.
+
+A retry gets 409 `held` if an unreleased hold now covers an item that it answers for, or a kept item in one of
+its containers. `field` is the request's path for that item or around it. If an earlier build recorded the
+erasure, and a held item still has its copy at the same location, the retry gets 409 `location_in_use`. Other
+retries get 204 again.
 
 **After a 409 on a retry, the eraser has to keep whatever it hasn't wiped.** All that the retry answers
 for then count as *kept*, for good. The erasure stays on record, so they're shown as `erased`, and no list

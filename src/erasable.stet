@@ -64,15 +64,27 @@ pub spec fn is_all_expendable(state: State, owner: Str, container: Str, today: D
   }
 }
 
-// The erasure that's recorded for `erased` left nothing of the item at `path`. Later writes don't
-// change this: once a container is erased, nothing in it gains or loses a copy, and only the items
-// that have one can be erased.
+// Nothing is left of the item at `path` but what the erasure of `erased` was to wipe. This stays
+// true once it is: in an erased container nothing gains or loses a copy, and only the items that
+// have one can be erased.
 pub spec fn answers_for(state: State, owner: Str, erased: Str, path: Str) -> Bool {
   path == erased
     or (state.entries.row((owner, erased)) is some(:container(_))
       and path.starts_with(erased + "/")
-      and state.copies.row((owner, path)) is none
-      and not went_apart(state, owner, erased, path))
+      and if state.copies.row((owner, path)) is none {
+        not went_apart(state, owner, erased, path)
+      } else {
+        copy_went_later(state, owner, erased, path)
+      })
+}
+
+// The item's copy is erased, and that isn't known to have come before `container`, or with it. An
+// erasure that has no place in the order is older than any that has.
+pub spec fn copy_went_later(state: State, owner: Str, container: Str, path: Str) -> Bool {
+  state.erasures.row((owner, path)) is not none
+    and (if state.erasure_order.row((owner, container)) is some(outer) {
+      state.erasure_order.row((owner, path)) is some(own) and outer < own
+    })
 }
 
 // What's at `path` was erased by itself, or with a folder that's inside `container`.

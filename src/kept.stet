@@ -1,7 +1,9 @@
 // The items that the eraser may still have, though they're recorded as erased. It may have lost an
 // erasure's reply and wiped nothing, and once its retry is refused, it keeps all that's left.
 import ./clearance { Estate }
-import ./erasable { answers_for, is_unheld, keeps_none_held, takes_none_held, went_apart }
+import ./erasable {
+  answers_for, copy_went_later, is_unheld, keeps_none_held, takes_none_held, went_apart,
+}
 import ./paths
 import ./state { State }
 
@@ -35,16 +37,33 @@ pub fn answers_for_held(estate: Estate, erased: Str) -> Bool {
       }
     }
 
-    path = row.key().1
     if row.value() is :item(item)
-        and estate.copy_of(path) is none
         and estate.is_held(item)
-        and not is_erased_apart(estate.state, estate.owner, erased, path) {
+        and is_last_in(estate.state, estate.owner, erased, row.key().1) {
       return true
     }
   }
 
   false
+}
+
+// Whether nothing is left of this item but what the container's erasure was to wipe.
+fn is_last_in(state: State, owner: Str, container: Str, path: Str) -> Bool {
+  proved require path.starts_with(container + "/")
+  claim result
+    == if state.copies.row((owner, path)) is none {
+      not went_apart(state, owner, container, path)
+    } else {
+      copy_went_later(state, owner, container, path)
+    }
+
+  if not state.copies.has((owner, path)) {
+    return not is_erased_apart(state, owner, container, path)
+  }
+
+  if not state.erasures.has((owner, path)) { return false }
+  outer = state.erasure_order.get((owner, container)) else return true
+  state.erasure_order.get((owner, path)) is some(own) and outer < own
 }
 
 fn is_erased_apart(state: State, owner: Str, container: Str, path: Str) -> Bool {

@@ -75,6 +75,36 @@ pub fn refusal(state: State, owner: Str, wanted: Set<EntryPath>) -> error.Error?
   none
 }
 
+// An earlier build's erasure of a container has no place in `erasure_order`, so its retry would
+// answer for every erased copy in it. This gives it and them their places, as far as the history
+// has them.
+pub fn order_older(edit state: State, owner: Str, container: Str) {
+  if state.entries.get((owner, container)) is not some(:container(_))
+      or not state.erasures.has((owner, container))
+      or state.erasure_order.has((owner, container)) {
+    return
+  }
+
+  outer = erased_event(state, owner, container) else return
+  state.erasure_order.insert((owner, container), outer)
+  for key in state.erasures.all().with_prefix((owner, paths.inside(container))).keys() {
+    if state.copies.has(key)
+        and not state.erasure_order.has(key)
+        and erased_event(state, owner, key.1) is some(seq) {
+      state.erasure_order.insert(key, seq)
+    }
+  }
+}
+
+// Returns the `seq` of this path's `erased`, or none if that came before the history began.
+fn erased_event(state: State, owner: Str, path: Str) -> Int? {
+  for row in state.history.all_with_key(it => it.place, (owner, path)).reversed() {
+    if row.value().act is :erased(_) { return row.key() }
+  }
+
+  none
+}
+
 // This returns the refusal, if there is one, since failing with it would undo its event.
 pub fn record_refusal(
   edit state: State,

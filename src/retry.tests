@@ -1,6 +1,7 @@
 // No scene can make this store, and a saved one's idempotency keys would run out in a day.
 import time
 import ./entry { ConfirmedCopy, Item }
+import ./event { Erasure }
 import ./hold { Hold, Scope }
 import ./person { Person }
 import ./stamp { Stamp }
@@ -52,4 +53,25 @@ test "a retry of an earlier build's erasure doesn't take a held item's copy with
   }
 
   expect answer_to_bob(state) == "204"
+}
+
+// All the stamps are the same, so only the events can show which came first.
+test "an earlier build's container answers for an erased copy, unless the history has that first" {
+  (told, is_refused) =
+    each(("pc/a pc", false), ("pc", false), ("pc pc/a", true), ("pc/a", true), ("", true))
+  var state = older_store()
+  state.copies.remove(("ann", "pc/a"))
+  state.erasures.put(("bob", "pc"), earlier)
+  for path in told.words() {
+    state.record(earlier, :erased(Erasure { person: "bob", path, location: none }))
+    state.record(earlier, :retry_refused(AtPath { person: "bob", path }))
+  }
+
+  scope = Scope { custodian: :person("bob"), matter: none, from: none, through: none }
+  state.holds.put("hold", Hold { scope, reason: "r", placed: earlier })
+  expect refusal(state, "bob", Set.of<EntryPath>(["pc"])) is not none
+  for _ in 0..2 {
+    order_older(edit state, "bob", "pc")
+    expect (refusal(state, "bob", Set.of<EntryPath>(["pc"])) is not none) == is_refused
+  }
 }

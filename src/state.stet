@@ -154,6 +154,10 @@ pub type State {
   // Erasing a container makes one row here, which stands for all that was in it.
   pub erasures: store.Table<(Text, Text), Stamp> = store.Table(),
 
+  // Where in the history the erasure of a container, or of an item with a copy, was made. A stamp
+  // can't say which of two came first, since the clock may stand still or go back.
+  pub erasure_order: store.Table<(Text, Text), Int> = store.Table(),
+
   // The erasures whose retry has been refused, and when it first was. The eraser kept their items.
   pub refusals: store.Table<(Text, Text), Stamp> = store.Table(),
 
@@ -362,6 +366,7 @@ pub State is saved_state.Stored {
       completions,
       copies,
       erasures,
+      erasure_order,
       refusals,
       history,
     } = after
@@ -497,6 +502,11 @@ pub State is saved_state.Stored {
     kept_only_cleared =
       tx.keeps_rule("only what is cleared is erased, and that record stays", only_cleared)
     proved require kept_only_cleared
+
+    order_stays =
+      erasure_order.all_changes(before.erasure_order, (_, old_row, _) => old_row is none)
+    kept_order_stays = tx.keeps_rule("the order of erasures never changes", order_stays)
+    proved require kept_order_stays
 
     refusals_stay = refusals.all_changes(before.refusals, (_, old_row, _) => old_row is none)
     kept_refusals_stay =

@@ -171,6 +171,14 @@ test "only what is cleared is erased, and that record stays" {
   expect not is_allowed(state => state.erasures.remove(("jane", "phone")))
 }
 
+test "the order of erasures never changes" {
+  var ordered = example()
+  ordered.erasure_order.put(("jane", "phone"), 1)
+  expect is_allowed_in(ordered, state => state.erasure_order.put(("jane", "pc/gone"), 2))
+  expect not is_allowed_in(ordered, state => state.erasure_order.put(("jane", "phone"), 2))
+  expect not is_allowed_in(ordered, state => state.erasure_order.remove(("jane", "phone")))
+}
+
 test "what the eraser was told to keep is kept for good" {
   var refused = example()
   refused.refusals.put(("jane", "phone"), earlier)

@@ -78,10 +78,12 @@ fn record(by: Records, request: Request, id: Str, batch: Batch) -> Response {
   if database.read(request, state => retry.refusal(state, id, wanted)) is none { return response }
   refusal = database.change(by.caller, (state, tx) => {
     tx.allow_when_full()
+    for path in wanted { retry.order_older(edit state, id, path) }
     retry.record_refusal(edit state, id, wanted, stamp.of(tx))
   })
 
-  fail refusal else return response  // The hold may have been released meanwhile.
+  // The hold may have been released meanwhile, or the history may show that the item went first.
+  fail refusal else return response
 }
 
 fn erase(
@@ -184,7 +186,7 @@ fn add_all(edit state: State, owner: Str, checked: [Text], erased: Stamp) {
   claim tells_only_truth(old state, state)
   claim tells_of_erasures(old state, state)
 
-  in_order = checked.sorted()
+  (in_order, first_seq) = (checked.sorted(), state.history.size() + 1)
   for done, path in in_order {
     invariant every key: (Text, Text) {
       state.erasures.row(key)
@@ -201,6 +203,9 @@ fn add_all(edit state: State, owner: Str, checked: [Text], erased: Stamp) {
     state.erasures.insert((owner, path), erased)
     location = state.copies.get((owner, path))?.location
     state.record(erased, :erased(Erasure { person: owner, path, location }))
+    if location is not none or state.entries.get((owner, path)) is some(:container(_)) {
+      state.erasure_order.insert((owner, path), first_seq)
+    }
   }
 }
 

@@ -202,7 +202,7 @@ test "a retry goes ahead if each held item has its copy, or went earlier" {
   })
 }
 
-test "a retry answers for its own erasure, and not for one inside it, before or after" {
+test "a retry answers for an erasure inside it that came later, and not for one before" {
   with_server(() => {
     firm = Firm()
     leave("jane")
@@ -212,12 +212,14 @@ test "a retry answers for its own erasure, and not for one inside it, before or 
     (earlier, outer, later) = (firm.with_key("1"), firm.with_key("2"), firm.with_key("3"))
     expect earlier.erase(["pc/x"]).status() == 204
     expect outer.erase(["pc/x", "pc"]).status() == 204
+    hold = firm.hold(`"person":"jane"`)
+    expect outer.erase(["pc/x", "pc"]).status() == 204
+    _ = firm.release(hold)
     expect later.erase(["pc/a"], copies: [("pc/a", "vault:pc/a")]).status() == 204
 
     _ = firm.hold(`"person":"jane"`)
-    expect outer.erase(["pc/x", "pc"]).status() == 204
-    expect is_conflict(earlier.erase(["pc/x"]), "held", "pc/x")
     expect is_conflict(outer.erase(["pc/x", "pc"]), "held", "pc")
+    expect is_conflict(earlier.erase(["pc/x"]), "held", "pc/x")
     expect is_conflict(later.erase(["pc/a"], copies: [("pc/a", "vault:pc/a")]), "held", "pc/a")
   })
 }
