@@ -1,0 +1,69 @@
+#!/usr/bin/env python3
+"""Gives people the names that cost the most to match, which mustn't stop or slow anything."""
+import pathlib
+import shutil
+
+from client import ADMIN, call, hire, item, leave_behind, quickly, send, serving
+
+PATHS = [f"pc/{number:03}" for number in range(1000)]
+
+
+def ligatures(number):
+    return "a-a-a-a-a-a-a-a-a " + "\ufdfa" * 125 + f" {number}"
+
+
+def many_words(number):
+    return "é-" * 8 + "é " + "ü " * 120 + str(number)
+
+
+def offer_names(person, names):
+    """Returns the last name that she then has."""
+    last = person
+    for name in names:
+        status, body = send(records, "POST", f"/people/{person}/names", {"name": name})
+        assert status in (200, 400), (name, status, body)
+        last = name if status == 200 else last
+    return last
+
+
+def check_departure(person):
+    key = call(ADMIN, "POST", "/keys", {"role": "records", "person": person})["token"]
+    quickly(key, "POST", f"/people/{person}/departure")
+    assert call(records, "GET", f"/people/{person}/sign-in") == {"allowed": False}
+    assert send(key, "GET", "/people")[0] == 401
+
+
+def check_review_and_erasure(person, name):
+    leave_behind(records, person, [], [item(path) for path in PATHS])
+    hold = call(counsel, "POST", "/holds", {"reason": "r", "name": name})["id"]
+    terms = {"hold": hold, "reviewer": "reviewer", "expires_at": "9000-01-01T00:00:00Z"}
+    grant = call(counsel, "POST", "/grants", terms)["id"]
+    page = quickly(reviewer, "GET", f"/reviews/{grant}/items?limit=1000")["results"]
+    assert [(entry["person"], entry["path"]) for entry in page] == [(person, path) for path in PATHS]
+    call(counsel, "POST", f"/holds/{hold}/release")
+    quickly(records, "POST", f"/people/{person}/erasures", {"paths": PATHS})
+
+
+with serving("new"):
+    records, counsel, reviewer = hire("records"), hire("counsel"), hire("reviewer")
+    call(counsel, "PUT", "/retention-periods/none", {"months": 0, "counted_from": "last_date"})
+    call(records, "POST", "/people", {"id": "rita", "name": "rita"})
+    offer_names("rita", map(ligatures, range(1, 100)))
+    check_departure("rita")
+
+    call(records, "POST", "/people", {"id": "marie", "name": "Marie-Hélène d'Aubigné-Saint-Just"})
+    hold = call(counsel, "POST", "/holds", {"reason": "r", "name": "Marie Helene dAubigne Saint Just"})
+    assert hold["matched_people"] == ["marie"], hold
+
+    call(records, "POST", "/people", {"id": "jane", "name": "jane"})
+    check_review_and_erasure("jane", offer_names("jane", map(many_words, range(1, 100))))
+
+# The build of commit eafa527 wrote this. Rita has the first 19 names from `ligatures`, which is as many
+# as it would save, and it refused her departure.
+shutil.unpack_archive(pathlib.Path(__file__).parent / "data/costly_names.tar.gz", "older")
+with serving("older/data"):
+    records = call(ADMIN, "POST", "/keys", {"role": "records", "person": "records"})["token"]
+    counsel = hire("counsel")
+    check_departure("rita")
+    hold = call(counsel, "POST", "/holds", {"reason": "r", "name": ligatures(19).replace("a-a", "aa")})
+    assert hold["matched_people"] == ["rita"], hold
