@@ -26,6 +26,18 @@ def offer_names(person, names):
     return last
 
 
+def longest_accepted(person, marks, filler):
+    """Returns 99 names with this many marks, each with as much filler as the service will take."""
+    def name(count, number):
+        return "\u10a0-" * marks + "\u10a0" + filler * count + " " + number
+
+    call(records, "POST", "/people", {"id": f"{person}-trial", "name": "trial"})
+    count = 400
+    while send(records, "POST", f"/people/{person}-trial/names", {"name": name(count, person + "99")})[0] == 400:
+        count -= 1
+    return [name(count, f"{person}{number:02}") for number in range(1, 100)]
+
+
 def check_departure(person):
     key = call(ADMIN, "POST", "/keys", {"role": "records", "person": person})["token"]
     quickly(key, "POST", f"/people/{person}/departure")
@@ -34,13 +46,15 @@ def check_departure(person):
 
 
 def check_review_and_erasure(person, name):
-    leave_behind(records, person, [], [item(path) for path in PATHS])
+    leave_behind(records, person, [], [item(path, ["acme", "zenith"]) for path in PATHS])
+    quickly(records, "POST", f"/people/{person}/inventory", {"items": [item(path) for path in PATHS]})
     hold = call(counsel, "POST", "/holds", {"reason": "r", "name": name})["id"]
     terms = {"hold": hold, "reviewer": "reviewer", "expires_at": "9000-01-01T00:00:00Z"}
     grant = call(counsel, "POST", "/grants", terms)["id"]
     page = quickly(reviewer, "GET", f"/reviews/{grant}/items?limit=1000")["results"]
     assert [(entry["person"], entry["path"]) for entry in page] == [(person, path) for path in PATHS]
-    call(counsel, "POST", f"/holds/{hold}/release")
+    quickly(reviewer, "GET", f"/reviews/{grant}/item?person={person}&path={PATHS[0]}")
+    quickly(counsel, "POST", f"/holds/{hold}/release?limit=1000")
     quickly(records, "POST", f"/people/{person}/erasures", {"paths": PATHS})
 
 
@@ -57,6 +71,24 @@ with serving("new"):
 
     call(records, "POST", "/people", {"id": "jane", "name": "jane"})
     check_review_and_erasure("jane", offer_names("jane", map(many_words, range(1, 100))))
+
+    # Whatever the limit is, these go right up to it. The fillers grow as they're matched, or make many words,
+    # or have accents to sort.
+    fillers = ["\ufdfa", "\u3316", "\u1f86", " \u10a0", "\uac01", "\u0301\u0316"]
+    for number, (marks, filler) in enumerate([(8, filler) for filler in fillers] + [(7, fillers[-1]), (4, fillers[0])]):
+        person = f"p{number}"
+        names = longest_accepted(person, marks, filler)
+        quickly(records, "POST", "/people", {"id": person, "name": person, "former_names": names[:-1]})
+        quickly(records, "POST", f"/people/{person}/names", {"name": names[-1]})
+        check_departure(person)
+        check_review_and_erasure(person, names[-1])
+
+    # Every reading of each of these names finds each of these holds.
+    twins = ["a-b-c-d-e-f-g-h-i" + " " * number for number in range(50)]
+    call(records, "POST", "/people", {"id": "twin", "name": "twin", "former_names": twins})
+    for _ in range(100):
+        call(counsel, "POST", "/holds", {"reason": "r" * 4000, "name": twins[0], "from": "2016-01-01"})
+    check_review_and_erasure("twin", twins[0])
 
 # The build of commit eafa527 wrote this. Rita has the first 19 names from `ligatures`, which is as many
 # as it would save, and it refused her departure.
