@@ -28,6 +28,7 @@
 15. No recorded change of an item's digest, its dates or its copy is missing from a reviewer's story.
 16. The eraser is never told to go ahead with a container, at first or on a retry, while a hold covers a
     kept item in it.
+17. No name that the service accepted can stop a departure.
 
 ## Other rules
 - The service neither holds nor erases the files. It keeps the inventory and decides. The firm's

@@ -22,7 +22,7 @@ pub type Estate {
   personal_holds: List<(Text, Hold)>,  // the active ones on the owner's id or any of their names
 }
   claim @state.people.row(@owner) is some(person)
-    and @departed_on == person.departed.map(left => time.date(left.at))
+    and @departed_on == @state.left(@owner).map(left => time.date(left.at))
     and are_all_on(@state, @personal_holds, @owner, person)
     and has_each_on(@state, @personal_holds, @owner)
     and every name in person.names { has_each_under(@state, @personal_holds, name) }
@@ -86,7 +86,7 @@ pub fn Estate.new(state: State, owner: Str) -> Estate {
   Estate {
     state,
     owner,
-    departed_on: person.departed.map(left => time.date(left.at)),
+    departed_on: state.departure(owner).map(left => time.date(left.at)),
     personal_holds,
   }
 }

@@ -7,7 +7,7 @@ import ./state { State }
 pub spec fn may_erase(state: State, owner: Str, path: Str, entry: Entry, today: Date) -> Bool {
   opaque
   not state.is_gone(owner, path)
-    and state.people.row(owner)?.departed is not none
+    and state.left(owner) is not none
     and is_listing_complete(state, owner, path)
     and match entry {
       :item(item) => is_free(state, owner, item, today)
@@ -36,7 +36,7 @@ pub spec fn is_unheld(state: State, owner: Str, item: Item) -> Bool {
 
 // The owner has left, and the last day of the item's retention period is over.
 pub spec fn is_past_retention(state: State, owner: Str, item: Item, today: Date) -> Bool {
-  state.people.row(owner)?.departed is some(left)
+  state.left(owner) is some(left)
     and state.periods.row(item.retention) is some(period)
     and period.is_over(item.last_date, time.date(left.at), today)
 }

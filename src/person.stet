@@ -1,5 +1,6 @@
 // The people whom the firm employs or has employed.
 import error
+import server/store
 import ./spelling { name_key }
 import ./stamp { Stamp }
 
@@ -17,8 +18,11 @@ const max_names = 100
 
 pub type Names = List<Name> where it.size <= max_names
 
-// `names` has every name that they've been known by, including the current one.
-pub data Person { name: Name, names: Names, departed: Stamp? = none }
+// `names` has every name that they've been known by, including the current one. Only earlier builds
+// saved a departure here, so ask `State.departure`.
+pub data Person { name: Name, names: Names, older_departure: Stamp? = none }
+
+pub Person is store.Row { older_departure as "departed" }
 
 pub fn Person.add_name(edit self, name: Name) {
   if @names.has(name) { return }

@@ -21,7 +21,7 @@ fn older_store() -> State {
   }
 
   for id in ["ann", "bob"] {
-    state.people.put(id, Person { name: id, names: [id], departed: earlier })
+    state.people.put(id, Person { name: id, names: [id], older_departure: earlier })
     state.entries.put((id, "pc"), :container(:device))
     state.entries.put((id, "pc/a"), :item(item))
     state.copies.put((id, "pc/a"), ConfirmedCopy { location: "v", confirmed: earlier })

@@ -141,6 +141,10 @@ pub EventIndexes is store.Indexes<Int, Event> {
 
 pub type State {
   pub people: store.Table<Text, Person, store.InMemory, PersonIndexes> = store.Table(),
+
+  // Saving a person indexes all of her names again, which a departure mustn't have to wait for.
+  pub departures: store.Table<Text, Stamp> = store.Table(),
+
   pub keys: store.Table<Text, Key> = store.Table(),  // by the hash of the token
   pub holds: store.Table<Text, Hold, store.InMemory, HoldIndexes> = store.Table(),
   pub periods: store.Table<Text, Period> = store.Table(),
@@ -308,17 +312,27 @@ pub fn State.people_matching(self, custodian: Custodian) -> List<Text>? {
   }
 }
 
-pub fn State.is_employed(self, id: Str) -> Bool {
-  claim result == (@people.row(id) is some(person) and person.departed is none)
+pub spec fn State.left(self, id: Str) -> Stamp? {
+  @people.row(id)?.older_departure else @departures.row(id)
+}
 
-  @people.get(id) is some(person) and person.departed is none
+pub fn State.departure(self, id: Str) -> Stamp? {
+  claim result == @left(id)
+
+  @people.get(id)?.older_departure else @departures.get(id)
+}
+
+pub fn State.is_employed(self, id: Str) -> Bool {
+  claim result == (@people.row(id) is not none and @left(id) is none)
+
+  @people.has(id) and @departure(id) is none
 }
 
 pub spec fn State.signs_in(self, key_id: Str) -> Bool {
   @keys.row(key_id) is some(key)
     and not key.is_revoked
     and (if key.person is some(holder) {
-      @people.row(holder) is some(person) and person.departed is none
+      @people.row(holder) is not none and @left(holder) is none
     })
 }
 
@@ -328,7 +342,7 @@ pub fn State.live_key(self, id: Str) -> Key? {
 
   // A departed person's key never works, whatever else is stored.
   claim if result?.person is some(holder) {
-    @people.row(holder) is some(person) and person.departed is none
+    @people.row(holder) is not none and @left(holder) is none
   }
 
   key = try @keys.get(id)
@@ -358,6 +372,7 @@ pub State is saved_state.Stored {
     // A new table won't compile until it's listed here.
     State {
       people,
+      departures,
       keys,
       holds,
       periods,
@@ -374,9 +389,8 @@ pub State is saved_state.Stored {
     people_stay = people.all_changes(before.people, (_, old_row, new_row) => {
       was = old_row else return true
       now = new_row else return false
-      was.names.all(name => now.names.has(name))
-        and (was.departed is none or now.departed == was.departed)
-    })
+      was.names.all(name => now.names.has(name)) and now.older_departure == was.older_departure
+    }) and departures.all_changes(before.departures, (id, _, _) => before.is_employed(id))
 
     kept_people_stay =
       tx.keeps_rule("a person, their names and their departure are never forgotten", people_stay)

@@ -15,10 +15,12 @@ fn departure(person: Str) -> Act { :departed(Departure { person }) }
 
 // Jane has left "pc/held", which a hold on her former name covers, and "pc/free". Her phone is
 // erased, and only a copy is left of "phone/held". "pc/copied" and "pc/gone" have copies,
-// and the second is erased. Bob still works here.
+// and the second is erased. Ann has left too, and Bob still works here.
 fn example() -> State {
   var state = State {}
-  state.people.put("jane", Person { name: "Doe", names: ["Doe", "Roe"], departed: earlier })
+  state.people.put("jane", Person { name: "Doe", names: ["Doe", "Roe"], older_departure: earlier })
+  state.people.put("ann", Person { name: "Ann", names: ["Ann"] })
+  state.departures.put("ann", earlier)
   state.people.put("bob", Person { name: "Bob", names: ["Bob"] })
   state.periods.put("none", Period { months: 0, counted_from: :last_date, set: earlier })
   scope = Scope { custodian: :named("Roe"), matter: "acme", from: none, through: none }
@@ -61,7 +63,12 @@ test "a person, their names and their departure are never forgotten" {
   expect is_allowed(state => _ = state.people.update("jane", jane => jane.add_name("Poe")))
   expect not is_allowed(state => state.people.remove("jane"))
   expect not is_allowed(state => _ = state.people.update("jane", jane => { jane.names = ["Doe"] }))
-  expect not is_allowed(state => _ = state.people.update("jane", jane => { jane.departed = none }))
+  expect not is_allowed(state => _ =
+    state.people.update("jane", jane => { jane.older_departure = none }))
+  expect is_allowed(state => state.departures.put("bob", earlier))
+  expect not is_allowed(state => state.departures.remove("ann"))
+  later = Stamp { ..earlier, at: earlier.at + 1h }
+  expect not is_allowed(state => state.departures.put(each("ann", "jane"), later))
 }
 
 test "a key can only be revoked, and only the directory's is nobody's" {

@@ -42,7 +42,7 @@ pub spec fn tells_all(before: State, after: State) -> Bool {
 spec fn tells_of_people(before: State, after: State) -> Bool {
   every person: Text {
     if after.people.row(person) is some(now) {
-      (if now.departed != before.people.row(person)?.departed {
+      (if after.left(person) != before.left(person) {
         is_told(before, after, :departed(Departure { person }))
       })
         and (if before.people.row(person) is some(was) {
@@ -150,8 +150,7 @@ pub spec fn tells_only_truth(before: State, after: State) -> Bool {
 spec fn happened(before: State, after: State, event: Event) -> Bool {
   stamp = event.stamp
   event.by_person == before.keys.row(stamp.by)?.person and match event.act {
-    :departed(act) => before.people.row(act.person)?.departed is none
-      and after.people.row(act.person)?.departed == some(stamp)
+    :departed(act) => before.left(act.person) is none and after.left(act.person) == some(stamp)
     :name_added(act) => before.people.row(act.person) is some(was)
       and after.people.row(act.person) is some(now)
       and not was.names.has(act.name)

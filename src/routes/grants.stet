@@ -53,7 +53,8 @@ fn give(by: Counsel, request: Request, new: NewGrant) -> Response {
       fail error.conflict("that hold is released", code: "released")
     }
 
-    if state.person(new.reviewer).departed is not none {
+    _ = state.person(new.reviewer)
+    if not state.is_employed(new.reviewer) {
       fail error.conflict("that person has left", code: "departed")
     }
 

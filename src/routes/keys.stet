@@ -29,8 +29,11 @@ fn issue(admin: Staff<Text>, request: Request, new: NewKey) -> Response {
   token = auth.new_token()
   id = codec.hex(token.hash)
   database.write(request, admin, (state, _) => {
-    if new.person is some(person) and state.person(person).departed is not none {
-      fail error.conflict("that person has left", code: "departed")
+    if new.person is some(person) {
+      _ = state.person(person)
+      if not state.is_employed(person) {
+        fail error.conflict("that person has left", code: "departed")
+      }
     }
 
     key = Key { role: new.role, person: new.person }

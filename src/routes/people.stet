@@ -9,7 +9,7 @@ import /src/event { AddedName, Departure }
 import /src/paging { Page, Wanted }
 import /src/person { Name, Names, Person, PersonId }
 import /src/stamp { Stamp }
-import /src/state { database }
+import /src/state { database, State }
 
 pub fn add_routes(edit router: http.Router<Text>) {
   router.write("POST /people", register)
@@ -22,9 +22,9 @@ pub fn add_routes(edit router: http.Router<Text>) {
 
 data PersonView is Json { id: Text, name: Text, former_names: List<Name>, departed: Stamp? }
 
-fn view(id: Str, person: Person) -> PersonView {
+fn view(state: State, id: Str, person: Person) -> PersonView {
   former_names = person.names.filter(name => name != person.name)
-  PersonView { id, name: person.name, former_names, departed: person.departed }
+  PersonView { id, name: person.name, former_names, departed: state.departure(id) }
 }
 
 data NewPerson is Json { id: PersonId, name: Name, former_names: Names = [] }
@@ -35,18 +35,23 @@ fn register(by: Registrar, request: Request, new: NewPerson) -> Response {
     var person = Person { name: new.name, names: [new.name] }
     for name in new.former_names { person.add_name(name) }
     state.people.insert(new.id, person)
-    Created(view(new.id, person)).respond()
+    Created(view(state, new.id, person)).respond()
   })
 }
 
 fn list(_: Office, request: Request, wanted: Wanted) -> Page<PersonView> {
   database.read(request, state => {
     rows = state.people.all()
-    paging.reply(rows.page(wanted.cursor, wanted.limit, (id, person) => some(view(id, person))))
+    paging.reply(
+      rows.page(wanted.cursor, wanted.limit, (id, person) => some(view(state, id, person)))
+    )
   })
 }
 
-fn show(_: Office, id: Str) -> PersonView { view(id, database.state().person(id)) }
+fn show(_: Office, id: Str) -> PersonView {
+  state = database.state()
+  view(state, id, state.person(id))
+}
 
 data NewName is Json { name: Name, current: Bool = false }
 
@@ -62,24 +67,30 @@ fn add_name(by: Registrar, request: Request, id: Str, new: NewName) -> Response 
 
     if new.current { person.name = new.name }
     state.people.put(id, person)
-    http.json_of(200, view(id, person))
+    http.json_of(200, view(state, id, person))
   })
 }
 
-// Nothing may stand in the way of this, so it looks at no hold, and may use the store's reserve.
+// Nothing may stand in the way of this, so it looks at no hold, matches no name, and may use the
+// store's reserve.
 fn depart(by: Registrar, request: Request, id: Str, body: http.Body) -> Response {
   bare_request.check(request, body)
   database.write(request, by.caller, (state, tx) => {
     tx.allow_when_full()
-    var person = state.person(id)
-    if person.departed is none {
-      person.departed = stamp.of(tx)
-      state.record(stamp.of(tx), :departed(Departure { person: id }))
-    }
-
-    state.people.put(id, person)
-    http.json_of(200, view(id, person))
+    person = state.person(id)
+    record_departure(edit state, id, stamp.of(tx))
+    http.json_of(200, view(state, id, person))
   })
+}
+
+fn record_departure(edit state: State, id: Str, left: Stamp) {
+  // Whatever her names are, she's no longer employed, and they aren't saved or indexed again.
+  claim not state.is_employed(id)
+  claim identical(state.people, (old state).people)
+
+  if not state.is_employed(id) { return }
+  state.departures.insert(id, left)
+  state.record(left, :departed(Departure { person: id }))
 }
 
 data SignInView is Json { allowed: Bool }

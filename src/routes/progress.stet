@@ -46,7 +46,7 @@ data Progress is Json { stage: Stage, entries: Counts }
 fn show(_: Office, request: Request, id: Str) -> Progress {
   today = time.date(Clock.now())
   database.read(request, state => {
-    has_left = state.person(id).departed is not none
+    _ = state.person(id)
     estate = Estate(state, id)
     var counts = Counts {}
     for row in state.entries.all().under(id) {
@@ -54,7 +54,7 @@ fn show(_: Office, request: Request, id: Str) -> Progress {
     }
 
     Progress {
-      stage: if has_left { stage_after_departure(counts) } else { :employed },
+      stage: if state.is_employed(id) { :employed } else { stage_after_departure(counts) },
       entries: counts,
     }
   })
