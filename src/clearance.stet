@@ -3,11 +3,10 @@
 import time { Date }
 import ./entry { ConfirmedCopy, Entry, Item }
 import ./erasable { is_all_expendable, is_expendable, is_free, is_unheld, may_erase }
-import ./hold { Hold }
+import ./hold { Scope }
 import ./kept
 import ./paths
 import ./person { Person }
-import ./spelling { is_same_name, name_keys }
 import ./stamp { Stamp }
 import ./state { State }
 
@@ -19,128 +18,93 @@ pub type Estate {
   pub readonly state: read State,
   pub readonly owner: Text,
   departed_on: Date?,
-  personal_holds: List<(Text, Hold)>,  // the active ones on the owner's id or any of their names
+  personal_holds: List<(Text, Scope)>,  // the active ones on the owner's id or any of their names
 }
   claim @state.people.row(@owner) is some(person)
     and @departed_on == @state.left(@owner).map(left => time.date(left.at))
-    and are_all_on(@state, @personal_holds, @owner, person)
-    and has_each_on(@state, @personal_holds, @owner)
-    and every name in person.names { has_each_under(@state, @personal_holds, name) }
-
-// Whether `found` has every active hold on this id.
-spec fn has_each_on(state: State, found: [(Text, Hold)], owner: Str) -> Bool {
-  every id: Text {
-    if state.holds.row(id) is some(hold)
-        and hold.released is none
-        and hold.scope.custodian is :person(held)
-        and held == owner {
-      any pair in found { pair.1 == hold }
+    and (every pair in @personal_holds {
+      is_personal(@state, pair.0, @owner, person)
+        and @state.holds.row(pair.0)?.scope == some(pair.1)
+    })
+    and every id: Text {
+      if is_personal(@state, id, @owner, person) {
+        any pair in @personal_holds { pair.0 == id }
+      }
     }
-  }
-}
 
-// Whether `found` has every active hold under this name.
-spec fn has_each_under(state: State, found: [(Text, Hold)], name: Str) -> Bool {
-  every id: Text {
-    if state.holds.row(id) is some(hold)
-        and hold.released is none
-        and hold.scope.custodian is :named(held)
-        and is_same_name(name, held) {
-      any pair in found { pair.1 == hold }
-    }
-  }
-}
-
-// Whether each of `found` is a stored and active hold on this person.
-spec fn are_all_on(state: State, found: [(Text, Hold)], owner: Str, person: Person) -> Bool {
-  every pair in found {
-    state.holds.row(pair.0) == some(pair.1)
-      and pair.1.released is none
-      and pair.1.scope.is_on(owner, person)
-  }
-}
-
-// Whether each of `found` is a stored and active hold under this name.
-spec fn are_all_under(state: State, found: [(Text, Hold)], name: Str) -> Bool {
-  every pair in found {
-    state.holds.row(pair.0) == some(pair.1)
-      and pair.1.released is none
-      and pair.1.scope.custodian is :named(held)
-      and is_same_name(name, held)
-  }
+// This hold is stored and active, and is on her id or on one of her names.
+spec fn is_personal(state: State, id: Str, owner: Str, person: Person) -> Bool {
+  state.holds.row(id) is some(hold)
+    and hold.released is none
+    and hold.scope.custodian is not :anyone
+    and hold.scope.custodian.is_on(owner, person)
 }
 
 pub fn Estate.new(state: State, owner: Str) -> Estate {
   claim result.owner == owner and identical(result.state, state)
 
   person = state.people.get(owner) else panic("an estate's owner is registered")
-  var personal_holds = state.holds.all_with_key(it => it.person, owner).to_list()
-  for done, name in person.names {
-    invariant are_all_on(state, personal_holds, owner, person)
-    invariant has_each_on(state, personal_holds, owner)
-    invariant every i in 0..done { has_each_under(state, personal_holds, person.names[i]) }
-
-    personal_holds.append(holds_under(state, name))
-  }
-
   Estate {
     state,
     owner,
     departed_on: state.departure(owner).map(left => time.date(left.at)),
-    personal_holds,
+    personal_holds: holds_on_person(state, owner, person)
+      .keys()
+      .map(id => (id, scope_of(state, id))),
   }
 }
 
-// Returns the active holds under any spelling of this name.
-fn holds_under(state: State, name: Str) -> List<(Text, Hold)> {
-  claim has_each_under(state, result, name)
-  claim are_all_under(state, result, name)
+// Many readings of her names may find the same hold.
+fn holds_on_person(state: State, owner: Str, person: Person) -> Set<Text> {
+  claim every id: Text { result.has(id) == is_personal(state, id, owner, person) }
 
-  keys = name_keys(name)
-  var found = List<(Text, Hold)>()
-  for done, key in keys {
-    invariant are_all_under(state, found, name)
-    invariant every id: Text {
-      if state.holds.row(id) is some(hold)
-          and hold.released is none
-          and hold.scope.custodian is :named(held)
-          and any i in 0..done { name_keys(held).has(keys[i]) } {
-        any pair in found { pair.1 == hold }
-      }
-    }
-
-    found.append(state.holds.all_with_key(it => it.name, key).to_list())
+  var ids = Set.of(state.holds.all_with_key(it => it.person, owner).keys())
+  for key in person.keys() {
+    ids.extend(state.holds.all_with_key(it => it.name, key).keys())
   }
 
-  found
+  ids
+}
+
+fn scope_of(state: State, id: Str) -> Scope {
+  state.holds.read(id, hold => copy hold.scope) else panic("a hold is never removed")
+}
+
+// Making an Estate matches all of its owner's names. So work that goes from entry to entry gets its
+// estates here, which makes another only when the owner changes.
+pub type Estates { pub readonly state: read State, latest: Estate? }
+  claim if @latest is some(estate) { identical(estate.state, @state) }
+
+pub fn Estates.new(state: State) -> Estates { Estates { state, latest: none } }
+
+pub fn Estates.of(edit self, owner: Str) -> edit Estate {
+  if @latest?.owner != owner { @latest = Estate(@state, owner) }
+  @latest else panic("it was just set")
 }
 
 pub fn Estate.is_held(self, item: Item) -> Bool {
   claim result == not is_unheld(@state, @owner, item)
 
-  @personal_holds.any(((_, hold)) => hold.scope.reaches(item))
-    or item.matters.any(
-      matter => @matter_holds(matter).any(((_, hold)) => hold.scope.reaches(item))
-    )
+  @personal_holds.any(((_, scope)) => scope.reaches(item))
+    or item.matters.any(matter => @matter_holds(matter).any(((_, scope)) => scope.reaches(item)))
 }
 
 // Returns the ids of the active holds that cover the item.
 pub fn Estate.holds_on(self, item: Item) -> List<Text> {
   holds = @personal_holds + item.matters.flat_map(matter => @matter_holds(matter))
-  var ids = holds.filter(((_, hold)) => hold.scope.reaches(item)).map(((id, _)) => id).sorted()
-  ids.dedup()  // Two of the owner's names may find the same hold.
-  ids
+  holds.filter(((_, scope)) => scope.reaches(item)).map(((id, _)) => id).sorted()
 }
 
 // Returns the active holds that are on this matter whoever the owner is.
-fn Estate.matter_holds(self, matter: Str) -> List<(Text, Hold)> {
+fn Estate.matter_holds(self, matter: Str) -> List<(Text, Scope)> {
   claim every pair in result {
-    @state.holds.row(pair.0) == some(pair.1)
-      and pair.1.released is none
-      and pair.1.scope.custodian is :anyone
+    @state.holds.row(pair.0) is some(hold)
+      and hold.scope == pair.1
+      and hold.released is none
+      and hold.scope.custodian is :anyone
   }
 
-  @state.holds.all_with_key(it => it.matter, matter).to_list()
+  @state.holds.all_with_key(it => it.matter, matter).map(row => (row.key(), row.value().scope))
 }
 
 // If all that matters is whether it's cleared, the first obstacle in a container settles that.

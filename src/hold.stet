@@ -3,7 +3,7 @@ import time { Date }
 import server/store
 import ./entry { Item }
 import ./person { Person }
-import ./spelling { is_same_name, matter_key, name_keys }
+import ./spelling { is_same_name, matter_key }
 import ./stamp { Stamp }
 
 // Whose material a hold is on. A name is matched whenever the hold is applied, and not once as it's
@@ -42,19 +42,6 @@ pub ScopeV1 is store.Row
 
 pub data Hold { scope: Scope, reason: Text, placed: Stamp, released: Stamp? = none }
 
-pub fn Scope.applies_to(self, id: Str, person: Person) -> Bool {
-  claim result == @is_on(id, person)
-
-  match @custodian {
-    :anyone => true
-    :person(held_id) => held_id == id
-    :named(held_name) => {
-      held_keys = name_keys(held_name)
-      person.names.any(name => name_keys(name).any(key => held_keys.has(key)))
-    }
-  }
-}
-
 // Whether the item matches the matter and the dates, leaving aside whose it is.
 pub fn Scope.reaches(self, item: Item) -> Bool {
   claim result == @is_about(item)
@@ -66,10 +53,10 @@ pub fn Scope.reaches(self, item: Item) -> Bool {
 }
 
 // What a hold covers, in SPEC.md's terms. Only claims use these, and the code must not share them.
-pub spec fn Scope.is_on(self, id: Str, person: Person) -> Bool {
-  @custodian is :anyone
-    or (@custodian is :person(held_id) and held_id == id)
-    or (@custodian is :named(held) and any name in person.names { is_same_name(name, held) })
+pub spec fn Custodian.is_on(self, id: Str, person: Person) -> Bool {
+  self is :anyone
+    or (self is :person(held_id) and held_id == id)
+    or (self is :named(held) and any name in person.names { is_same_name(name, held) })
 }
 
 pub spec fn Scope.is_about(self, item: Item) -> Bool {

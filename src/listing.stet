@@ -1,6 +1,6 @@
 // Taking the inventory of a person's things.
 import error
-import ./clearance { Estate }
+import ./clearance { Estates }
 import ./entry { Entry, Item }
 import ./erasable { is_tree, is_unheld }
 import ./event { AtPath, ItemChange }
@@ -49,6 +49,9 @@ pub fn add_all(edit state: State, owner: Str, entries: Map<Text, Entry>, stamp: 
   claim tells_of_completions(old state, state)
   claim if is_tree(old state) { is_tree(state) }
 
+  // No entry changes a name or a hold, so corrections can be judged by how those were at the start.
+  at_start = copy state
+  var estates = Estates(at_start)
   for path, entry in entries {
     invariant every later: Text {
       if _rest.has(later) {
@@ -71,13 +74,22 @@ pub fn add_all(edit state: State, owner: Str, entries: Map<Text, Entry>, stamp: 
     invariant tells_of_completions(old state, state)
     invariant if is_tree(old state) { is_tree(state) }
 
-    add(edit state, owner, path, entry, stamp) catch e { fail error.with_field(e, path) }
+    add(edit state, edit estates, owner, path, entry, stamp) catch e {
+      fail error.with_field(e, path)
+    }
   }
 }
 
 // Adds an entry to the inventory, or corrects an item. Listing the same thing again changes
 // nothing.
-fn add(edit state: State, owner: Str, path: Str, entry: Entry, stamp: Stamp) {
+fn add(
+  edit state: State,
+  edit estates: Estates,
+  owner: Str,
+  path: Str,
+  entry: Entry,
+  stamp: Stamp,
+) {
   if entry is :item(item) and not state.periods.has(item.retention) {
     fail error.conflict("there is no such retention period", code: "unknown_period")
   }
@@ -85,7 +97,7 @@ fn add(edit state: State, owner: Str, path: Str, entry: Entry, stamp: Stamp) {
   if state.entries.get((owner, path)) is some(listed) {
     if listed == entry { return }
     if (listed, entry) is (:item(was), :item(now)) {
-      return correct(edit state, owner, path, was, now, stamp)
+      return correct(edit state, edit estates, owner, path, was, now, stamp)
     }
 
     fail error.conflict("something else is listed there", code: "taken")
@@ -115,13 +127,21 @@ fn add(edit state: State, owner: Str, path: Str, entry: Entry, stamp: Stamp) {
   }
 }
 
-fn correct(edit state: State, owner: Str, path: Str, was: Item, now: Item, stamp: Stamp) {
+fn correct(
+  edit state: State,
+  edit estates: Estates,
+  owner: Str,
+  path: Str,
+  was: Item,
+  now: Item,
+  stamp: Stamp,
+) {
   if state.is_erased(owner, path) { fail error.conflict("it's erased", code: "erased") }
   if now.sha256 != was.sha256 and state.copies.has((owner, path)) {
     fail error.conflict("its copy has the old digest", code: "wrong_digest")
   }
 
-  if not now.widens(was) and Estate(state, owner).is_held(was) {
+  if not now.widens(was) and estates.of(owner).is_held(was) {
     fail error.conflict("a held item can only gain matters and days", code: "held")
   }
 

@@ -1,7 +1,7 @@
 // The lists that run across people's inventories.
 import time { Date }
 import server/store
-import ./clearance { Estate }
+import ./clearance { Estate, Estates }
 import ./entry { Entry }
 import ./entry_view { EntryView }
 import ./hold { Scope }
@@ -69,11 +69,10 @@ fn page_of(
   today: Date,
   is_listed: fn(Estate, Str, Entry) -> Bool,
 ) -> Page<EntryView> {
-  var latest: Estate? = none  // Each owner's entries are together, so they can share one.
+  var estates = Estates(state)
   paging.reply(walk(state, people).page(wanted.cursor, wanted.limit, ((owner, path), entry) => {
     if people is some(ids) and not ids.has(owner) { return none }
-    if latest?.owner != owner { latest = Estate(state, owner) }
-    estate = latest else panic("it was just set")
+    estate = estates.of(owner)
     if is_listed(estate, path, entry) { entry_view.of(estate, path, entry, today) } else { none }
   }))
 }

@@ -32,7 +32,7 @@ spec fn granted_scope(state: State, key_id: Str, grant_id: Str, now: Moment) -> 
 spec fn is_reviewable(state: State, scope: Scope, owner: Str, path: Str, entry: Entry) -> Bool {
   entry is :item(item)
     and state.people.row(owner) is some(person)
-    and scope.is_on(owner, person)
+    and scope.custodian.is_on(owner, person)
     and scope.is_about(item)
     and not state.is_gone(owner, path)
 }
@@ -72,16 +72,19 @@ pub data HeldItem is Json {
   original_erased: Bool,
 }
 
-// Returns none unless the pass's hold covers this entry, and something is left of it.
+// Returns none unless the pass's hold, which is on the owner, covers this entry, and something is
+// left of it.
 fn Pass.view(self, owner: Str, path: Str, entry: Entry) -> HeldItem? {
+  proved require if @state.people.row(owner) is some(person) {
+    @scope.custodian.is_on(owner, person)
+  }
+
   claim (result is not none) == is_reviewable(@state, @scope, owner, path, entry)
   claim if result is some(shown) { shown.person == owner and shown.path == path }
 
   :item(item) = entry else return none
   if not @scope.reaches(item) or @state.is_erased(owner, path) { return none }
-
-  // Matching names costs far more than the rest, so it's left for an item that would be shown.
-  if not @scope.applies_to(owner, try @state.people.get(owner)) { return none }
+  if not @state.people.has(owner) { return none }
   HeldItem {
     person: owner,
     path,
@@ -128,8 +131,9 @@ fn item_at(
   claim succeeds == may_see(state, key_id, grant_id, now, owner, path)
 
   pass = error.found(pass_for(state, key_id, grant_id, now))
+  is_outside = state.people_matching(pass.scope.custodian) is some(ids) and not ids.has(owner)
   entry = error.found(state.entries.get((owner, path)))
-  error.found(pass.view(owner, path, entry))
+  error.found(if is_outside { none } else { pass.view(owner, path, entry) })
 }
 
 // Returns the id of the hold under which she may see this item. It refuses her as `item_at` does.

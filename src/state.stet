@@ -3,7 +3,7 @@ import error
 import time { Date }
 import server/saved_state { Tx }
 import server/store
-import ./clearance { Estate }
+import ./clearance { Estates }
 import ./entry { ConfirmedCopy, Entry }
 import ./erasable { is_tree, loses_nothing }
 import ./event { Act, Event }
@@ -21,7 +21,12 @@ pub data PersonIndexes { name: store.Index<Text> }
 
 pub PersonIndexes is store.Indexes<Text, Person> {
   fn add_keys(edit self, _id: Text, person: Person) {
-    for key in Set.of(person.names.flat_map(name => name_keys(name))) { @name.add(key) }
+    claim every key: Text {
+      @name.has(key)
+        == (old @name.has(key) or any name in person.names { name_keys(name).has(key) })
+    }
+
+    for key in person.keys() { @name.add(key) }
   }
 }
 
@@ -300,6 +305,12 @@ pub fn State.items_sharing_copy(self, owner: Str, path: Str) -> List<(Text, Text
 
 // Returns the ids, in order, of the people that a hold is on, or none if it's on everybody.
 pub fn State.people_matching(self, custodian: Custodian) -> List<Text>? {
+  claim every id: Text {
+    if @people.row(id) is some(person) {
+      (if result is some(ids) { ids.has(id) }) == custodian.is_on(id, person)
+    }
+  }
+
   match custodian {
     :anyone => none
     :person(id) => some([id])
@@ -431,11 +442,12 @@ pub State is saved_state.Stored {
       tx.keeps_rule("a retention period is never removed, since items name it", periods_stay)
     proved require kept_periods_stay
 
+    var estates = Estates(before)
     entries_stay = entries.all_changes(before.entries, ((owner, _), old_row, new_row) => {
       match (old_row, new_row) {
         (none, _) => true
         (some(:item(was)), some(:item(now))) =>
-          now.widens(was) or not Estate(before, owner).is_held(was)
+          now.widens(was) or not estates.of(owner).is_held(was)
         else => false
       }
     })
@@ -510,7 +522,7 @@ pub State is saved_state.Stored {
     today = time.date(tx.now)
     only_cleared = erasures.all_changes(before.erasures, ((owner, path), old_row, _) => {
       entry = before.entries.get((owner, path)) else return false
-      old_row is none and Estate(before, owner).verdict(path, entry, today) is :cleared
+      old_row is none and estates.of(owner).verdict(path, entry, today) is :cleared
     })
 
     kept_only_cleared =

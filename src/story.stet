@@ -6,7 +6,6 @@ import ./event { EventView }
 import ./footprint { Footprint, Versions }
 import ./paging { Wanted }
 import ./paths
-import ./spelling { name_keys }
 import ./state { State }
 
 pub fn page(state: State, owner: Str, path: Str, wanted: Wanted) -> store.Page<EventView> {
@@ -55,7 +54,7 @@ fn versions_of(state: State, owner: Str, path: Str, now: Item) -> Versions {
 fn events_of_holds(state: State, owner: Str, footprint: Footprint) -> List<Int> {
   // Matching each hold's name would cost far more than asking the indexes.
   var under_names = Set<Text>()
-  for key in Set.of(state.person(owner).names.flat_map(name => name_keys(name))) {
+  for key in state.person(owner).keys() {
     under_names.extend(state.holds.all_with_key(it => it.name, key).keys())
     under_names.extend(state.holds.all_with_key(it => it.released_name, key).keys())
   }
