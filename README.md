@@ -90,6 +90,14 @@ An entry's `original_erased` and `copy_erased` say when each was erased, and by 
 A person's erasure list is her part of the whole list, including containers that have no items. A
 hold's has the cleared items in its scope, and the cleared containers around items in its scope.
 
+## How long a name can be
+
+A name has a reading for each way to take the marks inside its words, such as hyphens and apostrophes: up to
+256 for eight marks, and two if it has more. **A person's new name gets 400 if its characters times its
+readings come to over 25,600.** Characters are counted in Unicode's NFKC, so a ligature counts as all its
+letters. Any name of up to 100 characters passes, and with six marks or fewer, any of up to 400, though no
+name may take over 400 bytes. Names that are already saved stay, and a hold may be placed under any of them.
+
 ## Which matters are the same
 
 Matters match whatever their case, outer spaces and invisible characters. The dashes U+2010 to U+2015

@@ -1,7 +1,7 @@
 // The people whom the firm employs or has employed.
 import error
 import server/store
-import ./spelling { name_key, name_keys }
+import ./spelling { matching_cost, name_key, name_keys }
 import ./stamp { Stamp }
 
 const id_characters = ascii_set_where(c => c is 'a'..='z' | 'A'..='Z' | '0'..='9' | '-' | '_')
@@ -16,6 +16,9 @@ pub type Name = Text
 
 const max_names = 100
 
+// This is for new names alone, since saved ones have to go on passing `Name`.
+const max_matching_cost = 25_600
+
 pub type Names = List<Name> where it.size <= max_names
 
 // `names` has every name that they've been known by, including the current one. Only earlier builds
@@ -26,6 +29,10 @@ pub Person is store.Row { older_departure as "departed" }
 
 pub fn Person.add_name(edit self, name: Name) {
   if @names.has(name) { return }
+  if matching_cost(name) > max_matching_cost {
+    fail error.bad_request("that name is too long to have so many marks inside its words")
+  }
+
   if @names.size == max_names {
     fail error.conflict("a person has at most {max_names} names", code: "too_many")
   }

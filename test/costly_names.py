@@ -99,3 +99,7 @@ with serving("older/data"):
     check_departure("rita")
     hold = call(counsel, "POST", "/holds", {"reason": "r", "name": ligatures(19).replace("a-a", "aa")})
     assert hold["matched_people"] == ["rita"], hold
+
+    # She can still be given a plain name, or go by one that she has.
+    call(records, "POST", "/people/rita/names", {"name": "Rita Roe"})
+    call(records, "POST", "/people/rita/names", {"name": ligatures(1), "current": True})

@@ -12,10 +12,13 @@ import /src/stamp { Stamp }
 import /src/state { database, State }
 
 pub fn add_routes(edit router: http.Router<Text>) {
-  router.write("POST /people", register)
+  router.with(http.Options { cpu: 10s }, group => {  // Saving a person indexes all of her names.
+    group.write("POST /people", register)
+    group.write("POST /people/:id/names", add_name)
+  })
+
   router.read("GET /people", list)
   router.read("GET /people/:id", show)
-  router.write("POST /people/:id/names", add_name)
   router.write("POST /people/:id/departure", depart)
   router.read("GET /people/:id/sign-in", check_sign_in)
 }
@@ -32,8 +35,8 @@ data NewPerson is Json { id: PersonId, name: Name, former_names: Names = [] }
 fn register(by: Registrar, request: Request, new: NewPerson) -> Response {
   database.write(request, by.caller, (state, _) => {
     if state.people.has(new.id) { fail error.conflict("that id is in use", code: "taken") }
-    var person = Person { name: new.name, names: [new.name] }
-    for name in new.former_names { person.add_name(name) }
+    var person = Person { name: new.name, names: [] }
+    for name in [new.name] + new.former_names { person.add_name(name) }
     state.people.insert(new.id, person)
     Created(view(state, new.id, person)).respond()
   })

@@ -1,3 +1,4 @@
+import json
 import tasks
 import server/scenarios { anonymous, kill, power_loss, start, wait }
 import /src/scene { admin, hire, holder_of, issue_key, add_person, with_server }
@@ -26,6 +27,30 @@ test "a renamed person keeps her former names" {
     jane = rita.get("/people/jane")
     expect jane.text_at("name") == "Jane Poe"
     expect jane.json_at("former_names") == `["Jane Doe","Jane Roe"]`
+  })
+}
+
+test "a new name's length times its readings is limited, wherever it's given" {
+  marked = "a-".repeat(8)  // This gives a name 256 readings.
+  (name, is_accepted) = each(
+    (marked + "é".repeat(84), true),
+    (marked + "é".repeat(85), false),
+    (marked + "\u{fdfa}".repeat(5), false),
+    ("a-".repeat(6) + "a".repeat(388), true),
+    ("a-".repeat(200), true),
+  )
+  with_server(() => {
+    add_person("jane", "Jane")
+    replies = [
+      admin().post("/people", json.object().put("id", "a").put("name", name).finish()),
+      admin().post(
+        "/people",
+        json.object().put("id", "b").put("name", "B").put("former_names", [name]).finish(),
+      ),
+      admin().post("/people/jane/names", json.object().put("name", name).finish()),
+    ]
+    expect replies.map(reply => reply.status())
+      == if is_accepted { [201, 201, 200] } else { [400, 400, 400] }
   })
 }
 
