@@ -1,5 +1,5 @@
 import server/scenarios { anonymous }
-import ./scene { Firm, item, leave, paths_in, with_server }
+import ./scene { Firm, admin, digest, hire, issue_key, item, leave, paths_in, with_server }
 
 with scenarios
 
@@ -33,5 +33,54 @@ test "a mistyped query is refused, and changes nothing" {
     expect paths_in(firm.records.get("/erasure-list?person=di&limit=1&cursor=")) == ["pc"]
     expect anonymous().get("/healthz?t=1").status() == 200
     expect firm.records.get("/history?x=1").status() == 403
+  })
+}
+
+fn everything(firm: Firm) -> List<Text> {
+  urls: List<Text> = [
+    "/history?limit=1000", "/people", "/people/jane/inventory", "/retention-periods",
+  ]
+  urls.map(url => Text(firm.counsel.get(url).body)) + [Text(admin().get("/keys").body)]
+}
+
+test "each write that would succeed changes nothing if its query has another name" {
+  with_server(() => {
+    (firm, vera) = (Firm(), hire("vera", "reviewer"))
+    (counsel, records) = (firm.counsel, firm.records)
+    firm.leave_behind([item("pc/a", ["acme"]), item("pc/b")])
+    hold = firm.hold(`"matter":"acme"`)
+    grant = firm.grant(hold, "vera").text_at("id")
+    key = issue_key("rita", "records").text_at("id")
+    new_grant =
+      `{"hold":"HOLD","reviewer":"vera","expires_at":"2999-01-01T00:00:00Z"}`.replace("HOLD", hold)
+    copies = `{"copies":[{"path":"pc/a","location":"v","sha256":"SUM"}]}`.replace("SUM", digest)
+    for (client, method, url, body) in [
+      (admin(), "POST", "/keys?", `{"role":"directory"}`),
+      (admin(), "DELETE", "/keys/{key}?", ""),
+      (records, "POST", "/people?", `{"id":"bo","name":"Bo"}`),
+      (records, "POST", "/people/bo/names?", `{"name":"Bo Low"}`),
+      (records, "POST", "/people/bo/departure?", ""),
+      (
+        records,
+        "POST",
+        "/people/jane/inventory?",
+        `{"containers":[{"path":"mail","kind":"mailbox"}]}`,
+      ),
+      (records, "POST", "/people/jane/inventory/complete?", `{"path":"mail","entries":0}`),
+      (records, "POST", "/people/jane/copies?", copies),
+      (records, "POST", "/people/jane/copies/withdraw?", `{"path":"pc/a"}`),
+      (records, "POST", "/people/jane/erasures?", `{"paths":["pc/b"]}`),
+      (vera, "GET", "/reviews/{grant}/item?person=jane&path=pc/a&", ""),
+      (counsel, "PUT", "/retention-periods/none?", `{"months":1,"counted_from":"last_date"}`),
+      (counsel, "POST", "/holds?", `{"reason":"r","person":"bo"}`),
+      (counsel, "POST", "/grants?", new_grant),
+      (counsel, "DELETE", "/grants/{grant}?", ""),
+      (counsel, "POST", "/holds/{hold}/release?", ""),
+    ] {
+      before = everything(firm)
+      expect (url, client.call(method, "{url}dry_run=true", body).status()) == (url, 400)
+      expect everything(firm) == before
+      expect client.call(method, url, body).status() < 300 and everything(firm) != before
+    }
   })
 }
