@@ -29,6 +29,7 @@
 16. The eraser is never told to go ahead with a container, at first or on a retry, while a hold covers a
     kept item in it.
 17. No name that the service accepted can stop a departure.
+18. A request with a query name that its route doesn't take changes nothing.
 
 ## Other rules
 - The service neither holds nor erases the files. It keeps the inventory and decides. The firm's

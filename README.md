@@ -79,8 +79,12 @@ error has an `error` code and a `message`. Send an `idempotency-key` header to r
 | `GET /reviews/:id/story` | reviewer | `person` and `path` |
 | `GET /history` | counsel | Nothing, `person`, `hold`, or `person` and `path` |
 
+A query name that a route doesn't take gets 400, with that name as `field`, and changes nothing. So does a
+`person`, `hold` or `path` that's empty or all spaces. A wrong token or role is refused first, and `/healthz`
+ignores its query.
+
 A departure or a release is final, and can't be narrowed or dated. So it gets 400, and changes nothing,
-if its body is anything but empty or `{}`, or if it has any other query.
+if its body is anything but empty or `{}`.
 
 An entry's `status` is the first of these that applies: `erased`, `in_use` (its owner hasn't left),
 `listing_incomplete`, `held`, `retained` (with `erasable_from`, unless that's never) or `cleared`. A

@@ -8,3 +8,5 @@ limits src/main.stet
   may edit ($DATA or data) including $MORE_DATA
   // So that no change can be left out of the proofs of `State.rules`.
   nobody may use saved_state.Tx.skip_proof
+  // So that every route takes one of that module's callers, which check its query.
+  only src/access may use http.SignedIn.admit, http.Staff.admit, http.Anyone.admit

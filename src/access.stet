@@ -1,5 +1,5 @@
 // Who is calling, and which routes they may use. A handler's first parameter is one of the types
-// here, or `Staff` if it's for admins alone.
+// here. Each checks the query once it has checked the role, so no handler has to.
 import codec
 import error
 import server/auth
@@ -7,6 +7,7 @@ import server/config
 import server/http { SignedIn }
 import server/verbs { NoDatabase }
 import ./key { Role }
+import ./query
 import ./state { database }
 
 // The rank that the library gives to the holders of ADMIN_TOKENS. Every key has rank 0.
@@ -30,13 +31,28 @@ fn require_role(caller: SignedIn<Text>, allowed: [Role]) {
   }
 }
 
+pub data Asked { request: http.Request }
+
+// A holder of one of ADMIN_TOKENS.
+pub check Admin { pub caller: SignedIn<Text> }
+
+pub Admin is verbs.Caller<Text> {
+  checks = ["admin"]
+  role = admin_rank
+  fn admit(take by: SignedIn<Text>, given: Asked, edit _tx: NoDatabase) -> Admin {
+    query.check(given.request)
+    Admin { caller: by }
+  }
+}
+
 // Someone who keeps the list of people: the records team or an admin.
 pub check Registrar { pub caller: SignedIn<Text> }
 
 pub Registrar is verbs.Caller<Text> {
   checks = ["records or admin"]
-  fn admit(take by: SignedIn<Text>, _given: (), edit _tx: NoDatabase) -> Registrar {
+  fn admit(take by: SignedIn<Text>, given: Asked, edit _tx: NoDatabase) -> Registrar {
     if by.role < admin_rank { require_role(by, [:records]) }
+    query.check(given.request)
     Registrar { caller: by }
   }
 }
@@ -46,8 +62,9 @@ pub check Office { pub caller: SignedIn<Text> }
 
 pub Office is verbs.Caller<Text> {
   checks = ["records or counsel"]
-  fn admit(take by: SignedIn<Text>, _given: (), edit _tx: NoDatabase) -> Office {
+  fn admit(take by: SignedIn<Text>, given: Asked, edit _tx: NoDatabase) -> Office {
     require_role(by, [:records, :counsel])
+    query.check(given.request)
     Office { caller: by }
   }
 }
@@ -57,8 +74,9 @@ pub check Gatekeeper { pub caller: SignedIn<Text> }
 
 pub Gatekeeper is verbs.Caller<Text> {
   checks = ["directory or records"]
-  fn admit(take by: SignedIn<Text>, _given: (), edit _tx: NoDatabase) -> Gatekeeper {
+  fn admit(take by: SignedIn<Text>, given: Asked, edit _tx: NoDatabase) -> Gatekeeper {
     require_role(by, [:directory, :records])
+    query.check(given.request)
     Gatekeeper { caller: by }
   }
 }
@@ -68,8 +86,9 @@ pub check Counsel { pub caller: SignedIn<Text> }
 
 pub Counsel is verbs.Caller<Text> {
   checks = ["counsel"]
-  fn admit(take by: SignedIn<Text>, _given: (), edit _tx: NoDatabase) -> Counsel {
+  fn admit(take by: SignedIn<Text>, given: Asked, edit _tx: NoDatabase) -> Counsel {
     require_role(by, [:counsel])
+    query.check(given.request)
     Counsel { caller: by }
   }
 }
@@ -79,8 +98,9 @@ pub check Records { pub caller: SignedIn<Text> }
 
 pub Records is verbs.Caller<Text> {
   checks = ["records"]
-  fn admit(take by: SignedIn<Text>, _given: (), edit _tx: NoDatabase) -> Records {
+  fn admit(take by: SignedIn<Text>, given: Asked, edit _tx: NoDatabase) -> Records {
     require_role(by, [:records])
+    query.check(given.request)
     Records { caller: by }
   }
 }
@@ -90,8 +110,9 @@ pub check Reviewer { pub caller: SignedIn<Text> }
 
 pub Reviewer is verbs.Caller<Text> {
   checks = ["reviewer"]
-  fn admit(take by: SignedIn<Text>, _given: (), edit _tx: NoDatabase) -> Reviewer {
+  fn admit(take by: SignedIn<Text>, given: Asked, edit _tx: NoDatabase) -> Reviewer {
     require_role(by, [:reviewer])
+    query.check(given.request)
     Reviewer { caller: by }
   }
 }

@@ -31,6 +31,7 @@ test "a mistyped query is refused, and changes nothing" {
     }
 
     expect paths_in(firm.records.get("/erasure-list?person=di&limit=1&cursor=")) == ["pc"]
+    expect firm.records.call("HEAD", "/erasure-list?person=di", "").status() == 200
     expect anonymous().get("/healthz?t=1").status() == 200
     expect firm.records.get("/history?x=1").status() == 403
   })

@@ -20,7 +20,8 @@ pub fn name_keys(name: Str) -> List<Text> {
   keys
 }
 
-// About how many characters `name_keys` has to go through. A ligature counts as all that it stands for.
+// About how many characters `name_keys` has to go through. A ligature counts as all that it stands
+// for.
 pub fn matching_cost(name: Str) -> Int { unicode.nfkc(name).char_count() * readings(name).size }
 
 // Each mark inside a word doubles a name's readings, so past this many they're all read alike.

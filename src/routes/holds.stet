@@ -125,7 +125,7 @@ data Released is Json { hold: HoldView, erasure_list: Page<EntryView> }
 // repeated request isn't sent a stored list that a newer hold has overtaken. If making it fails,
 // the hold stays released, and releasing it again just gives the list.
 fn release(by: Counsel, request: Request, id: Str, wanted: Wanted, body: http.Body) -> Released {
-  bare_request.check(request, body, ["limit", "cursor"])
+  bare_request.check(body)
   _ = database.write(request, by.caller, (state, tx) => {
     var hold = state.hold(id)
     if hold.released is none {

@@ -3,8 +3,9 @@ import codec
 import error
 import json { Json }
 import server/auth
-import server/http { Created, Reply, Request, Response, Staff }
+import server/http { Created, Reply, Request, Response }
 import server/verbs { Verbs }
+import /src/access { Admin }
 import /src/key { Key, Role }
 import /src/paging { Page, Wanted }
 import /src/person { PersonId }
@@ -24,11 +25,11 @@ fn view(id: Str, key: Key) -> KeyView {
 
 data NewKey is Json { role: Role, person: PersonId? }
 
-fn issue(admin: Staff<Text>, request: Request, new: NewKey) -> Response {
+fn issue(by: Admin, request: Request, new: NewKey) -> Response {
   error.check(new.person is not none or new.role is :directory, "that role needs a person")
   token = auth.new_token()
   id = codec.hex(token.hash)
-  database.write(request, admin, (state, _) => {
+  database.write(request, by.caller, (state, _) => {
     if new.person is some(person) {
       _ = state.person(person)
       if not state.is_employed(person) {
@@ -42,7 +43,7 @@ fn issue(admin: Staff<Text>, request: Request, new: NewKey) -> Response {
   })
 }
 
-fn list(_: Staff<Text>, request: Request, wanted: Wanted) -> Page<KeyView> {
+fn list(_: Admin, request: Request, wanted: Wanted) -> Page<KeyView> {
   database.read(request, state => {
     paging.reply(
       state.keys.all().page(wanted.cursor, wanted.limit, (id, key) => some(view(id, key)))
@@ -50,8 +51,8 @@ fn list(_: Staff<Text>, request: Request, wanted: Wanted) -> Page<KeyView> {
   })
 }
 
-fn revoke(admin: Staff<Text>, request: Request, id: Str) -> Response {
-  database.write(request, admin, (state, tx) => {
+fn revoke(by: Admin, request: Request, id: Str) -> Response {
+  database.write(request, by.caller, (state, tx) => {
     tx.allow_when_full()
     if not state.keys.update(id, key => { key.is_revoked = true }) { fail error.not_found() }
     http.empty(204)

@@ -77,7 +77,7 @@ fn add_name(by: Registrar, request: Request, id: Str, new: NewName) -> Response 
 // Nothing may stand in the way of this, so it looks at no hold, matches no name, and may use the
 // store's reserve.
 fn depart(by: Registrar, request: Request, id: Str, body: http.Body) -> Response {
-  bare_request.check(request, body)
+  bare_request.check(body)
   database.write(request, by.caller, (state, tx) => {
     tx.allow_when_full()
     person = state.person(id)
