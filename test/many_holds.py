@@ -1,0 +1,39 @@
+#!/usr/bin/env python3
+"""Erases a large container under many holds that nearly cover its items. They mustn't slow anything."""
+from client import call, hire, item, leave_behind, quickly, serving
+
+FOLDERS = ["pc" + "/f" * depth for depth in range(1, 6)]
+PATHS = [f"{FOLDERS[-1]}/{number:05}" for number in range(99_000)]
+
+
+def hold(**scope):
+    return call(counsel, "POST", "/holds", {"reason": "r" * 200, **scope})["id"]
+
+
+def status(path):
+    return call(records, "GET", f"/people/jane/entry?path={path}")["status"]
+
+
+def open_firm(items):
+    records, counsel = hire("records"), hire("counsel")
+    call(counsel, "PUT", "/retention-periods/none", {"months": 0, "counted_from": "last_date"})
+    call(records, "POST", "/people", {"id": "jane", "name": "Jane Doe"})
+    leave_behind(records, "jane", FOLDERS, items)
+    return records, counsel
+
+
+def check_list_and_progress():
+    assert quickly(records, "GET", "/erasure-list")["results"][0]["path"] == "pc"
+    assert quickly(records, "GET", "/people/jane/progress")["stage"] == "erasing"
+
+
+with serving("one_matter"):
+    records, counsel = open_firm([item(path) for path in PATHS])
+    for month in range(500):
+        hold(matter="acme", **{"from": f"{2016 + month // 12}-{month % 12 + 1:02}-01"})
+    check_list_and_progress()
+
+    covering = hold(matter="acme", through="2015-01-01")
+    assert status("pc") == "held"
+    call(counsel, "POST", f"/holds/{covering}/release")
+    quickly(records, "POST", "/people/jane/erasures", {"paths": ["pc"]})
