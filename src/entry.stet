@@ -2,6 +2,7 @@
 import json { Json }
 import time { Date }
 import server/store
+import ./spans { Span }
 import ./spelling
 import ./stamp { Stamp }
 
@@ -70,6 +71,10 @@ pub type Location = Text where 1 <= it.size <= 2_000
 
 // A copy of an item, which was read back and had the item's digest.
 pub data ConfirmedCopy is Json { location: Location, confirmed: Stamp }
+
+pub fn Item.days(self) -> Span {
+  Span { first: @first_date.day_number(), last: @last_date.day_number() }
+}
 
 // Whether this is the same item as `listed`, with no matter or day taken away.
 pub fn Item.widens(self, listed: Item) -> Bool {

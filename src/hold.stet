@@ -3,6 +3,7 @@ import time { Date }
 import server/store
 import ./entry { Item }
 import ./person { Person }
+import ./spans { Span }
 import ./spelling { is_same_name, matter_key }
 import ./stamp { Stamp }
 
@@ -41,6 +42,13 @@ data ScopeV1 { custodian: Custodian, matter: Text?, from: Date?, through: Date? 
 pub ScopeV1 is store.Row
 
 pub data Hold { scope: Scope, reason: Text, placed: Stamp, released: Stamp? = none }
+
+pub fn Scope.days(self) -> Span {
+  Span {
+    first: @from?.day_number() else Int.min_value(),
+    last: @through?.day_number() else Int.max_value(),
+  }
+}
 
 // Whether the item matches the matter and the dates, leaving aside whose it is.
 pub fn Scope.reaches(self, item: Item) -> Bool {
