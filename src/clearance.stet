@@ -7,6 +7,8 @@ import ./hold { Scope }
 import ./kept
 import ./paths
 import ./person { Person }
+import ./reach { Reach }
+import ./spans { Span, Spans }
 import ./stamp { Stamp }
 import ./state { State }
 
@@ -19,6 +21,11 @@ pub type Estate {
   pub readonly owner: Text,
   departed_on: Date?,
   personal_holds: List<(Text, Scope)>,  // the active ones on the owner's id or any of their names
+  personal_reach: Reach,
+
+  // The days that are held in a matter, whoever the owner is. A matter is added as it's first met,
+  // unless it has no holds, since her items may have millions of those.
+  matter_days: Map<Text, Spans>,
 }
   claim @state.people.row(@owner) is some(person)
     and @departed_on == @state.left(@owner).map(left => time.date(left.at))
@@ -31,6 +38,24 @@ pub type Estate {
         any pair in @personal_holds { pair.0 == id }
       }
     }
+  claim every item: Item {
+    @personal_reach.includes(item) == any pair in @personal_holds { pair.1.is_about(item) }
+  }
+  claim every matter, days in @matter_days {
+    every span: Span { days.meets(span) == is_matter_held(@state, matter, span) }
+  }
+
+// An active hold is on this matter, whoever the owner is, and has one of these days.
+spec fn is_matter_held(state: State, matter: Str, days: Span) -> Bool {
+  any id: Text {
+    state.holds.row(id) is some(hold)
+      and hold.released is none
+      and hold.scope.custodian is :anyone
+      and hold.scope.matter is some(held)
+      and held == matter
+      and spans.meet(hold.scope.days(), days)
+  }
+}
 
 // This hold is stored and active, and is on her id or on one of her names.
 spec fn is_personal(state: State, id: Str, owner: Str, person: Person) -> Bool {
@@ -44,13 +69,14 @@ pub fn Estate.new(state: State, owner: Str) -> Estate {
   claim result.owner == owner and identical(result.state, state)
 
   person = state.people.get(owner) else panic("an estate's owner is registered")
+  personal_holds = holds_on_person(state, owner, person).keys().map(id => (id, scope_of(state, id)))
   Estate {
     state,
     owner,
     departed_on: state.departure(owner).map(left => time.date(left.at)),
-    personal_holds: holds_on_person(state, owner, person)
-      .keys()
-      .map(id => (id, scope_of(state, id))),
+    personal_holds,
+    personal_reach: Reach(personal_holds.map(((_, scope)) => scope)),
+    matter_days: Map(),
   }
 }
 
@@ -82,36 +108,47 @@ pub fn Estates.of(edit self, owner: Str) -> edit Estate {
   @latest else panic("it was just set")
 }
 
-pub fn Estate.is_held(self, item: Item) -> Bool {
+pub fn Estate.is_held(edit self, item: Item) -> Bool {
   claim result == not is_unheld(@state, @owner, item)
 
-  @personal_holds.any(((_, scope)) => scope.reaches(item))
-    or item.matters.any(matter => @matter_holds(matter).any(((_, scope)) => scope.reaches(item)))
+  if @personal_reach.has(item) { return true }
+  for matter in item.matters {
+    if @has_matter_hold(matter, item.days()) { return true }
+  }
+
+  false
+}
+
+fn Estate.has_matter_hold(edit self, matter: Str, span: Span) -> Bool {
+  claim result == is_matter_held(@state, matter, span)
+
+  if @matter_days.get(matter) is some(known) { return known.overlaps(span) }
+  held = @state.holds.all_with_key(it => it.matter, matter).values().map(hold => hold.scope.days())
+  if held.is_empty() { return false }
+  days = Spans(held)
+  is_held = days.overlaps(span)
+  @matter_days[matter] = days
+  is_held
 }
 
 // Returns the ids of the active holds that cover the item.
-pub fn Estate.holds_on(self, item: Item) -> List<Text> {
-  holds = @personal_holds + item.matters.flat_map(matter => @matter_holds(matter))
-  holds.filter(((_, scope)) => scope.reaches(item)).map(((id, _)) => id).sorted()
-}
-
-// Returns the active holds that are on this matter whoever the owner is.
-fn Estate.matter_holds(self, matter: Str) -> List<(Text, Scope)> {
-  claim every pair in result {
-    @state.holds.row(pair.0) is some(hold)
-      and hold.scope == pair.1
-      and hold.released is none
-      and hold.scope.custodian is :anyone
+pub fn Estate.holds_on(edit self, item: Item) -> List<Text> {
+  if not @is_held(item) { return [] }
+  var ids = @personal_holds.filter(((_, scope)) => scope.reaches(item)).map(((id, _)) => id)
+  for matter in item.matters {
+    for row in @state.holds.all_with_key(it => it.matter, matter) {
+      if row.value().scope.reaches(item) { ids.push(row.key()) }
+    }
   }
 
-  @state.holds.all_with_key(it => it.matter, matter).map(row => (row.key(), row.value().scope))
+  ids.sorted()
 }
 
 // If all that matters is whether it's cleared, the first obstacle in a container settles that.
 pub type Search = longest_wait | first_obstacle
 
 pub fn Estate.verdict(
-  self,
+  edit self,
   path: Str,
   entry: Entry,
   today: Date,
@@ -124,12 +161,12 @@ pub fn Estate.verdict(
   if not @state.completions.has((@owner, paths.top(path))) { return :listing_incomplete }
   match entry {
     :item(item) => @item_verdict(item, departed_on, today)
-    :container(_) if kept.has_held(self, path) => :held
+    :container(_) if kept.has_held(edit self, path) => :held
     :container(_) => @container_verdict(path, departed_on, today, search)
   }
 }
 
-fn Estate.item_verdict(self, item: Item, departed_on: Date, today: Date) -> Verdict {
+fn Estate.item_verdict(edit self, item: Item, departed_on: Date, today: Date) -> Verdict {
   proved require @departed_on == some(departed_on)
   claim (result is :cleared) == is_free(@state, @owner, item, today)
 
@@ -141,7 +178,7 @@ fn Estate.item_verdict(self, item: Item, departed_on: Date, today: Date) -> Verd
 
 // A container waits for each item in it, at any depth, that would be lost with it.
 fn Estate.container_verdict(
-  self,
+  edit self,
   path: Str,
   departed_on: Date,
   today: Date,
@@ -150,8 +187,9 @@ fn Estate.container_verdict(
   proved require @departed_on == some(departed_on)
   claim (result is :cleared) == is_all_expendable(@state, @owner, path, today)
 
+  (state, owner) = (@state, copy @owner)
   var verdict: Verdict = :cleared
-  for row in @state.contents(@owner, path) {
+  for row in state.contents(owner, path) {
     invariant if verdict is :cleared {
       every inner: Text {
         if inner.starts_with(path + "/")
@@ -171,7 +209,7 @@ fn Estate.container_verdict(
 
 // Returns a container's verdict, given its verdict so far and one more entry that's in it.
 fn Estate.also_waiting_for(
-  self,
+  edit self,
   path: Str,
   entry: Entry,
   so_far: Verdict,

@@ -36,7 +36,7 @@ pub table status(verdict: Verdict) -> Literal {
   :cleared            => "cleared"
 }
 
-pub fn of(estate: Estate, path: Str, entry: Entry, today: Date) -> EntryView {
+pub fn of(edit estate: Estate, path: Str, entry: Entry, today: Date) -> EntryView {
   claim result.person == estate.owner and result.path == path
   claim (result.status == "cleared") == may_erase(estate.state, estate.owner, path, entry, today)
 

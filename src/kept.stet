@@ -8,38 +8,37 @@ import ./paths
 import ./state { State }
 
 // Whether a hold covers an item that was kept in this container.
-pub fn has_held(estate: Estate, container: Str) -> Bool {
+pub fn has_held(edit estate: Estate, container: Str) -> Bool {
   claim result == not keeps_none_held(estate.state, estate.owner, container)
 
-  owner = estate.owner
-  for (_, erased) in estate.state.refusals.all()
-      .under(owner)
-      .with_prefix((owner, paths.inside(container)))
-      .keys() {
-    if answers_for_held(estate, erased) { return true }
+  (state, owner) = (estate.state, copy estate.owner)
+  refused = state.refusals.all().under(owner).with_prefix((owner, paths.inside(container))).keys()
+  for (_, erased) in refused {
+    if answers_for_held(edit estate, erased) { return true }
   }
 
   false
 }
 
 // Whether a hold covers an item that the erasure of this path answers for.
-pub fn answers_for_held(estate: Estate, erased: Str) -> Bool {
+pub fn answers_for_held(edit estate: Estate, erased: Str) -> Bool {
   claim result == not takes_none_held(estate.state, estate.owner, erased)
 
-  entry = estate.state.entries.get((estate.owner, erased)) else panic("what was erased is listed")
+  (state, owner) = (estate.state, copy estate.owner)
+  entry = state.entries.get((owner, erased)) else panic("what was erased is listed")
   if entry is :item(item) { return estate.is_held(item) }
-  for row in estate.state.contents(estate.owner, erased) {
+  for row in state.contents(owner, erased) {
     invariant every inner: Text {
-      if estate.state.entries.row((estate.owner, inner)) is some(:item(item))
-          and answers_for(estate.state, estate.owner, erased, inner)
-          and _rest.rows_left().get((estate.owner, inner)) is none {
-        is_unheld(estate.state, estate.owner, item)
+      if state.entries.row((owner, inner)) is some(:item(item))
+          and answers_for(state, owner, erased, inner)
+          and _rest.rows_left().get((owner, inner)) is none {
+        is_unheld(state, owner, item)
       }
     }
 
     if row.value() is :item(item)
         and estate.is_held(item)
-        and is_last_in(estate.state, estate.owner, erased, row.key().1) {
+        and is_last_in(state, owner, erased, row.key().1) {
       return true
     }
   }

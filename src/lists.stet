@@ -67,12 +67,16 @@ fn page_of(
   people: List<Text>?,
   wanted: Wanted,
   today: Date,
-  is_listed: fn(Estate, Str, Entry) -> Bool,
+  is_listed: fn(edit Estate, Str, Entry) -> Bool,
 ) -> Page<EntryView> {
   var estates = Estates(state)
   paging.reply(walk(state, people).page(wanted.cursor, wanted.limit, ((owner, path), entry) => {
     if people is some(ids) and not ids.has(owner) { return none }
-    estate = estates.of(owner)
-    if is_listed(estate, path, entry) { entry_view.of(estate, path, entry, today) } else { none }
+    edit estate = estates.of(owner)
+    if is_listed(edit estate, path, entry) {
+      entry_view.of(edit estate, path, entry, today)
+    } else {
+      none
+    }
   }))
 }

@@ -36,15 +36,15 @@ spec fn spares_all(state: State, owner: Str, wanted: Set<EntryPath>) -> Bool {
 fn check(state: State, owner: Str, wanted: Set<EntryPath>) {
   claim succeeds == spares_all(state, owner, wanted)
 
-  estate = Estate(state, owner)
+  var estate = Estate(state, owner)
   for sent in wanted {
-    if is_erased_alone(state, owner, wanted, sent) and kept.answers_for_held(estate, sent) {
+    if is_erased_alone(state, owner, wanted, sent) and kept.answers_for_held(edit estate, sent) {
       fail held(sent)
     }
   }
 
   for sent in wanted {
-    if is_erased_alone(state, owner, wanted, sent) and kept.has_held(estate, sent) {
+    if is_erased_alone(state, owner, wanted, sent) and kept.has_held(edit estate, sent) {
       fail held(sent)
     }
   }
@@ -147,5 +147,7 @@ pub fn record_refusal(
 }
 
 fn is_held_item(state: State, key: (Text, Text)) -> Bool {
-  state.entries.get(key) is some(:item(item)) and Estate(state, key.0).is_held(item)
+  some(:item(item)) = state.entries.get(key) else return false
+  var estate = Estate(state, key.0)
+  estate.is_held(item)
 }

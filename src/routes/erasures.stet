@@ -124,8 +124,8 @@ fn erase(
     }
   }
 
-  (estate, today) = (Estate(state, owner), time.date(erased.at))
-  var checked = List<Text>()
+  today = time.date(erased.at)
+  var estate = Estate(state, owner), checked = List<Text>()
   for path in wanted {
     invariant every each_path in checked {
       state.entries.row((owner, each_path)) is some(entry)

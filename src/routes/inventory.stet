@@ -91,7 +91,8 @@ fn show(_: Office, request: Request, id: Str, at: At) -> EntryView {
   today = time.date(Clock.now())
   database.read(request, state => {
     entry = state.entry(id, at.path)
-    entry_view.of(Estate(state, id), at.path, entry, today)
+    var estate = Estate(state, id)
+    entry_view.of(edit estate, at.path, entry, today)
   })
 }
 
@@ -99,10 +100,10 @@ fn list(_: Office, request: Request, id: Str, wanted: Wanted) -> Page<EntryView>
   today = time.date(Clock.now())
   database.read(request, state => {
     _ = state.person(id)
-    estate = Estate(state, id)
+    var estate = Estate(state, id)
     paging.reply(
       state.entries.all().under(id).page(wanted.cursor, wanted.limit, ((_, path), entry) => {
-        some(entry_view.of(estate, path, entry, today))
+        some(entry_view.of(edit estate, path, entry, today))
       })
     )
   })

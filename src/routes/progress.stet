@@ -47,7 +47,7 @@ fn show(_: Office, request: Request, id: Str) -> Progress {
   today = time.date(Clock.now())
   database.read(request, state => {
     _ = state.person(id)
-    estate = Estate(state, id)
+    var estate = Estate(state, id)
     var counts = Counts {}
     for row in state.entries.all().under(id) {
       counts.add(estate.verdict(row.key().1, row.value(), today))
