@@ -9,6 +9,7 @@ import ./paths
 import ./person { Person }
 import ./reach { Reach }
 import ./spans { Span, Spans }
+import ./spelling
 import ./stamp { Stamp }
 import ./state { State }
 
@@ -85,11 +86,31 @@ fn holds_on_person(state: State, owner: Str, person: Person) -> Set<Text> {
   claim every id: Text { result.has(id) == is_personal(state, id, owner, person) }
 
   var ids = Set.of(state.holds.all_with_key(it => it.person, owner).keys())
-  for key in person.keys() {
-    ids.extend(state.holds.all_with_key(it => it.name, key).keys())
+  spec by_id = ids
+  keys = person.keys().keys()
+  for done, key in keys {
+    invariant every id: Text {
+      ids.has(id) == (by_id.has(id) or any i in 0..done { is_under_key(state, id, keys[i]) })
+    }
+
+    ids.extend(holds_under(state, key))
   }
 
   ids
+}
+
+// This hold is stored and active, and is on a name that has this key.
+spec fn is_under_key(state: State, id: Str, key: Text) -> Bool {
+  state.holds.row(id) is some(hold)
+    and hold.released is none
+    and hold.scope.custodian is :named(held)
+    and spelling.has_key(held, key)
+}
+
+fn holds_under(state: State, key: Text) -> List<Text> {
+  claim every id: Text { result.has(id) == is_under_key(state, id, key) }
+
+  state.holds.all_with_key(it => it.name, key).keys()
 }
 
 fn scope_of(state: State, id: Str) -> Scope {

@@ -27,6 +27,7 @@ pub spec fn is_listing_complete(state: State, owner: Str, path: Str) -> Bool {
 
 // No hold that is stored and unreleased covers this item of the owner's.
 pub spec fn is_unheld(state: State, owner: Str, item: Item) -> Bool {
+  opaque
   state.people.row(owner) is some(person) and every id: Text {
     if state.holds.row(id) is some(hold) and hold.released is none {
       not (hold.scope.custodian.is_on(owner, person) and hold.scope.is_about(item))

@@ -44,6 +44,12 @@ pub ScopeV1 is store.Row
 pub data Hold { scope: Scope, reason: Text, placed: Stamp, released: Stamp? = none }
 
 pub fn Scope.days(self) -> Span {
+  claim every item: Item {
+    spans.meet(result, item.days())
+      == ((if @from is some(from) { from <= item.last_date })
+        and (if @through is some(through) { item.first_date <= through }))
+  }
+
   Span {
     first: @from?.day_number() else Int.min_value(),
     last: @through?.day_number() else Int.max_value(),

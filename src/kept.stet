@@ -1,9 +1,7 @@
 // The items that the eraser may still have, though they're recorded as erased. It may have lost an
 // erasure's reply and wiped nothing, and once its retry is refused, it keeps all that's left.
 import ./clearance { Estate }
-import ./erasable {
-  answers_for, copy_went_later, is_unheld, keeps_none_held, takes_none_held, went_apart,
-}
+import ./erasable { answers_for, is_unheld, keeps_none_held, takes_none_held, went_apart }
 import ./paths
 import ./state { State }
 
@@ -11,13 +9,39 @@ import ./state { State }
 pub fn has_held(edit estate: Estate, container: Str) -> Bool {
   claim result == not keeps_none_held(estate.state, estate.owner, container)
 
-  (state, owner) = (estate.state, copy estate.owner)
-  refused = state.refusals.all().under(owner).with_prefix((owner, paths.inside(container))).keys()
-  for (_, erased) in refused {
+  refused = refused_inside(estate.state, estate.owner, container)
+  for done, erased in refused {
+    invariant every i in 0..done { takes_none_held(estate.state, estate.owner, refused[i]) }
+
     if answers_for_held(edit estate, erased) { return true }
   }
 
   false
+}
+
+fn refused_inside(state: State, owner: Str, container: Str) -> List<Text> {
+  claim every path: Text {
+    result.has(path)
+      == (path.starts_with(container + "/") and state.refusals.row((owner, path)) is not none)
+  }
+
+  // `under` narrows nothing more, but the proof needs it to know whose the rows are.
+  rows = state.refusals.all().under(owner).with_prefix((owner, paths.inside(container)))
+  prove every path: Text {
+    if path.starts_with(container + "/") {
+      rows.rows_left().get((owner, path)) == state.refusals.row((owner, path))
+    }
+  }
+
+  prove every path: Text {
+    if rows.rows_left().get((owner, path)) is not none { path.starts_with(container + "/") }
+  }
+
+  prove every key: (Text, Text) {
+    if rows.rows_left().get(key) is not none { key.0 == owner }
+  }
+
+  rows.keys().map(((_, path)) => path)
 }
 
 // Whether a hold covers an item that the erasure of this path answers for.
@@ -28,6 +52,7 @@ pub fn answers_for_held(edit estate: Estate, erased: Str) -> Bool {
   entry = state.entries.get((owner, erased)) else panic("what was erased is listed")
   if entry is :item(item) { return estate.is_held(item) }
   for row in state.contents(owner, erased) {
+    invariant identical(estate.state, state) and estate.owner == owner
     invariant every inner: Text {
       if state.entries.row((owner, inner)) is some(:item(item))
           and answers_for(state, owner, erased, inner)
@@ -49,12 +74,8 @@ pub fn answers_for_held(edit estate: Estate, erased: Str) -> Bool {
 // Whether nothing is left of this item but what the container's erasure was to wipe.
 fn is_last_in(state: State, owner: Str, container: Str, path: Str) -> Bool {
   proved require path.starts_with(container + "/")
-  claim result
-    == if state.copies.row((owner, path)) is none {
-      not went_apart(state, owner, container, path)
-    } else {
-      copy_went_later(state, owner, container, path)
-    }
+  proved require state.entries.row((owner, container)) is some(:container(_))
+  claim result == answers_for(state, owner, container, path)
 
   if not state.copies.has((owner, path)) {
     return not is_erased_apart(state, owner, container, path)

@@ -53,6 +53,7 @@ pub fn add_all(edit state: State, owner: Str, entries: Map<Text, Entry>, stamp: 
   at_start = copy state
   var estates = Estates(at_start)
   for path, entry in entries {
+    invariant identical(estates.state, old state)
     invariant every later: Text {
       if _rest.has(later) {
         state.entries.row((owner, later)) == (old state).entries.row((owner, later))

@@ -1,7 +1,7 @@
 // The people whom the firm employs or has employed.
 import error
 import server/store
-import ./spelling { matching_cost, name_key, name_keys }
+import ./spelling { has_key, matching_cost, name_key, name_keys }
 import ./stamp { Stamp }
 
 const id_characters = ascii_set_where(c => c is 'a'..='z' | 'A'..='Z' | '0'..='9' | '-' | '_')
@@ -43,13 +43,13 @@ pub fn Person.add_name(edit self, name: Name) {
 // This is costly, so a request should ask for it once, and not for each item.
 pub fn Person.keys(self) -> Set<Text> {
   claim every key: Text {
-    result.has(key) == any name in @names { name_keys(name).has(key) }
+    result.has(key) == any name in @names { has_key(name, key) }
   }
 
   var keys = Set<Text>()
   for done, name in @names {
     invariant every key: Text {
-      keys.has(key) == any i in 0..done { name_keys(@names[i]).has(key) }
+      keys.has(key) == any i in 0..done { has_key(@names[i], key) }
     }
 
     keys.extend(name_keys(name))

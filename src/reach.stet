@@ -18,7 +18,20 @@ pub fn Reach.new(scopes: [Scope]) -> Reach {
   }
 
   var in_any_matter = List<Span>(), gathered = Map<Text, List<Span>>()
-  for scope in scopes {
+  for done, scope in scopes {
+    invariant every span: Span {
+      in_any_matter.has(span)
+        == any i in 0..done { scopes[i].matter is none and scopes[i].days() == span }
+    }
+
+    invariant every matter: Text {
+      every span: Span {
+        (gathered.get(matter) is some(days) and days.has(span)) == any i in 0..done {
+          scopes[i].matter == some(matter) and scopes[i].days() == span
+        }
+      }
+    }
+
     match scope.matter {
       none => in_any_matter.push(scope.days())
       some(matter) => gathered.get_or_insert(matter, []).push(scope.days())
@@ -26,7 +39,19 @@ pub fn Reach.new(scopes: [Scope]) -> Reach {
   }
 
   var by_matter = Map<Text, Spans>()
-  for matter, days in gathered { by_matter[matter] = Spans(days) }
+  for matter, days in gathered {
+    invariant every done: Text {
+      every span: Span {
+        (by_matter.get(done) is some(made) and made.meets(span))
+          == (not _rest.has(done)
+            and gathered.get(done) is some(all)
+            and any one in all { spans.meet(one, span) })
+      }
+    }
+
+    by_matter[matter] = Spans(days)
+  }
+
   Reach { in_any_matter: Spans(in_any_matter), by_matter }
 }
 

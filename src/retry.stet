@@ -38,12 +38,26 @@ fn check(state: State, owner: Str, wanted: Set<EntryPath>) {
 
   var estate = Estate(state, owner)
   for sent in wanted {
+    invariant identical(estate.state, state) and estate.owner == owner
+    invariant every done in wanted {
+      if not _rest.has(done) and stands_alone(state, owner, wanted, done) {
+        takes_none_held(state, owner, done)
+      }
+    }
+
     if is_erased_alone(state, owner, wanted, sent) and kept.answers_for_held(edit estate, sent) {
       fail held(sent)
     }
   }
 
   for sent in wanted {
+    invariant identical(estate.state, state) and estate.owner == owner
+    invariant every done in wanted {
+      if not _rest.has(done) and stands_alone(state, owner, wanted, done) {
+        keeps_none_held(state, owner, done)
+      }
+    }
+
     if is_erased_alone(state, owner, wanted, sent) and kept.has_held(edit estate, sent) {
       fail held(sent)
     }
@@ -122,28 +136,51 @@ pub fn record_refusal(
   }
 
   // From then on, all that this erasure answers for is kept, and nothing else is added to that.
-  claim if result is not none {
-    every key: (Text, Text) {
-      (state.refusals.row(key) is not none)
-        == ((old state).refusals.row(key) is not none
-          or (key.0 == owner
-            and wanted.has(key.1)
-            and stands_alone(old state, owner, wanted, key.1)))
-    }
-  }
-
+  claim if result is not none { is_marked(old state, state, owner, wanted) }
   claim only_appends(old state, state)
   claim tells_only_truth(old state, state)
 
   refused = try refusal(state, owner, wanted)
+  mark_kept(edit state, owner, wanted, stamp)
+  state.record(stamp, :retry_refused(AtPath { person: owner, path: error.field_of(refused) }))
+  refused
+}
+
+fn mark_kept(edit state: State, owner: Str, wanted: Set<EntryPath>, stamp: Stamp) {
+  claim is_marked(old state, state, owner, wanted)
+
   for sent in wanted {
+    invariant every key: (Text, Text) {
+      if (old state).refusals.row(key) is none
+          and key.0 == owner
+          and wanted.has(key.1)
+          and not _rest.has(key.1)
+          and stands_alone(old state, owner, wanted, key.1) {
+        state.refusals.row(key) is not none
+      } else {
+        state.refusals.row(key) == (old state).refusals.row(key)
+      }
+    }
+
     if is_erased_alone(state, owner, wanted, sent) and not state.refusals.has((owner, sent)) {
       state.refusals.insert((owner, sent), stamp)
     }
   }
+}
 
-  state.record(stamp, :retry_refused(AtPath { person: owner, path: error.field_of(refused) }))
-  refused
+// The erasures of `wanted` are now among the refused ones, and nothing else about those has
+// changed.
+spec fn is_marked(before: State, after: State, owner: Str, wanted: Set<EntryPath>) -> Bool {
+  every key: (Text, Text) {
+    if before.refusals.row(key) is none
+        and key.0 == owner
+        and wanted.has(key.1)
+        and stands_alone(before, owner, wanted, key.1) {
+      after.refusals.row(key) is not none
+    } else {
+      after.refusals.row(key) == before.refusals.row(key)
+    }
+  }
 }
 
 fn is_held_item(state: State, key: (Text, Text)) -> Bool {

@@ -12,7 +12,12 @@ import ./state { State }
 import ./truthful { only_appends, tells_only_truth }
 
 // Shows that a grant is in force, and is the caller's.
-pub check Pass { state: read State, pub readonly scope: Scope }
+type Pass { state: read State, scope: Scope, people: List<Text>? }
+  claim every id: Text {
+    if @state.people.row(id) is some(person) {
+      (if @people is some(ids) { ids.has(id) }) == @scope.custodian.is_on(id, person)
+    }
+  }
 
 // The scope of a grant's hold, for as long as the holder of this key may review it.
 spec fn granted_scope(state: State, key_id: Str, grant_id: Str, now: Moment) -> Scope? {
@@ -50,15 +55,22 @@ pub spec fn may_see(
     and is_reviewable(state, scope, owner, path, entry)
 }
 
-pub fn pass_for(state: State, key_id: Str, grant_id: Str, now: Moment) -> Pass? {
-  claim result?.scope == granted_scope(state, key_id, grant_id, now)
-  claim if result is some(pass) { identical(pass.state, state) }
+pub fn scope_for(state: State, key_id: Str, grant_id: Str, now: Moment) -> Scope? {
+  claim result == granted_scope(state, key_id, grant_id, now)
 
   key = try state.live_key(key_id)
   grant = try state.grants.get(grant_id)
   if key.person != grant.reviewer or not state.is_in_force(grant, now) { return none }
-  hold = try state.holds.get(grant.hold)
-  Pass { state, scope: hold.scope }
+  state.holds.get(grant.hold)?.scope
+}
+
+// Matching names is costly, so a pass does that once, for all the items that it's used on.
+fn pass_for(state: State, key_id: Str, grant_id: Str, now: Moment) -> Pass? {
+  claim result?.scope == granted_scope(state, key_id, grant_id, now)
+  claim if result is some(pass) { identical(pass.state, state) }
+
+  scope = try scope_for(state, key_id, grant_id, now)
+  Pass { state, people: state.people_matching(scope.custodian), scope }
 }
 
 // This leaves out the item's matters and its other holds, which are no business of the reviewer's.
@@ -72,16 +84,12 @@ pub data HeldItem is Json {
   original_erased: Bool,
 }
 
-// Returns none unless the pass's hold, which is on the owner, covers this entry, and something is
-// left of it.
+// Returns none unless the pass's hold covers this entry, and something is left of it.
 fn Pass.view(self, owner: Str, path: Str, entry: Entry) -> HeldItem? {
-  proved require if @state.people.row(owner) is some(person) {
-    @scope.custodian.is_on(owner, person)
-  }
-
   claim (result is not none) == is_reviewable(@state, @scope, owner, path, entry)
   claim if result is some(shown) { shown.person == owner and shown.path == path }
 
+  if @people is some(ids) and not ids.has(owner) { return none }
   :item(item) = entry else return none
   if not @scope.reaches(item) or @state.is_erased(owner, path) { return none }
   if not @state.people.has(owner) { return none }
@@ -112,12 +120,10 @@ pub fn items(
   }
 
   pass = error.found(pass_for(state, key_id, grant_id, now))
-  people = state.people_matching(pass.scope.custodian)
-  rows = lists.walk(state, people)
-  paging.reply(rows.page(wanted.cursor, wanted.limit, ((owner, path), entry) => {
-    if people is some(ids) and not ids.has(owner) { return none }
-    pass.view(owner, path, entry)
-  }))
+  rows = lists.walk(state, pass.people)
+  paging.reply(
+    rows.page(wanted.cursor, wanted.limit, ((owner, path), entry) => pass.view(owner, path, entry))
+  )
 }
 
 fn item_at(
@@ -131,9 +137,8 @@ fn item_at(
   claim succeeds == may_see(state, key_id, grant_id, now, owner, path)
 
   pass = error.found(pass_for(state, key_id, grant_id, now))
-  is_outside = state.people_matching(pass.scope.custodian) is some(ids) and not ids.has(owner)
   entry = error.found(state.entries.get((owner, path)))
-  error.found(if is_outside { none } else { pass.view(owner, path, entry) })
+  error.found(pass.view(owner, path, entry))
 }
 
 // Returns the id of the hold under which she may see this item. It refuses her as `item_at` does.

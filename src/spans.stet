@@ -26,8 +26,20 @@ pub fn Spans.new(spans: [Span]) -> Spans {
     result.meets(other) == any span in spans { meet(span, other) }
   }
 
+  by_first = spans.sorted_by(each => each.first)
   var ordered = List<Span>()
-  for span in spans.sorted_by(each => each.first) {
+  for done, span in by_first {
+    invariant is_in_order(ordered)
+    invariant every kept in ordered {
+      any i in 0..done { by_first[i] == kept }
+    }
+
+    invariant every i in 0..done {
+      any kept in ordered {
+        kept.first <= by_first[i].first and by_first[i].last <= kept.last
+      }
+    }
+
     if ordered.last() is some(latest) and span.last <= latest.last { continue }
     ordered.push(span)
   }

@@ -57,15 +57,15 @@ fn split_at_inner_marks(name: Str) -> List<Text> {
   pieces
 }
 
-pub spec fn is_same_name(a: Str, b: Str) -> Bool { not share_no_key(a, b) }
+pub spec fn is_same_name(a: Str, b: Str) -> Bool {
+  any key: Text { has_key(a, key) and has_key(b, key) }
+}
+
+pub spec fn has_key(name: Str, key: Text) -> Bool { not lacks_key(name, key) }
 
 // `State.rules` can't rely on code that might run out of memory, so this leaves those calls out.
-spec fn share_no_key(a: Str, b: Str) -> Bool {
-  if name_keys(a) returns keys {
-    if name_keys(b) returns others {
-      every key in keys { not others.has(key) }
-    }
-  }
+spec fn lacks_key(name: Str, key: Text) -> Bool {
+  if name_keys(name) returns keys { not keys.has(key) }
 }
 
 // The letters here are written like apostrophes or loose accents, as the Hawaiian ʻokina is.

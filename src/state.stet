@@ -3,7 +3,7 @@ import error
 import time { Date }
 import server/saved_state { Tx }
 import server/store
-import ./clearance { Estates }
+import ./clearance { Estate }
 import ./entry { ConfirmedCopy, Entry }
 import ./erasable { is_tree, loses_nothing }
 import ./event { Act, Event }
@@ -12,6 +12,7 @@ import ./hold { Custodian, Hold }
 import ./key { Key }
 import ./paths
 import ./person { Person }
+import ./prejudged
 import ./retention { Period }
 import ./spelling { name_keys }
 import ./stamp { Stamp }
@@ -26,7 +27,14 @@ pub PersonIndexes is store.Indexes<Text, Person> {
         == (old @name.has(key) or any name in person.names { name_keys(name).has(key) })
     }
 
-    for key in person.keys() { @name.add(key) }
+    keys = person.keys()
+    for key in keys {
+      invariant every added: Text {
+        @name.has(added) == (old @name.has(added) or (keys.has(added) and not _rest.has(added)))
+      }
+
+      @name.add(key)
+    }
   }
 }
 
@@ -315,10 +323,20 @@ pub fn State.people_matching(self, custodian: Custodian) -> List<Text>? {
     :anyone => none
     :person(id) => some([id])
     :named(name) => {
-      var ids =
-        name_keys(name).flat_map(key => @people.all_with_key(it => it.name, key).keys()).sorted()
-      ids.dedup()
-      ids
+      keys = name_keys(name)
+      var ids = Set<Text>()
+      for done, key in keys {
+        invariant every id: Text {
+          ids.has(id)
+            == (@people.row(id) is some(person) and any own in person.names {
+              any i in 0..done { name_keys(own).has(keys[i]) }
+            })
+        }
+
+        ids.extend(@people.all_with_key(it => it.name, key).keys())
+      }
+
+      ids.keys().sorted()
     }
   }
 }
@@ -442,12 +460,12 @@ pub State is saved_state.Stored {
       tx.keeps_rule("a retention period is never removed, since items name it", periods_stay)
     proved require kept_periods_stay
 
-    var estates = Estates(before)
-    entries_stay = entries.all_changes(before.entries, ((owner, _), old_row, new_row) => {
+    unheld = prejudged.unheld(before, after)
+    entries_stay = entries.all_changes(before.entries, (key, old_row, new_row) => {
       match (old_row, new_row) {
         (none, _) => true
         (some(:item(was)), some(:item(now))) =>
-          now.widens(was) or not estates.of(owner).is_held(was)
+          now.widens(was) or unheld.has(key) or not Estate(before, key.0).is_held(was)
         else => false
       }
     })
@@ -520,9 +538,11 @@ pub State is saved_state.Stored {
     proved require kept_others_spared
 
     today = time.date(tx.now)
-    only_cleared = erasures.all_changes(before.erasures, ((owner, path), old_row, _) => {
-      entry = before.entries.get((owner, path)) else return false
-      old_row is none and estates.of(owner).verdict(path, entry, today) is :cleared
+    cleared = prejudged.cleared(before, after, today)
+    only_cleared = erasures.all_changes(before.erasures, (key, old_row, _) => {
+      entry = before.entries.get(key) else return false
+      old_row is none
+        and (cleared.has(key) or Estate(before, key.0).verdict(key.1, entry, today) is :cleared)
     })
 
     kept_only_cleared =

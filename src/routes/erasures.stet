@@ -112,6 +112,8 @@ fn erase(
     }
   }
 
+  claim takes_next_place(old state, state)
+
   // A retry looks at every item of which this erasure leaves nothing.
   claim every path: Text {
     if is_tree(old state)
@@ -169,6 +171,32 @@ fn erase(
 
   prove every path in checked { is_named_right(state, owner, path, locations) }
   add_all(edit state, owner, checked, erased)
+  prove every sent in checked {
+    wanted.has(sent) and retry.stands_alone(state, owner, wanted, sent)
+  }
+
+  prove every path: Text {
+    if not (old state).is_gone(owner, path)
+        and state.is_gone(owner, path)
+        and not checked.has(path) {
+      state.copies.row((owner, path)) is none
+        and not (old state).was_erased(owner, path)
+        and any sent in checked { path.starts_with(sent + "/") }
+    }
+  }
+
+  prove every sent in checked {
+    every path: Text {
+      if is_tree(old state)
+          and state.entries.row((owner, path)) is not none
+          and not (old state).was_erased(owner, path)
+          and not checked.has(path)
+          and path.starts_with(sent + "/") {
+        state.entries.row((owner, sent)) is some(:container(_))
+          and not erasable.went_apart(state, owner, sent, path)
+      }
+    }
+  }
 }
 
 fn add_all(edit state: State, owner: Str, checked: [Text], erased: Stamp) {
@@ -181,6 +209,7 @@ fn add_all(edit state: State, owner: Str, checked: [Text], erased: Stamp) {
       }
   }
 
+  claim takes_next_place(old state, state)
   claim every path in checked { (old state).erasures.row((owner, path)) is none }
   claim only_appends(old state, state)
   claim tells_only_truth(old state, state)
@@ -199,6 +228,7 @@ fn add_all(edit state: State, owner: Str, checked: [Text], erased: Stamp) {
 
     invariant every i in 0..done { (old state).erasures.row((owner, in_order[i])) is none }
     invariant tells_only_truth(old state, state)
+    invariant takes_next_place(old state, state)
 
     state.erasures.insert((owner, path), erased)
     location = state.copies.get((owner, path))?.location
@@ -213,5 +243,20 @@ spec fn is_named_right(state: State, owner: Str, path: Str, locations: Map<Text,
   match state.copies.row((owner, path)) {
     some(made) => locations.get(path) is some(named) and named == made.location
     none => not locations.has(path)
+  }
+}
+
+// Each new erasure of a container or of a copy is put in order after every event so far, and no
+// other moves.
+spec fn takes_next_place(before: State, after: State) -> Bool {
+  every key: (Text, Text) {
+    if after.erasures.row(key) != before.erasures.row(key)
+        and (before.copies.row(key) is not none or before.entries.row(key) is some(:container(_))) {
+      before.erasure_order.row(key) is none
+        and after.erasure_order.row(key) is some(place)
+        and place == before.history.count_in(:all) + 1
+    } else {
+      after.erasure_order.row(key) == before.erasure_order.row(key)
+    }
   }
 }

@@ -28,8 +28,8 @@ fn list(by: Reviewer, request: Request, wanted: Wanted) -> Page<ReviewView> {
     reviewer = error.found(state.live_key(by.caller.id)?.person)
     rows = state.grants.all_with_key(it => it.reviewer, reviewer)
     paging.reply(rows.page(wanted.cursor, wanted.limit, (id, grant) => {
-      pass = try review.pass_for(state, by.caller.id, id, now)
-      ReviewView { id, hold: grant.hold, matter: pass.scope.matter, expires_at: grant.expires_at }
+      scope = try review.scope_for(state, by.caller.id, id, now)
+      ReviewView { id, hold: grant.hold, matter: scope.matter, expires_at: grant.expires_at }
     }))
   })
 }
