@@ -90,23 +90,35 @@ pub fn refusal(state: State, owner: Str, wanted: Set<EntryPath>) -> error.Error?
 }
 
 // An earlier build's erasure of a container has no place in `erasure_order`, so its retry would
-// answer for every erased copy in it. This gives it and them their places, as far as the history
-// has them.
-pub fn order_older(edit state: State, owner: Str, container: Str) {
-  if state.entries.get((owner, container)) is not some(:container(_))
-      or not state.erasures.has((owner, container))
-      or state.erasure_order.has((owner, container)) {
-    return
+// answer for every erased copy in it. This returns their paths and places, as far as the history
+// has them. A container comes after its items, so that it's safe to save only the start of the
+// list.
+pub fn older_places(state: State, owner: Str, wanted: Set<EntryPath>) -> List<(Text, Int)> {
+  var places = List<(Text, Int)>()
+  for sent in wanted {
+    if state.entries.get((owner, sent)) is not some(:container(_))
+        or paths.is_inside_any(sent, wanted)
+        or state.erasure_order.has((owner, sent)) {
+      continue
+    }
+
+    outer = erased_event(state, owner, sent) else continue
+    for row in state.erasures.all().with_prefix((owner, paths.inside(sent))) {
+      key = row.key()
+      if state.copies.has(key) and erased_event(state, owner, key.1) is some(seq) {
+        places.push((key.1, seq))
+      }
+    }
+
+    places.push((sent, outer))
   }
 
-  outer = erased_event(state, owner, container) else return
-  state.erasure_order.insert((owner, container), outer)
-  for key in state.erasures.all().with_prefix((owner, paths.inside(container))).keys() {
-    if state.copies.has(key)
-        and not state.erasure_order.has(key)
-        and erased_event(state, owner, key.1) is some(seq) {
-      state.erasure_order.insert(key, seq)
-    }
+  places
+}
+
+pub fn put_in_order(edit state: State, owner: Str, places: [(Text, Int)]) {
+  for (path, seq) in places {
+    if not state.erasure_order.has((owner, path)) { state.erasure_order.insert((owner, path), seq) }
   }
 }
 

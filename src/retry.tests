@@ -69,9 +69,13 @@ test "an earlier build's container answers for an erased copy, unless the histor
 
   scope = Scope { custodian: :person("bob"), matter: none, from: none, through: none }
   state.holds.put("hold", Hold { scope, reason: "r", placed: earlier })
-  expect refusal(state, "bob", Set.of<EntryPath>(["pc"])) is not none
-  for _ in 0..2 {
-    order_older(edit state, "bob", "pc")
-    expect (refusal(state, "bob", Set.of<EntryPath>(["pc"])) is not none) == is_refused
+  wanted = Set.of<EntryPath>(["pc"])
+  places = older_places(state, "bob", wanted)
+  for place in places {
+    expect refusal(state, "bob", wanted) is not none  // until all of them are saved
+    put_in_order(edit state, "bob", [place, place])
   }
+
+  expect (refusal(state, "bob", wanted) is not none) == is_refused
+  expect older_places(state, "bob", wanted).is_empty()
 }

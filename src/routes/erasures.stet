@@ -76,9 +76,18 @@ fn record(by: Records, request: Request, id: Str, batch: Batch) -> Response {
 
   // A retry that may go ahead saves nothing, so no other writer has to wait for its check.
   if database.read(request, state => retry.refusal(state, id, wanted)) is none { return response }
+
+  // A large container's places could be more than one change may write.
+  older = database.read(request, state => retry.older_places(state, id, wanted))
+  for places in older.chunks(5_000) {
+    database.change(by.caller, (state, tx) => {
+      tx.allow_when_full()
+      retry.put_in_order(edit state, id, places)
+    })
+  }
+
   refusal = database.change(by.caller, (state, tx) => {
     tx.allow_when_full()
-    for path in wanted { retry.order_older(edit state, id, path) }
     retry.record_refusal(edit state, id, wanted, stamp.of(tx))
   })
 
