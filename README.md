@@ -243,9 +243,8 @@ meanwhile. That took 16 s for 400,000 of the largest events.
 
 ## What's proved, and what isn't
 
-The proofs are about the records, where "erased" means recorded as erased. **An item that the eraser kept
-after a refused retry counts as erased too, so its container can be cleared and erased while the item is
-held** (REVIEWS.md, bug 1). So it isn't proved that the eraser is never told to destroy the last of a held item.
+The proofs are about the records, where "erased" means recorded as erased, and "kept" that a refused retry
+answers for the item. What the eraser really has is taken on trust.
 
 **Proved,** of the functions that decide, for any stored data (src/erasable.stet has the definitions):
 
@@ -254,10 +253,10 @@ held** (REVIEWS.md, bug 1). So it isn't proved that the eraser is never told to 
   - for an item, its retention period is over, and no unreleased hold covers it, by its owner's id, by
     any of her recorded names or by its matter;
   - for a container, each item listed in it, at any depth, is unheld and past retention, has a
-    confirmed copy, or is already erased.
+    confirmed copy, or is already erased, and no hold covers an item that was kept by an erasure inside it.
 - A key signs in if and only if it's unrevoked and its holder, if it has one, hasn't left. A departed
   person doesn't count as employed. No hold changes either. An admin's token isn't a key, and outlasts a
-  departure.
+  departure. Recording a departure doesn't save anyone's names again.
 - A reviewer is given an item, or its story, if and only if her own grant is in force, its hold covers the
   item, and something is left of it. Her list has only such items.
 - She's given an item only if that day's `reviewed` for her grant and that item is on record. Her lists and
@@ -273,10 +272,12 @@ held** (REVIEWS.md, bug 1). So it isn't proved that the eraser is never told to 
 - A `copy_confirmed` or a `copy_moved` says rightly where the copy was and is, at that step of its batch.
 - An item's erasure is recorded only if the request gave its copy's recorded location, or gave none for an
   item with no copy.
-- A retry is refused if and only if a hold now covers an item that this erasure left with neither original
-  nor copy, or an unerased item whose copy it would wipe. An item that was erased by another request doesn't
-  count, even if it's still there.
-- Recording a retry's refusal leaves `retry_refused` with its `field`. A retry that passes changes nothing.
+- A retry is refused if and only if a hold now covers an item that it answers for, an item that was kept by an
+  erasure inside one of its containers, or an unerased item whose copy it would wipe. It answers for every item
+  of which its own erasure left nothing. Whether a copy was erased after its container goes by their saved
+  places in the history, and a new erasure is given the next place.
+- Recording a retry's refusal leaves `retry_refused` with its `field`, and marks just its own erasures as
+  kept. It changes nothing if the retry passes.
 - An entry's `original_erased` is the earliest erasure of it or of a container around it.
 
 **Proved,** of every route, and also checked on every write (`State.rules`):
@@ -291,6 +292,7 @@ held** (REVIEWS.md, bug 1). So it isn't proved that the eraser is never told to 
 - A copy is neither made nor withdrawn once its original is gone, and no new or moved copy is left at
   a location that's recorded for another item.
 - No item is erased while another that isn't erased has its copy at the same location.
+- An erasure that's marked as kept stays so, and its place in the order of erasures never changes.
 - An event is never changed or removed, and new events take the next numbers.
 
 **Proved,** of every route, and not checked as it runs:
@@ -313,7 +315,6 @@ held** (REVIEWS.md, bug 1). So it isn't proved that the eraser is never told to 
 - The rules on retries and on the last of an item assume that everything around an entry is listed as a
   container. That's proved of a new store, and every route keeps it so.
 - They take the store's library at its word, and say nothing of a request that panics or runs out of time.
-  So a cleared container's erasure can still be refused (REVIEWS.md, bug 2).
 
 **Only tested:**
 
@@ -321,8 +322,11 @@ held** (REVIEWS.md, bug 1). So it isn't proved that the eraser is never told to 
   in Unicode's first two planes, and for matters on every character there. Rarer combining marks,
   such as Cyrillic's titlo, do tell names apart.
 - That each route admits just its roles, and that a valid write is accepted.
-- That every retry is checked for holds, and that later writes don't change which items are checked.
-  A plain model of the service retries each erasure after each later action.
+- That every retry is checked for holds, that it comes to answer for just the copies that are erased after it,
+  and that an item stays kept through later writes. A plain model of the service retries each erasure after
+  each later action. Finding an earlier build's order of erasures in the history has tests of its own.
+- That no name stops a departure, and that an erasure, a reviewer's page, the erasure list and a person's
+  progress take under 3 s with the costliest names that were tried, or under 7,000 holds, through the built server.
 - What is in a story, or in a person's or a hold's events; the order of a batch's events; that no event is
   left twice; and that a copy's earlier steps in a batch have theirs. These are compared with the plain model.
 - That a reviewer's story leaves nothing out, repeats nothing, is in the history's order, and has no
@@ -331,7 +335,8 @@ held** (REVIEWS.md, bug 1). So it isn't proved that the eraser is never told to 
 - That a page of the history or of a reviewer's story takes under a second among 230,000 events, and that a
   departure and a hold are accepted once memory is full, through the built server. A real disk that's full
   isn't tried.
-- That a departure or a release with another body or query is refused, and changes nothing.
+- That a query name that its route doesn't take, a blank filter, and a departure or a release with another
+  body are refused, and change nothing.
 - What is on each erasure list, including a hold's and a release's; the statuses other than `cleared`;
   and that a reviewer's list leaves nothing out. These are compared with a plain model, as people
   leave, listings reopen, items are corrected and periods change.
@@ -343,4 +348,5 @@ held** (REVIEWS.md, bug 1). So it isn't proved that the eraser is never told to 
   earlier builds, through the built server.
 
 **Taken on trust:** that the inventory is true, that a copy is where it's said to be and outside the
-inventory, that erasing one location leaves the others, and that the firm's systems ask first.
+inventory, that erasing one location leaves the others, that the firm's systems ask first, and that the eraser
+gets an erasure's answer before it posts one for a container around it.

@@ -99,6 +99,7 @@ def erase_widest_batch():
 
     call(counsel, "POST", "/holds", {"reason": "r", "person": "wide"})
     call(records, "POST", "/people/wide/erasures", {"paths": paths, "copies": named}, 409, "w")
+    assert call(records, "GET", "/people/wide/entry?path=pc")["status"] == "held"
     story = call(counsel, "GET", f"/history?person=wide&path={paths[0]}")["results"]
     assert [event["kind"] for event in story] == [
         "period_set", "departed", "listed", "corrected", "corrected", "completed", "copy_confirmed",
