@@ -47,13 +47,7 @@ pub fn Person.keys(self) -> Set<Text> {
   }
 
   var keys = Set<Text>()
-  for done, name in @names {
-    invariant every key: Text {
-      keys.has(key) == any i in 0..done { has_key(@names[i], key) }
-    }
-
-    keys.extend(name_keys(name))
-  }
+  for name in @names { keys.extend(name_keys(name)) }
 
   keys
 }

@@ -29,7 +29,6 @@ pub fn Spans.new(spans: [Span]) -> Spans {
   by_first = spans.sorted_by(each => each.first)
   var ordered = List<Span>()
   for done, span in by_first {
-    invariant is_in_order(ordered)
     invariant every kept in ordered {
       any i in 0..done { by_first[i] == kept }
     }

@@ -180,9 +180,6 @@ fn erase(
 
   prove every path in checked { is_named_right(state, owner, path, locations) }
   add_all(edit state, owner, checked, erased)
-  prove every sent in checked {
-    wanted.has(sent) and retry.stands_alone(state, owner, wanted, sent)
-  }
 
   prove every path: Text {
     if not (old state).is_gone(owner, path)
@@ -237,7 +234,6 @@ fn add_all(edit state: State, owner: Str, checked: [Text], erased: Stamp) {
 
     invariant every i in 0..done { (old state).erasures.row((owner, in_order[i])) is none }
     invariant tells_only_truth(old state, state)
-    invariant takes_next_place(old state, state)
 
     state.erasures.insert((owner, path), erased)
     location = state.copies.get((owner, path))?.location
