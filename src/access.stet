@@ -4,7 +4,7 @@ import codec
 import error
 import server/auth
 import server/config
-import server/http { SignedIn }
+import server/http { SignedIn, Staff }
 import server/verbs { NoDatabase }
 import ./key { Role }
 import ./query
@@ -34,12 +34,11 @@ fn require_role(caller: SignedIn<Text>, allowed: [Role]) {
 pub data Asked { request: http.Request }
 
 // A holder of one of ADMIN_TOKENS.
-pub check Admin { pub caller: SignedIn<Text> }
+pub check Admin { pub caller: Staff<Text> }
 
 pub Admin is verbs.Caller<Text> {
   checks = ["admin"]
-  role = admin_rank
-  fn admit(take by: SignedIn<Text>, given: Asked, edit _tx: NoDatabase) -> Admin {
+  fn admit(take by: Staff<Text>, given: Asked, edit _tx: NoDatabase) -> Admin {
     query.check(given.request)
     Admin { caller: by }
   }

@@ -70,6 +70,7 @@ try:
     call(records, "POST", "/people/jane/departure")
     events = call(counsel, "GET", f"/history?hold={hold}")["results"]
     assert [event["kind"] for event in events] == ["hold_placed"], events
+    call(ADMIN, "POST", "/keys", {"role": "directory"})
     assert send(*erasure)[0] == 409
     assert call(records, "GET", "/people/ann/entry?path=pc")["status"] == "held"
 finally:
