@@ -1,6 +1,6 @@
 import json
 import server/scenarios { day, move_clock }
-import ./scene { Firm, add_person, hire, item, leave, paths_in, with_server }
+import ./scene { Firm, add_person, hire, item, leave, old_item, paths_in, with_server }
 
 with scenarios
 
@@ -124,5 +124,34 @@ test "a name that comes to light takes back a clearance" {
     _ = firm.records.post("/people/jane/names", `{"name":"Jane Poe"}`)
     _ = firm.records.post("/people/jane/names", `{"name":"Jane Poé"}`)
     expect firm.status("pc/a") == "held" and firm.entry("pc/a").json_at("holds") == "[\"{hold}\"]"
+  })
+}
+
+test "an item shows each hold that covers it once, and is held until the last is released" {
+  last = each(0..4)
+  with_server(() => {
+    firm = Firm { counsel: hire("cora", "counsel"), records: hire("rita", "records") }
+    firm.set_period("none", 0)
+    add_person("jane", "Jane Smith-Jones")
+    _ = firm.records.post("/people/jane/names", `{"name":"Jane Smith Jones"}`)
+    firm.leave_behind([old_item("pc/a", ["acme", "zenith"], last: "2015-12-31")])
+    var covering: List<Text> = [
+      firm.hold(`"person":"jane","through":"2015-01-01"`),
+      firm.hold(`"name":"Smith-Jones, Jane"`),
+      firm.hold(`"matter":"acme","from":"2015-12-31"`),
+      firm.hold(`"matter":"zenith","from":"2015-06-01","through":"2015-06-01"`),
+    ]
+    _ = firm.hold(`"matter":"acme","through":"2014-12-31"`)
+    _ = firm.hold(`"matter":"acme","from":"2016-01-01"`)
+    _ = firm.hold(`"person":"jane","matter":"other"`)
+
+    covering.swap(0, last)
+    while not covering.is_empty() {
+      expect firm.status("pc/a") == "held"
+      expect firm.entry("pc/a").json_at("holds") == json.encode(covering.sorted())
+      _ = firm.release(covering.remove(covering.size - 1))
+    }
+
+    expect firm.status("pc/a") == "cleared" and firm.entry("pc/a").json_at("holds") == "[]"
   })
 }

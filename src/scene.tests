@@ -70,6 +70,17 @@ pub fn item(
   ItemBody { path, first_date: first, last_date: last, matters, retention, sha256: digest }
 }
 
+// An item that begins on 2015-01-01.
+pub fn old_item(
+  path: Str,
+  matters: [Text] = ["acme"],
+  retention: Str = "none",
+  last: Str = "2015-01-01",
+  sha256: Str = digest,
+) -> ItemBody {
+  ItemBody { path, first_date: "2015-01-01", last_date: last, matters, retention, sha256 }
+}
+
 data ContainerBody is Json { path: Text, kind: Text }
 
 // Each container is a path and a kind.

@@ -1,11 +1,22 @@
 import tasks
 import server/scenarios { day, kill, move_clock, start }
 import /src/scene {
-  CopyBody, Firm, ItemBody, add_person, copy_at, digest, is_conflict, item, leave, paths_in,
-  with_server,
+  CopyBody, Firm, ItemBody, add_person, copy_at, digest, is_conflict, item, leave, old_item,
+  paths_in, with_server,
 }
 
 with scenarios
+
+test "the erasure list takes a known person or a known hold, but not both" {
+  with_server(() => {
+    firm = firm_left_by(["jane"])
+    hold = firm.hold(`"matter":"acme"`)
+    expect firm.records.get("/erasure-list?person=jane&hold={hold}").status() == 400
+    for query in ["person=stranger", "hold=unknown"] {
+      expect firm.records.get("/erasure-list?{query}").status() == 404
+    }
+  })
+}
 
 test "nothing in a batch is erased unless all of it is cleared" {
   with_server(() => {
@@ -243,17 +254,13 @@ test "of two tries that race a hold, none that begins after it goes ahead" {
   })
 }
 
-fn old_item(path: Str, matter: Text) -> ItemBody {
-  item(path, [matter], first: "2015-01-01", last: "2015-01-01")
-}
-
 // Each of these people leaves "pc/a", which is of "acme".
 fn firm_left_by(ids: [Text]) -> Firm {
   firm = Firm()
   for id in ids {
     if id != "jane" { add_person(id, id) }
     leave(id)
-    expect firm.list([("pc", "device")], [old_item("pc/a", "acme")], id).status() == 204
+    expect firm.list([("pc", "device")], [old_item("pc/a", ["acme"])], id).status() == 204
     expect firm.complete("pc", 1, id).status() == 204
   }
 
@@ -287,9 +294,9 @@ test "all that a refused retry answers for is kept for good, whichever item was 
     leave("cy")
     folders: List<Text> = ["pc", "pc/x", "pc/y", "pc/z"]
     items: List<ItemBody> = [
-      old_item("pc/x/a", "acme"),
-      old_item("pc/y/b", "zenith"),
-      old_item("pc/z/c", "other"),
+      old_item("pc/x/a", ["acme"]),
+      old_item("pc/y/b", ["zenith"]),
+      old_item("pc/z/c", ["other"]),
     ]
     _ = firm.list(folders.map(path => (path, Text("folder"))), items, "cy")
     _ = firm.complete("pc", 6, "cy")
@@ -395,7 +402,7 @@ test "an item in a kept folder is kept too, once its copy is erased" {
   with_server(() => {
     firm = Firm()
     leave("jane")
-    items: List<ItemBody> = [old_item("pc/x/a", "acme"), old_item("pc/x/b", "zenith")]
+    items: List<ItemBody> = [old_item("pc/x/a", ["acme"]), old_item("pc/x/b", ["zenith"])]
     _ = firm.list([("pc", "device"), ("pc/x", "folder")], items)
     _ = firm.complete("pc", 3)
     _ = firm.confirm("jane", [copy_at("pc/x/a", "v/1")])
@@ -410,5 +417,25 @@ test "an item in a kept folder is kept too, once its copy is erased" {
     expect firm.erase(["pc/x/a"], copies: [("pc/x/a", "v/1")]).status() == 204
     _ = firm.hold(`"matter":"acme"`)
     expect firm.status("pc") == "held"
+  })
+}
+
+test "a retry is refused for what it would destroy itself, before a kept item in its containers" {
+  with_server(() => {
+    firm = firm_left_by(["jane"])
+    _ = firm.list([("phone", "device")], [old_item("phone/m", ["zenith"])])
+    _ = firm.complete("phone", 1)
+    (inner, outer) = (firm.with_key("1"), firm.with_key("2"))
+    expect inner.erase(["pc/a"]).status() == 204 and outer.erase(["pc", "phone"]).status() == 204
+
+    _ = firm.hold(`"matter":"acme"`)
+    expect is_conflict(inner.erase(["pc/a"]), "held", "pc/a")
+    zenith = firm.hold(`"matter":"zenith"`)
+    expect is_conflict(outer.erase(["pc", "phone"]), "held", "phone")
+    _ = firm.release(zenith)
+    expect is_conflict(outer.erase(["pc", "phone"]), "held", "pc")
+
+    refusals = firm.history("person=jane").filter(it => it.at("kind").text() == "retry_refused")
+    expect refusals.map(event => Text(event.at("path").text())) == ["pc/a", "phone", "pc"]
   })
 }

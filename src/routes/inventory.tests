@@ -1,5 +1,5 @@
 import server/scenarios
-import /src/scene { Firm, ItemBody, digest, item, leave, with_server }
+import /src/scene { Firm, ItemBody, copy_at, digest, item, leave, old_item, with_server }
 
 with scenarios
 
@@ -73,5 +73,43 @@ test "a copy doesn't stand for an item that has since changed" {
     expect firm.list([], [changed]).text_at("error") == "wrong_digest"
     _ = firm.erase(["pc/a"], copies: [("pc/a", "vault:pc/a")])
     expect firm.list([], [item("pc/a", ["acme"])]).text_at("error") == "erased"
+  })
+}
+
+test "a held file's new version is listed as a second item, which needs a copy of its own" {
+  with_server(() => {
+    (firm, edited) = (Firm(), "0".repeat(64))
+    firm.leave_behind([old_item("pc/a")])
+    _ = firm.hold(`"matter":"acme"`)
+    _ = firm.confirm("jane", [copy_at("pc/a", "v/1")])
+    expect firm.status("pc") == "cleared"
+
+    refused = firm.list([], [old_item("pc/a", sha256: edited)])
+    expect (refused.status(), refused.text_at("error")) == (409, "wrong_digest")
+    expect firm.list([], [old_item("pc/a (2)", sha256: edited)]).status() == 204
+    expect firm.status("pc") == "listing_incomplete"
+    _ = firm.complete("pc", 2)
+    expect firm.status("pc") == "held"
+    _ = firm.confirm("jane", [copy_at("pc/a (2)", "v/2", sha256: edited)])
+    expect firm.status("pc") == "cleared"
+  })
+}
+
+test "an item has up to 20 matters, and a batch or a page up to 1,000 entries" {
+  set_time_limit(120s)
+  with_server(() => {
+    firm = Firm()
+    firm.leave_behind([old_item("pc/a")])
+    matters = List.filled_by(21, i => "m{i}")
+    expect firm.list([], [old_item("pc/b", matters)]).status() == 400
+    expect firm.list([], [old_item("pc/b", matters[..20])]).status() == 204
+
+    items = List.filled_by(1_001, i => old_item("pc/{i}"))
+    expect firm.list([], items).status() == 400 and firm.list([], items[..1_000]).status() == 204
+
+    url = "/people/jane/inventory"
+    expect firm.records.get("{url}?limit=1001").status() == 400
+    expect firm.records.get("{url}?limit=1000").int_at("results.size") == 1_000
+    expect firm.records.get(url).int_at("results.size") == 100
   })
 }

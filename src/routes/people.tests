@@ -30,6 +30,20 @@ test "a renamed person keeps her former names" {
   })
 }
 
+test "a person has up to 100 names" {
+  with_server(() => {
+    add_person("jane", "Jane 1")
+    url = "/people/jane/names"
+    for number in 2..=100 {
+      expect admin().post(url, "\{\"name\":\"Jane {number}\"}").status() == 200
+    }
+
+    refused = admin().post(url, `{"name":"Jane 101"}`)
+    expect (refused.status(), refused.text_at("error")) == (409, "too_many")
+    expect admin().post(url, `{"name":"Jane 7"}`).status() == 200
+  })
+}
+
 test "a new name's length times its readings is limited, wherever it's given" {
   marked = "a-".repeat(8)  // This gives a name 256 readings.
   (name, is_accepted) = each(

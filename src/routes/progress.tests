@@ -1,5 +1,5 @@
 import server/scenarios
-import /src/scene { Firm, item, leave, with_server }
+import /src/scene { Firm, item, leave, old_item, paths_in, with_server }
 
 with scenarios
 
@@ -21,5 +21,31 @@ test "an account is dismantled in stages" {
     expect stage(firm) == "erasing"
     _ = firm.erase(["pc"])
     expect stage(firm) == "dismantled"
+  })
+}
+
+fn counts(firm: Firm) -> List<Int> {
+  progress = firm.counsel.get("/people/jane/progress")
+  statuses: List<Text> = ["held", "retained", "cleared", "erased", "in_use", "listing_incomplete"]
+  statuses.map(status => progress.int_at("entries.{status}"))
+}
+
+test "progress counts each status, and a new container holds up no other's entries" {
+  with_server(() => {
+    firm = Firm()
+    firm.set_period("long", 1_200)
+    firm.leave_behind([
+      old_item("pc/a"),
+      old_item("pc/b", ["zenith"], "long"),
+      old_item("pc/c", ["zenith"]),
+      old_item("pc/d", ["zenith"]),
+    ])
+    _ = firm.erase(["pc/d"])
+    _ = firm.hold(`"matter":"acme"`)
+    expect stage(firm) == "erasing" and counts(firm) == [2, 1, 1, 1, 0, 0]
+
+    _ = firm.list([("phone", "device")], [])
+    expect stage(firm) == "taking_inventory" and counts(firm) == [2, 1, 1, 1, 0, 1]
+    expect paths_in(firm.records.get("/erasure-list?person=jane")) == ["pc/c"]
   })
 }

@@ -1,5 +1,7 @@
 import server/scenarios { day, move_clock }
-import /src/scene { Firm, add_person, hire, item, leave, paths_in, with_server }
+import /src/scene {
+  Firm, add_person, admin, hire, holder_of, issue_key, item, leave, old_item, paths_in, with_server,
+}
 
 with scenarios
 
@@ -73,5 +75,30 @@ test "access ends with the grant, the hold, the reviewer or the counsel who gave
     expect vera.get("/reviews/{grant}/item?person=jane&path=pc/a").status() == status
     expect vera.get("/reviews/{grant}/story?person=jane&path=pc/a").status() == status
     expect not vera.get("/reviews").contains(grant)
+  })
+}
+
+test "revoking the key that gave a grant ends the grant, with no event, and leaves its hold" {
+  with_server(() => {
+    (firm, vic) = (Firm(), hire("vic", "reviewer"))
+    firm.leave_behind([old_item("pc/a")])
+    key = issue_key("cora", "counsel")
+    by_that_key = Firm { ..firm, counsel: holder_of(key) }
+    url = "/reviews/{by_that_key.grant(by_that_key.hold(`"matter":"acme"`), "vic").text_at("id")}"
+    expect paths_in(vic.get("{url}/items")) == ["pc/a"]
+
+    expect firm
+      .events_of(() => {
+        expect admin().delete("/keys/{key.text_at("id")}").status() == 204
+        expect vic.get("/reviews").json_at("results") == "[]"
+        for route in ["items", "item?person=jane&path=pc/a", "story?person=jane&path=pc/a"] {
+          expect vic.get("{url}/{route}").status() == 404
+        }
+      })
+      .is_empty()
+
+    grants = firm.counsel.get("/grants")
+    expect grants.json_at("results.0.active") == "false" and not grants.contains("revoked")
+    expect firm.status("pc/a") == "held"
   })
 }
