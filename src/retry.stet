@@ -3,17 +3,13 @@
 import error
 import ./clearance { Estate }
 import ./erasable { is_unheld, keeps_none_held, takes_none_held }
+import ./erasure { is_inner_container, stands_alone }
 import ./event { AtPath }
 import ./kept
 import ./paths { EntryPath }
 import ./stamp { Stamp }
 import ./state { State }
 import ./truthful { is_told, only_appends, tells_only_truth }
-
-// An outer container stands for one inside it, which may even have been erased earlier.
-pub spec fn stands_alone(state: State, owner: Str, wanted: Set<EntryPath>, sent: Str) -> Bool {
-  not (state.entries.row((owner, sent)) is some(:container(_)) and paths.is_under(sent, wanted))
-}
 
 // No held item would lose its copy along with that of `sent`.
 spec fn spares_others(state: State, owner: Str, sent: Str) -> Bool {
@@ -45,7 +41,8 @@ fn check(state: State, owner: Str, wanted: Set<EntryPath>) {
       }
     }
 
-    if is_erased_alone(state, owner, wanted, sent) and kept.answers_for_held(edit estate, sent) {
+    if not is_inner_container(state, owner, wanted, sent)
+        and kept.answers_for_held(edit estate, sent) {
       fail held(sent)
     }
   }
@@ -58,7 +55,7 @@ fn check(state: State, owner: Str, wanted: Set<EntryPath>) {
       }
     }
 
-    if is_erased_alone(state, owner, wanted, sent) and kept.has_held(edit estate, sent) {
+    if not is_inner_container(state, owner, wanted, sent) and kept.has_held(edit estate, sent) {
       fail held(sent)
     }
   }
@@ -75,13 +72,6 @@ fn check(state: State, owner: Str, wanted: Set<EntryPath>) {
 fn held(sent: Str) -> error.Error {
   refused = error.conflict("a hold has come, so keep whatever isn't wiped yet", code: "held")
   error.with_field(refused, sent)
-}
-
-fn is_erased_alone(state: State, owner: Str, wanted: Set<EntryPath>, sent: Str) -> Bool {
-  claim result == stands_alone(state, owner, wanted, sent)
-
-  not (state.entries.get((owner, sent)) is some(:container(_))
-    and paths.is_inside_any(sent, wanted))
 }
 
 pub fn refusal(state: State, owner: Str, wanted: Set<EntryPath>) -> error.Error? {
@@ -174,7 +164,8 @@ fn mark_kept(edit state: State, owner: Str, wanted: Set<EntryPath>, stamp: Stamp
       }
     }
 
-    if is_erased_alone(state, owner, wanted, sent) and not state.refusals.has((owner, sent)) {
+    if not is_inner_container(state, owner, wanted, sent)
+        and not state.refusals.has((owner, sent)) {
       state.refusals.insert((owner, sent), stamp)
     }
   }
