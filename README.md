@@ -275,7 +275,7 @@ answers for the item. What the eraser really has is taken on trust.
 - A retry is refused if and only if a hold now covers an item that it answers for, an item that was kept by an
   erasure inside one of its containers, or an unerased item whose copy it would wipe. It answers for every item
   of which its own erasure left nothing. Whether a copy was erased after its container goes by their saved
-  places in the history, and a new erasure is given the next place.
+  positions in the history, and a new erasure is given the next position.
 - Recording a retry's refusal leaves `retry_refused` with its `field`, and marks just its own erasures as
   kept. It changes nothing if the retry passes.
 - An entry's `original_erased` is the earliest erasure of it or of a container around it.
@@ -292,7 +292,7 @@ answers for the item. What the eraser really has is taken on trust.
 - A copy is neither made nor withdrawn once its original is gone, and no new or moved copy is left at
   a location that's recorded for another item.
 - No item is erased while another that isn't erased has its copy at the same location.
-- An erasure that's marked as kept stays so, and its place in the order of erasures never changes.
+- An erasure that's marked as kept stays so, and its position in the order of erasures never changes.
 - An event is never changed or removed, and new events take the next numbers.
 
 **Proved,** of every route, and not checked as it runs:

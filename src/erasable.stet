@@ -80,7 +80,7 @@ pub spec fn answers_for(state: State, owner: Str, erased: Str, path: Str) -> Boo
 }
 
 // The item's copy is erased, and that isn't known to have come before `container`, or with it. An
-// erasure that has no place in the order is older than any that has.
+// erasure that has no position in the order is older than any that has.
 pub spec fn copy_went_later(state: State, owner: Str, container: Str, path: Str) -> Bool {
   state.erasures.row((owner, path)) is not none
     and (if state.erasure_order.row((owner, container)) is some(outer) {

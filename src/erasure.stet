@@ -50,7 +50,7 @@ pub fn erase(
     }
   }
 
-  claim takes_next_place(old state, state)
+  claim takes_next_position(old state, state)
 
   // A retry looks at every item of which this erasure leaves nothing.
   claim every path: Text {
@@ -162,7 +162,7 @@ fn add_all(edit state: State, owner: Str, checked: [Text], erased: Stamp) {
       }
   }
 
-  claim takes_next_place(old state, state)
+  claim takes_next_position(old state, state)
   claim every path in checked { (old state).erasures.row((owner, path)) is none }
   claim only_appends(old state, state)
   claim tells_only_truth(old state, state)
@@ -200,13 +200,13 @@ spec fn is_named_right(state: State, owner: Str, path: Str, locations: Map<Text,
 
 // Each new erasure of a container or of a copy is put in order after every event so far, and no
 // other moves.
-spec fn takes_next_place(before: State, after: State) -> Bool {
+spec fn takes_next_position(before: State, after: State) -> Bool {
   every key: (Text, Text) {
     if after.erasures.row(key) != before.erasures.row(key)
         and (before.copies.row(key) is not none or before.entries.row(key) is some(:container(_))) {
       before.erasure_order.row(key) is none
-        and after.erasure_order.row(key) is some(place)
-        and place == before.history.count_in(:all) + 1
+        and after.erasure_order.row(key) is some(position)
+        and position == before.history.count_in(:all) + 1
     } else {
       after.erasure_order.row(key) == before.erasure_order.row(key)
     }

@@ -1,15 +1,32 @@
 // Whether the eraser may still go ahead with an erasure that's already recorded. It may have lost
 // the first reply and wiped nothing, so what the records call erased may all still be there.
 import error
+import server/http { Request, SignedIn }
 import ./clearance { Estate }
 import ./erasable { is_unheld, keeps_none_held, takes_none_held }
 import ./erasure { is_inner_container, stands_alone }
 import ./event { AtPath }
 import ./kept
+import ./older_order
 import ./paths { EntryPath }
 import ./stamp { Stamp }
-import ./state { State }
+import ./state { database, State }
 import ./truthful { is_told, only_appends, tells_only_truth }
+
+// Fails unless the erasure of `wanted`, which was accepted earlier, may be carried out now.
+pub fn check(request: Request, caller: SignedIn<Text>, owner: Str, wanted: Set<EntryPath>) {
+  // A retry that may go ahead saves nothing, so no other writer has to wait for its check.
+  if database.read(request, state => refusal(state, owner, wanted)) is none { return }
+
+  older_order.fill_in(request, caller, owner, wanted)
+  recorded = database.change(caller, (state, tx) => {
+    tx.allow_when_full()
+    record_refusal(edit state, owner, wanted, stamp.of(tx))
+  })
+
+  // The hold may have been released meanwhile, or the history may show that the item went first.
+  if recorded is some(refused) { fail refused }
+}
 
 // No held item would lose its copy along with that of `sent`.
 spec fn spares_others(state: State, owner: Str, sent: Str) -> Bool {
@@ -28,8 +45,7 @@ spec fn spares_all(state: State, owner: Str, wanted: Set<EntryPath>) -> Bool {
   }
 }
 
-// Fails unless the erasure of `wanted`, which was accepted earlier, may be carried out now.
-fn check(state: State, owner: Str, wanted: Set<EntryPath>) {
+fn require_spared(state: State, owner: Str, wanted: Set<EntryPath>) {
   claim succeeds == spares_all(state, owner, wanted)
 
   var estate = Estate(state, owner)
@@ -74,55 +90,13 @@ fn held(sent: Str) -> error.Error {
   error.with_field(refused, sent)
 }
 
-pub fn refusal(state: State, owner: Str, wanted: Set<EntryPath>) -> error.Error? {
-  check(state, owner, wanted) catch refused { return refused }
-  none
-}
-
-// An earlier build's erasure of a container has no place in `erasure_order`, so its retry would
-// answer for every erased copy in it. This returns their paths and places, as far as the history
-// has them. A container comes after its items, so that it's safe to save only the start of the
-// list.
-pub fn older_places(state: State, owner: Str, wanted: Set<EntryPath>) -> List<(Text, Int)> {
-  var places = List<(Text, Int)>()
-  for sent in wanted {
-    if state.entries.get((owner, sent)) is not some(:container(_))
-        or paths.is_inside_any(sent, wanted)
-        or state.erasure_order.has((owner, sent)) {
-      continue
-    }
-
-    outer = erased_event(state, owner, sent) else continue
-    for row in state.erasures.all().with_prefix((owner, paths.inside(sent))) {
-      key = row.key()
-      if state.copies.has(key) and erased_event(state, owner, key.1) is some(seq) {
-        places.push((key.1, seq))
-      }
-    }
-
-    places.push((sent, outer))
-  }
-
-  places
-}
-
-pub fn put_in_order(edit state: State, owner: Str, places: [(Text, Int)]) {
-  for (path, seq) in places {
-    if not state.erasure_order.has((owner, path)) { state.erasure_order.insert((owner, path), seq) }
-  }
-}
-
-// Returns the `seq` of this path's `erased`, or none if that came before the history began.
-fn erased_event(state: State, owner: Str, path: Str) -> Int? {
-  for row in state.history.all_with_key(it => it.place, (owner, path)).reversed() {
-    if row.value().act is :erased(_) { return row.key() }
-  }
-
+fn refusal(state: State, owner: Str, wanted: Set<EntryPath>) -> error.Error? {
+  require_spared(state, owner, wanted) catch refused { return refused }
   none
 }
 
 // This returns the refusal, if there is one, since failing with it would undo its event.
-pub fn record_refusal(
+fn record_refusal(
   edit state: State,
   owner: Str,
   wanted: Set<EntryPath>,

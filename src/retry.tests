@@ -32,7 +32,7 @@ fn older_store() -> State {
 }
 
 fn answer_to_bob(state: State) -> Text {
-  check(state, "bob", Set.of<EntryPath>(["pc/a"])) catch e { return "{e.status} {e.code}" }
+  require_spared(state, "bob", Set.of<EntryPath>(["pc/a"])) catch e { return "{e.status} {e.code}" }
   "204"
 }
 
@@ -70,12 +70,12 @@ test "an earlier build's container answers for an erased copy, unless the histor
   scope = Scope { custodian: :person("bob"), matter: none, from: none, through: none }
   state.holds.put("hold", Hold { scope, reason: "r", placed: earlier })
   wanted = Set.of<EntryPath>(["pc"])
-  places = older_places(state, "bob", wanted)
-  for place in places {
+  positions = older_order.missing_positions(state, "bob", wanted)
+  for position in positions {
     expect refusal(state, "bob", wanted) is not none  // until all of them are saved
-    put_in_order(edit state, "bob", [place, place])
+    older_order.save(edit state, "bob", [position, position])
   }
 
   expect (refusal(state, "bob", wanted) is not none) == is_refused
-  expect older_places(state, "bob", wanted).is_empty()
+  expect older_order.missing_positions(state, "bob", wanted).is_empty()
 }

@@ -171,7 +171,7 @@ pub type State {
   // Erasing a container makes one row here, which stands for all that was in it.
   pub erasures: store.Table<(Text, Text), Stamp> = store.Table(),
 
-  // Where in the history the erasure of a container, or of an item with a copy, was made. A stamp
+  // The position in the history of each erasure of a container, or of an item with a copy. A stamp
   // can't say which of two came first, since the clock may stand still or go back.
   pub erasure_order: store.Table<(Text, Text), Int> = store.Table(),
 

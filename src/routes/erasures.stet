@@ -69,25 +69,6 @@ fn record(by: Records, request: Request, id: Str, batch: Batch) -> Response {
     http.empty(204)
   })
 
-  if not response.is_repeat { return response }
-
-  // A retry that may go ahead saves nothing, so no other writer has to wait for its check.
-  if database.read(request, state => retry.refusal(state, id, wanted)) is none { return response }
-
-  // A large container's places could be more than one change may write.
-  older = database.read(request, state => retry.older_places(state, id, wanted))
-  for places in older.chunks(5_000) {
-    database.change(by.caller, (state, tx) => {
-      tx.allow_when_full()
-      retry.put_in_order(edit state, id, places)
-    })
-  }
-
-  refusal = database.change(by.caller, (state, tx) => {
-    tx.allow_when_full()
-    retry.record_refusal(edit state, id, wanted, stamp.of(tx))
-  })
-
-  // The hold may have been released meanwhile, or the history may show that the item went first.
-  fail refusal else return response
+  if response.is_repeat { retry.check(request, by.caller, id, wanted) }
+  response
 }
