@@ -4,10 +4,10 @@ import time { Date }
 import ./entry { ConfirmedCopy, Entry, Item }
 import ./erasable { is_all_expendable, is_expendable, is_free, is_unheld, may_erase }
 import ./hold { Scope }
-import ./kept
 import ./paths
 import ./person { Person }
 import ./reach { Reach }
+import ./retry
 import ./spans { Span, Spans }
 import ./spelling
 import ./stamp { Stamp }
@@ -182,7 +182,7 @@ pub fn Estate.verdict(
   if not @state.completions.has((@owner, paths.top(path))) { return :listing_incomplete }
   match entry {
     :item(item) => @item_verdict(item, departed_on, today)
-    :container(_) if kept.has_held(edit self, path) => :held
+    :container(_) if retry.contains_held_kept_item(edit self, path) => :held
     :container(_) => @container_verdict(path, departed_on, today, search)
   }
 }

@@ -32,8 +32,8 @@ fn older_store() -> State {
 }
 
 fn answer_to_bob(state: State) -> Text {
-  require_spared(state, "bob", Set.of<EntryPath>(["pc/a"])) catch e { return "{e.status} {e.code}" }
-  "204"
+  refused = refusal(state, "bob", Set.of<EntryPath>(["pc/a"])) else return "204"
+  "{refused.status} {refused.code}"
 }
 
 test "a retry of an earlier build's erasure doesn't take a held item's copy with it" {
