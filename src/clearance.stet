@@ -1,15 +1,14 @@
 // What may be erased, and when. Verdicts are worked out from the stored facts whenever they're
 // asked for, and never saved, so a new hold or a newly found name counts at once.
 import time { Date }
+import ./custodians { holds_on_person, is_personal }
 import ./entry { ConfirmedCopy, Entry, Item }
 import ./erasable { is_all_expendable, is_expendable, is_free, is_unheld, may_erase }
 import ./hold { Scope }
 import ./paths
-import ./person { Person }
 import ./reach { Reach }
 import ./retry
 import ./spans { Span, Spans }
-import ./spelling
 import ./stamp { Stamp }
 import ./state { State }
 
@@ -58,14 +57,6 @@ spec fn is_matter_held(state: State, matter: Str, days: Span) -> Bool {
   }
 }
 
-// This hold is stored and active, and is on her id or on one of her names.
-spec fn is_personal(state: State, id: Str, owner: Str, person: Person) -> Bool {
-  state.holds.row(id) is some(hold)
-    and hold.released is none
-    and hold.scope.custodian is not :anyone
-    and hold.scope.custodian.is_on(owner, person)
-}
-
 pub fn Estate.new(state: State, owner: Str) -> Estate {
   claim result.owner == owner and identical(result.state, state)
 
@@ -79,38 +70,6 @@ pub fn Estate.new(state: State, owner: Str) -> Estate {
     personal_reach: Reach(personal_holds.map(((_, scope)) => scope)),
     matter_days: Map(),
   }
-}
-
-// Many readings of her names may find the same hold.
-fn holds_on_person(state: State, owner: Str, person: Person) -> Set<Text> {
-  claim every id: Text { result.has(id) == is_personal(state, id, owner, person) }
-
-  var ids = Set.of(state.holds.all_with_key(it => it.person, owner).keys())
-  spec by_id = ids
-  keys = person.keys().keys()
-  for done, key in keys {
-    invariant every id: Text {
-      ids.has(id) == (by_id.has(id) or any i in 0..done { is_under_key(state, id, keys[i]) })
-    }
-
-    ids.extend(holds_under(state, key))
-  }
-
-  ids
-}
-
-// This hold is stored and active, and is on a name that has this key.
-spec fn is_under_key(state: State, id: Str, key: Text) -> Bool {
-  state.holds.row(id) is some(hold)
-    and hold.released is none
-    and hold.scope.custodian is :named(held)
-    and spelling.has_key(held, key)
-}
-
-fn holds_under(state: State, key: Text) -> List<Text> {
-  claim every id: Text { result.has(id) == is_under_key(state, id, key) }
-
-  state.holds.all_with_key(it => it.name, key).keys()
 }
 
 fn scope_of(state: State, id: Str) -> Scope {

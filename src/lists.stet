@@ -2,6 +2,7 @@
 import time { Date }
 import server/store
 import ./clearance { Estate, Estates }
+import ./custodians
 import ./entry { Entry }
 import ./entry_view { EntryView }
 import ./hold { Scope }
@@ -17,7 +18,7 @@ pub fn erasure_list(state: State, part: Part, wanted: Wanted, today: Date) -> Pa
   people: List<Text>? = match part {
     :whole => none
     :of_person(id) => some([id])
-    :of_hold(scope) => state.people_matching(scope.custodian)
+    :of_hold(scope) => custodians.people_matching(state, scope.custodian)
   }
 
   page_of(state, people, wanted, today, (estate, path, entry) => {
@@ -31,7 +32,7 @@ pub fn erasure_list(state: State, part: Part, wanted: Wanted, today: Date) -> Pa
 
 // Returns a page of the items in a hold's scope, including any that were erased before it came.
 pub fn items_in(state: State, scope: Scope, wanted: Wanted, today: Date) -> Page<EntryView> {
-  people = state.people_matching(scope.custodian)
+  people = custodians.people_matching(state, scope.custodian)
   page_of(
     state,
     people,

@@ -2,6 +2,7 @@
 import error
 import json { Json }
 import time { Date }
+import ./custodians
 import ./entry { Entry }
 import ./event { Review }
 import ./hold { Scope }
@@ -70,7 +71,7 @@ fn pass_for(state: State, key_id: Str, grant_id: Str, now: Moment) -> Pass? {
   claim if result is some(pass) { identical(pass.state, state) }
 
   scope = try scope_for(state, key_id, grant_id, now)
-  Pass { state, people: state.people_matching(scope.custodian), scope }
+  Pass { state, people: custodians.people_matching(state, scope.custodian), scope }
 }
 
 // This leaves out the item's matters and its other holds, which are no business of the reviewer's.

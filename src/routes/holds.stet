@@ -6,6 +6,7 @@ import server/http { Created, Reply, Request, Response }
 import server/verbs { Verbs }
 import /src/access { Counsel, Office }
 import /src/bare_request
+import /src/custodians
 import /src/entry_view { EntryView }
 import /src/event { OfHold }
 import /src/hold { Custodian, Hold, Scope }
@@ -49,7 +50,7 @@ fn view(state: State, id: Str, hold: Hold) -> HoldView {
     matter,
     from,
     through,
-    matched_people: state.people_matching(custodian),
+    matched_people: custodians.people_matching(state, custodian),
     placed: hold.placed,
     released: hold.released,
   }

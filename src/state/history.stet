@@ -1,0 +1,54 @@
+// How events are added to the history, and found in it.
+part of state
+
+// Adds an event to the history. Call it in the change that does what the event tells of.
+pub fn State.record(edit self, stamp: Stamp, take act: Act) {
+  // This isn't `live_key`, since its holder may just have recorded her own departure.
+  by_person = @keys.get(stamp.by)?.person
+  @history.insert(@history.size() + 1, Event { stamp, by_person, act })
+}
+
+pub data EventIndexes {
+  person: store.Index<Text>,
+  hold: store.Index<Text>,
+  review: store.Index<(Text, Text, Text, Date)>,
+
+  // An item's story is gathered from these.
+  place: store.Index<(Text, Text)>,  // an owner and a path, which is "" for the person herself
+  correction: store.Index<(Text, Text)>,
+  period: store.Index<Text>,
+  placing_or_release: store.Index<Text>,
+
+  // This lets a reviewer's story count its events without reading them.
+  custody: store.Index<(Text, Text, Text)>,
+}
+
+pub EventIndexes is store.Indexes<Int, Event> {
+  fn add_keys(edit self, _seq: Int, event: Event) {
+    // No change of an item's digest, dates or copy is kept from any of its reviewers.
+    claim match event.act {
+      :listed(act) | :corrected(act) => @custody.has((act.person, act.path, ""))
+        or (act.before is some(was)
+          and was.sha256 == act.after.sha256
+          and (was.first_date, was.last_date) == (act.after.first_date, act.after.last_date))
+      :copy_confirmed(act) | :copy_moved(act) | :copy_withdrawn(act) =>
+        @custody.has((act.person, act.path, ""))
+      else => true
+    }
+
+    if event.act.place() is some((person, path)) {
+      @person.add(person)
+      @place.add((person, path else ""))
+    }
+
+    if event.act.hold() is some(id) { @hold.add(id) }
+    if event.review_key() is some(key) { @review.add(key) }
+    if event.act.custody_key() is some(key) { @custody.add(key) }
+    match event.act {
+      :corrected(act) => @correction.add((act.person, act.path))
+      :period_set(act) => @period.add(act.period)
+      :hold_placed(act) | :hold_released(act) => @placing_or_release.add(act.hold)
+      else => {}
+    }
+  }
+}
