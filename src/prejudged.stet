@@ -1,6 +1,5 @@
-// Verdicts that `State.rules` needs, worked out for a whole change with one `Estates`. A rule can't
-// share one itself, since the prover doesn't follow a rule's closure that edits something. So a
-// rule takes a row that's in one of these sets as passed, and judges any other by itself.
+// Verdicts that rule.stet needs, worked out for a whole change with one `Estates`. A rule can't
+// share one itself, since the prover doesn't follow a rule's closure that edits something.
 import time { Date }
 import server/store
 import ./clearance { Estates }

@@ -5,7 +5,6 @@ import error
 import time { Date }
 import server/saved_state { Tx }
 import server/store
-import ./clearance { Estate }
 import ./entry { ConfirmedCopy, Entry }
 import ./erasable { is_tree, loses_nothing }
 import ./event { Act, Event }
@@ -14,8 +13,8 @@ import ./hold { Hold }
 import ./key { Key }
 import ./paths
 import ./person { Person }
-import ./prejudged
 import ./retention { Period }
+import ./rule
 import ./spelling { name_keys }
 import ./stamp { Stamp }
 import ./truthful
