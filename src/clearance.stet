@@ -5,8 +5,8 @@ import ./custodians { holds_on_person, is_personal }
 import ./entry { ConfirmedCopy, Entry, Item }
 import ./erasable { is_all_expendable, is_expendable, is_free, is_unheld, may_erase }
 import ./hold { Scope }
+import ./matter_days { MatterDays }
 import ./paths
-import ./reach { Reach }
 import ./retry
 import ./spans { Span, Spans }
 import ./stamp { Stamp }
@@ -21,11 +21,11 @@ pub type Estate {
   pub readonly owner: Text,
   departed_on: Date?,
   personal_holds: List<(Text, Scope)>,  // the active ones on the owner's id or any of their names
-  personal_reach: Reach,
+  personal_days: MatterDays,
 
   // The days that are held in a matter, whoever the owner is. A matter is added as it's first met,
   // unless it has no holds, since her items may have millions of those.
-  matter_days: Map<Text, Spans>,
+  firm_wide_days: MatterDays,
 }
   claim @state.people.row(@owner) is some(person)
     and @departed_on == @state.left(@owner).map(left => time.date(left.at))
@@ -39,9 +39,9 @@ pub type Estate {
       }
     }
   claim every item: Item {
-    @personal_reach.includes(item) == any pair in @personal_holds { pair.1.is_about(item) }
+    @personal_days.includes(item) == any pair in @personal_holds { pair.1.is_about(item) }
   }
-  claim every matter, days in @matter_days {
+  claim every matter, days in @firm_wide_days.by_matter {
     every span: Span { days.meets(span) == is_matter_held(@state, matter, span) }
   }
 
@@ -67,8 +67,8 @@ pub fn Estate.new(state: State, owner: Str) -> Estate {
     owner,
     departed_on: state.departure(owner).map(left => time.date(left.at)),
     personal_holds,
-    personal_reach: Reach(personal_holds.map(((_, scope)) => scope)),
-    matter_days: Map(),
+    personal_days: matter_days.of_scopes(personal_holds.map(((_, scope)) => scope)),
+    firm_wide_days: matter_days.empty(),
   }
 }
 
@@ -91,7 +91,7 @@ pub fn Estates.of(edit self, owner: Str) -> edit Estate {
 pub fn Estate.is_held(edit self, item: Item) -> Bool {
   claim result == not is_unheld(@state, @owner, item)
 
-  if @personal_reach.has(item) { return true }
+  if @personal_days.meets_item(item) { return true }
   for matter in item.matters {
     if @has_matter_hold(matter, item.days()) { return true }
   }
@@ -102,12 +102,12 @@ pub fn Estate.is_held(edit self, item: Item) -> Bool {
 fn Estate.has_matter_hold(edit self, matter: Str, span: Span) -> Bool {
   claim result == is_matter_held(@state, matter, span)
 
-  if @matter_days.get(matter) is some(known) { return known.overlaps(span) }
+  if @firm_wide_days.by_matter.get(matter) is some(known) { return known.overlaps(span) }
   held = @state.holds.all_with_key(it => it.matter, matter).values().map(hold => hold.scope.days())
   if held.is_empty() { return false }
   days = Spans(held)
   is_held = days.overlaps(span)
-  @matter_days[matter] = days
+  @firm_wide_days.put(matter, days)
   is_held
 }
 

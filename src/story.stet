@@ -3,7 +3,7 @@ import error
 import server/store
 import ./entry { Item }
 import ./event { EventView }
-import ./footprint { Footprint, Versions }
+import ./matter_days { Draft, MatterDays }
 import ./paging { Wanted }
 import ./paths
 import ./state { State }
@@ -36,12 +36,20 @@ fn events_of(state: State, owner: Str, path: Str, item: Item) -> List<Int> {
     seqs += state.history.all_with_key(it => it.period, name).keys()
   }
 
-  seqs + events_of_holds(state, owner, Footprint(versions))
+  seqs + events_of_holds(state, owner, MatterDays(versions.days))
+}
+
+// What a story needs of all that an item has been.
+data Versions { periods: Set<Text> = Set(), days: Draft = Draft() }
+
+fn Versions.add(edit self, version: Item) {
+  @periods.add(version.retention)
+  @days.add_item(version)
 }
 
 // Whatever an event gives as `after` is either how the item is now, or a later one's `before`.
 fn versions_of(state: State, owner: Str, path: Str, now: Item) -> Versions {
-  var versions = Versions.new()
+  var versions = Versions {}
   versions.add(now)
   for row in state.history.all_with_key(it => it.correction, (owner, path)) {
     if row.value().act is :corrected(change) and change.before is some(was) { versions.add(was) }
@@ -51,7 +59,7 @@ fn versions_of(state: State, owner: Str, path: Str, now: Item) -> Versions {
 }
 
 // Returns the placing and release of each hold whose scope fits an item of this owner's.
-fn events_of_holds(state: State, owner: Str, footprint: Footprint) -> List<Int> {
+fn events_of_holds(state: State, owner: Str, days: MatterDays) -> List<Int> {
   // Matching each hold's name would cost far more than asking the indexes.
   var under_names = Set<Text>()
   for key in state.person(owner).keys() {
@@ -69,7 +77,7 @@ fn events_of_holds(state: State, owner: Str, footprint: Footprint) -> List<Int> 
       :named(_) => under_names.has(id)
     }
 
-    if is_on_owner and footprint.fits(scope) { seqs.push(row.key()) }
+    if is_on_owner and days.meets_scope(scope) { seqs.push(row.key()) }
   }
 
   seqs

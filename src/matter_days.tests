@@ -16,11 +16,11 @@ fn Version.item(self) -> Item {
   }
 }
 
-test "a scope fits a footprint just if it reaches one of its versions" (drawn: List<Version>) {
+test "a scope meets the filed versions just if it reaches one of them" (drawn: List<Version>) {
   versions = drawn.map(version => version.item())
-  var gathered = Versions {}
-  for version in versions { gathered.add(version) }
-  footprint = Footprint(gathered)
+  var draft = Draft()
+  for version in versions { draft.add_item(version) }
+  filed = MatterDays(draft)
   var ends: List<Date?> = [none]
   for day in 1..=9 { ends.push(date(day)) }
   matters: List<Text?> = [none, "acme", "zenith"]
@@ -28,7 +28,7 @@ test "a scope fits a footprint just if it reaches one of its versions" (drawn: L
     for through in ends {
       for matter in matters {
         scope = Scope { custodian: :person("jane"), matter, from, through }
-        expect footprint.fits(scope) == versions.any(version => scope.reaches(version))
+        expect filed.meets_scope(scope) == versions.any(version => scope.reaches(version))
       }
     }
   }
