@@ -1,9 +1,10 @@
 // How the records team and counsel are shown an entry. Reviewers never get this.
 import json { Json }
 import time { Date }
-import ./clearance { Estate, Verdict }
+import ./clearance { Verdict }
 import ./entry { ConfirmedCopy, Entry }
 import ./erasable { may_erase }
+import ./estate { Estate }
 import ./stamp { Stamp }
 
 pub data EntryView {
@@ -40,14 +41,14 @@ pub fn of(edit estate: Estate, path: Str, entry: Entry, today: Date) -> EntryVie
   claim result.person == estate.owner and result.path == path
   claim (result.status == "cleared") == may_erase(estate.state, estate.owner, path, entry, today)
 
-  verdict = estate.verdict(path, entry, today)
+  verdict = clearance.verdict(edit estate, path, entry, today)
   var view = EntryView {
     person: estate.owner,
     path,
     kind: entry.kind_name(),
     status: status(verdict),
     erasable_from: if verdict is :retained(day) { day } else { none },
-    original_erased: estate.original_erasure(path),
+    original_erased: estate.state.original_erasure(estate.owner, path),
   }
 
   if entry is :item(item) {
@@ -57,8 +58,8 @@ pub fn of(edit estate: Estate, path: Str, entry: Entry, today: Date) -> EntryVie
     view.matters = item.matters
     view.retention = item.retention
     view.sha256 = item.sha256
-    view.confirmed_copy = estate.copy_of(path)
-    view.copy_erased = estate.copy_erasure(path)
+    view.confirmed_copy = estate.state.copies.get((estate.owner, path))
+    view.copy_erased = estate.state.copy_erasure(estate.owner, path)
   }
 
   view

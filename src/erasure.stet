@@ -1,9 +1,10 @@
 // Recording an erasure, the first time that the eraser asks for it. retry.stet has the later times.
 import error
 import time { Date }
-import ./clearance { Estate }
+import ./clearance
 import ./entry_view
 import ./erasable { answers_for, erases_only_cleared, is_tree, may_erase }
+import ./estate { Estate }
 import ./event { Erasure }
 import ./paths { EntryPath }
 import ./stamp { Stamp }
@@ -114,7 +115,7 @@ fn cleared_paths(state: State, owner: Str, wanted: Set<EntryPath>, today: Date) 
 
     entry = state.entry(owner, path) catch e { fail error.with_field(e, path) }
     if is_inner_container(state, owner, wanted, path) { continue }
-    verdict = estate.verdict(path, entry, today)
+    verdict = clearance.verdict(edit estate, path, entry, today)
     if verdict is not :cleared {
       refusal = error.conflict("its status is {entry_view.status(verdict)}", code: "not_cleared")
       fail error.with_field(refusal, path)

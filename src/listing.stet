@@ -1,8 +1,8 @@
 // Taking the inventory of a person's things.
 import error
-import ./clearance { Estates }
 import ./entry { Entry, Item }
 import ./erasable { is_tree, is_unheld }
+import ./estate { Estates }
 import ./event { AtPath, ItemChange }
 import ./paths
 import ./stamp { Stamp }

@@ -1,10 +1,11 @@
 // The lists that run across people's inventories.
 import time { Date }
 import server/store
-import ./clearance { Estate, Estates }
+import ./clearance
 import ./custodians
 import ./entry { Entry }
 import ./entry_view { EntryView }
+import ./estate { Estate, Estates }
 import ./hold { Scope }
 import ./paging { Page, Wanted }
 import ./state { State }
@@ -26,7 +27,7 @@ pub fn erasure_list(state: State, part: Part, wanted: Wanted, today: Date) -> Pa
       return false
     }
 
-    estate.verdict(path, entry, today, :first_obstacle) is :cleared
+    clearance.verdict(edit estate, path, entry, today, :first_obstacle) is :cleared
   })
 }
 

@@ -2,8 +2,9 @@
 // share one itself, since the prover doesn't follow a rule's closure that edits something.
 import time { Date }
 import server/store
-import ./clearance { Estates }
+import ./clearance
 import ./erasable { is_unheld, may_erase }
+import ./estate { Estates }
 import ./state { State }
 
 // Returns newly erased entries that were cleared.
@@ -15,7 +16,9 @@ pub fn cleared(before: State, after: State, today: Date) -> Set<(Text, Text)> {
   var estates = Estates(before), passed = Set<(Text, Text)>()
   for key in changed_keys(before.erasures, after.erasures) {
     entry = before.entries.get(key) else continue
-    if estates.of(key.0).verdict(key.1, entry, today) is :cleared { passed.add(key) }
+    if clearance.verdict(edit estates.of(key.0), key.1, entry, today) is :cleared {
+      passed.add(key)
+    }
   }
 
   passed

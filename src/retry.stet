@@ -5,9 +5,9 @@
 // keeps those items, and while a hold covers one, no container around it may go.
 import error
 import server/http { Request, SignedIn }
-import ./clearance { Estate }
 import ./erasable { answers_for, is_unheld, keeps_none_held, takes_none_held, went_apart }
 import ./erasure { is_inner_container, stands_alone }
+import ./estate { Estate }
 import ./event { AtPath }
 import ./older_order
 import ./paths { EntryPath }

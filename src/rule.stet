@@ -1,6 +1,7 @@
 // What each of `State.rules` tests of a change, table by table.
 import time { Date }
-import ./clearance { Estate }
+import ./clearance
+import ./estate { Estate }
 import ./grant { Grant }
 import ./hold { Hold }
 import ./key { Key }
@@ -130,8 +131,10 @@ pub fn only_cleared(before: State, after: State, today: Date) -> Bool {
   cleared = prejudged.cleared(before, after, today)
   after.erasures.all_changes(before.erasures, (key, old_row, _) => {
     entry = before.entries.get(key) else return false
-    old_row is none
-      and (cleared.has(key) or Estate(before, key.0).verdict(key.1, entry, today) is :cleared)
+    if old_row is not none { return false }
+    if cleared.has(key) { return true }
+    var estate = Estate(before, key.0)
+    clearance.verdict(edit estate, key.1, entry, today) is :cleared
   })
 }
 

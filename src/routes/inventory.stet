@@ -5,9 +5,9 @@ import time { Date }
 import server/http { Request, Response }
 import server/verbs { Verbs }
 import /src/access { Office, Records }
-import /src/clearance { Estate }
 import /src/entry { Entry, Item, Kind, Sha256 }
 import /src/entry_view { EntryView }
+import /src/estate { Estate }
 import /src/listing
 import /src/paging { Page, Wanted }
 import /src/paths { EntryPath }

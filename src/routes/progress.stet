@@ -1,10 +1,11 @@
 // The route that says how far a person's accounts have been dismantled.
 import json { Json }
-import time { Date }
+import time
 import server/http { Request }
 import server/verbs { Verbs }
 import /src/access { Office }
-import /src/clearance { Estate, Verdict }
+import /src/clearance { Verdict }
+import /src/estate { Estate }
 import /src/paging
 import /src/state { database }
 
@@ -50,7 +51,7 @@ fn show(_: Office, request: Request, id: Str) -> Progress {
     var estate = Estate(state, id)
     var counts = Counts {}
     for row in state.entries.all().under(id) {
-      counts.add(estate.verdict(row.key().1, row.value(), today))
+      counts.add(clearance.verdict(edit estate, row.key().1, row.value(), today))
     }
 
     Progress {

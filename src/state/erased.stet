@@ -54,6 +54,11 @@ pub fn State.original_erasure(self, owner: Str, path: Str) -> Stamp? {
   if own is some(alone) and alone.at <= outer.at { alone } else { outer }
 }
 
+// Returns when this item's copy was erased, which is only ever by the item's own path.
+pub fn State.copy_erasure(self, owner: Str, path: Str) -> Stamp? {
+  if @copies.has((owner, path)) { @erasures.get((owner, path)) } else { none }
+}
+
 // Nothing is left of an entry. A copy goes only when its item is erased by its own path.
 pub spec fn State.is_gone(self, owner: Str, path: Str) -> Bool {
   @was_erased(owner, path)
