@@ -1,9 +1,7 @@
 #!/usr/bin/env python3
 """Gives people the names that cost the most to match, which mustn't stop or slow anything."""
-import pathlib
-import shutil
-
-from client import ADMIN, call, hire, item, leave_behind, quickly, send, serving
+from client import (call, grant_review, hire, issue_key, item, leave_behind, older_store, open_firm, quickly, send,
+                    serving)
 
 PATHS = [f"pc/{number:03}" for number in range(1000)]
 
@@ -39,7 +37,7 @@ def longest_accepted(person, marks, filler):
 
 
 def check_departure(person):
-    key = call(ADMIN, "POST", "/keys", {"role": "records", "person": person})["token"]
+    key = issue_key("records", person)
     quickly(key, "POST", f"/people/{person}/departure")
     assert call(records, "GET", f"/people/{person}/sign-in") == {"allowed": False}
     assert send(key, "GET", "/people")[0] == 401
@@ -49,8 +47,7 @@ def check_review_and_erasure(person, name):
     leave_behind(records, person, [], [item(path, ["acme", "zenith"]) for path in PATHS])
     quickly(records, "POST", f"/people/{person}/inventory", {"items": [item(path) for path in PATHS]})
     hold = call(counsel, "POST", "/holds", {"reason": "r", "name": name})["id"]
-    terms = {"hold": hold, "reviewer": "reviewer", "expires_at": "9000-01-01T00:00:00Z"}
-    grant = call(counsel, "POST", "/grants", terms)["id"]
+    grant = grant_review(counsel, hold)
     page = quickly(reviewer, "GET", f"/reviews/{grant}/items?limit=1000")["results"]
     assert [(entry["person"], entry["path"]) for entry in page] == [(person, path) for path in PATHS]
     quickly(reviewer, "GET", f"/reviews/{grant}/item?person={person}&path={PATHS[0]}")
@@ -58,9 +55,9 @@ def check_review_and_erasure(person, name):
     quickly(records, "POST", f"/people/{person}/erasures", {"paths": PATHS})
 
 
-with serving("new"):
-    records, counsel, reviewer = hire("records"), hire("counsel"), hire("reviewer")
-    call(counsel, "PUT", "/retention-periods/none", {"months": 0, "counted_from": "last_date"})
+with serving():
+    records, counsel = open_firm()
+    reviewer = hire("reviewer")
     call(records, "POST", "/people", {"id": "rita", "name": "rita"})
     offer_names("rita", map(ligatures, range(1, 100)))
     check_departure("rita")
@@ -92,9 +89,8 @@ with serving("new"):
 
 # The build of commit eafa527 wrote this. Rita has the first 19 names from `ligatures`, which is as many
 # as it would save, and it refused her departure.
-shutil.unpack_archive(pathlib.Path(__file__).parent / "data/costly_names.tar.gz", "older")
-with serving("older/data"):
-    records = call(ADMIN, "POST", "/keys", {"role": "records", "person": "records"})["token"]
+with serving(older_store("costly_names")):
+    records = issue_key("records")
     counsel = hire("counsel")
     check_departure("rita")
     hold = call(counsel, "POST", "/holds", {"reason": "r", "name": ligatures(19).replace("a-a", "aa")})

@@ -3,59 +3,20 @@
 
 Set PEOPLE to give more than one person such a container.
 """
-import http.client
-import json
 import os
-import subprocess
 import time
 
-ADMIN = "an-admin-token-for-this-script"
-DIGEST = "ab" * 32
+from client import (DIGEST, SLOW_NAME, batches, call, grant_review, hire, item, leave_behind, open_firm, serving,
+                    slowest)
+
 FOLDERS = ["pc" + "/folder" * depth for depth in range(1, 31)]
 ITEMS = [f"{FOLDERS[-1]}/{number:06}" for number in range(100_000 - len(FOLDERS))]
 PEOPLE = [f"p{number}" for number in range(int(os.environ.get("PEOPLE", "1")))]
-SLOW_NAME = "J.R.R. Müller-Saint-Jean-de-Luz-O'Neil"  # It has the most readings that a name can.
-slowest = {}
+HELD = set(ITEMS[-2000:])
 
 
-def start():
-    environment = {**os.environ, "ADMIN_TOKENS": f"root:{ADMIN}"}
-    with open("server.log", "a") as log:
-        server = subprocess.Popen(
-            [os.environ["PROGRAM"]], env=environment, stdout=subprocess.PIPE, stderr=log)
-    assert server.stdout.readline(), "the server didn't start"
-    return server
-
-
-def call(token, method, path, body=None, status=None, key=None):
-    connection = http.client.HTTPConnection("127.0.0.1", int(os.environ["PORT"]), timeout=150)
-    headers = {"authorization": f"Bearer {token}", "content-type": "application/json"}
-    if key:
-        headers["idempotency-key"] = key
-    began = time.monotonic()
-    connection.request(method, path, None if body is None else json.dumps(body), headers)
-    response = connection.getresponse()
-    text = response.read()
-    connection.close()
-    route = f"{method} {path.split('?')[0].split('/')[-1]}"
-    slowest[route] = max(slowest.get(route, 0), time.monotonic() - began)
-    assert response.status == status if status else response.status < 300, (path, text)
-    return json.loads(text) if text else None
-
-
-def hire(role):
-    call(ADMIN, "POST", "/people", {"id": role, "name": role})
-    return call(ADMIN, "POST", "/keys", {"role": role, "person": role})["token"]
-
-
-def batches(values):
-    return [values[at:at + 1000] for at in range(0, len(values), 1000)]
-
-
-def item(path):
-    return {"path": path, "first_date": "2020-01-01", "last_date": "2020-01-01",
-            "matters": ["acme" if path in HELD else "other", "firm"],
-            "retention": "short", "sha256": DIGEST}
+def firm_item(path):
+    return item(path, ["acme" if path in HELD else "other", "firm"], "2020-01-01")
 
 
 def copy(path):
@@ -63,17 +24,12 @@ def copy(path):
     return {"path": path, "location": path.rjust(2000, "v"), "sha256": DIGEST}
 
 
-def leave_behind(person):
+def leave_largest(person):
     call(records, "POST", "/people",
          {"id": person, "name": f"Jane {person}", "former_names": [f"Roe {person}"]})
-    call(records, "POST", f"/people/{person}/departure")
-    url = f"/people/{person}/inventory"
-    containers = [{"path": path, "kind": "folder"} for path in ["pc"] + FOLDERS]
-    call(records, "POST", url, {"containers": containers})
-    for batch in batches(ITEMS):
-        call(records, "POST", url, {"items": [item(path) for path in batch]})
-    assert call(records, "POST", url, {"items": [item("pc/extra")]}, 409)["error"] == "too_many"
-    call(records, "POST", f"{url}/complete", {"path": "pc", "entries": 100_000})
+    leave_behind(records, person, FOLDERS, [firm_item(path) for path in ITEMS])
+    refusal = call(records, "POST", f"/people/{person}/inventory", {"items": [item("pc/extra")]}, status=409)
+    assert refusal["error"] == "too_many", refusal
 
 
 def erase_widest_batch():
@@ -86,19 +42,19 @@ def erase_widest_batch():
     call(records, "POST", url, {"containers": [{"path": "pc", "kind": "device"}]})
     for letter in "ab":  # The second batch's events have all of these matters twice over.
         matters = [f"{number}".rjust(200, letter) for number in range(20)]
-        call(records, "POST", url, {"items": [{**item(path), "matters": matters} for path in paths]})
-    call(records, "POST", url, {"items": [{**item(path), "matters": []} for path in paths]})
+        call(records, "POST", url, {"items": [item(path, matters) for path in paths]})
+    call(records, "POST", url, {"items": [item(path, []) for path in paths]})
     call(records, "POST", f"{url}/complete", {"path": "pc", "entries": 1000})
     call(records, "POST", "/people/wide/copies", {"copies": copies})
     named = [{"path": made["path"], "location": made["location"]} for made in copies]
     refusal = call(records, "POST", "/people/wide/erasures",
-                   {"paths": paths, "copies": named[:-1]}, 409)
+                   {"paths": paths, "copies": named[:-1]}, status=409)
     assert (refusal["error"], refusal["field"]) == ("other_copy", paths[-1]), refusal
     for _ in range(2):
-        call(records, "POST", "/people/wide/erasures", {"paths": paths, "copies": named}, 204, "w")
+        call(records, "POST", "/people/wide/erasures", {"paths": paths, "copies": named}, key="w", status=204)
 
     call(counsel, "POST", "/holds", {"reason": "r", "person": "wide"})
-    call(records, "POST", "/people/wide/erasures", {"paths": paths, "copies": named}, 409, "w")
+    call(records, "POST", "/people/wide/erasures", {"paths": paths, "copies": named}, key="w", status=409)
     assert call(records, "GET", "/people/wide/entry?path=pc")["status"] == "held"
     story = call(counsel, "GET", f"/history?person=wide&path={paths[0]}")["results"]
     assert [event["kind"] for event in story] == [
@@ -109,8 +65,7 @@ def erase_widest_batch():
 def review(**scope):
     """Places a hold, and returns its reviewer's first two paths, and the time that they took."""
     hold = call(counsel, "POST", "/holds", {"reason": "r", **scope})["id"]
-    grant = call(counsel, "POST", "/grants",
-                 {"hold": hold, "reviewer": "reviewer", "expires_at": "9000-01-01T00:00:00Z"})["id"]
+    grant = grant_review(counsel, hold)
     began = time.monotonic()
     page = call(reviewer, "GET", f"/reviews/{grant}/items?limit=2")
     return [entry["path"] for entry in page["results"]], time.monotonic() - began
@@ -125,19 +80,17 @@ def check_reviews(narrowing, by_matter, by_name, by_id):
         assert paths == expected and seconds < 3 * usual + 1, (custodian, narrowing, paths, seconds)
 
 
-HELD = set(ITEMS[-2000:])
-server = start()
-try:
-    records, counsel, reviewer = hire("records"), hire("counsel"), hire("reviewer")
-    call(counsel, "PUT", "/retention-periods/short", {"months": 1, "counted_from": "last_date"})
+with serving():
+    records, counsel = open_firm()
+    reviewer = hire("reviewer")
     for person in PEOPLE:
-        leave_behind(person)
+        leave_largest(person)
 
     # Everybody else's entries lie between these namesakes'.
     for person in ["a", "z"]:
         call(records, "POST", "/people", {"id": person, "name": SLOW_NAME})
         call(records, "POST", f"/people/{person}/inventory",
-             {"containers": [{"path": "pc", "kind": "device"}], "items": [item(f"pc/{person}")]})
+             {"containers": [{"path": "pc", "kind": "device"}], "items": [firm_item(f"pc/{person}")]})
     paths, seconds = review(name=SLOW_NAME)
     assert paths == ["pc/a", "pc/z"] and seconds < 3 * review(matter="unknown")[1] + 1, seconds
 
@@ -150,8 +103,7 @@ try:
         call(counsel, "POST", "/holds", {"reason": "r", "matter": "firm", "from": "2024-01-01"})
 
     hold = call(counsel, "POST", "/holds", {"reason": "r", "matter": "acme"})["id"]
-    grant = call(counsel, "POST", "/grants",
-                 {"hold": hold, "reviewer": "reviewer", "expires_at": "9000-01-01T00:00:00Z"})["id"]
+    grant = grant_review(counsel, hold)
     for token, url in [(reviewer, f"/reviews/{grant}/items"), (counsel, f"/holds/{hold}/items")]:
         page = call(token, "GET", f"{url}?limit=1000")
         assert [entry["path"] for entry in page["results"]] == ITEMS[-2000:-1000]
@@ -162,18 +114,17 @@ try:
     assert call(records, "GET", "/erasure-list?person=p0")["results"] == cleared
 
     call(records, "POST", "/people/p0/erasures", {"paths": ITEMS[:1000]})
-    call(records, "POST", "/people/p0/erasures", {"paths": ["pc"]}, 409)
+    call(records, "POST", "/people/p0/erasures", {"paths": ["pc"]}, status=409)
     for batch in batches(sorted(HELD)):
         call(records, "POST", "/people/p0/copies", {"copies": [copy(path) for path in batch]})
     assert call(records, "GET", "/people/p0/progress")["entries"]["held"] == 2000
     call(records, "POST", "/people/p0/erasures", {"paths": ["pc"] + FOLDERS}, key="k")
 
-    server.kill()
-    server.wait()
-    server = start()
-    call(records, "POST", "/people/p0/erasures", {"paths": ["pc"] + FOLDERS}, 204, key="k")
+# That server was killed.
+with serving() as server:
+    call(records, "POST", "/people/p0/erasures", {"paths": ["pc"] + FOLDERS}, key="k", status=204)
     move = {**copy(ITEMS[-2]), "path": ITEMS[-1], "moved_from": copy(ITEMS[-1])["location"]}
-    refusal = call(records, "POST", "/people/p0/copies", {"copies": [move]}, 409)
+    refusal = call(records, "POST", "/people/p0/copies", {"copies": [move]}, status=409)
     assert (refusal["error"], refusal["field"]) == ("location_in_use", ITEMS[-1]), refusal
     progress = call(records, "GET", "/people/p0/progress")
     assert progress["stage"] == "preserving" and progress["entries"]["erased"] == 98_001, progress
@@ -192,14 +143,13 @@ try:
                   ITEMS[-2000:-1998])
 
     # Those holds cover every item, and the first 1,000 went earlier.
-    refusal = call(records, "POST", "/people/p0/erasures", {"paths": ["pc"] + FOLDERS}, 409, key="k")
+    refusal = call(records, "POST", "/people/p0/erasures", {"paths": ["pc"] + FOLDERS}, key="k", status=409)
     assert (refusal["error"], refusal["field"]) == ("held", "pc"), refusal
 
     erase_widest_batch()
 
     server.terminate()
     assert server.wait(30) == 0
-finally:
-    server.kill()
-    for route, seconds in slowest.items():
-        print(f"{seconds:6.2f} s  {route}")
+
+for route, seconds in slowest.items():
+    print(f"{seconds:6.2f} s  {route}")

@@ -5,29 +5,12 @@ Set SINGLES to have more holds and corrections, each of which takes a request of
 """
 import concurrent.futures
 import datetime
-import http.client
-import json
 import os
-import subprocess
-import threading
 import time
 
-ADMIN = "an-admin-token-for-this-script"
-DIGEST = "ab" * 32
+from client import DIGEST, SLOW_NAME, call, grant_review, hire, item, open_firm, serving
+
 SINGLES = int(os.environ.get("SINGLES", "15000"))
-SLOW_NAME = "J.R.R. Müller-Saint-Jean-de-Luz-O'Neil"  # It has the most readings that a name can.
-thread = threading.local()
-
-
-def call(token, method, path, body=None):
-    if not hasattr(thread, "connection"):
-        thread.connection = http.client.HTTPConnection("127.0.0.1", int(os.environ["PORT"]), timeout=150)
-    headers = {"authorization": f"Bearer {token}", "content-type": "application/json"}
-    thread.connection.request(method, path, None if body is None else json.dumps(body), headers)
-    response = thread.connection.getresponse()
-    text = response.read()
-    assert response.status < 300, (path, text)
-    return json.loads(text) if text else None
 
 
 def each(step, values):
@@ -35,19 +18,13 @@ def each(step, values):
         return list(pool.map(step, values))
 
 
-def hire(role):
-    call(ADMIN, "POST", "/people", {"id": role, "name": role})
-    return call(ADMIN, "POST", "/keys", {"role": role, "person": role})["token"]
-
-
 def day(number):
     return str(datetime.date(1000, 1, 1) + datetime.timedelta(number))
 
 
 def list_items(paths, on=0):
-    items = [{"path": path, "first_date": day(on), "last_date": day(on), "retention": "none",
-              "matters": [f"m{number}" for number in range(20)], "sha256": DIGEST} for path in paths]
-    call(records, "POST", "/people/jane/inventory", {"items": items})
+    matters = [f"m{number}" for number in range(20)]
+    call(records, "POST", "/people/jane/inventory", {"items": [item(path, matters, day(on)) for path in paths]})
 
 
 def hold(**scope):
@@ -81,13 +58,8 @@ def kinds(events):
     return [event["kind"] for event in events]
 
 
-environment = {**os.environ, "ADMIN_TOKENS": f"root:{ADMIN}"}
-with open("server.log", "a") as log:
-    server = subprocess.Popen([os.environ["PROGRAM"]], env=environment, stdout=subprocess.PIPE, stderr=log)
-try:
-    assert server.stdout.readline(), "the server didn't start"
-    records, counsel = hire("records"), hire("counsel")
-    call(counsel, "PUT", "/retention-periods/none", {"months": 0, "counted_from": "last_date"})
+with serving():
+    records, counsel = open_firm()
     call(records, "POST", "/people", {"id": "jane", "name": "Jane", "former_names": [SLOW_NAME]})
     call(records, "POST", "/people/jane/inventory", {"containers": [{"path": "pc", "kind": "device"}]})
     for batch in range(100):
@@ -108,7 +80,6 @@ try:
     last = hold(name=SLOW_NAME)
     total = 1 + 200_000 + 2 * SINGLES + 1001
 
-    thread.connection.close()  # It may have been idle for too long.
     assert read("", total + 1) == list(range(1, total + 1))
     assert read("person=jane") == list(range(2, 5002))
     assert read("person=records") == []
@@ -119,10 +90,7 @@ try:
     assert read("person=jane&path=pc/00001") == ([1, 3] + corrections + [total])[:5000]
 
     reviewer = hire("reviewer")
-    terms = {"hold": last, "reviewer": "reviewer", "expires_at": "2999-01-01T00:00:00Z"}
-    grant = call(counsel, "POST", "/grants", terms)["id"]
+    grant = grant_review(counsel, last)
     assert kinds(review("pc/99999")) == ["listed", "hold_placed"]
     assert kinds(review("pc/00001")) == ["listed"] + ["corrected"] * SINGLES + ["hold_placed"]
     assert [move["after"] for move in review("pc/00000")[1:-1]] == [f"v{n + 1}" for n in range(100_000)]
-finally:
-    server.kill()

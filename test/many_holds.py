@@ -2,7 +2,7 @@
 """Erases a large container under many holds that nearly cover its items. They mustn't slow anything."""
 import datetime
 
-from client import call, hire, item, leave_behind, quickly, serving
+from client import call, item, leave_behind, open_firm, quickly, serving
 
 FOLDERS = ["pc" + "/f" * depth for depth in range(1, 6)]
 PATHS = [f"{FOLDERS[-1]}/{number:05}" for number in range(99_000)]
@@ -16,9 +16,8 @@ def status(path):
     return call(records, "GET", f"/people/jane/entry?path={path}")["status"]
 
 
-def open_firm(items):
-    records, counsel = hire("records"), hire("counsel")
-    call(counsel, "PUT", "/retention-periods/none", {"months": 0, "counted_from": "last_date"})
+def firm_left_with(items):
+    records, counsel = open_firm()
     call(records, "POST", "/people", {"id": "jane", "name": "Jane Doe"})
     leave_behind(records, "jane", FOLDERS, items)
     return records, counsel
@@ -30,7 +29,7 @@ def check_list_and_progress():
 
 
 with serving("one_matter"):
-    records, counsel = open_firm([item(path) for path in PATHS])
+    records, counsel = firm_left_with([item(path) for path in PATHS])
     for month in range(500):
         hold(matter="acme", **{"from": f"{2016 + month // 12}-{month % 12 + 1:02}-01"})
     check_list_and_progress()
@@ -47,7 +46,7 @@ def day(number):
 
 # Each item has a day of its own, and holds of every kind lie in the gaps between those days.
 with serving("every_kind"):
-    records, counsel = open_firm([item(path, ["acme", f"m{at}"], day(2 * at)) for at, path in enumerate(PATHS)])
+    records, counsel = firm_left_with([item(path, ["acme", f"m{at}"], day(2 * at)) for at, path in enumerate(PATHS)])
     kinds = [{"matter": "acme"}] + [{**who, **what} for who in [{"person": "jane"}, {"name": "Doe, Jane"}]
                                     for what in [{}, {"matter": "acme"}, {"matter": "other"}]]
     for number in range(7_000):
@@ -60,7 +59,7 @@ with serving("every_kind"):
     corrected = [item(path, ["acme"], day(2 * at)) for at, path in enumerate(PATHS[:1000])]
     quickly(records, "POST", "/people/jane/inventory", {"items": corrected})
     for paths, key in [(PATHS[:1000], "items"), (["pc"], "pc"), (["pc"], "pc")]:
-        quickly(records, "POST", "/people/jane/erasures", {"paths": paths}, key)
+        quickly(records, "POST", "/people/jane/erasures", {"paths": paths}, key=key)
 
     hold(matter="acme")
     assert len(quickly(records, "GET", "/people/jane/inventory?limit=1000")["results"][-1]["holds"]) == 1

@@ -1,57 +1,27 @@
 #!/usr/bin/env python3
 """Opens stores that earlier builds saved."""
-import contextlib
-import http.client
-import json
-import os
-import pathlib
-import shutil
-import subprocess
+from client import DIGEST, call, grant_review, hire, issue_key, item, older_store, send, serving
 
-ADMIN = "an-admin-token-for-this-script"
 PATH = "mail/deal.pdf"
-
-
-def call(token, method, path, body=None):
-    connection = http.client.HTTPConnection("127.0.0.1", int(os.environ["PORT"]), timeout=30)
-    headers = {"authorization": f"Bearer {token}", "content-type": "application/json"}
-    connection.request(method, path, None if body is None else json.dumps(body), headers)
-    response = connection.getresponse()
-    text = response.read()
-    connection.close()
-    return json.loads(text) if text else response.status
 
 
 def confirm(person, location, moved_from=None):
     """Returns 204, or the code of the refusal."""
-    copy = {"path": PATH, "location": location, "sha256": "ab" * 32, "moved_from": moved_from}
-    reply = call(records, "POST", f"/people/{person}/copies", {"copies": [copy]})
-    return reply if reply == 204 else reply["error"]
+    copy = {"path": PATH, "location": location, "sha256": DIGEST, "moved_from": moved_from}
+    status, reply = send(records, "POST", f"/people/{person}/copies", {"copies": [copy]})
+    return status if status == 204 else reply["error"]
 
 
 def copy_of(person):
     return call(records, "GET", f"/people/{person}/entry?path={PATH}")["copy"]
 
 
-@contextlib.contextmanager
-def serving(store):
-    """Starts the server on one of the stores in data/, and gives a records key's token."""
-    shutil.rmtree(store, ignore_errors=True)
-    shutil.unpack_archive(pathlib.Path(__file__).parent / f"data/{store}.tar.gz", store)
-    environment = {**os.environ, "ADMIN_TOKENS": f"root:{ADMIN}", "DATA": f"{store}/data"}
-    server = subprocess.Popen([os.environ["PROGRAM"]], env=environment, stdout=subprocess.PIPE)
-    try:
-        assert server.stdout.readline(), "the server didn't start"
-        yield call(ADMIN, "POST", "/keys", {"role": "records", "person": "records"})["token"]
-    finally:
-        server.kill()
-        server.wait()
-
-
 # The build of commit ff8061a wrote this, when two copies could still share a location. Ann, Bob and
 # Cy have left, each with mail/deal.pdf. Ann is under a hold, and her mailbox is erased. Her copy and
 # Bob's are at vault/17, and Cy has none.
-with serving("shared_location") as records:
+with serving(older_store("shared_location")):
+    records = issue_key("records")
+
     # Each of the two keeps its copy, and can confirm it again. Nobody else can join them.
     for person in ["ann", "bob"]:
         recorded = copy_of(person)
@@ -63,7 +33,7 @@ with serving("shared_location") as records:
     assert confirm("ann", "vault/18", moved_from="vault/17") == 204
     assert confirm("ann", "vault/17", moved_from="vault/18") == "location_in_use"
     assert confirm("cy", "vault/17") == "location_in_use"
-    assert call(records, "POST", "/people/bob/copies/withdraw", {"path": PATH}) == 204
+    call(records, "POST", "/people/bob/copies/withdraw", {"path": PATH}, status=204)
     assert confirm("cy", "vault/17") == 204
 
 # The build of commit 2a3ad3d wrote this, and cleared all of J.R. Smith-Jones's items but pc/c.
@@ -72,14 +42,14 @@ with serving("shared_location") as records:
 #   pc/c and its hold are both in "Case\u00a01".
 #   pc/d is in "named", and its hold is under "JR Smith Jones".
 #   pc/e has no hold.
-with serving("old_spellings") as records:
-    new = {"path": "pc/f", "first_date": "2020-01-01", "last_date": "2020-01-01",
-           "matters": ["Case\u00a01"], "retention": "none", "sha256": "ab" * 32}
-    assert call(records, "POST", "/people/jane/inventory", {"items": [new]}) == 204
+with serving(older_store("old_spellings")):
+    records = issue_key("records")
+    new = item("pc/f", ["Case\u00a01"], "2020-01-01")
+    call(records, "POST", "/people/jane/inventory", {"items": [new]}, status=204)
     complete = {"path": "pc", "entries": 6}
-    assert call(records, "POST", "/people/jane/inventory/complete", complete) == 204
+    call(records, "POST", "/people/jane/inventory/complete", complete, status=204)
     items = call(records, "GET", "/people/jane/inventory")["results"][1:]
-    assert [(item["matters"], item["status"]) for item in items] == [
+    assert [(it["matters"], it["status"]) for it in items] == [
         (["acme"], "held"), (["zenith"], "held"), (["case 1"], "held"), (["named"], "held"),
         (["other"], "cleared"), (["case 1"], "held")], items
 
@@ -88,9 +58,10 @@ with serving("old_spellings") as records:
 #   pc/b is in "x-1", and its hold is on "X\u20131".
 #   pc/c and its hold are both in "Case  \uff12".
 #   pc/d is in "Y\u20111", "y-1" and "y,1", and pc/e is in "acme 001". They have no hold.
-with serving("look_alikes") as records:
+with serving(older_store("look_alikes")):
+    records = issue_key("records")
     items = call(records, "GET", "/people/jane/inventory")["results"][1:]
-    assert [(item["matters"], item["status"]) for item in items] == [
+    assert [(it["matters"], it["status"]) for it in items] == [
         (["acme-001"], "held"), (["x-1"], "held"), (["case 2"], "held"),
         (["y,1", "y-1"], "cleared"), (["acme 001"], "cleared")], items
     holds = call(records, "GET", "/holds")["results"]
@@ -100,67 +71,67 @@ with serving("look_alikes") as records:
 def erase(person, *paths, copies={}):
     """Returns 204, or the code and the field of the refusal."""
     named = [{"path": path, "location": location} for path, location in copies.items()]
-    reply = call(records, "POST", f"/people/{person}/erasures", {"paths": paths, "copies": named})
-    return reply if reply == 204 else (reply["error"], reply["field"])
+    status, reply = send(records, "POST", f"/people/{person}/erasures", {"paths": paths, "copies": named})
+    return status if status == 204 else (reply["error"], reply["field"])
 
 
 # The build of commit ff8061a wrote this too. Ann, Bob, Cy and Di have left, each with pc/a and pc/b.
 #   Ann is under a hold, and her pc/a and Bob's have their copies at v.
 #   Both of Cy's have theirs at u.
 #   Both of Di's have theirs at t, and her pc/a is erased.
-with serving("shared_copies") as records:
+with serving(older_store("shared_copies")):
+    records = issue_key("records")
     listed = call(records, "GET", "/erasure-list?person=bob")["results"]
     assert [entry["path"] for entry in listed] == ["pc", "pc/a", "pc/b"]
     assert erase("bob", "pc/a", copies={"pc/a": "v"}) == ("location_in_use", "pc/a")
     assert erase("bob", "pc/a", "pc/b", copies={"pc/a": "v", "pc/b": "x"}) == ("other_copy", "pc/b")
     assert erase("bob", "pc") == 204
     assert erase("bob", "pc/a", copies={"pc/a": "v"}) == ("location_in_use", "pc/a")
-    moved = {"path": "pc/a", "location": "w", "sha256": "ab" * 32, "moved_from": "v"}
-    assert call(records, "POST", "/people/bob/copies", {"copies": [moved]}) == 204
+    moved = {"path": "pc/a", "location": "w", "sha256": DIGEST, "moved_from": "v"}
+    call(records, "POST", "/people/bob/copies", {"copies": [moved]}, status=204)
     assert erase("bob", "pc/a", copies={"pc/a": "w"}) == 204
 
     # The other item needn't be held, and may be in the same batch.
     assert erase("cy", "pc/b", copies={"pc/b": "u"}) == ("location_in_use", "pc/b")
     assert erase("cy", "pc/a", "pc/b", copies={"pc/a": "u", "pc/b": "u"}) == ("location_in_use", "pc/a")
-    assert call(records, "POST", "/people/cy/copies/withdraw", {"path": "pc/a"}) == 204
+    call(records, "POST", "/people/cy/copies/withdraw", {"path": "pc/a"}, status=204)
     assert erase("cy", "pc/b", copies={"pc/b": "u"}) == 204
 
     # One that's erased is in nobody's way.
     assert erase("di", "pc/b", copies={"pc/b": "t"}) == 204
 
+
 def reviewers_story(counsel, hold):
     """Grants the hold to someone new, and returns her story of Jane's pc/a."""
-    call(ADMIN, "POST", "/people", {"id": "vic", "name": "Vic"})
-    vic = call(ADMIN, "POST", "/keys", {"role": "reviewer", "person": "vic"})["token"]
-    terms = {"hold": hold["id"], "reviewer": "vic", "expires_at": "2999-01-01T00:00:00Z"}
-    grant = call(counsel, "POST", "/grants", terms)["id"]
+    vic = hire("reviewer", "vic")
+    grant = grant_review(counsel, hold["id"], "vic")
     return call(vic, "GET", f"/reviews/{grant}/story?person=jane&path=pc/a")
 
 
 # The build of commit dc63f1d wrote this. Jane has left pc/a, which is in "acme", as is the one hold.
-with serving("no_history") as records:
-    counsel = call(ADMIN, "POST", "/keys", {"role": "counsel", "person": "counsel"})["token"]
+with serving(older_store("no_history")):
+    records = issue_key("records")
+    counsel = issue_key("counsel")
     assert call(counsel, "GET", "/history") == {"results": [], "next": None}
     [hold] = call(counsel, "GET", "/holds")["results"]
     call(counsel, "POST", f"/holds/{hold['id']}/release")
-    again = {"path": "pc/a", "first_date": "2020-01-01", "last_date": "2020-01-01", "matters": [],
-             "retention": "none", "sha256": "ab" * 32}
-    assert call(records, "POST", "/people/jane/inventory", {"items": [again]}) == 204
+    again = item("pc/a", [], "2020-01-01")
+    call(records, "POST", "/people/jane/inventory", {"items": [again]}, status=204)
     story = call(counsel, "GET", "/history?person=jane&path=pc/a")["results"]
     assert [(event["seq"], event["kind"]) for event in story] == [(1, "hold_released"), (2, "corrected")]
     assert story[1]["before"]["matters"] == ["acme"] and story[1]["after"]["matters"] == []
 
 # Nothing that its hold covers has an event.
-with serving("no_history") as records:
-    counsel = call(ADMIN, "POST", "/keys", {"role": "counsel", "person": "counsel"})["token"]
+with serving(older_store("no_history")):
+    counsel = issue_key("counsel")
     [hold] = call(counsel, "GET", "/holds")["results"]
     assert reviewers_story(counsel, hold) == {"results": [], "next": None}
 
 # The build of commit 1eb4e69 wrote this, with a history that had no index for a reviewer's story.
 # Jane's pc/a was listed in "acme", given another digest, and added to "zenith". Then each of those
 # matters got a hold, and the item got a copy.
-with serving("no_custody_index") as records:
-    counsel = call(ADMIN, "POST", "/keys", {"role": "counsel", "person": "counsel"})["token"]
+with serving(older_store("no_custody_index")):
+    counsel = issue_key("counsel")
     [hold] = [hold for hold in call(counsel, "GET", "/holds")["results"] if hold["matter"] == "acme"]
     story = reviewers_story(counsel, hold)["results"]
     assert [event["kind"] for event in story] == ["listed", "corrected", "hold_placed", "copy_confirmed"]
