@@ -1,6 +1,8 @@
 import server/scenarios
 import ./paths
-import ./scene { Firm, add_person, copy_at, item, leave, paths_in, with_server }
+import ./scene {
+  Firm, add_person, copy_at, item, leave, pages_of, paths_in, results_in, with_server,
+}
 
 with scenarios
 
@@ -56,7 +58,8 @@ test "a list goes through namesakes a page at a time, and skips those between th
 test "a person's list has her containers that have no items, and a hold's list doesn't" {
   with_server(() => {
     firm = Firm()
-    firm.add_ann_and_bob()
+    for owner in ["ann", "bob"] { firm.leave_behind([item("pc/a")], owner) }
+    _ = firm.hold(`"person":"ann"`)
     leave("jane")
     _ = firm.list([("phone", "device"), ("mail", "mailbox"), ("mail/Drafts", "folder")], [])
     expect firm.complete("phone", 0).status() == 204 and firm.complete("mail", 1).status() == 204
@@ -134,20 +137,6 @@ fn try_step(firm: Firm, step: Step) {
   }
 }
 
-// Follows the cursors from a list's first page, and returns the owner and the JSON of each result.
-fn all_pages(firm: Firm, url: Str) -> List<(Text, Text)> {
-  var results = List<(Text, Text)>(), cursor = ""
-  loop {
-    page = firm.records.get("{url}&cursor={cursor}")
-    for i in 0..page.int_at("results.size") {
-      results.push((page.text_at("results.{i}.person"), page.json_at("results.{i}")))
-    }
-
-    if page.json_at("next") == "null" { return results }
-    cursor = page.text_at("next")
-  }
-}
-
 test "a person's erasure list is exactly her part of the whole list, in the same order" (
   steps: Steps,
   limit: Limit,
@@ -167,10 +156,11 @@ test "a person's erasure list is exactly her part of the whole list, in the same
 
     for stage in [copy steps, completions] {
       for step in stage { try_step(firm, step) }
-      whole = all_pages(firm, "/erasure-list?limit=1000")
+      whole = results_in(pages_of(firm.records, "/erasure-list?", 1_000))
       for owner in Owner.all {
-        hers = all_pages(firm, "/erasure-list?person={owner.name}&limit={limit}")
-        expect hers == whole.filter(((person, _)) => person == owner.name)
+        hers = results_in(pages_of(firm.records, "/erasure-list?person={owner.name}", limit))
+        part = whole.filter(result => result.at("person").text() == owner.name)
+        expect hers.map(it => Text(it.root().json())) == part.map(it => Text(it.root().json()))
       }
     }
   })

@@ -3,8 +3,8 @@
 import json
 import server/scenarios { Reply, TestClient, kill, move_clock, start, day }
 import ./scene {
-  CopyBody, Firm, ItemBody, act_of, add_person, copy_at, digest, hire, item, leave, names_in,
-  seqs_of, story_for, with_server,
+  CopyBody, Firm, ItemBody, act_of, add_person, copy_at, digest, hire, item, leave,
+  owners_and_paths_in, seqs_of, story_for, with_server,
 }
 
 with scenarios
@@ -603,7 +603,8 @@ fn act(edit model: Model, firm: Firm, vera: TestClient, action: Action) {
       model.tell(:order(placed.order), "hold_released hold={placed.id}")
       reply = firm.release(placed.id)
       expect reply.status() == 200
-      expect names_in(reply, "erasure_list.results") == model.erasure_list_of(placed.order)
+      expect owners_and_paths_in(reply, "erasure_list.results")
+        == model.erasure_list_of(placed.order)
     }
     :discover_name => {
       _ = firm.records.post("/people/jane/names", `{"name":"Jane Poe"}`)
@@ -693,10 +694,10 @@ fn statuses_in(reply: Reply) -> List<(Text, Text)> {
 
 fn compare(model: Model, firm: Firm, vera: TestClient) {
   cleared = model.erasure_list()
-  expect names_in(firm.records.get("/erasure-list")) == cleared
+  expect owners_and_paths_in(firm.records.get("/erasure-list")) == cleared
   for owner in ["bob", "jane"] {
     part = cleared.filter(name => name.0 == owner)
-    expect names_in(firm.records.get("/erasure-list?person={owner}")) == part
+    expect owners_and_paths_in(firm.records.get("/erasure-list?person={owner}")) == part
   }
 
   for owner in Owner.all {
@@ -710,13 +711,15 @@ fn compare(model: Model, firm: Firm, vera: TestClient) {
   }
 
   for Placed { order, id, .. } in model.holds + model.released {
-    expect names_in(firm.records.get("/erasure-list?hold={id}")) == model.erasure_list_of(order)
-    expect names_in(firm.records.get("/holds/{id}/items")) == names(model.in_scope(order))
+    expect owners_and_paths_in(firm.records.get("/erasure-list?hold={id}"))
+      == model.erasure_list_of(order)
+    expect owners_and_paths_in(firm.records.get("/holds/{id}/items"))
+      == names(model.in_scope(order))
   }
 
   for placed in model.holds {
     visible = model.in_scope(placed.order).filter(file => model.exists(file))
-    expect names_in(vera.get("/reviews/{placed.grant}/items")) == names(visible)
+    expect owners_and_paths_in(vera.get("/reviews/{placed.grant}/items")) == names(visible)
   }
 
   for placed in model.released {

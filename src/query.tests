@@ -1,15 +1,12 @@
 import server/scenarios { anonymous }
-import ./scene { Firm, admin, digest, hire, issue_key, item, leave, paths_in, with_server }
+import ./scene { Firm, admin, digest, hire, issue_key, item, paths_in, with_server }
 
 with scenarios
 
 test "a mistyped query is refused, and changes nothing" {
   with_server(() => {
     firm = Firm()
-    expect firm.records.post("/people", `{"id":"di","name":"Di"}`).status() == 201
-    leave("di")
-    _ = firm.list([("pc", "device")], [item("pc/a", ["acme"])], "di")
-    _ = firm.complete("pc", 1, "di")
+    firm.leave_behind([item("pc/a", ["acme"])], "di")
 
     erasure = firm.records.post("/people/di/erasures?dry_run=true", `{"paths":["pc/a"]}`)
     expect (erasure.status(), erasure.text_at("field")) == (400, "dry_run")

@@ -1,6 +1,6 @@
 // Compares all that a reviewer is sent, with and without something that lies outside her holds.
 import server/scenarios { Reply, TestClient }
-import ./scene { Firm, add_person, hire, item, with_server }
+import ./scene { Firm, add_person, hire, item, next_cursor, pages_of, with_server }
 
 with scenarios
 
@@ -57,16 +57,6 @@ fn make(firm: Firm, secret: Secret, hold: Str) -> Reply {
   }
 }
 
-// Reads a list one result at a time, and returns the cursors that it was given.
-fn cursors_of(reviewer: TestClient, list: Str, query: Str = "") -> List<Text> {
-  var cursors = List<Text>()
-  loop {
-    page = reviewer.get("{list}?{query}&limit=1&cursor={cursors.last() else ""}")
-    if page.json_at("next") == "null" { return cursors }
-    cursors.push(page.text_at("next"))
-  }
-}
-
 // Jane's "pc/b" and "pc/d" are in the hold that this returns.
 fn set_up_jane(firm: Firm) -> Text {
   add_person("walt", "Walt")
@@ -78,7 +68,7 @@ fn set_up_jane(firm: Firm) -> Text {
 fn pry(vera: TestClient, grants: [Text]) -> List<(Text, Int, Text)> {
   var lists = grants.map(id => "/reviews/{id}/items")
   lists.push("/reviews")
-  cursors = lists.flat_map(list => cursors_of(vera, list))
+  cursors = lists.flat_map(list => pages_of(vera, "{list}?", 1)).filter_map(next_cursor)
   expect cursors.size == 9
   var urls = lists + lists.flat_map(list => cursors.map(cursor => "{list}?limit=1&cursor={cursor}"))
   for owner in ["aa", "jane", "kim", "zz"] {
@@ -125,7 +115,7 @@ test "no page, cursor or refusal that a reviewer gets depends on what lies outsi
 fn cursors_once_used(firm: Firm, vera: TestClient, review: Str, path: Str) -> List<Text> {
   _ = firm.confirm_copy(path)
   _ = vera.get("{review}/item?person=jane&path={path}")
-  cursors_of(vera, "{review}/story", "person=jane&path={path}")
+  pages_of(vera, "{review}/story?person=jane&path={path}", 1).filter_map(next_cursor)
 }
 
 test "a story's cursors don't count what happened outside her hold between its events" {

@@ -100,34 +100,13 @@ pub fn Firm.complete(self, path: Str, entries: Int, owner: Str = "jane") -> Repl
   @records.post("/people/{owner}/inventory/complete", body)
 }
 
-// Jane leaves, and these items are all that's on her device "pc".
-pub fn Firm.leave_behind(self, items: List<ItemBody>) {
-  leave("jane")
-  expect @list([("pc", "device")], items).status() == 204
-  expect @complete("pc", items.size).status() == 204
-}
-
-// Someone new leaves "pc/a" and "pc/b" on the device "pc". Both are past retention.
-pub fn Firm.add_leaver(self, id: Str) {
-  add_person(id, id)
-  leave(id)
-  expect @list([("pc", "device")], [item("pc/a"), item("pc/b")], id).status() == 204
-  expect @complete("pc", 2, id).status() == 204
-}
-
-// Ann and Bob have left, each with "mail/deal.pdf". Bob also has "mail/x" and "mail/y". All of them
-// are past retention, and Ann is under a hold.
-pub fn Firm.add_ann_and_bob(self) {
-  for owner in ["ann", "bob"] {
-    var items: List<ItemBody> = [item("mail/deal.pdf")]
-    if owner == "bob" { items += [item("mail/x"), item("mail/y")] }
-    add_person(owner, owner)
-    leave(owner)
-    expect @list([("mail", "mailbox")], items, owner).status() == 204
-    expect @complete("mail", items.size, owner).status() == 204
-  }
-
-  _ = @hold(`"person":"ann"`)
+// The owner leaves, with just these on her device "pc". Anyone but Jane is registered first.
+pub fn Firm.leave_behind(self, items: List<ItemBody>, owner: Str = "jane", folders: [Text] = []) {
+  if owner != "jane" { add_person(owner, owner) }
+  leave(owner)
+  containers = folders.map(path => (path, Text("folder"))) + [("pc", "device")]
+  expect @list(containers, items, owner).status() == 204
+  expect @complete("pc", folders.size + items.size, owner).status() == 204
 }
 
 pub fn Firm.entry(self, path: Str, owner: Str = "jane") -> Reply {
@@ -203,8 +182,7 @@ pub fn paths_in(reply: Reply, list: Str = "results") -> List<Text> {
   List.filled_by(reply.int_at("{list}.size"), i => reply.text_at("{list}.{i}.path"))
 }
 
-// Returns the owner and the path of each result.
-pub fn names_in(reply: Reply, list: Str = "results") -> List<(Text, Text)> {
+pub fn owners_and_paths_in(reply: Reply, list: Str = "results") -> List<(Text, Text)> {
   List.filled_by(
     reply.int_at("{list}.size"),
     i => (reply.text_at("{list}.{i}.person"), reply.text_at("{list}.{i}.path")),
@@ -216,9 +194,44 @@ pub fn Firm.grant(self, hold: Str, reviewer: Str, until: Str = "2027-03-02T09:00
   @counsel.post("/grants", body.finish())
 }
 
+// Vic, who has a lasting grant of a new hold on "acme".
+pub data Reviewing { firm: Firm, vic: TestClient, hold: Text, grant: Text }
+
+pub fn Reviewing.new(firm: Firm) -> Reviewing {
+  (vic, hold) = (hire("vic", "reviewer"), firm.hold(`"matter":"acme"`))
+  grant = firm.grant(hold, "vic", "2999-01-01T00:00:00Z").text_at("id")
+  Reviewing { firm, vic, hold, grant }
+}
+
+// Follows a list's cursors from its first page. The URL has to have a query, even an empty one.
+pub fn pages_of(client: TestClient, url: Str, limit: Int) -> List<Reply> {
+  var pages = List<Reply>(), cursor = ""
+  loop {
+    page = client.get("{url}&limit={limit}&cursor={cursor}")
+    expect page.int_at("results.size") <= limit
+    pages.push(page)
+    cursor = next_cursor(page) else return pages
+  }
+}
+
+pub fn next_cursor(page: Reply) -> Text? {
+  if page.json_at("next") == "null" { none } else { page.text_at("next") }
+}
+
+pub fn results_in(pages: [Reply]) -> List<json.Doc> {
+  var results = List<json.Doc>()
+  for page in pages {
+    for result in json.parse(page.body).at("results").items() {
+      results.push(json.parse(result.json()))
+    }
+  }
+
+  results
+}
+
 // Returns all the events that this query gives, reading `limit` of them at a time.
 pub fn Firm.history(self, query: Str = "", limit: Int = 1_000) -> List<json.Doc> {
-  read_all(@counsel, "/history?{query}", limit)
+  results_in(pages_of(@counsel, "/history?{query}", limit))
 }
 
 // The same, of a reviewer's story.
@@ -229,22 +242,7 @@ pub fn story_for(
   owner: Str = "jane",
   limit: Int = 1_000,
 ) -> List<json.Doc> {
-  read_all(reviewer, "/reviews/{grant}/story?person={owner}&path={path}", limit)
-}
-
-fn read_all(client: TestClient, url: Str, limit: Int) -> List<json.Doc> {
-  var events = List<json.Doc>(), cursor = ""
-  loop {
-    page = client.get("{url}&limit={limit}&cursor={cursor}")
-    size = page.int_at("results.size")
-    expect size <= limit
-    for result in json.parse(page.body).at("results").items() {
-      events.push(json.parse(result.json()))
-    }
-
-    if page.json_at("next") == "null" { return events }
-    cursor = page.text_at("next")
-  }
+  results_in(pages_of(reviewer, "/reviews/{grant}/story?person={owner}&path={path}", limit))
 }
 
 // Returns the numbers of the events that this query gives, which are the same two to a page.

@@ -161,8 +161,8 @@ test "nothing that can't be seen tells two matters apart" {
   expect exceptions(c => not c.is_space() or matter_key("Acme{c}1") == "acme 1") == ""
 }
 
-// A matter as the last build stored it, which kept its dashes, its widths and its runs of spaces.
-fn as_saved(typed: Str) -> Text {
+// A matter as `ItemV2` and `ScopeV2` have it, with its dashes, its widths and its runs of spaces.
+fn as_in_version_2(typed: Str) -> Text {
   var seen = ""
   for c in typed.chars {
     if c.is_space() {
@@ -175,7 +175,7 @@ fn as_saved(typed: Str) -> Text {
   unicode.name_key(seen)
 }
 
-test "a dash is a hyphen, a full-width character is its plain one, and no other has changed" {
+test "a dash is a hyphen, a full-width character is its plain one, and no other is changed" {
   expect exceptions(c => {
     plain: Text = match c {
       '‐' | '‑' | '‒' | '–' | '—' | '―' | '−' => "-"
@@ -183,8 +183,8 @@ test "a dash is a hyphen, a full-width character is its plain one, and no other 
       else => "{c}"
     }
 
-    matter_key("a{c}1") == as_saved("a{plain}1")
-      and matter_key("a{c}\u{301}\u{338}") == as_saved("a{plain}\u{301}\u{338}")
+    matter_key("a{c}1") == as_in_version_2("a{plain}1")
+      and matter_key("a{c}\u{301}\u{338}") == as_in_version_2("a{plain}\u{301}\u{338}")
   }) == ""
 }
 
@@ -215,7 +215,7 @@ table Glyph  | text: Str {
 // Two matters that matched were saved alike, so this shows that they still match.
 test "a saved matter upgrades to what it would be if it were typed today" (glyphs: List<Glyph>) {
   typed = glyphs.map(glyph => Text(glyph.text)).join("")
-  expect matter_key(as_saved(typed)) == matter_key(typed)
+  expect matter_key(as_in_version_2(typed)) == matter_key(typed)
   expect matter_key(matter_key(typed)) == matter_key(typed)
 
   // The first builds made a letter of U+0345 while invisible characters still kept it from the

@@ -1,7 +1,5 @@
 import server/scenarios { kill, start }
-import ./scene {
-  Firm, ItemBody, act_of, add_person, copy_at, hire, is_conflict, item, leave, with_server,
-}
+import ./scene { Firm, act_of, add_person, copy_at, hire, is_conflict, item, old_item, with_server }
 
 with scenarios
 
@@ -11,15 +9,11 @@ fn Firm.story(self, path: Str, owner: Str = "jane") -> List<Int> {
 
 fn Firm.event(self, seq: Int) -> Text { act_of(@history()[seq - 1]) }
 
-fn from_2015(path: Str, matters: [Text], retention: Str) -> ItemBody {
-  item(path, matters, retention, "2015-01-01", "2015-01-01")
-}
-
 // Events 1 to 6. Doing it again adds none.
 fn take_inventory(firm: Firm) {
   firm.set_period("long", 1_200)
   firm.set_period("none", 0)
-  firm.leave_behind([from_2015("pc/b", [], "long"), from_2015("pc/a", ["acme"], "long")])
+  firm.leave_behind([old_item("pc/b", [], "long"), old_item("pc/a", ["acme"], "long")])
 }
 
 // Events 7 to 10. Returns the hold on "acme".
@@ -67,7 +61,7 @@ test "a story shows that an erased item had been retained, held and reviewed" {
     make_copies(firm)
 
     for _ in 0..2 { _ = firm.release(hold) }
-    _ = firm.list([], [from_2015("pc/a", [], "none")])
+    _ = firm.list([], [old_item("pc/a", [], "none")])
     eraser = firm.with_key("k")
     for _ in 0..2 {
       expect eraser.erase(["pc/a"], copies: [("pc/a", "vault/2")]).status() == 204
@@ -112,10 +106,7 @@ test "a story takes a person and the path of one of her items, and nothing else"
 test "an item's story ends with the erasure of the outermost container that was named" {
   with_server(() => {
     firm = Firm()
-    add_person("ann", "Ann")
-    leave("ann")
-    _ = firm.list([("pc", "device"), ("pc/f", "folder")], [item("pc/f/x")], "ann")
-    _ = firm.complete("pc", 2, "ann")
+    firm.leave_behind([item("pc/f/x")], "ann", ["pc/f"])
     events = firm.events_of(() => { expect firm.erase(["pc/f", "pc"], "ann").status() == 204 })
     expect events == ["erased person=ann path=pc"]
     expect firm.story("pc/f/x", "ann").last() == firm.seqs().last()
@@ -135,7 +126,7 @@ test "a story has a released hold only if its whole scope fits one version of th
   )
   with_server(() => {
     firm = Firm()
-    firm.leave_behind([from_2015("pc/a", ["acme"], "none")])
+    firm.leave_behind([old_item("pc/a", ["acme"], "none")])
     _ = firm.list([], [item("pc/a", ["zenith"])])
     earlier = firm.story("pc/a")
     hold = firm.hold(scope)

@@ -44,10 +44,18 @@ test "a container waits for the last item in it that has no copy, at any depth" 
 
 fn is_in_use(reply: Reply, path: Str) -> Bool { is_conflict(reply, "location_in_use", path) }
 
+// Ann and Bob each have "pc/deal.pdf", and hers is held. Bob also has "pc/x" and "pc/y".
+fn firm_with_held_deal() -> Firm {
+  firm = Firm()
+  firm.leave_behind([item("pc/deal.pdf")], "ann")
+  firm.leave_behind([item("pc/deal.pdf"), item("pc/x"), item("pc/y")], "bob")
+  _ = firm.hold(`"person":"ann"`)
+  firm
+}
+
 test "a location names one item's copy" {
   with_server(() => {
-    (firm, deal, x, y) = (Firm(), "mail/deal.pdf", "mail/x", "mail/y")
-    firm.add_ann_and_bob()
+    (firm, deal, x, y) = (firm_with_held_deal(), "pc/deal.pdf", "pc/x", "pc/y")
 
     for _ in 0..2 {
       expect firm.confirm("ann", [copy_at(deal, "vault/17")]).status() == 204
@@ -91,8 +99,7 @@ test "a location names one item's copy" {
 
 test "a batch is taken in order, so it can reuse a location that it has already freed" {
   with_server(() => {
-    (firm, x, y) = (Firm(), "mail/x", "mail/y")
-    firm.add_ann_and_bob()
+    (firm, x, y) = (firm_with_held_deal(), "pc/x", "pc/y")
     expect firm.confirm("bob", [copy_at(x, "a"), copy_at(x, "a"), copy_at(y, "b")]).status() == 204
     expect is_in_use(firm.confirm("bob", [copy_at(y, "a", "b"), copy_at(x, "c", "a")]), y)
 
@@ -104,8 +111,7 @@ test "a batch is taken in order, so it can reuse a location that it has already 
 
 test "when two confirmations race for a location, just one gets it" {
   with_server(() => {
-    (firm, deal, owners) = (Firm(), "mail/deal.pdf", ["ann", "bob"])
-    firm.add_ann_and_bob()
+    (firm, deal, owners) = (firm_with_held_deal(), "pc/deal.pdf", ["ann", "bob"])
     statuses = simulate(only: [], () => tasks.map_index(2, i => {
       firm.confirm(owners[i], [copy_at(deal, "vault/17")]).status()
     }))

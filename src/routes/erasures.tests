@@ -1,15 +1,15 @@
 import tasks
 import server/scenarios { day, kill, move_clock, start }
 import /src/scene {
-  CopyBody, Firm, ItemBody, add_person, copy_at, digest, is_conflict, item, leave, old_item,
-  paths_in, with_server,
+  CopyBody, Firm, ItemBody, copy_at, digest, is_conflict, item, old_item, paths_in, with_server,
 }
 
 with scenarios
 
 test "the erasure list takes a known person or a known hold, but not both" {
   with_server(() => {
-    firm = firm_left_by(["jane"])
+    firm = Firm()
+    firm.leave_behind([old_item("pc/a")])
     hold = firm.hold(`"matter":"acme"`)
     expect firm.records.get("/erasure-list?person=jane&hold={hold}").status() == 400
     for query in ["person=stranger", "hold=unknown"] {
@@ -102,7 +102,7 @@ test "the location that gets the 204 stays its item's, though a list's may be an
 // Cy's "pc/a" has moved from vault/17 to vault/18, and Di's, which is held, has taken its place.
 fn firm_with_moved_copy() -> Firm {
   firm = Firm()
-  for id in ["cy", "di"] { firm.add_leaver(id) }
+  for id in ["cy", "di"] { firm.leave_behind([item("pc/a"), item("pc/b")], id) }
   _ = firm.hold(`"person":"di"`)
   moves: List<CopyBody> = [copy_at("pc/a", "vault/17"), copy_at("pc/a", "vault/18", "vault/17")]
   expect firm.confirm("cy", moves).status() == 204
@@ -156,9 +156,7 @@ test "when a copy moves as its item is erased, just one of them happens" {
 test "a late hold on what is already gone doesn't block its container" {
   with_server(() => {
     firm = Firm()
-    leave("jane")
-    _ = firm.list([("pc", "device"), ("pc/x", "folder"), ("pc/x/y", "folder")], [item("pc/x/y/a")])
-    _ = firm.complete("pc", 3)
+    firm.leave_behind([item("pc/x/y/a")], folders: ["pc/x", "pc/x/y"])
     expect firm.erase(["pc/x"]).status() == 204
     _ = firm.hold(`"person":"jane"`)
     expect firm.status("pc/x/y/a") == "erased" and firm.status("pc") == "cleared"
@@ -183,7 +181,7 @@ test "when a container is erased as its item's copy is withdrawn, the item survi
 test "a retry is refused while a new hold covers what its erasure would destroy" {
   with_server(() => {
     firm = Firm()
-    firm.add_leaver("ann")
+    firm.leave_behind([item("pc/a"), item("pc/b")], "ann")
     eraser = firm.with_key("k")
     for _ in 0..2 { expect eraser.erase(["pc"], "ann").status() == 204 }
 
@@ -202,7 +200,7 @@ test "a retry is refused while a new hold covers what its erasure would destroy"
 test "a retry goes ahead if each held item has its copy, or went earlier" {
   with_server(() => {
     firm = Firm()
-    firm.add_leaver("bob")
+    firm.leave_behind([item("pc/a"), item("pc/b")], "bob")
     expect firm.confirm("bob", [copy_at("pc/a", "vault/1")]).status() == 204
     expect firm.erase(["pc/b"], "bob").status() == 204
     eraser = firm.with_key("k")
@@ -216,9 +214,7 @@ test "a retry goes ahead if each held item has its copy, or went earlier" {
 test "a retry answers for an erasure inside it that came later, and not for one before" {
   with_server(() => {
     firm = Firm()
-    leave("jane")
-    _ = firm.list([("pc", "device"), ("pc/x", "folder")], [item("pc/a"), item("pc/x/b")])
-    _ = firm.complete("pc", 3)
+    firm.leave_behind([item("pc/a"), item("pc/x/b")], folders: ["pc/x"])
     _ = firm.confirm_copy("pc/a")
     (earlier, outer, later) = (firm.with_key("1"), firm.with_key("2"), firm.with_key("3"))
     expect earlier.erase(["pc/x"]).status() == 204
@@ -254,22 +250,10 @@ test "of two tries that race a hold, none that begins after it goes ahead" {
   })
 }
 
-// Each of these people leaves "pc/a", which is of "acme".
-fn firm_left_by(ids: [Text]) -> Firm {
-  firm = Firm()
-  for id in ids {
-    if id != "jane" { add_person(id, id) }
-    leave(id)
-    expect firm.list([("pc", "device")], [old_item("pc/a", ["acme"])], id).status() == 204
-    expect firm.complete("pc", 1, id).status() == 204
-  }
-
-  firm
-}
-
 test "a container is held while a hold covers an item that the eraser was told to keep" {
   with_server(() => {
-    firm = firm_left_by(["jane"])
+    firm = Firm()
+    firm.leave_behind([old_item("pc/a")])
     expect firm.with_key("k").erase(["pc/a"]).status() == 204
     hold = firm.hold(`"matter":"acme"`)
     expect is_conflict(firm.with_key("k").erase(["pc/a"]), "held", "pc/a")
@@ -290,16 +274,13 @@ test "a container is held while a hold covers an item that the eraser was told t
 test "all that a refused retry answers for is kept for good, whichever item was held" {
   with_server(() => {
     firm = Firm()
-    add_person("cy", "Cy")
-    leave("cy")
     folders: List<Text> = ["pc", "pc/x", "pc/y", "pc/z"]
     items: List<ItemBody> = [
       old_item("pc/x/a", ["acme"]),
       old_item("pc/y/b", ["zenith"]),
       old_item("pc/z/c", ["other"]),
     ]
-    _ = firm.list(folders.map(path => (path, Text("folder"))), items, "cy")
-    _ = firm.complete("pc", 6, "cy")
+    firm.leave_behind(items, "cy", folders[1..])
     expect firm.with_key("k").erase(["pc/x/a", "pc/y"], "cy").status() == 204
 
     hold = firm.hold(`"matter":"acme"`)
@@ -317,7 +298,8 @@ test "all that a refused retry answers for is kept for good, whichever item was 
 
 test "an erased item stops a container's retry only once it's kept" {
   with_server(() => {
-    firm = firm_left_by(["di", "ed"])
+    firm = Firm()
+    for owner in ["di", "ed"] { firm.leave_behind([old_item("pc/a")], owner) }
     (inner, outer) = (firm.with_key("1"), firm.with_key("2"))
     expect inner.erase(["pc/a"], "di").status() == 204 and outer.erase(["pc"], "di").status() == 204
     expect firm.erase(["pc/a"], "ed").status() == 204
@@ -331,7 +313,8 @@ test "an erased item stops a container's retry only once it's kept" {
 
 test "when a retry races its container's erasure, no try that begins after the refusal goes ahead" {
   with_server(() => {
-    firm = firm_left_by(["jane"])
+    firm = Firm()
+    firm.leave_behind([old_item("pc/a")])
     (inner, outer) = (firm.with_key("1"), firm.with_key("2"))
     _ = inner.erase(["pc/a"])
     _ = firm.hold(`"matter":"acme"`)
@@ -350,7 +333,8 @@ test "when a retry races its container's erasure, no try that begins after the r
 test "whatever fails, a refused retry's item holds its container back" {
   set_time_limit(120s)
   with_server(() => {
-    firm = firm_left_by(["jane"])
+    firm = Firm()
+    firm.leave_behind([old_item("pc/a")])
     _ = firm.with_key("k").erase(["pc/a"])
     _ = firm.hold(`"matter":"acme"`)
     reply = simulate(() => firm.with_key("k").erase(["pc/a"]))
@@ -364,7 +348,8 @@ test "whatever fails, a refused retry's item holds its container back" {
 test "a container's retry answers for an item whose copy was erased after it, and not before" {
   between = each(0s, 1m, 0s - 1m)
   with_server(() => {
-    firm = firm_left_by(["ann", "bob"])
+    firm = Firm()
+    for owner in ["ann", "bob"] { firm.leave_behind([old_item("pc/a")], owner) }
     (anns, bobs) = (firm.with_key("ann"), firm.with_key("bob"))
     _ = firm.confirm("ann", [copy_at("pc/a", "v/1")])
     _ = firm.confirm("bob", [copy_at("pc/a", "v/2")])
@@ -387,7 +372,8 @@ test "a container's retry answers for an item whose copy was erased after it, an
 
 test "a batch that erased a container and a copy in it is refused for the item's own path" {
   with_server(() => {
-    firm = firm_left_by(["jane"])
+    firm = Firm()
+    firm.leave_behind([old_item("pc/a")])
     _ = firm.confirm("jane", [copy_at("pc/a", "v/1")])
     eraser = firm.with_key("k")
     expect eraser.erase(["pc", "pc/a"], copies: [("pc/a", "v/1")]).status() == 204
@@ -401,10 +387,8 @@ test "a batch that erased a container and a copy in it is refused for the item's
 test "an item in a kept folder is kept too, once its copy is erased" {
   with_server(() => {
     firm = Firm()
-    leave("jane")
     items: List<ItemBody> = [old_item("pc/x/a", ["acme"]), old_item("pc/x/b", ["zenith"])]
-    _ = firm.list([("pc", "device"), ("pc/x", "folder")], items)
-    _ = firm.complete("pc", 3)
+    firm.leave_behind(items, folders: ["pc/x"])
     _ = firm.confirm("jane", [copy_at("pc/x/a", "v/1")])
     _ = firm.with_key("k").erase(["pc/x"])
     hold = firm.hold(`"person":"jane"`)
@@ -422,7 +406,8 @@ test "an item in a kept folder is kept too, once its copy is erased" {
 
 test "a retry is refused for what it would destroy itself, before a kept item in its containers" {
   with_server(() => {
-    firm = firm_left_by(["jane"])
+    firm = Firm()
+    firm.leave_behind([old_item("pc/a")])
     _ = firm.list([("phone", "device")], [old_item("phone/m", ["zenith"])])
     _ = firm.complete("phone", 1)
     (inner, outer) = (firm.with_key("1"), firm.with_key("2"))

@@ -1,8 +1,9 @@
 import json
 import tasks
-import server/scenarios { Reply, TestClient, move_clock, set_disk_fault }
+import server/scenarios { Reply, move_clock, set_disk_fault }
 import /src/scene {
-  act_of, is_conflict, Firm, copy_at, digest, item, add_person, admin, hire, leave, with_server,
+  act_of, is_conflict, Firm, Reviewing, copy_at, digest, item, add_person, admin, leave,
+  with_server,
 }
 
 with scenarios
@@ -155,9 +156,7 @@ test "copies leave events in the order sent, even if a batch ends where it began
 test "an erasure leaves an event for each path in order, but none for an inner container" {
   with_server(() => {
     firm = Firm()
-    leave("jane")
-    _ = firm.list([("pc", "device"), ("pc/f", "folder")], [item("pc/a"), item("pc/f/x")])
-    _ = firm.complete("pc", 3)
+    firm.leave_behind([item("pc/a"), item("pc/f/x")], folders: ["pc/f"])
     _ = firm.confirm_copy("pc/a")
     paths: List<Text> = ["pc/f/x", "pc/f", "pc/a", "pc", "pc/a"]
     events = firm.events_of(() => {
@@ -224,19 +223,11 @@ test "a retry that races a release is recorded as refused only if it was, and be
   })
 }
 
-data Reviewing { firm: Firm, vic: TestClient, hold: Text, grant: Text }
-
 // Vic may review Jane's "pc/a" and "pc/b", but not her "pc/c".
-fn Reviewing.new() -> Reviewing {
-  (firm, vic) = (Firm(), hire("vic", "reviewer"))
+fn review_of_two() -> Reviewing {
+  firm = Firm()
   firm.leave_behind([item("pc/a", ["acme"]), item("pc/b", ["acme"]), item("pc/c")])
-  hold = firm.hold(`"matter":"acme"`)
-  Reviewing {
-    firm,
-    vic,
-    hold,
-    grant: firm.grant(hold, "vic", "2999-01-01T00:00:00Z").text_at("id"),
-  }
+  Reviewing(firm)
 }
 
 fn Reviewing.url(self, path: Str) -> Text { "/reviews/{@grant}/item?person=jane&path={path}" }
@@ -248,7 +239,7 @@ fn Reviewing.event(self, path: Str) -> Text {
 
 test "a reviewer leaves one event for each grant, item and day, and none for a list or a 404" {
   with_server(() => {
-    first = Reviewing()
+    first = review_of_two()
     second = Reviewing { ..first, grant: first.firm.grant(first.hold, "vic").text_at("id") }
     events = first.firm.events_of(() => {
       expect first.vic.get("/reviews/{first.grant}/items").status() == 200
@@ -270,7 +261,7 @@ test "a reviewer leaves one event for each grant, item and day, and none for a l
 
 test "asking for an item by HEAD, or with an idempotency key, is asking like any other" {
   with_server(() => {
-    var review = Reviewing()
+    var review = review_of_two()
     review.vic = review.vic.with_header("idempotency-key", "k")
     events = review.firm.events_of(() => {
       expect review.vic.call("HEAD", review.url("pc/a"), "").status() == 200
@@ -285,7 +276,7 @@ test "asking for an item by HEAD, or with an idempotency key, is asking like any
 
 test "on a full disk, a reviewer gets only an item that's already on record for today" {
   with_server(() => {
-    review = Reviewing()
+    review = review_of_two()
     expect review.ask("pc/a").status() == 200
     set_disk_fault(:full)
     refused = review.ask("pc/b")
@@ -297,7 +288,7 @@ test "on a full disk, a reviewer gets only an item that's already on record for 
 test "whatever fails, an item that two requests ask for at once is on record once if either gets it" {
   set_time_limit(120s)
   with_server(() => {
-    review = Reviewing()
+    review = review_of_two()
     earlier = review.firm.history().size
     replies = simulate(() => tasks.map_index(2, _ => review.ask("pc/a")))
     events = review.firm.history()[earlier..].map(act_of)
@@ -308,9 +299,9 @@ test "whatever fails, an item that two requests ask for at once is on record onc
 
 test "a person or a hold narrows it to the events with that value in that field" {
   with_server(() => {
-    review = Reviewing()
+    review = review_of_two()
     firm = review.firm
-    firm.add_leaver("jane2")
+    firm.leave_behind([item("pc/a"), item("pc/b")], "jane2")
     _ = firm.hold(`"person":"jane"`)
     _ = review.ask("pc/a")
     _ = firm.counsel.delete("/grants/{review.grant}")
