@@ -1,5 +1,7 @@
 import server/scenarios { anonymous }
-import ./scene { Firm, admin, digest, hire, issue_key, item, paths_in, with_server }
+import ./scene {
+  Firm, admin, digest, hire, issue_key, item, paths_in, try_departure_and_release, with_server,
+}
 
 with scenarios
 
@@ -81,4 +83,35 @@ test "each write that would succeed changes nothing if its query has another nam
       expect client.call(method, url, body).status() < 300 and everything(firm) != before
     }
   })
+}
+
+// `sets` is the part of a release's paging that a pair gives, if it's valid.
+table Pair    | text: Str           | sets: Str {
+  limit       | "limit=1"           | "limit"
+  escaped     | "%6Cimit=2"         | "limit"
+  cursor      | "cursor="           | "cursor"
+  odd_cursor  | "cursor=a?matter=b" | "cursor"
+  bad_limit   | "limit=0"           | ""
+  capital     | "Limit=1"           | ""
+  longer      | "limits=1"          | ""
+  matter      | "matter=acme"       | ""
+  empty_value | "date="             | ""
+  no_value    | "dry_run"           | ""
+  no_name     | "=acme"             | ""
+  path_name   | "id=other"          | ""
+}
+
+type Pairs = List<Pair> where it.size <= 3
+
+test "a departure takes no query, and a release takes only its paging" (pairs: Pairs) {
+  query = if pairs.is_empty() { "" } else { "?" + pairs.map(pair => Text(pair.text)).join("&") }
+  is_paging = pairs.all(pair => pair.sets != "" and pairs.count(it => it.sets == pair.sets) == 1)
+  body = each("", `{"matter":"acme"}`)
+  try_departure_and_release(
+    query,
+    body,
+    :json,
+    body == "" and pairs.is_empty(),
+    body == "" and is_paging,
+  )
 }

@@ -1,6 +1,6 @@
 // Helpers for the tests that run the real server on a simulated network, disk and clock.
 import json { Json }
-import server/scenarios { Reply, TestClient, as_user }
+import server/scenarios { BodyType, Reply, TestClient, as_user }
 import ./main
 
 const admin_token = "an-admin-token-for-the-tests"
@@ -270,4 +270,26 @@ pub fn Firm.events_of(self, steps: fn()) -> List<Text> {
   earlier = @history().size
   steps()
   @history()[earlier..].map(act_of)
+}
+
+// Sends this to a departure and to a release, each of which has to happen or else change nothing.
+pub fn try_departure_and_release(
+  query: Str,
+  body: Str,
+  body_type: BodyType,
+  is_departure_taken: Bool,
+  is_release_taken: Bool,
+) {
+  with_server(() => {
+    firm = Firm()
+    hold = "/holds/{firm.hold(`"person":"jane"`)}"
+    for (client, url, subject, is_taken) in [
+      (admin(), "/people/jane/departure", "/people/jane", is_departure_taken),
+      (firm.counsel, "{hold}/release", hold, is_release_taken),
+    ] {
+      before = firm.counsel.get(subject).body
+      expect client.post(url + query, body, body_type).status() == if is_taken { 200 } else { 400 }
+      expect (firm.counsel.get(subject).body != before) == is_taken
+    }
+  })
 }

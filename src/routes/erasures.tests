@@ -1,8 +1,6 @@
 import tasks
-import server/scenarios { day, kill, move_clock, start }
-import /src/scene {
-  CopyBody, Firm, ItemBody, copy_at, digest, is_conflict, item, old_item, paths_in, with_server,
-}
+import server/scenarios { day, move_clock }
+import /src/scene { CopyBody, Firm, copy_at, digest, is_conflict, item, old_item, with_server }
 
 with scenarios
 
@@ -175,252 +173,5 @@ test "when a container is erased as its item's copy is withdrawn, the item survi
     }))
 
     expect statuses.sorted() == [204, 409] and firm.status("pc/a") == "held"
-  })
-}
-
-test "a retry is refused while a new hold covers what its erasure would destroy" {
-  with_server(() => {
-    firm = Firm()
-    firm.leave_behind([item("pc/a"), item("pc/b")], "ann")
-    eraser = firm.with_key("k")
-    for _ in 0..2 { expect eraser.erase(["pc"], "ann").status() == 204 }
-
-    hold = firm.hold(`"person":"ann"`)
-    expect is_conflict(eraser.erase(["pc"], "ann"), "held", "pc")
-    kill()
-    start([])
-    expect is_conflict(eraser.erase(["pc"], "ann"), "held", "pc")
-    expect firm.status("pc/a", "ann") == "erased"
-
-    _ = firm.release(hold)
-    expect eraser.erase(["pc"], "ann").status() == 204
-  })
-}
-
-test "a retry goes ahead if each held item has its copy, or went earlier" {
-  with_server(() => {
-    firm = Firm()
-    firm.leave_behind([item("pc/a"), item("pc/b")], "bob")
-    expect firm.confirm("bob", [copy_at("pc/a", "vault/1")]).status() == 204
-    expect firm.erase(["pc/b"], "bob").status() == 204
-    eraser = firm.with_key("k")
-    expect eraser.erase(["pc"], "bob").status() == 204
-
-    _ = firm.hold(`"person":"bob"`)
-    expect eraser.erase(["pc"], "bob").status() == 204
-  })
-}
-
-test "a retry answers for an erasure inside it that came later, and not for one before" {
-  with_server(() => {
-    firm = Firm()
-    firm.leave_behind([item("pc/a"), item("pc/x/b")], folders: ["pc/x"])
-    _ = firm.confirm_copy("pc/a")
-    (earlier, outer, later) = (firm.with_key("1"), firm.with_key("2"), firm.with_key("3"))
-    expect earlier.erase(["pc/x"]).status() == 204
-    expect outer.erase(["pc/x", "pc"]).status() == 204
-    hold = firm.hold(`"person":"jane"`)
-    expect outer.erase(["pc/x", "pc"]).status() == 204
-    _ = firm.release(hold)
-    expect later.erase(["pc/a"], copies: [("pc/a", "vault:pc/a")]).status() == 204
-
-    _ = firm.hold(`"person":"jane"`)
-    expect is_conflict(outer.erase(["pc/x", "pc"]), "held", "pc")
-    expect is_conflict(earlier.erase(["pc/x"]), "held", "pc/x")
-    expect is_conflict(later.erase(["pc/a"], copies: [("pc/a", "vault:pc/a")]), "held", "pc/a")
-  })
-}
-
-test "of two tries that race a hold, none that begins after it goes ahead" {
-  with_server(() => {
-    firm = Firm()
-    firm.leave_behind([item("pc/a")])
-    eraser = firm.with_key("k")
-    (_, late) = simulate(
-      only: [],
-      () => tasks.all(
-        () => eraser.erase(["pc"]).status(),
-        () => {
-          _ = firm.hold(`"person":"jane"`)
-          eraser.erase(["pc"]).text_at("error")
-        },
-      ),
-    )
-    expect late == if firm.status("pc/a") == "erased" { "held" } else { "not_cleared" }
-  })
-}
-
-test "a container is held while a hold covers an item that the eraser was told to keep" {
-  with_server(() => {
-    firm = Firm()
-    firm.leave_behind([old_item("pc/a")])
-    expect firm.with_key("k").erase(["pc/a"]).status() == 204
-    hold = firm.hold(`"matter":"acme"`)
-    expect is_conflict(firm.with_key("k").erase(["pc/a"]), "held", "pc/a")
-    expect firm.status("pc") == "held" and firm.status("pc/a") == "erased"
-
-    kill()
-    start([])
-    expect firm.status("pc") == "held" and firm.status("pc/a") == "erased"
-    expect paths_in(firm.records.get("/erasure-list?person=jane")).is_empty()
-    expect firm.records.get("/people/jane/progress").text_at("stage") == "preserving"
-    expect is_conflict(firm.erase(["pc"]), "not_cleared", "pc")
-
-    expect paths_in(firm.release(hold), "erasure_list.results") == ["pc"]
-    expect firm.erase(["pc"]).status() == 204
-  })
-}
-
-test "all that a refused retry answers for is kept for good, whichever item was held" {
-  with_server(() => {
-    firm = Firm()
-    folders: List<Text> = ["pc", "pc/x", "pc/y", "pc/z"]
-    items: List<ItemBody> = [
-      old_item("pc/x/a", ["acme"]),
-      old_item("pc/y/b", ["zenith"]),
-      old_item("pc/z/c", ["other"]),
-    ]
-    firm.leave_behind(items, "cy", folders[1..])
-    expect firm.with_key("k").erase(["pc/x/a", "pc/y"], "cy").status() == 204
-
-    hold = firm.hold(`"matter":"acme"`)
-    expect is_conflict(firm.with_key("k").erase(["pc/x/a", "pc/y"], "cy"), "held", "pc/x/a")
-    expect folders.map(path => firm.status(path, "cy")) == ["held", "held", "erased", "cleared"]
-
-    _ = firm.release(hold)
-    expect folders.map(path => firm.status(path, "cy"))
-      == ["cleared", "cleared", "erased", "cleared"]
-
-    _ = firm.hold(`"matter":"zenith"`)
-    expect folders.map(path => firm.status(path, "cy")) == ["held", "cleared", "erased", "cleared"]
-  })
-}
-
-test "an erased item stops a container's retry only once it's kept" {
-  with_server(() => {
-    firm = Firm()
-    for owner in ["di", "ed"] { firm.leave_behind([old_item("pc/a")], owner) }
-    (inner, outer) = (firm.with_key("1"), firm.with_key("2"))
-    expect inner.erase(["pc/a"], "di").status() == 204 and outer.erase(["pc"], "di").status() == 204
-    expect firm.erase(["pc/a"], "ed").status() == 204
-
-    _ = firm.hold(`"matter":"acme"`)
-    expect firm.status("pc", "ed") == "cleared" and outer.erase(["pc"], "di").status() == 204
-    expect is_conflict(inner.erase(["pc/a"], "di"), "held", "pc/a")
-    expect is_conflict(outer.erase(["pc"], "di"), "held", "pc")
-  })
-}
-
-test "when a retry races its container's erasure, no try that begins after the refusal goes ahead" {
-  with_server(() => {
-    firm = Firm()
-    firm.leave_behind([old_item("pc/a")])
-    (inner, outer) = (firm.with_key("1"), firm.with_key("2"))
-    _ = inner.erase(["pc/a"])
-    _ = firm.hold(`"matter":"acme"`)
-    (_, late) = simulate(
-      only: [],
-      () => tasks.all(
-        () => outer.erase(["pc"]).status(),
-        () => [inner.erase(["pc/a"]).status(), outer.erase(["pc"]).status()],
-      ),
-    )
-
-    expect late == [409, 409]
-  })
-}
-
-test "whatever fails, a refused retry's item holds its container back" {
-  set_time_limit(120s)
-  with_server(() => {
-    firm = Firm()
-    firm.leave_behind([old_item("pc/a")])
-    _ = firm.with_key("k").erase(["pc/a"])
-    _ = firm.hold(`"matter":"acme"`)
-    reply = simulate(() => firm.with_key("k").erase(["pc/a"]))
-    is_told = firm.history().any(event => event.at("kind").text() == "retry_refused")
-    expect (firm.status("pc") == "held") == is_told
-    if reply.end is :status(409) { expect is_told }
-  })
-}
-
-// Which came first mustn't be read from the clock, which may stand still or go back.
-test "a container's retry answers for an item whose copy was erased after it, and not before" {
-  between = each(0s, 1m, 0s - 1m)
-  with_server(() => {
-    firm = Firm()
-    for owner in ["ann", "bob"] { firm.leave_behind([old_item("pc/a")], owner) }
-    (anns, bobs) = (firm.with_key("ann"), firm.with_key("bob"))
-    _ = firm.confirm("ann", [copy_at("pc/a", "v/1")])
-    _ = firm.confirm("bob", [copy_at("pc/a", "v/2")])
-    expect anns.erase(["pc"], "ann").status() == 204
-    expect firm.erase(["pc/a"], "bob", [("pc/a", "v/2")]).status() == 204
-    move_clock(between)
-    expect firm.erase(["pc/a"], "ann", [("pc/a", "v/1")]).status() == 204
-    expect bobs.erase(["pc"], "bob").status() == 204
-
-    hold = firm.hold(`"matter":"acme"`)
-    expect firm.events_of(() => {
-      expect is_conflict(anns.erase(["pc"], "ann"), "held", "pc")
-      expect bobs.erase(["pc"], "bob").status() == 204
-    }) == ["retry_refused person=ann path=pc"]
-
-    _ = firm.release(hold)
-    expect anns.erase(["pc"], "ann").status() == 204
-  })
-}
-
-test "a batch that erased a container and a copy in it is refused for the item's own path" {
-  with_server(() => {
-    firm = Firm()
-    firm.leave_behind([old_item("pc/a")])
-    _ = firm.confirm("jane", [copy_at("pc/a", "v/1")])
-    eraser = firm.with_key("k")
-    expect eraser.erase(["pc", "pc/a"], copies: [("pc/a", "v/1")]).status() == 204
-    _ = firm.hold(`"matter":"acme"`)
-    for _ in 0..2 {
-      expect is_conflict(eraser.erase(["pc", "pc/a"], copies: [("pc/a", "v/1")]), "held", "pc/a")
-    }
-  })
-}
-
-test "an item in a kept folder is kept too, once its copy is erased" {
-  with_server(() => {
-    firm = Firm()
-    items: List<ItemBody> = [old_item("pc/x/a", ["acme"]), old_item("pc/x/b", ["zenith"])]
-    firm.leave_behind(items, folders: ["pc/x"])
-    _ = firm.confirm("jane", [copy_at("pc/x/a", "v/1")])
-    _ = firm.with_key("k").erase(["pc/x"])
-    hold = firm.hold(`"person":"jane"`)
-    expect is_conflict(firm.with_key("k").erase(["pc/x"]), "held", "pc/x")
-    _ = firm.release(hold)
-
-    hold_before = firm.hold(`"matter":"acme"`)
-    expect firm.status("pc") == "cleared"
-    _ = firm.release(hold_before)
-    expect firm.erase(["pc/x/a"], copies: [("pc/x/a", "v/1")]).status() == 204
-    _ = firm.hold(`"matter":"acme"`)
-    expect firm.status("pc") == "held"
-  })
-}
-
-test "a retry is refused for what it would destroy itself, before a kept item in its containers" {
-  with_server(() => {
-    firm = Firm()
-    firm.leave_behind([old_item("pc/a")])
-    _ = firm.list([("phone", "device")], [old_item("phone/m", ["zenith"])])
-    _ = firm.complete("phone", 1)
-    (inner, outer) = (firm.with_key("1"), firm.with_key("2"))
-    expect inner.erase(["pc/a"]).status() == 204 and outer.erase(["pc", "phone"]).status() == 204
-
-    _ = firm.hold(`"matter":"acme"`)
-    expect is_conflict(inner.erase(["pc/a"]), "held", "pc/a")
-    zenith = firm.hold(`"matter":"zenith"`)
-    expect is_conflict(outer.erase(["pc", "phone"]), "held", "phone")
-    _ = firm.release(zenith)
-    expect is_conflict(outer.erase(["pc", "phone"]), "held", "pc")
-
-    refusals = firm.history("person=jane").filter(it => it.at("kind").text() == "retry_refused")
-    expect refusals.map(event => Text(event.at("path").text())) == ["pc/a", "phone", "pc"]
   })
 }

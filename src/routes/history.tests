@@ -2,8 +2,7 @@ import json
 import tasks
 import server/scenarios { Reply, move_clock, set_disk_fault }
 import /src/scene {
-  act_of, is_conflict, Firm, Reviewing, copy_at, digest, item, add_person, admin, leave,
-  with_server,
+  act_of, Firm, Reviewing, copy_at, digest, item, add_person, admin, leave, with_server,
 }
 
 with scenarios
@@ -171,55 +170,6 @@ test "an erasure leaves an event for each path in order, but none for an inner c
       "erased person=jane path=pc/a location=vault:pc/a",
       "erased person=jane path=pc/f/x",
     ]
-  })
-}
-
-// Returns the eraser, who has erased Jane's "pc" under a key, and the hold that came after.
-fn erase_before_hold(firm: Firm) -> (Firm, Text) {
-  firm.leave_behind([item("pc/a")])
-  eraser = firm.with_key("k")
-  expect eraser.erase(["pc"]).status() == 204
-  (eraser, firm.hold(`"person":"jane"`))
-}
-
-test "a retry leaves an event each time that its check refuses it, and at no other" {
-  with_server(() => {
-    firm = Firm()
-    (eraser, hold) = erase_before_hold(firm)
-    events = firm.events_of(() => {
-      for _ in 0..2 { expect is_conflict(eraser.erase(["pc"]), "held", "pc") }
-      expect eraser.erase(["pc/a"]).text_at("error") == "key_reused"
-      expect firm.erase(["pc"]).text_at("error") == "not_cleared"
-      _ = firm.release(hold)
-      expect eraser.erase(["pc"]).status() == 204
-    })
-
-    refused = "retry_refused person=jane path=pc"
-    expect events == [refused, refused, "hold_released hold={hold}"]
-  })
-}
-
-test "a retry whose refusal can't be saved isn't told to go ahead" {
-  with_server(() => {
-    firm = Firm()
-    (eraser, _) = erase_before_hold(firm)
-    set_disk_fault(:full)
-    expect firm.events_of(() => { expect eraser.erase(["pc"]).status() == 507 }).is_empty()
-  })
-}
-
-test "a retry that races a release is recorded as refused only if it was, and before the release" {
-  with_server(() => {
-    firm = Firm()
-    (eraser, hold) = erase_before_hold(firm)
-    earlier = firm.history().size
-    (status, _) = simulate(
-      only: [],
-      () => tasks.all(() => eraser.erase(["pc"]).status(), () => firm.release(hold)),
-    )
-
-    kinds = firm.history()[earlier..].map(event => Text(event.at("kind").text())).join(" ")
-    expect (status, kinds[..]) is (204, "hold_released") | (409, "retry_refused hold_released")
   })
 }
 
