@@ -2,13 +2,13 @@
 import format
 import json { Json }
 import time { Date }
-import server/store
 import ./entry { Item }
 import ./event { Act, CopyChange, Erasure, Event, ItemChange, OfHold, Review }
 import ./paging { Page, Wanted }
 import ./paths
 import ./review { may_see }
 import ./state { State }
+import ./story_paging
 
 // An event, without its `seq`, whose gaps would count what happened outside her hold.
 pub data Link is Json { at: Moment, by_person: Text?, act: format.Flat<ShownAct> }
@@ -101,34 +101,21 @@ pub fn page(
   }
 
   hold = review.hold_over(state, key_id, grant_id, now, owner, path)
-
-  // A cursor shows its row's key, so that's the event's place in her story, and not its `seq`. The
-  // story only grows at its end, so the place never changes.
-  var story = store.Table<Int, Int>()
-
-  // allow(lost-edit): the table is only for this page.
-  for place, seq in events_of(state, hold, owner, path) { story.put(place, seq) }
-
-  seqs = story.all().page(wanted.cursor, wanted.limit, (_, seq) => some(seq))
+  seqs = story_paging.page(events_of(state, hold, owner, path), :by_position, wanted, seq => seq)
   Page { results: seqs.items.map(seq => link_at(state, seq, hold, owner, path)), next: seqs.next }
 }
 
-// Returns the events' numbers, in order. Her hold is in force, so it has no release among them.
+// Her hold is in force, so it has no release among these.
 fn events_of(state: State, hold: Str, owner: Str, path: Str) -> List<Int> {
-  var seqs = state.history.all_with_key(it => it.placing_or_release, hold).keys(), around = path
-  seqs += state.history.all_with_key(it => it.custody, (owner, path, hold)).keys()
-  loop {
-    seqs += state.history.all_with_key(it => it.custody, (owner, around, "")).keys()
-    around = paths.parent(around) else break
-  }
-
-  seqs.sorted()
+  state.history.all_with_key(it => it.placing_or_release, hold).keys()
+    + state.reviews_under(hold, owner, path)
+    + state.custody_over(owner, path)
 }
 
 fn link_at(state: State, seq: Int, hold: Str, owner: Str, path: Str) -> Link {
   claim is_from_history(state, result, hold, owner, path)
 
-  event = state.history.get(seq) else panic("an event is never removed")
+  event = state.event(seq)
 
   // A proof knows nothing of an index on disk, so this looks at the event itself.
   if not concerns(event.act, hold, owner, path) { panic("only her own events are found") }

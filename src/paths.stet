@@ -22,6 +22,15 @@ pub fn parent(path: Str) -> Str? {
   if after is none { none } else { before }
 }
 
+// Returns the path, and then each container around it.
+pub fn at_and_around(path: Str) -> List<Str> {
+  var found = List<Str>(), around = path
+  loop {
+    found.push(around)
+    around = parent(around) else return found
+  }
+}
+
 pub spec fn is_under(path: Str, containers: Set<EntryPath>) -> Bool {
   any container in containers { path.starts_with(container + "/") }
 }
@@ -51,6 +60,7 @@ pub fn top(path: Str) -> Str {
 pub fn inside(container: Str) -> Text { container + "/" }
 
 expect parent("a/b/c") == "a/b" and parent("a") is none
+expect at_and_around("a/b/c") == ["a/b/c", "a/b", "a"] and at_and_around("a") == ["a"]
 
 expect is_inside_any("a/b/c", Set.of<EntryPath>(["a"]))
   and not is_inside_any("ab/c", Set.of<EntryPath>(["a", "ab/c"]))

@@ -5,32 +5,17 @@ import ./entry { Item }
 import ./event { EventView }
 import ./matter_days { Draft, MatterDays }
 import ./paging { Wanted }
-import ./paths
 import ./state { State }
+import ./story_paging
 
 pub fn page(state: State, owner: Str, path: Str, wanted: Wanted) -> store.Page<EventView> {
   :item(item) = state.entry(owner, path) else fail error.bad_request("only an item has a story")
-
-  // A table puts them in order, and pages them as every other list is paged.
-  var story = store.Table<Int, Bool>()
-
-  // allow(lost-edit): the table is only for this page.
-  for seq in events_of(state, owner, path, item) { story.put(seq, true) }
-
-  story.all().page(wanted.cursor, wanted.limit, (seq, _) => {
-    event = state.history.get(seq) else panic("an event is never removed")
-    some(event.view(seq))
-  })
+  seqs = events_of(state, owner, path, item)
+  story_paging.page(seqs, :by_seq, wanted, seq => state.event(seq).view(seq))
 }
 
 fn events_of(state: State, owner: Str, path: Str, item: Item) -> List<Int> {
-  var seqs = List<Int>(), around = path
-  seqs += state.history.all_with_key(it => it.place, (owner, "")).keys()
-  loop {
-    seqs += state.history.all_with_key(it => it.place, (owner, around)).keys()
-    around = paths.parent(around) else break
-  }
-
+  var seqs = state.events_of_person_herself(owner) + state.events_over(owner, path)
   versions = versions_of(state, owner, path, item)
   for name in versions.periods {
     seqs += state.history.all_with_key(it => it.period, name).keys()

@@ -8,6 +8,12 @@ pub fn State.record(edit self, stamp: Stamp, take act: Act) {
   @history.insert(@history.size() + 1, Event { stamp, by_person, act })
 }
 
+pub fn State.event(self, seq: Int) -> Event {
+  @history.get(seq) else panic("an event is never removed")
+}
+
+// These are saved on disk. After any edit to them, to `add_keys` or to what that calls, even a new
+// name, the next start goes through the whole history while requests wait.
 pub data EventIndexes {
   person: store.Index<Text>,
   hold: store.Index<Text>,
@@ -20,7 +26,7 @@ pub data EventIndexes {
   placing_or_release: store.Index<Text>,
 
   // This lets a reviewer's story count its events without reading them.
-  custody: store.Index<(Text, Text, Text)>,
+  custody: store.Index<(Text, Text, Text)>,  // a place and a hold, which is "" for any
 }
 
 pub EventIndexes is store.Indexes<Int, Event> {
@@ -51,4 +57,28 @@ pub EventIndexes is store.Indexes<Int, Event> {
       else => {}
     }
   }
+}
+
+// The rest return events' numbers. Ask them, so that no other file has to know what "" stands for.
+
+// Her departure, and the names that were added to hers.
+pub fn State.events_of_person_herself(self, owner: Str) -> List<Int> {
+  @history.all_with_key(it => it.place, (owner, "")).keys()
+}
+
+// All that happened at this path, or at a container around it.
+pub fn State.events_over(self, owner: Str, path: Str) -> List<Int> {
+  paths.at_and_around(path)
+    .flat_map(at => @history.all_with_key(it => it.place, (owner, at)).keys())
+}
+
+// Those of them that are shown to the reviewers of any hold.
+pub fn State.custody_over(self, owner: Str, path: Str) -> List<Int> {
+  paths.at_and_around(path).flat_map(at => {
+    @history.all_with_key(it => it.custody, (owner, at, "")).keys()
+  })
+}
+
+pub fn State.reviews_under(self, hold: Str, owner: Str, path: Str) -> List<Int> {
+  @history.all_with_key(it => it.custody, (owner, path, hold)).keys()
 }
