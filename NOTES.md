@@ -29,8 +29,6 @@
 
 ### People and names
 - A departure takes effect as it's recorded. Someone who comes back gets a new id.
-- An admin's token is taken out of `ADMIN_TOKENS` by hand when its holder leaves. Until then she can still
-  issue keys.
 - Names match whatever their case, accents, punctuation and word order, but "Jane A. Doe" isn't "Jane Doe".
   Each mark is read as nothing or as a space, so "J.R. Ewing" is both "JR Ewing" and "J R Ewing", though those
   two aren't each other. If a name has over eight marks inside its words, they're all read the same way.
@@ -38,8 +36,7 @@
   Doe. Making a known name the current one leaves no event.
 
 ### Holds and grants
-- A hold needs a person, a name or a matter, and an item has to match all that it gives. Its dates are
-  inclusive, and cover an item that overlaps them.
+- An item has to match all that a hold gives. A hold's dates are inclusive, and cover an item that overlaps them.
 - A person's hold covers what she owns, and not her messages in a colleague's mailbox. A hold on the
   matter alone reaches everybody's.
 - A hold reaches only the name or the id that it gives. "Müller" misses "Mueller", and "山田 花子" misses
@@ -53,7 +50,8 @@
   may be released all the same, and releasing it again gives the list.
 - A grant also ends when its reviewer leaves, or when the key that gave it is revoked or its holder leaves.
   It leaves `grant_revoked` only when counsel revokes it, even if it had already ended in another way.
-- A reviewer is never shown an item's matters. Only its story shows her its `retention`, and who else reviewed it.
+- A reviewer isn't shown an item's matters or its other holds. Only its story shows her its `retention`, and who
+  else reviewed it.
 - Her story goes back to the item's first listing, even if her hold wouldn't have covered it then.
 
 ### The inventory and its retention
@@ -71,9 +69,6 @@
   copy is left only in the history.
 - A batch of copies can use a location that it has already freed, and its first refused copy gives the answer.
   A copy's other refusals come before `location_in_use`.
-- A copy still counts after an earlier build has erased another item at its location. So its container may go,
-  even if it's held.
-- An erasure that's sent again is refused, unless it repeats an idempotency key within a day.
 - An item that a container left with a copy is kept even if that copy is erased only after the container's retry
   was refused.
 - A container's retry answers for an item whose copy was erased after it, even if the original had already
