@@ -133,6 +133,12 @@ fn check_copies(state: State, owner: Str, wanted: Set<EntryPath>, locations: Map
     every path in wanted { is_named_right(state, owner, path, locations) }
   }
 
+  claim if succeeds {
+    every path in wanted {
+      every other: (Text, Text) { not state.shares_copy(owner, path, other) }
+    }
+  }
+
   for path in wanted {
     invariant every done in wanted {
       if not _rest.has(done) { is_named_right(state, owner, done, locations) }

@@ -63,12 +63,6 @@ fn first_with(edit estate: Estate, wanted: Set<EntryPath>, danger: Danger) -> Te
   }
 
   for sent in wanted {
-    invariant every done in wanted {
-      if not _rest.has(done) {
-        is_clear_of(estate.state, estate.owner, wanted, done, danger)
-      }
-    }
-
     if is_inner_container(estate.state, estate.owner, wanted, sent) { continue }
     has_danger = match danger {
       :destroys_held_item => destroys_held_item(edit estate, sent)
